@@ -1,0 +1,25 @@
+# Notes
+
+## Open questions about the spec
+SPEC.md is a short brief. These answers are ours, and the owner may want others.
+- **When is a return pointless?** When the line canceled the outward leg, when the party arrived
+  after its return had left, or when the delay took the share of the stay that the policy names.
+- **Is a pointless return refunded if the party sailed it anyway?** No, since the line carried them.
+- **What if a leg has several causes, and only some are excused?** A kind of compensation is removed
+  only if every cause excuses it. Minutes of delay aren't divided among the causes.
+- **What does "never refunded twice" mean for partial refunds?** Each refund is a share of what the
+  earlier ones left. Half of a cabin's fare and then 25% for a delay come to 62.5%, and not 75%.
+- **What about money that the line has already paid?** The library keeps no history, so it assesses
+  a party's whole journey each time. Enter an earlier payment as an accepted voucher.
+
+## Rules that must always hold
+1. No part of my fare is refunded twice: I never get back more for it than I paid.
+2. An excused cause takes away only the kinds of compensation that the policy lists for it.
+3. My delay is the whole minutes from the arrival that I was first promised until I reached my final
+   destination, whatever the time zones.
+4. I'm paid the sum of my items, less the vouchers that I accepted, and I never owe the line.
+5. My return is refunded as pointless only if the outward leg spoiled the trip and I didn't sail back.
+6. A receipt is never repaid twice, or for more than I spent or the policy allows.
+7. If the tables lack something that my award depends on, I get an error and not a guess.
+
+## Other rules
