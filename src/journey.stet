@@ -1,0 +1,57 @@
+// What a party booked, and what happened to it. The types refuse a journey that can't have
+// happened.
+import json { Json }
+import ./money { Amount }
+
+pub type Name = Text where not it.is_blank(), "can't be blank"
+
+// A booked crossing's position in its leg, counting from 1.
+pub type CrossingNumber = Int where it >= 1
+
+// One crossing as it was first promised, with what the whole party paid for it.
+pub data Crossing is Json {
+  from_port: Name,
+  to_port: Name,
+  departs: Moment,
+  arrives: Moment,
+  passage_fare: Amount,
+} where departs < arrives, "must arrive after it departs"
+
+// One ship that the party really took.
+pub data Sailing is Json {
+  replaces: Replaced,
+  from_port: Name,
+  to_port: Name,
+  departs: Moment,
+  arrives: Moment,
+} where departs < arrives, "must arrive after it departs"
+
+// The booked crossings that a sailing stood in for. A direct ship may replace several, and a detour
+// may take several ships to replace one.
+pub type Replaced = List<CrossingNumber> where it.size > 0, "must name a booked crossing"
+
+pub type Crossings = List<Crossing>
+  where it.size > 0, "must have a crossing",
+    every at in 1..it.size { it[at - 1].arrives <= it[at].departs }, "must be in order of time"
+
+pub type Sailings = List<Sailing>
+  where it.size > 0, "must have a sailing",
+    every at in 1..it.size { it[at - 1].arrives <= it[at].departs }, "must be in order of time"
+
+pub type Traveled =
+  | sailed(Sailings)  // The party got there, on these ships.
+  | canceled          // The line didn't get the party there, or offered a change that it refused.
+  | unused            // The crossings were there to take, and the party didn't take them.
+
+// The way out or the way back, with all of its connections.
+pub data Leg is Json { booked: Crossings, traveled: Traveled }
+  where replaces_only_booked(traveled, booked.size), "replaces a crossing that wasn't booked"
+
+fn replaces_only_booked(traveled: Traveled, crossing_count: Size) -> Bool {
+  :sailed(sailings) = traveled else return true
+  sailings.all(sailing => sailing.replaces.all(number => number <= crossing_count))
+}
+
+pub fn Leg.first_crossing(self) -> read Crossing { @booked[0] }
+
+pub fn Leg.last_crossing(self) -> read Crossing { @booked[@booked.size - 1] }

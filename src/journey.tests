@@ -1,0 +1,32 @@
+// A leg that can't have happened is refused as it's read.
+
+const leg_json = `
+  {"booked": [
+    {"from_port": "A", "to_port": "B", "passage_fare": 10,
+     "departs": "2027-03-01T08:00:00Z", "arrives": "2027-03-01T09:00:00Z"},
+    {"from_port": "B", "to_port": "C", "passage_fare": 20,
+     "departs": "2027-03-01T10:00:00Z", "arrives": "2027-03-01T11:00:00Z"}],
+   "traveled": {"sailed": [
+    {"replaces": [1], "from_port": "A", "to_port": "B",
+     "departs": "2027-03-01T12:00:00Z", "arrives": "2027-03-01T13:00:00Z"},
+    {"replaces": [2], "from_port": "B", "to_port": "C",
+     "departs": "2027-03-01T14:00:00Z", "arrives": "2027-03-01T15:00:00Z"}]}}
+  `
+
+fn refusal(right: Str, wrong: Str) -> Text {
+  _ = json.decode_strict<Leg>(leg_json.replace(right, wrong)) catch e { return "{e}" }
+  "accepted"
+}
+
+expect json.decode_strict<Leg>(leg_json).booked.size == 2
+expect refusal("T09:00:00Z", "T09:00:00+01:00").contains("must arrive after it departs")
+expect refusal("T15:00", "T13:30").contains("must arrive after it departs")
+expect refusal("T10:00", "T08:30").contains("must be in order of time")
+expect refusal("T14:00", "T12:30").contains("must be in order of time")
+expect refusal("T09:00:00Z", "T09:00:00").contains("booked[0].arrives")
+expect refusal("[2]", "[3]").contains("replaces a crossing that wasn't booked")
+expect refusal("[2]", "[0]").contains("replaces[0]")
+expect refusal("[2]", "[]").contains("must name a booked crossing")
+expect refusal(": 10", ": -10").contains("can't be negative")
+expect refusal(": 10", ": 10.001").contains("passage_fare")
+expect refusal(`"A"`, `" "`).contains("can't be blank")

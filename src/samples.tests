@@ -1,0 +1,41 @@
+// A policy, and short ways to write a journey, for the other tests.
+import json
+import time
+import ./journey { Crossing, Leg, Sailing }
+import ./policy { Policy }
+
+const policy_json: [u8] = embed "../examples/policy.json"
+
+pub fn sample_policy() -> Policy { json.decode_strict<Policy>(policy_json) }
+
+pub fn at(timestamp: Str) -> Moment { time.parse(timestamp) else panic("a test's time is valid") }
+
+// Takes two hours.
+pub fn dover_calais() -> Crossing {
+  Crossing {
+    from_port: "Dover",
+    to_port: "Calais",
+    departs: at("2027-03-01T08:00:00Z"),
+    arrives: at("2027-03-01T11:00:00+01:00"),
+    passage_fare: 100,
+  }
+}
+
+// The booked crossing, sailed as promised but for the delay.
+pub fn sailing_of(crossing: Crossing, late: Duration = 0s) -> Sailing {
+  Sailing {
+    replaces: [1],
+    from_port: crossing.from_port,
+    to_port: crossing.to_port,
+    departs: crossing.departs + late,
+    arrives: crossing.arrives + late,
+  }
+}
+
+pub fn sailed(crossing: Crossing, sailing: Sailing) -> Leg {
+  Leg { booked: [crossing], traveled: :sailed([sailing]) }
+}
+
+pub fn delayed(crossing: Crossing, late: Duration) -> Leg {
+  sailed(crossing, sailing_of(crossing, late))
+}
