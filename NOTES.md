@@ -23,3 +23,7 @@ SPEC.md is a short brief. These answers are ours, and the owner may want others.
 7. If the tables lack something that my award depends on, I get an error and not a guess.
 
 ## Other rules
+- A booked crossing that no sailing replaced counts as canceled, even if the party got through.
+- A leg that the line left unfinished is `canceled`, and the crossings already made are refunded too.
+- Each item is rounded to the cent by itself, and half a cent goes to the traveler.
+- An amount that doesn't fit in 64 bits of cents is an error.

@@ -1,4 +1,14 @@
 {
+  "delay_bands": [
+    { "trips_up_to_minutes": 240, "min_delay_minutes": 60, "percent": 25 },
+    { "trips_up_to_minutes": 240, "min_delay_minutes": 121, "percent": 50 },
+    { "trips_up_to_minutes": 480, "min_delay_minutes": 120, "percent": 25 },
+    { "trips_up_to_minutes": 480, "min_delay_minutes": 241, "percent": 50 },
+    { "trips_up_to_minutes": 1440, "min_delay_minutes": 180, "percent": 25 },
+    { "trips_up_to_minutes": 1440, "min_delay_minutes": 361, "percent": 50 },
+    { "min_delay_minutes": 360, "percent": 25 },
+    { "min_delay_minutes": 721, "percent": 50 }
+  ],
   "roads": {
     "Calais": { "Dunkirk": { "km": 45, "minutes": 40 } },
     "Dover": { "Newhaven": { "km": 125, "minutes": 120 } },

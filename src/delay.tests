@@ -1,6 +1,6 @@
 import ./journey { Crossing, Sailing }
 import ./policy { NotInPolicy }
-import ./samples { at, delayed, dover_calais, sailed, sailing_of, sample_policy }
+import ./samples { at, calais_rosslare, delayed, dover_calais, sailed, sailing_of, sample_policy }
 
 fn late_by(late: Duration) -> Size? { minutes_late(sample_policy(), delayed(dover_calais(), late)) }
 
@@ -38,14 +38,7 @@ test "a road that the policy lacks is an error" {
 
 test "only the last arrival of a connection counts" {
   first = dover_calais()
-  second = Crossing {
-    ..first,
-    from_port: "Calais",
-    to_port: "Rosslare",
-    departs: first.arrives + 3h,
-    arrives: first.arrives + 20h,
-  }
-
+  second = calais_rosslare()
   sailings: List<Sailing> = [
     sailing_of(first, 2h),
     Sailing { ..sailing_of(second, 5m), replaces: [2] },

@@ -8,6 +8,9 @@ pub type Name = Text where not it.is_blank(), "can't be blank"
 // A booked crossing's position in its leg, counting from 1.
 pub type CrossingNumber = Int where it >= 1
 
+// The parts of a crossing's fare.
+pub type Part = passage
+
 // One crossing as it was first promised, with what the whole party paid for it.
 pub data Crossing is Json {
   from_port: Name,
@@ -55,3 +58,16 @@ fn replaces_only_booked(traveled: Traveled, crossing_count: Size) -> Bool {
 pub fn Leg.first_crossing(self) -> read Crossing { @booked[0] }
 
 pub fn Leg.last_crossing(self) -> read Crossing { @booked[@booked.size - 1] }
+
+// The people on one booking.
+pub data Party { reference: Name, outward: Leg, return_leg: Leg? = none }
+  where is_in_order(outward, return_leg), "the return leaves before the outward leg arrives"
+
+pub Party is Json { return_leg as "return" }
+
+fn is_in_order(outward: Leg, return_leg: Leg?) -> Bool {
+  back = return_leg else return true
+  if back.first_crossing().departs < outward.last_crossing().arrives { return false }
+  (:sailed(there), :sailed(home)) = (outward.traveled, back.traveled) else return true
+  there[there.size - 1].arrives <= home[0].departs
+}

@@ -30,3 +30,15 @@ expect refusal("[2]", "[]").contains("must name a booked crossing")
 expect refusal(": 10", ": -10").contains("can't be negative")
 expect refusal(": 10", ": 10.001").contains("passage_fare")
 expect refusal(`"A"`, `" "`).contains("can't be blank")
+
+fn round_trip_json(back: Str) -> Text {
+  `{"reference": "X", "outward": ` + leg_json + `, "return": ` + back + `}`
+}
+
+test "a return can't leave before the outward leg arrives, as booked or as traveled" {
+  next_day = leg_json.replace("03-01", "03-02")
+  expect json.decode_strict<Party>(round_trip_json(next_day)).return_leg is not none
+
+  too_early = next_day.replace(each("03-02T08", "03-02T12"), "03-01T10")
+  expect json.decode_strict<Party>(round_trip_json(too_early)) fails json.Error { .. }
+}

@@ -2,3 +2,32 @@
 
 pub type Money = Decimal(2)
 pub type Amount = Money where it >= 0, "can't be negative"
+
+pub data TooLarge {}
+
+pub TooLarge is Shown {
+  fn text(self) -> LogLine { "an amount is too large to work out" }
+}
+
+pub fn add(a: Amount, b: Amount) -> Amount { a.checked_add(b) else fail TooLarge {} }
+
+// A fraction from nothing to the whole.
+pub data Share { part: Int, whole: Int } where 0 <= part <= whole, whole > 0
+
+pub const nothing = Share { part: 0, whole: 1 }
+pub const everything = Share { part: 1, whole: 1 }
+
+pub type Percent = Int where 0 <= it <= 100
+
+pub fn percent(part: Percent) -> Share { Share { part, whole: 100 } }
+
+// Rounds to the nearest cent, and half a cent goes to the traveler.
+pub fn Share.of(self, amount: Amount) -> Amount {
+  claim result <= amount
+
+  amount.mul_div(@part, @whole, :half_up) else never
+}
+
+expect percent(25).of(0.02) == 0.01
+expect percent(25).of(0.01) == 0
+expect everything.of(Money.units(Int.max_value())) == Money.units(Int.max_value())

@@ -1,10 +1,22 @@
 // The line's compensation tables.
 import json { Json }
 import ./journey { Name }
+import ./money { Percent }
 
 pub data Policy is Json {
+  delay_bands: List<DelayBand>,
+
   // By the port at one end and then the other. One entry serves both ways, unless both are listed.
   roads: Map<Text, Map<Text, Road>> = Map(),
+}
+
+pub type Threshold = Int where it >= 1
+
+// A delay of this much, on a leg that was booked to take no longer than this, earns this refund.
+pub data DelayBand is Json {
+  trips_up_to_minutes: Size? = none,
+  min_delay_minutes: Threshold,
+  percent: Percent,
 }
 
 pub data Road is Json { km: u32, minutes: u32 }
@@ -25,4 +37,19 @@ pub fn Policy.road(self, from_port: Name, to_port: Name) -> Road {
   if @roads.get(from_port) is some(onward) and onward.get(to_port) is some(road) { return road }
   if @roads.get(to_port) is some(back) and back.get(from_port) is some(road) { return road }
   fail NotInPolicy.road(from_port, to_port)
+}
+
+fn DelayBand.applies(self, trip_minutes: Int, minutes_late: Size) -> Bool {
+  if @trips_up_to_minutes is some(longest) and trip_minutes > longest { return false }
+  minutes_late >= @min_delay_minutes
+}
+
+// The best band counts, so the order of the table doesn't matter.
+pub fn Policy.delay_percent(self, trip_minutes: Int, minutes_late: Size) -> Percent {
+  var best: Percent = 0
+  for band in @delay_bands {
+    if band.applies(trip_minutes, minutes_late) { best = max(best, band.percent) }
+  }
+
+  best
 }

@@ -1,7 +1,7 @@
 // A policy, and short ways to write a journey, for the other tests.
 import json
 import time
-import ./journey { Crossing, Leg, Sailing }
+import ./journey { Crossing, Leg, Party, Sailing }
 import ./policy { Policy }
 
 const policy_json: [u8] = embed "../examples/policy.json"
@@ -18,6 +18,28 @@ pub fn dover_calais() -> Crossing {
     departs: at("2027-03-01T08:00:00Z"),
     arrives: at("2027-03-01T11:00:00+01:00"),
     passage_fare: 100,
+  }
+}
+
+// Leaves ten hours after `dover_calais` arrives.
+pub fn calais_dover() -> Crossing {
+  Crossing {
+    from_port: "Calais",
+    to_port: "Dover",
+    departs: at("2027-03-01T21:00:00+01:00"),
+    arrives: at("2027-03-01T22:00:00Z"),
+    passage_fare: 80,
+  }
+}
+
+// Connects with `dover_calais`, for a trip of 22 hours.
+pub fn calais_rosslare() -> Crossing {
+  Crossing {
+    from_port: "Calais",
+    to_port: "Rosslare",
+    departs: at("2027-03-01T14:00:00+01:00"),
+    arrives: at("2027-03-02T06:00:00Z"),
+    passage_fare: 200,
   }
 }
 
@@ -38,4 +60,10 @@ pub fn sailed(crossing: Crossing, sailing: Sailing) -> Leg {
 
 pub fn delayed(crossing: Crossing, late: Duration) -> Leg {
   sailed(crossing, sailing_of(crossing, late))
+}
+
+pub fn one_way(outward: Leg) -> Party { Party { reference: "A1", outward } }
+
+pub fn round_trip(outward: Leg, return_leg: Leg) -> Party {
+  Party { ..one_way(outward), return_leg }
 }

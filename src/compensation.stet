@@ -1,0 +1,37 @@
+// Works out what a ferry line owes a party after changing its journey. Start with `assess`.
+import json { Json }
+import ./delay
+import ./item { Item }
+import ./journey { Leg, Name, Party }
+import ./money { Amount }
+import ./policy { Policy }
+import ./refunds
+
+pub data LegAward is Json {
+  minutes_late: Size?,  // This is none if the party didn't get there.
+  items: List<Item>,
+}
+
+pub data Award is Json { reference: Name, outward: LegAward, return_leg: LegAward?, total: Amount }
+
+// Fails if the policy lacks something that the journey needs, or if an amount overflows.
+pub fn assess(policy: Policy, party: Party) -> Award {
+  outward = assess_leg(policy, party.outward)
+  return_leg = party.return_leg.map(leg => assess_leg(policy, leg))
+  total = money.add(
+    total_of(outward.items),
+    if return_leg is some(leg) { total_of(leg.items) } else { 0 },
+  )
+  Award { reference: party.reference, outward, return_leg, total }
+}
+
+fn assess_leg(policy: Policy, leg: Leg) -> LegAward {
+  minutes_late = delay.minutes_late(policy, leg)
+  LegAward { minutes_late, items: refunds.refund_leg(policy, leg, minutes_late) }
+}
+
+fn total_of(items: [Item]) -> Amount {
+  var total: Amount = 0
+  for item in items { total = money.add(total, item.amount) }
+  total
+}

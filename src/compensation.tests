@@ -1,0 +1,59 @@
+import ./journey { Crossing, Sailing }
+import ./money { Money, TooLarge }
+import ./samples {
+  calais_dover, calais_rosslare, delayed, dover_calais, one_way, round_trip, sailing_of,
+  sample_policy,
+}
+
+// Each item as a short line, such as "delay 1 passage 25.00".
+fn lines(award: LegAward) -> List<Text> {
+  award.items.map(item => "{item.kind} {item.about.crossing} {item.about.part} {item.amount}")
+}
+
+fn items_for(leg: Leg) -> List<Text> { lines(assess(sample_policy(), one_way(leg)).outward) }
+
+test "a delay earns its band from that band's first minute" {
+  expect items_for(delayed(dover_calais(), 1h - 1s)) == []
+  expect items_for(delayed(dover_calais(), 1h)) == ["delay 1 passage 25.00"]
+  expect items_for(delayed(dover_calais(), 2h)) == ["delay 1 passage 25.00"]
+  expect items_for(delayed(dover_calais(), 121m)) == ["delay 1 passage 50.00"]
+}
+
+test "a longer trip needs a longer delay" {
+  four_hours = Crossing { ..dover_calais(), arrives: dover_calais().departs + 4h }
+  longer = Crossing { ..four_hours, arrives: four_hours.arrives + 1m }
+  expect items_for(delayed(four_hours, 1h)) == ["delay 1 passage 25.00"]
+  expect items_for(delayed(longer, 1h)) == []
+  expect items_for(delayed(longer, 2h)) == ["delay 1 passage 25.00"]
+}
+
+test "a canceled leg is refunded, and an unused one isn't" {
+  expect items_for(Leg { booked: [dover_calais()], traveled: :canceled })
+    == ["canceled 1 passage 100.00"]
+  expect items_for(Leg { booked: [dover_calais()], traveled: :unused }) == []
+}
+
+test "a direct ship replaces a connection, and the delay counts on both fares" {
+  direct = Sailing { ..sailing_of(calais_rosslare(), 3h), from_port: "Dover", replaces: [1, 2] }
+  leg = Leg { booked: [dover_calais(), calais_rosslare()], traveled: :sailed([direct]) }
+  expect items_for(leg) == ["delay 1 passage 25.00", "delay 2 passage 50.00"]
+}
+
+test "a crossing that's refunded in full earns nothing more for the delay" {
+  second = Sailing { ..sailing_of(calais_rosslare(), 3h), replaces: [2] }
+  leg = Leg { booked: [dover_calais(), calais_rosslare()], traveled: :sailed([second]) }
+  expect items_for(leg) == ["canceled 1 passage 100.00", "delay 2 passage 50.00"]
+}
+
+test "each leg has its own delay, and the total covers both" {
+  party = round_trip(delayed(dover_calais(), 1h), delayed(calais_dover(), 3h))
+  award = assess(sample_policy(), party)
+  expect award.outward.minutes_late == 60 and award.return_leg?.minutes_late == 180
+  expect award.total == 65
+}
+
+test "a total that doesn't fit is an error" {
+  priceless = Crossing { ..dover_calais(), passage_fare: Money.units(Int.max_value()) }
+  party = round_trip(Leg { booked: [priceless], traveled: :canceled }, delayed(calais_dover(), 3h))
+  expect assess(sample_policy(), party) fails TooLarge {}
+}
