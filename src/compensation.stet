@@ -3,8 +3,8 @@ import json { Json }
 import ./delay
 import ./item { Item }
 import ./journey { Leg, Name, Party }
-import ./money { Amount }
-import ./policy { Policy }
+import ./money { Amount, TooLarge }
+import ./policy { NotInPolicy, Policy }
 import ./refunds
 
 pub data LegAward is Json {
@@ -23,6 +23,43 @@ pub fn assess(policy: Policy, party: Party) -> Award {
     if return_leg is some(leg) { total_of(leg.items) } else { 0 },
   )
   Award { reference: party.reference, outward, return_leg, total }
+}
+
+// Why `assess_all` gave no awards.
+pub data Refusal { reference: Name, reason: Reason }
+
+pub type Reason = listed_twice | not_in_policy(NotInPolicy) | too_large
+
+pub Refusal is Shown {
+  fn text(self) -> Text {
+    match @reason {
+      :listed_twice => "party {@reference}: it's listed twice"
+      :not_in_policy(missing) => "party {@reference}: {missing}"
+      :too_large => "party {@reference}: {TooLarge {}}"
+    }
+  }
+}
+
+// Returns an award for each party, in order. A booking that's listed twice would be refunded twice,
+// so that's refused.
+pub fn assess_all(policy: Policy, parties: [Party]) -> List<Award> {
+  var awards = List<Award>(), seen = Set<Text>()
+  for party in parties {
+    reference = party.reference
+    if seen.has(reference) { fail Refusal { reference, reason: :listed_twice } }
+    seen.add(reference)
+
+    award = assess(policy, party) catch e {
+      fail match e {
+        NotInPolicy(missing) => Refusal { reference, reason: :not_in_policy(missing) }
+        TooLarge(_) => Refusal { reference, reason: :too_large }
+      }
+    }
+
+    awards.push(award)
+  }
+
+  awards
 }
 
 fn assess_leg(policy: Policy, leg: Leg) -> LegAward {
