@@ -27,3 +27,6 @@ SPEC.md is a short brief. These answers are ours, and the owner may want others.
 - A leg that the line left unfinished is `canceled`, and the crossings already made are refunded too.
 - Each item is rounded to the cent by itself, and half a cent goes to the traveler.
 - An amount that doesn't fit in 64 bits of cents is an error.
+- Where several ships replaced one crossing, the cabin is judged on the longest, and on the worst of
+  equally long ones. The vehicle's fare is refunded if any of them left it behind.
+- A better cabin than the booked one costs the party nothing.

@@ -9,6 +9,7 @@
     { "min_delay_minutes": 360, "percent": 25 },
     { "min_delay_minutes": 721, "percent": 50 }
   ],
+  "cabin_values": { "suite": 300, "outside": 150, "inside": 100, "seat": 15 },
   "roads": {
     "Calais": { "Dunkirk": { "km": 45, "minutes": 40 } },
     "Dover": { "Newhaven": { "km": 125, "minutes": 120 } },

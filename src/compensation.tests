@@ -2,7 +2,7 @@ import ./journey { Crossing, Sailing }
 import ./money { Money, TooLarge }
 import ./samples {
   calais_dover, calais_rosslare, delayed, dover_calais, one_way, round_trip, sailing_of,
-  sample_policy,
+  sample_policy, sailed, with_cabin, with_car,
 }
 
 // Each item as a short line, such as "delay 1 passage 25.00".
@@ -56,4 +56,55 @@ test "a total that doesn't fit is an error" {
   priceless = Crossing { ..dover_calais(), passage_fare: Money.units(Int.max_value()) }
   party = round_trip(Leg { booked: [priceless], traveled: :canceled }, delayed(calais_dover(), 3h))
   expect assess(sample_policy(), party) fails TooLarge {}
+}
+
+fn items_in_cabin(cabin_grade: Name?, late: Duration = 0s) -> List<Text> {
+  crossing = with_cabin(dover_calais())
+  items_for(sailed(crossing, Sailing { ..sailing_of(crossing, late), cabin_grade }))
+}
+
+test "a lesser cabin is refunded by the share of its value that was lost" {
+  expect items_in_cabin("suite") == []
+  expect items_in_cabin("outside") == []
+  expect items_in_cabin("inside") == ["cabin 1 cabin 30.00"]
+  expect items_in_cabin(none) == ["cabin 1 cabin 90.00"]
+  expect items_in_cabin("hammock") fails NotInPolicy.cabin_grade("hammock")
+}
+
+test "a delay refunds a share of what's left of the cabin's fare" {
+  expect items_in_cabin("inside", 3h)
+    == ["delay 1 passage 50.00", "cabin 1 cabin 30.00", "delay 1 cabin 30.00"]
+  expect items_in_cabin(none, 3h) == ["delay 1 passage 50.00", "cabin 1 cabin 90.00"]
+}
+
+// One booked crossing, made in two ships. The first takes half an hour, and only it has the cabin.
+fn detour(second_length: Duration, second_carries: Bool) -> Leg {
+  crossing = with_car(with_cabin(dover_calais()))
+  change = crossing.departs + 30m
+  first = Sailing { ..sailing_of(crossing), to_port: "Ramsgate", arrives: change }
+  second = Sailing {
+    ..sailing_of(crossing),
+    from_port: "Ramsgate",
+    departs: change,
+    arrives: change + second_length,
+    cabin_grade: none,
+    carried_vehicle: second_carries,
+  }
+
+  Leg { booked: [crossing], traveled: :sailed([first, second]) }
+}
+
+test "on a detour, the cabin is judged on the longest ship, and a tie goes to the party" {
+  expect items_for(detour(29m, true)) == []
+  expect items_for(detour(each(30m, 31m), true)) == ["cabin 1 cabin 90.00"]
+}
+
+test "a vehicle that any ship left behind is refunded" {
+  expect items_for(detour(29m, false)) == ["vehicle 1 vehicle 60.00"]
+}
+
+test "a canceled crossing's cabin and vehicle are refunded once" {
+  leg = Leg { booked: [with_car(with_cabin(dover_calais()))], traveled: :canceled }
+  expect items_for(leg)
+    == ["canceled 1 passage 100.00", "canceled 1 cabin 90.00", "canceled 1 vehicle 60.00"]
 }

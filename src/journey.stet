@@ -9,7 +9,9 @@ pub type Name = Text where not it.is_blank(), "can't be blank"
 pub type CrossingNumber = Int where it >= 1
 
 // The parts of a crossing's fare.
-pub type Part = passage
+pub type Part = passage | cabin | vehicle
+
+pub data Cabin is Json { grade: Name, fare: Amount }
 
 // One crossing as it was first promised, with what the whole party paid for it.
 pub data Crossing is Json {
@@ -18,6 +20,8 @@ pub data Crossing is Json {
   departs: Moment,
   arrives: Moment,
   passage_fare: Amount,
+  cabin: Cabin? = none,
+  vehicle_fare: Amount? = none,  // This is none for a party on foot.
 } where departs < arrives, "must arrive after it departs"
 
 // One ship that the party really took.
@@ -27,6 +31,8 @@ pub data Sailing is Json {
   to_port: Name,
   departs: Moment,
   arrives: Moment,
+  cabin_grade: Name? = none,
+  carried_vehicle: Bool = false,
 } where departs < arrives, "must arrive after it departs"
 
 // The booked crossings that a sailing stood in for. A direct ship may replace several, and a detour
@@ -53,6 +59,14 @@ pub data Leg is Json { booked: Crossings, traveled: Traveled }
 fn replaces_only_booked(traveled: Traveled, crossing_count: Size) -> Bool {
   :sailed(sailings) = traveled else return true
   sailings.all(sailing => sailing.replaces.all(number => number <= crossing_count))
+}
+
+pub fn Crossing.fare(self, part: Part) -> Amount {
+  match part {
+    :passage => @passage_fare
+    :cabin => @cabin?.fare else 0
+    :vehicle => @vehicle_fare else 0
+  }
 }
 
 pub fn Leg.first_crossing(self) -> read Crossing { @booked[0] }

@@ -6,28 +6,32 @@ import ./money { Percent }
 pub data Policy is Json {
   delay_bands: List<DelayBand>,
 
+  // What each grade of cabin is worth, compared with the others. Only the ratios matter.
+  cabin_values: Map<Text, Positive> = Map(),
+
   // By the port at one end and then the other. One entry serves both ways, unless both are listed.
   roads: Map<Text, Map<Text, Road>> = Map(),
 }
 
-pub type Threshold = Int where it >= 1
+pub type Positive = Int where it >= 1
 
 // A delay of this much, on a leg that was booked to take no longer than this, earns this refund.
 pub data DelayBand is Json {
   trips_up_to_minutes: Size? = none,
-  min_delay_minutes: Threshold,
+  min_delay_minutes: Positive,
   percent: Percent,
 }
 
 pub data Road is Json { km: u32, minutes: u32 }
 
 // Something that an award depends on, and that the tables don't have.
-pub type NotInPolicy = road(from_port: Name, to_port: Name)
+pub type NotInPolicy = road(from_port: Name, to_port: Name) | cabin_grade(Name)
 
 pub NotInPolicy is Shown {
   fn text(self) -> Text {
     match self {
       :road(from_port, to_port) => "the policy has no road between {from_port} and {to_port}"
+      :cabin_grade(grade) => "the policy has no value for the cabin grade {grade}"
     }
   }
 }
@@ -37,6 +41,10 @@ pub fn Policy.road(self, from_port: Name, to_port: Name) -> Road {
   if @roads.get(from_port) is some(onward) and onward.get(to_port) is some(road) { return road }
   if @roads.get(to_port) is some(back) and back.get(from_port) is some(road) { return road }
   fail NotInPolicy.road(from_port, to_port)
+}
+
+pub fn Policy.cabin_value(self, grade: Name) -> Positive {
+  @cabin_values.get(grade) else fail NotInPolicy.cabin_grade(grade)
 }
 
 fn DelayBand.applies(self, trip_minutes: Int, minutes_late: Size) -> Bool {

@@ -1,7 +1,7 @@
 // Refunds of the fare. Every one goes through `refund_part`, which keeps them from overlapping.
 import ./delay
 import ./item { FarePart, Item, Kind }
-import ./journey { CrossingNumber, Leg }
+import ./journey { Crossing, CrossingNumber, Leg, Part, Sailing }
 import ./money { Amount, Share, everything, nothing, percent }
 import ./policy { Policy }
 
@@ -23,13 +23,54 @@ fn refund_part(about: FarePart, paid: Amount, grounds: [Ground]) -> List<Item> {
   items
 }
 
-// A crossing is also canceled if the party got through without any ship in its place.
-fn is_canceled(leg: Leg, number: CrossingNumber) -> Bool {
-  match leg.traveled {
-    :sailed(sailings) => not sailings.any(sailing => sailing.replaces.has(number))
-    :canceled => true
-    :unused => false
+// Returns the ships that the party took in place of a booked crossing.
+fn replacements(leg: Leg, number: CrossingNumber) -> List<Sailing> {
+  :sailed(sailings) = leg.traveled else return []
+  sailings.filter(sailing => sailing.replaces.has(number))
+}
+
+// Where several ships replaced one, the cabin is judged on the longest, since a short hop needs
+// none. Of equally long ones, the worst cabin counts.
+fn cabin_lost(policy: Policy, crossing: Crossing, sailings: [Sailing]) -> Share {
+  cabin = crossing.cabin else return nothing
+  booked = policy.cabin_value(cabin.grade)
+  var given = 0, longest = 0s
+  for sailing in sailings {
+    value = if sailing.cabin_grade is some(grade) { policy.cabin_value(grade) } else { 0 }
+    length = sailing.arrives - sailing.departs
+    if length > longest or (length == longest and value < given) {
+      given = value
+      longest = length
+    }
   }
+
+  if given < booked { Share { part: booked - given, whole: booked } } else { nothing }
+}
+
+fn all_if(condition: Bool) -> Share {
+  if condition { everything } else { nothing }
+}
+
+// The grounds for refunding one part of a crossing's fare, in the order that they take their
+// shares.
+fn grounds_for(policy: Policy, leg: Leg, about: FarePart, delay_share: Share) -> List<Ground> {
+  if leg.traveled is :unused { return [] }
+
+  sailings = replacements(leg, about.crossing)
+  var grounds: List<Ground> = [Ground { kind: :canceled, share: all_if(sailings.is_empty()) }]
+  match about.part {
+    :passage => {}
+    :cabin => {
+      share = cabin_lost(policy, leg.booked[about.crossing - 1], sailings)
+      grounds.push(Ground { kind: :cabin, share })
+    }
+    :vehicle => {
+      is_lost = sailings.is_empty() or sailings.any(sailing => not sailing.carried_vehicle)
+      grounds.push(Ground { kind: :vehicle, share: all_if(is_lost) })
+    }
+  }
+
+  grounds + [Ground { kind: :delay, share: delay_share }]
 }
 
 pub fn refund_leg(policy: Policy, leg: Leg, minutes_late: Size?) -> List<Item> {
@@ -38,19 +79,10 @@ pub fn refund_leg(policy: Policy, leg: Leg, minutes_late: Size?) -> List<Item> {
 
   var items = List<Item>()
   for at, crossing in leg.booked {
-    number = at + 1
-    grounds = [
-      Ground {
-        kind: :canceled,
-        share: if is_canceled(leg, number) { everything } else { nothing },
-      },
-      Ground { kind: :delay, share: delay_share },
-    ]
-    items += refund_part(
-      FarePart { crossing: number, part: :passage },
-      crossing.passage_fare,
-      grounds,
-    )
+    for part in Part.all {
+      about = FarePart { crossing: at + 1, part }
+      items += refund_part(about, crossing.fare(part), grounds_for(policy, leg, about, delay_share))
+    }
   }
 
   items

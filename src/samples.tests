@@ -1,7 +1,7 @@
 // A policy, and short ways to write a journey, for the other tests.
 import json
 import time
-import ./journey { Crossing, Leg, Party, Sailing }
+import ./journey { Cabin, Crossing, Leg, Party, Sailing }
 import ./policy { Policy }
 
 const policy_json: [u8] = embed "../examples/policy.json"
@@ -20,6 +20,12 @@ pub fn dover_calais() -> Crossing {
     passage_fare: 100,
   }
 }
+
+pub fn with_cabin(crossing: Crossing) -> Crossing {
+  Crossing { ..crossing, cabin: Cabin { grade: "outside", fare: 90 } }
+}
+
+pub fn with_car(crossing: Crossing) -> Crossing { Crossing { ..crossing, vehicle_fare: 60 } }
 
 // Leaves ten hours after `dover_calais` arrives.
 pub fn calais_dover() -> Crossing {
@@ -51,6 +57,8 @@ pub fn sailing_of(crossing: Crossing, late: Duration = 0s) -> Sailing {
     to_port: crossing.to_port,
     departs: crossing.departs + late,
     arrives: crossing.arrives + late,
+    cabin_grade: crossing.cabin?.grade,
+    carried_vehicle: crossing.vehicle_fare is not none,
   }
 }
 
