@@ -9,6 +9,11 @@
     { "min_delay_minutes": 360, "percent": 25 },
     { "min_delay_minutes": 721, "percent": 50 }
   ],
+  "causes": {
+    "breakdown": [],
+    "storm": ["delay"],
+    "port_closure": ["delay", "vehicle"]
+  },
   "cabin_values": { "suite": 300, "outside": 150, "inside": 100, "seat": 15 },
   "roads": {
     "Calais": { "Dunkirk": { "km": 45, "minutes": 40 } },

@@ -64,7 +64,8 @@ pub fn assess_all(policy: Policy, parties: [Party]) -> List<Award> {
 
 fn assess_leg(policy: Policy, leg: Leg) -> LegAward {
   minutes_late = delay.minutes_late(policy, leg)
-  LegAward { minutes_late, items: refunds.refund_leg(policy, leg, minutes_late) }
+  excused = policy.excused_kinds(leg.causes)
+  LegAward { minutes_late, items: refunds.refund_leg(policy, leg, minutes_late, excused) }
 }
 
 fn total_of(items: [Item]) -> Amount {

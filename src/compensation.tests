@@ -7,7 +7,10 @@ import ./samples {
 
 // Each item as a short line, such as "delay 1 passage 25.00".
 fn lines(award: LegAward) -> List<Text> {
-  award.items.map(item => "{item.kind} {item.about.crossing} {item.about.part} {item.amount}")
+  award.items.map(item => {
+    line = "{item.kind} {item.about.crossing} {item.about.part} {item.amount}"
+    if item.cut is some(cut) { "{line} of {item.worth}, {cut}" } else { line }
+  })
 }
 
 fn items_for(leg: Leg) -> List<Text> { lines(assess(sample_policy(), one_way(leg)).outward) }
@@ -107,4 +110,44 @@ test "a canceled crossing's cabin and vehicle are refunded once" {
   leg = Leg { booked: [with_car(with_cabin(dover_calais()))], traveled: :canceled }
   expect items_for(leg)
     == ["canceled 1 passage 100.00", "canceled 1 cabin 90.00", "canceled 1 vehicle 60.00"]
+}
+
+// Three hours late, in a lesser cabin.
+fn rough_leg(causes: [Name]) -> Leg {
+  crossing = with_cabin(dover_calais())
+  Leg { ..sailed(crossing, Sailing { ..sailing_of(crossing, 3h), cabin_grade: "inside" }), causes }
+}
+
+test "a storm excuses the delay, and not the cabin" {
+  expect items_for(rough_leg(["storm"])) == [
+    "delay 1 passage 0.00 of 50.00, excused",
+    "cabin 1 cabin 30.00",
+    "delay 1 cabin 0.00 of 30.00, excused",
+  ]
+}
+
+test "a kind is excused only if every cause excuses it" {
+  expect items_for(rough_leg(["storm", "breakdown"])) == items_for(rough_leg([]))
+  expect items_for(rough_leg(["breakdown", "storm"])) == items_for(rough_leg([]))
+  expect items_for(rough_leg(["port_closure", "storm"])) == items_for(rough_leg(["storm"]))
+}
+
+test "a cause that the policy doesn't list is an error" {
+  expect items_for(rough_leg(["breakdown", "Storm"])) fails NotInPolicy.cause("Storm")
+}
+
+test "one leg's cause doesn't excuse the other leg" {
+  party = round_trip(rough_leg(["storm"]), delayed(calais_dover(), 1h))
+  expect assess(sample_policy(), party).total == 30 + 20
+}
+
+test "an excused cancellation leaves the refund for the lost cabin" {
+  var tables = sample_policy()
+  tables.causes["war"] = [:canceled]
+  leg = Leg { booked: [with_cabin(dover_calais())], traveled: :canceled, causes: ["war"] }
+  expect lines(assess(tables, one_way(leg)).outward) == [
+    "canceled 1 passage 0.00 of 100.00, excused",
+    "canceled 1 cabin 0.00 of 90.00, excused",
+    "cabin 1 cabin 90.00",
+  ]
 }

@@ -8,4 +8,14 @@ pub type Kind = canceled | cabin | vehicle | delay
 
 pub data FarePart { crossing: CrossingNumber, part: Part }
 
-pub data Item is Json { kind: Kind, about: FarePart, amount: Amount }
+// Why an item is awarded less than it's worth.
+pub type Cut = excused
+
+// An item that's cut is still listed, so that the party can see why.
+pub data Item is Json { kind: Kind, about: FarePart, worth: Amount, amount: Amount, cut: Cut? }
+
+// Awards all that the item is worth, or nothing if its kind is excused.
+pub fn Item.new(kind: Kind, take about: FarePart, worth: Amount, excused: [Kind]) -> Item {
+  if excused.has(kind) { return Item { kind, about, worth, amount: 0, cut: :excused } }
+  Item { kind, about, worth, amount: worth, cut: none }
+}

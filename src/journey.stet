@@ -53,7 +53,7 @@ pub type Traveled =
   | unused            // The crossings were there to take, and the party didn't take them.
 
 // The way out or the way back, with all of its connections.
-pub data Leg is Json { booked: Crossings, traveled: Traveled }
+pub data Leg is Json { booked: Crossings, traveled: Traveled, causes: List<Name> = [] }
   where replaces_only_booked(traveled, booked.size), "replaces a crossing that wasn't booked"
 
 fn replaces_only_booked(traveled: Traveled, crossing_count: Size) -> Bool {

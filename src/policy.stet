@@ -1,10 +1,14 @@
 // The line's compensation tables.
 import json { Json }
+import ./item { Kind }
 import ./journey { Name }
 import ./money { Percent }
 
 pub data Policy is Json {
   delay_bands: List<DelayBand>,
+
+  // Every cause that a leg may name, with the kinds of compensation that it excuses, if any.
+  causes: Map<Text, List<Kind>> = Map(),
 
   // What each grade of cabin is worth, compared with the others. Only the ratios matter.
   cabin_values: Map<Text, Positive> = Map(),
@@ -25,13 +29,14 @@ pub data DelayBand is Json {
 pub data Road is Json { km: u32, minutes: u32 }
 
 // Something that an award depends on, and that the tables don't have.
-pub type NotInPolicy = road(from_port: Name, to_port: Name) | cabin_grade(Name)
+pub type NotInPolicy = road(from_port: Name, to_port: Name) | cabin_grade(Name) | cause(Name)
 
 pub NotInPolicy is Shown {
   fn text(self) -> Text {
     match self {
       :road(from_port, to_port) => "the policy has no road between {from_port} and {to_port}"
       :cabin_grade(grade) => "the policy has no value for the cabin grade {grade}"
+      :cause(cause) => "the policy doesn't list the cause {cause}"
     }
   }
 }
@@ -45,6 +50,20 @@ pub fn Policy.road(self, from_port: Name, to_port: Name) -> Road {
 
 pub fn Policy.cabin_value(self, grade: Name) -> Positive {
   @cabin_values.get(grade) else fail NotInPolicy.cabin_grade(grade)
+}
+
+// A kind is excused only if every cause excuses it, so a storm doesn't cover for a breakdown on the
+// same leg. With no cause, nothing is excused.
+pub fn Policy.excused_kinds(self, causes: [Name]) -> List<Kind> {
+  if causes.is_empty() { return [] }
+
+  var kinds: List<Kind> = copy Kind.all
+  for cause in causes {
+    listed = @causes.get(cause) else fail NotInPolicy.cause(cause)
+    kinds.retain(kind => listed.has(kind))
+  }
+
+  kinds
 }
 
 fn DelayBand.applies(self, trip_minutes: Int, minutes_late: Size) -> Bool {

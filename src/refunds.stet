@@ -8,16 +8,18 @@ import ./policy { Policy }
 // A reason to refund a share of one part of a fare.
 data Ground { kind: Kind, share: Share }
 
-// Each ground gets its share of what the ones before it left.
-fn refund_part(about: FarePart, paid: Amount, grounds: [Ground]) -> List<Item> {
+// Each ground gets its share of what the ones before it left. An excused one takes nothing, so it
+// can't use up a fare that a later one would refund.
+fn refund_part(about: FarePart, paid: Amount, grounds: [Ground], excused: [Kind]) -> List<Item> {
   claim result.sum(item => item.amount) <= paid
 
   var items = List<Item>(), left = paid
   for ground in grounds {
-    amount = ground.share.of(left)
-    if amount == 0 { continue }
-    items.push(Item { kind: ground.kind, about, amount })
-    left -= amount
+    worth = ground.share.of(left)
+    if worth == 0 { continue }
+    refund = Item(ground.kind, about, worth, excused)
+    left -= refund.amount
+    items.push(refund)
   }
 
   items
@@ -73,7 +75,7 @@ fn grounds_for(policy: Policy, leg: Leg, about: FarePart, delay_share: Share) ->
   grounds + [Ground { kind: :delay, share: delay_share }]
 }
 
-pub fn refund_leg(policy: Policy, leg: Leg, minutes_late: Size?) -> List<Item> {
+pub fn refund_leg(policy: Policy, leg: Leg, minutes_late: Size?, excused: [Kind]) -> List<Item> {
   trip_minutes = delay.whole_minutes(leg.first_crossing().departs, leg.last_crossing().arrives)
   delay_share = percent(policy.delay_percent(trip_minutes, minutes_late else 0))
 
@@ -81,7 +83,8 @@ pub fn refund_leg(policy: Policy, leg: Leg, minutes_late: Size?) -> List<Item> {
   for at, crossing in leg.booked {
     for part in Part.all {
       about = FarePart { crossing: at + 1, part }
-      items += refund_part(about, crossing.fare(part), grounds_for(policy, leg, about, delay_share))
+      grounds = grounds_for(policy, leg, about, delay_share)
+      items += refund_part(about, crossing.fare(part), grounds, excused)
     }
   }
 
