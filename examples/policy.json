@@ -9,6 +9,7 @@
     { "min_delay_minutes": 360, "percent": 25 },
     { "min_delay_minutes": 721, "percent": 50 }
   ],
+  "pointless_return": { "min_delay_minutes": 90, "stay_lost_percent": 50 },
   "causes": {
     "breakdown": [],
     "storm": ["delay"],

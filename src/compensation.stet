@@ -1,9 +1,10 @@
 // Works out what a ferry line owes a party after changing its journey. Start with `assess`.
 import json { Json }
 import ./delay
-import ./item { Item }
+import ./item { Item, Kind }
 import ./journey { Leg, Name, Party }
 import ./money { Amount, TooLarge }
+import ./pointless { Verdict }
 import ./policy { NotInPolicy, Policy }
 import ./refunds
 
@@ -12,17 +13,55 @@ pub data LegAward is Json {
   items: List<Item>,
 }
 
-pub data Award is Json { reference: Name, outward: LegAward, return_leg: LegAward?, total: Amount }
+pub data Award {
+  reference: Name,
+  outward: LegAward,
+  return_verdict: Verdict?,  // This and `return_leg` are none for a one-way journey.
+  return_leg: LegAward?,
+  total: Amount,
+}
+
+pub Award is Json { return_leg as "return" }
 
 // Fails if the policy lacks something that the journey needs, or if an amount overflows.
 pub fn assess(policy: Policy, party: Party) -> Award {
-  outward = assess_leg(policy, party.outward)
-  return_leg = party.return_leg.map(leg => assess_leg(policy, leg))
+  excused = policy.excused_kinds(party.outward.causes)
+  outward = assess_leg(policy, party.outward, excused, is_pointless: false)
+
+  var return_verdict: Verdict? = none, return_leg: LegAward? = none
+  if party.return_leg is some(back) {
+    verdict = pointless.judge(policy.pointless_return, party.outward, back, outward.minutes_late)
+    excused_back = excused_on_return(excused, policy.excused_kinds(back.causes))
+    return_leg = assess_leg(policy, back, excused_back, verdict.is_pointless())
+    return_verdict = verdict
+  }
+
   total = money.add(
     total_of(outward.items),
     if return_leg is some(leg) { total_of(leg.items) } else { 0 },
   )
-  Award { reference: party.reference, outward, return_leg, total }
+  Award { reference: party.reference, outward, return_verdict, return_leg, total }
+}
+
+// It's the outward leg that makes a return pointless, so only its causes can excuse that.
+fn excused_on_return(by_outward: [Kind], by_return: [Kind]) -> List<Kind> {
+  Kind.all.filter(kind => if kind is :pointless_return {
+    by_outward.has(kind)
+  } else {
+    by_return.has(kind)
+  })
+}
+
+fn assess_leg(policy: Policy, leg: Leg, excused: [Kind], is_pointless: Bool) -> LegAward {
+  minutes_late = delay.minutes_late(policy, leg)
+  items = refunds.refund_leg(policy, leg, minutes_late, is_pointless, excused)
+  LegAward { minutes_late, items }
+}
+
+fn total_of(items: [Item]) -> Amount {
+  var total: Amount = 0
+  for item in items { total = money.add(total, item.amount) }
+  total
 }
 
 // Why `assess_all` gave no awards.
@@ -60,16 +99,4 @@ pub fn assess_all(policy: Policy, parties: [Party]) -> List<Award> {
   }
 
   awards
-}
-
-fn assess_leg(policy: Policy, leg: Leg) -> LegAward {
-  minutes_late = delay.minutes_late(policy, leg)
-  excused = policy.excused_kinds(leg.causes)
-  LegAward { minutes_late, items: refunds.refund_leg(policy, leg, minutes_late, excused) }
-}
-
-fn total_of(items: [Item]) -> Amount {
-  var total: Amount = 0
-  for item in items { total = money.add(total, item.amount) }
-  total
 }

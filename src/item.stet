@@ -4,7 +4,7 @@ import ./journey { CrossingNumber, Part }
 import ./money { Amount }
 
 // The kinds of compensation.
-pub type Kind = canceled | cabin | vehicle | delay
+pub type Kind = canceled | pointless_return | cabin | vehicle | delay
 
 pub data FarePart { crossing: CrossingNumber, part: Part }
 

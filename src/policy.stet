@@ -6,6 +6,7 @@ import ./money { Percent }
 
 pub data Policy is Json {
   delay_bands: List<DelayBand>,
+  pointless_return: PointlessReturn,
 
   // Every cause that a leg may name, with the kinds of compensation that it excuses, if any.
   causes: Map<Text, List<Kind>> = Map(),
@@ -25,6 +26,9 @@ pub data DelayBand is Json {
   min_delay_minutes: Positive,
   percent: Percent,
 }
+
+// A delay spoils the trip if it's at least this long, and takes at least this much of the stay.
+pub data PointlessReturn is Json { min_delay_minutes: Positive, stay_lost_percent: Percent }
 
 pub data Road is Json { km: u32, minutes: u32 }
 

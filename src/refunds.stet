@@ -55,11 +55,23 @@ fn all_if(condition: Bool) -> Share {
 
 // The grounds for refunding one part of a crossing's fare, in the order that they take their
 // shares.
-fn grounds_for(policy: Policy, leg: Leg, about: FarePart, delay_share: Share) -> List<Ground> {
-  if leg.traveled is :unused { return [] }
+fn grounds_for(
+  policy: Policy,
+  leg: Leg,
+  about: FarePart,
+  delay_share: Share,
+  is_pointless: Bool,
+) -> List<Ground> {
+  pointless = Ground {
+    kind: :pointless_return,
+    share: all_if(is_pointless and leg.traveled is not :sailed(_)),
+  }
+
+  if leg.traveled is :unused { return [pointless] }
 
   sailings = replacements(leg, about.crossing)
-  var grounds: List<Ground> = [Ground { kind: :canceled, share: all_if(sailings.is_empty()) }]
+  canceled = Ground { kind: :canceled, share: all_if(sailings.is_empty()) }
+  var grounds: List<Ground> = [canceled, pointless]
   match about.part {
     :passage => {}
     :cabin => {
@@ -75,7 +87,13 @@ fn grounds_for(policy: Policy, leg: Leg, about: FarePart, delay_share: Share) ->
   grounds + [Ground { kind: :delay, share: delay_share }]
 }
 
-pub fn refund_leg(policy: Policy, leg: Leg, minutes_late: Size?, excused: [Kind]) -> List<Item> {
+pub fn refund_leg(
+  policy: Policy,
+  leg: Leg,
+  minutes_late: Size?,
+  is_pointless: Bool,
+  excused: [Kind],
+) -> List<Item> {
   trip_minutes = delay.whole_minutes(leg.first_crossing().departs, leg.last_crossing().arrives)
   delay_share = percent(policy.delay_percent(trip_minutes, minutes_late else 0))
 
@@ -83,7 +101,7 @@ pub fn refund_leg(policy: Policy, leg: Leg, minutes_late: Size?, excused: [Kind]
   for at, crossing in leg.booked {
     for part in Part.all {
       about = FarePart { crossing: at + 1, part }
-      grounds = grounds_for(policy, leg, about, delay_share)
+      grounds = grounds_for(policy, leg, about, delay_share, is_pointless)
       items += refund_part(about, crossing.fare(part), grounds, excused)
     }
   }

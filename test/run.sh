@@ -18,7 +18,9 @@ expect_text() {
   grep -qF -- "$2" "$1" || { echo "expected '$2' in $1, but got: $(cat "$1")"; exit 1; }
 }
 
-echo '{"delay_bands": []}' > policy
+cat > policy <<'END'
+{"delay_bands": [], "pointless_return": {"min_delay_minutes": 90, "stay_lost_percent": 50}}
+END
 cat > parties <<'END'
 [{"reference": "A1", "outward": {"traveled": "canceled", "booked": [
   {"from_port": "Dover", "to_port": "Calais", "passage_fare": 99.5,
