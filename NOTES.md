@@ -34,3 +34,6 @@ SPEC.md is a short brief. These answers are ours, and the owner may want others.
   outward leg's doing, so only that leg's causes can excuse its refund.
 - An excused refund uses up none of the fare, so a later kind may pay more than it would have. A
   canceled crossing's cabin and vehicle count as lost, even if the cancellation is excused.
+- Extra driving is the road that the party drove, less the road between its booked crossings. A party
+  drives only where its vehicle is, and nothing is paid for driving on a leg that wasn't sailed.
+- Names of ports, grades and causes are compared exactly as they're spelled.

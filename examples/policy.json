@@ -16,6 +16,7 @@
     "port_closure": ["delay", "vehicle"]
   },
   "cabin_values": { "suite": 300, "outside": 150, "inside": 100, "seat": 15 },
+  "driving_per_km": 0.30,
   "roads": {
     "Calais": { "Dunkirk": { "km": 45, "minutes": 40 } },
     "Dover": { "Newhaven": { "km": 125, "minutes": 120 } },

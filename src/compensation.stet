@@ -7,6 +7,7 @@ import ./money { Amount, TooLarge }
 import ./pointless { Verdict }
 import ./policy { NotInPolicy, Policy }
 import ./refunds
+import ./roads
 
 pub data LegAward is Json {
   minutes_late: Size?,  // This is none if the party didn't get there.
@@ -55,7 +56,14 @@ fn excused_on_return(by_outward: [Kind], by_return: [Kind]) -> List<Kind> {
 fn assess_leg(policy: Policy, leg: Leg, excused: [Kind], is_pointless: Bool) -> LegAward {
   minutes_late = delay.minutes_late(policy, leg)
   items = refunds.refund_leg(policy, leg, minutes_late, is_pointless, excused)
+    + pay_driving(policy, leg, excused)
   LegAward { minutes_late, items }
+}
+
+fn pay_driving(policy: Policy, leg: Leg, excused: [Kind]) -> List<Item> {
+  km = roads.extra_km(policy, leg)
+  worth = money.at_rate(policy.driving_per_km, km)
+  if worth == 0 { [] } else { [Item(:driving, :extra_km(km), worth, excused)] }
 }
 
 fn total_of(items: [Item]) -> Amount {

@@ -8,7 +8,12 @@ import ./samples {
 // Each item as a short line, such as "delay 1 passage 25.00".
 fn lines(award: LegAward) -> List<Text> {
   award.items.map(item => {
-    line = "{item.kind} {item.about.crossing} {item.about.part} {item.amount}"
+    about = match item.about {
+      :fare(fare) => "{fare.crossing} {fare.part}"
+      :extra_km(km) => "{km} km"
+    }
+
+    line = "{item.kind} {about} {item.amount}"
     if item.cut is some(cut) { "{line} of {item.worth}, {cut}" } else { line }
   })
 }
@@ -222,4 +227,10 @@ test "only the outward leg's causes excuse a pointless return" {
     round_trip(Leg { ..outward, causes: ["war"] }, Leg { ..back, traveled: :unused, causes: [] })
   expect return_lines(assess(tables, party))
     == ["pointless_return 1 passage 0.00 of 80.00, excused"]
+}
+
+test "extra driving is paid by the kilometer, even in a storm" {
+  crossing = with_car(dover_calais())
+  leg = sailed(crossing, Sailing { ..sailing_of(crossing), to_port: "Dunkirk" })
+  expect items_for(Leg { ..leg, causes: ["storm"] }) == ["driving 45 km 13.50"]
 }

@@ -4,18 +4,20 @@ import ./journey { CrossingNumber, Part }
 import ./money { Amount }
 
 // The kinds of compensation.
-pub type Kind = canceled | pointless_return | cabin | vehicle | delay
+pub type Kind = canceled | pointless_return | cabin | vehicle | delay | driving
 
 pub data FarePart { crossing: CrossingNumber, part: Part }
+
+pub type Subject = fare(FarePart) | extra_km(Int)
 
 // Why an item is awarded less than it's worth.
 pub type Cut = excused
 
 // An item that's cut is still listed, so that the party can see why.
-pub data Item is Json { kind: Kind, about: FarePart, worth: Amount, amount: Amount, cut: Cut? }
+pub data Item is Json { kind: Kind, about: Subject, worth: Amount, amount: Amount, cut: Cut? }
 
 // Awards all that the item is worth, or nothing if its kind is excused.
-pub fn Item.new(kind: Kind, take about: FarePart, worth: Amount, excused: [Kind]) -> Item {
+pub fn Item.new(kind: Kind, take about: Subject, worth: Amount, excused: [Kind]) -> Item {
   if excused.has(kind) { return Item { kind, about, worth, amount: 0, cut: :excused } }
   Item { kind, about, worth, amount: worth, cut: none }
 }

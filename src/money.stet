@@ -2,6 +2,8 @@
 
 pub type Money = Decimal(2)
 pub type Amount = Money where it >= 0, "can't be negative"
+pub type Rate = Decimal(4) where it >= 0, "can't be negative"
+pub type Count = Int where it >= 0
 
 pub data TooLarge {}
 
@@ -10,6 +12,11 @@ pub TooLarge is Shown {
 }
 
 pub fn add(a: Amount, b: Amount) -> Amount { a.checked_add(b) else fail TooLarge {} }
+
+// Rounds as `Share.of` does.
+pub fn at_rate(rate: Rate, count: Count) -> Amount {
+  Money.units(rate.units).mul_div(count, 100, :half_up) else fail TooLarge {}
+}
 
 // A fraction from nothing to the whole.
 pub data Share { part: Int, whole: Int } where 0 <= part <= whole, whole > 0
@@ -31,3 +38,5 @@ pub fn Share.of(self, amount: Amount) -> Amount {
 expect percent(25).of(0.02) == 0.01
 expect percent(25).of(0.01) == 0
 expect everything.of(Money.units(Int.max_value())) == Money.units(Int.max_value())
+expect at_rate(0.305, 45) == 13.73
+expect at_rate(1000, Int.max_value()) fails TooLarge {}

@@ -2,7 +2,7 @@
 import json { Json }
 import ./item { Kind }
 import ./journey { Name }
-import ./money { Percent }
+import ./money { Percent, Rate }
 
 pub data Policy is Json {
   delay_bands: List<DelayBand>,
@@ -16,6 +16,7 @@ pub data Policy is Json {
 
   // By the port at one end and then the other. One entry serves both ways, unless both are listed.
   roads: Map<Text, Map<Text, Road>> = Map(),
+  driving_per_km: Rate = 0,
 }
 
 pub type Positive = Int where it >= 1

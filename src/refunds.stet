@@ -17,7 +17,7 @@ fn refund_part(about: FarePart, paid: Amount, grounds: [Ground], excused: [Kind]
   for ground in grounds {
     worth = ground.share.of(left)
     if worth == 0 { continue }
-    refund = Item(ground.kind, about, worth, excused)
+    refund = Item(ground.kind, :fare(about), worth, excused)
     left -= refund.amount
     items.push(refund)
   }

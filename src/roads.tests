@@ -1,0 +1,48 @@
+import ./journey { Crossing }
+import ./policy { NotInPolicy }
+import ./samples {
+  calais_rosslare, delayed, dover_calais, sailed, sailing_of, sample_policy, with_car,
+}
+
+fn km_for(leg: Leg) -> Int { extra_km(sample_policy(), leg) }
+
+fn via_newhaven_and_dunkirk(crossing: Crossing) -> Sailing {
+  Sailing { ..sailing_of(crossing), from_port: "Newhaven", to_port: "Dunkirk" }
+}
+
+test "the roads at both ends count, for a party with a vehicle" {
+  by_car = with_car(dover_calais())
+  expect km_for(delayed(by_car, 1h)) == 0
+  expect km_for(sailed(by_car, via_newhaven_and_dunkirk(by_car))) == 125 + 45
+  expect km_for(sailed(dover_calais(), via_newhaven_and_dunkirk(by_car))) == 0
+}
+
+test "a vehicle that was left behind isn't driven on the far side" {
+  on_foot = via_newhaven_and_dunkirk(dover_calais())
+  expect km_for(sailed(with_car(dover_calais()), on_foot)) == 125
+}
+
+test "a road that the policy lacks is an error" {
+  by_car = with_car(dover_calais())
+  expect km_for(sailed(by_car, Sailing {
+    ..sailing_of(by_car),
+    from_port: "Hull",
+  })) fails NotInPolicy.road("Dover", "Hull")
+}
+
+// Dover to Calais, and then on to Rosslare. The second ship's port is given, as booked and as used.
+fn land_bridge(booked_port: Name, used_port: Name) -> Leg {
+  first = with_car(dover_calais())
+  second = Crossing { ..with_car(calais_rosslare()), from_port: booked_port }
+  onward = Sailing { ..sailing_of(second), replaces: [2], from_port: used_port }
+  Leg { booked: [first, second], traveled: :sailed([sailing_of(first), onward]) }
+}
+
+test "driving that was booked anyway isn't extra" {
+  var tables = sample_policy()
+  tables.roads["Cherbourg"] = Map.of_pairs([("Calais", policy.Road { km: 460, minutes: 280 })])
+  expect extra_km(tables, land_bridge("Calais", "Cherbourg")) == 460
+  expect extra_km(tables, land_bridge("Dunkirk", "Cherbourg")) == 460 - 45
+  expect extra_km(tables, land_bridge("Cherbourg", "Dunkirk")) == 0
+  expect extra_km(tables, land_bridge("Roscoff", "Roscoff")) == 0
+}
