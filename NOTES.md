@@ -37,3 +37,8 @@ SPEC.md is a short brief. These answers are ours, and the owner may want others.
 - Extra driving is the road that the party drove, less the road between its booked crossings. A party
   drives only where its vehicle is, and nothing is paid for driving on a leg that wasn't sailed.
 - Names of ports, grades and causes are compared exactly as they're spelled.
+- An allowance is for one leg, and its receipts use it up in the order that they're listed. A canceled
+  leg gets the allowance's `max_days`, and an unused leg gets none.
+- Transport is covered for one day, whatever the delay, if a ship left the party's vehicle behind or
+  the party had a new road to cover without one.
+- A receipt's id has to be unique within its party. Two parties may split one bill.

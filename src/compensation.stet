@@ -2,10 +2,11 @@
 import json { Json }
 import ./delay
 import ./item { Item, Kind }
-import ./journey { Leg, Name, Party }
+import ./journey { Leg, Name, Party, Travelers }
 import ./money { Amount, TooLarge }
 import ./pointless { Verdict }
 import ./policy { NotInPolicy, Policy }
+import ./receipts
 import ./refunds
 import ./roads
 
@@ -27,13 +28,13 @@ pub Award is Json { return_leg as "return" }
 // Fails if the policy lacks something that the journey needs, or if an amount overflows.
 pub fn assess(policy: Policy, party: Party) -> Award {
   excused = policy.excused_kinds(party.outward.causes)
-  outward = assess_leg(policy, party.outward, excused, is_pointless: false)
+  outward = assess_leg(policy, party.outward, party.travelers, excused, is_pointless: false)
 
   var return_verdict: Verdict? = none, return_leg: LegAward? = none
   if party.return_leg is some(back) {
     verdict = pointless.judge(policy.pointless_return, party.outward, back, outward.minutes_late)
     excused_back = excused_on_return(excused, policy.excused_kinds(back.causes))
-    return_leg = assess_leg(policy, back, excused_back, verdict.is_pointless())
+    return_leg = assess_leg(policy, back, party.travelers, excused_back, verdict.is_pointless())
     return_verdict = verdict
   }
 
@@ -53,10 +54,17 @@ fn excused_on_return(by_outward: [Kind], by_return: [Kind]) -> List<Kind> {
   })
 }
 
-fn assess_leg(policy: Policy, leg: Leg, excused: [Kind], is_pointless: Bool) -> LegAward {
+fn assess_leg(
+  policy: Policy,
+  leg: Leg,
+  travelers: Travelers,
+  excused: [Kind],
+  is_pointless: Bool,
+) -> LegAward {
   minutes_late = delay.minutes_late(policy, leg)
   items = refunds.refund_leg(policy, leg, minutes_late, is_pointless, excused)
     + pay_driving(policy, leg, excused)
+    + receipts.repay_leg(policy, leg, minutes_late, travelers, excused)
   LegAward { minutes_late, items }
 }
 

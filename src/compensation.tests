@@ -1,4 +1,4 @@
-import ./journey { Crossing, Sailing }
+import ./journey { Crossing, Expense, Receipt, Sailing }
 import ./money { Money, TooLarge }
 import ./samples {
   calais_dover, calais_rosslare, delayed, dover_calais, one_way, round_trip, sailing_of,
@@ -11,6 +11,7 @@ fn lines(award: LegAward) -> List<Text> {
     about = match item.about {
       :fare(fare) => "{fare.crossing} {fare.part}"
       :extra_km(km) => "{km} km"
+      :receipt(id) => id
     }
 
     line = "{item.kind} {about} {item.amount}"
@@ -233,4 +234,54 @@ test "extra driving is paid by the kilometer, even in a storm" {
   crossing = with_car(dover_calais())
   leg = sailed(crossing, Sailing { ..sailing_of(crossing), to_port: "Dunkirk" })
   expect items_for(Leg { ..leg, causes: ["storm"] }) == ["driving 45 km 13.50"]
+}
+
+// The repayments for a party of two that spent these amounts.
+fn repaid(leg: Leg, expense: Expense, amounts: [Amount]) -> List<Text> {
+  receipts =
+    List.filled_by(amounts.size, at => Receipt { id: "r{at}", expense, amount: amounts[at] })
+  items_for(Leg { ..leg, receipts }).filter(line => line.starts_with(expense.name))
+}
+
+test "receipts share one limit, once the delay is long enough" {
+  expect repaid(delayed(dover_calais(), 89m), :meals, [15])
+    == ["meals r0 0.00 of 15.00, not_covered"]
+  expect repaid(delayed(dover_calais(), 90m), :meals, [15, 30, 5]) == [
+    "meals r0 15.00",
+    "meals r1 25.00 of 30.00, over_limit",
+    "meals r2 0.00 of 5.00, over_limit",
+  ]
+}
+
+test "the limit grows with each day of delay that has begun, up to the policy's number" {
+  expect repaid(delayed(dover_calais(), 24h), :lodging, [999])
+    == ["lodging r0 160.00 of 999.00, over_limit"]
+  expect repaid(delayed(dover_calais(), 24h + 1m), :lodging, [999])
+    == ["lodging r0 320.00 of 999.00, over_limit"]
+  expect repaid(delayed(dover_calais(), 240h), :lodging, [999])
+    == ["lodging r0 480.00 of 999.00, over_limit"]
+}
+
+test "a canceled leg's receipts are repaid, and an unused leg's aren't" {
+  expect repaid(Leg { booked: [dover_calais()], traveled: :canceled }, :lodging, [480])
+    == ["lodging r0 480.00"]
+  expect repaid(Leg { booked: [dover_calais()], traveled: :unused }, :lodging, [9])
+    == ["lodging r0 0.00 of 9.00, not_covered"]
+}
+
+test "a storm excuses the hotel, and not the meals" {
+  leg = Leg { ..delayed(dover_calais(), 12h), causes: ["storm"] }
+  expect repaid(leg, :lodging, [70]) == ["lodging r0 0.00 of 70.00, excused"]
+  expect repaid(leg, :meals, [30]) == ["meals r0 30.00"]
+}
+
+test "a party that's left on foot is repaid for transport, however short the delay" {
+  (on_foot, by_car) = (dover_calais(), with_car(dover_calais()))
+  diverted = Sailing { ..sailing_of(on_foot), to_port: "Dunkirk" }
+  expect repaid(sailed(on_foot, diverted), :transport, [50]) == ["transport r0 50.00"]
+  expect repaid(sailed(by_car, sailing_of(on_foot)), :transport, [50]) == ["transport r0 50.00"]
+
+  for leg in [delayed(on_foot, 1h), sailed(by_car, Sailing { ..diverted, carried_vehicle: true })] {
+    expect repaid(leg, :transport, [50]) == ["transport r0 0.00 of 50.00, not_covered"]
+  }
 }

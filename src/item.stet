@@ -1,17 +1,29 @@
 // One line of an award.
 import json { Json }
-import ./journey { CrossingNumber, Part }
+import ./journey { CrossingNumber, Name, Part }
 import ./money { Amount }
 
 // The kinds of compensation.
-pub type Kind = canceled | pointless_return | cabin | vehicle | delay | driving
+pub type Kind =
+  | canceled
+  | pointless_return
+  | cabin
+  | vehicle
+  | delay
+  | driving
+  | meals
+  | lodging
+  | transport
 
 pub data FarePart { crossing: CrossingNumber, part: Part }
 
-pub type Subject = fare(FarePart) | extra_km(Int)
+pub type Subject = fare(FarePart) | extra_km(Int) | receipt(Name)
 
 // Why an item is awarded less than it's worth.
-pub type Cut = excused
+pub type Cut =
+  | excused      // The cause excuses this kind of compensation.
+  | not_covered  // The policy doesn't cover this expense for what happened on the leg.
+  | over_limit   // The allowance for this expense ran out.
 
 // An item that's cut is still listed, so that the party can see why.
 pub data Item is Json { kind: Kind, about: Subject, worth: Amount, amount: Amount, cut: Cut? }

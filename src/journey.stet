@@ -52,9 +52,17 @@ pub type Traveled =
   | canceled          // The line didn't get the party there, or offered a change that it refused.
   | unused            // The crossings were there to take, and the party didn't take them.
 
+pub type Expense = meals | lodging | transport
+
+pub data Receipt is Json { id: Name, expense: Expense, amount: Amount }
+
 // The way out or the way back, with all of its connections.
-pub data Leg is Json { booked: Crossings, traveled: Traveled, causes: List<Name> = [] }
-  where replaces_only_booked(traveled, booked.size), "replaces a crossing that wasn't booked"
+pub data Leg is Json {
+  booked: Crossings,
+  traveled: Traveled,
+  causes: List<Name> = [],
+  receipts: List<Receipt> = [],
+} where replaces_only_booked(traveled, booked.size), "replaces a crossing that wasn't booked"
 
 fn replaces_only_booked(traveled: Traveled, crossing_count: Size) -> Bool {
   :sailed(sailings) = traveled else return true
@@ -73,9 +81,12 @@ pub fn Leg.first_crossing(self) -> read Crossing { @booked[0] }
 
 pub fn Leg.last_crossing(self) -> read Crossing { @booked[@booked.size - 1] }
 
+pub type Travelers = Int where it >= 1
+
 // The people on one booking.
-pub data Party { reference: Name, outward: Leg, return_leg: Leg? = none }
-  where is_in_order(outward, return_leg), "the return leaves before the outward leg arrives"
+pub data Party { reference: Name, travelers: Travelers, outward: Leg, return_leg: Leg? = none }
+  where is_in_order(outward, return_leg), "the return leaves before the outward leg arrives",
+    are_distinct(receipt_ids(outward, return_leg)), "lists a receipt twice"
 
 pub Party is Json { return_leg as "return" }
 
@@ -85,3 +96,10 @@ fn is_in_order(outward: Leg, return_leg: Leg?) -> Bool {
   (:sailed(there), :sailed(home)) = (outward.traveled, back.traveled) else return true
   there[there.size - 1].arrives <= home[0].departs
 }
+
+fn receipt_ids(outward: Leg, return_leg: Leg?) -> List<Name> {
+  ids = outward.receipts.map(receipt => receipt.id)
+  if return_leg is some(back) { ids + back.receipts.map(receipt => receipt.id) } else { ids }
+}
+
+fn are_distinct(ids: [Name]) -> Bool { Set.of(ids).size == ids.size }

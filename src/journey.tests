@@ -32,7 +32,7 @@ expect refusal(": 10", ": 10.001").contains("passage_fare")
 expect refusal(`"A"`, `" "`).contains("can't be blank")
 
 fn round_trip_json(back: Str) -> Text {
-  `{"reference": "X", "outward": ` + leg_json + `, "return": ` + back + `}`
+  `{"reference": "X", "travelers": 1, "outward": ` + leg_json + `, "return": ` + back + `}`
 }
 
 test "a return can't leave before the outward leg arrives, as booked or as traveled" {
@@ -41,4 +41,15 @@ test "a return can't leave before the outward leg arrives, as booked or as trave
 
   too_early = next_day.replace(each("03-02T08", "03-02T12"), "03-01T10")
   expect json.decode_strict<Party>(round_trip_json(too_early)) fails json.Error { .. }
+}
+
+test "a receipt can't be listed twice, even on different legs" {
+  spent = `"receipts": [{"id": "r1", "expense": "meals", "amount": 9}], "traveled"`
+  trip = round_trip_json(leg_json.replace("03-01", "03-02")).replace(`"traveled"`, spent)
+  _ = json.decode_strict<Party>(trip) catch e {
+    expect "{e}".contains("lists a receipt twice")
+    return
+  }
+
+  panic("the receipt was accepted twice")
 }

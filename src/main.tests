@@ -4,7 +4,7 @@ import server/scenarios { CommandResult, run_command }
 const policy_json: [u8] = embed "../examples/policy.json"
 
 const party_json = `
-  {"reference": "A1", "outward": {
+  {"reference": "A1", "travelers": 2, "outward": {
   "booked": [{"from_port": "Dover", "to_port": "Calais", "passage_fare": 100,
     "departs": "2027-03-01T08:00:00Z", "arrives": "2027-03-01T11:00:00+01:00"}],
   "traveled": {"sailed": [{"replaces": [1], "from_port": "Dover", "to_port": "Dunkirk",

@@ -13,6 +13,10 @@ pub TooLarge is Shown {
 
 pub fn add(a: Amount, b: Amount) -> Amount { a.checked_add(b) else fail TooLarge {} }
 
+pub fn times(amount: Amount, count: Count) -> Amount {
+  Money.units(amount.units.checked_mul(count) else fail TooLarge {})
+}
+
 // Rounds as `Share.of` does.
 pub fn at_rate(rate: Rate, count: Count) -> Amount {
   Money.units(rate.units).mul_div(count, 100, :half_up) else fail TooLarge {}

@@ -1,8 +1,8 @@
 // The line's compensation tables.
 import json { Json }
 import ./item { Kind }
-import ./journey { Name }
-import ./money { Percent, Rate }
+import ./journey { Expense, Name }
+import ./money { Amount, Percent, Rate }
 
 pub data Policy is Json {
   delay_bands: List<DelayBand>,
@@ -17,6 +17,11 @@ pub data Policy is Json {
   // By the port at one end and then the other. One entry serves both ways, unless both are listed.
   roads: Map<Text, Map<Text, Road>> = Map(),
   driving_per_km: Rate = 0,
+
+  // An expense that has no allowance is never repaid.
+  meals: Allowance? = none,
+  lodging: Allowance? = none,
+  transport: Allowance? = none,
 }
 
 pub type Positive = Int where it >= 1
@@ -30,6 +35,13 @@ pub data DelayBand is Json {
 
 // A delay spoils the trip if it's at least this long, and takes at least this much of the stay.
 pub data PointlessReturn is Json { min_delay_minutes: Positive, stay_lost_percent: Percent }
+
+// From this delay on, receipts are repaid up to an amount for each day of delay that has begun.
+pub data Allowance is Json {
+  min_delay_minutes: Positive,
+  per_traveler_per_day: Amount,
+  max_days: Positive,
+}
 
 pub data Road is Json { km: u32, minutes: u32 }
 
@@ -55,6 +67,14 @@ pub fn Policy.road(self, from_port: Name, to_port: Name) -> Road {
 
 pub fn Policy.cabin_value(self, grade: Name) -> Positive {
   @cabin_values.get(grade) else fail NotInPolicy.cabin_grade(grade)
+}
+
+pub fn Policy.allowance(self, expense: Expense) -> Allowance? {
+  match expense {
+    :meals => @meals
+    :lodging => @lodging
+    :transport => @transport
+  }
 }
 
 // A kind is excused only if every cause excuses it, so a storm doesn't cover for a breakdown on the

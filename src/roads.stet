@@ -65,3 +65,15 @@ pub fn extra_km(policy: Policy, leg: Leg) -> Count {
   added = km_driven(policy, change.added)
   if added == 0 { 0 } else { max(added - km_driven(policy, change.spared), 0) }
 }
+
+// Whether the change left the party to find its own transport: a ship left its vehicle behind, or
+// it had another road to cover and no vehicle.
+pub fn is_left_on_foot(leg: Leg) -> Bool {
+  :sailed(sailings) = leg.traveled else return false
+  left_vehicle = sailings.any(sailing => {
+    not sailing.carried_vehicle
+      and sailing.replaces.any(number => leg.booked[number - 1].vehicle_fare is not none)
+  })
+
+  left_vehicle or route_change(leg).added.any(stretch => not stretch.is_driven)
+}

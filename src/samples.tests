@@ -70,7 +70,7 @@ pub fn delayed(crossing: Crossing, late: Duration) -> Leg {
   sailed(crossing, sailing_of(crossing, late))
 }
 
-pub fn one_way(outward: Leg) -> Party { Party { reference: "A1", outward } }
+pub fn one_way(outward: Leg) -> Party { Party { reference: "A1", travelers: 2, outward } }
 
 pub fn round_trip(outward: Leg, return_leg: Leg) -> Party {
   Party { ..one_way(outward), return_leg }

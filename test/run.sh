@@ -22,7 +22,7 @@ cat > policy <<'END'
 {"delay_bands": [], "pointless_return": {"min_delay_minutes": 90, "stay_lost_percent": 50}}
 END
 cat > parties <<'END'
-[{"reference": "A1", "outward": {"traveled": "canceled", "booked": [
+[{"reference": "A1", "travelers": 2, "outward": {"traveled": "canceled", "booked": [
   {"from_port": "Dover", "to_port": "Calais", "passage_fare": 99.5,
    "departs": "2027-03-01T08:00:00Z", "arrives": "2027-03-01T11:00:00+01:00"}]}}]
 END

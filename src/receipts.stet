@@ -1,0 +1,82 @@
+// Repays what a party spent while its journey was disrupted, within the policy's allowances.
+import ./item { Item, Kind }
+import ./journey { Expense, Leg, Receipt, Travelers }
+import ./money { Amount }
+import ./policy { Allowance, Policy }
+import ./roads
+
+const minutes_per_day = 24 * 60
+
+table kind_of(expense: Expense) -> Kind {
+  :meals     => :meals
+  :lodging   => :lodging
+  :transport => :transport
+}
+
+// Returns the number of days that the allowance covers, which is 0 if the leg doesn't qualify.
+fn days_covered(
+  allowance: Allowance,
+  expense: Expense,
+  leg: Leg,
+  minutes_late: Size?,
+) -> money.Count {
+  // Nothing says how long a party waited for a ship that never sailed, so its receipts decide.
+  if leg.traveled is :canceled { return allowance.max_days }
+
+  late = minutes_late else return 0
+  if late >= allowance.min_delay_minutes {
+    return min(late.ceil_div(minutes_per_day), allowance.max_days)
+  }
+
+  if expense is :transport and roads.is_left_on_foot(leg) { 1 } else { 0 }
+}
+
+// The most that the party gets back for one kind of expense on one leg, or none if it's not
+// covered.
+fn limit_for(
+  policy: Policy,
+  expense: Expense,
+  leg: Leg,
+  minutes_late: Size?,
+  travelers: Travelers,
+) -> Amount? {
+  allowance = try policy.allowance(expense)
+  days = days_covered(allowance, expense, leg, minutes_late)
+  if days == 0 { return none }
+  money.times(money.times(allowance.per_traveler_per_day, travelers), days)
+}
+
+// The receipts share the limit, in the order that they're listed.
+fn repay(receipts: [Receipt], kind: Kind, limit: Amount?, excused: [Kind]) -> List<Item> {
+  var items = List<Item>(), left: Amount = limit else 0
+  for receipt in receipts {
+    var repayment = Item(kind, :receipt(receipt.id), receipt.amount, excused)
+    if repayment.amount > left {
+      repayment.amount = left
+      repayment.cut = if limit is none { :not_covered } else { :over_limit }
+    }
+
+    left -= repayment.amount
+    items.push(repayment)
+  }
+
+  items
+}
+
+pub fn repay_leg(
+  policy: Policy,
+  leg: Leg,
+  minutes_late: Size?,
+  travelers: Travelers,
+  excused: [Kind],
+) -> List<Item> {
+  var items = List<Item>()
+  for expense in Expense.all {
+    receipts = leg.receipts.filter(receipt => receipt.expense == expense)
+    if receipts.is_empty() { continue }
+    limit = limit_for(policy, expense, leg, minutes_late, travelers)
+    items += repay(receipts, kind_of(expense), limit, excused)
+  }
+
+  items
+}
