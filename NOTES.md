@@ -42,3 +42,4 @@ SPEC.md is a short brief. These answers are ours, and the owner may want others.
 - Transport is covered for one day, whatever the delay, if a ship left the party's vehicle behind or
   the party had a new road to cover without one.
 - A receipt's id has to be unique within its party. Two parties may split one bill.
+- An accepted voucher counts at face value against the whole award, whatever it was given for.

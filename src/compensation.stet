@@ -20,7 +20,9 @@ pub data Award {
   outward: LegAward,
   return_verdict: Verdict?,  // This and `return_leg` are none for a one-way journey.
   return_leg: LegAward?,
-  total: Amount,
+  total: Amount,  // The sum of both legs' items.
+  vouchers_accepted: Amount,
+  payable: Amount,  // The total less the vouchers, and never below 0.
 }
 
 pub Award is Json { return_leg as "return" }
@@ -38,11 +40,18 @@ pub fn assess(policy: Policy, party: Party) -> Award {
     return_verdict = verdict
   }
 
-  total = money.add(
-    total_of(outward.items),
-    if return_leg is some(leg) { total_of(leg.items) } else { 0 },
-  )
-  Award { reference: party.reference, outward, return_verdict, return_leg, total }
+  total = money.add(total_of(outward), if return_leg is some(leg) { total_of(leg) } else { 0 })
+  vouchers_accepted =
+    money.total(party.vouchers.filter(voucher => voucher.accepted).map(voucher => voucher.amount))
+  Award {
+    reference: party.reference,
+    outward,
+    return_verdict,
+    return_leg,
+    total,
+    vouchers_accepted,
+    payable: max(total - vouchers_accepted, 0),
+  }
 }
 
 // It's the outward leg that makes a return pointless, so only its causes can excuse that.
@@ -74,11 +83,7 @@ fn pay_driving(policy: Policy, leg: Leg, excused: [Kind]) -> List<Item> {
   if worth == 0 { [] } else { [Item(:driving, :extra_km(km), worth, excused)] }
 }
 
-fn total_of(items: [Item]) -> Amount {
-  var total: Amount = 0
-  for item in items { total = money.add(total, item.amount) }
-  total
-}
+fn total_of(award: LegAward) -> Amount { money.total(award.items.map(item => item.amount)) }
 
 // Why `assess_all` gave no awards.
 pub data Refusal { reference: Name, reason: Reason }

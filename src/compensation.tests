@@ -1,4 +1,4 @@
-import ./journey { Crossing, Expense, Receipt, Sailing }
+import ./journey { Crossing, Expense, Receipt, Sailing, Voucher }
 import ./money { Money, TooLarge }
 import ./samples {
   calais_dover, calais_rosslare, delayed, dover_calais, one_way, round_trip, sailing_of,
@@ -284,4 +284,16 @@ test "a party that's left on foot is repaid for transport, however short the del
   for leg in [delayed(on_foot, 1h), sailed(by_car, Sailing { ..diverted, carried_vehicle: true })] {
     expect repaid(leg, :transport, [50]) == ["transport r0 0.00 of 50.00, not_covered"]
   }
+}
+
+fn payable_after(vouchers: [Voucher]) -> Amount {
+  assess(sample_policy(), Party { ..one_way(delayed(dover_calais(), 3h)), vouchers }).payable
+}
+
+test "only accepted vouchers are taken off, and they never leave a debt" {
+  meal = Voucher { id: "v1", amount: 12.5, accepted: true }
+  trip = Voucher { id: "v2", amount: 200, accepted: false }
+  expect payable_after([]) == 50
+  expect payable_after([meal, trip]) == 37.5
+  expect payable_after([meal, Voucher { ..trip, accepted: true }]) == 0
 }

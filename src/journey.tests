@@ -53,3 +53,9 @@ test "a receipt can't be listed twice, even on different legs" {
 
   panic("the receipt was accepted twice")
 }
+
+test "a voucher can't be listed twice" {
+  voucher = `{"id": "v1", "amount": 9, "accepted": true}`
+  expect json.decode_strict<Vouchers>("[{voucher}, {voucher.replace("v1", "v2")}]").size == 2
+  expect json.decode_strict<Vouchers>("[{voucher}, {voucher}]") fails json.Error { .. }
+}

@@ -22,7 +22,8 @@ fn refused(message: Str) -> CommandResult {
 
 test "each party's award is printed as JSON" with scenarios {
   award = `[{"reference":"A1","outward":{"minutes_late":100,"items":[`
-    + `{"kind":"delay","about":{"fare":{"crossing":1,"part":"passage"}},"worth":25.00,"amount":25.00}]},"total":25.00}]`
+    + `{"kind":"delay","about":{"fare":{"crossing":1,"part":"passage"}},"worth":25.00,"amount":25.00}]},`
+    + `"total":25.00,"vouchers_accepted":0.00,"payable":25.00}]`
   with_tool(() => {
     expect run_command("policy -", input: "[{party_json}]")
       == CommandResult { stdout: json.pretty(award) + "\n" }

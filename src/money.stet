@@ -13,6 +13,12 @@ pub TooLarge is Shown {
 
 pub fn add(a: Amount, b: Amount) -> Amount { a.checked_add(b) else fail TooLarge {} }
 
+pub fn total(amounts: [Amount]) -> Amount {
+  var sum: Amount = 0
+  for amount in amounts { sum = add(sum, amount) }
+  sum
+}
+
 pub fn times(amount: Amount, count: Count) -> Amount {
   Money.units(amount.units.checked_mul(count) else fail TooLarge {})
 }
