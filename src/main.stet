@@ -6,14 +6,18 @@ import system
 import ./compensation
 import ./journey { Party }
 import ./policy { Policy }
+import ./statement
 
 // Works out what a ferry line owes each party after changing its journey.
 data Options {
   policy: cli.File,         // the line's compensation tables, as JSON
   parties: cli.FileOrDash,  // the journeys as booked and as traveled, as JSON
+  as_json: Bool,            // print the awards as JSON, and not as statements
 }
 
-Options is cli.Cli { policy as "POLICY", parties as "PARTIES" }
+Options is cli.Cli {
+  policy as "POLICY", parties as "PARTIES", as_json as "--json"
+}
 
 table Failure | exit_code: u8 {
   refused     | 1
@@ -40,7 +44,13 @@ fn run(options: Options) {
     fail Stop { failure: :refused, message: "{e}" }
   }
 
-  io.write_stdout(json.pretty(json.encode(awards)) + "\n") catch e {
+  output = if options.as_json {
+    json.pretty(json.encode(awards)) + "\n"
+  } else {
+    awards.map(statement.write).join("\n")
+  }
+
+  io.write_stdout(output) catch e {
     fail Stop { failure: :output_lost, message: "the output is incomplete: {e}" }
   }
 }

@@ -2,6 +2,8 @@
 import server/scenarios { CommandResult, run_command }
 
 const policy_json: [u8] = embed "../examples/policy.json"
+const parties_json: [u8] = embed "../examples/parties.json"
+const statements: [u8] = embed "../examples/statements.txt"
 
 const party_json = `
   {"reference": "A1", "travelers": 2, "outward": {
@@ -11,9 +13,10 @@ const party_json = `
     "departs": "2027-03-01T09:00:00Z", "arrives": "2027-03-01T12:00:00+01:00"}]}}}
   `
 
+fn text_of(example: [u8]) -> Text { example.utf8() else panic("the examples are text") }
+
 fn with_tool(scene: fn()) {
-  policy_text = policy_json.utf8() else panic("the sample policy is text")
-  scenarios.run(main, autostart: false, files: [("policy", policy_text)], scene)
+  scenarios.run(main, autostart: false, files: [("policy", text_of(policy_json))], scene)
 }
 
 fn refused(message: Str) -> CommandResult {
@@ -25,9 +28,23 @@ test "each party's award is printed as JSON" with scenarios {
     + `{"kind":"delay","about":{"fare":{"crossing":1,"part":"passage"}},"worth":25.00,"amount":25.00}]},`
     + `"total":25.00,"vouchers_accepted":0.00,"payable":25.00}]`
   with_tool(() => {
-    expect run_command("policy -", input: "[{party_json}]")
+    expect run_command("--json policy -", input: "[{party_json}]")
       == CommandResult { stdout: json.pretty(award) + "\n" }
-    expect run_command("policy -", input: "[]") == CommandResult { stdout: "[]\n" }
+    expect run_command("--json policy -", input: "[]") == CommandResult { stdout: "[]\n" }
+  })
+}
+
+test "the example's statements" with scenarios {
+  with_tool(() => {
+    expect run_command("policy -", input: text_of(parties_json))
+      == CommandResult { stdout: text_of(statements) }
+  })
+}
+
+test "a reference can't forge a row of a statement" with scenarios {
+  forged = party_json.replace("A1", `A1\n  Payable 999.00`)
+  with_tool(() => {
+    expect not run_command("policy -", input: "[{forged}]").stdout.contains("\n  Payable 999")
   })
 }
 
@@ -57,10 +74,11 @@ test "a file that can't be read exits with 2" with scenarios {
 }
 
 test "damaged input is refused or assessed, and never panics" (position: u16, new_byte: u8?) {
-  var input = copy party_json.bytes
+  var input = copy parties_json
   index = Int(position) % input.size
   if new_byte is some(byte) { input[index] = byte } else { input.truncate(index) }
-  party = json.decode_strict<Party>(input) catch _ { return }
+  parties = json.decode_strict<List<Party>>(input) catch _ { return }
   tables = json.decode_strict<Policy>(policy_json)
-  _ = compensation.assess(tables, party) catch _ { return }
+  awards = compensation.assess_all(tables, parties) catch _ { return }
+  expect awards.all(award => statement.write(award).contains("Payable"))
 }

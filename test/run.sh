@@ -26,7 +26,7 @@ cat > parties <<'END'
   {"from_port": "Dover", "to_port": "Calais", "passage_fare": 99.5,
    "departs": "2027-03-01T08:00:00Z", "arrives": "2027-03-01T11:00:00+01:00"}]}}]
 END
-expect_exit 0 "$PROGRAM" policy parties
+expect_exit 0 "$PROGRAM" --json policy parties
 expect_text out '"total": 99.50'
 
 expect_exit 1 "$PROGRAM" parties policy
