@@ -1,0 +1,231 @@
+// Compares whole awards with a slow, plain model of the rules, which calls none of the library.
+import ./compensation { LegAward, assess }
+import ./item { Kind }
+import ./journey { Expense }
+import ./worlds { Hop, Port, Ship, Start, Way, World }
+
+// The cents awarded, by kind and subject. What's awarded nothing is left out.
+type Payments = Map<Text, Int>
+
+fn rounded(cents: Int, part: Int, whole: Int) -> Int { (2 * cents * part + whole) / (2 * whole) }
+
+fn km_between(a: Port, b: Port) -> Int { (a.km - b.km).abs() }
+
+fn wait_of(hop: Hop) -> Int { hop.wait?.seconds else 0 }
+
+fn ships_of(way: Way) -> List<Ship> {
+  if way.fate is :sailed(ships) { ships } else { [] }
+}
+
+fn is_excused(world: World, way: Way, kind: Kind) -> Bool {
+  way.causes.size > 0
+    and (not way.causes.has(:storm) or world.storm_excuses.has(kind))
+    and (not way.causes.has(:strike) or world.strike_excuses.has(kind))
+}
+
+fn model_delay(way: Way, start: Start) -> Int? {
+  ships = ships_of(way)
+  last = try ships.last()
+  road_seconds = 120 * km_between(last.hop.end, way.tickets[way.tickets.size - 1].hop.end)
+  arrived = start.traveled + ships.sum(ship => ship.hop.seconds()) + road_seconds
+  max(arrived - start.booked - way.tickets.sum(ticket => ticket.hop.seconds()), 0) / 60
+}
+
+fn model_is_pointless(world: World, back: Way) -> Bool {
+  late =
+    model_delay(world.out, Start { booked: 0, traveled: 0 }) else return world.out.fate is :canceled
+  stay = wait_of(back.tickets[0].hop) / 60
+  late > stay
+    or (late >= world.spoiling_delay.minutes()
+      and 100 * (stay - late) <= (100 - world.spoiling_percent) * stay)
+}
+
+type Stretch = (Port, Port, Bool)
+
+// Each road, and whether the party had its car there, as booked and then as traveled.
+fn model_roads(way: Way) -> (List<Stretch>, List<Stretch>) {
+  (tickets, ships) = (way.tickets, ships_of(way))
+  var booked = List<Stretch>(), traveled = List<Stretch>()
+  for at in 1..tickets.size {
+    booked.push((tickets[at - 1].hop.end, tickets[at].hop.start, tickets[at - 1].car is not none))
+  }
+
+  for at, ship in ships {
+    if at == 0 {
+      traveled.push((tickets[0].hop.start, ship.hop.start, tickets[0].car is not none))
+    }
+
+    next = ships.get(at + 1)?.hop.start else tickets[tickets.size - 1].hop.end
+    traveled.push(
+      (ship.hop.end, next, ship.has_car and tickets.any(ticket => ticket.car is not none))
+    )
+  }
+
+  (booked, traveled)
+}
+
+fn driven(roads: [Stretch]) -> Int {
+  roads.sum(((a, b, by_car)) => if by_car { km_between(a, b) } else { 0 })
+}
+
+fn model_fares(world: World, way: Way, late: Int?, is_pointless: Bool, edit paid: Payments) {
+  trip = (way.tickets.sum(ticket => ticket.hop.seconds()) - wait_of(way.tickets[0].hop)) / 60
+  percent = world.bands
+      .filter(
+        ((longest, delay, _)) => trip <= (longest?.minutes() else trip)
+          and (late else 0) >= delay.minutes()
+      )
+      .map(band => Int(band.2))
+      .max()
+    else 0
+
+  for at, ticket in way.tickets {
+    ships = ships_of(way).filter(ship => ship.numbers(way.tickets.size).has(at + 1))
+    main_ship = ships.min_by(ship => (-ship.hop.length.seconds, ship.grade?.value else 0))
+    (value, cabin_fare) = if ticket.cabin is some((grade, cents)) {
+      (grade.value, Int(cents))
+    } else {
+      (1, 0)
+    }
+
+    given = if main_ship is some(ship) { ship.grade?.value else 0 } else { 0 }
+    is_line_at_fault = way.fate is not :unused
+
+    for (part, fare) in [
+      ("passage", Int(ticket.fare)),
+      ("cabin", cabin_fare),
+      ("vehicle", Int(ticket.car else 0)),
+    ] {
+      var left = fare
+      for kind in [Kind.canceled, :pointless_return, :cabin, :vehicle, :delay] {
+        cents = match kind {
+          :canceled if is_line_at_fault and ships.size == 0 => left
+          :pointless_return if is_pointless and late is none => left
+          :cabin if is_line_at_fault and part == "cabin" =>
+            rounded(left, max(value - given, 0), value)
+          :vehicle
+            if is_line_at_fault
+              and part == "vehicle"
+              and (ships.size == 0 or not ships.all(ship => ship.has_car)) => left
+          :delay => rounded(left, percent, 100)
+          else => 0
+        }
+
+        if is_excused(world, if kind is :pointless_return { world.out } else { way }, kind) {
+          continue
+        }
+
+        paid["{kind} {at + 1} {part}"] = cents
+        left -= cents
+      }
+    }
+  }
+}
+
+fn model_leg(world: World, way: Way, start: Start, name: Str, is_pointless: Bool) -> Payments {
+  var paid = Payments()
+  late = model_delay(way, start)
+  model_fares(world, way, late, is_pointless, edit paid)
+
+  (booked, traveled) = model_roads(way)
+  km = max(driven(traveled) - driven(booked), 0)
+  if not is_excused(world, way, :driving) { paid["driving {km}"] = rounded(world.km_rate, km, 100) }
+
+  must_walk = traveled.any(road => {
+    road.0 != road.1
+      and not road.2
+      and traveled.count(it => it == road) > booked.count(it => it == road)
+  })
+
+  lost_car = ships_of(way).any(ship => {
+    not ship.has_car
+      and ship.numbers(way.tickets.size).any(number => way.tickets[number - 1].car is not none)
+  })
+
+  for at, (expense, cents) in way.spent {
+    (delay, daily, max_days) = world.allowances[Int(expense)] else continue
+    if is_excused(world, way, Kind.from_name(expense.name) else panic("each expense is a kind")) {
+      continue
+    }
+
+    days = match late {
+      none => if way.fate is :canceled { Int(max_days) } else { 0 }
+      some(minutes) if minutes >= delay.minutes() => min((minutes + 1439) / 1440, max_days)
+      some(_) => if expense == Expense.transport and (must_walk or lost_car) { 1 } else { 0 }
+    }
+
+    before = way.spent[..at].sum(((other, spent)) => if other == expense { Int(spent) } else { 0 })
+    paid["{expense} {name}{at}"] = min(cents, max(daily * world.travelers * days - before, 0))
+  }
+
+  paid.retain((_, cents) => cents > 0)
+  paid
+}
+
+fn payments(award: LegAward) -> Payments {
+  var paid = Payments()
+  for line in award.items {
+    about = match line.about {
+      :fare(fare) => "{fare.crossing} {fare.part}"
+      :extra_km(km) => "{km}"
+      :receipt(id) => id
+    }
+
+    if line.amount > 0 {
+      paid.get_or_insert("{line.kind} {about}", 0) += line.amount.units
+    }
+  }
+
+  paid
+}
+
+test "an award matches the model" (world: World) {
+  award = assess(world.policy(), world.party())
+  start = Start { booked: 0, traveled: 0 }
+  outward = model_leg(world, world.out, start, "out", false)
+  expect award.outward.minutes_late == model_delay(world.out, start)
+  expect payments(award.outward) == outward
+
+  var total = outward.values().sum()
+  if world.back is some(way) {
+    is_pointless = model_is_pointless(world, way)
+    back = model_leg(world, way, world.return_start(), "back", is_pointless)
+    expect award.return_verdict?.is_pointless() == is_pointless
+    expect award.return_leg?.minutes_late == model_delay(way, world.return_start())
+    expect award.return_leg.map(payments) == back
+    total += back.values().sum()
+  }
+
+  accepted = world.vouchers.sum(((cents, is_accepted)) => if is_accepted { Int(cents) } else { 0 })
+  expect award.total.units == total
+  expect award.payable.units == max(total - accepted, 0)
+}
+
+// This asks about the harm, and doesn't use the model's amounts.
+test "a cause never lowers what it doesn't excuse, and never raises the total" (world: World) {
+  blameless = World { ..world, storm_excuses: [], strike_excuses: [] }
+  full = assess(blameless.policy(), blameless.party())
+  award = assess(world.policy(), world.party())
+  expect award.total <= full.total
+
+  var legs: List<(Way, LegAward, LegAward)> = [(world.out, full.outward, award.outward)]
+  if (world.back, full.return_leg, award.return_leg) is (some(way), some(before), some(after)) {
+    legs.push((way, before, after))
+  }
+
+  for (way, before, after) in legs {
+    for line in before.items {
+      if is_excused(
+        world,
+        if line.kind is :pointless_return { world.out } else { way },
+        line.kind,
+      ) {
+        continue
+      }
+
+      expect after.items.any(
+        kept => kept.kind == line.kind and kept.about == line.about and kept.amount >= line.amount
+      )
+    }
+  }
+}
