@@ -1,7 +1,7 @@
 // Works out what a ferry line owes a party after changing its journey. Start with `assess`.
 import json { Json }
 import ./delay
-import ./item { Item, Kind }
+import ./item { Item, Kind, refunds_no_fare }
 import ./journey { Leg, Name, Party, Travelers }
 import ./money { Amount, TooLarge }
 import ./pointless { Verdict }
@@ -29,6 +29,11 @@ pub Award is Json { return_leg as "return" }
 
 // Fails if the policy lacks something that the journey needs, or if an amount overflows.
 pub fn assess(policy: Policy, party: Party) -> Award {
+  claim if succeeds { refunds.is_within_fares(result.outward.items, party.outward) }
+  claim if succeeds and result.return_leg is some(award) {
+    party.return_leg is some(back) and refunds.is_within_fares(award.items, back)
+  }
+
   excused = policy.excused_kinds(party.outward.causes)
   outward = assess_leg(policy, party.outward, party.travelers, excused, is_pointless: false)
 
@@ -70,6 +75,8 @@ fn assess_leg(
   excused: [Kind],
   is_pointless: Bool,
 ) -> LegAward {
+  claim if succeeds { refunds.is_within_fares(result.items, leg) }
+
   minutes_late = delay.minutes_late(policy, leg)
   items = refunds.refund_leg(policy, leg, minutes_late, is_pointless, excused)
     + pay_driving(policy, leg, excused)
@@ -78,6 +85,8 @@ fn assess_leg(
 }
 
 fn pay_driving(policy: Policy, leg: Leg, excused: [Kind]) -> List<Item> {
+  claim if succeeds { refunds_no_fare(result) }
+
   km = roads.extra_km(policy, leg)
   worth = money.at_rate(policy.driving_per_km, km)
   if worth == 0 { [] } else { [Item(:driving, :extra_km(km), worth, excused)] }

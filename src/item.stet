@@ -33,3 +33,18 @@ pub fn Item.new(kind: Kind, take about: Subject, worth: Amount, excused: [Kind])
   if excused.has(kind) { return Item { kind, about, worth, amount: 0, cut: :excused } }
   Item { kind, about, worth, amount: worth, cut: none }
 }
+
+// The cents that these items refund of one part of one crossing's fare.
+pub spec fn refunded(items: [Item], crossing: Int, part: Part) -> Int {
+  items.sum(
+    item => if item.about is :fare(fare) and fare.crossing == crossing and fare.part == part {
+      item.amount.units
+    } else {
+      0
+    }
+  )
+}
+
+pub spec fn refunds_no_fare(items: [Item]) -> Bool {
+  every crossing: Int, part: Part { refunded(items, crossing, part) == 0 }
+}

@@ -1,5 +1,5 @@
 // Repays what a party spent while its journey was disrupted, within the policy's allowances.
-import ./item { Item, Kind }
+import ./item { Item, Kind, refunds_no_fare }
 import ./journey { Expense, Leg, Receipt, Travelers }
 import ./money { Amount }
 import ./policy { Allowance, Policy }
@@ -48,6 +48,8 @@ fn limit_for(
 
 // The receipts share the limit, in the order that they're listed.
 fn repay(receipts: [Receipt], kind: Kind, limit: Amount?, excused: [Kind]) -> List<Item> {
+  claim refunds_no_fare(result)
+
   var items = List<Item>(), left: Amount = limit else 0
   for receipt in receipts {
     var repayment = Item(kind, :receipt(receipt.id), receipt.amount, excused)
@@ -70,6 +72,8 @@ pub fn repay_leg(
   travelers: Travelers,
   excused: [Kind],
 ) -> List<Item> {
+  claim if succeeds { refunds_no_fare(result) }
+
   var items = List<Item>()
   for expense in Expense.all {
     receipts = leg.receipts.filter(receipt => receipt.expense == expense)

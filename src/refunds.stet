@@ -1,9 +1,27 @@
 // Refunds of the fare. Every one goes through `refund_part`, which keeps them from overlapping.
 import ./delay
-import ./item { FarePart, Item, Kind }
+import ./item { FarePart, Item, Kind, refunded }
 import ./journey { Crossing, CrossingNumber, Leg, Part, Sailing }
 import ./money { Amount, Share, everything, nothing, percent }
 import ./policy { Policy }
+
+// No part of any crossing's fare is refunded for more than was paid, and a crossing that wasn't
+// booked isn't refunded at all.
+pub spec fn is_within_fares(items: [Item], leg: Leg) -> Bool {
+  every number: Int, part: Part {
+    refunded(items, number, part) <= cents_paid(leg.booked, number, part)
+  }
+}
+
+spec fn cents_paid(booked: [Crossing], number: Int, part: Part) -> Int {
+  if number < 1 or number > booked.size { return 0 }
+  crossing = booked[number - 1]
+  match part {
+    :passage => crossing.passage_fare.units
+    :cabin => if crossing.cabin is some(cabin) { cabin.fare.units } else { 0 }
+    :vehicle => if crossing.vehicle_fare is some(fare) { fare.units } else { 0 }
+  }
+}
 
 // A reason to refund a share of one part of a fare.
 data Ground { kind: Kind, share: Share }
@@ -11,10 +29,22 @@ data Ground { kind: Kind, share: Share }
 // Each ground gets its share of what the ones before it left. An excused one takes nothing, so it
 // can't use up a fare that a later one would refund.
 fn refund_part(about: FarePart, paid: Amount, grounds: [Ground], excused: [Kind]) -> List<Item> {
-  claim result.sum(item => item.amount) <= paid
+  claim every crossing: Int, part: Part {
+    refunded(result, crossing, part)
+      <= if crossing == about.crossing and part == about.part { paid.units } else { 0 }
+  }
 
   var items = List<Item>(), left = paid
   for ground in grounds {
+    invariant every crossing: Int, part: Part {
+      refunded(items, crossing, part)
+        == if crossing == about.crossing and part == about.part {
+          paid.units - left.units
+        } else {
+          0
+        }
+    }
+
     worth = ground.share.of(left)
     if worth == 0 { continue }
     refund = Item(ground.kind, :fare(about), worth, excused)
@@ -94,12 +124,25 @@ pub fn refund_leg(
   is_pointless: Bool,
   excused: [Kind],
 ) -> List<Item> {
+  claim if succeeds { is_within_fares(result, leg) }
+
   trip_minutes = delay.whole_minutes(leg.first_crossing().departs, leg.last_crossing().arrives)
   delay_share = percent(policy.delay_percent(trip_minutes, minutes_late else 0))
 
   var items = List<Item>()
   for at, crossing in leg.booked {
-    for part in Part.all {
+    invariant every number: Int, part: Part {
+      refunded(items, number, part)
+        <= if number <= at { cents_paid(leg.booked, number, part) } else { 0 }
+    }
+
+    for done, part in Part.all {
+      invariant every number: Int, other: Part {
+        is_done = number <= at or (number == at + 1 and Int(other) < done)
+        refunded(items, number, other)
+          <= if is_done { cents_paid(leg.booked, number, other) } else { 0 }
+      }
+
       about = FarePart { crossing: at + 1, part }
       grounds = grounds_for(policy, leg, about, delay_share, is_pointless)
       items += refund_part(about, crossing.fare(part), grounds, excused)
