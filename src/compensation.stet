@@ -1,7 +1,7 @@
 // Works out what a ferry line owes a party after changing its journey. Start with `assess`.
 import json { Json }
 import ./delay
-import ./item { Item, Kind, refunds_no_fare }
+import ./item { Item, Kind, follow_excuses, refunds_no_fare }
 import ./journey { Leg, Name, Party, Travelers }
 import ./money { Amount, TooLarge }
 import ./pointless { Verdict }
@@ -29,9 +29,24 @@ pub Award is Json { return_leg as "return" }
 
 // Fails if the policy lacks something that the journey needs, or if an amount overflows.
 pub fn assess(policy: Policy, party: Party) -> Award {
+  // No part of a fare is refunded twice.
   claim if succeeds { refunds.is_within_fares(result.outward.items, party.outward) }
   claim if succeeds and result.return_leg is some(award) {
     party.return_leg is some(back) and refunds.is_within_fares(award.items, back)
+  }
+
+  // An item is excused if the policy says so for its kind, and otherwise it isn't.
+  claim if succeeds {
+    every item in result.outward.items {
+      item.follows_excuse(policy.excuses(party.outward.causes, item.kind))
+    }
+  }
+
+  claim if succeeds and result.return_leg is some(award) and party.return_leg is some(back) {
+    every item in award.items {
+      causes = if item.kind is :pointless_return { party.outward.causes } else { back.causes }
+      item.follows_excuse(policy.excuses(causes, item.kind))
+    }
   }
 
   excused = policy.excused_kinds(party.outward.causes)
@@ -76,6 +91,7 @@ fn assess_leg(
   is_pointless: Bool,
 ) -> LegAward {
   claim if succeeds { refunds.is_within_fares(result.items, leg) }
+  claim if succeeds { follow_excuses(result.items, excused) }
 
   minutes_late = delay.minutes_late(policy, leg)
   items = refunds.refund_leg(policy, leg, minutes_late, is_pointless, excused)
@@ -85,7 +101,7 @@ fn assess_leg(
 }
 
 fn pay_driving(policy: Policy, leg: Leg, excused: [Kind]) -> List<Item> {
-  claim if succeeds { refunds_no_fare(result) }
+  claim if succeeds { refunds_no_fare(result) and follow_excuses(result, excused) }
 
   km = roads.extra_km(policy, leg)
   worth = money.at_rate(policy.driving_per_km, km)

@@ -48,3 +48,17 @@ pub spec fn refunded(items: [Item], crossing: Int, part: Part) -> Int {
 pub spec fn refunds_no_fare(items: [Item]) -> Bool {
   every crossing: Int, part: Part { refunded(items, crossing, part) == 0 }
 }
+
+// An excused item pays nothing and says why. Any other pays all that it's worth, unless it's a
+// receipt that the policy's allowance cuts.
+pub spec fn Item.follows_excuse(self, is_excused: Bool) -> Bool {
+  match @cut {
+    some(:excused) => is_excused and @amount == 0
+    some(_) => not is_excused and @about is :receipt(_) and @amount < @worth
+    none => not is_excused and @amount == @worth
+  }
+}
+
+pub spec fn follow_excuses(items: [Item], excused: [Kind]) -> Bool {
+  every item in items { item.follows_excuse(excused.has(item.kind)) }
+}

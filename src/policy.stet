@@ -80,15 +80,32 @@ pub fn Policy.allowance(self, expense: Expense) -> Allowance? {
 // A kind is excused only if every cause excuses it, so a storm doesn't cover for a breakdown on the
 // same leg. With no cause, nothing is excused.
 pub fn Policy.excused_kinds(self, causes: [Name]) -> List<Kind> {
+  claim succeeds == every cause in causes { @causes.has(cause) }
+  claim if succeeds {
+    every kind: Kind { result.has(kind) == @excuses(causes, kind) }
+  }
+
   if causes.is_empty() { return [] }
 
   var kinds: List<Kind> = copy Kind.all
-  for cause in causes {
+  for at, cause in causes {
+    invariant every kind: Kind {
+      kinds.has(kind) == every earlier in causes[..at] { @lists(earlier, kind) }
+    }
+
     listed = @causes.get(cause) else fail NotInPolicy.cause(cause)
     kinds.retain(kind => listed.has(kind))
   }
 
   kinds
+}
+
+pub spec fn Policy.excuses(self, causes: [Name], kind: Kind) -> Bool {
+  causes.size > 0 and every cause in causes { @lists(cause, kind) }
+}
+
+spec fn Policy.lists(self, cause: Name, kind: Kind) -> Bool {
+  @causes.get(cause) is some(kinds) and kinds.has(kind)
 }
 
 fn DelayBand.applies(self, trip_minutes: Int, minutes_late: Size) -> Bool {

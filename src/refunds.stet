@@ -1,6 +1,6 @@
 // Refunds of the fare. Every one goes through `refund_part`, which keeps them from overlapping.
 import ./delay
-import ./item { FarePart, Item, Kind, refunded }
+import ./item { FarePart, Item, Kind, follow_excuses, refunded }
 import ./journey { Crossing, CrossingNumber, Leg, Part, Sailing }
 import ./money { Amount, Share, everything, nothing, percent }
 import ./policy { Policy }
@@ -29,6 +29,7 @@ data Ground { kind: Kind, share: Share }
 // Each ground gets its share of what the ones before it left. An excused one takes nothing, so it
 // can't use up a fare that a later one would refund.
 fn refund_part(about: FarePart, paid: Amount, grounds: [Ground], excused: [Kind]) -> List<Item> {
+  claim follow_excuses(result, excused)
   claim every crossing: Int, part: Part {
     refunded(result, crossing, part)
       <= if crossing == about.crossing and part == about.part { paid.units } else { 0 }
@@ -124,7 +125,9 @@ pub fn refund_leg(
   is_pointless: Bool,
   excused: [Kind],
 ) -> List<Item> {
-  claim if succeeds { is_within_fares(result, leg) }
+  claim if succeeds {
+    is_within_fares(result, leg) and follow_excuses(result, excused)
+  }
 
   trip_minutes = delay.whole_minutes(leg.first_crossing().departs, leg.last_crossing().arrives)
   delay_share = percent(policy.delay_percent(trip_minutes, minutes_late else 0))
