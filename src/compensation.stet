@@ -49,6 +49,26 @@ pub fn assess(policy: Policy, party: Party) -> Award {
     }
   }
 
+  // Each leg's delay is the whole minutes from its booked arrival.
+  claim if succeeds {
+    delay.is_delay(result.outward.minutes_late, policy, party.outward)
+  }
+
+  claim if succeeds and party.return_leg is some(back) {
+    result.return_leg is some(award) and delay.is_delay(award.minutes_late, policy, back)
+  }
+
+  // The party is paid its items, less the vouchers that it accepted.
+  claim if succeeds {
+    awarded = result.outward.cents()
+      + if result.return_leg is some(award) { award.cents() } else { 0 }
+    accepted =
+      party.vouchers.sum(voucher => if voucher.accepted { voucher.amount.units } else { 0 })
+    result.total.units == awarded
+      and result.vouchers_accepted.units == accepted
+      and result.payable.units == max(awarded - accepted, 0)
+  }
+
   excused = policy.excused_kinds(party.outward.causes)
   outward = assess_leg(policy, party.outward, party.travelers, excused, is_pointless: false)
 
@@ -107,6 +127,8 @@ fn pay_driving(policy: Policy, leg: Leg, excused: [Kind]) -> List<Item> {
   worth = money.at_rate(policy.driving_per_km, km)
   if worth == 0 { [] } else { [Item(:driving, :extra_km(km), worth, excused)] }
 }
+
+spec fn LegAward.cents(self) -> Int { @items.sum(item => item.amount.units) }
 
 fn total_of(award: LegAward) -> Amount { money.total(award.items.map(item => item.amount)) }
 

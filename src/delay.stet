@@ -10,18 +10,22 @@ pub fn whole_minutes(start: Moment, end: Moment) -> Int {
 // Returns the delay against the booked arrival, or none if the party never arrived. A party that
 // was landed at another port arrives once it has covered the road to the booked one.
 pub fn minutes_late(policy: Policy, leg: Leg) -> Size? {
-  claim if succeeds { (result is not none) == (leg.traveled is :sailed(_)) }
-  claim if succeeds and result is some(minutes) and leg.traveled is :sailed(sailings) {
-    landing = sailings[sailings.size - 1]
-    promise = leg.booked[leg.booked.size - 1]
-    road = policy.road(landing.to_port, promise.to_port)
-    late = landing.arrives.micros() + Int(road.minutes) * 60_000_000 - promise.arrives.micros()
-    minutes * 60_000_000 <= max(late, 0) < (minutes + 1) * 60_000_000
-  }
+  claim if succeeds { is_delay(result, policy, leg) }
 
   :sailed(sailings) = leg.traveled else return none
   landing = sailings[sailings.size - 1]
   promise = leg.last_crossing()
   onward = policy.road(landing.to_port, promise.to_port)
   max(whole_minutes(promise.arrives, landing.arrives) + onward.minutes, 0)
+}
+
+// Says what `minutes_late` returns, in microseconds and without dividing.
+pub spec fn is_delay(measured: Size?, policy: Policy, leg: Leg) -> Bool {
+  :sailed(sailings) = leg.traveled else return measured is none
+  minutes = measured else return false
+  landing = sailings[sailings.size - 1]
+  promise = leg.booked[leg.booked.size - 1]
+  road_minutes = policy.listed_minutes(landing.to_port, promise.to_port) else return false
+  late = landing.arrives.micros() + road_minutes * 60_000_000 - promise.arrives.micros()
+  minutes * 60_000_000 <= max(late, 0) < (minutes + 1) * 60_000_000
 }

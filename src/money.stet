@@ -14,6 +14,8 @@ pub TooLarge is Shown {
 pub fn add(a: Amount, b: Amount) -> Amount { a.checked_add(b) else fail TooLarge {} }
 
 pub fn total(amounts: [Amount]) -> Amount {
+  claim if succeeds { result.units == amounts.sum(amount => amount.units) }
+
   var sum: Amount = 0
   for amount in amounts { sum = add(sum, amount) }
   sum
