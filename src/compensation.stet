@@ -1,7 +1,7 @@
 // Works out what a ferry line owes a party after changing its journey. Start with `assess`.
 import json { Json }
 import ./delay
-import ./item { Item, Kind, follow_excuses, refunds_no_fare }
+import ./item { Item, Kind, follow_excuses, has_kind, refunds_no_fare }
 import ./journey { Leg, Name, Party, Travelers }
 import ./money { Amount, TooLarge }
 import ./pointless { Verdict }
@@ -33,6 +33,35 @@ pub fn assess(policy: Policy, party: Party) -> Award {
   claim if succeeds { refunds.is_within_fares(result.outward.items, party.outward) }
   claim if succeeds and result.return_leg is some(award) {
     party.return_leg is some(back) and refunds.is_within_fares(award.items, back)
+  }
+
+  // A canceled leg, and a pointless return that wasn't sailed, are refunded in full unless excused.
+  claim if succeeds
+      and party.outward.traveled is :canceled
+      and not policy.excuses(party.outward.causes, :canceled) {
+    refunds.is_whole_fare(result.outward.items, party.outward)
+  }
+
+  claim if succeeds and result.return_leg is some(award) and party.return_leg is some(back) {
+    is_canceled = back.traveled is :canceled and not policy.excuses(back.causes, :canceled)
+    is_pointless = result.return_verdict is some(verdict)
+      and verdict is not :still_useful
+      and back.traveled is not :sailed(_)
+      and not policy.excuses(party.outward.causes, :pointless_return)
+    if is_canceled or is_pointless { refunds.is_whole_fare(award.items, back) }
+  }
+
+  // Only a return is refunded as pointless, and only if it wasn't sailed and the way out went
+  // wrong.
+  claim if succeeds { not has_kind(result.outward.items, :pointless_return) }
+  claim if succeeds
+      and result.return_leg is some(award)
+      and has_kind(award.items, :pointless_return) {
+    party.return_leg is some(back)
+      and back.traveled is not :sailed(_)
+      and result.return_verdict is some(verdict)
+      and verdict is not :still_useful
+      and (party.outward.traveled is :canceled or (result.outward.minutes_late else 0) > 0)
   }
 
   // An item is excused if the policy says so for its kind, and otherwise it isn't.
@@ -112,6 +141,14 @@ fn assess_leg(
 ) -> LegAward {
   claim if succeeds { refunds.is_within_fares(result.items, leg) }
   claim if succeeds { follow_excuses(result.items, excused) }
+  claim if succeeds { delay.is_delay(result.minutes_late, policy, leg) }
+  claim if succeeds and has_kind(result.items, :pointless_return) {
+    is_pointless and leg.traveled is not :sailed(_)
+  }
+
+  claim if succeeds and refunds.is_owed_in_full(leg, is_pointless, excused) {
+    refunds.is_whole_fare(result.items, leg)
+  }
 
   minutes_late = delay.minutes_late(policy, leg)
   items = refunds.refund_leg(policy, leg, minutes_late, is_pointless, excused)

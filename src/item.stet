@@ -62,3 +62,7 @@ pub spec fn Item.follows_excuse(self, is_excused: Bool) -> Bool {
 pub spec fn follow_excuses(items: [Item], excused: [Kind]) -> Bool {
   every item in items { item.follows_excuse(excused.has(item.kind)) }
 }
+
+pub spec fn has_kind(items: [Item], kind: Kind) -> Bool {
+  any item in items { item.kind == kind }
+}

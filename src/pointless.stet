@@ -13,6 +13,20 @@ pub fn Verdict.is_pointless(self) -> Bool { self is not :still_useful }
 
 // `minutes_late` is the outward leg's delay. The stay is the one that was booked.
 pub fn judge(rule: PointlessReturn, outward: Leg, back: Leg, minutes_late: Size?) -> Verdict {
+  require outward.last_crossing().arrives <= back.first_crossing().departs  // As in every Party.
+
+  // A ship that was on time, or that the party chose not to take, spoils nothing.
+  claim if result.is_pointless() { outward.traveled is :canceled or (minutes_late else 0) > 0 }
+
+  // A party that couldn't be there for its return never has it called useful.
+  claim if outward.traveled is :canceled { result.is_pointless() }
+  claim if minutes_late is some(late) {
+    promised = outward.booked[outward.booked.size - 1].arrives
+    if promised.micros() + late * 60_000_000 > back.booked[0].departs.micros() {
+      result.is_pointless()
+    }
+  }
+
   if outward.traveled is :canceled { return :outward_canceled }
 
   // A party that chose not to set out has lost nothing by the line.

@@ -1,5 +1,5 @@
 // Repays what a party spent while its journey was disrupted, within the policy's allowances.
-import ./item { Item, Kind, follow_excuses, refunds_no_fare }
+import ./item { Item, Kind, follow_excuses, has_kind, refunds_no_fare }
 import ./journey { Expense, Leg, Receipt, Travelers }
 import ./money { Amount }
 import ./policy { Allowance, Policy }
@@ -49,6 +49,7 @@ fn limit_for(
 // The receipts share the limit, in the order that they're listed.
 fn repay(receipts: [Receipt], kind: Kind, limit: Amount?, excused: [Kind]) -> List<Item> {
   claim refunds_no_fare(result), follow_excuses(result, excused)
+  claim every item in result { item.kind == kind }
 
   var items = List<Item>(), left: Amount = limit else 0
   for receipt in receipts {
@@ -73,6 +74,7 @@ pub fn repay_leg(
   excused: [Kind],
 ) -> List<Item> {
   claim if succeeds { refunds_no_fare(result) and follow_excuses(result, excused) }
+  claim if succeeds { not has_kind(result, :pointless_return) }
 
   var items = List<Item>()
   for expense in Expense.all {

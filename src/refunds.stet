@@ -1,6 +1,6 @@
 // Refunds of the fare. Every one goes through `refund_part`, which keeps them from overlapping.
 import ./delay
-import ./item { FarePart, Item, Kind, follow_excuses, refunded }
+import ./item { FarePart, Item, Kind, follow_excuses, has_kind, refunded }
 import ./journey { Crossing, CrossingNumber, Leg, Part, Sailing }
 import ./money { Amount, Share, everything, nothing, percent }
 import ./policy { Policy }
@@ -11,6 +11,18 @@ pub spec fn is_within_fares(items: [Item], leg: Leg) -> Bool {
   every number: Int, part: Part {
     refunded(items, number, part) <= cents_paid(leg.booked, number, part)
   }
+}
+
+pub spec fn is_whole_fare(items: [Item], leg: Leg) -> Bool {
+  every number: Int, part: Part {
+    refunded(items, number, part) == cents_paid(leg.booked, number, part)
+  }
+}
+
+// The leg was canceled, or was pointless and not sailed, and that isn't excused.
+pub spec fn is_owed_in_full(leg: Leg, is_pointless: Bool, excused: [Kind]) -> Bool {
+  (leg.traveled is :canceled and not excused.has(:canceled))
+    or (leg.traveled is not :sailed(_) and is_pointless and not excused.has(:pointless_return))
 }
 
 spec fn cents_paid(booked: [Crossing], number: Int, part: Part) -> Int {
@@ -26,25 +38,35 @@ spec fn cents_paid(booked: [Crossing], number: Int, part: Part) -> Int {
 // A reason to refund a share of one part of a fare.
 data Ground { kind: Kind, share: Share }
 
+spec fn refunds_only(items: [Item], about: FarePart) -> Bool {
+  every number: Int, part: Part {
+    (number == about.crossing and part == about.part) or refunded(items, number, part) == 0
+  }
+}
+
+spec fn takes_all(grounds: [Ground], excused: [Kind]) -> Bool {
+  any ground in grounds { ground.share == everything and not excused.has(ground.kind) }
+}
+
 // Each ground gets its share of what the ones before it left. An excused one takes nothing, so it
 // can't use up a fare that a later one would refund.
 fn refund_part(about: FarePart, paid: Amount, grounds: [Ground], excused: [Kind]) -> List<Item> {
   claim follow_excuses(result, excused)
-  claim every crossing: Int, part: Part {
-    refunded(result, crossing, part)
-      <= if crossing == about.crossing and part == about.part { paid.units } else { 0 }
+  claim refunded(result, about.crossing, about.part) <= paid.units
+  claim if takes_all(grounds, excused) {
+    refunded(result, about.crossing, about.part) == paid.units
+  }
+
+  claim refunds_only(result, about)
+  claim every item in result {
+    any ground in grounds { ground.kind == item.kind and ground.share.part > 0 }
   }
 
   var items = List<Item>(), left = paid
-  for ground in grounds {
-    invariant every crossing: Int, part: Part {
-      refunded(items, crossing, part)
-        == if crossing == about.crossing and part == about.part {
-          paid.units - left.units
-        } else {
-          0
-        }
-    }
+  for at, ground in grounds {
+    invariant if takes_all(grounds[..at], excused) { left == 0 }
+    invariant refunded(items, about.crossing, about.part) == paid.units - left.units
+    invariant refunds_only(items, about)
 
     worth = ground.share.of(left)
     if worth == 0 { continue }
@@ -129,22 +151,21 @@ pub fn refund_leg(
     is_within_fares(result, leg) and follow_excuses(result, excused)
   }
 
+  claim if succeeds and is_owed_in_full(leg, is_pointless, excused) { is_whole_fare(result, leg) }
+  claim if succeeds and has_kind(result, :pointless_return) {
+    is_pointless and leg.traveled is not :sailed(_)
+  }
+
   trip_minutes = delay.whole_minutes(leg.first_crossing().departs, leg.last_crossing().arrives)
   delay_share = percent(policy.delay_percent(trip_minutes, minutes_late else 0))
 
+  spec in_full = is_owed_in_full(leg, is_pointless, excused)
   var items = List<Item>()
   for at, crossing in leg.booked {
-    invariant every number: Int, part: Part {
-      refunded(items, number, part)
-        <= if number <= at { cents_paid(leg.booked, number, part) } else { 0 }
-    }
+    invariant has_settled(items, leg, at, 0, in_full)
 
     for done, part in Part.all {
-      invariant every number: Int, other: Part {
-        is_done = number <= at or (number == at + 1 and Int(other) < done)
-        refunded(items, number, other)
-          <= if is_done { cents_paid(leg.booked, number, other) } else { 0 }
-      }
+      invariant has_settled(items, leg, at, done, in_full)
 
       about = FarePart { crossing: at + 1, part }
       grounds = grounds_for(policy, leg, about, delay_share, is_pointless)
@@ -153,4 +174,13 @@ pub fn refund_leg(
   }
 
   items
+}
+
+// The items cover the first `crossings` crossings and the first `parts` parts of the next one.
+spec fn has_settled(items: [Item], leg: Leg, crossings: Int, parts: Int, in_full: Bool) -> Bool {
+  every number: Int, part: Part {
+    is_done = number <= crossings or (number == crossings + 1 and Int(part) < parts)
+    most = if is_done { cents_paid(leg.booked, number, part) } else { 0 }
+    refunded(items, number, part) <= most and (not in_full or refunded(items, number, part) == most)
+  }
 }
