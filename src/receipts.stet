@@ -51,6 +51,21 @@ fn repay(receipts: [Receipt], kind: Kind, limit: Amount?, excused: [Kind]) -> Li
   claim refunds_no_fare(result), follow_excuses(result, excused)
   claim every item in result { item.kind == kind }
 
+  // Each receipt has one item, for no more than was spent, and together they keep to the limit.
+  claim result.size == receipts.size
+  claim every at in 0..receipts.size {
+    result[at].about is :receipt(id)
+      and id == receipts[at].id
+      and result[at].amount <= receipts[at].amount
+  }
+
+  claim result.sum(item => item.amount.units)
+    == if excused.has(kind) {
+      0
+    } else {
+      min(receipts.sum(receipt => receipt.amount.units), limit?.units else 0)
+    }
+
   var items = List<Item>(), left: Amount = limit else 0
   for receipt in receipts {
     var repayment = Item(kind, :receipt(receipt.id), receipt.amount, excused)
