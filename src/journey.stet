@@ -84,9 +84,6 @@ pub fn Leg.last_crossing(self) -> read Crossing { @booked[@booked.size - 1] }
 // A voucher that was only offered doesn't count against the award.
 pub data Voucher is Json { id: Name, amount: Amount, accepted: Bool }
 
-pub type Vouchers = List<Voucher>
-  where are_distinct(it.map(voucher => voucher.id)), "lists a voucher twice"
-
 pub type Travelers = Int where it >= 1
 
 // The people on one booking.
@@ -95,10 +92,11 @@ pub data Party {
   travelers: Travelers,
   outward: Leg,
   return_leg: Leg? = none,
-  vouchers: Vouchers = [],
+  vouchers: List<Voucher> = [],
 }
   where is_in_order(outward, return_leg), "the return leaves before the outward leg arrives",
-    are_distinct(receipt_ids(outward, return_leg)), "lists a receipt twice"
+    are_distinct(receipt_ids(outward, return_leg)), "lists a receipt twice",
+    are_distinct(vouchers.map(voucher => voucher.id)), "lists a voucher twice"
 
 pub Party is Json { return_leg as "return" }
 

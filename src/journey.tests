@@ -54,8 +54,13 @@ test "a receipt can't be listed twice, even on different legs" {
   panic("the receipt was accepted twice")
 }
 
+fn party_with(vouchers: Str) -> Party {
+  fields = `"reference": "X", "travelers": 1, "outward": ` + leg_json
+  json.decode_strict<Party>(`{` + fields + `, "vouchers": [` + vouchers + `]}`)
+}
+
 test "a voucher can't be listed twice" {
   voucher = `{"id": "v1", "amount": 9, "accepted": true}`
-  expect json.decode_strict<Vouchers>("[{voucher}, {voucher.replace("v1", "v2")}]").size == 2
-  expect json.decode_strict<Vouchers>("[{voucher}, {voucher}]") fails json.Error { .. }
+  expect party_with("{voucher}, {voucher.replace("v1", "v2")}").vouchers.size == 2
+  expect party_with("{voucher}, {voucher}") fails json.Error { .. }
 }

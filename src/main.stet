@@ -1,4 +1,6 @@
 // The command that drives the library: it reads a policy and the parties, and prints their awards.
+must only panic explicitly
+
 import cli
 import io
 import json { Json }

@@ -115,6 +115,8 @@ fn grounds_for(
   delay_share: Share,
   is_pointless: Bool,
 ) -> List<Ground> {
+  proved require about.crossing <= leg.booked.size
+
   pointless = Ground {
     kind: :pointless_return,
     share: all_if(is_pointless and leg.traveled is not :sailed(_)),

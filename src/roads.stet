@@ -1,6 +1,6 @@
 // The roads that a party had to cover because its ports were changed.
 import ./journey { Leg, Name, Sailing }
-import ./money { Count }
+import ./money { Count, TooLarge }
 import ./policy { Policy }
 
 data Stretch { from_port: Name, to_port: Name, is_driven: Bool }
@@ -50,10 +50,12 @@ fn route_change(leg: Leg) -> RouteChange {
   RouteChange { added, spared }
 }
 
-fn km_driven(policy: Policy, stretches: [Stretch]) -> Int {
-  var km = 0
+fn km_driven(policy: Policy, stretches: [Stretch]) -> Count {
+  var km: Count = 0
   for stretch in stretches {
-    if stretch.is_driven { km += policy.road(stretch.from_port, stretch.to_port).km }
+    if not stretch.is_driven { continue }
+    road = policy.road(stretch.from_port, stretch.to_port)
+    km = km.checked_add(road.km) else fail TooLarge {}
   }
 
   km
