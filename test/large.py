@@ -1,0 +1,53 @@
+#!/usr/bin/env python3
+# Runs a whole season's disruptions through the built program, and one party of absurd size.
+import datetime
+import decimal
+import json
+import os
+import subprocess
+
+START = datetime.datetime(2027, 3, 1, tzinfo=datetime.timezone.utc)
+POLICY = {
+    "delay_bands": [{"min_delay_minutes": 60, "percent": 25}],
+    "pointless_return": {"min_delay_minutes": 90, "stay_lost_percent": 50},
+    "meals": {"min_delay_minutes": 60, "per_traveler_per_day": 20, "max_days": 3},
+}
+
+
+def hop(number, late_hours):
+    departs = START + datetime.timedelta(hours=2 * number + late_hours)
+    return {
+        "from_port": f"port {number}",
+        "to_port": f"port {number + 1}",
+        "departs": departs.isoformat(),
+        "arrives": (departs + datetime.timedelta(hours=1)).isoformat(),
+    }
+
+
+# Each crossing costs 100 and is an hour late, so it earns 25. The meals earn 40 in all.
+def party(reference, crossings, receipts):
+    return {
+        "reference": reference,
+        "travelers": 2,
+        "outward": {
+            "booked": [hop(n, 0) | {"passage_fare": 100} for n in range(crossings)],
+            "traveled": {"sailed": [hop(n, 1) | {"replaces": [n + 1]} for n in range(crossings)]},
+            "receipts": [{"id": f"r{n}", "expense": "meals", "amount": 30} for n in range(receipts)],
+        },
+        "vouchers": [{"id": "v", "amount": 5, "accepted": True}],
+    }
+
+
+def payable(parties):
+    output = subprocess.run(
+        [os.environ["PROGRAM"], "--json", "policy", "-"],
+        input=json.dumps(parties).encode(), stdout=subprocess.PIPE, check=True, timeout=120,
+    ).stdout
+    return [award["payable"] for award in json.loads(output, parse_float=decimal.Decimal)]
+
+
+with open("policy", "w") as file:
+    json.dump(POLICY, file)
+
+assert payable([party(f"p{n}", 2, 2) for n in range(50_000)]) == [2 * 25 + 40 - 5] * 50_000
+assert payable([party("tour", 3_000, 100_000)]) == [3_000 * 25 + 40 - 5]
