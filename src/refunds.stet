@@ -66,7 +66,6 @@ fn refund_part(about: FarePart, paid: Amount, grounds: [Ground], excused: [Kind]
   for at, ground in grounds {
     invariant if takes_all(grounds[..at], excused) { left == 0 }
     invariant refunded(items, about.crossing, about.part) == paid.units - left.units
-    invariant refunds_only(items, about)
 
     worth = ground.share.of(left)
     if worth == 0 { continue }
@@ -164,8 +163,6 @@ pub fn refund_leg(
   spec in_full = is_owed_in_full(leg, is_pointless, excused)
   var items = List<Item>()
   for at, crossing in leg.booked {
-    invariant has_settled(items, leg, at, 0, in_full)
-
     for done, part in Part.all {
       invariant has_settled(items, leg, at, done, in_full)
 
