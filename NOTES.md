@@ -43,3 +43,5 @@ SPEC.md is a short brief. These answers are ours, and the owner may want others.
   the party had a new road to cover without one.
 - A receipt's id has to be unique within its party. Two parties may split one bill.
 - An accepted voucher counts at face value against the whole award, whatever it was given for.
+- A policy that leaves out `driving_per_km`, or an expense's allowance, pays nothing for it.
+- A refund of the fare or of driving that's worth nothing isn't listed. Every receipt is.

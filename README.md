@@ -102,7 +102,7 @@ Proved of the parts:
   past the return's departure.
 - Given the receipts of one kind and their limit, each is repaid once, for no more than was spent,
   and together no more than the limit. Picking them out and working out the limit are only tested.
-- No index, sum or range check in the project's own code can panic.
+- No index, sum or range check in the project's own code can panic, whatever the command is given.
 
 Only tested, by examples and against a separate model on generated journeys: what each item is worth
 (delay bands, cabins, vehicles, kilometers and allowances), when a shortened stay makes a return

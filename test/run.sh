@@ -29,6 +29,11 @@ END
 expect_exit 0 "$PROGRAM" --json policy parties
 expect_text out '"total": 99.50'
 
+if [ -w /dev/full ]; then
+  expect_exit 3 sh -c '"$PROGRAM" policy parties > /dev/full'
+  expect_text err 'the output is incomplete'
+fi
+
 expect_exit 1 "$PROGRAM" parties policy
 expect_text err 'crossing-award: policy: '
 
