@@ -29,6 +29,8 @@ pub Award is Json { return_leg as "return" }
 
 // Fails if the policy lacks something that the journey needs, or if an amount overflows.
 pub fn assess(policy: Policy, party: Party) -> Award {
+  claim if succeeds { result.reference == party.reference }
+
   // No part of a fare is refunded twice.
   claim if succeeds { refunds.is_within_fares(result.outward.items, party.outward) }
   claim if succeeds and result.return_leg is some(award) {
@@ -187,8 +189,40 @@ pub Refusal is Shown {
 // Returns an award for each party, in order. A booking that's listed twice would be refunded twice,
 // so that's refused.
 pub fn assess_all(policy: Policy, parties: [Party]) -> List<Award> {
+  claim if succeeds { result.size == parties.size }
+  claim if succeeds {
+    every at, party in parties {
+      assess(policy, party) returns award
+        and identical(result[at], award)
+        and not is_repeat(parties, at)
+    }
+  }
+
+  // A refusal names a party that has the fault it gives, so a list of good parties is accepted.
+  claim if fails Refusal(refusal) {
+    any at, party in parties {
+      party.reference == refusal.reference and match refusal.reason {
+        :listed_twice => is_repeat(parties, at)
+        :not_in_policy(missing) =>
+          assess(policy, party) fails NotInPolicy(entry) and entry == missing
+        :too_large => assess(policy, party) fails TooLarge(_)
+      }
+    }
+  }
+
   var awards = List<Award>(), seen = Set<Text>()
-  for party in parties {
+  for done, party in parties {
+    invariant awards.size == done
+    invariant every name: Text {
+      seen.has(name) == any earlier in parties[..done] { earlier.reference == name }
+    }
+
+    invariant every at in 0..done {
+      assess(policy, parties[at]) returns award
+        and identical(awards[at], award)
+        and not is_repeat(parties, at)
+    }
+
     reference = party.reference
     if seen.has(reference) { fail Refusal { reference, reason: :listed_twice } }
     seen.add(reference)
@@ -204,4 +238,9 @@ pub fn assess_all(policy: Policy, parties: [Party]) -> List<Award> {
   }
 
   awards
+}
+
+spec fn is_repeat(parties: [Party], at: Int) -> Bool {
+  0 <= at < parties.size
+    and any earlier in parties[..at] { earlier.reference == parties[at].reference }
 }

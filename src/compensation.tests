@@ -297,3 +297,23 @@ test "only accepted vouchers are taken off, and they never leave a debt" {
   expect payable_after([meal, trip]) == 37.5
   expect payable_after([meal, Voucher { ..trip, accepted: true }]) == 0
 }
+
+fn booking(reference: Name, leg: Leg) -> Party { Party { ..one_way(leg), reference } }
+
+test "a list of parties gets their awards in order, and is refused at its first bad one" {
+  late = booking("B2", delayed(dover_calais(), 3h))
+  punctual = booking("A1", delayed(dover_calais(), 0s))
+  unlisted = booking("C3", rough_leg(["fog"]))
+  awards = assess_all(sample_policy(), [late, punctual])
+  expect awards.map(award => "{award.reference} {award.total}") == ["B2 50.00", "A1 0.00"]
+
+  expect assess_all(sample_policy(), [late, punctual, late, unlisted]) fails Refusal {
+    reference: "B2",
+    reason: :listed_twice,
+  }
+
+  expect assess_all(sample_policy(), [late, unlisted, late]) fails Refusal {
+    reference: "C3",
+    reason: :not_in_policy(:cause("fog")),
+  }
+}
