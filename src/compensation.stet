@@ -53,6 +53,29 @@ pub fn assess(policy: Policy, party: Party) -> Award {
     if is_canceled or is_pointless { refunds.is_whole_fare(award.items, back) }
   }
 
+  // A return, and nothing else, gets a verdict, and it's the one that the outward leg calls for.
+  claim if succeeds {
+    match party.return_leg {
+      some(back) => result.return_verdict == pointless.verdict_due(
+        policy.pointless_return, party.outward, back, result.outward.minutes_late,
+      )
+      none => result.return_verdict is none
+    }
+  }
+
+  // A party that never got there, or landed a minute or more after its return was due to leave,
+  // isn't told that the return was still useful.
+  claim if succeeds
+      and party.return_leg is some(back)
+      and result.return_verdict is some(:still_useful) {
+    match party.outward.traveled {
+      :sailed(sailings) =>
+        sailings[sailings.size - 1].arrives.micros() < back.booked[0].departs.micros() + 60_000_000
+      :canceled => false
+      :unused => true
+    }
+  }
+
   // Only a return is refunded as pointless, and only if it wasn't sailed and the way out went
   // wrong.
   claim if succeeds { not has_kind(result.outward.items, :pointless_return) }

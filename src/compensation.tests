@@ -189,6 +189,12 @@ test "a short delay spoils a short stay only if the return was missed" {
   expect verdict_after(1m, stay: 0m) == :return_missed
 }
 
+test "the delay and the stay are compared in whole minutes" {
+  expect verdict_after(59s, stay: 0s) == :still_useful
+  expect verdict_after(119s, stay: 61s) == :still_useful
+  expect verdict_after(120s, stay: 119s) == :return_missed
+}
+
 test "a canceled outward leg refunds the unused return" {
   outward = Leg { booked: [dover_calais()], traveled: :canceled }
   award = assess(sample_policy(), round_trip(outward, unused_return()))

@@ -15,6 +15,8 @@ pub fn Verdict.is_pointless(self) -> Bool { self is not :still_useful }
 pub fn judge(rule: PointlessReturn, outward: Leg, back: Leg, minutes_late: Size?) -> Verdict {
   require outward.last_crossing().arrives <= back.first_crossing().departs  // As in every Party.
 
+  claim result == verdict_due(rule, outward, back, minutes_late)
+
   // A ship that was on time, or that the party chose not to take, spoils nothing.
   claim if result.is_pointless() { outward.traveled is :canceled or (minutes_late else 0) > 0 }
 
@@ -38,4 +40,23 @@ pub fn judge(rule: PointlessReturn, outward: Leg, back: Leg, minutes_late: Size?
   }
 
   :still_useful
+}
+
+// Says what `judge` returns, by the stay that's left after the delay.
+pub spec fn verdict_due(
+  rule: PointlessReturn,
+  outward: Leg,
+  back: Leg,
+  minutes_late: Size?,
+) -> Verdict {
+  promised = outward.booked[outward.booked.size - 1].arrives
+  stay = (back.booked[0].departs.micros() - promised.micros()) / 60_000_000
+  match minutes_late {
+    _ if outward.traveled is :canceled => :outward_canceled
+    some(late) if stay - late < 0 => :return_missed
+    some(late)
+      if late >= rule.min_delay_minutes
+        and 100 * (stay - late) <= (100 - rule.stay_lost_percent) * stay => :stay_lost
+    else => :still_useful
+  }
 }
