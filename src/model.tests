@@ -1,11 +1,23 @@
 // Compares whole awards with a slow, plain model of the rules, which calls none of the library.
 import ./compensation { LegAward, assess }
-import ./item { Kind }
+import ./item { Cut, Kind }
 import ./journey { Expense }
+import ./pointless { Verdict }
 import ./worlds { Hop, Port, Ship, Start, Way, World }
 
-// The cents awarded, by kind and subject. What's awarded nothing is left out.
-type Payments = Map<Text, Int>
+// An item, in cents.
+data Line { worth: Int, amount: Int, cut: Cut? }
+
+// A leg's items, by kind and subject.
+type Lines = Map<Text, Line>
+
+fn line_for(worth: Int, is_waived: Bool) -> Line {
+  if is_waived {
+    Line { worth, amount: 0, cut: :excused }
+  } else {
+    Line { worth, amount: worth, cut: none }
+  }
+}
 
 fn rounded(cents: Int, part: Int, whole: Int) -> Int { (2 * cents * part + whole) / (2 * whole) }
 
@@ -31,13 +43,14 @@ fn model_delay(way: Way, start: Start) -> Int? {
   max(arrived - start.booked - way.tickets.sum(ticket => ticket.hop.seconds()), 0) / 60
 }
 
-fn model_is_pointless(world: World, back: Way) -> Bool {
-  late =
-    model_delay(world.out, Start { booked: 0, traveled: 0 }) else return world.out.fate is :canceled
+fn model_verdict(world: World, back: Way) -> Verdict {
+  if world.out.fate is :canceled { return :outward_canceled }
+  late = model_delay(world.out, Start { booked: 0, traveled: 0 }) else return :still_useful
   stay = wait_of(back.tickets[0].hop) / 60
-  late > stay
-    or (late >= world.spoiling_delay.minutes()
-      and 100 * (stay - late) <= (100 - world.spoiling_percent) * stay)
+  if late > stay { return :return_missed }
+  is_spoiled = late >= world.spoiling_delay.minutes()
+    and 100 * (stay - late) <= (100 - world.spoiling_percent) * stay
+  if is_spoiled { :stay_lost } else { :still_useful }
 }
 
 type Stretch = (Port, Port, Bool)
@@ -68,7 +81,7 @@ fn driven(roads: [Stretch]) -> Int {
   roads.sum(((a, b, by_car)) => if by_car { km_between(a, b) } else { 0 })
 }
 
-fn model_fares(world: World, way: Way, late: Int?, is_pointless: Bool, edit paid: Payments) {
+fn model_fares(world: World, way: Way, late: Int?, is_pointless: Bool, edit lines: Lines) {
   trip = (way.tickets.sum(ticket => ticket.hop.seconds()) - wait_of(way.tickets[0].hop)) / 60
   percent = world.bands
       .filter(
@@ -111,25 +124,27 @@ fn model_fares(world: World, way: Way, late: Int?, is_pointless: Bool, edit paid
           else => 0
         }
 
-        if is_excused(world, if kind is :pointless_return { world.out } else { way }, kind) {
-          continue
-        }
-
-        paid["{kind} {at + 1} {part}"] = cents
-        left -= cents
+        if cents == 0 { continue }
+        blamed = if kind is :pointless_return { world.out } else { way }
+        line = line_for(cents, is_excused(world, blamed, kind))
+        lines["{kind} {at + 1} {part}"] = line
+        left -= line.amount
       }
     }
   }
 }
 
-fn model_leg(world: World, way: Way, start: Start, name: Str, is_pointless: Bool) -> Payments {
-  var paid = Payments()
+fn model_leg(world: World, way: Way, start: Start, name: Str, is_pointless: Bool) -> Lines {
+  var lines = Lines()
   late = model_delay(way, start)
-  model_fares(world, way, late, is_pointless, edit paid)
+  model_fares(world, way, late, is_pointless, edit lines)
 
   (booked, traveled) = model_roads(way)
   km = max(driven(traveled) - driven(booked), 0)
-  if not is_excused(world, way, :driving) { paid["driving {km}"] = rounded(world.km_rate, km, 100) }
+  mileage = rounded(world.km_rate, km, 100)
+  if mileage > 0 {
+    lines["driving {km}"] = line_for(mileage, is_excused(world, way, :driving))
+  }
 
   must_walk = traveled.any(road => {
     road.0 != road.1
@@ -143,27 +158,33 @@ fn model_leg(world: World, way: Way, start: Start, name: Str, is_pointless: Bool
   })
 
   for at, (expense, cents) in way.spent {
-    (delay, daily, max_days) = world.allowances[Int(expense)] else continue
-    if is_excused(world, way, Kind.from_name(expense.name) else panic("each expense is a kind")) {
-      continue
-    }
+    var limit: Int? = none
+    if world.allowances[Int(expense)] is some((delay, daily, max_days)) {
+      days = match late {
+        none => if way.fate is :canceled { Int(max_days) } else { 0 }
+        some(minutes) if minutes >= delay.minutes() => min((minutes + 1439) / 1440, max_days)
+        some(_) => if expense == Expense.transport and (must_walk or lost_car) { 1 } else { 0 }
+      }
 
-    days = match late {
-      none => if way.fate is :canceled { Int(max_days) } else { 0 }
-      some(minutes) if minutes >= delay.minutes() => min((minutes + 1439) / 1440, max_days)
-      some(_) => if expense == Expense.transport and (must_walk or lost_car) { 1 } else { 0 }
+      if days > 0 { limit = daily * world.travelers * days }
     }
 
     before = way.spent[..at].sum(((other, spent)) => if other == expense { Int(spent) } else { 0 })
-    paid["{expense} {name}{at}"] = min(cents, max(daily * world.travelers * days - before, 0))
+    room = max((limit else 0) - before, 0)
+    kind = Kind.from_name(expense.name) else panic("each expense is a kind")
+    line = line_for(cents, is_excused(world, way, kind))
+    lines["{expense} {name}{at}"] = if line.amount <= room {
+      line
+    } else {
+      Line { ..line, amount: room, cut: if limit is none { :not_covered } else { :over_limit } }
+    }
   }
 
-  paid.retain((_, cents) => cents > 0)
-  paid
+  lines
 }
 
-fn payments(award: LegAward) -> Payments {
-  var paid = Payments()
+fn lines_of(award: LegAward) -> Lines {
+  var lines = Lines()
   for line in award.items {
     about = match line.about {
       :fare(fare) => "{fare.crossing} {fare.part}"
@@ -171,12 +192,12 @@ fn payments(award: LegAward) -> Payments {
       :receipt(id) => id
     }
 
-    if line.amount > 0 {
-      paid.get_or_insert("{line.kind} {about}", 0) += line.amount.units
-    }
+    key = "{line.kind} {about}"
+    if lines.has(key) { panic("{key} is listed twice") }
+    lines[key] = Line { worth: line.worth.units, amount: line.amount.units, cut: line.cut }
   }
 
-  paid
+  lines
 }
 
 test "an award matches the model" (world: World) {
@@ -184,16 +205,18 @@ test "an award matches the model" (world: World) {
   start = Start { booked: 0, traveled: 0 }
   outward = model_leg(world, world.out, start, "out", false)
   expect award.outward.minutes_late == model_delay(world.out, start)
-  expect payments(award.outward) == outward
+  expect lines_of(award.outward) == outward
 
-  var total = outward.values().sum()
+  var total = outward.values().sum(line => line.amount)
   if world.back is some(way) {
-    is_pointless = model_is_pointless(world, way)
-    back = model_leg(world, way, world.return_start(), "back", is_pointless)
-    expect award.return_verdict?.is_pointless() == is_pointless
+    verdict = model_verdict(world, way)
+    back = model_leg(world, way, world.return_start(), "back", verdict is not :still_useful)
+    expect award.return_verdict == verdict
     expect award.return_leg?.minutes_late == model_delay(way, world.return_start())
-    expect award.return_leg.map(payments) == back
-    total += back.values().sum()
+    expect award.return_leg.map(lines_of) == back
+    total += back.values().sum(line => line.amount)
+  } else {
+    expect award.return_verdict is none and award.return_leg is none
   }
 
   accepted = world.vouchers.sum(((cents, is_accepted)) => if is_accepted { Int(cents) } else { 0 })
