@@ -25,8 +25,16 @@ pub fn times(amount: Amount, count: Count) -> Amount {
   Money.units(amount.units.checked_mul(count) else fail TooLarge {})
 }
 
+// The whole number that's nearest to `units * part / whole`, or the higher one of two.
+pub spec fn nearest(units: Int, part: Int, whole: Int) -> Int {
+  opaque
+  if whole > 0 { (2 * units * part + whole) / (2 * whole) } else { 0 }
+}
+
 // Rounds as `Share.of` does.
 pub fn at_rate(rate: Rate, count: Count) -> Amount {
+  claim if succeeds { result.units == nearest(rate.units, count, 100) }
+
   Money.units(rate.units).mul_div(count, 100, :half_up) else fail TooLarge {}
 }
 
@@ -43,6 +51,7 @@ pub fn percent(part: Percent) -> Share { Share { part, whole: 100 } }
 // Rounds to the nearest cent, and half a cent goes to the traveler.
 pub fn Share.of(self, amount: Amount) -> Amount {
   claim result <= amount
+  claim result.units == nearest(amount.units, @part, @whole)
 
   amount.mul_div(@part, @whole, :half_up) else never
 }

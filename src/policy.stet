@@ -76,6 +76,11 @@ pub fn Policy.cabin_value(self, grade: Name) -> Positive {
   @cabin_values.get(grade) else fail NotInPolicy.cabin_grade(grade)
 }
 
+// This is 0 for no cabin, and for a grade that the policy lacks.
+pub spec fn Policy.listed_value(self, grade: Name?) -> Int {
+  if grade is some(name) { @cabin_values.get(name) else 0 } else { 0 }
+}
+
 pub fn Policy.allowance(self, expense: Expense) -> Allowance? {
   match expense {
     :meals => @meals
@@ -122,10 +127,21 @@ fn DelayBand.applies(self, trip_minutes: Int, minutes_late: Size) -> Bool {
 
 // The best band counts, so the order of the table doesn't matter.
 pub fn Policy.delay_percent(self, trip_minutes: Int, minutes_late: Size) -> Percent {
+  claim result == @best_percent(trip_minutes, minutes_late)
+
   var best: Percent = 0
   for band in @delay_bands {
     if band.applies(trip_minutes, minutes_late) { best = max(best, band.percent) }
   }
 
   best
+}
+
+pub spec fn Policy.best_percent(self, trip_minutes: Int, minutes_late: Int) -> Int {
+  opaque
+  reached = @delay_bands.filter(
+    band => minutes_late >= band.min_delay_minutes
+      and trip_minutes <= (band.trips_up_to_minutes else trip_minutes)
+  )
+  reached.map(band => Int(band.percent)).max() else 0
 }

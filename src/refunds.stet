@@ -86,10 +86,25 @@ fn replacements(leg: Leg, number: CrossingNumber) -> List<Sailing> {
 // Where several ships replaced one, the cabin is judged on the longest, since a short hop needs
 // none. Of equally long ones, the worst cabin counts.
 fn cabin_lost(policy: Policy, crossing: Crossing, sailings: [Sailing]) -> Share {
+  claim if succeeds and crossing.cabin is some(cabin) {
+    booked = policy.listed_value(cabin.grade)
+    lost = booked - value_given(policy, sailings)
+    if lost > 0 { result.part == lost and result.whole == booked } else { result == nothing }
+  }
+
   cabin = crossing.cabin else return nothing
   booked = policy.cabin_value(cabin.grade)
   var given = 0, longest = 0s
-  for sailing in sailings {
+  for at, sailing in sailings {
+    invariant is_longest_and_worst(policy, sailings[..at], longest.micros(), given)
+    invariant if at == 0 {
+      given == 0 and longest == 0s
+    } else {
+      any ship in sailings[..at] {
+        length_of(ship) == longest.micros() and policy.listed_value(ship.cabin_grade) == given
+      }
+    }
+
     value = if sailing.cabin_grade is some(grade) { policy.cabin_value(grade) } else { 0 }
     length = sailing.arrives - sailing.departs
     if length > longest or (length == longest and value < given) {
@@ -98,8 +113,32 @@ fn cabin_lost(policy: Policy, crossing: Crossing, sailings: [Sailing]) -> Share 
     }
   }
 
+  prove given == value_given(policy, sailings)
   if given < booked { Share { part: booked - given, whole: booked } } else { nothing }
 }
+
+// The value of the cabin on the ship that it's judged on, or 0 if there was no ship.
+spec fn value_given(policy: Policy, sailings: [Sailing]) -> Int {
+  judged = sailings.first_where(sailing => {
+    is_longest_and_worst(
+      policy,
+      sailings,
+      length_of(sailing),
+      policy.listed_value(sailing.cabin_grade),
+    )
+  })
+
+  if judged is some(sailing) { policy.listed_value(sailing.cabin_grade) } else { 0 }
+}
+
+spec fn is_longest_and_worst(policy: Policy, sailings: [Sailing], length: Int, value: Int) -> Bool {
+  every other in sailings {
+    length_of(other) < length
+      or (length_of(other) == length and policy.listed_value(other.cabin_grade) >= value)
+  }
+}
+
+spec fn length_of(sailing: Sailing) -> Int { sailing.arrives.micros() - sailing.departs.micros() }
 
 fn all_if(condition: Bool) -> Share {
   if condition { everything } else { nothing }
