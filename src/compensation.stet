@@ -37,6 +37,18 @@ pub fn assess(policy: Policy, party: Party) -> Award {
     party.return_leg is some(back) and refunds.is_within_fares(award.items, back)
   }
 
+  // Each refund of a fare is worth what the policy says, whatever the causes.
+  claim if succeeds {
+    refunds.has_refunds_due(
+      result.outward.items, policy, party.outward, result.outward.minutes_late, false,
+    )
+  }
+
+  claim if succeeds and result.return_leg is some(award) and party.return_leg is some(back) {
+    is_pointless = result.return_verdict is not some(:still_useful)
+    refunds.has_refunds_due(award.items, policy, back, award.minutes_late, is_pointless)
+  }
+
   // A canceled leg, and a pointless return that wasn't sailed, are refunded in full unless excused.
   claim if succeeds
       and party.outward.traveled is :canceled
@@ -165,6 +177,10 @@ fn assess_leg(
   is_pointless: Bool,
 ) -> LegAward {
   claim if succeeds { refunds.is_within_fares(result.items, leg) }
+  claim if succeeds {
+    refunds.has_refunds_due(result.items, policy, leg, result.minutes_late, is_pointless)
+  }
+
   claim if succeeds { follow_excuses(result.items, excused) }
   claim if succeeds { delay.is_delay(result.minutes_late, policy, leg) }
   claim if succeeds and has_kind(result.items, :pointless_return) {

@@ -3,7 +3,7 @@ import json { Json }
 import ./journey { CrossingNumber, Name, Part }
 import ./money { Amount }
 
-// The kinds of compensation.
+// The kinds of compensation. Those that refund a fare take their shares of it in this order.
 pub type Kind =
   | canceled
   | pointless_return
@@ -46,7 +46,24 @@ pub spec fn refunded(items: [Item], crossing: Int, part: Part) -> Int {
 }
 
 pub spec fn refunds_no_fare(items: [Item]) -> Bool {
-  every crossing: Int, part: Part { refunded(items, crossing, part) == 0 }
+  every item in items { item.about is not :fare(_) }
+}
+
+// The items that are about one part of one crossing's fare.
+pub spec fn on_fare(items: [Item], crossing: Int, part: Part) -> [Item] {
+  items.filter(
+    item => item.about is :fare(fare) and fare.crossing == crossing and fare.part == part
+  )
+}
+
+// The cents that the items of one kind are worth, whether or not they're paid.
+pub spec fn worth_of(items: [Item], kind: Kind) -> Int {
+  items.sum(item => if item.kind == kind { item.worth.units } else { 0 })
+}
+
+// The cents that are paid for the kinds that come before this one.
+pub spec fn paid_before(items: [Item], kind: Kind) -> Int {
+  items.sum(item => if Int(item.kind) < Int(kind) { item.amount.units } else { 0 })
 }
 
 // An excused item pays nothing and says why. Any other pays all that it's worth, unless it's a

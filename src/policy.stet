@@ -139,6 +139,9 @@ pub fn Policy.delay_percent(self, trip_minutes: Int, minutes_late: Size) -> Perc
 
 pub spec fn Policy.best_percent(self, trip_minutes: Int, minutes_late: Int) -> Int {
   opaque
+
+  claim 0 <= result <= 100
+
   reached = @delay_bands.filter(
     band => minutes_late >= band.min_delay_minutes
       and trip_minutes <= (band.trips_up_to_minutes else trip_minutes)

@@ -1,8 +1,10 @@
 // Refunds of the fare. Every one goes through `refund_part`, which keeps them from overlapping.
 import ./delay
-import ./item { FarePart, Item, Kind, follow_excuses, has_kind, refunded }
-import ./journey { Crossing, CrossingNumber, Leg, Part, Sailing }
-import ./money { Amount, Share, everything, nothing, percent }
+import ./item {
+  FarePart, Item, Kind, follow_excuses, has_kind, on_fare, paid_before, refunded, worth_of,
+}
+import ./journey { Crossing, CrossingNumber, Crossings, Leg, Part, Sailing, Traveled }
+import ./money { Amount, Share, everything, nearest, nothing, percent }
 import ./policy { Policy }
 
 // No part of any crossing's fare is refunded for more than was paid, and a crossing that wasn't
@@ -35,12 +37,100 @@ spec fn cents_paid(booked: [Crossing], number: Int, part: Part) -> Int {
   }
 }
 
+// Each kind of refund is worth what's due out of the fare that the kinds before it left.
+pub spec fn has_refunds_due(
+  items: [Item],
+  policy: Policy,
+  leg: Leg,
+  minutes_late: Size?,
+  is_pointless: Bool,
+) -> Bool {
+  every number: Int, part: Part {
+    is_part_due(on_fare(items, number, part), policy, leg, minutes_late, is_pointless, number, part)
+  }
+}
+
+spec fn is_part_due(
+  refunds: [Item],
+  policy: Policy,
+  leg: Leg,
+  minutes_late: Size?,
+  is_pointless: Bool,
+  number: Int,
+  part: Part,
+) -> Bool {
+  opaque
+  if number < 1 or number > leg.booked.size { return refunds.size == 0 }
+  every kind: Kind {
+    left = cents_paid(leg.booked, number, part) - paid_before(refunds, kind)
+    share = share_due(policy, leg, minutes_late, is_pointless, number, part, kind)
+    worth_of(refunds, kind) == nearest(left, share.part, share.whole)
+  }
+}
+
+// The share that one kind of compensation earns of one part of a crossing's fare.
+spec fn share_due(
+  policy: Policy,
+  leg: Leg,
+  minutes_late: Size?,
+  is_pointless: Bool,
+  number: Int,
+  part: Part,
+  kind: Kind,
+) -> Share {
+  opaque
+  crossing = leg.booked.get(number - 1) else return nothing
+  ships = ships_for(leg.traveled, number)
+  match kind {
+    :pointless_return if is_pointless and leg.traveled is not :sailed(_) => everything
+    _ if leg.traveled is :unused => nothing
+    :canceled if ships.size == 0 => everything
+    :cabin if part is :cabin => cabin_share(policy, crossing, ships)
+    :vehicle
+      if part is :vehicle and (ships.size == 0 or any ship in ships { not ship.carried_vehicle }) =>
+        everything
+    :delay => Share {
+      part: policy.best_percent(booked_minutes(leg.booked), minutes_late else 0),
+      whole: 100,
+    }
+    else => nothing
+  }
+}
+
+spec fn ships_for(traveled: Traveled, number: Int) -> [Sailing] {
+  :sailed(sailings) = traveled else return []
+  sailings.filter(sailing => any replaced in sailing.replaces { replaced == number })
+}
+
+spec fn booked_minutes(booked: Crossings) -> Int {
+  (booked[booked.size - 1].arrives.micros() - booked[0].departs.micros()).floor_div(60_000_000)
+}
+
+spec fn cabin_share(policy: Policy, crossing: Crossing, ships: [Sailing]) -> Share {
+  opaque
+  booked = policy.listed_value(crossing.cabin?.grade)
+  given = value_given(policy, ships)
+  if given < booked { Share { part: booked - given, whole: booked } } else { nothing }
+}
+
 // A reason to refund a share of one part of a fare.
 data Ground { kind: Kind, share: Share }
 
 spec fn refunds_only(items: [Item], about: FarePart) -> Bool {
-  every number: Int, part: Part {
-    (number == about.crossing and part == about.part) or refunded(items, number, part) == 0
+  every item in items { item.about is :fare(fare) and fare == about }
+}
+
+spec fn is_in_order(grounds: [Ground]) -> Bool {
+  every later in 0..grounds.size {
+    every earlier in 0..later { Int(grounds[earlier].kind) < Int(grounds[later].kind) }
+  }
+}
+
+spec fn share_in(grounds: [Ground], kind: Kind) -> Share {
+  if grounds.first_where(ground => ground.kind == kind) is some(ground) {
+    ground.share
+  } else {
+    nothing
   }
 }
 
@@ -51,6 +141,14 @@ spec fn takes_all(grounds: [Ground], excused: [Kind]) -> Bool {
 // Each ground gets its share of what the ones before it left. An excused one takes nothing, so it
 // can't use up a fare that a later one would refund.
 fn refund_part(about: FarePart, paid: Amount, grounds: [Ground], excused: [Kind]) -> List<Item> {
+  proved require is_in_order(grounds)
+
+  claim every kind: Kind {
+    share = share_in(grounds, kind)
+    worth_of(result, kind)
+      == nearest(paid.units - paid_before(result, kind), share.part, share.whole)
+  }
+
   claim follow_excuses(result, excused)
   claim refunded(result, about.crossing, about.part) <= paid.units
   claim if takes_all(grounds, excused) {
@@ -66,7 +164,25 @@ fn refund_part(about: FarePart, paid: Amount, grounds: [Ground], excused: [Kind]
   for at, ground in grounds {
     invariant if takes_all(grounds[..at], excused) { left == 0 }
     invariant refunded(items, about.crossing, about.part) == paid.units - left.units
+    invariant every item in items {
+      every later in grounds[at..] { Int(item.kind) < Int(later.kind) }
+    }
 
+    invariant every item in items {
+      any earlier in grounds[..at] { earlier.kind == item.kind }
+    }
+
+    invariant items.sum(item => item.amount.units) == paid.units - left.units
+    invariant every earlier in grounds[..at] {
+      worth_of(items, earlier.kind) == nearest(
+        paid.units - paid_before(items, earlier.kind),
+        earlier.share.part,
+        earlier.share.whole,
+      )
+    }
+
+    prove paid_before(items, ground.kind) == paid.units - left.units
+    prove worth_of(items, ground.kind) == 0
     worth = ground.share.of(left)
     if worth == 0 { continue }
     refund = Item(ground.kind, :fare(about), worth, excused)
@@ -79,6 +195,8 @@ fn refund_part(about: FarePart, paid: Amount, grounds: [Ground], excused: [Kind]
 
 // Returns the ships that the party took in place of a booked crossing.
 fn replacements(leg: Leg, number: CrossingNumber) -> List<Sailing> {
+  claim identical(result, ships_for(leg.traveled, number))
+
   :sailed(sailings) = leg.traveled else return []
   sailings.filter(sailing => sailing.replaces.has(number))
 }
@@ -86,11 +204,7 @@ fn replacements(leg: Leg, number: CrossingNumber) -> List<Sailing> {
 // Where several ships replaced one, the cabin is judged on the longest, since a short hop needs
 // none. Of equally long ones, the worst cabin counts.
 fn cabin_lost(policy: Policy, crossing: Crossing, sailings: [Sailing]) -> Share {
-  claim if succeeds and crossing.cabin is some(cabin) {
-    booked = policy.listed_value(cabin.grade)
-    lost = booked - value_given(policy, sailings)
-    if lost > 0 { result.part == lost and result.whole == booked } else { result == nothing }
-  }
+  claim if succeeds { result == cabin_share(policy, crossing, sailings) }
 
   cabin = crossing.cabin else return nothing
   booked = policy.cabin_value(cabin.grade)
@@ -119,6 +233,8 @@ fn cabin_lost(policy: Policy, crossing: Crossing, sailings: [Sailing]) -> Share 
 
 // The value of the cabin on the ship that it's judged on, or 0 if there was no ship.
 spec fn value_given(policy: Policy, sailings: [Sailing]) -> Int {
+  claim result >= 0
+
   judged = sailings.first_where(sailing => {
     is_longest_and_worst(
       policy,
@@ -191,6 +307,10 @@ pub fn refund_leg(
     is_within_fares(result, leg) and follow_excuses(result, excused)
   }
 
+  claim if succeeds {
+    has_refunds_due(result, policy, leg, minutes_late, is_pointless)
+  }
+
   claim if succeeds and is_owed_in_full(leg, is_pointless, excused) { is_whole_fare(result, leg) }
   claim if succeeds and has_kind(result, :pointless_return) {
     is_pointless and leg.traveled is not :sailed(_)
@@ -204,10 +324,49 @@ pub fn refund_leg(
   for at, crossing in leg.booked {
     for done, part in Part.all {
       invariant has_settled(items, leg, at, done, in_full)
+      invariant if has_kind(items, :pointless_return) {
+        is_pointless and leg.traveled is not :sailed(_)
+      }
+
+      invariant every number: Int, each_part: Part {
+        refunds = on_fare(items, number, each_part)
+        if number <= at or (number == at + 1 and Int(each_part) < done) {
+          is_part_due(refunds, policy, leg, minutes_late, is_pointless, number, each_part)
+        } else {
+          refunds.size == 0
+        }
+      }
 
       about = FarePart { crossing: at + 1, part }
       grounds = grounds_for(policy, leg, about, delay_share, is_pointless)
-      items += refund_part(about, crossing.fare(part), grounds, excused)
+      prove is_in_order(grounds)
+      prove every kind: Kind {
+        share_in(grounds, kind)
+          == share_due(policy, leg, minutes_late, is_pointless, about.crossing, part, kind)
+      } by {
+        cases kind
+      }
+
+      added = refund_part(about, crossing.fare(part), grounds, excused)
+      prove is_part_due(added, policy, leg, minutes_late, is_pointless, at + 1, part)
+      prove if has_kind(added, :pointless_return) {
+        is_pointless and leg.traveled is not :sailed(_)
+      }
+
+      prove every number: Int, each_part: Part {
+        identical(
+          on_fare(items + added, number, each_part),
+          if number == at + 1 and each_part == part {
+            added
+          } else {
+            on_fare(items, number, each_part)
+          },
+        )
+      } by {
+        on_fare_after(items, added, about, number, each_part)
+      }
+
+      items += added
     }
   }
 
@@ -221,4 +380,17 @@ spec fn has_settled(items: [Item], leg: Leg, crossings: Int, parts: Int, in_full
     most = if is_done { cents_paid(leg.booked, number, part) } else { 0 }
     refunded(items, number, part) <= most and (not in_full or refunded(items, number, part) == most)
   }
+}
+
+proof fn on_fare_after(items: [Item], added: [Item], about: FarePart, number: Int, part: Part) {
+  require refunds_only(added, about)
+
+  claim identical(
+    on_fare(items + added, number, part),
+    if number == about.crossing and part == about.part {
+      on_fare(items, number, part) + added
+    } else {
+      on_fare(items, number, part)
+    },
+  )
 }
