@@ -1,7 +1,7 @@
 // Works out what a ferry line owes a party after changing its journey. Start with `assess`.
 import json { Json }
 import ./delay
-import ./item { Item, Kind, follow_excuses, has_kind, refunds_no_fare }
+import ./item { Item, Kind, follow_excuses, has_kind, on_driving, refunds_no_fare, stay_apart }
 import ./journey { Leg, Name, Party, Travelers }
 import ./money { Amount, TooLarge }
 import ./pointless { Verdict }
@@ -47,6 +47,12 @@ pub fn assess(policy: Policy, party: Party) -> Award {
   claim if succeeds and result.return_leg is some(award) and party.return_leg is some(back) {
     is_pointless = result.return_verdict is not some(:still_useful)
     refunds.has_refunds_due(award.items, policy, back, award.minutes_late, is_pointless)
+  }
+
+  // So is extra driving.
+  claim if succeeds { has_driving_due(result.outward.items, policy, party.outward) }
+  claim if succeeds and result.return_leg is some(award) and party.return_leg is some(back) {
+    has_driving_due(award.items, policy, back)
   }
 
   // A canceled leg, and a pointless return that wasn't sailed, are refunded in full unless excused.
@@ -181,6 +187,7 @@ fn assess_leg(
     refunds.has_refunds_due(result.items, policy, leg, result.minutes_late, is_pointless)
   }
 
+  claim if succeeds { has_driving_due(result.items, policy, leg) }
   claim if succeeds { follow_excuses(result.items, excused) }
   claim if succeeds { delay.is_delay(result.minutes_late, policy, leg) }
   claim if succeeds and has_kind(result.items, :pointless_return) {
@@ -192,18 +199,36 @@ fn assess_leg(
   }
 
   minutes_late = delay.minutes_late(policy, leg)
-  items = refunds.refund_leg(policy, leg, minutes_late, is_pointless, excused)
-    + pay_driving(policy, leg, excused)
-    + receipts.repay_leg(policy, leg, minutes_late, travelers, excused)
+  fares = refunds.refund_leg(policy, leg, minutes_late, is_pointless, excused)
+  driving = pay_driving(policy, leg, excused)
+  expenses = receipts.repay_leg(policy, leg, minutes_late, travelers, excused)
+  proof stay_apart(fares, driving, expenses)
+  items = fares + driving + expenses
   LegAward { minutes_late, items }
 }
 
 fn pay_driving(policy: Policy, leg: Leg, excused: [Kind]) -> List<Item> {
   claim if succeeds { refunds_no_fare(result) and follow_excuses(result, excused) }
+  claim if succeeds {
+    has_driving_due(result, policy, leg) and every item in result { item.about is :extra_km(_) }
+  }
 
   km = roads.extra_km(policy, leg)
   worth = money.at_rate(policy.driving_per_km, km)
   if worth == 0 { [] } else { [Item(:driving, :extra_km(km), worth, excused)] }
+}
+
+// Extra driving has one item, at the policy's rate, unless it's worth nothing.
+spec fn has_driving_due(items: [Item], policy: Policy, leg: Leg) -> Bool {
+  km = roads.km_due(policy, leg)
+  cents = money.nearest(policy.driving_per_km.units, km, 100)
+  listed = on_driving(items)
+  listed.size == (if cents == 0 { 0 } else { 1 }) and every item in listed {
+    item.kind is :driving
+      and item.about is :extra_km(stated)
+      and stated == km
+      and item.worth.units == cents
+  }
 }
 
 spec fn LegAward.cents(self) -> Int { @items.sum(item => item.amount.units) }

@@ -25,7 +25,7 @@ pub spec fn is_delay(measured: Size?, policy: Policy, leg: Leg) -> Bool {
   minutes = measured else return false
   landing = sailings[sailings.size - 1]
   promise = leg.booked[leg.booked.size - 1]
-  road_minutes = policy.listed_minutes(landing.to_port, promise.to_port) else return false
-  late = landing.arrives.micros() + road_minutes * 60_000_000 - promise.arrives.micros()
+  road = policy.listed_road(landing.to_port, promise.to_port) else return false
+  late = landing.arrives.micros() + road.minutes * 60_000_000 - promise.arrives.micros()
   minutes * 60_000_000 <= max(late, 0) < (minutes + 1) * 60_000_000
 }

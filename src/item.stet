@@ -56,6 +56,8 @@ pub spec fn on_fare(items: [Item], crossing: Int, part: Part) -> [Item] {
   )
 }
 
+pub spec fn on_driving(items: [Item]) -> [Item] { items.filter(item => item.about is :extra_km(_)) }
+
 // The cents that the items of one kind are worth, whether or not they're paid.
 pub spec fn worth_of(items: [Item], kind: Kind) -> Int {
   items.sum(item => if item.kind == kind { item.worth.units } else { 0 })
@@ -82,4 +84,18 @@ pub spec fn follow_excuses(items: [Item], excused: [Kind]) -> Bool {
 
 pub spec fn has_kind(items: [Item], kind: Kind) -> Bool {
   any item in items { item.kind == kind }
+}
+
+// Joining a leg's three groups of items leaves each subject with the items that it had.
+pub proof fn stay_apart(fares: [Item], driving: [Item], expenses: [Item]) {
+  require every item in fares { item.about is :fare(_) }
+  require every item in driving { item.about is :extra_km(_) }
+  require every item in expenses { item.about is :receipt(_) }
+
+  spec items = fares + driving + expenses
+  claim every crossing: Int, part: Part {
+    identical(on_fare(items, crossing, part), on_fare(fares, crossing, part))
+  }
+
+  claim identical(on_driving(items), on_driving(driving))
 }

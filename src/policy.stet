@@ -65,11 +65,11 @@ pub fn Policy.road(self, from_port: Name, to_port: Name) -> Road {
   fail NotInPolicy.road(from_port, to_port)
 }
 
-pub spec fn Policy.listed_minutes(self, from_port: Name, to_port: Name) -> Int? {
-  if from_port == to_port { return 0 }
+pub spec fn Policy.listed_road(self, from_port: Name, to_port: Name) -> Road? {
+  if from_port == to_port { return Road { km: 0, minutes: 0 } }
   there = @roads.get(from_port)?.get(to_port)
   back = @roads.get(to_port)?.get(from_port)
-  if there is some(road) { Int(road.minutes) } else { Int((try back).minutes) }
+  there else back
 }
 
 pub fn Policy.cabin_value(self, grade: Name) -> Positive {

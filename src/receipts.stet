@@ -89,6 +89,10 @@ pub fn repay_leg(
   excused: [Kind],
 ) -> List<Item> {
   claim if succeeds { refunds_no_fare(result) and follow_excuses(result, excused) }
+  claim if succeeds {
+    every item in result { item.about is :receipt(_) }
+  }
+
   claim if succeeds { not has_kind(result, :pointless_return) }
 
   var items = List<Item>()

@@ -311,6 +311,10 @@ pub fn refund_leg(
     has_refunds_due(result, policy, leg, minutes_late, is_pointless)
   }
 
+  claim if succeeds {
+    every item in result { item.about is :fare(_) }
+  }
+
   claim if succeeds and is_owed_in_full(leg, is_pointless, excused) { is_whole_fare(result, leg) }
   claim if succeeds and has_kind(result, :pointless_return) {
     is_pointless and leg.traveled is not :sailed(_)

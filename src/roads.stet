@@ -1,14 +1,83 @@
 // The roads that a party had to cover because its ports were changed.
-import ./journey { Leg, Name, Sailing }
+import ./journey { Crossings, Leg, Name, Sailing }
 import ./money { Count, TooLarge }
 import ./policy { Policy }
 
 data Stretch { from_port: Name, to_port: Name, is_driven: Bool }
 
+// What `booked_stretches` returns.
+spec fn booked_route(leg: Leg) -> [Stretch] {
+  opaque
+  range_list(1, leg.booked.size)
+    .map(at => booked_before(leg.booked, at))
+    .filter(stretch => stretch.from_port != stretch.to_port)
+}
+
+spec fn booked_before(booked: Crossings, at: Int) -> Stretch {
+  before = booked.get(at - 1) else booked[0]
+  next = booked.get(at) else booked[0]
+  Stretch {
+    from_port: before.to_port,
+    to_port: next.from_port,
+    is_driven: before.vehicle_fare is not none,
+  }
+}
+
+// What `traveled_stretches` returns.
+spec fn traveled_route(leg: Leg, sailings: [Sailing]) -> [Stretch] {
+  opaque
+  range_list(0, sailings.size + 1)
+    .map(at => traveled_before(leg.booked, sailings, at))
+    .filter(stretch => stretch.from_port != stretch.to_port)
+}
+
+// The road to the ship at this position, or after the last ship, to the booked destination.
+spec fn traveled_before(booked: Crossings, sailings: [Sailing], at: Int) -> Stretch {
+  to_port = sailings.get(at)?.from_port else booked[booked.size - 1].to_port
+  if sailings.get(at - 1) is some(ship) {
+    has_vehicle = any crossing in booked { crossing.vehicle_fare is not none }
+    Stretch { from_port: ship.to_port, to_port, is_driven: has_vehicle and ship.carried_vehicle }
+  } else {
+    Stretch {
+      from_port: booked[0].from_port,
+      to_port,
+      is_driven: booked[0].vehicle_fare is not none,
+    }
+  }
+}
+
+// A road that the policy lacks counts as 0. If it would matter, `extra_km` fails.
+spec fn listed_km(policy: Policy, stretch: Stretch) -> Int {
+  opaque
+
+  claim result >= 0
+
+  if stretch.is_driven and policy.listed_road(stretch.from_port, stretch.to_port) is some(road) {
+    road.km
+  } else {
+    0
+  }
+}
+
+spec fn route_km(policy: Policy, route: [Stretch]) -> Int {
+  route.sum(stretch => listed_km(policy, stretch))
+}
+
+// All that the party drove, less all that it would have driven on the booked route.
+pub spec fn km_due(policy: Policy, leg: Leg) -> Int {
+  opaque
+  :sailed(sailings) = leg.traveled else return 0
+  max(route_km(policy, traveled_route(leg, sailings)) - route_km(policy, booked_route(leg)), 0)
+}
+
 // The roads between the booked crossings, as on a route that crosses a country between two ships.
 fn booked_stretches(leg: Leg) -> List<Stretch> {
+  claim result == booked_route(leg)
+
   var stretches = List<Stretch>()
   for at in 1..leg.booked.size {
+    invariant stretches == range_list(1, at).map(each => booked_before(leg.booked, each))
+
     before = leg.booked[at - 1]
     stretches.push(Stretch {
       from_port: before.to_port,
@@ -23,17 +92,26 @@ fn booked_stretches(leg: Leg) -> List<Stretch> {
 // The roads from the booked port of departure to the booked destination. A party drives one if its
 // vehicle got that far.
 fn traveled_stretches(leg: Leg, sailings: [Sailing]) -> List<Stretch> {
+  claim result == traveled_route(leg, sailings)
+
   has_vehicle = leg.booked.any(crossing => crossing.vehicle_fare is not none)
   var stretches = List<Stretch>()
   var from_port = leg.first_crossing().from_port
   var is_driven = leg.first_crossing().vehicle_fare is not none
-  for sailing in sailings {
+  for at, sailing in sailings {
+    invariant stretches
+      == range_list(0, at).map(each => traveled_before(leg.booked, sailings, each))
+    invariant from_port == traveled_before(leg.booked, sailings, at).from_port
+    invariant is_driven == traveled_before(leg.booked, sailings, at).is_driven
+
     stretches.push(Stretch { from_port, to_port: sailing.from_port, is_driven })
     from_port = sailing.to_port
     is_driven = has_vehicle and sailing.carried_vehicle
   }
 
   stretches.push(Stretch { from_port, to_port: leg.last_crossing().to_port, is_driven })
+  prove stretches
+    == range_list(0, sailings.size + 1).map(each => traveled_before(leg.booked, sailings, each))
   stretches.filter(stretch => stretch.from_port != stretch.to_port)
 }
 
@@ -41,9 +119,19 @@ fn traveled_stretches(leg: Leg, sailings: [Sailing]) -> List<Stretch> {
 data RouteChange { added: List<Stretch>, spared: List<Stretch> }
 
 fn route_change(leg: Leg) -> RouteChange {
+  claim every policy: Policy {
+    max(route_km(policy, result.added) - route_km(policy, result.spared), 0) == km_due(policy, leg)
+  }
+
   :sailed(sailings) = leg.traveled else return RouteChange { added: [], spared: [] }
   var added = List<Stretch>(), spared = booked_stretches(leg)
-  for stretch in traveled_stretches(leg, sailings) {
+  traveled = traveled_stretches(leg, sailings)
+  for done, stretch in traveled {
+    invariant every policy: Policy {
+      route_km(policy, added) - route_km(policy, spared)
+        == route_km(policy, traveled[..done]) - route_km(policy, booked_route(leg))
+    }
+
     if spared.find(stretch) is some(at) { _ = spared.remove(at) } else { added.push(stretch) }
   }
 
@@ -51,6 +139,8 @@ fn route_change(leg: Leg) -> RouteChange {
 }
 
 fn km_driven(policy: Policy, stretches: [Stretch]) -> Count {
+  claim if succeeds { result == route_km(policy, stretches) }
+
   var km: Count = 0
   for stretch in stretches {
     if not stretch.is_driven { continue }
@@ -63,6 +153,8 @@ fn km_driven(policy: Policy, stretches: [Stretch]) -> Count {
 
 // How much further the party drove than it would have on the booked route.
 pub fn extra_km(policy: Policy, leg: Leg) -> Count {
+  claim if succeeds { result == km_due(policy, leg) }
+
   change = route_change(leg)
   added = km_driven(policy, change.added)
   if added == 0 { 0 } else { max(added - km_driven(policy, change.spared), 0) }

@@ -46,3 +46,13 @@ test "driving that was booked anyway isn't extra" {
   expect extra_km(tables, land_bridge("Cherbourg", "Dunkirk")) == 0
   expect extra_km(tables, land_bridge("Roscoff", "Roscoff")) == 0
 }
+
+test "a road that's listed both ways is measured in the direction that was driven" {
+  var tables = sample_policy()
+  tables.roads["Dunkirk"] = Map.of_pairs([("Calais", policy.Road { km: 48, minutes: 44 })])
+  expect extra_km(tables, land_bridge("Calais", "Dunkirk")) == 45
+
+  by_car = with_car(dover_calais())
+  expect extra_km(tables, sailed(by_car, Sailing { ..sailing_of(by_car), to_port: "Dunkirk" }))
+    == 48
+}
