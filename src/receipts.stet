@@ -31,6 +31,34 @@ fn days_covered(
   if expense is :transport and roads.is_left_on_foot(leg) { 1 } else { 0 }
 }
 
+// What `limit_for` returns, in cents.
+spec fn limit_due(
+  policy: Policy,
+  expense: Expense,
+  leg: Leg,
+  minutes_late: Size?,
+  travelers: Travelers,
+) -> Int? {
+  opaque
+  allowance = try listed_allowance(policy, expense)
+  daily = allowance.per_traveler_per_day.units * travelers
+  match minutes_late {
+    _ if leg.traveled is :canceled => daily * allowance.max_days
+    some(late) if late >= allowance.min_delay_minutes =>
+      daily * min((late + 1439) / 1440, allowance.max_days)
+    some(_) if expense is :transport and roads.needs_transport(leg) => daily
+    else => none
+  }
+}
+
+spec fn listed_allowance(policy: Policy, expense: Expense) -> Allowance? {
+  match expense {
+    :meals => policy.meals
+    :lodging => policy.lodging
+    :transport => policy.transport
+  }
+}
+
 // The most that the party gets back for one kind of expense on one leg, or none if it's not
 // covered.
 fn limit_for(
@@ -40,6 +68,10 @@ fn limit_for(
   minutes_late: Size?,
   travelers: Travelers,
 ) -> Amount? {
+  claim if succeeds {
+    result?.units == limit_due(policy, expense, leg, minutes_late, travelers)
+  }
+
   allowance = try policy.allowance(expense)
   days = days_covered(allowance, expense, leg, minutes_late)
   if days == 0 { return none }

@@ -70,6 +70,25 @@ pub spec fn km_due(policy: Policy, leg: Leg) -> Int {
   max(route_km(policy, traveled_route(leg, sailings)) - route_km(policy, booked_route(leg)), 0)
 }
 
+// How many more times the party covered a road than it was booked to. It's negative for a road that
+// the party was spared.
+spec fn times_added(leg: Leg, stretch: Stretch) -> Int {
+  :sailed(sailings) = leg.traveled else return 0
+  traveled_route(leg, sailings).count_of(stretch) - booked_route(leg).count_of(stretch)
+}
+
+// What `is_left_on_foot` returns.
+pub spec fn needs_transport(leg: Leg) -> Bool {
+  opaque
+  :sailed(sailings) = leg.traveled else return false
+  left_vehicle = any sailing in sailings {
+    not sailing.carried_vehicle
+      and any number in sailing.replaces { leg.booked.get(number - 1)?.vehicle_fare is not none }
+  }
+
+  left_vehicle or any stretch: Stretch { not stretch.is_driven and times_added(leg, stretch) > 0 }
+}
+
 // The roads between the booked crossings, as on a route that crosses a country between two ships.
 fn booked_stretches(leg: Leg) -> List<Stretch> {
   claim result == booked_route(leg)
@@ -119,6 +138,11 @@ fn traveled_stretches(leg: Leg, sailings: [Sailing]) -> List<Stretch> {
 data RouteChange { added: List<Stretch>, spared: List<Stretch> }
 
 fn route_change(leg: Leg) -> RouteChange {
+  claim every stretch: Stretch { result.added.has(stretch) == (times_added(leg, stretch) > 0) }
+  claim every stretch: Stretch {
+    result.spared.has(stretch) == (times_added(leg, stretch) < 0)
+  }
+
   claim every policy: Policy {
     max(route_km(policy, result.added) - route_km(policy, result.spared), 0) == km_due(policy, leg)
   }
@@ -127,6 +151,11 @@ fn route_change(leg: Leg) -> RouteChange {
   var added = List<Stretch>(), spared = booked_stretches(leg)
   traveled = traveled_stretches(leg, sailings)
   for done, stretch in traveled {
+    invariant every each: Stretch {
+      surplus = traveled[..done].count_of(each) - booked_route(leg).count_of(each)
+      added.count_of(each) == max(surplus, 0) and spared.count_of(each) == max(-surplus, 0)
+    }
+
     invariant every policy: Policy {
       route_km(policy, added) - route_km(policy, spared)
         == route_km(policy, traveled[..done]) - route_km(policy, booked_route(leg))
@@ -163,6 +192,8 @@ pub fn extra_km(policy: Policy, leg: Leg) -> Count {
 // Whether the change left the party to find its own transport: a ship left its vehicle behind, or
 // it had another road to cover and no vehicle.
 pub fn is_left_on_foot(leg: Leg) -> Bool {
+  claim result == needs_transport(leg)
+
   :sailed(sailings) = leg.traveled else return false
   left_vehicle = sailings.any(sailing => {
     not sailing.carried_vehicle
