@@ -1,7 +1,9 @@
 // Works out what a ferry line owes a party after changing its journey. Start with `assess`.
 import json { Json }
 import ./delay
-import ./item { Item, Kind, follow_excuses, has_kind, on_driving, refunds_no_fare, stay_apart }
+import ./item {
+  Item, Kind, follow_excuses, has_kind, on_driving, on_receipts, refunds_no_fare, stay_apart,
+}
 import ./journey { Leg, Name, Party, Travelers }
 import ./money { Amount, TooLarge }
 import ./pointless { Verdict }
@@ -53,6 +55,22 @@ pub fn assess(policy: Policy, party: Party) -> Award {
   claim if succeeds { has_driving_due(result.outward.items, policy, party.outward) }
   claim if succeeds and result.return_leg is some(award) and party.return_leg is some(back) {
     has_driving_due(award.items, policy, back)
+  }
+
+  // Each receipt is listed once, and repaid as far as the policy's limit reaches.
+  claim if succeeds {
+    award = result.outward
+    receipts.are_repaid(
+      on_receipts(award.items),
+      policy,
+      party.outward,
+      award.minutes_late,
+      party.travelers,
+    )
+  }
+
+  claim if succeeds and result.return_leg is some(award) and party.return_leg is some(back) {
+    receipts.are_repaid(on_receipts(award.items), policy, back, award.minutes_late, party.travelers)
   }
 
   // A canceled leg, and a pointless return that wasn't sailed, are refunded in full unless excused.
@@ -188,6 +206,10 @@ fn assess_leg(
   }
 
   claim if succeeds { has_driving_due(result.items, policy, leg) }
+  claim if succeeds {
+    receipts.are_repaid(on_receipts(result.items), policy, leg, result.minutes_late, travelers)
+  }
+
   claim if succeeds { follow_excuses(result.items, excused) }
   claim if succeeds { delay.is_delay(result.minutes_late, policy, leg) }
   claim if succeeds and has_kind(result.items, :pointless_return) {

@@ -58,6 +58,8 @@ pub spec fn on_fare(items: [Item], crossing: Int, part: Part) -> [Item] {
 
 pub spec fn on_driving(items: [Item]) -> [Item] { items.filter(item => item.about is :extra_km(_)) }
 
+pub spec fn on_receipts(items: [Item]) -> [Item] { items.filter(item => item.about is :receipt(_)) }
+
 // The cents that the items of one kind are worth, whether or not they're paid.
 pub spec fn worth_of(items: [Item], kind: Kind) -> Int {
   items.sum(item => if item.kind == kind { item.worth.units } else { 0 })
@@ -98,4 +100,5 @@ pub proof fn stay_apart(fares: [Item], driving: [Item], expenses: [Item]) {
   }
 
   claim identical(on_driving(items), on_driving(driving))
+  claim identical(on_receipts(items), expenses)
 }

@@ -13,6 +13,48 @@ table kind_of(expense: Expense) -> Kind {
   :transport => :transport
 }
 
+// The items are the leg's receipts and nothing else, and each expense keeps to its own limit.
+pub spec fn are_repaid(
+  items: [Item],
+  policy: Policy,
+  leg: Leg,
+  minutes_late: Size?,
+  travelers: Travelers,
+) -> Bool {
+  opaque
+  items.size == leg.receipts.size and every expense: Expense {
+    share_limit(
+      items.filter(item => item.kind == kind_of(expense)),
+      leg.receipts.filter(receipt => receipt.expense == expense),
+      limit_due(policy, expense, leg, minutes_late, travelers),
+    )
+  }
+}
+
+// Each receipt has one item. Unless that's excused, it gets what the ones before it left of the
+// limit.
+spec fn share_limit(items: [Item], receipts: [Receipt], limit: Int?) -> Bool {
+  opaque
+  items.size == receipts.size and every at, receipt in receipts {
+    room = max((limit else 0) - spent(receipts[..at]), 0)
+    is_repayment(items[at], receipt, room, limit is not none)
+  }
+}
+
+spec fn is_repayment(item: Item, receipt: Receipt, room: Int, is_covered: Bool) -> Bool {
+  item.about is :receipt(id)
+    and id == receipt.id
+    and item.worth == receipt.amount
+    and match item.cut {
+      none => item.amount == receipt.amount and receipt.amount.units <= room
+      some(:excused) => item.amount == 0
+      some(:not_covered) => not is_covered and item.amount == 0
+      some(:over_limit) => is_covered and item.amount.units == room and room < receipt.amount.units
+    }
+}
+
+spec fn spent(receipts: [Receipt]) -> Int { receipts.sum(receipt => receipt.amount.units) }
+
 // Returns the number of days that the allowance covers, which is 0 if the leg doesn't qualify.
 fn days_covered(
   allowance: Allowance,
@@ -83,6 +125,8 @@ fn repay(receipts: [Receipt], kind: Kind, limit: Amount?, excused: [Kind]) -> Li
   claim refunds_no_fare(result), follow_excuses(result, excused)
   claim every item in result { item.kind == kind }
 
+  claim share_limit(result, receipts, limit?.units)
+
   // Each receipt has one item, for no more than was spent, and together they keep to the limit.
   claim result.size == receipts.size
   claim every at in 0..receipts.size {
@@ -99,7 +143,21 @@ fn repay(receipts: [Receipt], kind: Kind, limit: Amount?, excused: [Kind]) -> Li
     }
 
   var items = List<Item>(), left: Amount = limit else 0
-  for receipt in receipts {
+  for done, receipt in receipts {
+    invariant items.size == done
+    invariant if not excused.has(kind) {
+      left.units == max((limit?.units else 0) - spent(receipts[..done]), 0)
+    }
+
+    invariant every at in 0..done {
+      is_repayment(
+        items[at],
+        receipts[at],
+        max((limit?.units else 0) - spent(receipts[..at]), 0),
+        limit is not none,
+      )
+    }
+
     var repayment = Item(kind, :receipt(receipt.id), receipt.amount, excused)
     if repayment.amount > left {
       repayment.amount = left
@@ -125,10 +183,25 @@ pub fn repay_leg(
     every item in result { item.about is :receipt(_) }
   }
 
+  claim if succeeds { are_repaid(result, policy, leg, minutes_late, travelers) }
   claim if succeeds { not has_kind(result, :pointless_return) }
 
   var items = List<Item>()
-  for expense in Expense.all {
+  for done, expense in Expense.all {
+    invariant items.size == leg.receipts.count(receipt => Int(receipt.expense) < done)
+    invariant every each: Expense {
+      listed = items.filter(item => item.kind == kind_of(each))
+      if Int(each) < done {
+        share_limit(
+          listed,
+          leg.receipts.filter(receipt => receipt.expense == each),
+          limit_due(policy, each, leg, minutes_late, travelers),
+        )
+      } else {
+        listed.size == 0
+      }
+    }
+
     receipts = leg.receipts.filter(receipt => receipt.expense == expense)
     if receipts.is_empty() { continue }
     limit = limit_for(policy, expense, leg, minutes_late, travelers)
