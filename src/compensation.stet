@@ -3,6 +3,7 @@ import json { Json }
 import ./delay
 import ./item {
   Item, Kind, follow_excuses, has_kind, on_driving, on_receipts, refunds_no_fare, stay_apart,
+  times_listed,
 }
 import ./journey { Leg, Name, Party, Travelers }
 import ./money { Amount, TooLarge }
@@ -71,6 +72,22 @@ pub fn assess(policy: Policy, party: Party) -> Award {
 
   claim if succeeds and result.return_leg is some(award) and party.return_leg is some(back) {
     receipts.are_repaid(on_receipts(award.items), policy, back, award.minutes_late, party.travelers)
+  }
+
+  // No receipt is repaid twice, even on different legs, or beyond the most that the policy allows.
+  claim if succeeds {
+    every id: Name {
+      on_return = if result.return_leg is some(award) { times_listed(award.items, id) } else { 0 }
+      times_listed(result.outward.items, id) + on_return <= 1
+    }
+  }
+
+  claim if succeeds {
+    receipts.keep_to_allowances(on_receipts(result.outward.items), policy, party.travelers)
+  }
+
+  claim if succeeds and result.return_leg is some(award) {
+    receipts.keep_to_allowances(on_receipts(award.items), policy, party.travelers)
   }
 
   // A canceled leg, and a pointless return that wasn't sailed, are refunded in full unless excused.
@@ -159,6 +176,7 @@ pub fn assess(policy: Policy, party: Party) -> Award {
       and result.payable.units == max(awarded - accepted, 0)
   }
 
+  prove every id: Name { party.times_claimed(id) <= 1 } by { journey.claimed_once(party, id) }
   excused = policy.excused_kinds(party.outward.causes)
   outward = assess_leg(policy, party.outward, party.travelers, excused, is_pointless: false)
 
@@ -208,6 +226,14 @@ fn assess_leg(
   claim if succeeds { has_driving_due(result.items, policy, leg) }
   claim if succeeds {
     receipts.are_repaid(on_receipts(result.items), policy, leg, result.minutes_late, travelers)
+  }
+
+  claim if succeeds {
+    receipts.keep_to_allowances(on_receipts(result.items), policy, travelers)
+  }
+
+  claim if succeeds {
+    every id: Name { times_listed(result.items, id) == leg.times_claimed(id) }
   }
 
   claim if succeeds { follow_excuses(result.items, excused) }

@@ -60,9 +60,17 @@ pub spec fn on_driving(items: [Item]) -> [Item] { items.filter(item => item.abou
 
 pub spec fn on_receipts(items: [Item]) -> [Item] { items.filter(item => item.about is :receipt(_)) }
 
+pub spec fn times_listed(items: [Item], id: Name) -> Int {
+  items.count(item => item.about is :receipt(listed) and listed == id)
+}
+
 // The cents that the items of one kind are worth, whether or not they're paid.
 pub spec fn worth_of(items: [Item], kind: Kind) -> Int {
   items.sum(item => if item.kind == kind { item.worth.units } else { 0 })
+}
+
+pub spec fn paid_for(items: [Item], kind: Kind) -> Int {
+  items.sum(item => if item.kind == kind { item.amount.units } else { 0 })
 }
 
 // The cents that are paid for the kinds that come before this one.

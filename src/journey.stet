@@ -113,3 +113,20 @@ fn receipt_ids(outward: Leg, return_leg: Leg?) -> List<Name> {
 }
 
 fn are_distinct(ids: [Name]) -> Bool { Set.of(ids).size == ids.size }
+
+pub spec fn Leg.times_claimed(self, id: Name) -> Int {
+  @receipts.count(receipt => receipt.id == id)
+}
+
+pub spec fn Party.times_claimed(self, id: Name) -> Int {
+  @outward.times_claimed(id) + if @return_leg is some(back) { back.times_claimed(id) } else { 0 }
+}
+
+// This is what a Party's `where` about its receipts comes to.
+pub proof fn claimed_once(party: Party, id: Name) {
+  claim party.times_claimed(id) <= 1
+
+  spec ids = receipt_ids(party.outward, party.return_leg)
+  prove ids.all_distinct(each => each)
+  prove ids.count_of(id) <= 1
+}

@@ -1,6 +1,6 @@
 // Repays what a party spent while its journey was disrupted, within the policy's allowances.
-import ./item { Item, Kind, follow_excuses, has_kind, refunds_no_fare }
-import ./journey { Expense, Leg, Receipt, Travelers }
+import ./item { Item, Kind, follow_excuses, has_kind, paid_for, refunds_no_fare, times_listed }
+import ./journey { Expense, Leg, Name, Receipt, Travelers }
 import ./money { Amount }
 import ./policy { Allowance, Policy }
 import ./roads
@@ -29,6 +29,21 @@ pub spec fn are_repaid(
       limit_due(policy, expense, leg, minutes_late, travelers),
     )
   }
+}
+
+// No expense is repaid beyond the policy's allowance for the longest delay.
+pub spec fn keep_to_allowances(items: [Item], policy: Policy, travelers: Travelers) -> Bool {
+  opaque
+  every expense: Expense {
+    paid_for(items, kind_of(expense)) <= most_allowed(policy, expense, travelers)
+  }
+}
+
+spec fn most_allowed(policy: Policy, expense: Expense, travelers: Travelers) -> Int {
+  claim result >= 0
+
+  allowance = listed_allowance(policy, expense) else return 0
+  allowance.per_traveler_per_day.units * travelers * allowance.max_days
 }
 
 // Each receipt has one item. Unless that's excused, it gets what the ones before it left of the
@@ -82,6 +97,9 @@ spec fn limit_due(
   travelers: Travelers,
 ) -> Int? {
   opaque
+
+  claim (result else 0) <= most_allowed(policy, expense, travelers)
+
   allowance = try listed_allowance(policy, expense)
   daily = allowance.per_traveler_per_day.units * travelers
   match minutes_late {
@@ -126,6 +144,9 @@ fn repay(receipts: [Receipt], kind: Kind, limit: Amount?, excused: [Kind]) -> Li
   claim every item in result { item.kind == kind }
 
   claim share_limit(result, receipts, limit?.units)
+  claim every id: Name {
+    times_listed(result, id) == receipts.count(receipt => receipt.id == id)
+  }
 
   // Each receipt has one item, for no more than was spent, and together they keep to the limit.
   claim result.size == receipts.size
@@ -184,11 +205,26 @@ pub fn repay_leg(
   }
 
   claim if succeeds { are_repaid(result, policy, leg, minutes_late, travelers) }
+  claim if succeeds { keep_to_allowances(result, policy, travelers) }
+  claim if succeeds {
+    every id: Name { times_listed(result, id) == leg.times_claimed(id) }
+  }
+
   claim if succeeds { not has_kind(result, :pointless_return) }
 
   var items = List<Item>()
   for done, expense in Expense.all {
     invariant items.size == leg.receipts.count(receipt => Int(receipt.expense) < done)
+    invariant every id: Name {
+      times_listed(items, id)
+        == leg.receipts.count(receipt => Int(receipt.expense) < done and receipt.id == id)
+    }
+
+    invariant every each: Expense {
+      paid_for(items, kind_of(each))
+        <= if Int(each) < done { most_allowed(policy, each, travelers) } else { 0 }
+    }
+
     invariant every each: Expense {
       listed = items.filter(item => item.kind == kind_of(each))
       if Int(each) < done {
