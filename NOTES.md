@@ -39,6 +39,10 @@ SPEC.md is a short brief. These answers are ours, and the owner may want others.
 - Extra driving is the road that the party drove, less the road between its booked crossings. A party
   drives only where its vehicle is, and nothing is paid for driving on a leg that wasn't sailed.
 - Names of ports, grades and causes are compared exactly as they're spelled.
+- The policy has to list every cause that a leg names. Unless the leg was unused, it also has to list
+  the grade of each booked cabin, and of the cabins on the ships that replaced it. It has to list the
+  road from the last landing and each new road that was driven, and if there was new driving, each
+  road that the party was spared from driving. That holds even if the item is excused or pays nothing.
 - An allowance is for one leg, and its receipts use it up in the order that they're listed. A canceled
   leg gets the allowance's `max_days`, and an unused leg gets none.
 - Transport is covered for one day, whatever the delay, if a ship left the party's vehicle behind or

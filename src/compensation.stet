@@ -34,6 +34,13 @@ pub Award is Json { return_leg as "return" }
 pub fn assess(policy: Policy, party: Party) -> Award {
   claim if succeeds { result.reference == party.reference }
 
+  // There's no award if the tables lack something that it takes, and no such error unless they do.
+  claim if succeeds {
+    every entry: NotInPolicy { not is_missing(policy, party, entry) }
+  }
+
+  claim if fails NotInPolicy(entry) { is_missing(policy, party, entry) }
+
   // No part of a fare is refunded twice.
   claim if succeeds { refunds.is_within_fares(result.outward.items, party.outward) }
   claim if succeeds and result.return_leg is some(award) {
@@ -202,6 +209,21 @@ pub fn assess(policy: Policy, party: Party) -> Award {
   }
 }
 
+// The party's award takes this entry, and the policy lacks it.
+spec fn is_missing(policy: Policy, party: Party, entry: NotInPolicy) -> Bool {
+  policy.lacks(entry)
+    and (needs(policy, party.outward, entry)
+      or (party.return_leg is some(back) and needs(policy, back, entry)))
+}
+
+spec fn needs(policy: Policy, leg: Leg, entry: NotInPolicy) -> Bool {
+  (entry is :cause(cause) and leg.causes.has(cause)) or measures_with(policy, leg, entry)
+}
+
+spec fn measures_with(policy: Policy, leg: Leg, entry: NotInPolicy) -> Bool {
+  delay.needs(leg, entry) or refunds.needs(leg, entry) or roads.needs(policy, leg, entry)
+}
+
 // It's the outward leg that makes a return pointless, so only its causes can excuse that.
 fn excused_on_return(by_outward: [Kind], by_return: [Kind]) -> List<Kind> {
   Kind.all.filter(kind => if kind is :pointless_return {
@@ -236,6 +258,13 @@ fn assess_leg(
     every id: Name { times_listed(result.items, id) == leg.times_claimed(id) }
   }
 
+  claim if succeeds {
+    every entry: NotInPolicy {
+      not (measures_with(policy, leg, entry) and policy.lacks(entry))
+    }
+  }
+
+  claim if fails NotInPolicy(entry) { measures_with(policy, leg, entry) and policy.lacks(entry) }
   claim if succeeds { follow_excuses(result.items, excused) }
   claim if succeeds { delay.is_delay(result.minutes_late, policy, leg) }
   claim if succeeds and has_kind(result.items, :pointless_return) {

@@ -1,6 +1,6 @@
 // Measures how late a party reached its final destination.
 import ./journey { Leg }
-import ./policy { Policy }
+import ./policy { NotInPolicy, Policy }
 
 // Rounds down, so the result is negative if `end` is at all before `start`.
 pub fn whole_minutes(start: Moment, end: Moment) -> Int {
@@ -11,12 +11,25 @@ pub fn whole_minutes(start: Moment, end: Moment) -> Int {
 // was landed at another port arrives once it has covered the road to the booked one.
 pub fn minutes_late(policy: Policy, leg: Leg) -> Size? {
   claim if succeeds { is_delay(result, policy, leg) }
+  claim if succeeds {
+    every entry: NotInPolicy { not (needs(leg, entry) and policy.lacks(entry)) }
+  }
+
+  claim if fails NotInPolicy(entry) { needs(leg, entry) and policy.lacks(entry) }
 
   :sailed(sailings) = leg.traveled else return none
   landing = sailings[sailings.size - 1]
   promise = leg.last_crossing()
   onward = policy.road(landing.to_port, promise.to_port)
   max(whole_minutes(promise.arrives, landing.arrives) + onward.minutes, 0)
+}
+
+// The delay takes the road from the last landing to the booked destination.
+pub spec fn needs(leg: Leg, entry: NotInPolicy) -> Bool {
+  leg.traveled is :sailed(sailings)
+    and entry is :road(from_port, to_port)
+    and from_port == sailings[sailings.size - 1].to_port
+    and to_port == leg.booked[leg.booked.size - 1].to_port
 }
 
 // Says what `minutes_late` returns, in microseconds and without dividing.

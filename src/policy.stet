@@ -58,6 +58,14 @@ pub NotInPolicy is Shown {
   }
 }
 
+pub spec fn Policy.lacks(self, entry: NotInPolicy) -> Bool {
+  match entry {
+    :road(from_port, to_port) => @listed_road(from_port, to_port) is none
+    :cabin_grade(grade) => not @cabin_values.has(grade)
+    :cause(cause) => not @causes.has(cause)
+  }
+}
+
 pub fn Policy.road(self, from_port: Name, to_port: Name) -> Road {
   if from_port == to_port { return Road { km: 0, minutes: 0 } }
   if @roads.get(from_port) is some(onward) and onward.get(to_port) is some(road) { return road }
@@ -93,6 +101,10 @@ pub fn Policy.allowance(self, expense: Expense) -> Allowance? {
 // same leg. With no cause, nothing is excused.
 pub fn Policy.excused_kinds(self, causes: [Name]) -> List<Kind> {
   claim succeeds == every cause in causes { @causes.has(cause) }
+  claim if fails NotInPolicy(entry) {
+    entry is :cause(cause) and causes.has(cause) and @lacks(entry)
+  }
+
   claim if succeeds {
     every kind: Kind { result.has(kind) == @excuses(causes, kind) }
   }

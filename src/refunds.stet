@@ -3,9 +3,9 @@ import ./delay
 import ./item {
   FarePart, Item, Kind, follow_excuses, has_kind, on_fare, paid_before, refunded, worth_of,
 }
-import ./journey { Crossing, CrossingNumber, Crossings, Leg, Part, Sailing, Traveled }
+import ./journey { Crossing, CrossingNumber, Crossings, Leg, Name, Part, Sailing, Traveled }
 import ./money { Amount, Share, everything, nearest, nothing, percent }
-import ./policy { Policy }
+import ./policy { NotInPolicy, Policy }
 
 // No part of any crossing's fare is refunded for more than was paid, and a crossing that wasn't
 // booked isn't refunded at all.
@@ -113,6 +113,19 @@ spec fn cabin_share(policy: Policy, crossing: Crossing, ships: [Sailing]) -> Sha
   if given < booked { Share { part: booked - given, whole: booked } } else { nothing }
 }
 
+// Unless the leg was unused, its refunds take the grade of each booked cabin, and of the cabins on
+// the ships that replaced that crossing.
+pub spec fn needs(leg: Leg, entry: NotInPolicy) -> Bool {
+  entry is :cabin_grade(grade) and leg.traveled is not :unused and any at, crossing in leg.booked {
+    compares(crossing, ships_for(leg.traveled, at + 1), grade)
+  }
+}
+
+spec fn compares(crossing: Crossing, ships: [Sailing], grade: Name) -> Bool {
+  crossing.cabin is some(cabin)
+    and (cabin.grade == grade or any ship in ships { ship.cabin_grade == grade })
+}
+
 // A reason to refund a share of one part of a fare.
 data Ground { kind: Kind, share: Share }
 
@@ -205,6 +218,15 @@ fn replacements(leg: Leg, number: CrossingNumber) -> List<Sailing> {
 // none. Of equally long ones, the worst cabin counts.
 fn cabin_lost(policy: Policy, crossing: Crossing, sailings: [Sailing]) -> Share {
   claim if succeeds { result == cabin_share(policy, crossing, sailings) }
+  claim if succeeds {
+    every grade: Name {
+      if compares(crossing, sailings, grade) { policy.cabin_values.has(grade) }
+    }
+  }
+
+  claim if fails NotInPolicy(entry) {
+    entry is :cabin_grade(grade) and compares(crossing, sailings, grade) and policy.lacks(entry)
+  }
 
   cabin = crossing.cabin else return nothing
   booked = policy.cabin_value(cabin.grade)
@@ -315,6 +337,11 @@ pub fn refund_leg(
     every item in result { item.about is :fare(_) }
   }
 
+  claim if succeeds {
+    every entry: NotInPolicy { not (needs(leg, entry) and policy.lacks(entry)) }
+  }
+
+  claim if fails NotInPolicy(entry) { needs(leg, entry) and policy.lacks(entry) }
   claim if succeeds and is_owed_in_full(leg, is_pointless, excused) { is_whole_fare(result, leg) }
   claim if succeeds and has_kind(result, :pointless_return) {
     is_pointless and leg.traveled is not :sailed(_)
@@ -328,6 +355,15 @@ pub fn refund_leg(
   for at, crossing in leg.booked {
     for done, part in Part.all {
       invariant has_settled(items, leg, at, done, in_full)
+      invariant every earlier in 0..(if done > Int(Part.cabin) { at + 1 } else { at }) {
+        every grade: Name {
+          if leg.traveled is not :unused
+              and compares(leg.booked[earlier], ships_for(leg.traveled, earlier + 1), grade) {
+            policy.cabin_values.has(grade)
+          }
+        }
+      }
+
       invariant if has_kind(items, :pointless_return) {
         is_pointless and leg.traveled is not :sailed(_)
       }

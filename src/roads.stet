@@ -1,7 +1,7 @@
 // The roads that a party had to cover because its ports were changed.
 import ./journey { Crossings, Leg, Name, Sailing }
 import ./money { Count, TooLarge }
-import ./policy { Policy }
+import ./policy { NotInPolicy, Policy }
 
 data Stretch { from_port: Name, to_port: Name, is_driven: Bool }
 
@@ -75,6 +75,17 @@ pub spec fn km_due(policy: Policy, leg: Leg) -> Int {
 spec fn times_added(leg: Leg, stretch: Stretch) -> Int {
   :sailed(sailings) = leg.traveled else return 0
   traveled_route(leg, sailings).count_of(stretch) - booked_route(leg).count_of(stretch)
+}
+
+// Extra driving takes each new road that was driven. If those have any length, it also takes each
+// road that the party was spared from driving.
+pub spec fn needs(policy: Policy, leg: Leg, entry: NotInPolicy) -> Bool {
+  :road(from_port, to_port) = entry else return false
+  times = times_added(leg, Stretch { from_port, to_port, is_driven: true })
+  times > 0
+    or (times < 0 and any stretch: Stretch {
+      times_added(leg, stretch) > 0 and listed_km(policy, stretch) > 0
+    })
 }
 
 // What `is_left_on_foot` returns.
@@ -169,6 +180,17 @@ fn route_change(leg: Leg) -> RouteChange {
 
 fn km_driven(policy: Policy, stretches: [Stretch]) -> Count {
   claim if succeeds { result == route_km(policy, stretches) }
+  claim if succeeds {
+    every stretch in stretches {
+      not stretch.is_driven or policy.listed_road(stretch.from_port, stretch.to_port) is not none
+    }
+  }
+
+  claim if fails NotInPolicy(entry) {
+    entry is :road(from_port, to_port)
+      and stretches.has(Stretch { from_port, to_port, is_driven: true })
+      and policy.lacks(entry)
+  }
 
   var km: Count = 0
   for stretch in stretches {
@@ -183,9 +205,15 @@ fn km_driven(policy: Policy, stretches: [Stretch]) -> Count {
 // How much further the party drove than it would have on the booked route.
 pub fn extra_km(policy: Policy, leg: Leg) -> Count {
   claim if succeeds { result == km_due(policy, leg) }
+  claim if succeeds {
+    every entry: NotInPolicy { not (needs(policy, leg, entry) and policy.lacks(entry)) }
+  }
+
+  claim if fails NotInPolicy(entry) { needs(policy, leg, entry) and policy.lacks(entry) }
 
   change = route_change(leg)
   added = km_driven(policy, change.added)
+  prove (added > 0) == any stretch in change.added { listed_km(policy, stretch) > 0 }
   if added == 0 { 0 } else { max(added - km_driven(policy, change.spared), 0) }
 }
 
