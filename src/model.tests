@@ -3,7 +3,8 @@ import ./compensation { LegAward, assess }
 import ./item { Cut, Kind }
 import ./journey { Expense }
 import ./pointless { Verdict }
-import ./worlds { Hop, Port, Ship, Start, Way, World }
+import ./policy { NotInPolicy, Road }
+import ./worlds { Entry, Hop, Port, Ship, Start, Way, World }
 
 // An item, in cents.
 data Line { worth: Int, amount: Int, cut: Cut? }
@@ -251,4 +252,84 @@ test "a cause never lowers what it doesn't excuse, and never raises the total" (
       )
     }
   }
+}
+
+// The entries of the tables that a leg's award takes.
+fn model_needs(way: Way) -> List<Entry> {
+  var needs = way.causes.map(cause => Entry.cause(cause))
+  if way.fate is :unused { return needs }
+
+  for at, ticket in way.tickets {
+    (booked, _) = ticket.cabin else continue
+    needs.push(:grade(booked))
+    for ship in ships_of(way) {
+      if ship.numbers(way.tickets.size).has(at + 1) and ship.grade is some(given) {
+        needs.push(:grade(given))
+      }
+    }
+  }
+
+  last = ships_of(way).last() else return needs
+  needs.push(:road(last.hop.end, way.tickets[way.tickets.size - 1].hop.end))
+
+  (booked, traveled) = model_roads(way)
+  changed = (booked + traveled).filter(
+    road => road.2
+      and road.0 != road.1
+      and traveled.count(it => it == road) != booked.count(it => it == road)
+  )
+  if changed.any(road => traveled.count(it => it == road) > booked.count(it => it == road)) {
+    needs += changed.map(road => Entry.road(road.0, road.1))
+  }
+
+  needs
+}
+
+fn is_among(entry: Entry, gaps: [Entry]) -> Bool {
+  :road(a, b) = entry else return gaps.has(entry)
+  a != b and (gaps.has(entry) or gaps.has(:road(b, a)))
+}
+
+fn error_for(entry: Entry) -> NotInPolicy {
+  match entry {
+    :road(a, b) => :road(a.name, b.name)
+    :grade(grade) => :cabin_grade(grade.name)
+    :cause(cause) => :cause(cause.name)
+  }
+}
+
+type Gaps = List<Entry> where 1 <= it.size <= 3
+
+test "tables with gaps give an error that names one the award takes, or else the same award" (
+  world: World,
+  gaps: Gaps,
+) {
+  needs = model_needs(world.out) + (world.back.map(model_needs) else [])
+  errors = needs.filter(entry => is_among(entry, gaps)).map(error_for)
+  tables = world.policy_without(gaps)
+  if errors.is_empty() {
+    expect assess(tables, world.party()) == assess(world.policy(), world.party())
+  } else {
+    expect assess(tables, world.party()) fails NotInPolicy(error) and errors.has(error)
+  }
+}
+
+// This asks about the harm, and doesn't use the model's list of what an award takes.
+test "an award is never a guess: it's the same whatever fills the tables' gap" (
+  world: World,
+  gap: Entry,
+  figure: u8,
+) {
+  var tables = world.policy_without([gap])
+  award = assess(tables, world.party()) catch NotInPolicy(_) { return }
+  match gap {
+    :road(a, b) => tables.roads.get_or_insert(a.name, Map())[b.name] = Road {
+      km: figure,
+      minutes: figure,
+    }
+    :grade(grade) => tables.cabin_values[grade.name] = Int(figure) + 1
+    :cause(cause) => tables.causes[cause.name] = copy Kind.all
+  }
+
+  expect assess(tables, world.party()) == award
 }

@@ -107,6 +107,25 @@ pub fn World.policy(self) -> Policy {
   }
 }
 
+// An entry of the tables. Each pair of ports has one road.
+pub type Entry = road(Port, Port) | grade(Grade) | cause(Cause)
+
+pub fn World.policy_without(self, entries: [Entry]) -> Policy {
+  var tables = @policy()
+  for entry in entries {
+    match entry {
+      :road(a, b) => {
+        if edit tables.roads.get(a.name) is some(onward) { _ = onward.swap_remove(b.name) }
+        if edit tables.roads.get(b.name) is some(back) { _ = back.swap_remove(a.name) }
+      }
+      :grade(grade) => _ = tables.cabin_values.swap_remove(grade.name)
+      :cause(cause) => _ = tables.causes.swap_remove(cause.name)
+    }
+  }
+
+  tables
+}
+
 // A kilometer takes two minutes.
 fn road(km: u32) -> Road { Road { km, minutes: 2 * km } }
 
