@@ -2,11 +2,11 @@
 import json { Json }
 import ./delay
 import ./item {
-  Item, Kind, follow_excuses, has_kind, on_driving, on_receipts, refunds_no_fare, stay_apart,
-  times_listed,
+  Item, Kind, follow_excuses, has_kind, on_driving, on_receipts, paid_in_all, refunds_no_fare,
+  stay_apart, times_listed,
 }
 import ./journey { Leg, Name, Party, Travelers }
-import ./money { Amount, TooLarge }
+import ./money { Amount, TooLarge, fits }
 import ./pointless { Verdict }
 import ./policy { NotInPolicy, Policy }
 import ./receipts
@@ -40,6 +40,9 @@ pub fn assess(policy: Policy, party: Party) -> Award {
   }
 
   claim if fails NotInPolicy(entry) { is_missing(policy, party, entry) }
+
+  // The only other error is for figures that don't fit in 64 bits. Any other party gets its award.
+  claim if figures_fit(policy, party) { succeeds or fails NotInPolicy(_) }
 
   // No part of a fare is refunded twice.
   claim if succeeds { refunds.is_within_fares(result.outward.items, party.outward) }
@@ -224,6 +227,31 @@ spec fn measures_with(policy: Policy, leg: Leg, entry: NotInPolicy) -> Bool {
   delay.needs(leg, entry) or refunds.needs(leg, entry) or roads.needs(policy, leg, entry)
 }
 
+// The journey's costs fit in 64 bits when they're added up, and so do its vouchers, each leg's
+// kilometers, and each allowance for the longest delay.
+spec fn figures_fit(policy: Policy, party: Party) -> Bool {
+  (back_costs, back_km) = if party.return_leg is some(back) {
+    (costs(policy, back), roads.km_in_all(policy, back))
+  } else {
+    (0, 0)
+  }
+
+  fits(costs(policy, party.outward) + back_costs)
+    and fits(party.vouchers.sum(voucher => voucher.amount.units))
+    and fits(roads.km_in_all(policy, party.outward))
+    and fits(back_km)
+    and receipts.allowances_fit(policy, party.travelers)
+}
+
+// The leg's fares, receipts and extra driving, in cents.
+spec fn costs(policy: Policy, leg: Leg) -> Int {
+  opaque
+
+  claim result >= driving_due(policy, leg) >= 0
+
+  refunds.whole_fare(leg.booked) + receipts.spent(leg.receipts) + driving_due(policy, leg)
+}
+
 // It's the outward leg that makes a return pointless, so only its causes can excuse that.
 fn excused_on_return(by_outward: [Kind], by_return: [Kind]) -> List<Kind> {
   Kind.all.filter(kind => if kind is :pointless_return {
@@ -265,6 +293,13 @@ fn assess_leg(
   }
 
   claim if fails NotInPolicy(entry) { measures_with(policy, leg, entry) and policy.lacks(entry) }
+  claim if succeeds { result.cents() <= costs(policy, leg) }
+  claim if fails TooLarge(_) {
+    not (fits(costs(policy, leg))
+      and fits(roads.km_in_all(policy, leg))
+      and receipts.allowances_fit(policy, travelers))
+  }
+
   claim if succeeds { follow_excuses(result.items, excused) }
   claim if succeeds { delay.is_delay(result.minutes_late, policy, leg) }
   claim if succeeds and has_kind(result.items, :pointless_return) {
@@ -290,15 +325,24 @@ fn pay_driving(policy: Policy, leg: Leg, excused: [Kind]) -> List<Item> {
     has_driving_due(result, policy, leg) and every item in result { item.about is :extra_km(_) }
   }
 
+  claim if succeeds { paid_in_all(result) <= driving_due(policy, leg) }
+  claim if fails TooLarge(_) {
+    not (fits(driving_due(policy, leg)) and fits(roads.km_in_all(policy, leg)))
+  }
+
   km = roads.extra_km(policy, leg)
   worth = money.at_rate(policy.driving_per_km, km)
   if worth == 0 { [] } else { [Item(:driving, :extra_km(km), worth, excused)] }
 }
 
+spec fn driving_due(policy: Policy, leg: Leg) -> Int {
+  money.nearest(policy.driving_per_km.units, roads.km_due(policy, leg), 100)
+}
+
 // Extra driving has one item, at the policy's rate, unless it's worth nothing.
 spec fn has_driving_due(items: [Item], policy: Policy, leg: Leg) -> Bool {
   km = roads.km_due(policy, leg)
-  cents = money.nearest(policy.driving_per_km.units, km, 100)
+  cents = driving_due(policy, leg)
   listed = on_driving(items)
   listed.size == (if cents == 0 { 0 } else { 1 }) and every item in listed {
     item.kind is :driving

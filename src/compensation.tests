@@ -67,6 +67,19 @@ test "a total that doesn't fit is an error" {
   expect assess(sample_policy(), party) fails TooLarge {}
 }
 
+test "the largest total that fits is paid" {
+  priceless = Crossing { ..dover_calais(), passage_fare: Money.units(Int.max_value()) - 40 }
+  party = round_trip(Leg { booked: [priceless], traveled: :canceled }, delayed(calais_dover(), 3h))
+  expect assess(sample_policy(), party).payable == Money.units(Int.max_value())
+  expect assess_all(sample_policy(), [
+    Party { ..party, vouchers: [priceless_voucher("v1"), priceless_voucher("v2")] },
+  ]) fails Refusal { reference: "A1", reason: :too_large }
+}
+
+fn priceless_voucher(id: Name) -> Voucher {
+  Voucher { id, amount: Money.units(Int.max_value()), accepted: true }
+}
+
 fn items_in_cabin(cabin_grade: Name?, late: Duration = 0s) -> List<Text> {
   crossing = with_cabin(dover_calais())
   items_for(sailed(crossing, Sailing { ..sailing_of(crossing, late), cabin_grade }))

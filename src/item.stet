@@ -69,6 +69,8 @@ pub spec fn worth_of(items: [Item], kind: Kind) -> Int {
   items.sum(item => if item.kind == kind { item.worth.units } else { 0 })
 }
 
+pub spec fn paid_in_all(items: [Item]) -> Int { items.sum(item => item.amount.units) }
+
 pub spec fn paid_for(items: [Item], kind: Kind) -> Int {
   items.sum(item => if item.kind == kind { item.amount.units } else { 0 })
 }

@@ -11,10 +11,13 @@ pub TooLarge is Shown {
   fn text(self) -> LogLine { "an amount is too large to work out" }
 }
 
+pub spec fn fits(number: Int) -> Bool { number <= Int.max_value() }
+
 pub fn add(a: Amount, b: Amount) -> Amount { a.checked_add(b) else fail TooLarge {} }
 
 pub fn total(amounts: [Amount]) -> Amount {
   claim if succeeds { result.units == amounts.sum(amount => amount.units) }
+  claim succeeds == fits(amounts.sum(amount => amount.units))
 
   var sum: Amount = 0
   for amount in amounts { sum = add(sum, amount) }
@@ -34,6 +37,7 @@ pub spec fn nearest(units: Int, part: Int, whole: Int) -> Int {
 // Rounds as `Share.of` does.
 pub fn at_rate(rate: Rate, count: Count) -> Amount {
   claim if succeeds { result.units == nearest(rate.units, count, 100) }
+  claim succeeds == fits(nearest(rate.units, count, 100))
 
   Money.units(rate.units).mul_div(count, 100, :half_up) else fail TooLarge {}
 }

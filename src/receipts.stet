@@ -1,7 +1,9 @@
 // Repays what a party spent while its journey was disrupted, within the policy's allowances.
-import ./item { Item, Kind, follow_excuses, has_kind, paid_for, refunds_no_fare, times_listed }
+import ./item {
+  Item, Kind, follow_excuses, has_kind, paid_for, paid_in_all, refunds_no_fare, times_listed,
+}
 import ./journey { Expense, Leg, Name, Receipt, Travelers }
-import ./money { Amount }
+import ./money { Amount, fits }
 import ./policy { Allowance, Policy }
 import ./roads
 
@@ -39,6 +41,10 @@ pub spec fn keep_to_allowances(items: [Item], policy: Policy, travelers: Travele
   }
 }
 
+pub spec fn allowances_fit(policy: Policy, travelers: Travelers) -> Bool {
+  every expense: Expense { fits(most_allowed(policy, expense, travelers)) }
+}
+
 spec fn most_allowed(policy: Policy, expense: Expense, travelers: Travelers) -> Int {
   claim result >= 0
 
@@ -68,7 +74,7 @@ spec fn is_repayment(item: Item, receipt: Receipt, room: Int, is_covered: Bool) 
     }
 }
 
-spec fn spent(receipts: [Receipt]) -> Int { receipts.sum(receipt => receipt.amount.units) }
+pub spec fn spent(receipts: [Receipt]) -> Int { receipts.sum(receipt => receipt.amount.units) }
 
 // Returns the number of days that the allowance covers, which is 0 if the leg doesn't qualify.
 fn days_covered(
@@ -128,6 +134,7 @@ fn limit_for(
   minutes_late: Size?,
   travelers: Travelers,
 ) -> Amount? {
+  claim if fits(most_allowed(policy, expense, travelers)) { succeeds }
   claim if succeeds {
     result?.units == limit_due(policy, expense, leg, minutes_late, travelers)
   }
@@ -210,11 +217,15 @@ pub fn repay_leg(
     every id: Name { times_listed(result, id) == leg.times_claimed(id) }
   }
 
+  claim if succeeds { paid_in_all(result) <= spent(leg.receipts) }
+  claim if allowances_fit(policy, travelers) { succeeds }
   claim if succeeds { not has_kind(result, :pointless_return) }
 
   var items = List<Item>()
   for done, expense in Expense.all {
     invariant items.size == leg.receipts.count(receipt => Int(receipt.expense) < done)
+    invariant paid_in_all(items) <= spent_on_first(leg.receipts, done)
+
     invariant every id: Name {
       times_listed(items, id)
         == leg.receipts.count(receipt => Int(receipt.expense) < done and receipt.id == id)
@@ -239,10 +250,27 @@ pub fn repay_leg(
     }
 
     receipts = leg.receipts.filter(receipt => receipt.expense == expense)
+    proof one_more_expense(leg.receipts, expense)
     if receipts.is_empty() { continue }
     limit = limit_for(policy, expense, leg, minutes_late, travelers)
     items += repay(receipts, kind_of(expense), limit, excused)
   }
 
   items
+}
+
+// What was spent on the first few kinds of expense.
+spec fn spent_on_first(receipts: [Receipt], kinds: Int) -> Int {
+  opaque
+
+  claim if kinds == 0 { result == 0 }
+  claim result <= spent(receipts)
+
+  receipts.sum(receipt => if Int(receipt.expense) < kinds { receipt.amount.units } else { 0 })
+}
+
+proof fn one_more_expense(receipts: [Receipt], expense: Expense) {
+  claim spent_on_first(receipts, Int(expense) + 1)
+    == spent_on_first(receipts, Int(expense))
+      + spent(receipts.filter(receipt => receipt.expense == expense))
 }

@@ -1,7 +1,8 @@
 // Refunds of the fare. Every one goes through `refund_part`, which keeps them from overlapping.
 import ./delay
 import ./item {
-  FarePart, Item, Kind, follow_excuses, has_kind, on_fare, paid_before, refunded, worth_of,
+  FarePart, Item, Kind, follow_excuses, has_kind, on_fare, paid_before, paid_in_all, refunded,
+  worth_of,
 }
 import ./journey { Crossing, CrossingNumber, Crossings, Leg, Name, Part, Sailing, Traveled }
 import ./money { Amount, Share, everything, nearest, nothing, percent }
@@ -25,6 +26,14 @@ pub spec fn is_whole_fare(items: [Item], leg: Leg) -> Bool {
 pub spec fn is_owed_in_full(leg: Leg, is_pointless: Bool, excused: [Kind]) -> Bool {
   (leg.traveled is :canceled and not excused.has(:canceled))
     or (leg.traveled is not :sailed(_) and is_pointless and not excused.has(:pointless_return))
+}
+
+pub spec fn whole_fare(booked: [Crossing]) -> Int {
+  booked.sum(
+    crossing => crossing.passage_fare.units
+      + (crossing.cabin?.fare.units else 0)
+      + (crossing.vehicle_fare?.units else 0)
+  )
 }
 
 spec fn cents_paid(booked: [Crossing], number: Int, part: Part) -> Int {
@@ -168,7 +177,7 @@ fn refund_part(about: FarePart, paid: Amount, grounds: [Ground], excused: [Kind]
     refunded(result, about.crossing, about.part) == paid.units
   }
 
-  claim refunds_only(result, about)
+  claim refunds_only(result, about), paid_in_all(result) <= paid.units
   claim every item in result {
     any ground in grounds { ground.kind == item.kind and ground.share.part > 0 }
   }
@@ -185,7 +194,7 @@ fn refund_part(about: FarePart, paid: Amount, grounds: [Ground], excused: [Kind]
       any earlier in grounds[..at] { earlier.kind == item.kind }
     }
 
-    invariant items.sum(item => item.amount.units) == paid.units - left.units
+    invariant paid_in_all(items) == paid.units - left.units
     invariant every earlier in grounds[..at] {
       worth_of(items, earlier.kind) == nearest(
         paid.units - paid_before(items, earlier.kind),
@@ -342,6 +351,7 @@ pub fn refund_leg(
   }
 
   claim if fails NotInPolicy(entry) { needs(leg, entry) and policy.lacks(entry) }
+  claim if succeeds { paid_in_all(result) <= whole_fare(leg.booked) }
   claim if succeeds and is_owed_in_full(leg, is_pointless, excused) { is_whole_fare(result, leg) }
   claim if succeeds and has_kind(result, :pointless_return) {
     is_pointless and leg.traveled is not :sailed(_)
@@ -353,7 +363,12 @@ pub fn refund_leg(
   spec in_full = is_owed_in_full(leg, is_pointless, excused)
   var items = List<Item>()
   for at, crossing in leg.booked {
+    invariant paid_in_all(items) <= whole_fare(leg.booked[..at])
+
+    prove whole_fare(leg.booked[..at + 1])
+      == whole_fare(leg.booked[..at]) + first_parts(crossing, 3)
     for done, part in Part.all {
+      invariant paid_in_all(items) <= whole_fare(leg.booked[..at]) + first_parts(crossing, done)
       invariant has_settled(items, leg, at, done, in_full)
       invariant every earlier in 0..(if done > Int(Part.cabin) { at + 1 } else { at }) {
         every grade: Name {
@@ -433,4 +448,11 @@ proof fn on_fare_after(items: [Item], added: [Item], about: FarePart, number: In
       on_fare(items, number, part)
     },
   )
+}
+
+// The cents paid for the first few parts of a crossing's fare.
+spec fn first_parts(crossing: Crossing, parts: Int) -> Int {
+  (if parts > 0 { crossing.passage_fare.units } else { 0 })
+    + (if parts > 1 { crossing.cabin?.fare.units else 0 } else { 0 })
+    + (if parts > 2 { crossing.vehicle_fare?.units else 0 } else { 0 })
 }

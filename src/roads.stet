@@ -1,6 +1,6 @@
 // The roads that a party had to cover because its ports were changed.
 import ./journey { Crossings, Leg, Name, Sailing }
-import ./money { Count, TooLarge }
+import ./money { Count, TooLarge, fits }
 import ./policy { NotInPolicy, Policy }
 
 data Stretch { from_port: Name, to_port: Name, is_driven: Bool }
@@ -68,6 +68,14 @@ pub spec fn km_due(policy: Policy, leg: Leg) -> Int {
   opaque
   :sailed(sailings) = leg.traveled else return 0
   max(route_km(policy, traveled_route(leg, sailings)) - route_km(policy, booked_route(leg)), 0)
+}
+
+// All that the party drove, and all that it was booked to drive.
+pub spec fn km_in_all(policy: Policy, leg: Leg) -> Int {
+  opaque
+
+  :sailed(sailings) = leg.traveled else return 0
+  route_km(policy, traveled_route(leg, sailings)) + route_km(policy, booked_route(leg))
 }
 
 // How many more times the party covered a road than it was booked to. It's negative for a road that
@@ -149,6 +157,10 @@ fn traveled_stretches(leg: Leg, sailings: [Sailing]) -> List<Stretch> {
 data RouteChange { added: List<Stretch>, spared: List<Stretch> }
 
 fn route_change(leg: Leg) -> RouteChange {
+  claim every policy: Policy {
+    route_km(policy, result.added) + route_km(policy, result.spared) <= km_in_all(policy, leg)
+  }
+
   claim every stretch: Stretch { result.added.has(stretch) == (times_added(leg, stretch) > 0) }
   claim every stretch: Stretch {
     result.spared.has(stretch) == (times_added(leg, stretch) < 0)
@@ -162,6 +174,11 @@ fn route_change(leg: Leg) -> RouteChange {
   var added = List<Stretch>(), spared = booked_stretches(leg)
   traveled = traveled_stretches(leg, sailings)
   for done, stretch in traveled {
+    invariant every policy: Policy {
+      route_km(policy, spared) <= route_km(policy, booked_route(leg))
+        and route_km(policy, added) <= route_km(policy, traveled[..done])
+    }
+
     invariant every each: Stretch {
       surplus = traveled[..done].count_of(each) - booked_route(leg).count_of(each)
       added.count_of(each) == max(surplus, 0) and spared.count_of(each) == max(-surplus, 0)
@@ -180,6 +197,7 @@ fn route_change(leg: Leg) -> RouteChange {
 
 fn km_driven(policy: Policy, stretches: [Stretch]) -> Count {
   claim if succeeds { result == route_km(policy, stretches) }
+  claim if fails TooLarge(_) { not fits(route_km(policy, stretches)) }
   claim if succeeds {
     every stretch in stretches {
       not stretch.is_driven or policy.listed_road(stretch.from_port, stretch.to_port) is not none
@@ -210,6 +228,7 @@ pub fn extra_km(policy: Policy, leg: Leg) -> Count {
   }
 
   claim if fails NotInPolicy(entry) { needs(policy, leg, entry) and policy.lacks(entry) }
+  claim if fails TooLarge(_) { not fits(km_in_all(policy, leg)) }
 
   change = route_change(leg)
   added = km_driven(policy, change.added)
