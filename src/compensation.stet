@@ -340,7 +340,7 @@ spec fn driving_due(policy: Policy, leg: Leg) -> Int {
 }
 
 // Extra driving has one item, at the policy's rate, unless it's worth nothing.
-spec fn has_driving_due(items: [Item], policy: Policy, leg: Leg) -> Bool {
+pub spec fn has_driving_due(items: [Item], policy: Policy, leg: Leg) -> Bool {
   km = roads.km_due(policy, leg)
   cents = driving_due(policy, leg)
   listed = on_driving(items)

@@ -130,3 +130,10 @@ pub proof fn claimed_once(party: Party, id: Name) {
   prove ids.all_distinct(each => each)
   prove ids.count_of(id) <= 1
 }
+
+// The two legs differ in nothing but their causes.
+pub spec fn Leg.has_facts_of(self, other: Leg) -> Bool {
+  identical(@booked, other.booked)
+    and identical(@traveled, other.traveled)
+    and identical(@receipts, other.receipts)
+}

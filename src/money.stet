@@ -60,6 +60,15 @@ pub fn Share.of(self, amount: Amount) -> Amount {
   amount.mul_div(@part, @whole, :half_up) else never
 }
 
+// Of a larger amount, both the share and the rest are at least as large, however they're rounded.
+pub proof fn more_leaves_more(larger: Int, smaller: Int, share: Share) {
+  require larger >= smaller
+
+  spec more = nearest(larger, share.part, share.whole)
+  spec less = nearest(smaller, share.part, share.whole)
+  claim more >= less, larger - more >= smaller - less
+}
+
 expect percent(25).of(0.02) == 0.01
 expect percent(25).of(0.01) == 0
 expect everything.of(Money.units(Int.max_value())) == Money.units(Int.max_value())

@@ -1,4 +1,6 @@
 // Repays what a party spent while its journey was disrupted, within the policy's allowances.
+part proofs/receipts
+
 import ./item {
   Item, Kind, follow_excuses, has_kind, paid_for, paid_in_all, refunds_no_fare, times_listed,
 }

@@ -1,8 +1,10 @@
 // Refunds of the fare. Every one goes through `refund_part`, which keeps them from overlapping.
+part proofs/refunds
+
 import ./delay
 import ./item {
-  FarePart, Item, Kind, follow_excuses, has_kind, on_fare, paid_before, paid_in_all, refunded,
-  worth_of,
+  FarePart, Item, Kind, follow_excuses, has_kind, on_fare, paid_before, paid_for, paid_in_all,
+  refunded, worth_of,
 }
 import ./journey { Crossing, CrossingNumber, Crossings, Leg, Name, Part, Sailing, Traveled }
 import ./money { Amount, Share, everything, nearest, nothing, percent }

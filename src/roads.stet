@@ -249,3 +249,15 @@ pub fn is_left_on_foot(leg: Leg) -> Bool {
 
   left_vehicle or route_change(leg).added.any(stretch => not stretch.is_driven)
 }
+
+pub proof fn causes_change_no_road(policy: Policy, leg: Leg, other: Leg) {
+  require other.has_facts_of(leg)
+
+  claim km_due(policy, leg) == km_due(policy, other), needs_transport(leg) == needs_transport(other)
+
+  prove identical(booked_route(leg), booked_route(other))
+
+  if leg.traveled is :sailed(sailings) {
+    prove identical(traveled_route(leg, sailings), traveled_route(other, sailings))
+  }
+}

@@ -1,0 +1,46 @@
+// Lemmas about receipts.stet.
+part of receipts
+
+// Both list the same receipts of this kind, and pay the same for each.
+pub spec fn pay_the_same(items: [Item], others: [Item], kind: Kind) -> Bool {
+  opaque
+  ours = items.filter(item => item.kind == kind)
+  theirs = others.filter(item => item.kind == kind)
+  is_expense = any expense: Expense { kind_of(expense) == kind }
+  not is_expense
+    or (ours.size == theirs.size and every at, item in ours {
+      item.about == theirs[at].about and item.amount == theirs[at].amount
+    })
+}
+
+pub proof fn excuses_change_no_other(
+  items: [Item],
+  full: [Item],
+  policy: Policy,
+  leg: Leg,
+  plain: Leg,
+  minutes_late: Size?,
+  travelers: Travelers,
+  excused: [Kind],
+  kind: Kind,
+) {
+  require plain.has_facts_of(leg), follow_excuses(items, excused), follow_excuses(full, [])
+  require are_repaid(items, policy, leg, minutes_late, travelers)
+  require are_repaid(full, policy, plain, minutes_late, travelers)
+  require not excused.has(kind)
+
+  claim pay_the_same(items, full, kind)
+
+  roads.causes_change_no_road(policy, leg, plain)
+  if Expense.all.first_where(each => kind_of(each) == kind) is some(expense) {
+    limit = limit_due(policy, expense, leg, minutes_late, travelers)
+    prove limit == limit_due(policy, expense, plain, minutes_late, travelers)
+    receipts = leg.receipts.filter(receipt => receipt.expense == expense)
+    ours = items.filter(item => item.kind == kind)
+    theirs = full.filter(item => item.kind == kind)
+    prove share_limit(ours, receipts, limit)
+    prove share_limit(theirs, receipts, limit)
+    prove every item in ours { item.follows_excuse(false) }
+    prove every item in theirs { item.follows_excuse(false) }
+  }
+}
