@@ -109,6 +109,10 @@ pub proof fn stay_apart(fares: [Item], driving: [Item], expenses: [Item]) {
     identical(on_fare(items, crossing, part), on_fare(fares, crossing, part))
   }
 
+  claim every crossing: Int, part: Part {
+    refunded(items, crossing, part) == refunded(fares, crossing, part)
+  }
+
   claim identical(on_driving(items), on_driving(driving))
   claim identical(on_receipts(items), expenses)
 }
