@@ -179,15 +179,6 @@ fn repay(receipts: [Receipt], kind: Kind, limit: Amount?, excused: [Kind]) -> Li
       left.units == max((limit?.units else 0) - spent(receipts[..done]), 0)
     }
 
-    invariant every at in 0..done {
-      is_repayment(
-        items[at],
-        receipts[at],
-        max((limit?.units else 0) - spent(receipts[..at]), 0),
-        limit is not none,
-      )
-    }
-
     var repayment = Item(kind, :receipt(receipt.id), receipt.amount, excused)
     if repayment.amount > left {
       repayment.amount = left

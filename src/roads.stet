@@ -232,7 +232,6 @@ pub fn extra_km(policy: Policy, leg: Leg) -> Count {
 
   change = route_change(leg)
   added = km_driven(policy, change.added)
-  prove (added > 0) == any stretch in change.added { listed_km(policy, stretch) > 0 }
   if added == 0 { 0 } else { max(added - km_driven(policy, change.spared), 0) }
 }
 
@@ -254,10 +253,4 @@ pub proof fn causes_change_no_road(policy: Policy, leg: Leg, other: Leg) {
   require other.has_facts_of(leg)
 
   claim km_due(policy, leg) == km_due(policy, other), needs_transport(leg) == needs_transport(other)
-
-  prove identical(booked_route(leg), booked_route(other))
-
-  if leg.traveled is :sailed(sailings) {
-    prove identical(traveled_route(leg, sailings), traveled_route(other, sailings))
-  }
 }

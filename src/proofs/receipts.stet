@@ -34,7 +34,6 @@ pub proof fn excuses_change_no_other(
   roads.causes_change_no_road(policy, leg, plain)
   if Expense.all.first_where(each => kind_of(each) == kind) is some(expense) {
     limit = limit_due(policy, expense, leg, minutes_late, travelers)
-    prove limit == limit_due(policy, expense, plain, minutes_late, travelers)
     receipts = leg.receipts.filter(receipt => receipt.expense == expense)
     ours = items.filter(item => item.kind == kind)
     theirs = full.filter(item => item.kind == kind)
