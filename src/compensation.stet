@@ -1,4 +1,6 @@
 // Works out what a ferry line owes a party after changing its journey. Start with `assess`.
+part rules/compensation
+
 import json { Json }
 import ./delay
 import ./item {
@@ -212,46 +214,6 @@ pub fn assess(policy: Policy, party: Party) -> Award {
   }
 }
 
-// The party's award takes this entry, and the policy lacks it.
-spec fn is_missing(policy: Policy, party: Party, entry: NotInPolicy) -> Bool {
-  policy.lacks(entry)
-    and (needs(policy, party.outward, entry)
-      or (party.return_leg is some(back) and needs(policy, back, entry)))
-}
-
-spec fn needs(policy: Policy, leg: Leg, entry: NotInPolicy) -> Bool {
-  (entry is :cause(cause) and leg.causes.has(cause)) or measures_with(policy, leg, entry)
-}
-
-spec fn measures_with(policy: Policy, leg: Leg, entry: NotInPolicy) -> Bool {
-  delay.needs(leg, entry) or refunds.needs(leg, entry) or roads.needs(policy, leg, entry)
-}
-
-// The journey's costs fit in 64 bits when they're added up, and so do its vouchers, each leg's
-// kilometers, and each allowance for the longest delay.
-spec fn figures_fit(policy: Policy, party: Party) -> Bool {
-  (back_costs, back_km) = if party.return_leg is some(back) {
-    (costs(policy, back), roads.km_in_all(policy, back))
-  } else {
-    (0, 0)
-  }
-
-  fits(costs(policy, party.outward) + back_costs)
-    and fits(party.vouchers.sum(voucher => voucher.amount.units))
-    and fits(roads.km_in_all(policy, party.outward))
-    and fits(back_km)
-    and receipts.allowances_fit(policy, party.travelers)
-}
-
-// The leg's fares, receipts and extra driving, in cents.
-spec fn costs(policy: Policy, leg: Leg) -> Int {
-  opaque
-
-  claim result >= driving_due(policy, leg) >= 0
-
-  refunds.whole_fare(leg.booked) + receipts.spent(leg.receipts) + driving_due(policy, leg)
-}
-
 // It's the outward leg that makes a return pointless, so only its causes can excuse that.
 fn excused_on_return(by_outward: [Kind], by_return: [Kind]) -> List<Kind> {
   Kind.all.filter(kind => if kind is :pointless_return {
@@ -333,23 +295,6 @@ fn pay_driving(policy: Policy, leg: Leg, excused: [Kind]) -> List<Item> {
   km = roads.extra_km(policy, leg)
   worth = money.at_rate(policy.driving_per_km, km)
   if worth == 0 { [] } else { [Item(:driving, :extra_km(km), worth, excused)] }
-}
-
-spec fn driving_due(policy: Policy, leg: Leg) -> Int {
-  money.nearest(policy.driving_per_km.units, roads.km_due(policy, leg), 100)
-}
-
-// Extra driving has one item, at the policy's rate, unless it's worth nothing.
-pub spec fn has_driving_due(items: [Item], policy: Policy, leg: Leg) -> Bool {
-  km = roads.km_due(policy, leg)
-  cents = driving_due(policy, leg)
-  listed = on_driving(items)
-  listed.size == (if cents == 0 { 0 } else { 1 }) and every item in listed {
-    item.kind is :driving
-      and item.about is :extra_km(stated)
-      and stated == km
-      and item.worth.units == cents
-  }
 }
 
 spec fn LegAward.cents(self) -> Int { @items.sum(item => item.amount.units) }

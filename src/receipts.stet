@@ -1,5 +1,5 @@
 // Repays what a party spent while its journey was disrupted, within the policy's allowances.
-part proofs/receipts
+part rules/receipts, proofs/receipts
 
 import ./item {
   Item, Kind, follow_excuses, has_kind, paid_for, paid_in_all, refunds_no_fare, times_listed,
@@ -17,67 +17,6 @@ table kind_of(expense: Expense) -> Kind {
   :transport => :transport
 }
 
-// The items are the leg's receipts and nothing else, and each expense keeps to its own limit.
-pub spec fn are_repaid(
-  items: [Item],
-  policy: Policy,
-  leg: Leg,
-  minutes_late: Size?,
-  travelers: Travelers,
-) -> Bool {
-  opaque
-  items.size == leg.receipts.size and every expense: Expense {
-    share_limit(
-      items.filter(item => item.kind == kind_of(expense)),
-      leg.receipts.filter(receipt => receipt.expense == expense),
-      limit_due(policy, expense, leg, minutes_late, travelers),
-    )
-  }
-}
-
-// No expense is repaid beyond the policy's allowance for the longest delay.
-pub spec fn keep_to_allowances(items: [Item], policy: Policy, travelers: Travelers) -> Bool {
-  opaque
-  every expense: Expense {
-    paid_for(items, kind_of(expense)) <= most_allowed(policy, expense, travelers)
-  }
-}
-
-pub spec fn allowances_fit(policy: Policy, travelers: Travelers) -> Bool {
-  every expense: Expense { fits(most_allowed(policy, expense, travelers)) }
-}
-
-spec fn most_allowed(policy: Policy, expense: Expense, travelers: Travelers) -> Int {
-  claim result >= 0
-
-  allowance = listed_allowance(policy, expense) else return 0
-  allowance.per_traveler_per_day.units * travelers * allowance.max_days
-}
-
-// Each receipt has one item. Unless that's excused, it gets what the ones before it left of the
-// limit.
-spec fn share_limit(items: [Item], receipts: [Receipt], limit: Int?) -> Bool {
-  opaque
-  items.size == receipts.size and every at, receipt in receipts {
-    room = max((limit else 0) - spent(receipts[..at]), 0)
-    is_repayment(items[at], receipt, room, limit is not none)
-  }
-}
-
-spec fn is_repayment(item: Item, receipt: Receipt, room: Int, is_covered: Bool) -> Bool {
-  item.about is :receipt(id)
-    and id == receipt.id
-    and item.worth == receipt.amount
-    and match item.cut {
-      none => item.amount == receipt.amount and receipt.amount.units <= room
-      some(:excused) => item.amount == 0
-      some(:not_covered) => not is_covered and item.amount == 0
-      some(:over_limit) => is_covered and item.amount.units == room and room < receipt.amount.units
-    }
-}
-
-pub spec fn spent(receipts: [Receipt]) -> Int { receipts.sum(receipt => receipt.amount.units) }
-
 // Returns the number of days that the allowance covers, which is 0 if the leg doesn't qualify.
 fn days_covered(
   allowance: Allowance,
@@ -94,37 +33,6 @@ fn days_covered(
   }
 
   if expense is :transport and roads.is_left_on_foot(leg) { 1 } else { 0 }
-}
-
-// What `limit_for` returns, in cents.
-spec fn limit_due(
-  policy: Policy,
-  expense: Expense,
-  leg: Leg,
-  minutes_late: Size?,
-  travelers: Travelers,
-) -> Int? {
-  opaque
-
-  claim (result else 0) <= most_allowed(policy, expense, travelers)
-
-  allowance = try listed_allowance(policy, expense)
-  daily = allowance.per_traveler_per_day.units * travelers
-  match minutes_late {
-    _ if leg.traveled is :canceled => daily * allowance.max_days
-    some(late) if late >= allowance.min_delay_minutes =>
-      daily * min((late + 1439) / 1440, allowance.max_days)
-    some(_) if expense is :transport and roads.needs_transport(leg) => daily
-    else => none
-  }
-}
-
-spec fn listed_allowance(policy: Policy, expense: Expense) -> Allowance? {
-  match expense {
-    :meals => policy.meals
-    :lodging => policy.lodging
-    :transport => policy.transport
-  }
 }
 
 // The most that the party gets back for one kind of expense on one leg, or none if it's not
@@ -250,20 +158,4 @@ pub fn repay_leg(
   }
 
   items
-}
-
-// What was spent on the first few kinds of expense.
-spec fn spent_on_first(receipts: [Receipt], kinds: Int) -> Int {
-  opaque
-
-  claim if kinds == 0 { result == 0 }
-  claim result <= spent(receipts)
-
-  receipts.sum(receipt => if Int(receipt.expense) < kinds { receipt.amount.units } else { 0 })
-}
-
-proof fn one_more_expense(receipts: [Receipt], expense: Expense) {
-  claim spent_on_first(receipts, Int(expense) + 1)
-    == spent_on_first(receipts, Int(expense))
-      + spent(receipts.filter(receipt => receipt.expense == expense))
 }

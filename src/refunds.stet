@@ -1,5 +1,5 @@
 // Refunds of the fare. Every one goes through `refund_part`, which keeps them from overlapping.
-part proofs/refunds
+part rules/refunds, proofs/refunds
 
 import ./delay
 import ./item {
@@ -10,157 +10,8 @@ import ./journey { Crossing, CrossingNumber, Crossings, Leg, Name, Part, Sailing
 import ./money { Amount, Share, everything, nearest, nothing, percent }
 import ./policy { NotInPolicy, Policy }
 
-// No part of any crossing's fare is refunded for more than was paid, and a crossing that wasn't
-// booked isn't refunded at all.
-pub spec fn is_within_fares(items: [Item], leg: Leg) -> Bool {
-  every number: Int, part: Part {
-    refunded(items, number, part) <= cents_paid(leg.booked, number, part)
-  }
-}
-
-pub spec fn is_whole_fare(items: [Item], leg: Leg) -> Bool {
-  every number: Int, part: Part {
-    refunded(items, number, part) == cents_paid(leg.booked, number, part)
-  }
-}
-
-// The leg was canceled, or was pointless and not sailed, and that isn't excused.
-pub spec fn is_owed_in_full(leg: Leg, is_pointless: Bool, excused: [Kind]) -> Bool {
-  (leg.traveled is :canceled and not excused.has(:canceled))
-    or (leg.traveled is not :sailed(_) and is_pointless and not excused.has(:pointless_return))
-}
-
-pub spec fn whole_fare(booked: [Crossing]) -> Int {
-  booked.sum(
-    crossing => crossing.passage_fare.units
-      + (crossing.cabin?.fare.units else 0)
-      + (crossing.vehicle_fare?.units else 0)
-  )
-}
-
-spec fn cents_paid(booked: [Crossing], number: Int, part: Part) -> Int {
-  if number < 1 or number > booked.size { return 0 }
-  crossing = booked[number - 1]
-  match part {
-    :passage => crossing.passage_fare.units
-    :cabin => if crossing.cabin is some(cabin) { cabin.fare.units } else { 0 }
-    :vehicle => if crossing.vehicle_fare is some(fare) { fare.units } else { 0 }
-  }
-}
-
-// Each kind of refund is worth what's due out of the fare that the kinds before it left.
-pub spec fn has_refunds_due(
-  items: [Item],
-  policy: Policy,
-  leg: Leg,
-  minutes_late: Size?,
-  is_pointless: Bool,
-) -> Bool {
-  every number: Int, part: Part {
-    is_part_due(on_fare(items, number, part), policy, leg, minutes_late, is_pointless, number, part)
-  }
-}
-
-spec fn is_part_due(
-  refunds: [Item],
-  policy: Policy,
-  leg: Leg,
-  minutes_late: Size?,
-  is_pointless: Bool,
-  number: Int,
-  part: Part,
-) -> Bool {
-  opaque
-  if number < 1 or number > leg.booked.size { return refunds.size == 0 }
-  every kind: Kind {
-    left = cents_paid(leg.booked, number, part) - paid_before(refunds, kind)
-    share = share_due(policy, leg, minutes_late, is_pointless, number, part, kind)
-    worth_of(refunds, kind) == nearest(left, share.part, share.whole)
-  }
-}
-
-// The share that one kind of compensation earns of one part of a crossing's fare.
-spec fn share_due(
-  policy: Policy,
-  leg: Leg,
-  minutes_late: Size?,
-  is_pointless: Bool,
-  number: Int,
-  part: Part,
-  kind: Kind,
-) -> Share {
-  opaque
-  crossing = leg.booked.get(number - 1) else return nothing
-  ships = ships_for(leg.traveled, number)
-  match kind {
-    :pointless_return if is_pointless and leg.traveled is not :sailed(_) => everything
-    _ if leg.traveled is :unused => nothing
-    :canceled if ships.size == 0 => everything
-    :cabin if part is :cabin => cabin_share(policy, crossing, ships)
-    :vehicle
-      if part is :vehicle and (ships.size == 0 or any ship in ships { not ship.carried_vehicle }) =>
-        everything
-    :delay => Share {
-      part: policy.best_percent(booked_minutes(leg.booked), minutes_late else 0),
-      whole: 100,
-    }
-    else => nothing
-  }
-}
-
-spec fn ships_for(traveled: Traveled, number: Int) -> [Sailing] {
-  :sailed(sailings) = traveled else return []
-  sailings.filter(sailing => any replaced in sailing.replaces { replaced == number })
-}
-
-spec fn booked_minutes(booked: Crossings) -> Int {
-  (booked[booked.size - 1].arrives.micros() - booked[0].departs.micros()).floor_div(60_000_000)
-}
-
-spec fn cabin_share(policy: Policy, crossing: Crossing, ships: [Sailing]) -> Share {
-  opaque
-  booked = policy.listed_value(crossing.cabin?.grade)
-  given = value_given(policy, ships)
-  if given < booked { Share { part: booked - given, whole: booked } } else { nothing }
-}
-
-// Unless the leg was unused, its refunds take the grade of each booked cabin, and of the cabins on
-// the ships that replaced that crossing.
-pub spec fn needs(leg: Leg, entry: NotInPolicy) -> Bool {
-  entry is :cabin_grade(grade) and leg.traveled is not :unused and any at, crossing in leg.booked {
-    compares(crossing, ships_for(leg.traveled, at + 1), grade)
-  }
-}
-
-spec fn compares(crossing: Crossing, ships: [Sailing], grade: Name) -> Bool {
-  crossing.cabin is some(cabin)
-    and (cabin.grade == grade or any ship in ships { ship.cabin_grade == grade })
-}
-
 // A reason to refund a share of one part of a fare.
 data Ground { kind: Kind, share: Share }
-
-spec fn refunds_only(items: [Item], about: FarePart) -> Bool {
-  every item in items { item.about is :fare(fare) and fare == about }
-}
-
-spec fn is_in_order(grounds: [Ground]) -> Bool {
-  every later in 0..grounds.size {
-    every earlier in 0..later { Int(grounds[earlier].kind) < Int(grounds[later].kind) }
-  }
-}
-
-spec fn share_in(grounds: [Ground], kind: Kind) -> Share {
-  if grounds.first_where(ground => ground.kind == kind) is some(ground) {
-    ground.share
-  } else {
-    nothing
-  }
-}
-
-spec fn takes_all(grounds: [Ground], excused: [Kind]) -> Bool {
-  any ground in grounds { ground.share == everything and not excused.has(ground.kind) }
-}
 
 // Each ground gets its share of what the ones before it left. An excused one takes nothing, so it
 // can't use up a fare that a later one would refund.
@@ -263,31 +114,6 @@ fn cabin_lost(policy: Policy, crossing: Crossing, sailings: [Sailing]) -> Share 
   prove given == value_given(policy, sailings)
   if given < booked { Share { part: booked - given, whole: booked } } else { nothing }
 }
-
-// The value of the cabin on the ship that it's judged on, or 0 if there was no ship.
-spec fn value_given(policy: Policy, sailings: [Sailing]) -> Int {
-  claim result >= 0
-
-  judged = sailings.first_where(sailing => {
-    is_longest_and_worst(
-      policy,
-      sailings,
-      length_of(sailing),
-      policy.listed_value(sailing.cabin_grade),
-    )
-  })
-
-  if judged is some(sailing) { policy.listed_value(sailing.cabin_grade) } else { 0 }
-}
-
-spec fn is_longest_and_worst(policy: Policy, sailings: [Sailing], length: Int, value: Int) -> Bool {
-  every other in sailings {
-    length_of(other) < length
-      or (length_of(other) == length and policy.listed_value(other.cabin_grade) >= value)
-  }
-}
-
-spec fn length_of(sailing: Sailing) -> Int { sailing.arrives.micros() - sailing.departs.micros() }
 
 fn all_if(condition: Bool) -> Share {
   if condition { everything } else { nothing }
@@ -428,33 +254,4 @@ pub fn refund_leg(
   }
 
   items
-}
-
-// The items cover the first `crossings` crossings and the first `parts` parts of the next one.
-spec fn has_settled(items: [Item], leg: Leg, crossings: Int, parts: Int, in_full: Bool) -> Bool {
-  every number: Int, part: Part {
-    is_done = number <= crossings or (number == crossings + 1 and Int(part) < parts)
-    most = if is_done { cents_paid(leg.booked, number, part) } else { 0 }
-    refunded(items, number, part) <= most and (not in_full or refunded(items, number, part) == most)
-  }
-}
-
-proof fn on_fare_after(items: [Item], added: [Item], about: FarePart, number: Int, part: Part) {
-  require refunds_only(added, about)
-
-  claim identical(
-    on_fare(items + added, number, part),
-    if number == about.crossing and part == about.part {
-      on_fare(items, number, part) + added
-    } else {
-      on_fare(items, number, part)
-    },
-  )
-}
-
-// The cents paid for the first few parts of a crossing's fare.
-spec fn first_parts(crossing: Crossing, parts: Int) -> Int {
-  (if parts > 0 { crossing.passage_fare.units } else { 0 })
-    + (if parts > 1 { crossing.cabin?.fare.units else 0 } else { 0 })
-    + (if parts > 2 { crossing.vehicle_fare?.units else 0 } else { 0 })
 }

@@ -1,5 +1,21 @@
-// Lemmas about receipts.stet.
+// Lemmas and the terms of the invariants in receipts.stet.
 part of receipts
+
+// What was spent on the first few kinds of expense.
+spec fn spent_on_first(receipts: [Receipt], kinds: Int) -> Int {
+  opaque
+
+  claim if kinds == 0 { result == 0 }
+  claim result <= spent(receipts)
+
+  receipts.sum(receipt => if Int(receipt.expense) < kinds { receipt.amount.units } else { 0 })
+}
+
+proof fn one_more_expense(receipts: [Receipt], expense: Expense) {
+  claim spent_on_first(receipts, Int(expense) + 1)
+    == spent_on_first(receipts, Int(expense))
+      + spent(receipts.filter(receipt => receipt.expense == expense))
+}
 
 // Both list the same receipts of this kind, and pay the same for each.
 pub spec fn pay_the_same(items: [Item], others: [Item], kind: Kind) -> Bool {

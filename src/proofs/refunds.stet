@@ -1,5 +1,56 @@
-// Lemmas about refunds.stet.
+// Lemmas and the terms of the invariants in refunds.stet.
 part of refunds
+
+spec fn refunds_only(items: [Item], about: FarePart) -> Bool {
+  every item in items { item.about is :fare(fare) and fare == about }
+}
+
+spec fn is_in_order(grounds: [Ground]) -> Bool {
+  every later in 0..grounds.size {
+    every earlier in 0..later { Int(grounds[earlier].kind) < Int(grounds[later].kind) }
+  }
+}
+
+spec fn share_in(grounds: [Ground], kind: Kind) -> Share {
+  if grounds.first_where(ground => ground.kind == kind) is some(ground) {
+    ground.share
+  } else {
+    nothing
+  }
+}
+
+spec fn takes_all(grounds: [Ground], excused: [Kind]) -> Bool {
+  any ground in grounds { ground.share == everything and not excused.has(ground.kind) }
+}
+
+// The items cover the first `crossings` crossings and the first `parts` parts of the next one.
+spec fn has_settled(items: [Item], leg: Leg, crossings: Int, parts: Int, in_full: Bool) -> Bool {
+  every number: Int, part: Part {
+    is_done = number <= crossings or (number == crossings + 1 and Int(part) < parts)
+    most = if is_done { cents_paid(leg.booked, number, part) } else { 0 }
+    refunded(items, number, part) <= most and (not in_full or refunded(items, number, part) == most)
+  }
+}
+
+proof fn on_fare_after(items: [Item], added: [Item], about: FarePart, number: Int, part: Part) {
+  require refunds_only(added, about)
+
+  claim identical(
+    on_fare(items + added, number, part),
+    if number == about.crossing and part == about.part {
+      on_fare(items, number, part) + added
+    } else {
+      on_fare(items, number, part)
+    },
+  )
+}
+
+// The cents paid for the first few parts of a crossing's fare.
+spec fn first_parts(crossing: Crossing, parts: Int) -> Int {
+  (if parts > 0 { crossing.passage_fare.units } else { 0 })
+    + (if parts > 1 { crossing.cabin?.fare.units else 0 } else { 0 })
+    + (if parts > 2 { crossing.vehicle_fare?.units else 0 } else { 0 })
+}
 
 // An excused refund leaves more of the fare for the kinds after it, so none of those gets less.
 pub proof fn excuses_leave_more(
@@ -16,7 +67,7 @@ pub proof fn excuses_leave_more(
   kind: Kind,
 ) {
   require plain.has_facts_of(leg), follow_excuses(refunds, excused), follow_excuses(full, [])
-  require refunds_only_fares(refunds), refunds_only_fares(full)
+  require every item in refunds + full { item.about is :fare(_) }
   require is_part_due(refunds, policy, leg, minutes_late, is_pointless, number, part)
   require is_part_due(full, policy, plain, minutes_late, is_pointless, number, part)
   decreases Int(kind)
@@ -42,8 +93,4 @@ pub proof fn excuses_leave_more(
   prove share == share_due(policy, plain, minutes_late, is_pointless, number, part, kind)
   paid = cents_paid(leg.booked, number, part)
   money.more_leaves_more(paid - paid_before(refunds, kind), paid - paid_before(full, kind), share)
-}
-
-spec fn refunds_only_fares(items: [Item]) -> Bool {
-  every item in items { item.about is :fare(_) }
 }

@@ -1,0 +1,94 @@
+// What the claims of receipts.stet say: the limits, and how receipts share them.
+part of receipts
+
+// The items are the leg's receipts and nothing else, and each expense keeps to its own limit.
+pub spec fn are_repaid(
+  items: [Item],
+  policy: Policy,
+  leg: Leg,
+  minutes_late: Size?,
+  travelers: Travelers,
+) -> Bool {
+  opaque
+  items.size == leg.receipts.size and every expense: Expense {
+    share_limit(
+      items.filter(item => item.kind == kind_of(expense)),
+      leg.receipts.filter(receipt => receipt.expense == expense),
+      limit_due(policy, expense, leg, minutes_late, travelers),
+    )
+  }
+}
+
+// No expense is repaid beyond the policy's allowance for the longest delay.
+pub spec fn keep_to_allowances(items: [Item], policy: Policy, travelers: Travelers) -> Bool {
+  opaque
+  every expense: Expense {
+    paid_for(items, kind_of(expense)) <= most_allowed(policy, expense, travelers)
+  }
+}
+
+pub spec fn allowances_fit(policy: Policy, travelers: Travelers) -> Bool {
+  every expense: Expense { fits(most_allowed(policy, expense, travelers)) }
+}
+
+spec fn most_allowed(policy: Policy, expense: Expense, travelers: Travelers) -> Int {
+  claim result >= 0
+
+  allowance = listed_allowance(policy, expense) else return 0
+  allowance.per_traveler_per_day.units * travelers * allowance.max_days
+}
+
+// Each receipt has one item. Unless that's excused, it gets what the ones before it left of the
+// limit.
+spec fn share_limit(items: [Item], receipts: [Receipt], limit: Int?) -> Bool {
+  opaque
+  items.size == receipts.size and every at, receipt in receipts {
+    room = max((limit else 0) - spent(receipts[..at]), 0)
+    is_repayment(items[at], receipt, room, limit is not none)
+  }
+}
+
+spec fn is_repayment(item: Item, receipt: Receipt, room: Int, is_covered: Bool) -> Bool {
+  item.about is :receipt(id)
+    and id == receipt.id
+    and item.worth == receipt.amount
+    and match item.cut {
+      none => item.amount == receipt.amount and receipt.amount.units <= room
+      some(:excused) => item.amount == 0
+      some(:not_covered) => not is_covered and item.amount == 0
+      some(:over_limit) => is_covered and item.amount.units == room and room < receipt.amount.units
+    }
+}
+
+pub spec fn spent(receipts: [Receipt]) -> Int { receipts.sum(receipt => receipt.amount.units) }
+
+// What `limit_for` returns, in cents.
+spec fn limit_due(
+  policy: Policy,
+  expense: Expense,
+  leg: Leg,
+  minutes_late: Size?,
+  travelers: Travelers,
+) -> Int? {
+  opaque
+
+  claim (result else 0) <= most_allowed(policy, expense, travelers)
+
+  allowance = try listed_allowance(policy, expense)
+  daily = allowance.per_traveler_per_day.units * travelers
+  match minutes_late {
+    _ if leg.traveled is :canceled => daily * allowance.max_days
+    some(late) if late >= allowance.min_delay_minutes =>
+      daily * min((late + 1439) / 1440, allowance.max_days)
+    some(_) if expense is :transport and roads.needs_transport(leg) => daily
+    else => none
+  }
+}
+
+spec fn listed_allowance(policy: Policy, expense: Expense) -> Allowance? {
+  match expense {
+    :meals => policy.meals
+    :lodging => policy.lodging
+    :transport => policy.transport
+  }
+}
