@@ -1,9 +1,10 @@
 // Compares whole awards with a slow, plain model of the rules, which calls none of the library.
 import ./compensation { LegAward, assess }
 import ./item { Cut, Kind }
-import ./journey { Expense }
+import ./journey { Expense, Leg, Party, Sailing }
 import ./pointless { Verdict }
-import ./policy { NotInPolicy, Road }
+import ./policy { NotInPolicy, Policy, Road }
+import ./samples { sailing_of }
 import ./worlds { Entry, Hop, Port, Ship, Start, Way, World }
 
 // An item, in cents.
@@ -332,4 +333,29 @@ test "an award is never a guess: it's the same whatever fills the tables' gap" (
   }
 
   expect assess(tables, world.party()) == award
+}
+
+fn as_booked(leg: Leg) -> Leg {
+  sailings = List.filled_by(leg.booked.size, at => Sailing {
+    ..sailing_of(leg.booked[at]),
+    replaces: [at + 1],
+  })
+
+  Leg { ..leg, traveled: :sailed(sailings) }
+}
+
+// This asks about the harm to the line.
+test "a journey that ran as booked earns nothing, and takes no road from the tables" (
+  world: World,
+) {
+  party = world.party()
+  punctual = Party {
+    ..party,
+    outward: as_booked(party.outward),
+    return_leg: party.return_leg.map(as_booked),
+  }
+
+  award = assess(Policy { ..world.policy(), roads: Map() }, punctual)
+  expect award.total == 0 and award.outward.minutes_late == 0
+  expect award.return_verdict is none | some(:still_useful)
 }

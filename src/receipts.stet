@@ -17,6 +17,9 @@ table kind_of(expense: Expense) -> Kind {
   :transport => :transport
 }
 
+// The claims below use this table too, so they wouldn't notice a slip in it.
+claim every expense: Expense { kind_of(expense).name == expense.name }
+
 // Returns the number of days that the allowance covers, which is 0 if the leg doesn't qualify.
 fn days_covered(
   allowance: Allowance,
