@@ -84,31 +84,52 @@ The first five refund the fare, in that order, and each takes its share of what 
 
 ## What's proved, and what's tested
 
+The main claims are on `assess` and `assess_all` in src/compensation.stet, and in src/excuses.stet. The
+terms that they use are defined apart from the code, most of them in src/rules/.
+
 Proved of every award that `assess` returns:
-- The refunds of a crossing's passage, cabin or vehicle fare never add up to more than was paid for it.
-- An item is marked as excused, and pays nothing, exactly when its leg has a cause and every cause
-  excuses its kind. For a pointless return, those are the outward leg's causes. Any other item pays
-  its stated worth, except for a receipt that's cut by its allowance.
-- A canceled leg is refunded in full unless that's excused. So is a return that's judged pointless
-  and wasn't sailed.
-- Nothing is refunded as pointless unless it's a return that wasn't sailed, and the outward leg was
-  canceled or late.
-- A leg's delay is the whole minutes from its booked arrival to its last landing, plus the policy's
-  road from there to the booked port, or 0 if that's early.
-- The total is the sum of the items. What's payable is that less the accepted vouchers, or else 0.
+- **Fares.** The refunds of a crossing's passage, cabin or vehicle fare never add up to more than was
+  paid for it. Each kind of refund is worth its share, by the table above, of what the earlier kinds
+  left, to the nearest cent. A canceled leg is refunded in full unless that's excused.
+- **Driving.** Extra driving is listed once, with its kilometers and at the policy's rate, unless it's
+  worth nothing.
+- **Receipts.** Each is listed exactly once, with what was spent. Unless it's excused, it's repaid as
+  far as the earlier ones left room in the leg's limit, and says why if it's cut. No leg repays an
+  expense beyond the allowance for all the travelers and `max_days`.
+- **Causes.** An item is marked as excused, and pays nothing, exactly when its leg has a cause and every
+  cause excuses its kind. For a pointless return, those are the outward leg's causes. Any other item
+  pays its stated worth, except for a receipt that's cut by its allowance. Compared with the same
+  journey with no causes, a kind that isn't excused pays at least as much of each fare, and the same
+  for driving and for each receipt.
+- **Delay.** A leg's delay is the whole minutes from its booked arrival to its last landing, plus the
+  policy's road from there to the booked port, or 0 if that's early.
+- **The return.** Its verdict is the one that the rule in NOTES.md gives. It's never `still_useful` if
+  the outward leg was canceled, or landed a minute or more after the return was due to leave. A
+  pointless return that wasn't sailed is refunded in full unless that's excused. Nothing else is
+  refunded as pointless, and nothing is unless the outward leg was canceled or late.
+- **The total** is the sum of the items. What's payable is that less the accepted vouchers, or else 0.
 
-Proved of the parts:
-- A return is judged pointless if the outward leg was canceled, or if its delay in whole minutes ran
-  past the return's departure.
-- Given the receipts of one kind and their limit, each is repaid once, for no more than was spent,
-  and together no more than the limit. Picking them out and working out the limit are only tested.
-- No index, sum or range check in the project's own code can panic, whatever the command is given.
+Proved of refusals:
+- `assess` gives no award if the tables lack a cause, grade or road that the journey takes (NOTES.md
+  lists those), and a `NotInPolicy` always names such an entry.
+- Any other party gets its award, as long as these fit in 64 bits: its fares, receipts and extra
+  driving added up, its vouchers added up, each leg's kilometers, and each allowance for all the
+  travelers and `max_days`.
+- `assess_all` returns one award for each party, in order, and each is the one that `assess` gives. It
+  fails only if a reference is listed twice or `assess` fails, and then names that party and reason.
+  It never accepts a reference twice.
 
-Only tested, by examples and against a separate model on generated journeys: what each item is worth
-(delay bands, cabins, vehicles, kilometers and allowances), when a shortened stay makes a return
-pointless, and that a cause never lowers an item that it doesn't excuse. Examples alone test the errors
-for what the tables lack, reading the input and printing the awards.
+It's also proved that no index, sum or range check in the project's own code can panic, whatever the
+command is given.
+
+The proofs begin with a `Policy` and a `Party`, and end with the `Award`. These are only tested:
+- That a refund of a fare is one item, and isn't listed if it's worth nothing, and that a journey that
+  ran as booked earns nothing. Generated journeys test those, and compare each item and error with a
+  separate model.
+- That the statements and the JSON say what the award does, by examples and on generated journeys.
+- Reading the input and its time zones, the order of the items, which of several faults is reported,
+  and the exit codes, by examples alone.
 
 Checked at run time: that times are in order, amounts aren't negative, and no receipt or voucher is
-listed twice. Reading such a party from JSON fails, and building one in code panics. `assess_all`
-refuses a reference that's listed twice.
+listed twice. Reading such a party from JSON fails, and building one in code panics. The proofs rely on
+those checks.
