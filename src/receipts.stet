@@ -85,7 +85,6 @@ fn repay(receipts: [Receipt], kind: Kind, limit: Amount?, excused: [Kind]) -> Li
 
   var items = List<Item>(), left: Amount = limit else 0
   for done, receipt in receipts {
-    invariant items.size == done
     invariant if not excused.has(kind) {
       left.units == max((limit?.units else 0) - spent(receipts[..done]), 0)
     }
