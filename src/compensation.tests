@@ -288,6 +288,16 @@ test "a canceled leg's receipts are repaid, and an unused leg's aren't" {
     == ["lodging r0 0.00 of 9.00, not_covered"]
 }
 
+test "a limit that doesn't fit is an error" {
+  leg = Leg {
+    ..delayed(dover_calais(), 3h),
+    receipts: [Receipt { id: "r0", expense: :meals, amount: 9 }],
+  }
+
+  crowd = Party { ..one_way(leg), travelers: Int.max_value() }
+  expect assess(sample_policy(), crowd) fails TooLarge {}
+}
+
 test "a storm excuses the hotel, and not the meals" {
   leg = Leg { ..delayed(dover_calais(), 12h), causes: ["storm"] }
   expect repaid(leg, :lodging, [70]) == ["lodging r0 0.00 of 70.00, excused"]

@@ -58,6 +58,18 @@ test "one bad party is named, and no award is printed" with scenarios {
   })
 }
 
+test "a cause or a grade that the policy lacks is named" with scenarios {
+  foggy = party_json.replace(`"traveled"`, `"causes": ["fog"], "traveled"`)
+  slung =
+    party_json.replace(`"passage_fare"`, `"cabin": {"grade": "hammock", "fare": 5}, "passage_fare"`)
+  with_tool(() => {
+    expect run_command("policy -", input: "[{foggy}]")
+      == refused("party A1: the policy doesn't list the cause fog")
+    expect run_command("policy -", input: "[{slung}]")
+      == refused("party A1: the policy has no value for the cabin grade hammock")
+  })
+}
+
 test "a misspelled field is refused" with scenarios {
   misspelled = party_json.replace(`"outward"`, `"retrun": null, "outward"`)
   with_tool(() => {
