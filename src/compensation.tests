@@ -208,6 +208,14 @@ test "the delay and the stay are compared in whole minutes" {
   expect verdict_after(120s, stay: 119s) == :return_missed
 }
 
+test "a return that left 45 seconds before the party landed is refunded" {
+  back = Crossing { ..calais_dover(), departs: dover_calais().arrives + 1h }
+  party = round_trip(delayed(dover_calais(), 1h + 45s), Leg { booked: [back], traveled: :unused })
+  award = assess(sample_policy(), party)
+  expect award.return_verdict == :return_missed
+  expect return_lines(award) == ["pointless_return 1 passage 80.00"]
+}
+
 test "a canceled outward leg refunds the unused return" {
   outward = Leg { booked: [dover_calais()], traveled: :canceled }
   award = assess(sample_policy(), round_trip(outward, unused_return()))
