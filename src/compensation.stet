@@ -128,17 +128,16 @@ pub fn assess(policy: Policy, party: Party) -> Award {
     }
   }
 
-  // A party that never got there, or landed a minute or more after its return was due to leave,
-  // isn't told that the return was still useful.
-  claim if succeeds
-      and party.return_leg is some(back)
-      and result.return_verdict is some(:still_useful) {
-    match party.outward.traveled {
-      :sailed(sailings) =>
-        sailings[sailings.size - 1].arrives.micros() < back.booked[0].departs.micros() + 60_000_000
-      :canceled => false
-      :unused => true
-    }
+  // A party is told that it missed its return exactly when it got there after that was due to
+  // leave.
+  claim if succeeds and party.return_leg is some(back) {
+    (result.return_verdict is some(:return_missed))
+      == delay.arrives_after(policy, party.outward, back.booked[0].departs)
+  }
+
+  // One that the line never got there isn't told that the return was still useful.
+  claim if succeeds and party.outward.traveled is :canceled {
+    result.return_verdict is not some(:still_useful)
   }
 
   // Only a return is refunded as pointless, and only if it wasn't sailed and the way out went

@@ -42,3 +42,12 @@ pub spec fn is_delay(measured: Size?, policy: Policy, leg: Leg) -> Bool {
   late = landing.arrives.micros() + road.minutes * 60_000_000 - promise.arrives.micros()
   minutes * 60_000_000 <= max(late, 0) < (minutes + 1) * 60_000_000
 }
+
+// The party reached its booked destination after this moment, by however little.
+pub spec fn arrives_after(policy: Policy, leg: Leg, moment: Moment) -> Bool {
+  :sailed(sailings) = leg.traveled else return false
+  landing = sailings[sailings.size - 1]
+  destination = leg.booked[leg.booked.size - 1].to_port
+  road = policy.listed_road(landing.to_port, destination) else return false
+  landing.arrives.micros() + road.minutes * 60_000_000 > moment.micros()
+}
