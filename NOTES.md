@@ -30,8 +30,8 @@ SPEC.md is a short brief. These answers are ours, and the owner may want others.
 - Where several ships replaced one crossing, the cabin is judged on the longest, and on the worst of
   equally long ones. The vehicle's fare is refunded if any of them left it behind.
 - A better cabin than the booked one costs the party nothing.
-- The stay is rounded down to whole minutes, as the delay is. So a return that was missed by less than
-  a minute may count as still useful.
+- A return is missed if the party got there any later than it was due to leave, even by seconds. The
+  share of the stay that was lost is worked out in whole minutes.
 - A cause belongs to one leg, and a leg with no cause has nothing excused. A pointless return is the
   outward leg's doing, so only that leg's causes can excuse its refund.
 - An excused refund uses up none of the fare, so a later kind may pay more than it would have. A

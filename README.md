@@ -104,9 +104,10 @@ Proved of every award that `assess` returns:
 - **Delay.** A leg's delay is the whole minutes from its booked arrival to its last landing, plus the
   policy's road from there to the booked port, or 0 if that's early.
 - **The return.** Its verdict is the one that the rule in NOTES.md gives. It's never `still_useful` if
-  the outward leg was canceled, or landed a minute or more after the return was due to leave. A
-  pointless return that wasn't sailed is refunded in full unless that's excused. Nothing else is
-  refunded as pointless, and nothing is unless the outward leg was canceled or late.
+  the outward leg was canceled, and it's `return_missed` exactly when the party got there after the
+  return was due to leave. A pointless return that wasn't sailed is refunded in full unless that's
+  excused. Nothing else is refunded as pointless, and nothing is unless the outward leg was canceled
+  or got there later than promised.
 - **The total** is the sum of the items. What's payable is that less the accepted vouchers, or else 0.
 
 Proved of refusals:

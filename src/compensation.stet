@@ -121,9 +121,8 @@ pub fn assess(policy: Policy, party: Party) -> Award {
   // A return, and nothing else, gets a verdict, and it's the one that the outward leg calls for.
   claim if succeeds {
     match party.return_leg {
-      some(back) => result.return_verdict == pointless.verdict_due(
-        policy.pointless_return, party.outward, back, result.outward.minutes_late,
-      )
+      some(back) => result.return_verdict
+        == pointless.verdict_due(policy, party.outward, back, result.outward.minutes_late)
       none => result.return_verdict is none
     }
   }
@@ -140,8 +139,7 @@ pub fn assess(policy: Policy, party: Party) -> Award {
     result.return_verdict is not some(:still_useful)
   }
 
-  // Only a return is refunded as pointless, and only if it wasn't sailed and the way out went
-  // wrong.
+  // Only a return is refunded as pointless, and only if it wasn't sailed and its verdict says so.
   claim if succeeds { not has_kind(result.outward.items, :pointless_return) }
   claim if succeeds
       and result.return_leg is some(award)
@@ -150,7 +148,12 @@ pub fn assess(policy: Policy, party: Party) -> Award {
       and back.traveled is not :sailed(_)
       and result.return_verdict is some(verdict)
       and verdict is not :still_useful
-      and (party.outward.traveled is :canceled or (result.outward.minutes_late else 0) > 0)
+  }
+
+  // An outward leg that was on time, or that the party chose not to take, spoils nothing.
+  claim if succeeds and result.return_verdict is some(verdict) and verdict is not :still_useful {
+    party.outward.traveled is :canceled
+      or delay.arrives_after(policy, party.outward, party.outward.last_crossing().arrives)
   }
 
   // An item is excused if the policy says so for its kind, and otherwise it isn't.
@@ -193,7 +196,7 @@ pub fn assess(policy: Policy, party: Party) -> Award {
 
   var return_verdict: Verdict? = none, return_leg: LegAward? = none
   if party.return_leg is some(back) {
-    verdict = pointless.judge(policy.pointless_return, party.outward, back, outward.minutes_late)
+    verdict = pointless.judge(policy, party.outward, back, outward.minutes_late)
     excused_back = excused_on_return(excused, policy.excused_kinds(back.causes))
     return_leg = assess_leg(policy, back, party.travelers, excused_back, verdict.is_pointless())
     return_verdict = verdict

@@ -202,9 +202,10 @@ test "a short delay spoils a short stay only if the return was missed" {
   expect verdict_after(1m, stay: 0m) == :return_missed
 }
 
-test "the delay and the stay are compared in whole minutes" {
-  expect verdict_after(59s, stay: 0s) == :still_useful
-  expect verdict_after(119s, stay: 61s) == :still_useful
+test "a return is missed by however little" {
+  expect verdict_after(59s, stay: 0s) == :return_missed
+  expect verdict_after(61s, stay: 61s) == :still_useful
+  expect verdict_after(119s, stay: 61s) == :return_missed
   expect verdict_after(120s, stay: 119s) == :return_missed
 }
 

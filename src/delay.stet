@@ -24,6 +24,14 @@ pub fn minutes_late(policy: Policy, leg: Leg) -> Size? {
   max(whole_minutes(promise.arrives, landing.arrives) + onward.minutes, 0)
 }
 
+// Whether the party was still on its way at this moment. Unlike the delay, this isn't rounded.
+pub fn is_still_traveling(policy: Policy, leg: Leg, moment: Moment) -> Bool {
+  :sailed(sailings) = leg.traveled else return false
+  landing = sailings[sailings.size - 1]
+  onward = policy.road(landing.to_port, leg.last_crossing().to_port)
+  moment - landing.arrives < 1m * onward.minutes
+}
+
 // The delay takes the road from the last landing to the booked destination.
 pub spec fn needs(leg: Leg, entry: NotInPolicy) -> Bool {
   leg.traveled is :sailed(sailings)

@@ -37,19 +37,21 @@ fn is_excused(world: World, way: Way, kind: Kind) -> Bool {
     and (not way.causes.has(:strike) or world.strike_excuses.has(kind))
 }
 
-fn model_delay(way: Way, start: Start) -> Int? {
+fn seconds_late(way: Way, start: Start) -> Int? {
   ships = ships_of(way)
   last = try ships.last()
   road_seconds = 120 * km_between(last.hop.end, way.tickets[way.tickets.size - 1].hop.end)
   arrived = start.traveled + ships.sum(ship => ship.hop.seconds()) + road_seconds
-  max(arrived - start.booked - way.tickets.sum(ticket => ticket.hop.seconds()), 0) / 60
+  max(arrived - start.booked - way.tickets.sum(ticket => ticket.hop.seconds()), 0)
 }
+
+fn model_delay(way: Way, start: Start) -> Int? { (try seconds_late(way, start)) / 60 }
 
 fn model_verdict(world: World, back: Way) -> Verdict {
   if world.out.fate is :canceled { return :outward_canceled }
-  late = model_delay(world.out, Start { booked: 0, traveled: 0 }) else return :still_useful
-  stay = wait_of(back.tickets[0].hop) / 60
-  if late > stay { return :return_missed }
+  seconds = seconds_late(world.out, Start { booked: 0, traveled: 0 }) else return :still_useful
+  if seconds > wait_of(back.tickets[0].hop) { return :return_missed }
+  (late, stay) = (seconds / 60, wait_of(back.tickets[0].hop) / 60)
   is_spoiled = late >= world.spoiling_delay.minutes()
     and 100 * (stay - late) <= (100 - world.spoiling_percent) * stay
   if is_spoiled { :stay_lost } else { :still_useful }
