@@ -1,5 +1,6 @@
 import ./journey { Crossing, Expense, Receipt, Sailing, Voucher }
 import ./money { Money, TooLarge }
+import ./policy { Allowance }
 import ./samples {
   calais_dover, calais_rosslare, delayed, dover_calais, one_way, round_trip, sailing_of,
   sample_policy, sailed, with_cabin, with_car,
@@ -305,6 +306,18 @@ test "a limit that doesn't fit is an error" {
 
   crowd = Party { ..one_way(leg), travelers: Int.max_value() }
   expect assess(sample_policy(), crowd) fails TooLarge {}
+}
+
+test "an allowance with no real end to its days repays a small receipt" {
+  meals = Allowance { min_delay_minutes: 90, per_traveler_per_day: 20, max_days: Int.max_value() }
+  leg = Leg {
+    booked: [dover_calais()],
+    traveled: :canceled,
+    receipts: [Receipt { id: "r0", expense: :meals, amount: 9 }],
+  }
+
+  award = assess(Policy { ..sample_policy(), meals }, one_way(leg))
+  expect lines(award.outward) == ["canceled 1 passage 100.00", "meals r0 9.00"]
 }
 
 test "a storm excuses the hotel, and not the meals" {
