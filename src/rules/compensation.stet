@@ -16,8 +16,8 @@ spec fn measures_with(policy: Policy, leg: Leg, entry: NotInPolicy) -> Bool {
   delay.needs(leg, entry) or refunds.needs(leg, entry) or roads.needs(policy, leg, entry)
 }
 
-// The journey's costs fit in 64 bits when they're added up, and so do its vouchers, each leg's
-// kilometers, and each allowance for the longest delay.
+// The journey's costs fit in 64 bits when they're added up, and so do its vouchers and each leg's
+// kilometers. It doesn't matter how generous the policy's limits are.
 spec fn figures_fit(policy: Policy, party: Party) -> Bool {
   (back_costs, back_km) = if party.return_leg is some(back) {
     (costs(policy, back), roads.km_in_all(policy, back))
@@ -29,7 +29,6 @@ spec fn figures_fit(policy: Policy, party: Party) -> Bool {
     and fits(party.vouchers.sum(voucher => voucher.amount.units))
     and fits(roads.km_in_all(policy, party.outward))
     and fits(back_km)
-    and receipts.allowances_fit(policy, party.travelers)
 }
 
 // The leg's fares, receipts and extra driving, in cents.
