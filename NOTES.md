@@ -26,7 +26,8 @@ SPEC.md is a short brief. These answers are ours, and the owner may want others.
 - A booked crossing that no sailing replaced counts as canceled, even if the party got through.
 - A leg that the line left unfinished is `canceled`, and the crossings already made are refunded too.
 - Each item is rounded to the cent by itself, and half a cent goes to the traveler.
-- An amount that doesn't fit in 64 bits of cents is an error, even if it's only an allowance's limit.
+- An amount that doesn't fit in 64 bits of cents is an error. An allowance's limit may be larger, so a
+  huge `max_days` means that there's no cap.
 - Where several ships replaced one crossing, the cabin is judged on the longest, and on the worst of
   equally long ones. The vehicle's fare is refunded if any of them left it behind.
 - A better cabin than the booked one costs the party nothing.

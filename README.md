@@ -114,8 +114,7 @@ Proved of refusals:
 - `assess` gives no award if the tables lack a cause, grade or road that the journey takes (NOTES.md
   lists those), and a `NotInPolicy` always names such an entry.
 - Any other party gets its award, as long as these fit in 64 bits: its fares, receipts and extra
-  driving added up, its vouchers added up, each leg's kilometers, and each allowance for all the
-  travelers and `max_days`.
+  driving added up, its vouchers added up, and each leg's kilometers.
 - `assess_all` returns one award for each party, in order, and each is the one that `assess` gives. It
   fails only if a reference is listed twice or `assess` fails, and then names that party and reason.
   It never accepts a reference twice.

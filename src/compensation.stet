@@ -259,9 +259,7 @@ fn assess_leg(
   claim if fails NotInPolicy(entry) { measures_with(policy, leg, entry) and policy.lacks(entry) }
   claim if succeeds { result.cents() <= costs(policy, leg) }
   claim if fails TooLarge(_) {
-    not (fits(costs(policy, leg))
-      and fits(roads.km_in_all(policy, leg))
-      and receipts.allowances_fit(policy, travelers))
+    not (fits(costs(policy, leg)) and fits(roads.km_in_all(policy, leg)))
   }
 
   claim if succeeds { follow_excuses(result.items, excused) }

@@ -298,14 +298,18 @@ test "a canceled leg's receipts are repaid, and an unused leg's aren't" {
     == ["lodging r0 0.00 of 9.00, not_covered"]
 }
 
-test "a limit that doesn't fit is an error" {
+test "a limit that doesn't fit cuts nothing, and is an error only if the receipts don't fit either" {
   leg = Leg {
     ..delayed(dover_calais(), 3h),
     receipts: [Receipt { id: "r0", expense: :meals, amount: 9 }],
   }
 
   crowd = Party { ..one_way(leg), travelers: Int.max_value() }
-  expect assess(sample_policy(), crowd) fails TooLarge {}
+  expect lines(assess(sample_policy(), crowd).outward) == ["delay 1 passage 50.00", "meals r0 9.00"]
+
+  feast = Receipt { id: "r1", expense: :meals, amount: Money.units(Int.max_value()) }
+  outward = Leg { ..leg, receipts: leg.receipts + [feast], causes: ["storm"] }
+  expect assess(sample_policy(), Party { ..crowd, outward }) fails TooLarge {}
 }
 
 test "an allowance with no real end to its days repays a small receipt" {

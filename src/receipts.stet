@@ -39,23 +39,26 @@ fn days_covered(
 }
 
 // The most that the party gets back for one kind of expense on one leg, or none if it's not
-// covered.
+// covered. A limit that's too large to work out cuts nothing, so what was spent stands in for it.
 fn limit_for(
   policy: Policy,
   expense: Expense,
+  receipts: [Receipt],
   leg: Leg,
   minutes_late: Size?,
   travelers: Travelers,
 ) -> Amount? {
-  claim if fits(most_allowed(policy, expense, travelers)) { succeeds }
+  claim if fits(spent(receipts)) { succeeds }
   claim if succeeds {
-    result?.units == limit_due(policy, expense, leg, minutes_late, travelers)
+    cuts_alike(result?.units, limit_due(policy, expense, leg, minutes_late, travelers), receipts)
   }
 
   allowance = try policy.allowance(expense)
   days = days_covered(allowance, expense, leg, minutes_late)
   if days == 0 { return none }
-  money.times(money.times(allowance.per_traveler_per_day, travelers), days)
+  money.times(money.times(allowance.per_traveler_per_day, travelers), days) catch _ {
+    money.total(receipts.map(receipt => receipt.amount))
+  }
 }
 
 // The receipts share the limit, in the order that they're listed.
@@ -121,7 +124,7 @@ pub fn repay_leg(
   }
 
   claim if succeeds { paid_in_all(result) <= spent(leg.receipts) }
-  claim if allowances_fit(policy, travelers) { succeeds }
+  claim if fits(spent(leg.receipts)) { succeeds }
   claim if succeeds { not has_kind(result, :pointless_return) }
 
   var items = List<Item>()
@@ -155,8 +158,15 @@ pub fn repay_leg(
     receipts = leg.receipts.filter(receipt => receipt.expense == expense)
     proof one_more_expense(leg.receipts, expense)
     if receipts.is_empty() { continue }
-    limit = limit_for(policy, expense, leg, minutes_late, travelers)
-    items += repay(receipts, kind_of(expense), limit, excused)
+    limit = limit_for(policy, expense, receipts, leg, minutes_late, travelers)
+    repaid = repay(receipts, kind_of(expense), limit, excused)
+    proof same_cuts(
+      repaid,
+      receipts,
+      limit?.units,
+      limit_due(policy, expense, leg, minutes_late, travelers),
+    )
+    items += repaid
   }
 
   items

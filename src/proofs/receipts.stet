@@ -17,6 +17,21 @@ proof fn one_more_expense(receipts: [Receipt], expense: Expense) {
       + spent(receipts.filter(receipt => receipt.expense == expense))
 }
 
+// The limit is the one that's due, or a lower one that still covers all the receipts.
+spec fn cuts_alike(limit: Int?, due: Int?, receipts: [Receipt]) -> Bool {
+  limit == due or (limit is some(lower) and due is some(most) and spent(receipts) <= lower <= most)
+}
+
+proof fn same_cuts(items: [Item], receipts: [Receipt], limit: Int?, due: Int?) {
+  require share_limit(items, receipts, limit), cuts_alike(limit, due, receipts)
+
+  claim share_limit(items, receipts, due)
+
+  prove every at, receipt in receipts {
+    spent(receipts[..at]) + receipt.amount.units <= spent(receipts)
+  }
+}
+
 // Both list the same receipts of this kind, and pay the same for each.
 pub spec fn pay_the_same(items: [Item], others: [Item], kind: Kind) -> Bool {
   opaque

@@ -27,10 +27,6 @@ pub spec fn keep_to_allowances(items: [Item], policy: Policy, travelers: Travele
   }
 }
 
-pub spec fn allowances_fit(policy: Policy, travelers: Travelers) -> Bool {
-  every expense: Expense { fits(most_allowed(policy, expense, travelers)) }
-}
-
 spec fn most_allowed(policy: Policy, expense: Expense, travelers: Travelers) -> Int {
   claim result >= 0
 
@@ -62,7 +58,7 @@ spec fn is_repayment(item: Item, receipt: Receipt, room: Int, is_covered: Bool) 
 
 pub spec fn spent(receipts: [Receipt]) -> Int { receipts.sum(receipt => receipt.amount.units) }
 
-// What `limit_for` returns, in cents.
+// The policy's limit for one kind of expense on one leg, in cents, or none if it's not covered.
 spec fn limit_due(
   policy: Policy,
   expense: Expense,
