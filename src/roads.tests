@@ -1,7 +1,7 @@
 import ./journey { Crossing }
 import ./policy { NotInPolicy }
 import ./samples {
-  calais_rosslare, delayed, dover_calais, sailed, sailing_of, sample_policy, with_car,
+  calais_dover, calais_rosslare, delayed, dover_calais, sailed, sailing_of, sample_policy, with_car,
 }
 
 fn km_for(leg: Leg) -> Int { extra_km(sample_policy(), leg) }
@@ -45,6 +45,23 @@ test "driving that was booked anyway isn't extra" {
   expect extra_km(tables, land_bridge("Dunkirk", "Cherbourg")) == 460 - 45
   expect extra_km(tables, land_bridge("Cherbourg", "Dunkirk")) == 0
   expect extra_km(tables, land_bridge("Roscoff", "Roscoff")) == 0
+}
+
+// Over from an island on foot, to the car that's parked at Calais, and on to Dover.
+fn back_from_island(landing_port: Name, used_port: Name) -> Leg {
+  first = Crossing { ..dover_calais(), from_port: "Island" }
+  second = with_car(calais_dover())
+  landing = Sailing { ..sailing_of(first), to_port: landing_port }
+  onward = Sailing { ..sailing_of(second), replaces: [2], from_port: used_port }
+  Leg { booked: [first, second], traveled: :sailed([landing, onward]) }
+}
+
+test "a vehicle that joins at a connection is driven from there to its ship" {
+  expect km_for(back_from_island("Calais", "Dunkirk")) == 45
+  expect km_for(back_from_island("Dunkirk", "Dunkirk")) == 45
+  expect km_for(back_from_island("Dunkirk", "Calais")) == 0
+  expect not is_left_on_foot(back_from_island("Calais", "Dunkirk"))
+  expect is_left_on_foot(back_from_island("Dunkirk", each("Calais", "Dunkirk")))
 }
 
 test "a road that's listed both ways is measured in the direction that was driven" {
