@@ -1,8 +1,9 @@
-import ./journey { Crossing }
+import ./journey { Crossing, CrossingNumber }
 import ./policy { NotInPolicy }
 import ./samples {
   calais_dover, calais_rosslare, delayed, dover_calais, sailed, sailing_of, sample_policy, with_car,
 }
+import ./worlds { Ship, Ships, Ticket, Tickets, World, sailed_way }
 
 fn km_for(leg: Leg) -> Int { extra_km(sample_policy(), leg) }
 
@@ -62,6 +63,39 @@ test "a vehicle that joins at a connection is driven from there to its ship" {
   expect km_for(back_from_island("Dunkirk", "Calais")) == 0
   expect not is_left_on_foot(back_from_island("Calais", "Dunkirk"))
   expect is_left_on_foot(back_from_island("Dunkirk", each("Calais", "Dunkirk")))
+}
+
+// One leg that makes the crossings of both, in order.
+fn joined(first: Leg, second: Leg) -> Leg {
+  (:sailed(early), :sailed(late)) = (first.traveled, second.traveled) else panic("both were sailed")
+  renumbered = late.map(sailing => Sailing {
+    ..sailing,
+    replaces: sailing.replaces.map(number => CrossingNumber(number + first.booked.size)),
+  })
+
+  Leg { booked: first.booked + second.booked, traveled: :sailed(early + renumbered) }
+}
+
+// This asks about the harm, and doesn't use the model's roads.
+test "crossings on foot before the vehicle joins change nothing about its driving" (
+  world: World,
+  on_foot: (Tickets, Ships),
+  by_car: (Tickets, Ships),
+) {
+  var (tickets, ships) = by_car
+  tickets[0].car = 60
+  ships[0].first = 1
+  party = World {
+    ..world,
+    out: sailed_way(
+      on_foot.0.map(ticket => Ticket { ..ticket, car: none }),
+      on_foot.1.map(ship => Ship { ..ship, has_car: false }),
+    ),
+    back: sailed_way(tickets, ships),
+  }.party()
+
+  driven = party.return_leg else panic("it has two ways")
+  expect extra_km(world.policy(), joined(party.outward, driven)) == extra_km(world.policy(), driven)
 }
 
 test "a road that's listed both ways is measured in the direction that was driven" {

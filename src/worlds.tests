@@ -43,6 +43,10 @@ pub type Fate = sailed(Ships) | canceled | unused
 
 pub data Way { tickets: Tickets, fate: Fate, causes: List<Cause>, spent: List<(Expense, Cents)> }
 
+pub fn sailed_way(tickets: Tickets, ships: Ships) -> Way {
+  Way { tickets, fate: :sailed(ships), causes: [], spent: [] }
+}
+
 pub data World {
   bands: List<(Span?, Span, Percent)>,
   spoiling_delay: Span,
