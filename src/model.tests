@@ -67,15 +67,28 @@ fn model_roads(way: Way) -> (List<Stretch>, List<Stretch>) {
     booked.push((tickets[at - 1].hop.end, tickets[at].hop.start, tickets[at - 1].car is not none))
   }
 
-  for at, ship in ships {
-    if at == 0 {
-      traveled.push((tickets[0].hop.start, ship.hop.start, tickets[0].car is not none))
+  var port = tickets[0].hop.start, by_car = tickets[0].car is not none
+  var passed = List<Int>(), is_lost = false
+  for ship in ships {
+    numbers = ship.numbers(tickets.size).map(number => Int(number)).sorted()
+    ticket = tickets[numbers[0] - 1]
+    is_waiting =
+      ticket.car is not none and not passed.has(numbers[0]) and (ship.has_car or not is_lost)
+    if is_waiting and not by_car {
+      traveled.push((port, ticket.hop.start, false))
+      traveled.push((ticket.hop.start, ship.hop.start, true))
+    } else {
+      traveled.push((port, ship.hop.start, by_car))
     }
 
-    next = ships.get(at + 1)?.hop.start else tickets[tickets.size - 1].hop.end
-    traveled.push(
-      (ship.hop.end, next, ship.has_car and tickets.any(ticket => ticket.car is not none))
-    )
+    port = ship.hop.end
+    by_car = ship.has_car and tickets.any(each => each.car is not none)
+    is_lost = not ship.has_car and numbers.any(number => tickets[number - 1].car is not none)
+    passed = numbers
+  }
+
+  if ships.size > 0 {
+    traveled.push((port, tickets[tickets.size - 1].hop.end, by_car))
   }
 
   (booked, traveled)

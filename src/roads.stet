@@ -26,20 +26,51 @@ fn booked_stretches(leg: Leg) -> List<Stretch> {
   stretches.filter(stretch => stretch.from_port != stretch.to_port)
 }
 
-// The roads from the booked port of departure to the booked destination. A party drives one if its
-// vehicle got that far.
+// Whether the ship sailed without a vehicle that was booked on a crossing that it replaced.
+fn leaves_vehicle(leg: Leg, sailing: Sailing) -> Bool {
+  not sailing.carried_vehicle
+    and sailing.replaces.any(number => leg.booked.get(number - 1)?.vehicle_fare is not none)
+}
+
+// Where a party that's on foot finds its vehicle, on its way to the ship at this position. The
+// vehicle waits at the port where it's booked to board, unless the ship before left it behind.
+fn pickup_port(leg: Leg, sailings: [Sailing], at: Int) -> Name? {
+  proved require 0 <= at < sailings.size
+
+  claim result == waits_at(leg.booked, sailings, at)
+
+  next = sailings[at]
+  is_first_booked = at == 0 and leg.first_crossing().vehicle_fare is not none
+  number = if is_first_booked { 1 } else { try next.replaces.min() }
+  crossing = try leg.booked.get(number - 1)
+  if crossing.vehicle_fare is none { return none }
+  if sailings.get(at - 1) is some(before) {
+    if before.replaces.has(number) { return none }  // The party is past that port, on a detour.
+    if leaves_vehicle(leg, before) and not next.carried_vehicle { return none }
+  }
+
+  crossing.from_port
+}
+
+// The roads from the booked port of departure to the booked destination. A party drives from the
+// ship that carried its vehicle, or from the port where it picks that up.
 fn traveled_stretches(leg: Leg, sailings: [Sailing]) -> List<Stretch> {
   claim result == traveled_route(leg, sailings)
 
   has_vehicle = leg.booked.any(crossing => crossing.vehicle_fare is not none)
   var stretches = List<Stretch>()
-  var from_port = leg.first_crossing().from_port
-  var is_driven = leg.first_crossing().vehicle_fare is not none
+  var from_port = leg.first_crossing().from_port, is_driven = false
   for at, sailing in sailings {
     invariant stretches
-      == range_list(0, at).map(each => traveled_before(leg.booked, sailings, each))
-    invariant from_port == traveled_before(leg.booked, sailings, at).from_port
-    invariant is_driven == traveled_before(leg.booked, sailings, at).is_driven
+      == range_list(0, at).flat_map(each => traveled_before(leg.booked, sailings, each))
+    invariant from_port == set_down_at(leg.booked, sailings, at)
+    invariant is_driven == lands_with_vehicle(leg.booked, sailings, at)
+
+    if not is_driven and pickup_port(leg, sailings, at) is some(port) {
+      stretches.push(Stretch { from_port, to_port: port, is_driven })
+      from_port = port
+      is_driven = true
+    }
 
     stretches.push(Stretch { from_port, to_port: sailing.from_port, is_driven })
     from_port = sailing.to_port
@@ -47,8 +78,8 @@ fn traveled_stretches(leg: Leg, sailings: [Sailing]) -> List<Stretch> {
   }
 
   stretches.push(Stretch { from_port, to_port: leg.last_crossing().to_port, is_driven })
-  prove stretches
-    == range_list(0, sailings.size + 1).map(each => traveled_before(leg.booked, sailings, each))
+  prove stretches == range_list(0, sailings.size + 1)
+    .flat_map(each => traveled_before(leg.booked, sailings, each))
   stretches.filter(stretch => stretch.from_port != stretch.to_port)
 }
 
@@ -140,12 +171,8 @@ pub fn is_left_on_foot(leg: Leg) -> Bool {
   claim result == needs_transport(leg)
 
   :sailed(sailings) = leg.traveled else return false
-  left_vehicle = sailings.any(sailing => {
-    not sailing.carried_vehicle
-      and sailing.replaces.any(number => leg.booked[number - 1].vehicle_fare is not none)
-  })
-
-  left_vehicle or route_change(leg).added.any(stretch => not stretch.is_driven)
+  sailings.any(sailing => leaves_vehicle(leg, sailing))
+    or route_change(leg).added.any(stretch => not stretch.is_driven)
 }
 
 pub proof fn causes_change_no_road(policy: Policy, leg: Leg, other: Leg) {

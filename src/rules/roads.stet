@@ -23,23 +23,54 @@ spec fn booked_before(booked: Crossings, at: Int) -> Stretch {
 spec fn traveled_route(leg: Leg, sailings: [Sailing]) -> [Stretch] {
   opaque
   range_list(0, sailings.size + 1)
-    .map(at => traveled_before(leg.booked, sailings, at))
+    .flat_map(at => traveled_before(leg.booked, sailings, at))
     .filter(stretch => stretch.from_port != stretch.to_port)
 }
 
-// The road to the ship at this position, or after the last ship, to the booked destination.
-spec fn traveled_before(booked: Crossings, sailings: [Sailing], at: Int) -> Stretch {
+// The roads to the ship at this position, or after the last ship, to the booked destination.
+spec fn traveled_before(booked: Crossings, sailings: [Sailing], at: Int) -> [Stretch] {
+  from_port = set_down_at(booked, sailings, at)
   to_port = sailings.get(at)?.from_port else booked[booked.size - 1].to_port
-  if sailings.get(at - 1) is some(ship) {
-    has_vehicle = any crossing in booked { crossing.vehicle_fare is not none }
-    Stretch { from_port: ship.to_port, to_port, is_driven: has_vehicle and ship.carried_vehicle }
+  is_driven = lands_with_vehicle(booked, sailings, at)
+  if not is_driven and waits_at(booked, sailings, at) is some(port) {
+    [
+      Stretch { from_port, to_port: port, is_driven: false },
+      Stretch { from_port: port, to_port, is_driven: true },
+    ]
   } else {
-    Stretch {
-      from_port: booked[0].from_port,
-      to_port,
-      is_driven: booked[0].vehicle_fare is not none,
-    }
+    [Stretch { from_port, to_port, is_driven }]
   }
+}
+
+spec fn set_down_at(booked: Crossings, sailings: [Sailing], at: Int) -> Name {
+  sailings.get(at - 1)?.to_port else booked[0].from_port
+}
+
+spec fn lands_with_vehicle(booked: Crossings, sailings: [Sailing], at: Int) -> Bool {
+  sailings.get(at - 1) is some(ship)
+    and ship.carried_vehicle
+    and any crossing in booked { crossing.vehicle_fare is not none }
+}
+
+// The port where the vehicle waits for the ship at this position.
+spec fn waits_at(booked: Crossings, sailings: [Sailing], at: Int) -> Name? {
+  opaque
+  ship = try sailings.get(at)
+  if at == 0 and booked[0].vehicle_fare is not none { return booked[0].from_port }
+  number = try ship.replaces.min()
+  crossing = try booked.get(number - 1)
+  is_there = match sailings.get(at - 1) {
+    some(before) => not before.replaces.has(number)
+      and (ship.carried_vehicle or not left_behind_by(booked, before))
+    none => true
+  }
+
+  if is_there and crossing.vehicle_fare is not none { crossing.from_port } else { none }
+}
+
+spec fn left_behind_by(booked: Crossings, ship: Sailing) -> Bool {
+  not ship.carried_vehicle
+    and any number in ship.replaces { booked.get(number - 1)?.vehicle_fare is not none }
 }
 
 // A road that the policy lacks counts as 0. If it would matter, `extra_km` fails.
@@ -96,10 +127,6 @@ pub spec fn needs(policy: Policy, leg: Leg, entry: NotInPolicy) -> Bool {
 pub spec fn needs_transport(leg: Leg) -> Bool {
   opaque
   :sailed(sailings) = leg.traveled else return false
-  left_vehicle = any sailing in sailings {
-    not sailing.carried_vehicle
-      and any number in sailing.replaces { leg.booked.get(number - 1)?.vehicle_fare is not none }
-  }
-
+  left_vehicle = any sailing in sailings { left_behind_by(leg.booked, sailing) }
   left_vehicle or any stretch: Stretch { not stretch.is_driven and times_added(leg, stretch) > 0 }
 }
