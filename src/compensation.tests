@@ -265,6 +265,30 @@ test "extra driving is paid by the kilometer, even in a storm" {
   expect items_for(Leg { ..leg, causes: ["storm"] }) == ["driving 45 km 13.50"]
 }
 
+// The car is booked both ways, and the ship home leaves from Dunkirk.
+fn home_by_dunkirk(carried_out: Bool, carried_home: Bool) -> List<Text> {
+  (out, home) = (with_car(dover_calais()), with_car(calais_dover()))
+  party = round_trip(
+    sailed(out, Sailing { ..sailing_of(out), carried_vehicle: carried_out }),
+    sailed(home, Sailing {
+      ..sailing_of(home),
+      from_port: "Dunkirk",
+      carried_vehicle: carried_home,
+    }),
+  )
+
+  return_lines(assess(sample_policy(), party))
+}
+
+test "a vehicle that was left at home isn't driven on the way back" {
+  expect home_by_dunkirk(carried_out: false, carried_home: false) == ["vehicle 1 vehicle 60.00"]
+  expect home_by_dunkirk(carried_out: true, carried_home: false)
+    == ["vehicle 1 vehicle 60.00", "driving 45 km 13.50"]
+
+  // It was sent on after the party.
+  expect home_by_dunkirk(carried_out: false, carried_home: true) == ["driving 45 km 13.50"]
+}
+
 // The repayments for a party of two that spent these amounts.
 fn repaid(leg: Leg, expense: Expense, amounts: [Amount]) -> List<Text> {
   receipts =
