@@ -70,6 +70,11 @@ pub fn assess(policy: Policy, party: Party) -> Award {
     has_driving_due(award.items, policy, back)
   }
 
+  // Nobody is paid for driving abroad in a vehicle that never left home.
+  claim if succeeds and result.return_leg is some(award) and party.return_leg is some(back) {
+    if roads.never_crosses(party.outward, back) { on_driving(award.items).size == 0 }
+  }
+
   // Each receipt is listed once, and repaid as far as the policy's limit reaches.
   claim if succeeds {
     award = result.outward

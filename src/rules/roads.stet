@@ -73,6 +73,19 @@ spec fn left_behind_by(booked: Crossings, ship: Sailing) -> Bool {
     and any number in ship.replaces { booked.get(number - 1)?.vehicle_fare is not none }
 }
 
+// An outward ship left the vehicle behind, and no ship carried it either way.
+pub spec fn never_crosses(outward: Leg, back: Leg) -> Bool {
+  :sailed(there) = outward.traveled else return false
+  (any ship in there { left_behind_by(outward.booked, ship) })
+    and carries_nothing(outward)
+    and carries_nothing(back)
+}
+
+spec fn carries_nothing(leg: Leg) -> Bool {
+  :sailed(sailings) = leg.traveled else return true
+  every ship in sailings { not ship.carried_vehicle }
+}
+
 // A road that the policy lacks counts as 0. If it would matter, `extra_km` fails.
 spec fn listed_km(policy: Policy, stretch: Stretch) -> Int {
   opaque
