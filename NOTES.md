@@ -41,6 +41,8 @@ SPEC.md is a short brief. These answers are ours, and the owner may want others.
   drives only where its vehicle is, and nothing is paid for driving on a leg that wasn't sailed.
 - A vehicle that joins at a connection waits at the port where it's booked to board. The party goes
   there on foot, and drives from there to the ship that replaced that crossing.
+- Once a ship has left the vehicle behind, the party is on foot, on the return too, until it comes to
+  a ship that carried the vehicle.
 - Names of ports, grades and causes are compared exactly as they're spelled.
 - The policy has to list every cause that a leg names. Unless the leg was unused, it also has to list
   the grade of each booked cabin, and of the cabins on the ships that replaced it. It has to list the

@@ -92,7 +92,8 @@ Proved of every award that `assess` returns:
   paid for it. Each kind of refund is worth its share, by the table above, of what the earlier kinds
   left, to the nearest cent. A canceled leg is refunded in full unless that's excused.
 - **Driving.** Extra driving is listed once, with its kilometers and at the policy's rate, unless it's
-  worth nothing.
+  worth nothing. None is listed on the return if an outward ship left the vehicle behind, and no ship
+  carried it either way.
 - **Receipts.** Each is listed exactly once, with what was spent. Unless it's excused, it's repaid as
   far as the earlier ones left room in the leg's limit, and says why if it's cut. No leg repays an
   expense beyond the allowance for all the travelers and `max_days`.

@@ -65,9 +65,12 @@ pub fn assess(policy: Policy, party: Party) -> Award {
   }
 
   // So is extra driving.
-  claim if succeeds { has_driving_due(result.outward.items, policy, party.outward) }
+  claim if succeeds {
+    has_driving_due(result.outward.items, policy, party.outward, false)
+  }
+
   claim if succeeds and result.return_leg is some(award) and party.return_leg is some(back) {
-    has_driving_due(award.items, policy, back)
+    has_driving_due(award.items, policy, back, roads.ends_stranded(party.outward))
   }
 
   // Nobody is paid for driving abroad in a vehicle that never left home.
@@ -83,12 +86,21 @@ pub fn assess(policy: Policy, party: Party) -> Award {
       policy,
       party.outward,
       award.minutes_late,
+      roads.needs_transport(party.outward, false),
       party.travelers,
     )
   }
 
   claim if succeeds and result.return_leg is some(award) and party.return_leg is some(back) {
-    receipts.are_repaid(on_receipts(award.items), policy, back, award.minutes_late, party.travelers)
+    is_on_foot = roads.needs_transport(back, roads.ends_stranded(party.outward))
+    receipts.are_repaid(
+      on_receipts(award.items),
+      policy,
+      back,
+      award.minutes_late,
+      is_on_foot,
+      party.travelers,
+    )
   }
 
   // No receipt is repaid twice, even on different legs, or beyond the most that the policy allows.
@@ -197,13 +209,23 @@ pub fn assess(policy: Policy, party: Party) -> Award {
 
   prove every id: Name { party.times_claimed(id) <= 1 } by { journey.claimed_once(party, id) }
   excused = policy.excused_kinds(party.outward.causes)
-  outward = assess_leg(policy, party.outward, party.travelers, excused, is_pointless: false)
+  outward = assess_leg(
+    policy,
+    party.outward,
+    party.travelers,
+    excused,
+    is_pointless: false,
+    is_stranded: false,
+  )
 
   var return_verdict: Verdict? = none, return_leg: LegAward? = none
   if party.return_leg is some(back) {
     verdict = pointless.judge(policy, party.outward, back, outward.minutes_late)
     excused_back = excused_on_return(excused, policy.excused_kinds(back.causes))
-    return_leg = assess_leg(policy, back, party.travelers, excused_back, verdict.is_pointless())
+    is_stranded = roads.strands_vehicle(party.outward)
+    proof roads.stays_undriven(policy, party.outward, back)
+    return_leg =
+      assess_leg(policy, back, party.travelers, excused_back, verdict.is_pointless(), is_stranded)
     return_verdict = verdict
   }
 
@@ -236,15 +258,24 @@ fn assess_leg(
   travelers: Travelers,
   excused: [Kind],
   is_pointless: Bool,
+  is_stranded: Bool,
 ) -> LegAward {
   claim if succeeds { refunds.is_within_fares(result.items, leg) }
   claim if succeeds {
     refunds.has_refunds_due(result.items, policy, leg, result.minutes_late, is_pointless)
   }
 
-  claim if succeeds { has_driving_due(result.items, policy, leg) }
+  claim if succeeds { has_driving_due(result.items, policy, leg, is_stranded) }
   claim if succeeds {
-    receipts.are_repaid(on_receipts(result.items), policy, leg, result.minutes_late, travelers)
+    is_on_foot = roads.needs_transport(leg, is_stranded)
+    receipts.are_repaid(
+      on_receipts(result.items),
+      policy,
+      leg,
+      result.minutes_late,
+      is_on_foot,
+      travelers,
+    )
   }
 
   claim if succeeds {
@@ -257,14 +288,17 @@ fn assess_leg(
 
   claim if succeeds {
     every entry: NotInPolicy {
-      not (measures_with(policy, leg, entry) and policy.lacks(entry))
+      not (measures_with(policy, leg, is_stranded, entry) and policy.lacks(entry))
     }
   }
 
-  claim if fails NotInPolicy(entry) { measures_with(policy, leg, entry) and policy.lacks(entry) }
-  claim if succeeds { result.cents() <= costs(policy, leg) }
+  claim if fails NotInPolicy(entry) {
+    measures_with(policy, leg, is_stranded, entry) and policy.lacks(entry)
+  }
+
+  claim if succeeds { result.cents() <= costs(policy, leg, is_stranded) }
   claim if fails TooLarge(_) {
-    not (fits(costs(policy, leg)) and fits(roads.km_in_all(policy, leg)))
+    not (fits(costs(policy, leg, is_stranded)) and fits(roads.km_in_all(policy, leg, is_stranded)))
   }
 
   claim if succeeds { follow_excuses(result.items, excused) }
@@ -279,25 +313,28 @@ fn assess_leg(
 
   minutes_late = delay.minutes_late(policy, leg)
   fares = refunds.refund_leg(policy, leg, minutes_late, is_pointless, excused)
-  driving = pay_driving(policy, leg, excused)
-  expenses = receipts.repay_leg(policy, leg, minutes_late, travelers, excused)
+  driving = pay_driving(policy, leg, is_stranded, excused)
+  is_on_foot = roads.is_left_on_foot(leg, is_stranded)
+  expenses = receipts.repay_leg(policy, leg, minutes_late, is_on_foot, travelers, excused)
   proof stay_apart(fares, driving, expenses)
   items = fares + driving + expenses
   LegAward { minutes_late, items }
 }
 
-fn pay_driving(policy: Policy, leg: Leg, excused: [Kind]) -> List<Item> {
+fn pay_driving(policy: Policy, leg: Leg, is_stranded: Bool, excused: [Kind]) -> List<Item> {
   claim if succeeds { refunds_no_fare(result) and follow_excuses(result, excused) }
   claim if succeeds {
-    has_driving_due(result, policy, leg) and every item in result { item.about is :extra_km(_) }
+    has_driving_due(result, policy, leg, is_stranded)
+      and every item in result { item.about is :extra_km(_) }
   }
 
-  claim if succeeds { paid_in_all(result) <= driving_due(policy, leg) }
+  claim if succeeds { paid_in_all(result) <= driving_due(policy, leg, is_stranded) }
   claim if fails TooLarge(_) {
-    not (fits(driving_due(policy, leg)) and fits(roads.km_in_all(policy, leg)))
+    not (fits(driving_due(policy, leg, is_stranded))
+      and fits(roads.km_in_all(policy, leg, is_stranded)))
   }
 
-  km = roads.extra_km(policy, leg)
+  km = roads.extra_km(policy, leg, is_stranded)
   worth = money.at_rate(policy.driving_per_km, km)
   if worth == 0 { [] } else { [Item(:driving, :extra_km(km), worth, excused)] }
 }

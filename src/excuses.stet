@@ -36,13 +36,14 @@ pub proof fn a_cause_takes_only_what_it_excuses(policy: Policy, party: Party, bl
     prove award.outward.minutes_late == full.outward.minutes_late
     leg_keeps_the_rest(
       award.outward.items, full.outward.items, policy, party.outward, blameless.outward,
-      award.outward.minutes_late, false, party.travelers, waived,
+      award.outward.minutes_late, false, false, party.travelers, waived,
     )
     prove award.return_verdict == full.return_verdict
     if party.return_leg is some(back)
         and award.return_leg is some(after)
         and full.return_leg is some(before)
         and blameless.return_leg is some(plain) {
+      roads.causes_change_no_road(policy, party.outward, blameless.outward, false)
       prove after.minutes_late == before.minutes_late
       leg_keeps_the_rest(
         after.items,
@@ -52,6 +53,7 @@ pub proof fn a_cause_takes_only_what_it_excuses(policy: Policy, party: Party, bl
         plain,
         after.minutes_late,
         award.return_verdict is not some(:still_useful),
+        roads.ends_stranded(party.outward),
         party.travelers,
         excused(policy, party.outward.causes, back.causes),
       )
@@ -94,19 +96,35 @@ proof fn leg_keeps_the_rest(
   plain: Leg,
   minutes_late: Size?,
   is_pointless: Bool,
+  is_stranded: Bool,
   travelers: Travelers,
   waived: [Kind],
 ) {
   require plain.has_facts_of(leg), follow_excuses(items, waived), follow_excuses(full, [])
   require refunds.has_refunds_due(items, policy, leg, minutes_late, is_pointless)
   require refunds.has_refunds_due(full, policy, plain, minutes_late, is_pointless)
-  require has_driving_due(items, policy, leg), has_driving_due(full, policy, plain)
-  require receipts.are_repaid(on_receipts(items), policy, leg, minutes_late, travelers)
-  require receipts.are_repaid(on_receipts(full), policy, plain, minutes_late, travelers)
+  require has_driving_due(items, policy, leg, is_stranded)
+  require has_driving_due(full, policy, plain, is_stranded)
+  require receipts.are_repaid(
+    on_receipts(items),
+    policy,
+    leg,
+    minutes_late,
+    roads.needs_transport(leg, is_stranded),
+    travelers,
+  )
+  require receipts.are_repaid(
+    on_receipts(full),
+    policy,
+    plain,
+    minutes_late,
+    roads.needs_transport(plain, is_stranded),
+    travelers,
+  )
 
   claim keeps_the_rest(items, full, waived)
 
-  roads.causes_change_no_road(policy, leg, plain)
+  roads.causes_change_no_road(policy, leg, plain, is_stranded)
   prove every kind: Kind, crossing: Int, part: Part {
     if not waived.has(kind) {
       paid_for(on_fare(items, crossing, part), kind)
@@ -146,6 +164,7 @@ proof fn leg_keeps_the_rest(
       leg,
       plain,
       minutes_late,
+      roads.needs_transport(leg, is_stranded),
       travelers,
       waived,
       kind,

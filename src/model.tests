@@ -57,18 +57,32 @@ fn model_verdict(world: World, back: Way) -> Verdict {
   if is_spoiled { :stay_lost } else { :still_useful }
 }
 
+fn is_lost_after(way: Way, ship: Ship, was_lost: Bool) -> Bool {
+  was_booked = ship.numbers(way.tickets.size).any(number => way.tickets[number - 1].car is not none)
+  not ship.has_car and (was_lost or was_booked)
+}
+
+// Whether the way back begins with the car left behind.
+fn World.loses_car(self) -> Bool {
+  var is_lost = false
+  for ship in ships_of(@out) { is_lost = is_lost_after(@out, ship, is_lost) }
+  is_lost
+}
+
 type Stretch = (Port, Port, Bool)
 
 // Each road, and whether the party had its car there, as booked and then as traveled.
-fn model_roads(way: Way) -> (List<Stretch>, List<Stretch>) {
+fn model_roads(way: Way, starts_lost: Bool) -> (List<Stretch>, List<Stretch>) {
   (tickets, ships) = (way.tickets, ships_of(way))
   var booked = List<Stretch>(), traveled = List<Stretch>()
   for at in 1..tickets.size {
     booked.push((tickets[at - 1].hop.end, tickets[at].hop.start, tickets[at - 1].car is not none))
   }
 
-  var port = tickets[0].hop.start, by_car = tickets[0].car is not none
-  var passed = List<Int>(), is_lost = false
+  var port = tickets[0].hop.start
+  var by_car =
+    tickets[0].car is not none and (not starts_lost or (ships.first()?.has_car else false))
+  var passed = List<Int>(), is_lost = starts_lost
   for ship in ships {
     numbers = ship.numbers(tickets.size).map(number => Int(number)).sorted()
     ticket = tickets[numbers[0] - 1]
@@ -83,7 +97,7 @@ fn model_roads(way: Way) -> (List<Stretch>, List<Stretch>) {
 
     port = ship.hop.end
     by_car = ship.has_car and tickets.any(each => each.car is not none)
-    is_lost = not ship.has_car and numbers.any(number => tickets[number - 1].car is not none)
+    is_lost = is_lost_after(way, ship, is_lost)
     passed = numbers
   }
 
@@ -151,12 +165,19 @@ fn model_fares(world: World, way: Way, late: Int?, is_pointless: Bool, edit line
   }
 }
 
-fn model_leg(world: World, way: Way, start: Start, name: Str, is_pointless: Bool) -> Lines {
+fn model_leg(
+  world: World,
+  way: Way,
+  start: Start,
+  name: Str,
+  is_pointless: Bool,
+  starts_lost: Bool,
+) -> Lines {
   var lines = Lines()
   late = model_delay(way, start)
   model_fares(world, way, late, is_pointless, edit lines)
 
-  (booked, traveled) = model_roads(way)
+  (booked, traveled) = model_roads(way, starts_lost)
   km = max(driven(traveled) - driven(booked), 0)
   mileage = rounded(world.km_rate, km, 100)
   if mileage > 0 {
@@ -220,14 +241,15 @@ fn lines_of(award: LegAward) -> Lines {
 test "an award matches the model" (world: World) {
   award = assess(world.policy(), world.party())
   start = Start { booked: 0, traveled: 0 }
-  outward = model_leg(world, world.out, start, "out", false)
+  outward = model_leg(world, world.out, start, "out", is_pointless: false, starts_lost: false)
   expect award.outward.minutes_late == model_delay(world.out, start)
   expect lines_of(award.outward) == outward
 
   var total = outward.values().sum(line => line.amount)
   if world.back is some(way) {
     verdict = model_verdict(world, way)
-    back = model_leg(world, way, world.return_start(), "back", verdict is not :still_useful)
+    is_pointless = verdict is not :still_useful
+    back = model_leg(world, way, world.return_start(), "back", is_pointless, world.loses_car())
     expect award.return_verdict == verdict
     expect award.return_leg?.minutes_late == model_delay(way, world.return_start())
     expect award.return_leg.map(lines_of) == back
@@ -271,7 +293,7 @@ test "a cause never lowers what it doesn't excuse, and never raises the total" (
 }
 
 // The entries of the tables that a leg's award takes.
-fn model_needs(way: Way) -> List<Entry> {
+fn model_needs(way: Way, starts_lost: Bool) -> List<Entry> {
   var needs = way.causes.map(cause => Entry.cause(cause))
   if way.fate is :unused { return needs }
 
@@ -288,7 +310,7 @@ fn model_needs(way: Way) -> List<Entry> {
   last = ships_of(way).last() else return needs
   needs.push(:road(last.hop.end, way.tickets[way.tickets.size - 1].hop.end))
 
-  (booked, traveled) = model_roads(way)
+  (booked, traveled) = model_roads(way, starts_lost)
   changed = (booked + traveled).filter(
     road => road.2
       and road.0 != road.1
@@ -320,7 +342,8 @@ test "tables with gaps give an error that names one the award takes, or else the
   world: World,
   gaps: Gaps,
 ) {
-  needs = model_needs(world.out) + (world.back.map(model_needs) else [])
+  needs = model_needs(world.out, false)
+    + (world.back.map(way => model_needs(way, world.loses_car())) else [])
   errors = needs.filter(entry => is_among(entry, gaps)).map(error_for)
   tables = world.policy_without(gaps)
   if errors.is_empty() {

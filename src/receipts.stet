@@ -7,7 +7,6 @@ import ./item {
 import ./journey { Expense, Leg, Name, Receipt, Travelers }
 import ./money { Amount, fits }
 import ./policy { Allowance, Policy }
-import ./roads
 
 const minutes_per_day = 24 * 60
 
@@ -26,6 +25,7 @@ fn days_covered(
   expense: Expense,
   leg: Leg,
   minutes_late: Size?,
+  is_on_foot: Bool,
 ) -> money.Count {
   // Nothing says how long a party waited for a ship that never sailed, so its receipts decide.
   if leg.traveled is :canceled { return allowance.max_days }
@@ -35,7 +35,7 @@ fn days_covered(
     return min(late.ceil_div(minutes_per_day), allowance.max_days)
   }
 
-  if expense is :transport and roads.is_left_on_foot(leg) { 1 } else { 0 }
+  if expense is :transport and is_on_foot { 1 } else { 0 }
 }
 
 // The most that the party gets back for one kind of expense on one leg, or none if it's not
@@ -46,15 +46,20 @@ fn limit_for(
   receipts: [Receipt],
   leg: Leg,
   minutes_late: Size?,
+  is_on_foot: Bool,
   travelers: Travelers,
 ) -> Amount? {
   claim if fits(spent(receipts)) { succeeds }
   claim if succeeds {
-    cuts_alike(result?.units, limit_due(policy, expense, leg, minutes_late, travelers), receipts)
+    cuts_alike(
+      result?.units,
+      limit_due(policy, expense, leg, minutes_late, is_on_foot, travelers),
+      receipts,
+    )
   }
 
   allowance = try policy.allowance(expense)
-  days = days_covered(allowance, expense, leg, minutes_late)
+  days = days_covered(allowance, expense, leg, minutes_late, is_on_foot)
   if days == 0 { return none }
   money.times(money.times(allowance.per_traveler_per_day, travelers), days) catch _ {
     money.total(receipts.map(receipt => receipt.amount))
@@ -105,10 +110,12 @@ fn repay(receipts: [Receipt], kind: Kind, limit: Amount?, excused: [Kind]) -> Li
   items
 }
 
+// `is_on_foot` says that the change left the party to find its own transport.
 pub fn repay_leg(
   policy: Policy,
   leg: Leg,
   minutes_late: Size?,
+  is_on_foot: Bool,
   travelers: Travelers,
   excused: [Kind],
 ) -> List<Item> {
@@ -117,7 +124,10 @@ pub fn repay_leg(
     every item in result { item.about is :receipt(_) }
   }
 
-  claim if succeeds { are_repaid(result, policy, leg, minutes_late, travelers) }
+  claim if succeeds {
+    are_repaid(result, policy, leg, minutes_late, is_on_foot, travelers)
+  }
+
   claim if succeeds { keep_to_allowances(result, policy, travelers) }
   claim if succeeds {
     every id: Name { times_listed(result, id) == leg.times_claimed(id) }
@@ -148,7 +158,7 @@ pub fn repay_leg(
         share_limit(
           listed,
           leg.receipts.filter(receipt => receipt.expense == each),
-          limit_due(policy, each, leg, minutes_late, travelers),
+          limit_due(policy, each, leg, minutes_late, is_on_foot, travelers),
         )
       } else {
         listed.size == 0
@@ -158,13 +168,13 @@ pub fn repay_leg(
     receipts = leg.receipts.filter(receipt => receipt.expense == expense)
     proof one_more_expense(leg.receipts, expense)
     if receipts.is_empty() { continue }
-    limit = limit_for(policy, expense, receipts, leg, minutes_late, travelers)
+    limit = limit_for(policy, expense, receipts, leg, minutes_late, is_on_foot, travelers)
     repaid = repay(receipts, kind_of(expense), limit, excused)
     proof same_cuts(
       repaid,
       receipts,
       limit?.units,
-      limit_due(policy, expense, leg, minutes_late, travelers),
+      limit_due(policy, expense, leg, minutes_late, is_on_foot, travelers),
     )
     items += repaid
   }

@@ -1,4 +1,5 @@
-// The roads that a party had to cover because its ports were changed.
+// The roads that a party had to cover because its ports were changed. `is_stranded` says that the
+// leg begins with the party's vehicle left behind by an earlier one.
 part rules/roads
 
 import ./journey { Crossings, Leg, Name, Sailing }
@@ -32,41 +33,46 @@ fn leaves_vehicle(leg: Leg, sailing: Sailing) -> Bool {
     and sailing.replaces.any(number => leg.booked.get(number - 1)?.vehicle_fare is not none)
 }
 
-// Where a party that's on foot finds its vehicle, on its way to the ship at this position. The
-// vehicle waits at the port where it's booked to board, unless the ship before left it behind.
-fn pickup_port(leg: Leg, sailings: [Sailing], at: Int) -> Name? {
+// Whether a ship left the vehicle behind, and no later one carried it.
+pub fn strands_vehicle(leg: Leg) -> Bool {
+  claim result == ends_stranded(leg)
+
+  :sailed(sailings) = leg.traveled else return false
+  last = sailings.last_where(sailing => sailing.carried_vehicle or leaves_vehicle(leg, sailing))
+  last is some(sailing) and not sailing.carried_vehicle
+}
+
+// The port where the vehicle is booked to board, if that's on the way to the ship at this position.
+fn boarding_port(leg: Leg, sailings: [Sailing], at: Int) -> Name? {
   proved require 0 <= at < sailings.size
 
-  claim result == waits_at(leg.booked, sailings, at)
+  claim result == boards_at(leg.booked, sailings, at)
 
-  next = sailings[at]
   is_first_booked = at == 0 and leg.first_crossing().vehicle_fare is not none
-  number = if is_first_booked { 1 } else { try next.replaces.min() }
+  number = if is_first_booked { 1 } else { try sailings[at].replaces.min() }
   crossing = try leg.booked.get(number - 1)
-  if crossing.vehicle_fare is none { return none }
-  if sailings.get(at - 1) is some(before) {
-    if before.replaces.has(number) { return none }  // The party is past that port, on a detour.
-    if leaves_vehicle(leg, before) and not next.carried_vehicle { return none }
-  }
-
-  crossing.from_port
+  is_mid_detour = at > 0 and sailings[at - 1].replaces.has(number)
+  if crossing.vehicle_fare is none or is_mid_detour { none } else { crossing.from_port }
 }
 
 // The roads from the booked port of departure to the booked destination. A party drives from the
-// ship that carried its vehicle, or from the port where it picks that up.
-fn traveled_stretches(leg: Leg, sailings: [Sailing]) -> List<Stretch> {
-  claim result == traveled_route(leg, sailings)
+// ship that carried its vehicle, or from the port where that was waiting to board.
+fn traveled_stretches(leg: Leg, is_stranded: Bool, sailings: [Sailing]) -> List<Stretch> {
+  claim result == traveled_route(leg, is_stranded, sailings)
 
   has_vehicle = leg.booked.any(crossing => crossing.vehicle_fare is not none)
   var stretches = List<Stretch>()
-  var from_port = leg.first_crossing().from_port, is_driven = false
+  var from_port = leg.first_crossing().from_port, is_driven = false, is_lost = is_stranded
   for at, sailing in sailings {
-    invariant stretches
-      == range_list(0, at).flat_map(each => traveled_before(leg.booked, sailings, each))
+    invariant stretches == range_list(0, at)
+      .flat_map(each => traveled_before(leg.booked, sailings, each, is_stranded))
     invariant from_port == set_down_at(leg.booked, sailings, at)
     invariant is_driven == lands_with_vehicle(leg.booked, sailings, at)
+    invariant is_lost == is_lost_after(leg.booked, sailings[..at], is_stranded)
 
-    if not is_driven and pickup_port(leg, sailings, at) is some(port) {
+    // A vehicle that was left behind has caught up only if this ship carried it.
+    is_waiting = not is_driven and (sailing.carried_vehicle or not is_lost)
+    if is_waiting and boarding_port(leg, sailings, at) is some(port) {
       stretches.push(Stretch { from_port, to_port: port, is_driven })
       from_port = port
       is_driven = true
@@ -75,34 +81,40 @@ fn traveled_stretches(leg: Leg, sailings: [Sailing]) -> List<Stretch> {
     stretches.push(Stretch { from_port, to_port: sailing.from_port, is_driven })
     from_port = sailing.to_port
     is_driven = has_vehicle and sailing.carried_vehicle
+    is_lost = leaves_vehicle(leg, sailing) or (is_lost and not sailing.carried_vehicle)
   }
 
   stretches.push(Stretch { from_port, to_port: leg.last_crossing().to_port, is_driven })
   prove stretches == range_list(0, sailings.size + 1)
-    .flat_map(each => traveled_before(leg.booked, sailings, each))
+    .flat_map(each => traveled_before(leg.booked, sailings, each, is_stranded))
   stretches.filter(stretch => stretch.from_port != stretch.to_port)
 }
 
 // A road that was both booked and traveled is in neither list, so the policy needn't know it.
 data RouteChange { added: List<Stretch>, spared: List<Stretch> }
 
-fn route_change(leg: Leg) -> RouteChange {
+fn route_change(leg: Leg, is_stranded: Bool) -> RouteChange {
   claim every policy: Policy {
-    route_km(policy, result.added) + route_km(policy, result.spared) <= km_in_all(policy, leg)
+    route_km(policy, result.added) + route_km(policy, result.spared)
+      <= km_in_all(policy, leg, is_stranded)
   }
 
-  claim every stretch: Stretch { result.added.has(stretch) == (times_added(leg, stretch) > 0) }
   claim every stretch: Stretch {
-    result.spared.has(stretch) == (times_added(leg, stretch) < 0)
+    result.added.has(stretch) == (times_added(leg, is_stranded, stretch) > 0)
+  }
+
+  claim every stretch: Stretch {
+    result.spared.has(stretch) == (times_added(leg, is_stranded, stretch) < 0)
   }
 
   claim every policy: Policy {
-    max(route_km(policy, result.added) - route_km(policy, result.spared), 0) == km_due(policy, leg)
+    max(route_km(policy, result.added) - route_km(policy, result.spared), 0)
+      == km_due(policy, leg, is_stranded)
   }
 
   :sailed(sailings) = leg.traveled else return RouteChange { added: [], spared: [] }
   var added = List<Stretch>(), spared = booked_stretches(leg)
-  traveled = traveled_stretches(leg, sailings)
+  traveled = traveled_stretches(leg, is_stranded, sailings)
   for done, stretch in traveled {
     invariant every policy: Policy {
       route_km(policy, spared) <= route_km(policy, booked_route(leg))
@@ -151,32 +163,51 @@ fn km_driven(policy: Policy, stretches: [Stretch]) -> Count {
 }
 
 // How much further the party drove than it would have on the booked route.
-pub fn extra_km(policy: Policy, leg: Leg) -> Count {
-  claim if succeeds { result == km_due(policy, leg) }
+pub fn extra_km(policy: Policy, leg: Leg, is_stranded: Bool) -> Count {
+  claim if succeeds { result == km_due(policy, leg, is_stranded) }
   claim if succeeds {
-    every entry: NotInPolicy { not (needs(policy, leg, entry) and policy.lacks(entry)) }
+    every entry: NotInPolicy {
+      not (needs(policy, leg, is_stranded, entry) and policy.lacks(entry))
+    }
   }
 
-  claim if fails NotInPolicy(entry) { needs(policy, leg, entry) and policy.lacks(entry) }
-  claim if fails TooLarge(_) { not fits(km_in_all(policy, leg)) }
+  claim if fails NotInPolicy(entry) {
+    needs(policy, leg, is_stranded, entry) and policy.lacks(entry)
+  }
 
-  change = route_change(leg)
+  claim if fails TooLarge(_) { not fits(km_in_all(policy, leg, is_stranded)) }
+
+  change = route_change(leg, is_stranded)
   added = km_driven(policy, change.added)
   if added == 0 { 0 } else { max(added - km_driven(policy, change.spared), 0) }
 }
 
 // Whether the change left the party to find its own transport: a ship left its vehicle behind, or
 // it had another road to cover and no vehicle.
-pub fn is_left_on_foot(leg: Leg) -> Bool {
-  claim result == needs_transport(leg)
+pub fn is_left_on_foot(leg: Leg, is_stranded: Bool) -> Bool {
+  claim result == needs_transport(leg, is_stranded)
 
   :sailed(sailings) = leg.traveled else return false
   sailings.any(sailing => leaves_vehicle(leg, sailing))
-    or route_change(leg).added.any(stretch => not stretch.is_driven)
+    or route_change(leg, is_stranded).added.any(stretch => not stretch.is_driven)
 }
 
-pub proof fn causes_change_no_road(policy: Policy, leg: Leg, other: Leg) {
+pub proof fn causes_change_no_road(policy: Policy, leg: Leg, other: Leg, is_stranded: Bool) {
   require other.has_facts_of(leg)
 
-  claim km_due(policy, leg) == km_due(policy, other), needs_transport(leg) == needs_transport(other)
+  claim ends_stranded(leg) == ends_stranded(other)
+  claim km_due(policy, leg, is_stranded) == km_due(policy, other, is_stranded),
+    needs_transport(leg, is_stranded) == needs_transport(other, is_stranded)
+}
+
+// A vehicle that never crosses is stranded for the return, so no road of that is driven.
+pub proof fn stays_undriven(policy: Policy, outward: Leg, back: Leg) {
+  claim if never_crosses(outward, back) {
+    ends_stranded(outward) and km_due(policy, back, true) == 0
+  }
+
+  if never_crosses(outward, back) and back.traveled is :sailed(sailings) {
+    prove every stretch in traveled_route(back, true, sailings) { not stretch.is_driven }
+    prove route_km(policy, traveled_route(back, true, sailings)) == 0
+  }
 }

@@ -5,7 +5,9 @@ import ./samples {
 }
 import ./worlds { Ship, Ships, Ticket, Tickets, World, sailed_way }
 
-fn km_for(leg: Leg) -> Int { extra_km(sample_policy(), leg) }
+fn km_in(tables: Policy, leg: Leg) -> Int { extra_km(tables, leg, is_stranded: false) }
+
+fn km_for(leg: Leg) -> Int { km_in(sample_policy(), leg) }
 
 fn via_newhaven_and_dunkirk(crossing: Crossing) -> Sailing {
   Sailing { ..sailing_of(crossing), from_port: "Newhaven", to_port: "Dunkirk" }
@@ -42,10 +44,10 @@ fn land_bridge(booked_port: Name, used_port: Name) -> Leg {
 test "driving that was booked anyway isn't extra" {
   var tables = sample_policy()
   tables.roads["Cherbourg"] = Map.of_pairs([("Calais", policy.Road { km: 460, minutes: 280 })])
-  expect extra_km(tables, land_bridge("Calais", "Cherbourg")) == 460
-  expect extra_km(tables, land_bridge("Dunkirk", "Cherbourg")) == 460 - 45
-  expect extra_km(tables, land_bridge("Cherbourg", "Dunkirk")) == 0
-  expect extra_km(tables, land_bridge("Roscoff", "Roscoff")) == 0
+  expect km_in(tables, land_bridge("Calais", "Cherbourg")) == 460
+  expect km_in(tables, land_bridge("Dunkirk", "Cherbourg")) == 460 - 45
+  expect km_in(tables, land_bridge("Cherbourg", "Dunkirk")) == 0
+  expect km_in(tables, land_bridge("Roscoff", "Roscoff")) == 0
 }
 
 // Over from an island on foot, to the car that's parked at Calais, and on to Dover.
@@ -61,8 +63,8 @@ test "a vehicle that joins at a connection is driven from there to its ship" {
   expect km_for(back_from_island("Calais", "Dunkirk")) == 45
   expect km_for(back_from_island("Dunkirk", "Dunkirk")) == 45
   expect km_for(back_from_island("Dunkirk", "Calais")) == 0
-  expect not is_left_on_foot(back_from_island("Calais", "Dunkirk"))
-  expect is_left_on_foot(back_from_island("Dunkirk", each("Calais", "Dunkirk")))
+  expect not is_left_on_foot(back_from_island("Calais", "Dunkirk"), is_stranded: false)
+  expect is_left_on_foot(back_from_island("Dunkirk", each("Calais", "Dunkirk")), is_stranded: false)
 }
 
 // One leg that makes the crossings of both, in order.
@@ -95,15 +97,14 @@ test "crossings on foot before the vehicle joins change nothing about its drivin
   }.party()
 
   driven = party.return_leg else panic("it has two ways")
-  expect extra_km(world.policy(), joined(party.outward, driven)) == extra_km(world.policy(), driven)
+  expect km_in(world.policy(), joined(party.outward, driven)) == km_in(world.policy(), driven)
 }
 
 test "a road that's listed both ways is measured in the direction that was driven" {
   var tables = sample_policy()
   tables.roads["Dunkirk"] = Map.of_pairs([("Calais", policy.Road { km: 48, minutes: 44 })])
-  expect extra_km(tables, land_bridge("Calais", "Dunkirk")) == 45
+  expect km_in(tables, land_bridge("Calais", "Dunkirk")) == 45
 
   by_car = with_car(dover_calais())
-  expect extra_km(tables, sailed(by_car, Sailing { ..sailing_of(by_car), to_port: "Dunkirk" }))
-    == 48
+  expect km_in(tables, sailed(by_car, Sailing { ..sailing_of(by_car), to_port: "Dunkirk" })) == 48
 }

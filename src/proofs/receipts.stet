@@ -51,20 +51,20 @@ pub proof fn excuses_change_no_other(
   leg: Leg,
   plain: Leg,
   minutes_late: Size?,
+  is_on_foot: Bool,
   travelers: Travelers,
   excused: [Kind],
   kind: Kind,
 ) {
   require plain.has_facts_of(leg), follow_excuses(items, excused), follow_excuses(full, [])
-  require are_repaid(items, policy, leg, minutes_late, travelers)
-  require are_repaid(full, policy, plain, minutes_late, travelers)
+  require are_repaid(items, policy, leg, minutes_late, is_on_foot, travelers)
+  require are_repaid(full, policy, plain, minutes_late, is_on_foot, travelers)
   require not excused.has(kind)
 
   claim pay_the_same(items, full, kind)
 
-  roads.causes_change_no_road(policy, leg, plain)
   if Expense.all.first_where(each => kind_of(each) == kind) is some(expense) {
-    limit = limit_due(policy, expense, leg, minutes_late, travelers)
+    limit = limit_due(policy, expense, leg, minutes_late, is_on_foot, travelers)
     receipts = leg.receipts.filter(receipt => receipt.expense == expense)
     ours = items.filter(item => item.kind == kind)
     theirs = full.filter(item => item.kind == kind)

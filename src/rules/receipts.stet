@@ -7,6 +7,7 @@ pub spec fn are_repaid(
   policy: Policy,
   leg: Leg,
   minutes_late: Size?,
+  is_on_foot: Bool,
   travelers: Travelers,
 ) -> Bool {
   opaque
@@ -14,7 +15,7 @@ pub spec fn are_repaid(
     share_limit(
       items.filter(item => item.kind == kind_of(expense)),
       leg.receipts.filter(receipt => receipt.expense == expense),
-      limit_due(policy, expense, leg, minutes_late, travelers),
+      limit_due(policy, expense, leg, minutes_late, is_on_foot, travelers),
     )
   }
 }
@@ -64,6 +65,7 @@ spec fn limit_due(
   expense: Expense,
   leg: Leg,
   minutes_late: Size?,
+  is_on_foot: Bool,
   travelers: Travelers,
 ) -> Int? {
   opaque
@@ -76,7 +78,7 @@ spec fn limit_due(
     _ if leg.traveled is :canceled => daily * allowance.max_days
     some(late) if late >= allowance.min_delay_minutes =>
       daily * min((late + 1439) / 1440, allowance.max_days)
-    some(_) if expense is :transport and roads.needs_transport(leg) => daily
+    some(_) if expense is :transport and is_on_foot => daily
     else => none
   }
 }

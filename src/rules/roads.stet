@@ -20,19 +20,26 @@ spec fn booked_before(booked: Crossings, at: Int) -> Stretch {
 }
 
 // What `traveled_stretches` returns.
-spec fn traveled_route(leg: Leg, sailings: [Sailing]) -> [Stretch] {
+spec fn traveled_route(leg: Leg, is_stranded: Bool, sailings: [Sailing]) -> [Stretch] {
   opaque
   range_list(0, sailings.size + 1)
-    .flat_map(at => traveled_before(leg.booked, sailings, at))
+    .flat_map(at => traveled_before(leg.booked, sailings, at, is_stranded))
     .filter(stretch => stretch.from_port != stretch.to_port)
 }
 
 // The roads to the ship at this position, or after the last ship, to the booked destination.
-spec fn traveled_before(booked: Crossings, sailings: [Sailing], at: Int) -> [Stretch] {
+spec fn traveled_before(
+  booked: Crossings,
+  sailings: [Sailing],
+  at: Int,
+  is_stranded: Bool,
+) -> [Stretch] {
   from_port = set_down_at(booked, sailings, at)
   to_port = sailings.get(at)?.from_port else booked[booked.size - 1].to_port
   is_driven = lands_with_vehicle(booked, sailings, at)
-  if not is_driven and waits_at(booked, sailings, at) is some(port) {
+  is_waiting = sailings.get(at) is some(ship)
+    and (ship.carried_vehicle or not is_lost_after(booked, sailings[..at], is_stranded))
+  if not is_driven and is_waiting and boards_at(booked, sailings, at) is some(port) {
     [
       Stretch { from_port, to_port: port, is_driven: false },
       Stretch { from_port: port, to_port, is_driven: true },
@@ -52,20 +59,28 @@ spec fn lands_with_vehicle(booked: Crossings, sailings: [Sailing], at: Int) -> B
     and any crossing in booked { crossing.vehicle_fare is not none }
 }
 
-// The port where the vehicle waits for the ship at this position.
-spec fn waits_at(booked: Crossings, sailings: [Sailing], at: Int) -> Name? {
+// What `boarding_port` returns.
+spec fn boards_at(booked: Crossings, sailings: [Sailing], at: Int) -> Name? {
   opaque
   ship = try sailings.get(at)
   if at == 0 and booked[0].vehicle_fare is not none { return booked[0].from_port }
   number = try ship.replaces.min()
   crossing = try booked.get(number - 1)
-  is_there = match sailings.get(at - 1) {
-    some(before) => not before.replaces.has(number)
-      and (ship.carried_vehicle or not left_behind_by(booked, before))
-    none => true
-  }
+  if sailings.get(at - 1) is some(before) and before.replaces.has(number) { return none }
+  if crossing.vehicle_fare is not none { crossing.from_port } else { none }
+}
 
-  if is_there and crossing.vehicle_fare is not none { crossing.from_port } else { none }
+// No ship has carried the vehicle since it was left behind, by one of these or before them.
+spec fn is_lost_after(booked: Crossings, ships: [Sailing], is_stranded: Bool) -> Bool {
+  (is_stranded and every ship in ships { not ship.carried_vehicle }) or any at, ship in ships {
+    left_behind_by(booked, ship)
+      and every later in at..ships.size { not ships[later].carried_vehicle }
+  }
+}
+
+pub spec fn ends_stranded(leg: Leg) -> Bool {
+  opaque
+  leg.traveled is :sailed(sailings) and is_lost_after(leg.booked, sailings, false)
 }
 
 spec fn left_behind_by(booked: Crossings, ship: Sailing) -> Bool {
@@ -104,42 +119,48 @@ spec fn route_km(policy: Policy, route: [Stretch]) -> Int {
 }
 
 // All that the party drove, less all that it would have driven on the booked route.
-pub spec fn km_due(policy: Policy, leg: Leg) -> Int {
+pub spec fn km_due(policy: Policy, leg: Leg, is_stranded: Bool) -> Int {
   opaque
   :sailed(sailings) = leg.traveled else return 0
-  max(route_km(policy, traveled_route(leg, sailings)) - route_km(policy, booked_route(leg)), 0)
+  max(
+    route_km(policy, traveled_route(leg, is_stranded, sailings))
+      - route_km(policy, booked_route(leg)),
+    0,
+  )
 }
 
 // All that the party drove, and all that it was booked to drive.
-pub spec fn km_in_all(policy: Policy, leg: Leg) -> Int {
+pub spec fn km_in_all(policy: Policy, leg: Leg, is_stranded: Bool) -> Int {
   opaque
 
   :sailed(sailings) = leg.traveled else return 0
-  route_km(policy, traveled_route(leg, sailings)) + route_km(policy, booked_route(leg))
+  route_km(policy, traveled_route(leg, is_stranded, sailings)) + route_km(policy, booked_route(leg))
 }
 
 // How many more times the party covered a road than it was booked to. It's negative for a road that
 // the party was spared.
-spec fn times_added(leg: Leg, stretch: Stretch) -> Int {
+spec fn times_added(leg: Leg, is_stranded: Bool, stretch: Stretch) -> Int {
   :sailed(sailings) = leg.traveled else return 0
-  traveled_route(leg, sailings).count_of(stretch) - booked_route(leg).count_of(stretch)
+  traveled_route(leg, is_stranded, sailings).count_of(stretch) - booked_route(leg).count_of(stretch)
 }
 
 // Extra driving takes each new road that was driven. If those have any length, it also takes each
 // road that the party was spared from driving.
-pub spec fn needs(policy: Policy, leg: Leg, entry: NotInPolicy) -> Bool {
+pub spec fn needs(policy: Policy, leg: Leg, is_stranded: Bool, entry: NotInPolicy) -> Bool {
   :road(from_port, to_port) = entry else return false
-  times = times_added(leg, Stretch { from_port, to_port, is_driven: true })
+  times = times_added(leg, is_stranded, Stretch { from_port, to_port, is_driven: true })
   times > 0
     or (times < 0 and any stretch: Stretch {
-      times_added(leg, stretch) > 0 and listed_km(policy, stretch) > 0
+      times_added(leg, is_stranded, stretch) > 0 and listed_km(policy, stretch) > 0
     })
 }
 
 // What `is_left_on_foot` returns.
-pub spec fn needs_transport(leg: Leg) -> Bool {
+pub spec fn needs_transport(leg: Leg, is_stranded: Bool) -> Bool {
   opaque
   :sailed(sailings) = leg.traveled else return false
   left_vehicle = any sailing in sailings { left_behind_by(leg.booked, sailing) }
-  left_vehicle or any stretch: Stretch { not stretch.is_driven and times_added(leg, stretch) > 0 }
+  left_vehicle or any stretch: Stretch {
+    not stretch.is_driven and times_added(leg, is_stranded, stretch) > 0
+  }
 }
