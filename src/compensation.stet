@@ -169,8 +169,8 @@ pub fn assess(policy: Policy, party: Party) -> Award {
 
   // An outward leg that was on time, or that the party chose not to take, spoils nothing.
   claim if succeeds and result.return_verdict is some(verdict) and verdict is not :still_useful {
-    party.outward.traveled is :canceled
-      or delay.arrives_after(policy, party.outward, party.outward.last_crossing().arrives)
+    promised = party.outward.booked[party.outward.booked.size - 1].arrives
+    party.outward.traveled is :canceled or delay.arrives_after(policy, party.outward, promised)
   }
 
   // An item is excused if the policy says so for its kind, and otherwise it isn't.

@@ -29,8 +29,10 @@ fn booked_stretches(leg: Leg) -> List<Stretch> {
 
 // Whether the ship sailed without a vehicle that was booked on a crossing that it replaced.
 fn leaves_vehicle(leg: Leg, sailing: Sailing) -> Bool {
+  proved require every number in sailing.replaces { number <= leg.booked.size }
+
   not sailing.carried_vehicle
-    and sailing.replaces.any(number => leg.booked.get(number - 1)?.vehicle_fare is not none)
+    and sailing.replaces.any(number => leg.booked[number - 1].vehicle_fare is not none)
 }
 
 // Whether a ship left the vehicle behind, and no later one carried it.
@@ -44,13 +46,13 @@ pub fn strands_vehicle(leg: Leg) -> Bool {
 
 // The port where the vehicle is booked to board, if that's on the way to the ship at this position.
 fn boarding_port(leg: Leg, sailings: [Sailing], at: Int) -> Name? {
-  proved require 0 <= at < sailings.size
+  proved require 0 <= at < sailings.size, were_taken_on(leg, sailings)
 
   claim result == boards_at(leg.booked, sailings, at)
 
   is_first_booked = at == 0 and leg.first_crossing().vehicle_fare is not none
-  number = if is_first_booked { 1 } else { try sailings[at].replaces.min() }
-  crossing = try leg.booked.get(number - 1)
+  number = if is_first_booked { 1 } else { sailings[at].replaces.min() else never }
+  crossing = leg.booked[number - 1]
   is_mid_detour = at > 0 and sailings[at - 1].replaces.has(number)
   if crossing.vehicle_fare is none or is_mid_detour { none } else { crossing.from_port }
 }
@@ -58,6 +60,8 @@ fn boarding_port(leg: Leg, sailings: [Sailing], at: Int) -> Name? {
 // The roads from the booked port of departure to the booked destination. A party drives from the
 // ship that carried its vehicle, or from the port where that was waiting to board.
 fn traveled_stretches(leg: Leg, is_stranded: Bool, sailings: [Sailing]) -> List<Stretch> {
+  proved require were_taken_on(leg, sailings)
+
   claim result == traveled_route(leg, is_stranded, sailings)
 
   has_vehicle = leg.booked.any(crossing => crossing.vehicle_fare is not none)

@@ -19,6 +19,10 @@ spec fn booked_before(booked: Crossings, at: Int) -> Stretch {
   }
 }
 
+spec fn were_taken_on(leg: Leg, sailings: [Sailing]) -> Bool {
+  leg.traveled is :sailed(taken) and identical(taken, sailings)
+}
+
 // What `traveled_stretches` returns.
 spec fn traveled_route(leg: Leg, is_stranded: Bool, sailings: [Sailing]) -> [Stretch] {
   opaque
