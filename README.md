@@ -29,20 +29,18 @@ can't be read, and with 3 if output was lost.
 
 ## The library
 
-`compensation.assess(policy, party)` returns one `Award`, and `assess_all` does that for a list.
-Neither reads a file or a clock. From a module in src/:
+`assess(policy, party)` returns one `Award`, and `assess_all` does that for a list. Neither reads a
+file or a clock. Another project adds this folder with `stet add DIR ferry/crossing_award`, and gets
+the names in [crossing_award.stet](crossing_award.stet):
 
 ```stet
 import json
-import ./compensation
-import ./journey { Party }
-import ./money { Amount }
-import ./policy { Policy }
+import ferry/crossing_award { Amount, Party, Policy }
 
 pub fn owed(policy_json: [u8], party_json: [u8]) -> Amount {
   tables = json.decode_strict<Policy>(policy_json)
   party = json.decode_strict<Party>(party_json)
-  compensation.assess(tables, party).payable
+  crossing_award.assess(tables, party).payable
 }
 ```
 
@@ -127,6 +125,7 @@ The proofs begin with a `Policy` and a `Party`, and end with the `Award`. These 
 - That a refund of a fare is one item, and isn't listed if it's worth nothing, and that a journey that
   ran as booked earns nothing. Generated journeys test those, and compare each item and error with a
   separate model.
+- That crossing_award.stet passes its calls on unchanged, on generated journeys.
 - That the statements and the JSON say what the award does, by examples and on generated journeys.
 - Reading the input and its time zones, the order of the items, which of several faults is reported,
   and the exit codes, by examples alone.

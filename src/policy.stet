@@ -66,7 +66,7 @@ pub spec fn Policy.lacks(self, entry: NotInPolicy) -> Bool {
   }
 }
 
-pub fn Policy.road(self, from_port: Name, to_port: Name) -> Road {
+pub fn Policy.road(self, from_port: Name, to_port: Name) -> Road fails NotInPolicy {
   if from_port == to_port { return Road { km: 0, minutes: 0 } }
   if @roads.get(from_port) is some(onward) and onward.get(to_port) is some(road) { return road }
   if @roads.get(to_port) is some(back) and back.get(from_port) is some(road) { return road }
@@ -80,7 +80,7 @@ pub spec fn Policy.listed_road(self, from_port: Name, to_port: Name) -> Road? {
   there else back
 }
 
-pub fn Policy.cabin_value(self, grade: Name) -> Positive {
+pub fn Policy.cabin_value(self, grade: Name) -> Positive fails NotInPolicy {
   @cabin_values.get(grade) else fail NotInPolicy.cabin_grade(grade)
 }
 
@@ -99,7 +99,7 @@ pub fn Policy.allowance(self, expense: Expense) -> Allowance? {
 
 // A kind is excused only if every cause excuses it, so a storm doesn't cover for a breakdown on the
 // same leg. With no cause, nothing is excused.
-pub fn Policy.excused_kinds(self, causes: [Name]) -> List<Kind> {
+pub fn Policy.excused_kinds(self, causes: [Name]) -> List<Kind> fails NotInPolicy {
   claim succeeds == every cause in causes { @causes.has(cause) }
   claim if fails NotInPolicy(entry) {
     entry is :cause(cause) and causes.has(cause) and @lacks(entry)
