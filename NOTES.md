@@ -11,6 +11,22 @@ SPEC.md is a short brief. These answers are ours, and the owner may want others.
   earlier ones left. Half of a cabin's fare and then 25% for a delay come to 62.5%, and not 75%.
 - **What about money that the line has already paid?** The library keeps no history, so it assesses
   a party's whole journey each time. Enter an earlier payment as an accepted voucher.
+- **Should a missing grade or road be an error where it can't change the amount?** It is, and the
+  command then prints no award for any party. That covers a canceled cabin, a cabin of the booked
+  grade, and driving at a rate of 0. It shows up gaps in the tables, but those parties could be paid.
+- **Are `R1`, `r1` and `R1 ` one receipt?** No. Ids and references are compared as they're spelled, so
+  each is repaid, and `A1` and `A1 ` are two bookings. They could be trimmed and compared without case.
+- **May two parties claim the same receipt?** Yes, so that they can split a bill, but nothing stops
+  both from claiming all of it. A list of parties could be refused for that.
+- **Is anything owed for being moved to an earlier ship?** No, however early, so a date that's mistyped
+  as earlier also counts as on time. The policy could set how early is too early.
+- **Should a sailing have to state its cabin and vehicle?** It needn't, and one that leaves them out
+  refunds both fares in full. They could be required wherever they were booked.
+- **Does a canceled return get an allowance if the party never left home?** Yes, each canceled leg gets
+  `max_days`, and its receipts decide. It could get none once the outward leg is canceled.
+- **Where did the party drive?** The input doesn't say, so it's inferred from the ports, as below. A
+  party that drives in place of a canceled crossing, from the connection where its vehicle joins, counts
+  as on foot. The input could list the roads that were driven.
 
 ## Rules that must always hold
 1. No part of my fare is refunded twice: I never get back more for it than I paid.
@@ -52,7 +68,7 @@ SPEC.md is a short brief. These answers are ours, and the owner may want others.
   leg gets the allowance's `max_days`, and an unused leg gets none.
 - Transport is covered for one day, whatever the delay, if a ship left the party's vehicle behind or
   the party had a new road to cover without one.
-- A receipt's id has to be unique within its party. Two parties may split one bill.
+- A receipt's id has to be unique within its party.
 - An accepted voucher counts at face value against the whole award, whatever it was given for.
 - A policy that leaves out `driving_per_km`, or an expense's allowance, pays nothing for it.
 - A refund of the fare or of driving that's worth nothing isn't listed. Every receipt is.

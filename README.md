@@ -25,7 +25,7 @@ That prints [examples/statements.txt](examples/statements.txt), which begins:
 
 `--json` prints the awards as JSON, and `-` reads the parties from standard input. It exits with 1 if
 the input is refused, and then prints no award at all, with 2 for a wrong command line or a file that
-can't be read, and with 3 if output was lost.
+can't be read, and with 3 if the awards couldn't all be written.
 
 ## The library
 
