@@ -26,10 +26,6 @@ proof fn same_cuts(items: [Item], receipts: [Receipt], limit: Int?, due: Int?) {
   require share_limit(items, receipts, limit), cuts_alike(limit, due, receipts)
 
   claim share_limit(items, receipts, due)
-
-  prove every at, receipt in receipts {
-    spent(receipts[..at]) + receipt.amount.units <= spent(receipts)
-  }
 }
 
 // Both list the same receipts of this kind, and pay the same for each.
@@ -71,6 +67,6 @@ pub proof fn excuses_change_no_other(
     prove share_limit(ours, receipts, limit)
     prove share_limit(theirs, receipts, limit)
     prove every item in ours { item.follows_excuse(false) }
-    prove every item in theirs { item.follows_excuse(false) }
+    prove every item in theirs { item.follows_excuse(false) }  // So only the limit cuts either.
   }
 }
