@@ -2,31 +2,10 @@
 
 ## Open questions about the spec
 SPEC.md is a short brief. These answers are ours, and the owner may want others.
-- **When is a return pointless?** When the line canceled the outward leg, when the party arrived
-  after its return had left, or when the delay took the share of the stay that the policy names.
-- **Is a pointless return refunded if the party sailed it anyway?** No, since the line carried them.
-- **What if a leg has several causes, and only some are excused?** A kind of compensation is removed
-  only if every cause excuses it. Minutes of delay aren't divided among the causes.
-- **What does "never refunded twice" mean for partial refunds?** Each refund is a share of what the
-  earlier ones left. Half of a cabin's fare and then 25% for a delay come to 62.5%, and not 75%.
-- **What about money that the line has already paid?** The library keeps no history, so it assesses
-  a party's whole journey each time. Enter an earlier payment as an accepted voucher.
-- **Should a missing grade or road be an error where it can't change the amount?** It is, and the
-  command then prints no award for any party. That covers a canceled cabin, a cabin of the booked
-  grade, and driving at a rate of 0. It shows up gaps in the tables, but those parties could be paid.
 - **Are `R1`, `r1` and `R1 ` one receipt?** No. Ids and references are compared as they're spelled, so
   each is repaid, and `A1` and `A1 ` are two bookings. They could be trimmed and compared without case.
-- **May two parties claim the same receipt?** Yes, so that they can split a bill, but nothing stops
-  both from claiming all of it. A list of parties could be refused for that.
-- **Is anything owed for being moved to an earlier ship?** No, however early, so a date that's mistyped
-  as earlier also counts as on time. The policy could set how early is too early.
 - **Should a sailing have to state its cabin and vehicle?** It needn't, and one that leaves them out
   refunds both fares in full. They could be required wherever they were booked.
-- **Does a canceled return get an allowance if the party never left home?** Yes, each canceled leg gets
-  `max_days`, and its receipts decide. It could get none once the outward leg is canceled.
-- **Where did the party drive?** The input doesn't say, so it's inferred from the ports, as below. A
-  party that drives in place of a canceled crossing, from the connection where its vehicle joins, counts
-  as on foot. The input could list the roads that were driven.
 
 ## Rules that must always hold
 1. No part of my fare is refunded twice: I never get back more for it than I paid.
@@ -41,20 +20,31 @@ SPEC.md is a short brief. These answers are ours, and the owner may want others.
 ## Other rules
 - A booked crossing that no sailing replaced counts as canceled, even if the party got through.
 - A leg that the line left unfinished is `canceled`, and the crossings already made are refunded too.
+- Each refund of a fare is a share of what the earlier ones left. Half of a cabin's fare and then 25%
+  for a delay come to 62.5%, and not 75%.
+- Nothing is owed for being moved to an earlier ship, however early, so a date that's mistyped as
+  earlier also counts as on time.
 - Each item is rounded to the cent by itself, and half a cent goes to the traveler.
 - An amount that doesn't fit in 64 bits of cents is an error. An allowance's limit may be larger, so a
   huge `max_days` means that there's no cap.
 - Where several ships replaced one crossing, the cabin is judged on the longest, and on the worst of
   equally long ones. The vehicle's fare is refunded if any of them left it behind.
 - A better cabin than the booked one costs the party nothing.
+- A return is pointless when the line canceled the outward leg, when the party arrived after its return
+  had left, or when the delay took the share of the stay that the policy names. It isn't refunded if
+  the party sailed it anyway.
 - A return is missed if the party got there any later than it was due to leave, even by seconds. The
   share of the stay that was lost is worked out in whole minutes.
 - A cause belongs to one leg, and a leg with no cause has nothing excused. A pointless return is the
   outward leg's doing, so only that leg's causes can excuse its refund.
+- Where a leg has several causes, a kind of compensation is removed only if every cause excuses it.
+  Minutes of delay aren't divided among the causes.
 - An excused refund uses up none of the fare, so a later kind may pay more than it would have. A
   canceled crossing's cabin and vehicle count as lost, even if the cancellation is excused.
 - Extra driving is the road that the party drove, less the road between its booked crossings. A party
   drives only where its vehicle is, and nothing is paid for driving on a leg that wasn't sailed.
+- Where the party drove is inferred from the ports. A party that drives in place of a canceled
+  crossing, from the connection where its vehicle joins, counts as on foot.
 - A vehicle that joins at a connection waits at the port where it's booked to board. The party goes
   there on foot, and drives from there to the ship that replaced that crossing.
 - Once a ship has left the vehicle behind, the party is on foot, on the return too, until it comes to
@@ -63,12 +53,16 @@ SPEC.md is a short brief. These answers are ours, and the owner may want others.
 - The policy has to list every cause that a leg names. Unless the leg was unused, it also has to list
   the grade of each booked cabin, and of the cabins on the ships that replaced it. It has to list the
   road from the last landing and each new road that was driven, and if there was new driving, each
-  road that the party was spared from driving. That holds even if the item is excused or pays nothing.
+  road that the party was spared from driving. That holds even if the item is excused or pays nothing,
+  as for a canceled cabin, a cabin of the booked grade, or driving at a rate of 0.
 - An allowance is for one leg, and its receipts use it up in the order that they're listed. A canceled
-  leg gets the allowance's `max_days`, and an unused leg gets none.
+  leg gets the allowance's `max_days`, even a return whose party never left home, and an unused leg
+  gets none.
 - Transport is covered for one day, whatever the delay, if a ship left the party's vehicle behind or
   the party had a new road to cover without one.
-- A receipt's id has to be unique within its party.
+- A receipt's id has to be unique within its party. Two parties may use one id, to split a bill.
+- A party's whole journey is assessed each time. Money that the line has already paid is entered as an
+  accepted voucher.
 - An accepted voucher counts at face value against the whole award, whatever it was given for.
 - A policy that leaves out `driving_per_km`, or an expense's allowance, pays nothing for it.
 - A refund of the fare or of driving that's worth nothing isn't listed. Every receipt is.

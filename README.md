@@ -78,7 +78,10 @@ the kinds that it excuses.
 | `meals`, `lodging`, `transport` | Receipts, up to a limit for each traveler and day | the same names |
 
 The first five refund the fare, in that order, and each takes its share of what the earlier ones left.
-[NOTES.md](NOTES.md) has the finer rules, and the questions that the spec left open.
+[NOTES.md](NOTES.md) has the finer rules.
+
+Nothing checks a receipt across parties, so two parties can each claim all of one. Nothing checks a
+booking across runs either: no history is kept, so a booking that's in two runs is awarded in both.
 
 ## What's proved, and what's tested
 
