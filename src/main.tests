@@ -94,3 +94,58 @@ test "damaged input is refused or assessed, and never panics" (position: u16, ne
   awards = compensation.assess_all(tables, parties) catch _ { return }
   expect awards.all(award => statement.write(award).contains("Payable"))
 }
+
+// A party of two whose one crossing was booked with a cabin for 50 and a car for 80, and ran on
+// time.
+fn with_cabin_and_car(provided: Str) -> Text {
+  booked = `"cabin": {"grade": "inside", "fare": 50}, "vehicle_fare": 80, "passage_fare"`
+  party_json
+    .replace(`"passage_fare"`, booked)
+    .replace(`"replaces"`, provided + `"replaces"`)
+    .replace("Dunkirk", "Calais")
+    .replace("T09:00", "T08:00")
+    .replace("T12:00", "T11:00")
+}
+
+const no_cabin_grade = "has a sailing with no cabin_grade, though a cabin was booked"
+const no_carried_vehicle = "has a sailing with no carried_vehicle, though a vehicle was booked"
+
+test "a sailing that leaves out a booked cabin or vehicle is refused" with scenarios {
+  (provided, reason) = each(
+    ("", no_cabin_grade),
+    (`"carried_vehicle": true, `, no_cabin_grade),
+    (`"cabin_grade": "inside", `, no_carried_vehicle),
+  )
+
+  with_tool(() => {
+    expect run_command("policy -", input: "[{with_cabin_and_car(provided)}]")
+      == refused(`parties: "[0].outward": ` + reason)
+  })
+}
+
+test "a null cabin_grade says that the party had no cabin" with scenarios {
+  no_cabin = with_cabin_and_car(`"cabin_grade": null, "carried_vehicle": true, `)
+  on_foot = with_cabin_and_car("")
+    .replace("A1", "A2")
+    .replace(`"vehicle_fare": 80, `, "")
+    .replace(`"cabin": {"grade": "inside", "fare": 50}, `, "")
+  printed = """
+    Party A1
+      Outward: on time
+        Lesser or no cabin: crossing 1, cabin fare       50.00
+      Total                                              50.00
+      Less vouchers accepted                              0.00
+      Payable                                            50.00
+
+    Party A2
+      Outward: on time
+      Total                                               0.00
+      Less vouchers accepted                              0.00
+      Payable                                             0.00
+
+    """
+  with_tool(() => {
+    expect run_command("policy -", input: "[{no_cabin}, {on_foot}]")
+      == CommandResult { stdout: printed }
+  })
+}
