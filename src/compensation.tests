@@ -81,9 +81,9 @@ fn priceless_voucher(id: Name) -> Voucher {
   Voucher { id, amount: Money.units(Int.max_value()), accepted: true }
 }
 
-fn items_in_cabin(cabin_grade: Name?, late: Duration = 0s) -> List<Text> {
+fn items_in_cabin(grade: Name?, late: Duration = 0s) -> List<Text> {
   crossing = with_cabin(dover_calais())
-  items_for(sailed(crossing, Sailing { ..sailing_of(crossing, late), cabin_grade }))
+  items_for(sailed(crossing, Sailing { ..sailing_of(crossing, late), cabin_grade: some(grade) }))
 }
 
 test "a lesser cabin is refunded by the share of its value that was lost" {
@@ -110,7 +110,7 @@ fn detour(second_length: Duration, second_carries: Bool) -> Leg {
     from_port: "Ramsgate",
     departs: change,
     arrives: change + second_length,
-    cabin_grade: none,
+    cabin_grade: some(none),
     carried_vehicle: second_carries,
   }
 

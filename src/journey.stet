@@ -25,15 +25,23 @@ pub data Crossing is Json {
 } where departs < arrives, "must arrive after it departs"
 
 // One ship that the party really took.
-pub data Sailing is Json {
+pub data Sailing {
   replaces: Replaced,
   from_port: Name,
   to_port: Name,
   departs: Moment,
   arrives: Moment,
-  cabin_grade: Name? = none,
-  carried_vehicle: Bool = false,
+
+  // These two are none if they were left out.
+  cabin_grade: Name?? = none,  // `some(none)`, or null in JSON, says that the party had no cabin.
+  carried_vehicle: Bool? = none,
 } where departs < arrives, "must arrive after it departs"
+
+pub Sailing is Json { null_is_none = false }
+
+pub fn Sailing.grade_aboard(self) -> Name? { try @cabin_grade }
+
+pub fn Sailing.has_vehicle(self) -> Bool { @carried_vehicle else false }
 
 // The booked crossings that a sailing stood in for. A direct ship may replace several, and a detour
 // may take several ships to replace one.

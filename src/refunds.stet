@@ -99,11 +99,11 @@ fn cabin_lost(policy: Policy, crossing: Crossing, sailings: [Sailing]) -> Share 
       given == 0 and longest == 0s
     } else {
       any ship in sailings[..at] {
-        length_of(ship) == longest.micros() and policy.listed_value(ship.cabin_grade) == given
+        length_of(ship) == longest.micros() and policy.listed_value(ship.grade_aboard()) == given
       }
     }
 
-    value = if sailing.cabin_grade is some(grade) { policy.cabin_value(grade) } else { 0 }
+    value = if sailing.grade_aboard() is some(grade) { policy.cabin_value(grade) } else { 0 }
     length = sailing.arrives - sailing.departs
     if length > longest or (length == longest and value < given) {
       given = value
@@ -147,7 +147,7 @@ fn grounds_for(
       grounds.push(Ground { kind: :cabin, share })
     }
     :vehicle => {
-      is_lost = sailings.is_empty() or sailings.any(sailing => not sailing.carried_vehicle)
+      is_lost = sailings.is_empty() or sailings.any(sailing => not sailing.has_vehicle())
       grounds.push(Ground { kind: :vehicle, share: all_if(is_lost) })
     }
   }

@@ -31,7 +31,7 @@ fn booked_stretches(leg: Leg) -> List<Stretch> {
 fn leaves_vehicle(leg: Leg, sailing: Sailing) -> Bool {
   proved require every number in sailing.replaces { number <= leg.booked.size }
 
-  not sailing.carried_vehicle
+  not sailing.has_vehicle()
     and sailing.replaces.any(number => leg.booked[number - 1].vehicle_fare is not none)
 }
 
@@ -40,8 +40,8 @@ pub fn strands_vehicle(leg: Leg) -> Bool {
   claim result == ends_stranded(leg)
 
   :sailed(sailings) = leg.traveled else return false
-  last = sailings.last_where(sailing => sailing.carried_vehicle or leaves_vehicle(leg, sailing))
-  last is some(sailing) and not sailing.carried_vehicle
+  last = sailings.last_where(sailing => sailing.has_vehicle() or leaves_vehicle(leg, sailing))
+  last is some(sailing) and not sailing.has_vehicle()
 }
 
 // The port where the vehicle is booked to board, if that's on the way to the ship at this position.
@@ -75,7 +75,7 @@ fn traveled_stretches(leg: Leg, is_stranded: Bool, sailings: [Sailing]) -> List<
     invariant is_lost == is_lost_after(leg.booked, sailings[..at], is_stranded)
 
     // A vehicle that was left behind has caught up only if this ship carried it.
-    is_waiting = not is_driven and (sailing.carried_vehicle or not is_lost)
+    is_waiting = not is_driven and (sailing.has_vehicle() or not is_lost)
     if is_waiting and boarding_port(leg, sailings, at) is some(port) {
       stretches.push(Stretch { from_port, to_port: port, is_driven })
       from_port = port
@@ -84,8 +84,8 @@ fn traveled_stretches(leg: Leg, is_stranded: Bool, sailings: [Sailing]) -> List<
 
     stretches.push(Stretch { from_port, to_port: sailing.from_port, is_driven })
     from_port = sailing.to_port
-    is_driven = has_vehicle and sailing.carried_vehicle
-    is_lost = leaves_vehicle(leg, sailing) or (is_lost and not sailing.carried_vehicle)
+    is_driven = has_vehicle and sailing.has_vehicle()
+    is_lost = leaves_vehicle(leg, sailing) or (is_lost and not sailing.has_vehicle())
   }
 
   stretches.push(Stretch { from_port, to_port: leg.last_crossing().to_port, is_driven })

@@ -57,7 +57,7 @@ pub fn sailing_of(crossing: Crossing, late: Duration = 0s) -> Sailing {
     to_port: crossing.to_port,
     departs: crossing.departs + late,
     arrives: crossing.arrives + late,
-    cabin_grade: crossing.cabin?.grade,
+    cabin_grade: some(crossing.cabin?.grade),
     carried_vehicle: crossing.vehicle_fare is not none,
   }
 }

@@ -175,7 +175,7 @@ fn Way.traveled(self, start: Int) -> Traveled {
       to_port: ship.hop.end.name,
       departs: Moment.from_seconds(clock - ship.hop.length.seconds),
       arrives: Moment.from_seconds(clock),
-      cabin_grade: ship.grade?.name,
+      cabin_grade: some(ship.grade?.name),
       carried_vehicle: ship.has_car,
     })
   }

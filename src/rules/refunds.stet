@@ -89,8 +89,8 @@ spec fn share_due(
     :canceled if ships.size == 0 => everything
     :cabin if part is :cabin => cabin_share(policy, crossing, ships)
     :vehicle
-      if part is :vehicle and (ships.size == 0 or any ship in ships { not ship.carried_vehicle }) =>
-        everything
+      if part is :vehicle
+        and (ships.size == 0 or any ship in ships { ship.carried_vehicle != true }) => everything
     :delay => Share {
       part: policy.best_percent(booked_minutes(leg.booked), minutes_late else 0),
       whole: 100,
@@ -125,7 +125,7 @@ pub spec fn needs(leg: Leg, entry: NotInPolicy) -> Bool {
 
 spec fn compares(crossing: Crossing, ships: [Sailing], grade: Name) -> Bool {
   crossing.cabin is some(cabin)
-    and (cabin.grade == grade or any ship in ships { ship.cabin_grade == grade })
+    and (cabin.grade == grade or any ship in ships { ship.cabin_grade == some(some(grade)) })
 }
 
 // The value of the cabin on the ship that it's judged on, or 0 if there was no ship.
@@ -137,17 +137,17 @@ spec fn value_given(policy: Policy, sailings: [Sailing]) -> Int {
       policy,
       sailings,
       length_of(sailing),
-      policy.listed_value(sailing.cabin_grade),
+      policy.listed_value(sailing.cabin_grade else none),
     )
   })
 
-  if judged is some(sailing) { policy.listed_value(sailing.cabin_grade) } else { 0 }
+  if judged is some(sailing) { policy.listed_value(sailing.cabin_grade else none) } else { 0 }
 }
 
 spec fn is_longest_and_worst(policy: Policy, sailings: [Sailing], length: Int, value: Int) -> Bool {
   every other in sailings {
     length_of(other) < length
-      or (length_of(other) == length and policy.listed_value(other.cabin_grade) >= value)
+      or (length_of(other) == length and policy.listed_value(other.cabin_grade else none) >= value)
   }
 }
 
