@@ -52,6 +52,12 @@ pub fn assess(policy: Policy, party: Party) -> Award {
     party.return_leg is some(back) and refunds.is_within_fares(award.items, back)
   }
 
+  // A cabin or vehicle is never refunded because a ship didn't say whether it was provided.
+  claim if succeeds { refunds.rest_on_no_omission(result.outward.items, party.outward) }
+  claim if succeeds and result.return_leg is some(award) and party.return_leg is some(back) {
+    refunds.rest_on_no_omission(award.items, back)
+  }
+
   // Each refund of a fare is worth what the policy says, whatever the causes.
   claim if succeeds {
     refunds.has_refunds_due(

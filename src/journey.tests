@@ -1,4 +1,6 @@
 // A leg that can't have happened is refused as it's read.
+import ./compensation { assess }
+import ./worlds { World }
 
 const leg_json = `
   {"booked": [
@@ -63,4 +65,43 @@ test "a voucher can't be listed twice" {
   voucher = `{"id": "v1", "amount": 9, "accepted": true}`
   expect party_with("{voucher}, {voucher.replace("v1", "v2")}").vouchers.size == 2
   expect party_with("{voucher}, {voucher}") fails json.Error { .. }
+}
+
+test "carried_vehicle can't be null" {
+  expect refusal("[2]", `[2], "carried_vehicle": null`).contains("carried_vehicle")
+}
+
+type Field = cabin_grade | carried_vehicle
+
+test "a ship may leave a field out only where it wasn't booked, and it then means no" (
+  world: World,
+) {
+  var said_no = world
+  (title, field) = (each("outward", "return"), each(Field.all))
+  edit way = if title == "outward" { said_no.out } else { said_no.back else return }
+  tickets = copy way.tickets
+  :sailed(ships) = edit way.fate else return
+  at = each(0..3) % ships.size
+  replaced = ships[at].numbers(tickets.size).map(number => tickets[number - 1])
+  was_booked = match field {
+    :cabin_grade => {
+      ships[at].grade = none
+      replaced.any(ticket => ticket.cabin is not none)
+    }
+    :carried_vehicle => {
+      ships[at].has_car = false
+      replaced.any(ticket => ticket.car is not none)
+    }
+  }
+
+  var entered = json.parse(json.encode(said_no.party())).tree()
+  expect entered.remove_at([title, "traveled", "sailed", "{at}", field.name]) is not none
+  if was_booked {
+    expect json.decode_strict<Party>(entered.json()) fails json.Error(e)
+      and e.path == title
+      and "{e}".contains(field.name)
+  } else {
+    expect assess(world.policy(), json.decode_strict<Party>(entered.json()))
+      == assess(world.policy(), said_no.party())
+  }
 }

@@ -9,6 +9,18 @@ pub spec fn is_within_fares(items: [Item], leg: Leg) -> Bool {
   }
 }
 
+// If any of a crossing's cabin or vehicle fare is refunded, each ship that replaced it said whether
+// that was provided.
+pub spec fn rest_on_no_omission(items: [Item], leg: Leg) -> Bool {
+  :sailed(ships) = leg.traveled else return true
+  every ship in ships {
+    every number in ship.replaces {
+      (refunded(items, number, :cabin) == 0 or ship.cabin_grade is not none)
+        and (refunded(items, number, :vehicle) == 0 or ship.carried_vehicle is not none)
+    }
+  }
+}
+
 pub spec fn is_whole_fare(items: [Item], leg: Leg) -> Bool {
   every number: Int, part: Part {
     refunded(items, number, part) == cents_paid(leg.booked, number, part)
