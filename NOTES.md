@@ -4,8 +4,6 @@
 SPEC.md is a short brief. These answers are ours, and the owner may want others.
 - **Are `R1`, `r1` and `R1 ` one receipt?** No. Ids and references are compared as they're spelled, so
   each is repaid, and `A1` and `A1 ` are two bookings. They could be trimmed and compared without case.
-- **Should a sailing have to state its cabin and vehicle?** It needn't, and one that leaves them out
-  refunds both fares in full. They could be required wherever they were booked.
 
 ## Rules that must always hold
 1. No part of my fare is refunded twice: I never get back more for it than I paid.
@@ -16,6 +14,7 @@ SPEC.md is a short brief. These answers are ours, and the owner may want others.
 5. My return is refunded as pointless only if the outward leg spoiled the trip and I didn't sail back.
 6. A receipt is never repaid twice, or for more than I spent or the policy allows.
 7. If the tables lack something that my award depends on, I get an error and not a guess.
+8. A cabin or vehicle is never refunded because someone forgot to say whether it was provided.
 
 ## Other rules
 - A booked crossing that no sailing replaced counts as canceled, even if the party got through.

@@ -45,7 +45,8 @@ pub fn owed(policy_json: [u8], party_json: [u8]) -> Amount {
 ```
 
 `assess` fails with `NotInPolicy` for a cause, cabin grade or road that the tables lack, and with
-`TooLarge` if an amount overflows. You can also build a `Party` or a `Policy` in code.
+`TooLarge` if an amount overflows. You can also build a `Party` or a `Policy` in code. There, a sailing
+says that the party had no cabin with `cabin_grade: some(none)`, and a plain `none` leaves the field out.
 
 ## The input
 
@@ -58,7 +59,7 @@ perhaps a `return` leg and `vouchers`. A leg has:
 | Field | What it holds |
 |-|-|
 | `booked` | The crossings as first promised. Each has ports, times and a `passage_fare`, and perhaps a `cabin` and a `vehicle_fare`. Fares are for the whole party. |
-| `traveled` | `{"sailed": [...]}`, the ships really taken. Each `replaces` booked crossings, counted from 1, and gives its `cabin_grade` and `carried_vehicle`. If those are left out, the party had no cabin and no vehicle aboard. |
+| `traveled` | `{"sailed": [...]}`, the ships really taken. Each `replaces` booked crossings, counted from 1. It has to give `cabin_grade` (`null` for no cabin) if any of those was booked with a cabin, and `carried_vehicle` (`true` or `false`) if any has a vehicle fare, even a fare of 0. Elsewhere they can be left out, which means no cabin and no vehicle aboard. |
 | | Or `"canceled"`: the line didn't get the party there, or offered a change that it refused. |
 | | Or `"unused"`: the party didn't take crossings that were there to take. |
 | `causes` | Names from the policy's `causes`. |
@@ -92,6 +93,8 @@ Proved of every award that `assess` returns:
 - **Fares.** The refunds of a crossing's passage, cabin or vehicle fare never add up to more than was
   paid for it. Each kind of refund is worth its share, by the table above, of what the earlier kinds
   left, to the nearest cent. A canceled leg is refunded in full unless that's excused.
+- **Fields that were left out.** None of a crossing's cabin or vehicle fare is refunded unless each ship
+  that replaced it said whether that was provided.
 - **Driving.** Extra driving is listed once, with its kilometers and at the policy's rate, unless it's
   worth nothing. None is listed on the return if an outward ship left the vehicle behind, and no ship
   carried it either way.
@@ -133,6 +136,6 @@ The proofs begin with a `Policy` and a `Party`, and end with the `Award`. These 
 - Reading the input and its time zones, the order of the items, which of several faults is reported,
   and the exit codes, by examples alone.
 
-Checked at run time: that times are in order, amounts aren't negative, and no receipt or voucher is
-listed twice. Reading such a party from JSON fails, and building one in code panics. The proofs rely on
-those checks.
+Checked at run time: that times are in order, amounts aren't negative, no sailing leaves out a cabin or
+vehicle that was booked, and no receipt or voucher is listed twice. Reading such a party from JSON
+fails, and building one in code panics. The proofs rely on those checks.

@@ -53,7 +53,10 @@ pub fn assess(policy: Policy, party: Party) -> Award {
   }
 
   // A cabin or vehicle is never refunded because a ship didn't say whether it was provided.
-  claim if succeeds { refunds.rest_on_no_omission(result.outward.items, party.outward) }
+  claim if succeeds {
+    refunds.rest_on_no_omission(result.outward.items, party.outward)
+  }
+
   claim if succeeds and result.return_leg is some(award) and party.return_leg is some(back) {
     refunds.rest_on_no_omission(award.items, back)
   }

@@ -32,7 +32,7 @@ pub data Sailing {
   departs: Moment,
   arrives: Moment,
 
-  // These two are none if they were left out.
+  // These two are none if they were left out, which a Leg allows only where they weren't booked.
   cabin_grade: Name?? = none,  // `some(none)`, or null in JSON, says that the party had no cabin.
   carried_vehicle: Bool? = none,
 } where departs < arrives, "must arrive after it departs"
@@ -70,11 +70,32 @@ pub data Leg is Json {
   traveled: Traveled,
   causes: List<Name> = [],
   receipts: List<Receipt> = [],
-} where replaces_only_booked(traveled, booked.size), "replaces a crossing that wasn't booked"
+}
+  where replaces_only_booked(traveled, booked.size), "replaces a crossing that wasn't booked",
+    says_if_provided(traveled, booked, :cabin),
+    "has a sailing with no cabin_grade, though a cabin was booked",
+    says_if_provided(traveled, booked, :vehicle),
+    "has a sailing with no carried_vehicle, though a vehicle was booked"
 
 fn replaces_only_booked(traveled: Traveled, crossing_count: Size) -> Bool {
   :sailed(sailings) = traveled else return true
   sailings.all(sailing => sailing.replaces.all(number => number <= crossing_count))
+}
+
+// Each ship has to say whether it provided what was booked, or that would be refunded as lost.
+fn says_if_provided(traveled: Traveled, booked: [Crossing], part: Part) -> Bool {
+  :sailed(sailings) = traveled else return true
+  sailings.all(sailing => sailing.replaces.all(number => {
+    booked.get(number - 1) is some(crossing) and not leaves_out(sailing, crossing, part)
+  }))
+}
+
+fn leaves_out(sailing: Sailing, crossing: Crossing, part: Part) -> Bool {
+  match part {
+    :passage => false
+    :cabin => crossing.cabin is not none and sailing.cabin_grade is none
+    :vehicle => crossing.vehicle_fare is not none and sailing.carried_vehicle is none
+  }
 }
 
 pub fn Crossing.fare(self, part: Part) -> Amount {

@@ -71,6 +71,23 @@ test "carried_vehicle can't be null" {
   expect refusal("[2]", `[2], "carried_vehicle": null`).contains("carried_vehicle")
 }
 
+test "a direct ship on the return has to account for all that was booked, even for free" {
+  (extra, field) = each(
+    (`"vehicle_fare": 80`, "carried_vehicle"),
+    (`"vehicle_fare": 0`, "carried_vehicle"),
+    (`"cabin": {"grade": "inside", "fare": 0}`, "cabin_grade"),
+  )
+
+  back = leg_json.replace("03-01", "03-02").replace(": 20", ": 20, {extra}")
+  direct = back.replace("[2]", `[2], "cabin_grade": null, "carried_vehicle": true`)
+  expect json.decode_strict<Party>(round_trip_json(direct)) succeeds
+  expect json.decode_strict<Party>(
+    round_trip_json(direct.replace("[1]", "[1, 2]"))
+  ) fails json.Error(e)
+    and e.path == "return"
+    and "{e}".contains(field)
+}
+
 type Field = cabin_grade | carried_vehicle
 
 test "a ship may leave a field out only where it wasn't booked, and it then means no" (

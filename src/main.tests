@@ -60,8 +60,9 @@ test "one bad party is named, and no award is printed" with scenarios {
 
 test "a cause or a grade that the policy lacks is named" with scenarios {
   foggy = party_json.replace(`"traveled"`, `"causes": ["fog"], "traveled"`)
-  slung =
-    party_json.replace(`"passage_fare"`, `"cabin": {"grade": "hammock", "fare": 5}, "passage_fare"`)
+  slung = party_json
+    .replace(`"passage_fare"`, `"cabin": {"grade": "hammock", "fare": 5}, "passage_fare"`)
+    .replace(`"replaces"`, `"cabin_grade": null, "replaces"`)
   with_tool(() => {
     expect run_command("policy -", input: "[{foggy}]")
       == refused("party A1: the policy doesn't list the cause fog")
