@@ -47,7 +47,9 @@ test "a return can't leave before the outward leg arrives, as booked or as trave
 
 test "a receipt can't be listed twice, even on different legs" {
   spent = `"receipts": [{"id": "r1", "expense": "meals", "amount": 9}], "traveled"`
-  trip = round_trip_json(leg_json.replace("03-01", "03-02")).replace(`"traveled"`, spent)
+  again = spent.replace("r1", each("r1", "r1 ", `\tR1`))
+  back = leg_json.replace("03-01", "03-02").replace(`"traveled"`, again)
+  trip = round_trip_json(back).replace(leg_json, leg_json.replace(`"traveled"`, spent))
   _ = json.decode_strict<Party>(trip) catch e {
     expect "{e}".contains("lists a receipt twice")
     return
@@ -64,7 +66,9 @@ fn party_with(vouchers: Str) -> Party {
 test "a voucher can't be listed twice" {
   voucher = `{"id": "v1", "amount": 9, "accepted": true}`
   expect party_with("{voucher}, {voucher.replace("v1", "v2")}").vouchers.size == 2
-  expect party_with("{voucher}, {voucher}") fails json.Error { .. }
+  again = voucher.replace("v1", each("v1", "V1"))
+  expect party_with("{voucher}, {again}") fails json.Error(e)
+    and "{e}".contains("lists a voucher twice")
 }
 
 test "carried_vehicle can't be null" {

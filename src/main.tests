@@ -150,3 +150,48 @@ test "a null cabin_grade says that the party had no cabin" with scenarios {
       == CommandResult { stdout: printed }
   })
 }
+
+// A party whose one crossing was canceled, with more fields for its leg.
+fn canceled(reference: Str, more: Str = "") -> Text {
+  (booked, _) = party_json.replace("A1", reference).cut_text(`"traveled"`)
+  booked + more + `"traveled": "canceled"}}`
+}
+
+test "a booking that's entered again in another spelling is refused" with scenarios {
+  parties = [canceled("DC-2207"), canceled("B2"), canceled("dc-2207 ")].join(", ")
+  with_tool(() => {
+    expect run_command("policy -", input: "[{parties}]")
+      == refused("party dc-2207 : it's listed twice")
+  })
+}
+
+test "a space inside keeps ids apart, and two parties may use one receipt id" with scenarios {
+  first = `{"id": "r 1", "expense": "meals", "amount": 9}`
+  second = `{"id": "R1", "expense": "meals", "amount": 6}`
+  parties = [
+    canceled("ab 1", `"receipts": [` + "{first}, {second}], "),
+    canceled("AB1", `"receipts": [` + "{second}], "),
+  ].join(", ")
+  printed = """
+    Party ab 1
+      Outward: not completed
+        Canceled: crossing 1, passage fare              100.00
+        Meals: receipt r 1                                9.00
+        Meals: receipt R1                                 6.00
+      Total                                             115.00
+      Less vouchers accepted                              0.00
+      Payable                                           115.00
+
+    Party AB1
+      Outward: not completed
+        Canceled: crossing 1, passage fare              100.00
+        Meals: receipt R1                                 6.00
+      Total                                             106.00
+      Less vouchers accepted                              0.00
+      Payable                                           106.00
+
+    """
+  with_tool(() => {
+    expect run_command("policy -", input: "[{parties}]") == CommandResult { stdout: printed }
+  })
+}
