@@ -7,7 +7,7 @@ import ./item {
   Item, Kind, follow_excuses, has_kind, on_driving, on_receipts, paid_in_all, refunds_no_fare,
   stay_apart, times_listed,
 }
-import ./journey { Leg, Name, Party, Travelers }
+import ./journey { Leg, Name, Party, Travelers, id_key }
 import ./money { Amount, TooLarge, fits }
 import ./pointless { Verdict }
 import ./policy { NotInPolicy, Policy }
@@ -112,7 +112,8 @@ pub fn assess(policy: Policy, party: Party) -> Award {
     )
   }
 
-  // No receipt is repaid twice, even on different legs, or beyond the most that the policy allows.
+  // No receipt is repaid twice, even on different legs or in another spelling, or beyond the most
+  // that the policy allows.
   claim if succeeds {
     every id: Name {
       on_return = if result.return_leg is some(award) { times_listed(award.items, id) } else { 0 }
@@ -215,6 +216,9 @@ pub fn assess(policy: Policy, party: Party) -> Award {
       and result.vouchers_accepted.units == accepted
       and result.payable.units == max(awarded - accepted, 0)
   }
+
+  // No voucher is among those twice, however it's spelled.
+  claim every id: Name { party.vouchers.count(voucher => id_key(voucher.id) == id_key(id)) <= 1 }
 
   prove every id: Name { party.times_claimed(id) <= 1 } by { journey.claimed_once(party, id) }
   excused = policy.excused_kinds(party.outward.causes)
@@ -423,5 +427,5 @@ pub fn assess_all(policy: Policy, parties: [Party]) -> List<Award> {
 
 spec fn is_repeat(parties: [Party], at: Int) -> Bool {
   0 <= at < parties.size
-    and any earlier in parties[..at] { earlier.reference == parties[at].reference }
+    and any earlier in parties[..at] { id_key(earlier.reference) == id_key(parties[at].reference) }
 }

@@ -1,6 +1,6 @@
 // One line of an award.
 import json { Json }
-import ./journey { CrossingNumber, Name, Part }
+import ./journey { CrossingNumber, Name, Part, id_key }
 import ./money { Amount }
 
 // The kinds of compensation. Those that refund a fare take their shares of it in this order.
@@ -61,7 +61,7 @@ pub spec fn on_driving(items: [Item]) -> [Item] { items.filter(item => item.abou
 pub spec fn on_receipts(items: [Item]) -> [Item] { items.filter(item => item.about is :receipt(_)) }
 
 pub spec fn times_listed(items: [Item], id: Name) -> Int {
-  items.count(item => item.about is :receipt(listed) and listed == id)
+  items.count(item => item.about is :receipt(listed) and id_key(listed) == id_key(id))
 }
 
 // The cents that the items of one kind are worth, whether or not they're paid.

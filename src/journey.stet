@@ -5,6 +5,11 @@ import ./money { Amount }
 
 pub type Name = Text where not it.is_blank(), "can't be blank"
 
+const id_padding = ascii_set(" \t")
+
+// Two references, receipt ids or voucher ids are the same if they have the same key.
+pub fn id_key(id: Name) -> Text { id.trim_chars(id_padding).lower_ascii() }
+
 // A booked crossing's position in its leg, counting from 1.
 pub type CrossingNumber = Int where it >= 1
 
@@ -144,7 +149,7 @@ fn receipt_ids(outward: Leg, return_leg: Leg?) -> List<Name> {
 fn are_distinct(ids: [Name]) -> Bool { Set.of(ids).size == ids.size }
 
 pub spec fn Leg.times_claimed(self, id: Name) -> Int {
-  @receipts.count(receipt => receipt.id == id)
+  @receipts.count(receipt => id_key(receipt.id) == id_key(id))
 }
 
 pub spec fn Party.times_claimed(self, id: Name) -> Int {

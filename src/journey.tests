@@ -1,5 +1,6 @@
 // A leg that can't have happened is refused as it's read.
-import ./compensation { assess }
+import ./compensation { Refusal, assess, assess_all }
+import ./samples { dover_calais, one_way, sample_policy }
 import ./worlds { World }
 
 const leg_json = `
@@ -124,5 +125,60 @@ test "a ship may leave a field out only where it wasn't booked, and it then mean
   } else {
     expect assess(world.policy(), json.decode_strict<Party>(entered.json()))
       == assess(world.policy(), said_no.party())
+  }
+}
+
+// Pieces of an id that could be typed for each other.
+table Slip       | one: Str | other: Str {
+  first_letter   | "a"      | "A"
+  last_letter    | "z"      | "Z"
+  below_letters  | "`"      | "@"
+  above_letters  | "\{"     | "["
+  accent         | "é"      | "É"
+  space          | " "      | ""
+  tab            | "\t"     | ""
+  space_or_tab   | " "      | "\t"
+  line_break     | "\n"     | ""
+  no_break_space | "\u{a0}" | ""
+}
+
+type Slips = List<(Slip, Bool)> where it.size <= 2
+
+fn spelled(slips: Slips, is_retyped: Bool) -> Text {
+  slips
+    .map(((slip, is_made)) => if is_made and is_retyped { slip.other } else { slip.one })
+    .join("")
+}
+
+// The owner's rule, a byte at a time. It doesn't use `id_key`.
+fn model_id(id: Str) -> List<u8> {
+  var bytes = copy id.bytes
+  while bytes.first() is some(' ' | '\t') { _ = bytes.remove(0) }
+  while bytes.last() is some(' ' | '\t') { _ = bytes.pop() }
+  bytes.map(byte => if byte is 'a'..='z' { byte - 32 } else { byte })
+}
+
+test "two ids are refused as a repeat exactly when they're the same, and are kept as entered" (
+  before: Slips,
+  after: Slips,
+) {
+  first: Name = "{spelled(before, false)}7{spelled(after, false)}"
+  second: Name = "{spelled(before, true)}7{spelled(after, true)}"
+  leg = Leg { booked: [dover_calais()], traveled: :canceled }
+  parties = [first, second].map(reference => Party { ..one_way(leg), reference })
+
+  receipts = ["#1", "#2"].map(id => Receipt { id, expense: :meals, amount: 9 })
+  vouchers = ["#1", "#2"].map(id => Voucher { id, amount: 9, accepted: true })
+  party = each(one_way(Leg { ..leg, receipts }), Party { ..one_way(leg), vouchers })
+  entered =
+    json.encode(party).replace(`"#1"`, json.quote(first)).replace(`"#2"`, json.quote(second))
+
+  if model_id(first) == model_id(second) {
+    expect assess_all(sample_policy(), parties) fails Refusal(refusal)
+      and refusal == Refusal { reference: second, reason: :listed_twice }
+    expect json.decode_strict<Party>(entered) fails json.Error(e) and "{e}".contains("twice")
+  } else {
+    expect assess_all(sample_policy(), parties).map(award => award.reference) == [first, second]
+    expect json.encode(json.decode_strict<Party>(entered)) == entered
   }
 }

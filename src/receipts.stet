@@ -4,7 +4,7 @@ part rules/receipts, proofs/receipts
 import ./item {
   Item, Kind, follow_excuses, has_kind, paid_for, paid_in_all, refunds_no_fare, times_listed,
 }
-import ./journey { Expense, Leg, Name, Receipt, Travelers }
+import ./journey { Expense, Leg, Name, Receipt, Travelers, id_key }
 import ./money { Amount, fits }
 import ./policy { Allowance, Policy }
 
@@ -73,7 +73,7 @@ fn repay(receipts: [Receipt], kind: Kind, limit: Amount?, excused: [Kind]) -> Li
 
   claim share_limit(result, receipts, limit?.units)
   claim every id: Name {
-    times_listed(result, id) == receipts.count(receipt => receipt.id == id)
+    times_listed(result, id) == receipts.count(receipt => id_key(receipt.id) == id_key(id))
   }
 
   // Each receipt has one item, for no more than was spent, and together they keep to the limit.
@@ -144,7 +144,7 @@ pub fn repay_leg(
 
     invariant every id: Name {
       times_listed(items, id)
-        == leg.receipts.count(receipt => Int(receipt.expense) < done and receipt.id == id)
+        == leg.receipts.count(receipt => Int(receipt.expense) < done and id_key(receipt.id) == id_key(id))
     }
 
     invariant every each: Expense {
