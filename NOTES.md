@@ -1,9 +1,7 @@
 # Notes
 
 ## Open questions about the spec
-SPEC.md is a short brief. These answers are ours, and the owner may want others.
-- **Are `R1`, `r1` and `R1 ` one receipt?** No. Ids and references are compared as they're spelled, so
-  each is repaid, and `A1` and `A1 ` are two bookings. They could be trimmed and compared without case.
+None.
 
 ## Rules that must always hold
 1. No part of my fare is refunded twice: I never get back more for it than I paid.
@@ -15,6 +13,8 @@ SPEC.md is a short brief. These answers are ours, and the owner may want others.
 6. A receipt is never repaid twice, or for more than I spent or the policy allows.
 7. If the tables lack something that my award depends on, I get an error and not a guess.
 8. A cabin or vehicle is never refunded because someone forgot to say whether it was provided.
+9. One run never pays a booking twice, or counts a party's receipt or voucher twice, in any of the
+   spellings that count as the same.
 
 ## Other rules
 - A booked crossing that no sailing replaced counts as canceled, even if the party got through.
@@ -59,7 +59,8 @@ SPEC.md is a short brief. These answers are ours, and the owner may want others.
   gets none.
 - Transport is covered for one day, whatever the delay, if a ship left the party's vehicle behind or
   the party had a new road to cover without one.
-- A receipt's id has to be unique within its party. Two parties may use one id, to split a bill.
+- Two parties may use one receipt id, to split a bill. A party can't list a voucher twice even if it
+  didn't accept it.
 - A party's whole journey is assessed each time. Money that the line has already paid is entered as an
   accepted voucher.
 - An accepted voucher counts at face value against the whole award, whatever it was given for.

@@ -65,6 +65,10 @@ perhaps a `return` leg and `vouchers`. A leg has:
 | `causes` | Names from the policy's `causes`. |
 | `receipts` | What was spent on `meals`, `lodging` or `transport`. |
 
+A booking can't be listed twice in a run, nor a receipt or a voucher twice in a party. Two references or
+ids are the same if they differ only in the case of the letters A to Z, or in spaces or tabs at either
+end. Any other difference keeps them apart, and they're printed as they were entered.
+
 **The policy** (src/policy.stet) sets each kind of compensation. Its `causes` lists, for each cause,
 the kinds that it excuses.
 
@@ -114,6 +118,7 @@ Proved of every award that `assess` returns:
   excused. Nothing else is refunded as pointless, and nothing is unless the outward leg was canceled
   or got there later than promised.
 - **The total** is the sum of the items. What's payable is that less the accepted vouchers, or else 0.
+  No voucher is counted twice.
 
 Proved of refusals:
 - `assess` gives no award if the tables lack a cause, grade or road that the journey takes (NOTES.md
@@ -133,6 +138,8 @@ The proofs begin with a `Policy` and a `Party`, and end with the `Award`. These 
   separate model.
 - That crossing_award.stet passes its calls on unchanged, on generated journeys.
 - That the statements and the JSON say what the award does, by examples and on generated journeys.
+- Which spellings of a reference or an id are the same. The code and the proofs that nothing counts
+  twice both ask `id_key`, and generated spellings compare that with the rule above.
 - Reading the input and its time zones, the order of the items, which of several faults is reported,
   and the exit codes, by examples alone.
 

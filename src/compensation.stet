@@ -217,9 +217,6 @@ pub fn assess(policy: Policy, party: Party) -> Award {
       and result.payable.units == max(awarded - accepted, 0)
   }
 
-  // No voucher is among those twice, however it's spelled.
-  claim every id: Name { party.vouchers.count(voucher => id_key(voucher.id) == id_key(id)) <= 1 }
-
   prove every id: Name { party.times_claimed(id) <= 1 } by { journey.claimed_once(party, id) }
   excused = policy.excused_kinds(party.outward.causes)
   outward = assess_leg(
@@ -354,7 +351,11 @@ fn pay_driving(policy: Policy, leg: Leg, is_stranded: Bool, excused: [Kind]) -> 
 
 spec fn LegAward.cents(self) -> Int { @items.sum(item => item.amount.units) }
 
-fn total_of(award: LegAward) -> Amount { money.total(award.items.map(item => item.amount)) }
+fn total_of(award: LegAward) -> Amount {
+  claim if succeeds { result.units == award.cents() }
+
+  money.total(award.items.map(item => item.amount))
+}
 
 // Why `assess_all` gave no awards.
 pub data Refusal { reference: Name, reason: Reason }
@@ -398,8 +399,8 @@ pub fn assess_all(policy: Policy, parties: [Party]) -> List<Award> {
   var awards = List<Award>(), seen = Set<Text>()
   for done, party in parties {
     invariant awards.size == done
-    invariant every name: Text {
-      seen.has(name) == any earlier in parties[..done] { earlier.reference == name }
+    invariant every key: Text {
+      seen.has(key) == any earlier in parties[..done] { id_key(earlier.reference) == key }
     }
 
     invariant every at in 0..done {
@@ -409,8 +410,9 @@ pub fn assess_all(policy: Policy, parties: [Party]) -> List<Award> {
     }
 
     reference = party.reference
-    if seen.has(reference) { fail Refusal { reference, reason: :listed_twice } }
-    seen.add(reference)
+    key = id_key(reference)
+    if seen.has(key) { fail Refusal { reference, reason: :listed_twice } }
+    seen.add(key)
 
     award = assess(policy, party) catch e {
       fail match e {

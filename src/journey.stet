@@ -146,7 +146,7 @@ fn receipt_ids(outward: Leg, return_leg: Leg?) -> List<Name> {
   if return_leg is some(back) { ids + back.receipts.map(receipt => receipt.id) } else { ids }
 }
 
-fn are_distinct(ids: [Name]) -> Bool { Set.of(ids).size == ids.size }
+fn are_distinct(ids: [Name]) -> Bool { Set.of(ids.map(id_key)).size == ids.size }
 
 pub spec fn Leg.times_claimed(self, id: Name) -> Int {
   @receipts.count(receipt => id_key(receipt.id) == id_key(id))
@@ -160,9 +160,19 @@ pub spec fn Party.times_claimed(self, id: Name) -> Int {
 pub proof fn claimed_once(party: Party, id: Name) {
   claim party.times_claimed(id) <= 1
 
-  spec ids = receipt_ids(party.outward, party.return_leg)
-  prove ids.all_distinct(each => each)
-  prove ids.count_of(id) <= 1
+  spec keys = receipt_ids(party.outward, party.return_leg).map(id_key)
+  prove keys.all_distinct(each => each)
+  prove keys.count_of(id_key(id)) <= 1
+}
+
+// `assess` takes off each accepted voucher in the list, so none may be in it twice, however
+// spelled.
+pub proof fn offered_once(party: Party, id: Name) {
+  claim party.vouchers.count(voucher => id_key(voucher.id) == id_key(id)) <= 1
+
+  spec keys = party.vouchers.map(voucher => voucher.id).map(id_key)
+  prove keys.all_distinct(each => each)
+  prove keys.count_of(id_key(id)) <= 1
 }
 
 // The two legs differ in nothing but their causes.

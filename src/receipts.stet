@@ -143,8 +143,7 @@ pub fn repay_leg(
     invariant paid_in_all(items) <= spent_on_first(leg.receipts, done)
 
     invariant every id: Name {
-      times_listed(items, id)
-        == leg.receipts.count(receipt => Int(receipt.expense) < done and id_key(receipt.id) == id_key(id))
+      times_listed(items, id) == claimed_on_first(leg.receipts, done, id)
     }
 
     invariant every each: Expense {

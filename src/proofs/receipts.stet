@@ -11,10 +11,22 @@ spec fn spent_on_first(receipts: [Receipt], kinds: Int) -> Int {
   receipts.sum(receipt => if Int(receipt.expense) < kinds { receipt.amount.units } else { 0 })
 }
 
+// How many receipts for the first few kinds of expense have this id.
+spec fn claimed_on_first(receipts: [Receipt], kinds: Int, id: Name) -> Int {
+  receipts.count(receipt => Int(receipt.expense) < kinds and id_key(receipt.id) == id_key(id))
+}
+
 proof fn one_more_expense(receipts: [Receipt], expense: Expense) {
   claim spent_on_first(receipts, Int(expense) + 1)
     == spent_on_first(receipts, Int(expense))
       + spent(receipts.filter(receipt => receipt.expense == expense))
+  claim every id: Name {
+    claimed_on_first(receipts, Int(expense) + 1, id)
+      == claimed_on_first(receipts, Int(expense), id)
+        + receipts
+          .filter(receipt => receipt.expense == expense)
+          .count(receipt => id_key(receipt.id) == id_key(id))
+  }
 }
 
 // The limit is the one that's due, or a lower one that still covers all the receipts.
