@@ -1,7 +1,10 @@
 # Notes
 
 ## Open questions about the spec
-None.
+- **Should a sailing that lacks a field be reported along with the other refused parties?** It isn't.
+  Like a receipt or voucher that's listed twice, it makes the input unreadable as parties, so the command
+  stops there, and shows the party by its position, from 0, as in `[2].return`. Reporting it with the
+  others would give `assess` and `Refusal` a new kind of failure, which their callers would have to handle.
 
 ## Rules that must always hold
 1. No part of my fare is refunded twice: I never get back more for it than I paid.
@@ -15,6 +18,7 @@ None.
 8. A cabin or vehicle is never refunded because someone forgot to say whether it was provided.
 9. One run never pays a booking twice, or counts a party's receipt or voucher twice, in any of the
    spellings that count as the same.
+10. Once the input has been read, every party that's refused is named, and no other.
 
 ## Other rules
 - A booked crossing that no sailing replaced counts as canceled, even if the party got through.
@@ -59,6 +63,8 @@ None.
   gets none.
 - Transport is covered for one day, whatever the delay, if a ship left the party's vehicle behind or
   the party had a new road to cover without one.
+- A reference is reported at each repeat, whatever else is wrong with that party, and even if the first
+  party with it was refused.
 - Two parties may use one receipt id, to split a bill. A party can't list a voucher twice even if it
   didn't accept it.
 - A party's whole journey is assessed each time. Money that the line has already paid is entered as an

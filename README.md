@@ -27,10 +27,13 @@ That prints [examples/statements.txt](examples/statements.txt), which begins:
 the input is refused, and then prints no award at all, with 2 for a wrong command line or a file that
 can't be read, and with 3 if the awards couldn't all be written.
 
+Each party that's refused gets one line on standard error, in the file's order, with the first of its
+faults. Input that can't be read as parties stops at its first fault, and says where that is.
+
 ## The library
 
-`assess(policy, party)` returns one `Award`, and `assess_all` does that for a list. Neither reads a
-file or a clock. Another project adds this folder with `stet add DIR ferry/crossing_award`, and gets
+`assess(policy, party)` returns one `Award`, and `assess_all` does that for a list, or fails at the first
+party that it refuses. Neither reads a file or a clock. Another project adds this folder with `stet add DIR ferry/crossing_award`, and gets
 the names in [crossing_award.stet](crossing_award.stet):
 
 ```stet
@@ -90,8 +93,8 @@ booking across runs either: no history is kept, so a booking that's in two runs 
 
 ## What's proved, and what's tested
 
-The main claims are on `assess` and `assess_all` in src/compensation.stet, and in src/excuses.stet. The
-terms that they use are defined apart from the code, most of them in src/rules/.
+The main claims are on `assess`, `assess_all` and `refusals` in src/compensation.stet, and in
+src/excuses.stet. The terms that they use are defined apart from the code, most of them in src/rules/.
 
 Proved of every award that `assess` returns:
 - **Fares.** The refunds of a crossing's passage, cabin or vehicle fare never add up to more than was
@@ -128,6 +131,8 @@ Proved of refusals:
 - `assess_all` returns one award for each party, in order, and each is the one that `assess` gives. It
   fails only if a reference is listed twice or `assess` fails, and then names that party and reason.
   It never accepts a reference twice.
+- The command's list of refusals has a party exactly if it repeats an earlier reference or `assess`
+  fails for it, and gives that reason. The command prints awards only if `assess_all` has succeeded.
 
 It's also proved that no index, sum or range check in the project's own code can panic, whatever the
 command is given.
@@ -137,6 +142,7 @@ The proofs begin with a `Policy` and a `Party`, and end with the `Award`. These 
   ran as booked earns nothing. Generated journeys test those, and compare each item and error with a
   separate model.
 - That crossing_award.stet passes its calls on unchanged, on generated journeys.
+- That the command prints each refusal on its list, as one line, by examples and on generated lists.
 - That the statements and the JSON say what the award does, by examples and on generated journeys.
 - Which spellings of a reference or an id are the same. The code and the proofs that nothing counts
   twice both ask `id_key`, and generated spellings compare that with the rule above.

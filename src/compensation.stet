@@ -409,25 +409,70 @@ pub fn assess_all(policy: Policy, parties: [Party]) -> List<Award> {
         and not is_repeat(parties, at)
     }
 
-    reference = party.reference
-    key = id_key(reference)
-    if seen.has(key) { fail Refusal { reference, reason: :listed_twice } }
-    seen.add(key)
-
-    award = assess(policy, party) catch e {
-      fail match e {
-        NotInPolicy(missing) => Refusal { reference, reason: :not_in_policy(missing) }
-        TooLarge(_) => Refusal { reference, reason: :too_large }
-      }
-    }
-
-    awards.push(award)
+    awards.push(assess_next(policy, party, edit seen))
   }
 
   awards
 }
 
+// Returns each party's refusal, in order, or none for a party that has no fault. `assess_all` stops
+// at the first of these.
+pub fn refusals(policy: Policy, parties: [Party]) -> List<Refusal?> {
+  claim result.size == parties.size
+  claim every at, party in parties {
+    is_fault_of(result[at], policy, party, is_repeat(parties, at))
+  }
+
+  var found = List<Refusal?>(), seen = Set<Text>()
+  for done, party in parties {
+    invariant found.size == done
+    invariant every key: Text {
+      seen.has(key) == any earlier in parties[..done] { id_key(earlier.reference) == key }
+    }
+
+    invariant every at in 0..done {
+      is_fault_of(found[at], policy, parties[at], is_repeat(parties, at))
+    }
+
+    _ = assess_next(policy, party, edit seen) catch refusal {
+      found.push(refusal)
+      continue
+    }
+
+    found.push(none)
+  }
+
+  found
+}
+
+// `seen` has the keys of the earlier references. This party's is added even if it's refused.
+fn assess_next(policy: Policy, party: Party, edit seen: Set<Text>) -> Award {
+  reference = party.reference
+  key = id_key(reference)
+  if seen.has(key) { fail Refusal { reference, reason: :listed_twice } }
+  seen.add(key)
+
+  assess(policy, party) catch e {
+    fail match e {
+      NotInPolicy(missing) => Refusal { reference, reason: :not_in_policy(missing) }
+      TooLarge(_) => Refusal { reference, reason: :too_large }
+    }
+  }
+}
+
 spec fn is_repeat(parties: [Party], at: Int) -> Bool {
   0 <= at < parties.size
     and any earlier in parties[..at] { id_key(earlier.reference) == id_key(parties[at].reference) }
+}
+
+// A party is refused as a repeat if it's one, or else for what `assess` says of it.
+spec fn is_fault_of(found: Refusal?, policy: Policy, party: Party, is_repeated: Bool) -> Bool {
+  refusal = found else return not is_repeated and assess(policy, party) succeeds
+  refusal.reference == party.reference
+    and (refusal.reason is :listed_twice) == is_repeated
+    and match refusal.reason {
+      :listed_twice => true
+      :not_in_policy(missing) => assess(policy, party) fails NotInPolicy(entry) and entry == missing
+      :too_large => assess(policy, party) fails TooLarge(_)
+    }
 }

@@ -27,23 +27,31 @@ table Failure | exit_code: u8 {
   output_lost | 3
 }
 
-data Stop { failure: Failure, message: Text }
+// Each message is one line on standard error.
+data Stop { failure: Failure, messages: List<Text> }
 
 // Reads standard input if there's no path. A misspelled field is refused, since it could cost a
 // party its refund.
 fn read_json<T: Json + Owned>(path: Path?, what: Str) -> T {
   source = io.reader_or_stdin(path).read_all() catch e {
-    fail Stop { failure: :unreadable, message: "{e}" }
+    fail Stop { failure: :unreadable, messages: ["{e}"] }
   }
 
-  json.decode_strict<T>(source) catch e { fail Stop { failure: :refused, message: "{what}: {e}" } }
+  json.decode_strict<T>(source) catch e {
+    fail Stop { failure: :refused, messages: ["{what}: {e}"] }
+  }
 }
 
 fn run(options: Options) {
+  // No award is printed if any party is refused, so that a corrected run can't pay anyone again.
+  claim before io.write_stdout(_) { compensation.assess_all returned _ }
+
   tables = read_json<Policy>(options.policy.path(), "policy")
   parties = read_json<List<Party>>(options.parties.path(), "parties")
-  awards = compensation.assess_all(tables, parties) catch e {
-    fail Stop { failure: :refused, message: "{e}" }
+  awards = compensation.assess_all(tables, parties) catch _ {
+    refusals = compensation.refusals(tables, parties)
+    messages = refusals.filter_map(found => found.map(refusal => Text("{refusal}")))
+    fail Stop { failure: :refused, messages }
   }
 
   output = if options.as_json {
@@ -53,14 +61,15 @@ fn run(options: Options) {
   }
 
   io.write_stdout(output) catch e {
-    fail Stop { failure: :output_lost, message: "the output is incomplete: {e}" }
+    fail Stop { failure: :output_lost, messages: ["the output is incomplete: {e}"] }
   }
 }
 
 fn main() -> u8 {
   options = cli.read<Options>("crossing-award") catch e { return cli.report(e) }
   run(options) catch stop {
-    return io.report(stop.failure.exit_code, "crossing-award: {system.unquoted_line(stop.message)}")
+    for message in stop.messages { Log.line("crossing-award: {system.unquoted_line(message)}") }
+    return stop.failure.exit_code
   }
 
   0

@@ -195,3 +195,68 @@ test "a space inside keeps ids apart, and two parties may use one receipt id" wi
     expect run_command("policy -", input: "[{parties}]") == CommandResult { stdout: printed }
   })
 }
+
+fn blaming(reference: Str, causes: [Text]) -> Text {
+  canceled(reference, `"causes": ` + "{json.encode(causes)}, ")
+}
+
+test "every refused party is named, in order, with the first of its faults" with scenarios {
+  parties = [
+    blaming("A1", ["fog", "ice"]),
+    canceled("B2"),
+    blaming("C3", ["ice"]),
+    canceled("a1"),
+    blaming("A1", ["ice"]),
+    blaming(`D\n4`, ["fog"]),
+  ].join(", ")
+  stderr = """
+    crossing-award: party A1: the policy doesn't list the cause fog
+    crossing-award: party C3: the policy doesn't list the cause ice
+    crossing-award: party a1: it's listed twice
+    crossing-award: party A1: it's listed twice
+    crossing-award: party D\\x0a4: the policy doesn't list the cause fog
+
+    """
+  with_tool(() => {
+    expect run_command(each("policy -", "--json policy -"), input: "[{parties}]")
+      == CommandResult { exit_code: 1, stderr }
+  })
+}
+
+test "input that can't be read as parties stops at its first fault" with scenarios {
+  parties = [blaming("B2", ["fog"]), with_cabin_and_car(""), with_cabin_and_car("")].join(", ")
+  with_tool(() => {
+    expect run_command("policy -", input: "[{parties}]")
+      == refused(`parties: "[1].outward": ` + no_cabin_grade)
+  })
+}
+
+type Booking = a | b | c
+
+table Slip | field: Str            | reason: Str? {
+  no_slip  | ""                    | none
+  fog      | `"causes": ["fog"], ` | "the policy doesn't list the cause fog"
+  ice      | `"causes": ["ice"], ` | "the policy doesn't list the cause ice"
+}
+
+type Batch = List<(Booking, Bool, Slip)> where it.size <= 6
+
+test "the parties that are refused are named, and no other" (batch: Batch) with scenarios {
+  var parties = List<Text>(), stderr = ""
+  for at, (booking, is_retyped, slip) in batch {
+    reference = if is_retyped { " {booking.name.upper_ascii()}" } else { Text(booking.name) }
+    parties.push(canceled(reference, slip.field))
+    is_repeat = batch[..at].any(earlier => earlier.0 == booking)
+    reason = (if is_repeat { some("it's listed twice") } else { slip.reason }) else continue
+    stderr.add("crossing-award: party {reference}: {reason}\n")
+  }
+
+  with_tool(() => {
+    run = run_command("policy -", input: "[{parties.join(", ")}]")
+    if stderr.is_empty() {
+      expect run.exit_code == 0 and run.stderr == "" and run.stdout.count("Payable") == batch.size
+    } else {
+      expect run == CommandResult { exit_code: 1, stderr }
+    }
+  })
+}

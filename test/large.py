@@ -46,8 +46,25 @@ def payable(parties):
     return [award["payable"] for award in json.loads(output, parse_float=decimal.Decimal)]
 
 
+def refusals(parties):
+    run = subprocess.run(
+        [os.environ["PROGRAM"], "policy", "-"],
+        input=json.dumps(parties).encode(), capture_output=True, timeout=120,
+    )
+    assert (run.returncode, run.stdout) == (1, b"")
+    return run.stderr.decode().splitlines()
+
+
 with open("policy", "w") as file:
     json.dump(POLICY, file)
 
 assert payable([party(f"p{n}", 2, 2) for n in range(50_000)]) == [2 * 25 + 40 - 5] * 50_000
 assert payable([party("tour", 3_000, 100_000)]) == [3_000 * 25 + 40 - 5]
+
+# Every party is foggy, and the second half repeats one reference. No line may be lost or merged.
+foggy = party("p", 1, 0)
+foggy["outward"]["causes"] = ["fog"]
+references = [f"p{n}" for n in range(25_000)] + ["P0"] * 25_000
+assert refusals([foggy | {"reference": reference} for reference in references]) == [
+    f"crossing-award: party p{n}: the policy doesn't list the cause fog" for n in range(25_000)
+] + ["crossing-award: party P0: it's listed twice"] * 25_000
