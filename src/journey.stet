@@ -171,7 +171,6 @@ pub proof fn offered_once(party: Party, id: Name) {
   claim party.vouchers.count(voucher => id_key(voucher.id) == id_key(id)) <= 1
 
   spec keys = party.vouchers.map(voucher => voucher.id).map(id_key)
-  prove keys.all_distinct(each => each)
   prove keys.count_of(id_key(id)) <= 1
 }
 

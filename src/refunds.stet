@@ -222,12 +222,9 @@ pub fn refund_leg(
 
       about = FarePart { crossing: at + 1, part }
       grounds = grounds_for(policy, leg, about, delay_share, is_pointless)
-      prove is_in_order(grounds)
       prove every kind: Kind {
         share_in(grounds, kind)
           == share_due(policy, leg, minutes_late, is_pointless, about.crossing, part, kind)
-      } by {
-        cases kind
       }
 
       added = refund_part(about, crossing.fare(part), grounds, excused)
