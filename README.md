@@ -33,8 +33,9 @@ faults. Input that can't be read as parties stops at its first fault, and says w
 ## The library
 
 `assess(policy, party)` returns one `Award`, and `assess_all` does that for a list, or fails at the first
-party that it refuses. Neither reads a file or a clock. Another project adds this folder with `stet add DIR ferry/crossing_award`, and gets
-the names in [crossing_award.stet](crossing_award.stet):
+party that it refuses. Neither reads a file or a clock. Another project adds this folder with
+`stet add DIR ferry/crossing_award`, and gets the names in
+[crossing_award.stet](crossing_award.stet):
 
 ```stet
 import json
@@ -86,7 +87,7 @@ the kinds that it excuses.
 | `meals`, `lodging`, `transport` | Receipts, up to a limit for each traveler and day | the same names |
 
 The first five refund the fare, in that order, and each takes its share of what the earlier ones left.
-[NOTES.md](NOTES.md) has the finer rules.
+[NOTES.md](NOTES.md) has the finer rules, and any open question.
 
 Nothing checks a receipt across parties, so two parties can each claim all of one. Nothing checks a
 booking across runs either: no history is kept, so a booking that's in two runs is awarded in both.

@@ -45,6 +45,7 @@ fn read_json<T: Json + Owned>(path: Path?, what: Str) -> T {
 fn run(options: Options) {
   // No award is printed if any party is refused, so that a corrected run can't pay anyone again.
   claim before io.write_stdout(_) { compensation.assess_all returned _ }
+  claim never uses Stdout except [io.write_stdout]
 
   tables = read_json<Policy>(options.policy.path(), "policy")
   parties = read_json<List<Party>>(options.parties.path(), "parties")
