@@ -1,10 +1,10 @@
 # Notes
 
 ## Open questions about the spec
-- **Should a sailing that lacks a field be reported along with the other refused parties?** It isn't.
-  Like a receipt or voucher that's listed twice, it makes the input unreadable as parties, so the command
-  stops there, and shows the party by its position, from 0, as in `[2].return`. Reporting it with the
-  others would give `assess` and `Refusal` a new kind of failure, which their callers would have to handle.
+- **Should a canceled outward leg's `waited_until` be refused if it's after the return sailed?** It
+  isn't. Each leg's nights are judged by its own ships, so the outward leg can then be repaid for a night
+  that the party spent aboard the return's ship, and the return's wait is cut short or gone. Nothing but
+  `max_days` limits what a `waited_until` that's mistyped as later can cover.
 
 ## Rules that must always hold
 1. No part of my fare is refunded twice: I never get back more for it than I paid.
@@ -19,6 +19,10 @@
 9. One run never pays a booking twice, or counts a party's receipt or voucher twice, in any of the
    spellings that count as the same.
 10. Once the input has been read, every party that's refused is named, and no other.
+11. With `by_date`, I never get more than one day's allowance of meals or of lodging for one date,
+    whichever legs list the receipts.
+12. With `by_date`, no meal or night is repaid for a date that isn't covered.
+13. Writing my journey's times with other offsets changes no award.
 
 ## Other rules
 - A booked crossing that no sailing replaced counts as canceled, even if the party got through.
@@ -58,9 +62,25 @@
   road from the last landing and each new road that was driven, and if there was new driving, each
   road that the party was spared from driving. That holds even if the item is excused or pays nothing,
   as for a canceled cabin, a cabin of the booked grade, or driving at a rate of 0.
-- An allowance is for one leg, and its receipts use it up in the order that they're listed. A canceled
-  leg gets the allowance's `max_days`, even a return whose party never left home, and an unused leg
-  gets none.
+- Without `by_date`, and always for transport, an allowance is for one leg, and its receipts use it up
+  in the order that they're listed. A canceled leg gets the allowance's `max_days`, even a return whose
+  party never left home, and an unused leg gets none.
+- With `by_date`, a receipt is judged by the wait of the leg that lists it. Time ashore isn't added up
+  across the legs, and isn't rounded to minutes. A canceled leg's booked stops don't count as waiting
+  ashore either.
+- A canceled outward leg with no `waited_until` has no wait, so it doesn't put off the return's.
+- A covered date takes one of the leg's `max_days` even if its receipts are for 0.00, or the outward
+  leg used up its allowance.
+- A receipt that's repaid in full shows no reason, even if it's for a date that isn't covered, as when
+  it's for 0.00. An unused leg's hotel is `outside_wait`, and its meals are `not_covered`.
+- A cause that excuses the outward leg's meals or lodging leaves that date's allowance to the return,
+  which may then get more than it would have.
+- A missing `date` or `waited_until` is reported before anything that the policy lacks. The outward
+  leg's comes first, and on one leg, a receipt's date does.
+- A sailing that lacks a field is a fault in reading, like a receipt or voucher that's listed twice. So
+  the command stops there, and shows the party by its position, from 0, as in `[2].return`.
+- A `nights` or `waited_until` that's out of place, and a date that doesn't exist, are faults in reading
+  under any policy. A `null` for one of those fields is the same as leaving it out.
 - Transport is covered for one day, whatever the delay, if a ship left the party's vehicle behind or
   the party had a new road to cover without one.
 - A reference is reported at each repeat, whatever else is wrong with that party, and even if the first
