@@ -34,6 +34,7 @@ pub type Sailing = journey.Sailing
 pub type Replaced = journey.Replaced
 pub type CrossingNumber = journey.CrossingNumber
 pub type Receipt = journey.Receipt
+pub type Nights = journey.Nights
 pub type Expense = journey.Expense
 pub type Name = journey.Name
 
@@ -42,6 +43,9 @@ pub type Policy = policy.Policy
 pub type DelayBand = policy.DelayBand
 pub type PointlessReturn = policy.PointlessReturn
 pub type Allowance = policy.Allowance
+pub type ByDate = policy.ByDate
+pub type UtcOffset = policy.UtcOffset
+pub type NightMinutes = policy.NightMinutes
 pub type Road = policy.Road
 pub type Positive = policy.Positive
 

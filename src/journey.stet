@@ -1,6 +1,7 @@
 // What a party booked, and what happened to it. The types refuse a journey that can't have
 // happened.
 import json { Json }
+import time
 import ./money { Amount }
 
 pub type Name = Text where not it.is_blank(), "can't be blank"
@@ -67,7 +68,15 @@ pub type Traveled =
 
 pub type Expense = meals | lodging | transport
 
-pub data Receipt is Json { id: Name, expense: Expense, amount: Amount }
+pub type Nights = Int where 1 <= it <= 31
+
+pub data Receipt is Json {
+  id: Name,
+  expense: Expense,
+  amount: Amount,
+  date: time.Date? = none,  // For lodging, this is the evening of the first night.
+  nights: Nights? = none,   // Lodging that leaves this out is for one night.
+} where nights is none or expense is :lodging, "has nights, though it isn't for lodging"
 
 // The way out or the way back, with all of its connections.
 pub data Leg is Json {
@@ -75,12 +84,14 @@ pub data Leg is Json {
   traveled: Traveled,
   causes: List<Name> = [],
   receipts: List<Receipt> = [],
+  waited_until: Moment? = none,  // When the party stopped waiting for a canceled leg.
 }
   where replaces_only_booked(traveled, booked.size), "replaces a crossing that wasn't booked",
     says_if_provided(traveled, booked, :cabin),
     "has a sailing with no cabin_grade, though a cabin was booked",
     says_if_provided(traveled, booked, :vehicle),
-    "has a sailing with no carried_vehicle, though a vehicle was booked"
+    "has a sailing with no carried_vehicle, though a vehicle was booked",
+    waited_until is none or traveled is :canceled, "has waited_until, though it wasn't canceled"
 
 fn replaces_only_booked(traveled: Traveled, crossing_count: Size) -> Bool {
   :sailed(sailings) = traveled else return true
@@ -179,4 +190,5 @@ pub spec fn Leg.has_facts_of(self, other: Leg) -> Bool {
   identical(@booked, other.booked)
     and identical(@traveled, other.traveled)
     and identical(@receipts, other.receipts)
+    and @waited_until == other.waited_until
 }

@@ -34,6 +34,34 @@ expect refusal(": 10", ": -10").contains("can't be negative")
 expect refusal(": 10", ": 10.001").contains("passage_fare")
 expect refusal(`"A"`, `" "`).contains("can't be blank")
 
+fn receipt_refusal(fields: Str) -> Text {
+  refusal(`"traveled"`, `"receipts": [{"id": "r1", "amount": 9, ` + fields + `}], "traveled"`)
+}
+
+test "a receipt's date has to exist" {
+  dated = `"date": "2028-02-29", "expense": ` + json.quote(each(Expense.all).name)
+  expect receipt_refusal(dated) == "accepted"
+  wrong = each("2027-02-29", "2027-3-1", "2027-03-01T00:00:00Z", "")
+  expect receipt_refusal(dated.replace("2028-02-29", wrong)).contains("receipts[0].date")
+}
+
+test "only lodging has nights, and it has from 1 to 31" {
+  expect receipt_refusal(`"expense": "lodging", "nights": ` + each("1", "31")) == "accepted"
+  expect receipt_refusal(`"expense": "lodging", "nights": ` + each("0", "32")).contains("nights")
+  expect receipt_refusal(`"nights": 1, "expense": ` + each(`"meals"`, `"transport"`))
+    .contains("has nights, though it isn't for lodging")
+}
+
+test "only a canceled leg has waited_until" {
+  (booked, _) = leg_json.cut_text(`"traveled"`)
+  waited = `"waited_until": "2027-03-01T12:00:00Z", "traveled"`
+  expect json.decode_strict<Leg>(booked + waited + `: "canceled"}`).waited_until is not none
+
+  other = each(leg_json.replace(`"traveled"`, waited), booked + waited + `: "unused"}`)
+  expect json.decode_strict<Leg>(other) fails json.Error(e)
+    and "{e}".contains("has waited_until, though it wasn't canceled")
+}
+
 fn round_trip_json(back: Str) -> Text {
   `{"reference": "X", "travelers": 1, "outward": ` + leg_json + `, "return": ` + back + `}`
 }

@@ -22,6 +22,9 @@ pub data Policy is Json {
   meals: Allowance? = none,
   lodging: Allowance? = none,
   transport: Allowance? = none,
+
+  // With this, meals and lodging are repaid for the dates that the party waited.
+  by_date: ByDate? = none,
 }
 
 pub type Positive = Int where it >= 1
@@ -41,6 +44,14 @@ pub data Allowance is Json {
   min_delay_minutes: Positive,
   per_traveler_per_day: Amount,
   max_days: Positive,
+}
+
+pub type UtcOffset = Int where -840 <= it <= 840
+pub type NightMinutes = Int where 1 <= it <= 600
+
+pub data ByDate is Json {
+  utc_offset_minutes: UtcOffset,  // The line's clock, which has no summer time.
+  night_minutes: NightMinutes,    // How much of a night the party has to wait ashore for lodging.
 }
 
 pub data Road is Json { km: u32, minutes: u32 }
