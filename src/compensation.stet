@@ -14,6 +14,7 @@ import ./policy { NotInPolicy, Policy }
 import ./receipts
 import ./refunds
 import ./roads
+import ./undated { Undated }
 
 pub data LegAward is Json {
   minutes_late: Size?,  // This is none if the party didn't get there.
@@ -32,7 +33,8 @@ pub data Award {
 
 pub Award is Json { return_leg as "return" }
 
-// Fails if the policy lacks something that the journey needs, or if an amount overflows.
+// Fails if the policy lacks something that the journey needs, if the party lacks a date that the
+// policy needs, or if an amount overflows.
 pub fn assess(policy: Policy, party: Party) -> Award {
   claim if succeeds { result.reference == party.reference }
 
@@ -43,8 +45,15 @@ pub fn assess(policy: Policy, party: Party) -> Award {
 
   claim if fails NotInPolicy(entry) { is_missing(policy, party, entry) }
 
+  // The same goes for a date or a time that the policy goes by, and that the party lacks.
+  claim if succeeds {
+    every gap: Undated { not undated.is_lacking(policy, party, gap) }
+  }
+
+  claim if fails Undated(gap) { undated.is_lacking(policy, party, gap) }
+
   // The only other error is for figures that don't fit in 64 bits. Any other party gets its award.
-  claim if figures_fit(policy, party) { succeeds or fails NotInPolicy(_) }
+  claim if figures_fit(policy, party) { succeeds or fails NotInPolicy(_) or fails Undated(_) }
 
   // No part of a fare is refunded twice.
   claim if succeeds { refunds.is_within_fares(result.outward.items, party.outward) }
@@ -218,6 +227,7 @@ pub fn assess(policy: Policy, party: Party) -> Award {
   }
 
   prove every id: Name { party.times_claimed(id) <= 1 } by { journey.claimed_once(party, id) }
+  undated.check(policy, party)
   excused = policy.excused_kinds(party.outward.causes)
   outward = assess_leg(
     policy,
@@ -360,7 +370,7 @@ fn total_of(award: LegAward) -> Amount {
 // Why `assess_all` gave no awards.
 pub data Refusal { reference: Name, reason: Reason }
 
-pub type Reason = listed_twice | not_in_policy(NotInPolicy) | too_large
+pub type Reason = listed_twice | not_in_policy(NotInPolicy) | too_large | undated(Undated)
 
 pub Refusal is Shown {
   fn text(self) -> Text {
@@ -368,6 +378,7 @@ pub Refusal is Shown {
       :listed_twice => "party {@reference}: it's listed twice"
       :not_in_policy(missing) => "party {@reference}: {missing}"
       :too_large => "party {@reference}: {TooLarge {}}"
+      :undated(gap) => "party {@reference}: {gap}"
     }
   }
 }
@@ -392,6 +403,7 @@ pub fn assess_all(policy: Policy, parties: [Party]) -> List<Award> {
         :not_in_policy(missing) =>
           assess(policy, party) fails NotInPolicy(entry) and entry == missing
         :too_large => assess(policy, party) fails TooLarge(_)
+        :undated(gap) => assess(policy, party) fails Undated(lacking) and lacking == gap
       }
     }
   }
@@ -456,6 +468,7 @@ fn assess_next(policy: Policy, party: Party, edit seen: Set<Text>) -> Award {
     fail match e {
       NotInPolicy(missing) => Refusal { reference, reason: :not_in_policy(missing) }
       TooLarge(_) => Refusal { reference, reason: :too_large }
+      Undated(gap) => Refusal { reference, reason: :undated(gap) }
     }
   }
 }
@@ -474,5 +487,6 @@ spec fn is_fault_of(found: Refusal?, policy: Policy, party: Party, is_repeated: 
       :listed_twice => true
       :not_in_policy(missing) => assess(policy, party) fails NotInPolicy(entry) and entry == missing
       :too_large => assess(policy, party) fails TooLarge(_)
+      :undated(gap) => assess(policy, party) fails Undated(lacking) and lacking == gap
     }
 }

@@ -1,5 +1,6 @@
 // These tests run the real main on a simulated machine.
 import server/scenarios { CommandResult, run_command }
+import ./samples { dated_policy }
 
 const policy_json: [u8] = embed "../examples/policy.json"
 const parties_json: [u8] = embed "../examples/parties.json"
@@ -258,5 +259,28 @@ test "the parties that are refused are named, and no other" (batch: Batch) with 
     } else {
       expect run == CommandResult { exit_code: 1, stderr }
     }
+  })
+}
+
+test "parties that lack a date are listed with the others that are refused" with scenarios {
+  meal = `"receipts": [{"id": "R1", "expense": "meals", "amount": 9}], `
+  dated_meal = meal.replace(": 9", `: 9, "date": "2027-03-01"`)
+  (_, home) = canceled("", dated_meal).replace("03-01", "03-05").cut_text(`"outward"`)
+  parties = [
+    canceled("A1", meal),
+    blaming("B2", ["fog"]),
+    canceled("C3", dated_meal),
+    canceled("D4", dated_meal + `"waited_until": "2027-03-01T11:00:00Z", `),
+    canceled("E5").trim_suffix("}") + `, "return"` + (home else panic("it has an outward leg")),
+  ].join(", ")
+  stderr = """
+    crossing-award: party A1: receipt R1 has no date
+    crossing-award: party B2: the policy doesn't list the cause fog
+    crossing-award: party C3: the outward leg has no waited_until
+    crossing-award: party E5: the return leg has no waited_until
+
+    """
+  scenarios.run(main, autostart: false, files: [("policy", json.encode(dated_policy()))], () => {
+    expect run_command("policy -", input: "[{parties}]") == CommandResult { exit_code: 1, stderr }
   })
 }

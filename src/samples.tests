@@ -2,13 +2,23 @@
 import json
 import time
 import ./journey { Cabin, Crossing, Leg, Party, Sailing }
-import ./policy { Policy }
+import ./policy { ByDate, Policy }
 
 const policy_json: [u8] = embed "../examples/policy.json"
 
 pub fn sample_policy() -> Policy { json.decode_strict<Policy>(policy_json) }
 
 pub fn at(timestamp: Str) -> Moment { time.parse(timestamp) else panic("a test's time is valid") }
+
+// The line's clock is an hour ahead of UTC.
+pub fn dated_policy() -> Policy {
+  Policy { ..sample_policy(), by_date: ByDate { utc_offset_minutes: 60, night_minutes: 240 } }
+}
+
+// A date in March 2027.
+pub fn on(day: Int) -> time.Date {
+  time.Date.of(2027, 3, day) else panic("a test's date is valid")
+}
 
 // Takes two hours.
 pub fn dover_calais() -> Crossing {

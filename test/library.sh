@@ -9,7 +9,9 @@ stet add "$project" ferry/crossing_award
 
 cat > src/main.stet <<'END'
 import json
-import ferry/crossing_award { Crossing, Leg, NotInPolicy, Party, Policy, TooLarge }
+import ferry/crossing_award {
+  ByDate, Crossing, Leg, NotInPolicy, Party, Policy, Receipt, TooLarge, Undated,
+}
 
 const policy_json = `
   {"delay_bands": [], "pointless_return": {"min_delay_minutes": 90, "stay_lost_percent": 50}}
@@ -34,14 +36,21 @@ fn main() {
     match e {
       NotInPolicy(missing) => Console.print("{missing}")
       TooLarge(_) => Console.print("too large")
+      Undated(_) => Console.print("undated")
     }
   }
+
+  dated = Policy { ..tables, by_date: ByDate { utc_offset_minutes: 60, night_minutes: 240 } }
+  meal = Receipt { id: "R1", expense: :meals, amount: 9 }
+  fed = Party { ..party, outward: Leg { ..outward, receipts: [meal] } }
+  _ = crossing_award.assess(dated, fed) catch Undated(gap) { Console.print("{gap}") }
 }
 END
 
 cat > expected <<'END'
 99.50
 the policy doesn't list the cause fog
+receipt R1 has no date
 END
 stet run src/main.stet > out
 diff expected out
