@@ -20,6 +20,11 @@ pub fn on(day: Int) -> time.Date {
   time.Date.of(2027, 3, day) else panic("a test's date is valid")
 }
 
+// A time on the clock of `dated_policy`.
+pub fn march(day: Int, since_midnight: Duration) -> Moment {
+  on(day).start_of_day() + since_midnight - 1h
+}
+
 // Takes two hours.
 pub fn dover_calais() -> Crossing {
   Crossing {
