@@ -2,6 +2,7 @@
 part rules/compensation
 
 import json { Json }
+import ./dated { Used }
 import ./delay
 import ./item {
   Item, Kind, follow_excuses, has_kind, on_driving, on_receipts, paid_in_all, refunds_no_fare,
@@ -15,6 +16,7 @@ import ./receipts
 import ./refunds
 import ./roads
 import ./undated { Undated }
+import ./waits { Period }
 
 pub data LegAward is Json {
   minutes_late: Size?,  // This is none if the party didn't get there.
@@ -229,6 +231,8 @@ pub fn assess(policy: Policy, party: Party) -> Award {
   prove every id: Name { party.times_claimed(id) <= 1 } by { journey.claimed_once(party, id) }
   undated.check(policy, party)
   excused = policy.excused_kinds(party.outward.causes)
+  wait = waits.wait_of(policy, party.outward, none)
+  var used = Used()
   outward = assess_leg(
     policy,
     party.outward,
@@ -236,6 +240,8 @@ pub fn assess(policy: Policy, party: Party) -> Award {
     excused,
     is_pointless: false,
     is_stranded: false,
+    wait,
+    edit used,
   )
 
   var return_verdict: Verdict? = none, return_leg: LegAward? = none
@@ -244,8 +250,17 @@ pub fn assess(policy: Policy, party: Party) -> Award {
     excused_back = excused_on_return(excused, policy.excused_kinds(back.causes))
     is_stranded = roads.strands_vehicle(party.outward)
     proof roads.stays_undriven(policy, party.outward, back)
-    return_leg =
-      assess_leg(policy, back, party.travelers, excused_back, verdict.is_pointless(), is_stranded)
+    wait_back = waits.wait_of(policy, back, wait)
+    return_leg = assess_leg(
+      policy,
+      back,
+      party.travelers,
+      excused_back,
+      verdict.is_pointless(),
+      is_stranded,
+      wait_back,
+      edit used,
+    )
     return_verdict = verdict
   }
 
@@ -279,6 +294,8 @@ fn assess_leg(
   excused: [Kind],
   is_pointless: Bool,
   is_stranded: Bool,
+  wait: Period?,
+  edit used: Used,
 ) -> LegAward {
   claim if succeeds { refunds.is_within_fares(result.items, leg) }
   claim if succeeds {
@@ -335,7 +352,8 @@ fn assess_leg(
   fares = refunds.refund_leg(policy, leg, minutes_late, is_pointless, excused)
   driving = pay_driving(policy, leg, is_stranded, excused)
   is_on_foot = roads.is_left_on_foot(leg, is_stranded)
-  expenses = receipts.repay_leg(policy, leg, minutes_late, is_on_foot, travelers, excused)
+  expenses =
+    receipts.repay_leg(policy, leg, minutes_late, wait, is_on_foot, travelers, excused, edit used)
   proof stay_apart(fares, driving, expenses)
   items = fares + driving + expenses
   LegAward { minutes_late, items }

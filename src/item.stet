@@ -1,6 +1,6 @@
 // One line of an award.
 import json { Json }
-import ./journey { CrossingNumber, Name, Part, id_key }
+import ./journey { CrossingNumber, Expense, Name, Part, id_key }
 import ./money { Amount }
 
 // The kinds of compensation. Those that refund a fare take their shares of it in this order.
@@ -15,15 +15,25 @@ pub type Kind =
   | lodging
   | transport
 
+pub table kind_of(expense: Expense) -> Kind {
+  :meals     => :meals
+  :lodging   => :lodging
+  :transport => :transport
+}
+
+// The claims about receipts use this table too, so they wouldn't notice a slip in it.
+claim every expense: Expense { kind_of(expense).name == expense.name }
+
 pub data FarePart { crossing: CrossingNumber, part: Part }
 
 pub type Subject = fare(FarePart) | extra_km(Int) | receipt(Name)
 
 // Why an item is awarded less than it's worth.
 pub type Cut =
-  | excused      // The cause excuses this kind of compensation.
-  | not_covered  // The policy doesn't cover this expense for what happened on the leg.
-  | over_limit   // The allowance for this expense ran out.
+  | excused       // The cause excuses this kind of compensation.
+  | not_covered   // The policy doesn't cover this expense for what happened on the leg.
+  | over_limit    // The allowance for this expense ran out.
+  | outside_wait  // The receipt is for a date that the party's wait doesn't cover.
 
 // An item that's cut is still listed, so that the party can see why.
 pub data Item is Json { kind: Kind, about: Subject, worth: Amount, amount: Amount, cut: Cut? }

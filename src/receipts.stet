@@ -1,23 +1,17 @@
 // Repays what a party spent while its journey was disrupted, within the policy's allowances.
 part rules/receipts, proofs/receipts
 
+import ./dated { Used }
 import ./item {
-  Item, Kind, follow_excuses, has_kind, paid_for, paid_in_all, refunds_no_fare, times_listed,
+  Item, Kind, follow_excuses, has_kind, kind_of, paid_for, paid_in_all, refunds_no_fare,
+  times_listed,
 }
 import ./journey { Expense, Leg, Name, Receipt, Travelers, id_key }
 import ./money { Amount, fits }
 import ./policy { Allowance, Policy }
+import ./waits { Period }
 
 const minutes_per_day = 24 * 60
-
-table kind_of(expense: Expense) -> Kind {
-  :meals     => :meals
-  :lodging   => :lodging
-  :transport => :transport
-}
-
-// The claims below use this table too, so they wouldn't notice a slip in it.
-claim every expense: Expense { kind_of(expense).name == expense.name }
 
 // Returns the number of days that the allowance covers, which is 0 if the leg doesn't qualify.
 fn days_covered(
@@ -115,9 +109,11 @@ pub fn repay_leg(
   policy: Policy,
   leg: Leg,
   minutes_late: Size?,
+  wait: Period?,
   is_on_foot: Bool,
   travelers: Travelers,
   excused: [Kind],
+  edit used: Used,
 ) -> List<Item> {
   claim if succeeds { refunds_no_fare(result) and follow_excuses(result, excused) }
   claim if succeeds {
@@ -167,6 +163,21 @@ pub fn repay_leg(
     receipts = leg.receipts.filter(receipt => receipt.expense == expense)
     proof one_more_expense(leg.receipts, expense)
     if receipts.is_empty() { continue }
+    if policy.by_date is not none and expense is not :transport {
+      items += dated.repay(
+        receipts,
+        expense,
+        policy,
+        leg,
+        wait,
+        minutes_late,
+        travelers,
+        excused,
+        edit used,
+      )
+      continue
+    }
+
     limit = limit_for(policy, expense, receipts, leg, minutes_late, is_on_foot, travelers)
     repaid = repay(receipts, kind_of(expense), limit, excused)
     proof same_cuts(

@@ -21,9 +21,10 @@ table kind_label(kind: Kind) -> Str {
 }
 
 table cut_label(cut: Cut) -> Str {
-  :excused     => "excused by the cause"
-  :not_covered => "not covered"
-  :over_limit  => "over the limit"
+  :excused      => "excused by the cause"
+  :not_covered  => "not covered"
+  :over_limit   => "over the limit"
+  :outside_wait => "outside the wait"
 }
 
 table verdict_label(verdict: Verdict) -> Str {

@@ -3,9 +3,10 @@ import json
 import ./worlds { World }
 
 table cut_words(cut: Cut) -> Str {
-  :excused     => "excused"
-  :not_covered => "not covered"
-  :over_limit  => "over the limit"
+  :excused      => "excused"
+  :not_covered  => "not covered"
+  :over_limit   => "over the limit"
+  :outside_wait => "outside the wait"
 }
 
 table verdict_words(verdict: Verdict?) -> Str {

@@ -54,6 +54,7 @@ spec fn is_repayment(item: Item, receipt: Receipt, room: Int, is_covered: Bool) 
       some(:excused) => item.amount == 0
       some(:not_covered) => not is_covered and item.amount == 0
       some(:over_limit) => is_covered and item.amount.units == room and room < receipt.amount.units
+      some(:outside_wait) => false
     }
 }
 
