@@ -1,6 +1,6 @@
 // The proofs end at the award, so these tests compare what is printed with it.
 import json
-import ./worlds { World }
+import ./dated_worlds { DatedWorld }
 
 table cut_words(cut: Cut) -> Str {
   :excused      => "excused"
@@ -53,8 +53,15 @@ fn states_leg(rows: [Text], title: Str, leg: LegAward, remark: Str) -> Bool {
     and rows[0].contains("pointless") == (remark != "")
 }
 
-test "a statement says all that its award does, and nothing else" (world: World) {
-  award = compensation.assess(world.policy(), world.party())
+fn awards(dated: DatedWorld) -> List<Award> {
+  [
+    compensation.assess(dated.world.policy(), dated.world.party()),
+    compensation.assess(dated.policy(), dated.party()),
+  ]
+}
+
+test "a statement says all that its award does, and nothing else" (dated: DatedWorld) {
+  award = awards(dated)[each(0, 1)]
   rows = write(award).lines().map(text => plain(text))
   (outward_end, totals) = (award.outward.items.size + 2, rows.size - 3)
   expect rows[0] == "party a1"
@@ -70,7 +77,7 @@ test "a statement says all that its award does, and nothing else" (world: World)
   expect rows[totals + 2] == "payable {award.payable}"
 }
 
-test "an award's JSON reads back the same" (world: World) {
-  award = compensation.assess(world.policy(), world.party())
+test "an award's JSON reads back the same" (dated: DatedWorld) {
+  award = awards(dated)[each(0, 1)]
   expect json.decode_strict<Award>(json.encode(award)) == award
 }
