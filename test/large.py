@@ -68,3 +68,35 @@ references = [f"p{n}" for n in range(25_000)] + ["P0"] * 25_000
 assert refusals([foggy | {"reference": reference} for reference in references]) == [
     f"crossing-award: party p{n}: the policy doesn't list the cause fog" for n in range(25_000)
 ] + ["crossing-award: party P0: it's listed twice"] * 25_000
+
+# By date. Each ship of a tour leaves an hour late, so the party waits ashore for an hour before each.
+with open("policy", "w") as file:
+    json.dump(POLICY | {
+        "lodging": {"min_delay_minutes": 60, "per_traveler_per_day": 80, "max_days": 2**63 - 1},
+        "by_date": {"utc_offset_minutes": 0, "night_minutes": 60},
+    }, file)
+
+
+# The meals are all for the first date, and each hotel is for 31 nights of its own at 10 a night.
+def dated(reference, crossings, meals, hotels):
+    booking = party(reference, crossings, meals)
+    receipts = booking["outward"]["receipts"]
+    for receipt in receipts:
+        receipt["date"] = START.date().isoformat()
+    for n in range(hotels):
+        date = START.date() + datetime.timedelta(days=31 * n - 1)
+        receipts.append(
+            {"id": f"h{n}", "expense": "lodging", "amount": 310, "date": date.isoformat(), "nights": 31}
+        )
+    return booking
+
+
+assert payable([dated(f"p{n}", 2, 2, 1) for n in range(50_000)]) == [2 * 25 + 40 + 10 - 5] * 50_000
+
+# The tour takes 250 days from midnight, so it has a part of 251 nights.
+assert payable([dated("tour", 3_000, 100_000, 90_000)]) == [3_000 * 25 + 40 + 251 * 10 - 5]
+
+# This party waits out the calendar, so each of nearly three million nights is repaid.
+patient = dated("patient", 1, 0, 90_000)
+patient["outward"] |= {"traveled": "canceled", "waited_until": "9999-12-31T23:59:59Z"}
+assert payable([patient]) == [100 + 90_000 * 310 - 5]
