@@ -1,4 +1,7 @@
 // When a party waited, and which dates and nights that covers on the line's clock.
+part rules/waits, proofs/waits
+
+import ./delay
 import ./journey { Leg }
 import ./policy { ByDate, NotInPolicy, Policy }
 
@@ -19,6 +22,9 @@ pub data Period { start: Instant, end: Instant } where start <= end
 
 // Returns the leg's wait, or none if it has none. For a return, `earlier` is the outward leg's.
 pub fn wait_of(policy: Policy, leg: Leg, earlier: Period?) -> Period? {
+  claim if succeeds { result == wait_due(policy, leg, earlier) }
+  claim if fails NotInPolicy(entry) { delay.needs(leg, entry) and policy.lacks(entry) }
+
   end = match leg.traveled {
     :sailed(sailings) => {
       landing = sailings[sailings.size - 1]
@@ -37,13 +43,24 @@ pub fn wait_of(policy: Policy, leg: Leg, earlier: Period?) -> Period? {
 fn midnight(clock: ByDate, day: Day) -> Int { day * 24 * hour - clock.utc_offset_minutes * minute }
 
 pub fn Period.touches(self, clock: ByDate, day: Day) -> Bool {
+  claim result == has_date(self, clock, day)
+
   @start < midnight(clock, day) + 24 * hour and midnight(clock, day) < @end
 }
 
 // The parts of the wait that the party spent ashore, in order of time.
 pub fn Period.ashore(self, leg: Leg) -> List<Period> {
+  claim are_in_order(result)
+  claim every time: Int { is_during(result, time) == is_ashore(self, leg, time) }
+
   var breaks = List<Period>()
   for at in 1..leg.booked.size {
+    invariant every time: Int {
+      is_during(breaks, time) == any each in 1..at {
+        leg.booked[each - 1].arrives.micros() <= time < leg.booked[each].departs.micros()
+      }
+    }
+
     breaks.push(between(leg.booked[at - 1].arrives, leg.booked[at].departs))
   }
 
@@ -62,10 +79,23 @@ fn between(start: Moment, end: Moment) -> Period {
 }
 
 // The breaks may overlap, as when a late ship sails during a booked stop.
-fn Period.without(self, take breaks: List<Period>) -> List<Period> {
-  breaks.sort_by(each => each.start)
+fn Period.without(self, breaks: [Period]) -> List<Period> {
+  claim are_in_order(result)
+  claim every time: Int {
+    is_during(result, time) == (@has(time) and not is_during(breaks, time))
+  }
+
+  sorted = breaks.sorted_by(each => each.start)
+  prove every time: Int { is_during(sorted, time) == is_during(breaks, time) }
   var parts = List<Period>(), start = @start
-  for next in breaks {
+  for done, next in sorted {
+    invariant are_in_order(parts) and start >= @start
+    invariant every part in parts { part.end <= start }
+    invariant every each in sorted[..done] { each.end <= start }
+    invariant every time: Int {
+      is_during(parts, time) == (@has(time) and time < start and not is_during(sorted, time))
+    }
+
     end = min(next.start, @end)
     if start < end { parts.push(Period { start, end }) }
     start = max(start, next.end)
@@ -77,12 +107,36 @@ fn Period.without(self, take breaks: List<Period>) -> List<Period> {
 
 // Whether the party was ashore for enough of the night that begins on this date.
 pub fn covers_night(ashore: [Period], clock: ByDate, day: Day) -> Bool {
+  proved require are_in_order(ashore)
+
+  claim result
+    == (night_of(clock, day).count(time => is_during(ashore, time)) >= clock.night_minutes * minute)
+
   (dusk, dawn) = (midnight(clock, day) + 22 * hour, midnight(clock, day) + 32 * hour)
-  var waited = 0
-  for at in ashore.partition_point(part => part.end <= dusk)..ashore.size {
-    if ashore[at].start >= dawn { break }
-    waited += min(ashore[at].end, dawn) - max(ashore[at].start, dusk)
+  time_between(ashore, dusk, dawn) >= clock.night_minutes * minute
+}
+
+fn time_between(periods: [Period], start: Instant, end: Instant) -> Int {
+  proved require are_in_order(periods), start <= end
+
+  claim result == time_in(periods, start, end)
+
+  first = periods.partition_point(period => period.end <= start)
+  prove every period in periods[..first] { period.end <= start }
+  prove every period in periods[first..] { period.end > start }
+  proof none_in(periods[..first], start, end)
+  var total = 0
+  for at in first..periods.size {
+    invariant total == time_in(periods[..at], start, end)
+
+    if periods[at].start >= end {
+      proof same_in(periods, periods[..at], start, end)
+      break
+    }
+
+    proof one_more_period(periods, at, start, end)
+    total += min(periods[at].end, end) - max(periods[at].start, start)
   }
 
-  waited >= clock.night_minutes * minute
+  total
 }
