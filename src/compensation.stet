@@ -105,6 +105,7 @@ pub fn assess(policy: Policy, party: Party) -> Award {
       on_receipts(award.items),
       policy,
       party.outward,
+      none,
       award.minutes_late,
       roads.needs_transport(party.outward, false),
       party.travelers,
@@ -117,6 +118,7 @@ pub fn assess(policy: Policy, party: Party) -> Award {
       on_receipts(award.items),
       policy,
       back,
+      party.outward,
       award.minutes_late,
       is_on_foot,
       party.travelers,
@@ -233,6 +235,7 @@ pub fn assess(policy: Policy, party: Party) -> Award {
   excused = policy.excused_kinds(party.outward.causes)
   wait = waits.wait_of(policy, party.outward, none)
   var used = Used()
+  proof dated.starts_ready(used, policy, party, wait, excused)
   outward = assess_leg(
     policy,
     party.outward,
@@ -242,6 +245,7 @@ pub fn assess(policy: Policy, party: Party) -> Award {
     is_stranded: false,
     wait,
     edit used,
+    earlier: proof_only(none),
   )
 
   var return_verdict: Verdict? = none, return_leg: LegAward? = none
@@ -251,6 +255,7 @@ pub fn assess(policy: Policy, party: Party) -> Award {
     is_stranded = roads.strands_vehicle(party.outward)
     proof roads.stays_undriven(policy, party.outward, back)
     wait_back = waits.wait_of(policy, back, wait)
+    proof dated.carries_over(used, policy, party, back, wait_back, excused_back)
     return_leg = assess_leg(
       policy,
       back,
@@ -260,6 +265,7 @@ pub fn assess(policy: Policy, party: Party) -> Award {
       is_stranded,
       wait_back,
       edit used,
+      earlier: proof_only(some(party.outward)),
     )
     return_verdict = verdict
   }
@@ -296,7 +302,11 @@ fn assess_leg(
   is_stranded: Bool,
   wait: Period?,
   edit used: Used,
+  earlier: ProofOnly<Leg?>,
 ) -> LegAward {
+  proved require dated.is_ready(used, policy, leg, earlier, wait, travelers, excused)
+
+  claim if succeeds { dated.is_up_to_date(used, policy, leg, earlier, travelers) }
   claim if succeeds { refunds.is_within_fares(result.items, leg) }
   claim if succeeds {
     refunds.has_refunds_due(result.items, policy, leg, result.minutes_late, is_pointless)
@@ -309,6 +319,7 @@ fn assess_leg(
       on_receipts(result.items),
       policy,
       leg,
+      earlier,
       result.minutes_late,
       is_on_foot,
       travelers,
@@ -352,8 +363,17 @@ fn assess_leg(
   fares = refunds.refund_leg(policy, leg, minutes_late, is_pointless, excused)
   driving = pay_driving(policy, leg, is_stranded, excused)
   is_on_foot = roads.is_left_on_foot(leg, is_stranded)
-  expenses =
-    receipts.repay_leg(policy, leg, minutes_late, wait, is_on_foot, travelers, excused, edit used)
+  expenses = receipts.repay_leg(
+    policy,
+    leg,
+    minutes_late,
+    wait,
+    is_on_foot,
+    travelers,
+    excused,
+    edit used,
+    earlier,
+  )
   proof stay_apart(fares, driving, expenses)
   items = fares + driving + expenses
   LegAward { minutes_late, items }

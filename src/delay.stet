@@ -59,3 +59,12 @@ pub spec fn arrives_after(policy: Policy, leg: Leg, moment: Moment) -> Bool {
   road = policy.listed_road(landing.to_port, destination) else return false
   landing.arrives.micros() + road.minutes * 60_000_000 > moment.micros()
 }
+
+// The party reached its booked destination at least this many minutes after it was promised to.
+pub spec fn is_at_least(policy: Policy, leg: Leg, minutes: Int) -> Bool {
+  :sailed(sailings) = leg.traveled else return false
+  landing = sailings[sailings.size - 1]
+  promise = leg.booked[leg.booked.size - 1]
+  road = policy.listed_road(landing.to_port, promise.to_port) else return false
+  landing.arrives.micros() - promise.arrives.micros() >= (minutes - road.minutes) * 60_000_000
+}

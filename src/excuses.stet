@@ -9,15 +9,12 @@ import ./refunds
 import ./roads
 
 pub proof fn a_cause_takes_only_what_it_excuses(policy: Policy, party: Party, blameless: Party) {
-  require blameless.travelers == party.travelers, is_blameless(blameless.outward, party.outward)
-  require match (blameless.return_leg, party.return_leg) {
-    (some(plain), some(back)) => is_blameless(plain, back)
-    (plain, back) => plain is none and back is none
-  }
+  require blameless.travelers == party.travelers, blameless.outward.is_blameless(party.outward)
+  require journey.are_blameless(blameless.return_leg, party.return_leg)
 
   spec waived = excused(policy, party.outward.causes, party.outward.causes)
   claim if assess(policy, party) returns award and assess(policy, blameless) returns full {
-    keeps_the_rest(award.outward.items, full.outward.items, waived)
+    keeps_the_rest(award.outward.items, full.outward.items, waived, policy, none)
   }
 
   claim if assess(policy, party) returns award
@@ -29,13 +26,15 @@ pub proof fn a_cause_takes_only_what_it_excuses(policy: Policy, party: Party, bl
         after.items,
         before.items,
         excused(policy, party.outward.causes, back.causes),
+        policy,
+        party.outward,
       )
   }
 
   if assess(policy, party) returns award and assess(policy, blameless) returns full {
     prove award.outward.minutes_late == full.outward.minutes_late
     leg_keeps_the_rest(
-      award.outward.items, full.outward.items, policy, party.outward, blameless.outward,
+      award.outward.items, full.outward.items, policy, party.outward, blameless.outward, none, none,
       award.outward.minutes_late, false, false, party.travelers, waived,
     )
     prove award.return_verdict == full.return_verdict
@@ -51,6 +50,8 @@ pub proof fn a_cause_takes_only_what_it_excuses(policy: Policy, party: Party, bl
         policy,
         back,
         plain,
+        party.outward,
+        blameless.outward,
         after.minutes_late,
         award.return_verdict is not some(:still_useful),
         roads.ends_stranded(party.outward),
@@ -61,10 +62,6 @@ pub proof fn a_cause_takes_only_what_it_excuses(policy: Policy, party: Party, bl
   }
 }
 
-spec fn is_blameless(plain: Leg, leg: Leg) -> Bool {
-  plain.causes.size == 0 and plain.has_facts_of(leg)
-}
-
 // The kinds that are excused on a leg. Only the outward leg's causes can excuse a pointless return.
 spec fn excused(policy: Policy, outward_causes: [Name], causes: [Name]) -> [Kind] {
   Kind.all.filter(
@@ -73,8 +70,14 @@ spec fn excused(policy: Policy, outward_causes: [Name], causes: [Name]) -> [Kind
 }
 
 // A kind that isn't excused pays at least what it does in `full` for each part of each fare, and
-// the same for driving and for each receipt.
-spec fn keeps_the_rest(items: [Item], full: [Item], waived: [Kind]) -> Bool {
+// the same for driving and for each receipt, unless `earlier` left it more of a date's allowance.
+spec fn keeps_the_rest(
+  items: [Item],
+  full: [Item],
+  waived: [Kind],
+  policy: Policy,
+  earlier: Leg?,
+) -> Bool {
   opaque
   every kind: Kind {
     keeps_fares = every crossing: Int, part: Part {
@@ -83,7 +86,8 @@ spec fn keeps_the_rest(items: [Item], full: [Item], waived: [Kind]) -> Bool {
     }
 
     keeps_driving = paid_for(on_driving(items), kind) == paid_for(on_driving(full), kind)
-    keeps_receipts = receipts.pay_the_same(on_receipts(items), on_receipts(full), kind)
+    keeps_receipts =
+      receipts.pay_the_same(on_receipts(items), on_receipts(full), kind, policy, earlier)
     waived.has(kind) or (keeps_fares and keeps_driving and keeps_receipts)
   }
 }
@@ -94,13 +98,16 @@ proof fn leg_keeps_the_rest(
   policy: Policy,
   leg: Leg,
   plain: Leg,
+  earlier: Leg?,
+  plain_earlier: Leg?,
   minutes_late: Size?,
   is_pointless: Bool,
   is_stranded: Bool,
   travelers: Travelers,
   waived: [Kind],
 ) {
-  require plain.has_facts_of(leg), follow_excuses(items, waived), follow_excuses(full, [])
+  require plain.is_blameless(leg), journey.are_blameless(plain_earlier, earlier)
+  require follow_excuses(items, waived), follow_excuses(full, [])
   require refunds.has_refunds_due(items, policy, leg, minutes_late, is_pointless)
   require refunds.has_refunds_due(full, policy, plain, minutes_late, is_pointless)
   require has_driving_due(items, policy, leg, is_stranded)
@@ -109,6 +116,7 @@ proof fn leg_keeps_the_rest(
     on_receipts(items),
     policy,
     leg,
+    earlier,
     minutes_late,
     roads.needs_transport(leg, is_stranded),
     travelers,
@@ -117,12 +125,13 @@ proof fn leg_keeps_the_rest(
     on_receipts(full),
     policy,
     plain,
+    plain_earlier,
     minutes_late,
     roads.needs_transport(plain, is_stranded),
     travelers,
   )
 
-  claim keeps_the_rest(items, full, waived)
+  claim keeps_the_rest(items, full, waived, policy, earlier)
 
   roads.causes_change_no_road(policy, leg, plain, is_stranded)
   prove every kind: Kind, crossing: Int, part: Part {
@@ -154,7 +163,7 @@ proof fn leg_keeps_the_rest(
 
   prove every kind: Kind {
     if not waived.has(kind) {
-      receipts.pay_the_same(on_receipts(items), on_receipts(full), kind)
+      receipts.pay_the_same(on_receipts(items), on_receipts(full), kind, policy, earlier)
     }
   } by {
     receipts.excuses_change_no_other(
@@ -163,6 +172,8 @@ proof fn leg_keeps_the_rest(
       policy,
       leg,
       plain,
+      earlier,
+      plain_earlier,
       minutes_late,
       roads.needs_transport(leg, is_stranded),
       travelers,

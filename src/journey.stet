@@ -192,3 +192,15 @@ pub spec fn Leg.has_facts_of(self, other: Leg) -> Bool {
     and identical(@receipts, other.receipts)
     and @waited_until == other.waited_until
 }
+
+// This is the other leg with no causes.
+pub spec fn Leg.is_blameless(self, other: Leg) -> Bool {
+  @causes.size == 0 and @has_facts_of(other)
+}
+
+pub spec fn are_blameless(plain: Leg?, leg: Leg?) -> Bool {
+  match (plain, leg) {
+    (some(ours), some(theirs)) => ours.is_blameless(theirs)
+    else => plain is none and leg is none
+  }
+}

@@ -108,6 +108,14 @@ pub fn Policy.allowance(self, expense: Expense) -> Allowance? {
   }
 }
 
+pub spec fn Policy.listed_allowance(self, expense: Expense) -> Allowance? {
+  match expense {
+    :meals => @meals
+    :lodging => @lodging
+    :transport => @transport
+  }
+}
+
 // A kind is excused only if every cause excuses it, so a storm doesn't cover for a breakdown on the
 // same leg. With no cause, nothing is excused.
 pub fn Policy.excused_kinds(self, causes: [Name]) -> List<Kind> fails NotInPolicy {

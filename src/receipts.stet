@@ -1,7 +1,8 @@
 // Repays what a party spent while its journey was disrupted, within the policy's allowances.
 part rules/receipts, proofs/receipts
 
-import ./dated { Used }
+import ./dated { Account, Used }
+import ./delay
 import ./item {
   Item, Kind, follow_excuses, has_kind, kind_of, paid_for, paid_in_all, refunds_no_fare,
   times_listed,
@@ -9,7 +10,7 @@ import ./item {
 import ./journey { Expense, Leg, Name, Receipt, Travelers, id_key }
 import ./money { Amount, fits }
 import ./policy { Allowance, Policy }
-import ./waits { Period }
+import ./waits { Day, Period }
 
 const minutes_per_day = 24 * 60
 
@@ -104,7 +105,88 @@ fn repay(receipts: [Receipt], kind: Kind, limit: Amount?, excused: [Kind]) -> Li
   items
 }
 
-// `is_on_foot` says that the change left the party to find its own transport.
+fn repay_expense(
+  expense: Expense,
+  policy: Policy,
+  leg: Leg,
+  minutes_late: Size?,
+  wait: Period?,
+  is_on_foot: Bool,
+  travelers: Travelers,
+  excused: [Kind],
+  edit used: Used,
+  earlier: ProofOnly<Leg?>,
+) -> List<Item> {
+  spec account = Account { policy, leg, earlier, travelers, expense }
+  proved require delay.is_delay(minutes_late, policy, leg)
+  proved require if dated.goes_by_date(policy, expense) {
+    account.has_facts(wait, excused) and account.opens_with(used)
+  }
+
+  claim if fits(spent(account.receipts())) { succeeds }
+  claim if succeeds { settles(result, account, minutes_late, is_on_foot) }
+  claim if succeeds {
+    follow_excuses(result, excused) and result.size == account.receipts().size
+  }
+
+  claim if succeeds {
+    every item in result { item.kind == kind_of(expense) and item.about is :receipt(_) }
+  }
+
+  claim if succeeds { paid_in_all(result) <= spent(account.receipts()) }
+  claim if succeeds {
+    paid_in_all(result) <= most_allowed(policy, expense, travelers)
+  }
+
+  claim if succeeds {
+    every id: Name {
+      times_listed(result, id)
+        == account.receipts().count(receipt => id_key(receipt.id) == id_key(id))
+    }
+  }
+
+  claim if succeeds and dated.goes_by_date(policy, expense) { account.closes_with(used) }
+  claim every other: Expense, day: Day {
+    other == expense or dated.used_on(used, other, day) == dated.used_on(old used, other, day)
+  }
+
+  receipts = leg.receipts.filter(receipt => receipt.expense == expense)
+  if receipts.is_empty() {
+    proof dated.settles_nothing(account, used)
+    return []
+  }
+
+  if policy.by_date is not none and expense is not :transport {
+    repaid = dated.repay(
+      receipts,
+      expense,
+      policy,
+      leg,
+      wait,
+      minutes_late,
+      travelers,
+      excused,
+      edit used,
+      earlier,
+    )
+    proof dated.keeps_to_max_days(account, repaid)
+    proof one_item_each(repaid, receipts)
+    return repaid
+  }
+
+  limit = limit_for(policy, expense, receipts, leg, minutes_late, is_on_foot, travelers)
+  repaid = repay(receipts, kind_of(expense), limit, excused)
+  proof same_cuts(
+    repaid,
+    receipts,
+    limit?.units,
+    limit_due(policy, expense, leg, minutes_late, is_on_foot, travelers),
+  )
+  repaid
+}
+
+// `is_on_foot` says that the change left the party to find its own transport. `used` has what the
+// outward leg took of each date's allowance, if that's `earlier`, and this leg's share is added.
 pub fn repay_leg(
   policy: Policy,
   leg: Leg,
@@ -114,14 +196,19 @@ pub fn repay_leg(
   travelers: Travelers,
   excused: [Kind],
   edit used: Used,
+  earlier: ProofOnly<Leg?>,
 ) -> List<Item> {
+  proved require delay.is_delay(minutes_late, policy, leg)
+  proved require dated.is_ready(used, policy, leg, earlier, wait, travelers, excused)
+
+  claim if succeeds { dated.is_up_to_date(used, policy, leg, earlier, travelers) }
   claim if succeeds { refunds_no_fare(result) and follow_excuses(result, excused) }
   claim if succeeds {
     every item in result { item.about is :receipt(_) }
   }
 
   claim if succeeds {
-    are_repaid(result, policy, leg, minutes_late, is_on_foot, travelers)
+    are_repaid(result, policy, leg, earlier, minutes_late, is_on_foot, travelers)
   }
 
   claim if succeeds { keep_to_allowances(result, policy, travelers) }
@@ -150,43 +237,36 @@ pub fn repay_leg(
     invariant every each: Expense {
       listed = items.filter(item => item.kind == kind_of(each))
       if Int(each) < done {
-        share_limit(
+        settles(
           listed,
-          leg.receipts.filter(receipt => receipt.expense == each),
-          limit_due(policy, each, leg, minutes_late, is_on_foot, travelers),
+          Account { policy, leg, earlier, travelers, expense: each },
+          minutes_late,
+          is_on_foot,
         )
       } else {
         listed.size == 0
       }
     }
 
-    receipts = leg.receipts.filter(receipt => receipt.expense == expense)
-    proof one_more_expense(leg.receipts, expense)
-    if receipts.is_empty() { continue }
-    if policy.by_date is not none and expense is not :transport {
-      items += dated.repay(
-        receipts,
-        expense,
-        policy,
-        leg,
-        wait,
-        minutes_late,
-        travelers,
-        excused,
-        edit used,
-      )
-      continue
+    invariant every each: Expense {
+      account = Account { policy, leg, earlier, travelers, expense: each }
+      not dated.goes_by_date(policy, each)
+        or if Int(each) < done { account.closes_with(used) } else { account.opens_with(used) }
     }
 
-    limit = limit_for(policy, expense, receipts, leg, minutes_late, is_on_foot, travelers)
-    repaid = repay(receipts, kind_of(expense), limit, excused)
-    proof same_cuts(
-      repaid,
-      receipts,
-      limit?.units,
-      limit_due(policy, expense, leg, minutes_late, is_on_foot, travelers),
+    proof one_more_expense(leg.receipts, expense)
+    items += repay_expense(
+      expense,
+      policy,
+      leg,
+      minutes_late,
+      wait,
+      is_on_foot,
+      travelers,
+      excused,
+      edit used,
+      earlier,
     )
-    items += repaid
   }
 
   items

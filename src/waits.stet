@@ -48,8 +48,22 @@ pub fn Period.touches(self, clock: ByDate, day: Day) -> Bool {
   @start < midnight(clock, day) + 24 * hour and midnight(clock, day) < @end
 }
 
+// The dates among these whose nights are covered.
+pub fn Period.nights_among(self, days: [Day], leg: Leg, clock: ByDate) -> List<Day> {
+  claim result == days.filter(day => has_night(self, leg, clock, day))
+
+  ashore = @ashore(leg)
+  prove every day: Day {
+    fills_night(ashore, clock, day) == has_night(self, leg, clock, day)
+  } by {
+    same_night(ashore, self, leg, clock, day)
+  }
+
+  days.filter(day => covers_night(ashore, clock, day))
+}
+
 // The parts of the wait that the party spent ashore, in order of time.
-pub fn Period.ashore(self, leg: Leg) -> List<Period> {
+fn Period.ashore(self, leg: Leg) -> List<Period> {
   claim are_in_order(result)
   claim every time: Int { is_during(result, time) == is_ashore(self, leg, time) }
 
@@ -106,11 +120,10 @@ fn Period.without(self, breaks: [Period]) -> List<Period> {
 }
 
 // Whether the party was ashore for enough of the night that begins on this date.
-pub fn covers_night(ashore: [Period], clock: ByDate, day: Day) -> Bool {
+fn covers_night(ashore: [Period], clock: ByDate, day: Day) -> Bool {
   proved require are_in_order(ashore)
 
-  claim result
-    == (night_of(clock, day).count(time => is_during(ashore, time)) >= clock.night_minutes * minute)
+  claim result == fills_night(ashore, clock, day)
 
   (dusk, dawn) = (midnight(clock, day) + 22 * hour, midnight(clock, day) + 32 * hour)
   time_between(ashore, dusk, dawn) >= clock.night_minutes * minute

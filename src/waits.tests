@@ -29,7 +29,7 @@ fn dates(leg: Leg, by: ByDate = clock) -> List<Int> {
 
 fn nights(leg: Leg, by: ByDate = clock) -> List<Int> {
   period = wait(leg) else return []
-  march_days.filter(day => covers_night(period.ashore(leg), by, on(day).day_number()))
+  march_days.filter(day => period.nights_among([on(day).day_number()], leg, by).size == 1)
 }
 
 test "a wait runs from the booked departure to the end of the road" {

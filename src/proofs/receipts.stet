@@ -40,15 +40,42 @@ proof fn same_cuts(items: [Item], receipts: [Receipt], limit: Int?, due: Int?) {
   claim share_limit(items, receipts, due)
 }
 
-// Both list the same receipts of this kind, and pay the same for each.
-pub spec fn pay_the_same(items: [Item], others: [Item], kind: Kind) -> Bool {
+proof fn one_item_each(items: [Item], receipts: [Receipt]) {
+  require items.size == receipts.size
+  require every at in 0..receipts.size {
+    items[at].about is :receipt(id)
+      and id == receipts[at].id
+      and items[at].amount <= receipts[at].amount
+  }
+
+  claim paid_in_all(items) <= spent(receipts)
+  claim every id: Name {
+    times_listed(items, id) == receipts.count(receipt => id_key(receipt.id) == id_key(id))
+  }
+}
+
+// Both list the same receipts of this kind, and pay the same for each. If the outward leg's were
+// excused, and so left more of a date's allowance, then `items` may pay more.
+pub spec fn pay_the_same(
+  items: [Item],
+  others: [Item],
+  kind: Kind,
+  policy: Policy,
+  earlier: Leg?,
+) -> Bool {
   opaque
   ours = items.filter(item => item.kind == kind)
   theirs = others.filter(item => item.kind == kind)
   is_expense = any expense: Expense { kind_of(expense) == kind }
+  has_more_room = policy.by_date is not none
+    and kind is :meals | :lodging
+    and earlier is some(outward)
+    and policy.excuses(outward.causes, kind)
   not is_expense
     or (ours.size == theirs.size and every at, item in ours {
-      item.about == theirs[at].about and item.amount == theirs[at].amount
+      item.about == theirs[at].about
+        and (item.amount == theirs[at].amount
+          or (has_more_room and item.amount > theirs[at].amount))
     })
 }
 
@@ -58,27 +85,37 @@ pub proof fn excuses_change_no_other(
   policy: Policy,
   leg: Leg,
   plain: Leg,
+  earlier: Leg?,
+  plain_earlier: Leg?,
   minutes_late: Size?,
   is_on_foot: Bool,
   travelers: Travelers,
   excused: [Kind],
   kind: Kind,
 ) {
-  require plain.has_facts_of(leg), follow_excuses(items, excused), follow_excuses(full, [])
-  require are_repaid(items, policy, leg, minutes_late, is_on_foot, travelers)
-  require are_repaid(full, policy, plain, minutes_late, is_on_foot, travelers)
+  require plain.is_blameless(leg), journey.are_blameless(plain_earlier, earlier)
+  require follow_excuses(items, excused), follow_excuses(full, [])
+  require are_repaid(items, policy, leg, earlier, minutes_late, is_on_foot, travelers)
+  require are_repaid(full, policy, plain, plain_earlier, minutes_late, is_on_foot, travelers)
   require not excused.has(kind)
 
-  claim pay_the_same(items, full, kind)
+  claim pay_the_same(items, full, kind, policy, earlier)
 
   if Expense.all.first_where(each => kind_of(each) == kind) is some(expense) {
-    limit = limit_due(policy, expense, leg, minutes_late, is_on_foot, travelers)
-    receipts = leg.receipts.filter(receipt => receipt.expense == expense)
+    account = Account { policy, leg, earlier, travelers, expense }
+    blameless = Account { policy, leg: plain, earlier: plain_earlier, travelers, expense }
     ours = items.filter(item => item.kind == kind)
     theirs = full.filter(item => item.kind == kind)
-    prove share_limit(ours, receipts, limit)
-    prove share_limit(theirs, receipts, limit)
+    prove settles(ours, account, minutes_late, is_on_foot)
+    prove settles(theirs, blameless, minutes_late, is_on_foot)
     prove every item in ours { item.follows_excuse(false) }
     prove every item in theirs { item.follows_excuse(false) }  // So only the limit cuts either.
+    if dated.goes_by_date(policy, expense) {
+      dated.excuses_leave_more(account, blameless, ours, theirs)
+    } else {
+      limit = limit_due(policy, expense, leg, minutes_late, is_on_foot, travelers)
+      prove share_limit(ours, account.receipts(), limit)
+      prove share_limit(theirs, account.receipts(), limit)
+    }
   }
 }

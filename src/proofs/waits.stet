@@ -33,3 +33,28 @@ proof fn one_more_period(periods: [Period], at: Int, start: Int, end: Int) {
     prove not (is_during(periods[..at], end - 1) and periods[at].has(end - 1))
   }
 }
+
+spec fn fills_night(periods: [Period], clock: ByDate, day: Int) -> Bool {
+  opaque
+  night_of(clock, day).count(time => is_during(periods, time)) >= clock.night_minutes * minute
+}
+
+proof fn same_night(periods: [Period], wait: Period, leg: Leg, clock: ByDate, day: Day) {
+  require every time: Int { is_during(periods, time) == is_ashore(wait, leg, time) }
+
+  claim fills_night(periods, clock, day) == has_night(wait, leg, clock, day)
+}
+
+pub proof fn causes_change_no_wait(policy: Policy, leg: Leg, other: Leg) {
+  require other.has_facts_of(leg)
+
+  claim every earlier: Period? {
+    wait_due(policy, leg, earlier) == wait_due(policy, other, earlier)
+  }
+
+  claim every wait: Period, clock: ByDate, day: Int {
+    has_night(wait, leg, clock, day) == has_night(wait, other, clock, day)
+  }
+
+  prove every wait: Period, time: Int { is_ashore(wait, leg, time) == is_ashore(wait, other, time) }
+}

@@ -2,22 +2,37 @@
 part of receipts
 
 // The items are the leg's receipts and nothing else, and each expense keeps to its own limit.
+// For a return, `earlier` is the outward leg.
 pub spec fn are_repaid(
   items: [Item],
   policy: Policy,
   leg: Leg,
+  earlier: Leg?,
   minutes_late: Size?,
   is_on_foot: Bool,
   travelers: Travelers,
 ) -> Bool {
   opaque
   items.size == leg.receipts.size and every expense: Expense {
-    share_limit(
+    settles(
       items.filter(item => item.kind == kind_of(expense)),
-      leg.receipts.filter(receipt => receipt.expense == expense),
-      limit_due(policy, expense, leg, minutes_late, is_on_foot, travelers),
+      Account { policy, leg, earlier, travelers, expense },
+      minutes_late,
+      is_on_foot,
     )
   }
+}
+
+// An expense is repaid by its dates, or else from one limit for the whole leg.
+spec fn settles(items: [Item], account: Account, minutes_late: Size?, is_on_foot: Bool) -> Bool {
+  opaque
+  Account { policy, leg, travelers, expense, .. } = account
+  if dated.goes_by_date(policy, expense) { return account.is_settled_by(items) }
+  share_limit(
+    items,
+    account.receipts(),
+    limit_due(policy, expense, leg, minutes_late, is_on_foot, travelers),
+  )
 }
 
 // No expense is repaid beyond the policy's allowance for the longest delay.
@@ -31,7 +46,7 @@ pub spec fn keep_to_allowances(items: [Item], policy: Policy, travelers: Travele
 spec fn most_allowed(policy: Policy, expense: Expense, travelers: Travelers) -> Int {
   claim result >= 0
 
-  allowance = listed_allowance(policy, expense) else return 0
+  allowance = policy.listed_allowance(expense) else return 0
   allowance.per_traveler_per_day.units * travelers * allowance.max_days
 }
 
@@ -73,7 +88,7 @@ spec fn limit_due(
 
   claim (result else 0) <= most_allowed(policy, expense, travelers)
 
-  allowance = try listed_allowance(policy, expense)
+  allowance = try policy.listed_allowance(expense)
   daily = allowance.per_traveler_per_day.units * travelers
   match minutes_late {
     _ if leg.traveled is :canceled => daily * allowance.max_days
@@ -81,13 +96,5 @@ spec fn limit_due(
       daily * min((late + 1439) / 1440, allowance.max_days)
     some(_) if expense is :transport and is_on_foot => daily
     else => none
-  }
-}
-
-spec fn listed_allowance(policy: Policy, expense: Expense) -> Allowance? {
-  match expense {
-    :meals => policy.meals
-    :lodging => policy.lodging
-    :transport => policy.transport
   }
 }

@@ -2,7 +2,15 @@
 // in microseconds.
 part of waits
 
-// For a return, `earlier` is the outward leg's wait.
+// For a return, `earlier` is the outward leg.
+pub spec fn wait_after(policy: Policy, leg: Leg, earlier: Leg?) -> Period? {
+  wait_due(
+    policy,
+    leg,
+    if earlier is some(outward) { wait_due(policy, outward, none) } else { none },
+  )
+}
+
 pub spec fn wait_due(policy: Policy, leg: Leg, earlier: Period?) -> Period? {
   opaque
   end = try stopped_waiting(policy, leg)

@@ -1,0 +1,380 @@
+// Lemmas, and the terms that tie the code of dated.stet to its rules.
+part of dated
+
+pub spec fn used_on(used: Used, expense: Expense, day: Day) -> Int {
+  used.get((expense, day)) else 0
+}
+
+// What the leg's first few receipts take of the date's allowance.
+spec fn Account.taken(self, count: Int, day: Int) -> Int {
+  opaque
+
+  claim 0 <= result <= @room(day)
+
+  if @is_excused() or not (0 <= count <= @receipts().size) { return 0 }
+  min(asked(@receipts()[..count], day), @room(day))
+}
+
+// `used` holds what the earlier leg took.
+pub spec fn Account.opens_with(self, used: Used) -> Bool {
+  every day: Day { used_on(used, @expense, day) == @used_before(day) }
+}
+
+// `used` holds what this leg took too.
+pub spec fn Account.closes_with(self, used: Used) -> Bool {
+  every day: Day {
+    used_on(used, @expense, day) == @used_before(day) + @taken(@receipts().size, day)
+  }
+}
+
+// The values that the code is given are the ones that the rules speak of.
+pub spec fn Account.has_facts(self, wait: Period?, excused: [Kind]) -> Bool {
+  wait == @wait()
+    and excused.has(kind_of(@expense)) == @is_excused()
+    and every receipt in @receipts() { receipt.date is not none }
+}
+
+pub spec fn is_ready(
+  used: Used,
+  policy: Policy,
+  leg: Leg,
+  earlier: Leg?,
+  wait: Period?,
+  travelers: Travelers,
+  excused: [Kind],
+) -> Bool {
+  opaque
+  every expense: Expense {
+    account = Account { policy, leg, earlier, travelers, expense }
+    not goes_by_date(policy, expense)
+      or (account.has_facts(wait, excused) and account.opens_with(used))
+  }
+}
+
+pub spec fn is_up_to_date(
+  used: Used,
+  policy: Policy,
+  leg: Leg,
+  earlier: Leg?,
+  travelers: Travelers,
+) -> Bool {
+  opaque
+  every expense: Expense {
+    not goes_by_date(policy, expense)
+      or Account { policy, leg, earlier, travelers, expense }.closes_with(used)
+  }
+}
+
+pub proof fn starts_ready(
+  used: Used,
+  policy: Policy,
+  party: Party,
+  wait: Period?,
+  excused: [Kind],
+) {
+  require used.is_empty(), wait == waits.wait_due(policy, party.outward, none)
+  require every gap: Undated { not undated.is_lacking(policy, party, gap) }
+  require every kind: Kind {
+    excused.has(kind) == policy.excuses(party.outward.causes, kind)
+  }
+
+  claim is_ready(used, policy, party.outward, none, wait, party.travelers, excused)
+
+  prove every receipt in party.outward.receipts {
+    not undated.is_lacking(policy, party, :receipt(receipt.id))
+  }
+}
+
+pub proof fn carries_over(
+  used: Used,
+  policy: Policy,
+  party: Party,
+  back: Leg,
+  wait: Period?,
+  excused: [Kind],
+) {
+  require identical(party.return_leg, some(back))
+  require is_up_to_date(used, policy, party.outward, none, party.travelers)
+  require wait == waits.wait_after(policy, back, party.outward)
+  require every gap: Undated { not undated.is_lacking(policy, party, gap) }
+  require every kind: Kind {
+    kind is :pointless_return or excused.has(kind) == policy.excuses(back.causes, kind)
+  }
+
+  claim is_ready(used, policy, back, party.outward, wait, party.travelers, excused)
+
+  prove every receipt in back.receipts {
+    not undated.is_lacking(policy, party, :receipt(receipt.id))
+  }
+
+  prove every expense: Expense, day: Day {
+    outward = outward_account(policy, party, expense)
+    outward.used_before(day) + outward.taken(outward.receipts().size, day)
+      == return_account(policy, party, back, expense).used_before(day)
+  } by {
+    hands_on(policy, party, back, expense, day)
+  }
+}
+
+proof fn hands_on(policy: Policy, party: Party, back: Leg, expense: Expense, day: Int) {
+  spec outward = outward_account(policy, party, expense)
+  claim outward.used_before(day) == 0
+  claim outward.taken(outward.receipts().size, day)
+    == return_account(policy, party, back, expense).used_before(day)
+}
+
+pub proof fn settles_nothing(account: Account, used: Used) {
+  require account.receipts().size == 0
+
+  claim account.is_settled_by([])
+  claim if account.opens_with(used) { account.closes_with(used) }
+}
+
+proof fn one_more_receipt(account: Account, at: Int) {
+  require 0 <= at < account.receipts().size
+
+  claim every day: Int {
+    account.taken(at + 1, day) == account.taken(at, day) + account.due(at, day)
+  }
+
+  claim every day: Int {
+    account.due(at, day)
+      == if account.is_excused() {
+        0
+      } else {
+        min(share_of(account.receipts()[at], day), account.room(day) - account.taken(at, day))
+      }
+  }
+}
+
+// What a receipt gets for one date, when `used` is what went before it.
+spec fn paid_on(receipt: Receipt, payable: Set<Day>, daily: Int, used: Used, day: Int) -> Int {
+  if not (waits.first_day <= day <= waits.last_day) or not payable.has(day) { return 0 }
+  min(share_of(receipt, day), daily - used_on(used, receipt.expense, day))
+}
+
+proof fn odd_cents(receipt: Receipt, night: Int) {
+  spec nights = receipt.nights else 1
+
+  require 0 <= night < nights
+
+  claim share_of(receipt, first_of(receipt) + night)
+    == receipt.amount.units / nights + if night < receipt.amount.units % nights { 1 } else { 0 }
+}
+
+spec fn is_among(receipt: Receipt, days: Set<Day>) -> Bool {
+  opaque
+  every day: Day { not is_for(receipt, day) or days.has(day) }
+}
+
+proof fn covered_if_counted(account: Account, at: Int, covered: Set<Day>) {
+  require 0 <= at < account.receipts().size
+  require every day: Day { covered.has(day) == account.counts(day) }
+
+  spec receipt = account.receipts()[at]
+  claim is_among(receipt, covered) == every day in days_of(receipt) { account.covers(day) }
+
+  prove every day: Day {
+    not is_for(receipt, day) or covered.has(day) == account.covers(day)
+  }
+
+  prove every day: Day {
+    not is_for(receipt, day) or days_of(receipt)[day - first_of(receipt)] == day
+  }
+}
+
+spec fn is_rising(days: [Day]) -> Bool {
+  every later in 0..days.size {
+    every before in 0..later { days[before] < days[later] }
+  }
+}
+
+// The list has the dates that count, in order.
+spec fn Account.lists(self, days: [Day]) -> Bool {
+  is_rising(days) and every day: Day { days.has(day) == @counts(day) }
+}
+
+// A date's position in that list is the number of dates that count before it.
+proof fn position_of(account: Account, days: [Day], at: Int) {
+  require account.lists(days), 0 <= at < days.size
+  decreases at
+
+  claim account.counted_before(days[at]) == at
+
+  spec from = if at == 0 { waits.first_day } else { days[at - 1] + 1 }
+  if at > 0 {
+    position_of(account, days, at - 1)
+    prove account.counts(days[at - 1])
+  }
+
+  prove account.counted_before(from) == at
+  prove every day in from..days[at] { not days.has(day) }
+  none_count(account, from, days[at])
+}
+
+proof fn none_count(account: Account, from: Int, to: Int) {
+  require waits.first_day <= from <= to, every day in from..to { not account.counts(day) }
+
+  claim account.counted_before(to) == account.counted_before(from)
+}
+
+proof fn first_are_payable(account: Account, days: [Day], count: Int) {
+  require account.lists(days), count == min(account.max_days(), days.size)
+
+  claim every day: Day { days[..count].has(day) == account.is_payable(day) }
+
+  prove every at in 0..days.size { account.counted_before(days[at]) == at } by {
+    position_of(account, days, at)
+  }
+}
+
+// What the leg's first few receipts take of the allowances of a run of dates.
+spec fn Account.taken_in(self, count: Int, first: Int, end: Int) -> Int {
+  range_list(first, end).sum(day => @taken(count, day))
+}
+
+proof fn within_taken(account: Account, items: [Item], count: Int, first: Int, end: Int) {
+  require account.is_settled_by(items), 0 <= count <= items.size
+  decreases count
+
+  claim range_list(0, count).sum(at => account.paid_if_within(items, at, first, end))
+    <= account.taken_in(count, first, end)
+
+  if count > 0 {
+    spec at = count - 1
+    spec receipt = account.receipts()[at]
+    within_taken(account, items, at, first, end)
+    one_more_receipt(account, at)
+    prove account.taken_in(count, first, end)
+      == account.taken_in(at, first, end) + range_list(first, end).sum(day => account.due(at, day))
+    prove items[at].amount.units == days_of(receipt).sum(day => account.due(at, day))
+    prove range_list(first, end).sum(day => account.due(at, day)) >= 0
+    if first <= first_of(receipt) and end_of(receipt) <= end {
+      longer_run(account, at, first, first_of(receipt), end_of(receipt), end)
+    }
+  }
+}
+
+proof fn longer_run(account: Account, at: Int, first: Int, from: Int, to: Int, end: Int) {
+  require first <= from <= to <= end
+
+  claim range_list(from, to).sum(day => account.due(at, day))
+    <= range_list(first, end).sum(day => account.due(at, day))
+
+  range_list_join(first, from, end)
+  range_list_join(from, to, end)
+}
+
+proof fn takes_max_days(account: Account, count: Int, end: Int) {
+  require end >= waits.first_day
+  decreases end - waits.first_day
+
+  claim account.taken_in(count, waits.first_day, end)
+    <= account.daily() * min(account.counted_before(end), account.max_days())
+
+  if end > waits.first_day {
+    takes_max_days(account, count, end - 1)
+    prove account.counted_before(end)
+      == account.counted_before(end - 1) + Int(account.counts(end - 1))
+    prove account.taken_in(count, waits.first_day, end)
+      == account.taken_in(count, waits.first_day, end - 1) + account.taken(count, end - 1)
+    prove account.taken(count, end - 1)
+      <= if account.is_payable(end - 1) { account.daily() } else { 0 }
+  }
+}
+
+pub proof fn keeps_to_max_days(account: Account, items: [Item]) {
+  require account.is_settled_by(items)
+
+  claim paid_in_all(items) <= account.daily() * account.max_days()
+
+  spec end = waits.last_day + 1
+  within_taken(account, items, items.size, waits.first_day, end)
+  takes_max_days(account, items.size, end)
+  prove every at in 0..items.size {
+    account.paid_if_within(items, at, waits.first_day, end) == items[at].amount.units
+  }
+
+  prove paid_in_all(items)
+    == range_list(0, items.size).sum(at => account.paid_if_within(items, at, waits.first_day, end))
+}
+
+// This is the other account, with no causes on either leg.
+spec fn Account.is_blameless(self, other: Account) -> Bool {
+  identical(self, Account { ..other, leg: @leg, earlier: @earlier })
+    and @leg.is_blameless(other.leg)
+    and journey.are_blameless(@earlier, other.earlier)
+}
+
+proof fn causes_change_no_date(account: Account, plain: Account, day: Int) {
+  require plain.is_blameless(account)
+
+  claim account.is_payable(day) == plain.is_payable(day)
+
+  waits.causes_change_no_wait(account.policy, account.leg, plain.leg)
+  if (account.earlier, plain.earlier) is (some(outward), some(other)) {
+    waits.causes_change_no_wait(account.policy, outward, other)
+  }
+
+  prove account.wait() == plain.wait()
+  prove account.is_offered() == plain.is_offered()
+  prove every each: Int { account.covers(each) == plain.covers(each) }
+  prove every each: Int { account.counts(each) == plain.counts(each) }
+  prove account.counted_before(day) == plain.counted_before(day)
+}
+
+pub spec fn Account.has_more_room(self) -> Bool {
+  @earlier is some(outward) and @policy.excuses(outward.causes, kind_of(@expense))
+}
+
+proof fn leaves_more(account: Account, plain: Account, at: Int, day: Int) {
+  require plain.is_blameless(account), not account.is_excused()
+
+  claim account.due(at, day) >= plain.due(at, day)
+  claim account.has_more_room() or account.due(at, day) == plain.due(at, day)
+
+  causes_change_no_date(account, plain, day)
+  if (account.earlier, plain.earlier) is (some(outward), some(other)) {
+    causes_change_no_date(
+      Account { ..account, leg: outward, earlier: none },
+      Account { ..plain, leg: other, earlier: none },
+      day,
+    )
+  }
+
+  prove account.daily() == plain.daily()
+  prove account.used_before(day) == if account.has_more_room() { 0 } else { plain.used_before(day) }
+}
+
+pub proof fn excuses_leave_more(account: Account, plain: Account, items: [Item], full: [Item]) {
+  require plain.is_blameless(account), account.is_settled_by(items), plain.is_settled_by(full)
+  require every item in items { item.follows_excuse(false) }
+
+  claim items.size == full.size
+  claim every at, item in items {
+    item.about == full[at].about
+      and item.amount >= full[at].amount
+      and (account.has_more_room() or item.amount == full[at].amount)
+  }
+
+  prove every at, item in items {
+    item.about == full[at].about
+      and item.amount >= full[at].amount
+      and (account.has_more_room() or item.amount == full[at].amount)
+  } by {
+    spec receipt = account.receipts()[at]
+    prove account.is_repayment(item, at, receipt) and plain.is_repayment(full[at], at, receipt)
+    prove not account.is_excused()
+    prove every day in days_of(receipt) {
+      account.due(at, day) >= plain.due(at, day)
+        and (account.has_more_room() or account.due(at, day) == plain.due(at, day))
+    } by {
+      leaves_more(account, plain, at, day)
+    }
+
+    sum_le(days_of(receipt), day => plain.due(at, day), day => account.due(at, day))
+    if not account.has_more_room() {
+      sum_same(days_of(receipt), day => plain.due(at, day), day => account.due(at, day))
+    }
+  }
+}
