@@ -378,3 +378,118 @@ pub proof fn excuses_leave_more(account: Account, plain: Account, items: [Item],
     }
   }
 }
+
+proof fn dues_add_up(account: Account, count: Int, day: Int) {
+  require 0 <= count <= account.receipts().size
+  decreases count
+
+  claim range_list(0, count).sum(at => account.due(at, day)) == account.taken(count, day)
+
+  if count > 0 {
+    dues_add_up(account, count - 1, day)
+    one_more_receipt(account, count - 1)
+  }
+}
+
+proof fn run_taken(account: Account, items: [Item], first: Int, end: Int) {
+  require account.is_settled_by(items)
+
+  claim account.paid_within(items, first, end)
+    <= account.taken_in(account.receipts().size, first, end)
+
+  within_taken(account, items, items.size, first, end)
+}
+
+// One leg's receipts, and the earlier leg's, never take more than one allowance for each date.
+proof fn run_fits(account: Account, first: Int, end: Int) {
+  require first <= end
+  decreases end - first
+
+  claim range_list(first, end).sum(day => account.used_before(day))
+      + account.taken_in(account.receipts().size, first, end)
+    <= account.daily() * (end - first)
+  claim account.taken_in(account.receipts().size, first, end) <= account.daily() * (end - first)
+
+  if first < end { run_fits(account, first, end - 1) }
+}
+
+pub proof fn share_each_date(
+  policy: Policy,
+  party: Party,
+  expense: Expense,
+  out: [Item],
+  home: [Item],
+) {
+  spec outward = outward_account(policy, party, expense)
+
+  require outward.is_settled_by(outward.listed(out))
+  require if party.return_leg is some(leg) {
+    return_account(policy, party, leg, expense).is_settled_by(outward.listed(home))
+  }
+
+  claim keep_to_each_date(policy, party, expense, out, home)
+
+  spec size = outward.receipts().size
+  prove every day: Day { outward.due_in_all(day) == outward.taken(size, day) } by {
+    dues_add_up(outward, size, day)
+  }
+
+  if party.return_leg is some(leg) {
+    spec back = return_account(policy, party, leg, expense)
+    prove back.daily() == outward.daily()
+    prove every day: Int { outward.taken(size, day) == back.used_before(day) } by {
+      hands_on(policy, party, leg, expense, day)
+    }
+
+    prove every day: Day {
+      outward.due_in_all(day) + back.due_in_all(day) <= outward.daily()
+    } by {
+      dues_add_up(back, back.receipts().size, day)
+    }
+
+    prove every first: Day, last: Day {
+      if first <= last {
+        outward.paid_within(outward.listed(out), first, last + 1)
+            + back.paid_within(outward.listed(home), first, last + 1)
+          <= outward.daily() * (last + 1 - first)
+      }
+    } by {
+      run_taken(outward, outward.listed(out), first, last + 1)
+      run_taken(back, outward.listed(home), first, last + 1)
+      run_fits(back, first, last + 1)
+      sum_same(
+        range_list(first, last + 1),
+        day => outward.taken(size, day),
+        day => back.used_before(day),
+      )
+    }
+  } else {
+    prove every first: Day, last: Day {
+      if first <= last {
+        outward.paid_within(outward.listed(out), first, last + 1)
+          <= outward.daily() * (last + 1 - first)
+      }
+    } by {
+      run_taken(outward, outward.listed(out), first, last + 1)
+      run_fits(outward, first, last + 1)
+    }
+  }
+}
+
+pub proof fn pays_only_covered(account: Account, items: [Item]) {
+  require account.is_settled_by(account.listed(items))
+
+  claim account.keeps_to_the_wait(items)
+
+  prove every at, receipt in account.receipts() {
+    account.listed(items)[at].amount.units
+      <= days_of(receipt).sum(day => if account.covers(day) { share_of(receipt, day) } else { 0 })
+  } by {
+    prove account.is_repayment(account.listed(items)[at], at, receipt)
+    sum_le(
+      days_of(receipt),
+      day => account.due(at, day),
+      day => if account.covers(day) { share_of(receipt, day) } else { 0 },
+    )
+  }
+}

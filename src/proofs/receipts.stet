@@ -54,6 +54,21 @@ proof fn one_item_each(items: [Item], receipts: [Receipt]) {
   }
 }
 
+pub proof fn settled_by_date(
+  items: [Item],
+  account: Account,
+  minutes_late: Size?,
+  is_on_foot: Bool,
+) {
+  require are_repaid(
+    items, account.policy, account.leg, account.earlier, minutes_late, is_on_foot,
+    account.travelers,
+  )
+  require dated.goes_by_date(account.policy, account.expense)
+
+  claim account.is_settled_by(account.listed(items))
+}
+
 // Both list the same receipts of this kind, and pay the same for each. If the outward leg's were
 // excused, and so left more of a date's allowance, then `items` may pay more.
 pub spec fn pay_the_same(

@@ -62,12 +62,6 @@ spec fn Account.due(self, at: Int, day: Int) -> Int {
   min(share_of(receipt, day), max(@room(day) - asked(@receipts()[..at], day), 0))
 }
 
-// What the item at this position pays, if its receipt is only for dates from `first` up to `end`.
-spec fn Account.paid_if_within(self, items: [Item], at: Int, first: Int, end: Int) -> Int {
-  (some(item), some(receipt)) = (items.get(at), @receipts().get(at)) else return 0
-  if first <= first_of(receipt) and end_of(receipt) <= end { item.amount.units } else { 0 }
-}
-
 // What this leg can have of the date's allowance.
 spec fn Account.room(self, day: Int) -> Int {
   if @is_payable(day) { @daily() - @used_before(day) } else { 0 }
@@ -159,4 +153,60 @@ spec fn asked(receipts: [Receipt], day: Int) -> Int {
   claim result >= 0
 
   receipts.sum(receipt => share_of(receipt, day))
+}
+
+// The rest is about the harm. `out` and `home` are the items for each leg's receipts.
+
+// No date gets more than one allowance. An item doesn't show its dates, so that's said twice: of
+// the parts that the items are made of, and of the items themselves, for any run of dates.
+pub spec fn keep_to_each_date(
+  policy: Policy,
+  party: Party,
+  expense: Expense,
+  out: [Item],
+  home: [Item],
+) -> Bool {
+  opaque
+  outward = outward_account(policy, party, expense)
+  back = party.return_leg.map(leg => return_account(policy, party, leg, expense))
+  by_parts = every day: Day {
+    outward.due_in_all(day) + (back?.due_in_all(day) else 0) <= outward.daily()
+  }
+
+  by_items = every first: Day, last: Day {
+    first > last
+      or outward.paid_within(outward.listed(out), first, last + 1)
+          + (back?.paid_within(outward.listed(home), first, last + 1) else 0)
+        <= outward.daily() * (last + 1 - first)
+  }
+
+  by_parts and by_items
+}
+
+// No receipt gets more than its shares for the dates that are covered.
+pub spec fn Account.keeps_to_the_wait(self, items: [Item]) -> Bool {
+  opaque
+  @listed(items).size == @receipts().size and every at, receipt in @receipts() {
+    @listed(items)[at].amount.units
+      <= days_of(receipt).sum(day => if @covers(day) { share_of(receipt, day) } else { 0 })
+  }
+}
+
+pub spec fn Account.listed(self, items: [Item]) -> [Item] {
+  items.filter(item => item.kind == kind_of(@expense))
+}
+
+spec fn Account.due_in_all(self, day: Int) -> Int {
+  range_list(0, @receipts().size).sum(at => @due(at, day))
+}
+
+spec fn Account.paid_within(self, items: [Item], first: Int, end: Int) -> Int {
+  opaque
+  range_list(0, items.size).sum(at => @paid_if_within(items, at, first, end))
+}
+
+// What the item at this position pays, if its receipt is only for dates from `first` up to `end`.
+spec fn Account.paid_if_within(self, items: [Item], at: Int, first: Int, end: Int) -> Int {
+  (some(item), some(receipt)) = (items.get(at), @receipts().get(at)) else return 0
+  if first <= first_of(receipt) and end_of(receipt) <= end { item.amount.units } else { 0 }
 }
