@@ -35,6 +35,8 @@ pub proof fn only_covered_dates_are_repaid(policy: Policy, party: Party, expense
   if assess(policy, party) returns award {
     is_settled(policy, party, expense)
     dated.pays_only_covered(outward_account(policy, party, expense), out_of(award))
+
+    // The return is repaid by the same rule, from what the outward leg left.
     if party.return_leg is some(back) {
       dated.pays_only_covered(return_account(policy, party, back, expense), home_of(award))
     }
@@ -59,6 +61,7 @@ proof fn is_settled(policy: Policy, party: Party, expense: Expense) {
     return_account(policy, party, back, expense).is_settled_by(outward.listed(home_of(award)))
   }
 
+  // Both follow from what `assess` claims of each leg's receipts.
   if assess(policy, party) returns award {
     receipts.settled_by_date(
       out_of(award),

@@ -151,10 +151,7 @@ fn repay_expense(
   }
 
   receipts = leg.receipts.filter(receipt => receipt.expense == expense)
-  if receipts.is_empty() {
-    proof dated.settles_nothing(account, used)
-    return []
-  }
+  if receipts.is_empty() { return [] }
 
   if policy.by_date is not none and expense is not :transport {
     repaid = dated.repay(

@@ -55,8 +55,6 @@ pub fn Period.nights_among(self, days: [Day], leg: Leg, clock: ByDate) -> List<D
   ashore = @ashore(leg)
   prove every day: Day {
     fills_night(ashore, clock, day) == has_night(self, leg, clock, day)
-  } by {
-    same_night(ashore, self, leg, clock, day)
   }
 
   days.filter(day => covers_night(ashore, clock, day))
@@ -100,7 +98,6 @@ fn Period.without(self, breaks: [Period]) -> List<Period> {
   }
 
   sorted = breaks.sorted_by(each => each.start)
-  prove every time: Int { is_during(sorted, time) == is_during(breaks, time) }
   var parts = List<Period>(), start = @start
   for done, next in sorted {
     invariant are_in_order(parts) and start >= @start
@@ -135,11 +132,10 @@ fn time_between(periods: [Period], start: Instant, end: Instant) -> Int {
   claim result == time_in(periods, start, end)
 
   first = periods.partition_point(period => period.end <= start)
-  prove every period in periods[..first] { period.end <= start }
-  prove every period in periods[first..] { period.end > start }
   proof none_in(periods[..first], start, end)
   var total = 0
   for at in first..periods.size {
+    // The periods don't overlap, so their times add up.
     invariant total == time_in(periods[..at], start, end)
 
     if periods[at].start >= end {

@@ -123,13 +123,6 @@ proof fn hands_on(policy: Policy, party: Party, back: Leg, expense: Expense, day
     == return_account(policy, party, back, expense).used_before(day)
 }
 
-pub proof fn settles_nothing(account: Account, used: Used) {
-  require account.receipts().size == 0
-
-  claim account.is_settled_by([])
-  claim if account.opens_with(used) { account.closes_with(used) }
-}
-
 proof fn one_more_receipt(account: Account, at: Int) {
   require 0 <= at < account.receipts().size
 
@@ -175,10 +168,6 @@ proof fn covered_if_counted(account: Account, at: Int, covered: Set<Day>) {
   claim is_among(receipt, covered) == every day in days_of(receipt) { account.covers(day) }
 
   prove every day: Day {
-    not is_for(receipt, day) or covered.has(day) == account.covers(day)
-  }
-
-  prove every day: Day {
     not is_for(receipt, day) or days_of(receipt)[day - first_of(receipt)] == day
   }
 }
@@ -202,13 +191,8 @@ proof fn position_of(account: Account, days: [Day], at: Int) {
   claim account.counted_before(days[at]) == at
 
   spec from = if at == 0 { waits.first_day } else { days[at - 1] + 1 }
-  if at > 0 {
-    position_of(account, days, at - 1)
-    prove account.counts(days[at - 1])
-  }
+  if at > 0 { position_of(account, days, at - 1) }
 
-  prove account.counted_before(from) == at
-  prove every day in from..days[at] { not days.has(day) }
   none_count(account, from, days[at])
 }
 
@@ -262,7 +246,6 @@ proof fn longer_run(account: Account, at: Int, first: Int, from: Int, to: Int, e
     <= range_list(first, end).sum(day => account.due(at, day))
 
   range_list_join(first, from, end)
-  range_list_join(from, to, end)
 }
 
 proof fn takes_max_days(account: Account, count: Int, end: Int) {
@@ -272,15 +255,7 @@ proof fn takes_max_days(account: Account, count: Int, end: Int) {
   claim account.taken_in(count, waits.first_day, end)
     <= account.daily() * min(account.counted_before(end), account.max_days())
 
-  if end > waits.first_day {
-    takes_max_days(account, count, end - 1)
-    prove account.counted_before(end)
-      == account.counted_before(end - 1) + Int(account.counts(end - 1))
-    prove account.taken_in(count, waits.first_day, end)
-      == account.taken_in(count, waits.first_day, end - 1) + account.taken(count, end - 1)
-    prove account.taken(count, end - 1)
-      <= if account.is_payable(end - 1) { account.daily() } else { 0 }
-  }
+  if end > waits.first_day { takes_max_days(account, count, end - 1) }
 }
 
 pub proof fn keeps_to_max_days(account: Account, items: [Item]) {
@@ -311,16 +286,7 @@ proof fn causes_change_no_date(account: Account, plain: Account, day: Int) {
 
   claim account.is_payable(day) == plain.is_payable(day)
 
-  waits.causes_change_no_wait(account.policy, account.leg, plain.leg)
-  if (account.earlier, plain.earlier) is (some(outward), some(other)) {
-    waits.causes_change_no_wait(account.policy, outward, other)
-  }
-
-  prove account.wait() == plain.wait()
-  prove account.is_offered() == plain.is_offered()
   prove every each: Int { account.covers(each) == plain.covers(each) }
-  prove every each: Int { account.counts(each) == plain.counts(each) }
-  prove account.counted_before(day) == plain.counted_before(day)
 }
 
 pub spec fn Account.has_more_room(self) -> Bool {
@@ -333,7 +299,6 @@ proof fn leaves_more(account: Account, plain: Account, at: Int, day: Int) {
   claim account.due(at, day) >= plain.due(at, day)
   claim account.has_more_room() or account.due(at, day) == plain.due(at, day)
 
-  causes_change_no_date(account, plain, day)
   if (account.earlier, plain.earlier) is (some(outward), some(other)) {
     causes_change_no_date(
       Account { ..account, leg: outward, earlier: none },
@@ -342,7 +307,6 @@ proof fn leaves_more(account: Account, plain: Account, at: Int, day: Int) {
     )
   }
 
-  prove account.daily() == plain.daily()
   prove account.used_before(day) == if account.has_more_room() { 0 } else { plain.used_before(day) }
 }
 
@@ -363,18 +327,11 @@ pub proof fn excuses_leave_more(account: Account, plain: Account, items: [Item],
       and (account.has_more_room() or item.amount == full[at].amount)
   } by {
     spec receipt = account.receipts()[at]
-    prove account.is_repayment(item, at, receipt) and plain.is_repayment(full[at], at, receipt)
-    prove not account.is_excused()
     prove every day in days_of(receipt) {
       account.due(at, day) >= plain.due(at, day)
         and (account.has_more_room() or account.due(at, day) == plain.due(at, day))
     } by {
       leaves_more(account, plain, at, day)
-    }
-
-    sum_le(days_of(receipt), day => plain.due(at, day), day => account.due(at, day))
-    if not account.has_more_room() {
-      sum_same(days_of(receipt), day => plain.due(at, day), day => account.due(at, day))
     }
   }
 }
@@ -385,10 +342,7 @@ proof fn dues_add_up(account: Account, count: Int, day: Int) {
 
   claim range_list(0, count).sum(at => account.due(at, day)) == account.taken(count, day)
 
-  if count > 0 {
-    dues_add_up(account, count - 1, day)
-    one_more_receipt(account, count - 1)
-  }
+  if count > 0 { dues_add_up(account, count - 1, day) }
 }
 
 proof fn run_taken(account: Account, items: [Item], first: Int, end: Int) {
@@ -430,16 +384,14 @@ pub proof fn share_each_date(
   claim keep_to_each_date(policy, party, expense, out, home)
 
   spec size = outward.receipts().size
-  prove every day: Day { outward.due_in_all(day) == outward.taken(size, day) } by {
-    dues_add_up(outward, size, day)
-  }
+  prove every day: Day { outward.due_in_all(day) == outward.taken(size, day) }
 
   if party.return_leg is some(leg) {
     spec back = return_account(policy, party, leg, expense)
     prove back.daily() == outward.daily()
-    prove every day: Int { outward.taken(size, day) == back.used_before(day) } by {
-      hands_on(policy, party, leg, expense, day)
-    }
+
+    // The return starts from what the outward leg took.
+    prove every day: Int { outward.taken(size, day) == back.used_before(day) }
 
     prove every day: Day {
       outward.due_in_all(day) + back.due_in_all(day) <= outward.daily()
@@ -455,6 +407,8 @@ pub proof fn share_each_date(
       }
     } by {
       run_taken(outward, outward.listed(out), first, last + 1)
+
+      // Each leg pays no more than it takes.
       run_taken(back, outward.listed(home), first, last + 1)
       run_fits(back, first, last + 1)
       sum_same(
@@ -470,7 +424,6 @@ pub proof fn share_each_date(
           <= outward.daily() * (last + 1 - first)
       }
     } by {
-      run_taken(outward, outward.listed(out), first, last + 1)
       run_fits(outward, first, last + 1)
     }
   }
@@ -485,7 +438,6 @@ pub proof fn pays_only_covered(account: Account, items: [Item]) {
     account.listed(items)[at].amount.units
       <= days_of(receipt).sum(day => if account.covers(day) { share_of(receipt, day) } else { 0 })
   } by {
-    prove account.is_repayment(account.listed(items)[at], at, receipt)
     sum_le(
       days_of(receipt),
       day => account.due(at, day),

@@ -121,9 +121,6 @@ pub proof fn excuses_change_no_other(
     blameless = Account { policy, leg: plain, earlier: plain_earlier, travelers, expense }
     ours = items.filter(item => item.kind == kind)
     theirs = full.filter(item => item.kind == kind)
-    prove settles(ours, account, minutes_late, is_on_foot)
-    prove settles(theirs, blameless, minutes_late, is_on_foot)
-    prove every item in ours { item.follows_excuse(false) }
     prove every item in theirs { item.follows_excuse(false) }  // So only the limit cuts either.
     if dated.goes_by_date(policy, expense) {
       dated.excuses_leave_more(account, blameless, ours, theirs)

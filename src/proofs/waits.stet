@@ -26,35 +26,10 @@ proof fn one_more_period(periods: [Period], at: Int, start: Int, end: Int) {
     == time_in(periods[..at], start, end)
       + max(min(periods[at].end, end) - max(periods[at].start, start), 0)
 
-  if start < end {
-    one_more_period(periods, at, start, end - 1)
-    prove is_during(periods[..at + 1], end - 1)
-      == (is_during(periods[..at], end - 1) or periods[at].has(end - 1))
-    prove not (is_during(periods[..at], end - 1) and periods[at].has(end - 1))
-  }
+  if start < end { one_more_period(periods, at, start, end - 1) }
 }
 
 spec fn fills_night(periods: [Period], clock: ByDate, day: Int) -> Bool {
   opaque
   night_of(clock, day).count(time => is_during(periods, time)) >= clock.night_minutes * minute
-}
-
-proof fn same_night(periods: [Period], wait: Period, leg: Leg, clock: ByDate, day: Day) {
-  require every time: Int { is_during(periods, time) == is_ashore(wait, leg, time) }
-
-  claim fills_night(periods, clock, day) == has_night(wait, leg, clock, day)
-}
-
-pub proof fn causes_change_no_wait(policy: Policy, leg: Leg, other: Leg) {
-  require other.has_facts_of(leg)
-
-  claim every earlier: Period? {
-    wait_due(policy, leg, earlier) == wait_due(policy, other, earlier)
-  }
-
-  claim every wait: Period, clock: ByDate, day: Int {
-    has_night(wait, leg, clock, day) == has_night(wait, other, clock, day)
-  }
-
-  prove every wait: Period, time: Int { is_ashore(wait, leg, time) == is_ashore(wait, other, time) }
 }
