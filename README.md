@@ -48,9 +48,10 @@ pub fn owed(policy_json: [u8], party_json: [u8]) -> Amount {
 }
 ```
 
-`assess` fails with `NotInPolicy` for a cause, cabin grade or road that the tables lack, and with
-`TooLarge` if an amount overflows. You can also build a `Party` or a `Policy` in code. There, a sailing
-says that the party had no cabin with `cabin_grade: some(none)`, and a plain `none` leaves the field out.
+`assess` fails with `NotInPolicy` for a cause, cabin grade or road that the tables lack, with `Undated`
+for a `date` or `waited_until` that a policy with `by_date` needs, and with `TooLarge` if an amount
+overflows. You can also build a `Party` or a `Policy` in code. There, a sailing says that the party had
+no cabin with `cabin_grade: some(none)`, and a plain `none` leaves the field out.
 
 ## The input
 
@@ -67,7 +68,8 @@ perhaps a `return` leg and `vouchers`. A leg has:
 | | Or `"canceled"`: the line didn't get the party there, or offered a change that it refused. |
 | | Or `"unused"`: the party didn't take crossings that were there to take. |
 | `causes` | Names from the policy's `causes`. |
-| `receipts` | What was spent on `meals`, `lodging` or `transport`. |
+| `receipts` | What was spent on `meals`, `lodging` or `transport`. Each may have a `date`, like `2027-03-01`. For lodging that's the evening of its first night, and only lodging may have `nights`, from 1 to 31, which is 1 if it's left out. |
+| `waited_until` | When the party stopped waiting. Only a canceled leg may have it. |
 
 A booking can't be listed twice in a run, nor a receipt or a voucher twice in a party. Two references or
 ids are the same if they differ only in the case of the letters A to Z, or in spaces or tabs at either
@@ -84,7 +86,7 @@ the kinds that it excuses.
 | `vehicle` | The fare of a vehicle that wasn't carried | |
 | `delay` | The percentage of the best band that the delay reaches. The road from another port counts as delay | `delay_bands`, `roads` |
 | `driving` | A rate for each extra kilometer between ports | `driving_per_km`, `roads` |
-| `meals`, `lodging`, `transport` | Receipts, up to a limit for each traveler and day | the same names |
+| `meals`, `lodging`, `transport` | Receipts, up to a limit for each traveler and day | the same names, `by_date` |
 
 The first five refund the fare, in that order, and each takes its share of what the earlier ones left.
 [NOTES.md](NOTES.md) has the finer rules, and any open question.
@@ -92,10 +94,59 @@ The first five refund the fare, in that order, and each takes its share of what 
 Nothing checks a receipt across parties, so two parties can each claim all of one. Nothing checks a
 booking across runs either: no history is kept, so a booking that's in two runs is awarded in both.
 
+## Meals and hotels by date
+
+A policy with `by_date` repays meals and lodging for the dates that the party really waited. One without
+it ignores `date`, `nights` and `waited_until`. Transport is repaid the same way under both.
+
+    "by_date": { "utc_offset_minutes": 60, "night_minutes": 240 }
+
+The offset, from -840 to 840, is the line's clock, on which all dates and nights are reckoned. **That
+clock has no summer time:** it's the same offset all year. `night_minutes` is from 1 to 600.
+
+In [examples/by_date](examples/by_date), a couple's 08:00 crossing on March 1 is canceled, and they wait
+until noon the next day. They have 40.00 a date for meals and 160.00 for lodging, and list these:
+
+    { "id": "M1", "expense": "meals", "amount": 55, "date": "2027-03-01" },
+    { "id": "M2", "expense": "meals", "amount": 10, "date": "2027-03-02" },
+    { "id": "H1", "expense": "lodging", "amount": 220, "date": "2027-03-01", "nights": 2 }
+
+They waited through only the first of the hotel's nights, so
+`tmp/main examples/by_date/policy.json examples/by_date/parties.json` prints:
+
+    Party CD-3310
+      Outward: not completed
+        Canceled: crossing 1, passage fare              100.00
+        Meals: receipt M1                                40.00  of 55.00, over the limit
+        Meals: receipt M2                                10.00
+        Lodging: receipt H1                             110.00  of 220.00, outside the wait
+      Total                                             260.00
+      Less vouchers accepted                              0.00
+      Payable                                           260.00
+
+- **The wait** runs from a leg's first booked departure up to, but not including, the moment when the
+  party reached its destination, road included, or else `waited_until`. An unused leg has none. The
+  return's starts no earlier than the outward wait ends.
+- **Meals** are covered on each date that the wait touches, if the leg was canceled or was late by their
+  `min_delay_minutes`.
+- **Lodging** is covered if the party waited ashore for `night_minutes` in all, from 22:00 on that date
+  until 08:00. Time aboard, after the last landing or in a booked stop between two crossings doesn't
+  count. Lodging's `min_delay_minutes` plays no part.
+- **Amounts.** A hotel's receipt is divided evenly among its nights, with the odd cents going to the
+  earliest. Each date has one allowance for each expense, which both legs share. Receipts use it up in
+  the order listed, outward first, and an excused one uses none. A leg is repaid for at most `max_days`
+  dates of each expense: the earliest covered ones that its receipts are for.
+- **Reasons.** A receipt that's cut, and isn't excused, is `not_covered` if the policy has no such
+  allowance, or it's a meal on a leg that doesn't qualify. Otherwise it's `outside_wait` if any of its
+  dates isn't covered, and else `over_limit`.
+- **Refusals.** A party is refused if a meal or hotel has no `date`, or a canceled leg has such a receipt
+  and no `waited_until`, as in `party A1: receipt R1 has no date`.
+
 ## What's proved, and what's tested
 
 The main claims are on `assess`, `assess_all` and `refusals` in src/compensation.stet, and in
-src/excuses.stet. The terms that they use are defined apart from the code, most of them in src/rules/.
+src/excuses.stet and src/dates_waited.stet. The terms that they use are defined apart from the code,
+most of them in src/rules/.
 
 Proved of every award that `assess` returns:
 - **Fares.** The refunds of a crossing's passage, cabin or vehicle fare never add up to more than was
@@ -106,14 +157,18 @@ Proved of every award that `assess` returns:
 - **Driving.** Extra driving is listed once, with its kilometers and at the policy's rate, unless it's
   worth nothing. None is listed on the return if an outward ship left the vehicle behind, and no ship
   carried it either way.
-- **Receipts.** Each is listed exactly once, with what was spent. Unless it's excused, it's repaid as
-  far as the earlier ones left room in the leg's limit, and says why if it's cut. No leg repays an
-  expense beyond the allowance for all the travelers and `max_days`.
+- **Receipts.** Each is listed exactly once, with what was spent. Unless it's excused or goes by date,
+  it's repaid as far as the earlier ones left room in the leg's limit, and says why if it's cut. No leg
+  repays an expense beyond the allowance for all the travelers and `max_days`.
+- **Receipts by date.** Each meal and hotel gets exactly the amount and the reason that the rules above
+  give. No date gets more than one allowance of an expense, counting both legs, and no receipt gets more
+  than its shares for the dates that are covered.
 - **Causes.** An item is marked as excused, and pays nothing, exactly when its leg has a cause and every
   cause excuses its kind. For a pointless return, those are the outward leg's causes. Any other item
   pays its stated worth, except for a receipt that's cut by its allowance. Compared with the same
   journey with no causes, a kind that isn't excused pays at least as much of each fare, and the same
-  for driving and for each receipt.
+  for driving and for each receipt. The one exception is a return's receipt by date, which may pay more
+  if that expense was excused on the way out.
 - **Delay.** A leg's delay is the whole minutes from its booked arrival to its last landing, plus the
   policy's road from there to the booked port, or 0 if that's early.
 - **The return.** Its verdict is the one that the rule in NOTES.md gives. It's never `still_useful` if
@@ -127,6 +182,8 @@ Proved of every award that `assess` returns:
 Proved of refusals:
 - `assess` gives no award if the tables lack a cause, grade or road that the journey takes (NOTES.md
   lists those), and a `NotInPolicy` always names such an entry.
+- It gives none under `by_date` if a `date` or `waited_until` is missing, by the rule above, and an
+  `Undated` always names one that is.
 - Any other party gets its award, as long as these fit in 64 bits: its fares, receipts and extra
   driving added up, its vouchers added up, and each leg's kilometers.
 - `assess_all` returns one award for each party, in order, and each is the one that `assess` gives. It
@@ -147,9 +204,12 @@ The proofs begin with a `Policy` and a `Party`, and end with the `Award`. These 
 - That the statements and the JSON say what the award does, by examples and on generated journeys.
 - Which spellings of a reference or an id are the same. The code and the proofs that nothing counts
   twice both ask `id_key`, and generated spellings compare that with the rule above.
+- That writing a journey's times with other offsets changes no award, on generated journeys. A `Party`
+  keeps no offsets, so that depends only on how its times are read.
 - Reading the input and its time zones, the order of the items, which of several faults is reported,
   and the exit codes, by examples alone.
 
 Checked at run time: that times are in order, amounts aren't negative, no sailing leaves out a cabin or
-vehicle that was booked, and no receipt or voucher is listed twice. Reading such a party from JSON
-fails, and building one in code panics. The proofs rely on those checks.
+vehicle that was booked, no `nights` or `waited_until` is out of place, and no receipt or voucher is
+listed twice. Reading such a party from JSON fails, and building one in code panics. The proofs rely on
+those checks.

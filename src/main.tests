@@ -42,6 +42,19 @@ test "the example's statements" with scenarios {
   })
 }
 
+const dated_policy_json: [u8] = embed "../examples/by_date/policy.json"
+const dated_parties_json: [u8] = embed "../examples/by_date/parties.json"
+const dated_statements: [u8] = embed "../examples/by_date/statements.txt"
+
+test "the example by date" with scenarios {
+  scenarios.run(main, autostart: false, files: [("policy", text_of(dated_policy_json))], () => {
+    input = text_of(dated_parties_json)
+    expect run_command("policy -", input: input)
+      == CommandResult { stdout: text_of(dated_statements) }
+    expect run_command("--json policy -", input: input).stdout.contains(`"cut": "outside_wait"`)
+  })
+}
+
 test "a reference can't forge a row of a statement" with scenarios {
   forged = party_json.replace("A1", `A1\n  Payable 999.00`)
   with_tool(() => {

@@ -40,6 +40,7 @@ pub data DelayBand is Json {
 pub data PointlessReturn is Json { min_delay_minutes: Positive, stay_lost_percent: Percent }
 
 // From this delay on, receipts are repaid up to an amount for each day of delay that has begun.
+// Under `by_date`, the days of meals and lodging are the dates waited, and lodging needs no delay.
 pub data Allowance is Json {
   min_delay_minutes: Positive,
   per_traveler_per_day: Amount,
