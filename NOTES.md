@@ -1,10 +1,11 @@
 # Notes
 
 ## Open questions about the spec
-- **Should a canceled outward leg's `waited_until` be refused if it's after the return sailed?** It
-  isn't. Each leg's nights are judged by its own ships, so the outward leg can then be repaid for a night
-  that the party spent aboard the return's ship, and the return's wait is cut short or gone. Nothing but
-  `max_days` limits what a `waited_until` that's mistyped as later can cover.
+- **May the least refund for a delay be more than the fare?** It isn't. The ticket for
+  `min_delay_refund` gives no upper limit, but rule 1 does, so the refund stops at what's left of that
+  crossing's passage fare. With a least refund of 5.00, a couple who paid 8.00 get 8.00 and not 10.00,
+  and a crossing that was free, or is already refunded as canceled, gets no delay refund. Paying more
+  would mean changing rule 1.
 
 ## Rules that must always hold
 1. No part of my fare is refunded twice: I never get back more for it than I paid.
@@ -23,17 +24,22 @@
     whichever legs list the receipts.
 12. With `by_date`, no meal or night is repaid for a date that isn't covered.
 13. Writing my journey's times with other offsets changes no award.
+14. Setting or raising `min_delay_refund` never lowers my award, and changes no item but the delay
+    refunds of passage fares.
+15. I get no delay refund for a leg whose delay earns no percentage, or is excused.
 
 ## Other rules
 - A booked crossing that no sailing replaced counts as canceled, even if the party got through.
 - A leg that the line left unfinished is `canceled`, and the crossings already made are refunded too.
 - Each refund of a fare is a share of what the earlier ones left. Half of a cabin's fare and then 25%
   for a delay come to 62.5%, and not 75%.
+- An excused delay's worth is what it would have paid, so its least refund stops at the fare too.
+- The least refund is for each booked crossing, even where one ship replaced several.
 - Nothing is owed for being moved to an earlier ship, however early, so a date that's mistyped as
   earlier also counts as on time.
 - Each item is rounded to the cent by itself, and half a cent goes to the traveler.
 - An amount that doesn't fit in 64 bits of cents is an error. An allowance's limit may be larger, so a
-  huge `max_days` means that there's no cap.
+  huge `max_days` means that there's no cap. So may the least refund, which is then the whole fare.
 - Where several ships replaced one crossing, the cabin is judged on the longest, and on the worst of
   equally long ones. The vehicle's fare is refunded if any of them left it behind.
 - A better cabin than the booked one costs the party nothing.
@@ -81,6 +87,8 @@
   the command stops there, and shows the party by its position, from 0, as in `[2].return`.
 - A `nights` or `waited_until` that's out of place, and a date that doesn't exist, are faults in reading
   under any policy. A `null` for one of those fields is the same as leaving it out.
+- An outward `waited_until` is out of place if it's after the first ship that the party really sailed on
+  its return left, even by a second. A return that's canceled or unused sets no such limit.
 - Transport is covered for one day, whatever the delay, if a ship left the party's vehicle behind or
   the party had a new road to cover without one.
 - A reference is reported at each repeat, whatever else is wrong with that party, and even if the first
