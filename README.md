@@ -69,7 +69,7 @@ perhaps a `return` leg and `vouchers`. A leg has:
 | | Or `"unused"`: the party didn't take crossings that were there to take. |
 | `causes` | Names from the policy's `causes`. |
 | `receipts` | What was spent on `meals`, `lodging` or `transport`. Each may have a `date`, like `2027-03-01`. For lodging that's the evening of its first night, and only lodging may have `nights`, from 1 to 31, which is 1 if it's left out. |
-| `waited_until` | When the party stopped waiting. Only a canceled leg may have it. |
+| `waited_until` | When the party stopped waiting. Only a canceled leg may have it. The outward leg's can't be later than the departure of the first ship that the party really sailed on its return. |
 
 A booking can't be listed twice in a run, nor a receipt or a voucher twice in a party. Two references or
 ids are the same if they differ only in the case of the letters A to Z, or in spaces or tabs at either

@@ -51,9 +51,12 @@ fn Outlay.added_to(self, leg: Leg, name: Str) -> Leg {
 
 pub fn DatedWorld.party(self) -> Party {
   party = @world.party()
-  Party {
-    ..party,
-    outward: @out.added_to(party.outward, "out"),
-    return_leg: party.return_leg.map(leg => @back.added_to(leg, "back")),
+  var outward = @out.added_to(party.outward, "out")
+
+  // A party that waits on after its return has sailed is refused, so this one stops then.
+  if party.return_leg is some(back) and back.traveled is :sailed(ships) {
+    outward.waited_until = outward.waited_until.map(gave_up => min(gave_up, ships[0].departs))
   }
+
+  Party { ..party, outward, return_leg: party.return_leg.map(leg => @back.added_to(leg, "back")) }
 }

@@ -141,7 +141,9 @@ pub data Party {
 }
   where is_in_order(outward, return_leg), "the return leaves before the outward leg arrives",
     are_distinct(receipt_ids(outward, return_leg)), "lists a receipt twice",
-    are_distinct(vouchers.map(voucher => voucher.id)), "lists a voucher twice"
+    are_distinct(vouchers.map(voucher => voucher.id)), "lists a voucher twice",
+    stops_waiting_in_time(outward, return_leg),
+    "the outward leg's waited_until is after the return sailed"
 
 pub Party is Json { return_leg as "return" }
 
@@ -150,6 +152,13 @@ fn is_in_order(outward: Leg, return_leg: Leg?) -> Bool {
   if back.first_crossing().departs < outward.last_crossing().arrives { return false }
   (:sailed(there), :sailed(home)) = (outward.traveled, back.traveled) else return true
   there[there.size - 1].arrives <= home[0].departs
+}
+
+// A party that has sailed home isn't still waiting to go out.
+fn stops_waiting_in_time(outward: Leg, return_leg: Leg?) -> Bool {
+  (some(gave_up), some(back)) = (outward.waited_until, return_leg) else return true
+  :sailed(home) = back.traveled else return true
+  gave_up <= home[0].departs
 }
 
 fn receipt_ids(outward: Leg, return_leg: Leg?) -> List<Name> {

@@ -74,6 +74,34 @@ test "a return can't leave before the outward leg arrives, as booked or as trave
   expect json.decode_strict<Party>(round_trip_json(too_early)) fails json.Error { .. }
 }
 
+// The outward leg was canceled. The return was booked for 08:00 on the next day.
+fn waited_json(waited_until: Str, back: Str) -> Text {
+  (booked, _) = leg_json.cut_text(`"traveled"`)
+  outward = booked + `"traveled": "canceled", "waited_until": ` + json.quote(waited_until) + "}"
+  round_trip_json(back.replace("03-01", "03-02")).replace(leg_json, outward)
+}
+
+test "a party can wait to go out until the first ship of its return really leaves" {
+  in_time = each("2027-03-02T09:00:00Z", "2027-03-02T12:00:00Z", "2027-03-02T13:00:00+01:00")
+  expect json.decode_strict<Party>(waited_json(in_time, leg_json)) succeeds
+
+  too_late = each("2027-03-02T12:00:00.001Z", "2027-03-02T11:00:01-01:00", "9999-03-02T12:00:00Z")
+  expect json.decode_strict<Party>(waited_json(too_late, leg_json)) fails json.Error(e)
+    and "{e}".contains("waited_until is after the return sailed")
+}
+
+test "a return that sailed early ends the outward wait early" {
+  early = leg_json.replace("T12:00", "T06:00")
+  expect json.decode_strict<Party>(waited_json("2027-03-02T07:00:00Z", early)) fails json.Error(e)
+    and "{e}".contains("waited_until is after the return sailed")
+}
+
+test "a return that wasn't sailed sets no limit to the outward wait" {
+  (booked, _) = leg_json.cut_text(`"traveled"`)
+  back = booked + `"traveled": ` + each(`"canceled"}`, `"unused"}`)
+  expect json.decode_strict<Party>(waited_json("2027-03-09T08:00:00Z", back)) succeeds
+}
+
 test "a receipt can't be listed twice, even on different legs" {
   spent = `"receipts": [{"id": "r1", "expense": "meals", "amount": 9}], "traveled"`
   again = spent.replace("r1", each("r1", "r1 ", `\tR1`))

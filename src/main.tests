@@ -297,3 +297,16 @@ test "parties that lack a date are listed with the others that are refused" with
     expect run_command("policy -", input: "[{parties}]") == CommandResult { exit_code: 1, stderr }
   })
 }
+
+test "an outward wait that outlasts the return's sailing is a fault in reading" with scenarios {
+  (_, home) = party_json.replace("03-01", "03-03").cut_text(`"outward"`)
+  party = canceled("A1", `"waited_until": "2027-03-03T10:00:00+01:00", `).trim_suffix("}")
+    + `, "return"`
+    + (home else panic("it has an outward leg"))
+  tables = each(text_of(policy_json), json.encode(dated_policy()))
+  scenarios.run(main, autostart: false, files: [("policy", tables)], () => {
+    expect run_command("policy -", input: "[{party}]").exit_code == 0
+    expect run_command("policy -", input: "[{party.replace("10:00:00+", "10:00:01+")}]")
+      == refused(`parties: "[0]": the outward leg's waited_until is after the return sailed`)
+  })
+}
