@@ -360,7 +360,7 @@ fn assess_leg(
   }
 
   minutes_late = delay.minutes_late(policy, leg)
-  fares = refunds.refund_leg(policy, leg, minutes_late, is_pointless, excused)
+  fares = refunds.refund_leg(policy, leg, travelers, minutes_late, is_pointless, excused)
   driving = pay_driving(policy, leg, is_stranded, excused)
   is_on_foot = roads.is_left_on_foot(leg, is_stranded)
   expenses = receipts.repay_leg(

@@ -310,3 +310,38 @@ test "an outward wait that outlasts the return's sailing is a fault in reading" 
       == refused(`parties: "[0]": the outward leg's waited_until is after the return sailed`)
   })
 }
+
+fn policy_with_least(amount: Str) -> Text {
+  text_of(policy_json).replace(`"causes"`, `"min_delay_refund": ` + amount + `, "causes"`)
+}
+
+test "a least refund is the delay's worth, on a statement and in the JSON" with scenarios {
+  cheap = party_json.replace(": 100", ": 24")
+  (_, home) = cheap.replace("03-01", "03-08").cut_text(`"outward"`)
+  party = cheap.replace(`"traveled"`, `"causes": ["storm"], "traveled"`).trim().trim_suffix("}")
+    + `, "vouchers": [{"id": "V1", "amount": 4, "accepted": true}], "return"`
+    + (home else panic("it has an outward leg"))
+  printed = """
+    Party A1
+      Outward: 100 minutes late
+        Delay: crossing 1, passage fare                   0.00  of 10.00, excused by the cause
+      Return: 100 minutes late
+        Delay: crossing 1, passage fare                  10.00
+      Total                                              10.00
+      Less vouchers accepted                              4.00
+      Payable                                             6.00
+
+    """
+  scenarios.run(main, autostart: false, files: [("policy", policy_with_least("5"))], () => {
+    expect run_command("policy -", input: "[{party}]") == CommandResult { stdout: printed }
+    expect run_command("--json policy -", input: "[{party}]").stdout.count(`"worth": 10.00`) == 2
+  })
+}
+
+test "a min_delay_refund that isn't an amount is refused" with scenarios {
+  tables = policy_with_least(each("-1", "5.001", "true"))
+  scenarios.run(main, autostart: false, files: [("policy", tables)], () => {
+    run = run_command("policy -", input: "[{party_json}]")
+    expect run.exit_code == 1 and run.stdout == "" and run.stderr.contains("min_delay_refund")
+  })
+}

@@ -25,6 +25,9 @@ pub data Policy is Json {
 
   // With this, meals and lodging are repaid for the dates that the party waited.
   by_date: ByDate? = none,
+
+  // For each traveler, the least that a delay which earns a percentage refunds of a passage fare.
+  min_delay_refund: Amount = 0,
 }
 
 pub type Positive = Int where it >= 1

@@ -6,15 +6,17 @@ import ./item {
   FarePart, Item, Kind, follow_excuses, has_kind, on_fare, paid_before, paid_for, paid_in_all,
   refunded, worth_of,
 }
-import ./journey { Crossing, CrossingNumber, Crossings, Leg, Name, Part, Sailing, Traveled }
+import ./journey {
+  Crossing, CrossingNumber, Crossings, Leg, Name, Part, Sailing, Traveled, Travelers,
+}
 import ./money { Amount, Share, everything, nearest, nothing, percent }
 import ./policy { NotInPolicy, Policy }
 
-// A reason to refund a share of one part of a fare.
-data Ground { kind: Kind, share: Share }
+// A reason to refund a share of one part of a fare, or `least` if that's more.
+data Ground { kind: Kind, share: Share, least: Amount = 0 }
 
-// Each ground gets its share of what the ones before it left. An excused one takes nothing, so it
-// can't use up a fare that a later one would refund.
+// Each ground is paid out of what the ones before it left, even if its `least` is more than that.
+// An excused one takes nothing, so it can't use up a fare that a later one would refund.
 fn refund_part(about: FarePart, paid: Amount, grounds: [Ground], excused: [Kind]) -> List<Item> {
   proved require is_in_order(grounds)
 
@@ -58,7 +60,7 @@ fn refund_part(about: FarePart, paid: Amount, grounds: [Ground], excused: [Kind]
 
     prove paid_before(items, ground.kind) == paid.units - left.units
     prove worth_of(items, ground.kind) == 0
-    worth = ground.share.of(left)
+    worth = max(ground.share.of(left), min(ground.least, left))
     if worth == 0 { continue }
     refund = Item(ground.kind, :fare(about), worth, excused)
     left -= refund.amount
@@ -119,11 +121,17 @@ fn all_if(condition: Bool) -> Share {
   if condition { everything } else { nothing }
 }
 
+// A least refund that's too large to work out is more than any fare, so the fare stands in for it.
+fn least_for_delay(policy: Policy, travelers: Travelers, fare: Amount) -> Amount {
+  money.times(policy.min_delay_refund, travelers) catch _ { fare }
+}
+
 // The grounds for refunding one part of a crossing's fare, in the order that they take their
 // shares.
 fn grounds_for(
   policy: Policy,
   leg: Leg,
+  travelers: Travelers,
   about: FarePart,
   delay_share: Share,
   is_pointless: Bool,
@@ -140,10 +148,14 @@ fn grounds_for(
   sailings = replacements(leg, about.crossing)
   canceled = Ground { kind: :canceled, share: all_if(sailings.is_empty()) }
   var grounds: List<Ground> = [canceled, pointless]
+  var delayed = Ground { kind: :delay, share: delay_share }
+  crossing = leg.booked[about.crossing - 1]
   match about.part {
-    :passage => {}
+    :passage => if delay_share.part > 0 {
+      delayed.least = least_for_delay(policy, travelers, crossing.passage_fare)
+    }
     :cabin => {
-      share = cabin_lost(policy, leg.booked[about.crossing - 1], sailings)
+      share = cabin_lost(policy, crossing, sailings)
       grounds.push(Ground { kind: :cabin, share })
     }
     :vehicle => {
@@ -152,12 +164,13 @@ fn grounds_for(
     }
   }
 
-  grounds + [Ground { kind: :delay, share: delay_share }]
+  grounds + [delayed]
 }
 
 pub fn refund_leg(
   policy: Policy,
   leg: Leg,
+  travelers: Travelers,
   minutes_late: Size?,
   is_pointless: Bool,
   excused: [Kind],
@@ -221,7 +234,7 @@ pub fn refund_leg(
       }
 
       about = FarePart { crossing: at + 1, part }
-      grounds = grounds_for(policy, leg, about, delay_share, is_pointless)
+      grounds = grounds_for(policy, leg, travelers, about, delay_share, is_pointless)
       prove every kind: Kind {
         share_in(grounds, kind)
           == share_due(policy, leg, minutes_late, is_pointless, about.crossing, part, kind)
