@@ -151,6 +151,10 @@ fn model_fares(world: World, way: Way, late: Int?, is_pointless: Bool, edit line
             if is_line_at_fault
               and part == "vehicle"
               and (ships.size == 0 or not ships.all(ship => ship.has_car)) => left
+          :delay if part == "passage" and percent > 0 => {
+            least = (world.least_refund else 0) * world.travelers
+            min(max(rounded(left, percent, 100), least), left)
+          }
           :delay => rounded(left, percent, 100)
           else => 0
         }

@@ -8,6 +8,7 @@ import ./money { Money, Percent, Rate }
 import ./policy { Allowance, DelayBand, PointlessReturn, Policy, Road }
 
 pub type Cents = Int where 0 <= it <= 20_000
+pub type FewCents = Int where 0 <= it <= 5000
 pub type Few = Int where 1 <= it <= 3
 pub type Cause = storm | strike
 
@@ -49,6 +50,7 @@ pub fn sailed_way(tickets: Tickets, ships: Ships) -> Way {
 
 pub data World {
   bands: List<(Span?, Span, Percent)>,
+  least_refund: FewCents?,
   spoiling_delay: Span,
   spoiling_percent: Percent,
   storm_excuses: List<Kind>,
@@ -108,6 +110,7 @@ pub fn World.policy(self) -> Policy {
     meals: allowances[0],
     lodging: allowances[1],
     transport: allowances[2],
+    min_delay_refund: Money.units(@least_refund else 0),
   }
 }
 
