@@ -75,13 +75,16 @@ pub fn assess(policy: Policy, party: Party) -> Award {
   // Each refund of a fare is worth what the policy says, whatever the causes.
   claim if succeeds {
     refunds.has_refunds_due(
-      result.outward.items, policy, party.outward, result.outward.minutes_late, false,
+      result.outward.items, policy, party.outward, party.travelers, result.outward.minutes_late,
+      false,
     )
   }
 
   claim if succeeds and result.return_leg is some(award) and party.return_leg is some(back) {
     is_pointless = result.return_verdict is not some(:still_useful)
-    refunds.has_refunds_due(award.items, policy, back, award.minutes_late, is_pointless)
+    refunds.has_refunds_due(
+      award.items, policy, back, party.travelers, award.minutes_late, is_pointless,
+    )
   }
 
   // So is extra driving.
@@ -309,7 +312,7 @@ fn assess_leg(
   claim if succeeds { dated.is_up_to_date(used, policy, leg, earlier, travelers) }
   claim if succeeds { refunds.is_within_fares(result.items, leg) }
   claim if succeeds {
-    refunds.has_refunds_due(result.items, policy, leg, result.minutes_late, is_pointless)
+    refunds.has_refunds_due(result.items, policy, leg, travelers, result.minutes_late, is_pointless)
   }
 
   claim if succeeds { has_driving_due(result.items, policy, leg, is_stranded) }

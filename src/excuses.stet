@@ -108,8 +108,8 @@ proof fn leg_keeps_the_rest(
 ) {
   require plain.is_blameless(leg), journey.are_blameless(plain_earlier, earlier)
   require follow_excuses(items, waived), follow_excuses(full, [])
-  require refunds.has_refunds_due(items, policy, leg, minutes_late, is_pointless)
-  require refunds.has_refunds_due(full, policy, plain, minutes_late, is_pointless)
+  require refunds.has_refunds_due(items, policy, leg, travelers, minutes_late, is_pointless)
+  require refunds.has_refunds_due(full, policy, plain, travelers, minutes_late, is_pointless)
   require has_driving_due(items, policy, leg, is_stranded)
   require has_driving_due(full, policy, plain, is_stranded)
   require receipts.are_repaid(
@@ -146,6 +146,7 @@ proof fn leg_keeps_the_rest(
       policy,
       leg,
       plain,
+      travelers,
       minutes_late,
       is_pointless,
       crossing,

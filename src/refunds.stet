@@ -21,9 +21,8 @@ fn refund_part(about: FarePart, paid: Amount, grounds: [Ground], excused: [Kind]
   proved require is_in_order(grounds)
 
   claim every kind: Kind {
-    share = share_in(grounds, kind)
-    worth_of(result, kind)
-      == nearest(paid.units - paid_before(result, kind), share.part, share.whole)
+    left = paid.units - paid_before(result, kind)
+    worth_of(result, kind) == worth_due(left, share_in(grounds, kind), least_in(grounds, kind))
   }
 
   claim follow_excuses(result, excused)
@@ -34,7 +33,9 @@ fn refund_part(about: FarePart, paid: Amount, grounds: [Ground], excused: [Kind]
 
   claim refunds_only(result, about), paid_in_all(result) <= paid.units
   claim every item in result {
-    any ground in grounds { ground.kind == item.kind and ground.share.part > 0 }
+    any ground in grounds {
+      ground.kind == item.kind and (ground.share.part > 0 or ground.least > 0)
+    }
   }
 
   var items = List<Item>(), left = paid
@@ -51,10 +52,10 @@ fn refund_part(about: FarePart, paid: Amount, grounds: [Ground], excused: [Kind]
 
     invariant paid_in_all(items) == paid.units - left.units
     invariant every earlier in grounds[..at] {
-      worth_of(items, earlier.kind) == nearest(
+      worth_of(items, earlier.kind) == worth_due(
         paid.units - paid_before(items, earlier.kind),
-        earlier.share.part,
-        earlier.share.whole,
+        earlier.share,
+        earlier.least.units,
       )
     }
 
@@ -65,6 +66,28 @@ fn refund_part(about: FarePart, paid: Amount, grounds: [Ground], excused: [Kind]
     refund = Item(ground.kind, :fare(about), worth, excused)
     left -= refund.amount
     items.push(refund)
+  }
+
+  prove every kind: Kind { paid_before(items, kind) <= paid_in_all(items) }
+  prove every kind: Kind {
+    if every ground in grounds { ground.kind != kind } { worth_of(items, kind) == 0 }
+  }
+
+  prove every kind: Kind {
+    worth_of(items, kind) == worth_due(
+      paid.units - paid_before(items, kind),
+      share_in(grounds, kind),
+      least_in(grounds, kind),
+    )
+  } by {
+    if grounds.first_where(ground => ground.kind == kind) is some(ground) {
+      prove share_in(grounds, kind) == ground.share
+      prove least_in(grounds, kind) == ground.least.units
+    } else {
+      prove worth_of(items, kind) == 0
+      prove share_in(grounds, kind) == nothing
+      prove least_in(grounds, kind) == 0
+    }
   }
 
   items
@@ -180,7 +203,7 @@ pub fn refund_leg(
   }
 
   claim if succeeds {
-    has_refunds_due(result, policy, leg, minutes_late, is_pointless)
+    has_refunds_due(result, policy, leg, travelers, minutes_late, is_pointless)
   }
 
   claim if succeeds {
@@ -227,7 +250,9 @@ pub fn refund_leg(
       invariant every number: Int, each_part: Part {
         refunds = on_fare(items, number, each_part)
         if number <= at or (number == at + 1 and Int(each_part) < done) {
-          is_part_due(refunds, policy, leg, minutes_late, is_pointless, number, each_part)
+          is_part_due(
+            refunds, policy, leg, travelers, minutes_late, is_pointless, number, each_part,
+          )
         } else {
           refunds.size == 0
         }
@@ -240,8 +265,14 @@ pub fn refund_leg(
           == share_due(policy, leg, minutes_late, is_pointless, about.crossing, part, kind)
       }
 
+      prove every kind: Kind {
+        paid = crossing.fare(part).units
+        min(least_in(grounds, kind), paid)
+          == min(least_due(policy, leg, travelers, minutes_late, part, kind), paid)
+      }
+
       added = refund_part(about, crossing.fare(part), grounds, excused)
-      prove is_part_due(added, policy, leg, minutes_late, is_pointless, at + 1, part)
+      prove is_part_due(added, policy, leg, travelers, minutes_late, is_pointless, at + 1, part)
       prove if has_kind(added, :pointless_return) {
         is_pointless and leg.traveled is not :sailed(_)
       }

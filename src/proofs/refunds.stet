@@ -19,6 +19,14 @@ spec fn share_in(grounds: [Ground], kind: Kind) -> Share {
   }
 }
 
+spec fn least_in(grounds: [Ground], kind: Kind) -> Int {
+  if grounds.first_where(ground => ground.kind == kind) is some(ground) {
+    ground.least.units
+  } else {
+    0
+  }
+}
+
 spec fn takes_all(grounds: [Ground], excused: [Kind]) -> Bool {
   any ground in grounds { ground.share == everything and not excused.has(ground.kind) }
 }
@@ -59,6 +67,7 @@ pub proof fn excuses_leave_more(
   policy: Policy,
   leg: Leg,
   plain: Leg,
+  travelers: Travelers,
   minutes_late: Size?,
   is_pointless: Bool,
   number: Int,
@@ -68,8 +77,8 @@ pub proof fn excuses_leave_more(
 ) {
   require plain.has_facts_of(leg), follow_excuses(refunds, excused), follow_excuses(full, [])
   require every item in refunds + full { item.about is :fare(_) }
-  require is_part_due(refunds, policy, leg, minutes_late, is_pointless, number, part)
-  require is_part_due(full, policy, plain, minutes_late, is_pointless, number, part)
+  require is_part_due(refunds, policy, leg, travelers, minutes_late, is_pointless, number, part)
+  require is_part_due(full, policy, plain, travelers, minutes_late, is_pointless, number, part)
   decreases Int(kind)
 
   claim paid_before(refunds, kind) + paid_for(refunds, kind)
@@ -79,8 +88,8 @@ pub proof fn excuses_leave_more(
   if Int(kind) > 0 {
     previous = Kind.all[Int(kind) - 1]
     excuses_leave_more(
-      refunds, full, policy, leg, plain, minutes_late, is_pointless, number, part, excused,
-      previous,
+      refunds, full, policy, leg, plain, travelers, minutes_late, is_pointless, number, part,
+      excused, previous,
     )
     prove paid_before(refunds, kind) == paid_before(refunds, previous) + paid_for(refunds, previous)
     prove paid_before(full, kind) == paid_before(full, previous) + paid_for(full, previous)
@@ -91,6 +100,8 @@ pub proof fn excuses_leave_more(
   prove paid_for(full, kind) == worth_of(full, kind)
   share = share_due(policy, leg, minutes_late, is_pointless, number, part, kind)
   prove share == share_due(policy, plain, minutes_late, is_pointless, number, part, kind)
+  prove least_due(policy, leg, travelers, minutes_late, part, kind)
+    == least_due(policy, plain, travelers, minutes_late, part, kind)
   paid = cents_paid(leg.booked, number, part)
   money.more_leaves_more(paid - paid_before(refunds, kind), paid - paid_before(full, kind), share)
 }

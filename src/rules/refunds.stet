@@ -56,11 +56,21 @@ pub spec fn has_refunds_due(
   items: [Item],
   policy: Policy,
   leg: Leg,
+  travelers: Travelers,
   minutes_late: Size?,
   is_pointless: Bool,
 ) -> Bool {
   every number: Int, part: Part {
-    is_part_due(on_fare(items, number, part), policy, leg, minutes_late, is_pointless, number, part)
+    is_part_due(
+      on_fare(items, number, part),
+      policy,
+      leg,
+      travelers,
+      minutes_late,
+      is_pointless,
+      number,
+      part,
+    )
   }
 }
 
@@ -68,6 +78,7 @@ spec fn is_part_due(
   refunds: [Item],
   policy: Policy,
   leg: Leg,
+  travelers: Travelers,
   minutes_late: Size?,
   is_pointless: Bool,
   number: Int,
@@ -78,7 +89,39 @@ spec fn is_part_due(
   every kind: Kind {
     left = cents_paid(leg.booked, number, part) - paid_before(refunds, kind)
     share = share_due(policy, leg, minutes_late, is_pointless, number, part, kind)
-    worth_of(refunds, kind) == nearest(left, share.part, share.whole)
+    least = least_due(policy, leg, travelers, minutes_late, part, kind)
+    worth_of(refunds, kind) == worth_due(left, share, least)
+  }
+}
+
+// A share of what's left of a fare, raised to `least`, and never more than what's left.
+spec fn worth_due(left: Int, share: Share, least: Int) -> Int {
+  opaque
+
+  claim if left >= 0 and share.part == 0 and least == 0 { result == 0 }
+
+  min(max(nearest(left, share.part, share.whole), least), left)
+}
+
+// Only a passage fare has a least refund, for a delay that earns a percentage.
+spec fn least_due(
+  policy: Policy,
+  leg: Leg,
+  travelers: Travelers,
+  minutes_late: Size?,
+  part: Part,
+  kind: Kind,
+) -> Int {
+  opaque
+
+  claim result >= 0
+
+  is_earned = leg.traveled is not :unused
+    and policy.best_percent(booked_minutes(leg.booked), minutes_late else 0) > 0
+  if kind is :delay and part is :passage and is_earned {
+    policy.min_delay_refund.units * travelers
+  } else {
+    0
   }
 }
 
