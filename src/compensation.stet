@@ -87,7 +87,16 @@ pub fn assess(policy: Policy, party: Party) -> Award {
     )
   }
 
-  // So is extra driving.
+  // A delay that earns no percentage gets no item, whatever the least refund is.
+  claim if succeeds and has_kind(result.outward.items, :delay) {
+    refunds.earns_a_percentage(policy, party.outward, result.outward.minutes_late)
+  }
+
+  claim if succeeds and result.return_leg is some(award) and has_kind(award.items, :delay) {
+    party.return_leg is some(back) and refunds.earns_a_percentage(policy, back, award.minutes_late)
+  }
+
+  // Extra driving is worth what the policy says.
   claim if succeeds {
     has_driving_due(result.outward.items, policy, party.outward, false)
   }
@@ -356,6 +365,10 @@ fn assess_leg(
   claim if succeeds { delay.is_delay(result.minutes_late, policy, leg) }
   claim if succeeds and has_kind(result.items, :pointless_return) {
     is_pointless and leg.traveled is not :sailed(_)
+  }
+
+  claim if succeeds and has_kind(result.items, :delay) {
+    refunds.earns_a_percentage(policy, leg, result.minutes_late)
   }
 
   claim if succeeds and refunds.is_owed_in_full(leg, is_pointless, excused) {

@@ -215,7 +215,9 @@ pub fn repay_leg(
 
   claim if succeeds { paid_in_all(result) <= spent(leg.receipts) }
   claim if fits(spent(leg.receipts)) { succeeds }
-  claim if succeeds { not has_kind(result, :pointless_return) }
+  claim if succeeds {
+    not has_kind(result, :pointless_return) and not has_kind(result, :delay)
+  }
 
   var items = List<Item>()
   for done, expense in Expense.all {

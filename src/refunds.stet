@@ -221,6 +221,8 @@ pub fn refund_leg(
     is_pointless and leg.traveled is not :sailed(_)
   }
 
+  claim if succeeds and has_kind(result, :delay) { earns_a_percentage(policy, leg, minutes_late) }
+
   trip_minutes = delay.whole_minutes(leg.first_crossing().departs, leg.last_crossing().arrives)
   delay_share = percent(policy.delay_percent(trip_minutes, minutes_late else 0))
 
@@ -247,6 +249,7 @@ pub fn refund_leg(
         is_pointless and leg.traveled is not :sailed(_)
       }
 
+      invariant if has_kind(items, :delay) { delay_share.part > 0 }
       invariant every number: Int, each_part: Part {
         refunds = on_fare(items, number, each_part)
         if number <= at or (number == at + 1 and Int(each_part) < done) {
@@ -277,6 +280,7 @@ pub fn refund_leg(
         is_pointless and leg.traveled is not :sailed(_)
       }
 
+      prove if has_kind(added, :delay) { delay_share.part > 0 }
       prove every number: Int, each_part: Part {
         identical(
           on_fare(items + added, number, each_part),

@@ -116,13 +116,16 @@ spec fn least_due(
 
   claim result >= 0
 
-  is_earned = leg.traveled is not :unused
-    and policy.best_percent(booked_minutes(leg.booked), minutes_late else 0) > 0
+  is_earned = leg.traveled is not :unused and earns_a_percentage(policy, leg, minutes_late)
   if kind is :delay and part is :passage and is_earned {
     policy.min_delay_refund.units * travelers
   } else {
     0
   }
+}
+
+pub spec fn earns_a_percentage(policy: Policy, leg: Leg, minutes_late: Size?) -> Bool {
+  policy.best_percent(booked_minutes(leg.booked), minutes_late else 0) > 0
 }
 
 // The share that one kind of compensation earns of one part of a crossing's fare.
