@@ -63,7 +63,7 @@ pub proof fn a_cause_takes_only_what_it_excuses(policy: Policy, party: Party, bl
 }
 
 // The kinds that are excused on a leg. Only the outward leg's causes can excuse a pointless return.
-spec fn excused(policy: Policy, outward_causes: [Name], causes: [Name]) -> [Kind] {
+pub spec fn excused(policy: Policy, outward_causes: [Name], causes: [Name]) -> [Kind] {
   Kind.all.filter(
     kind => policy.excuses(if kind is :pointless_return { outward_causes } else { causes }, kind)
   )

@@ -30,6 +30,12 @@ pub data Policy is Json {
   min_delay_refund: Amount = 0,
 }
 
+// The two policies differ only in their least refund, and this one's is no smaller.
+pub spec fn Policy.raises_least_of(self, other: Policy) -> Bool {
+  identical(self, Policy { ..other, min_delay_refund: @min_delay_refund })
+    and @min_delay_refund >= other.min_delay_refund
+}
+
 pub type Positive = Int where it >= 1
 
 // A delay of this much, on a leg that was booked to take no longer than this, earns this refund.

@@ -204,6 +204,14 @@ pub proof fn causes_change_no_road(policy: Policy, leg: Leg, other: Leg, is_stra
     needs_transport(leg, is_stranded) == needs_transport(other, is_stranded)
 }
 
+pub proof fn least_changes_no_road(policy: Policy, raised: Policy, leg: Leg, is_stranded: Bool) {
+  require raised.raises_least_of(policy)
+
+  claim km_due(policy, leg, is_stranded) == km_due(raised, leg, is_stranded)
+
+  prove every stretch: Stretch { listed_km(policy, stretch) == listed_km(raised, stretch) }
+}
+
 // A vehicle that never crosses is stranded for the return, so no road of that is driven.
 pub proof fn stays_undriven(policy: Policy, outward: Leg, back: Leg) {
   claim if never_crosses(outward, back) {

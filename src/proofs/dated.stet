@@ -336,6 +336,66 @@ pub proof fn excuses_leave_more(account: Account, plain: Account, items: [Item],
   }
 }
 
+// The two accounts differ only in their policies' least refund.
+pub spec fn Account.raises_least_of(self, other: Account) -> Bool {
+  identical(self, Account { ..other, policy: @policy }) and @policy.raises_least_of(other.policy)
+}
+
+proof fn least_changes_no_date(account: Account, raised: Account, day: Int) {
+  require raised.raises_least_of(account)
+
+  claim account.covers(day) == raised.covers(day), account.is_payable(day) == raised.is_payable(day)
+
+  prove account.is_offered() == raised.is_offered()
+  prove account.wait() == raised.wait()
+  prove every each: Int { account.covers(each) == raised.covers(each) }
+}
+
+proof fn least_changes_no_due(account: Account, raised: Account, at: Int, day: Int) {
+  require raised.raises_least_of(account)
+
+  claim account.due(at, day) == raised.due(at, day), account.covers(day) == raised.covers(day)
+
+  least_changes_no_date(account, raised, day)
+  if account.earlier is some(leg) {
+    least_changes_no_date(
+      Account { ..account, leg, earlier: none },
+      Account { ..raised, leg, earlier: none },
+      day,
+    )
+  }
+
+  prove account.daily() == raised.daily()
+  prove account.used_before(day) == raised.used_before(day)
+}
+
+pub proof fn least_changes_no_item(
+  account: Account,
+  raised: Account,
+  before: [Item],
+  after: [Item],
+) {
+  require raised.raises_least_of(account),
+    account.is_settled_by(before),
+    raised.is_settled_by(after)
+
+  claim before.size == after.size
+  claim every at, item in before { identical(item, Item { ..after[at], kind: item.kind }) }
+
+  prove account.is_offered() == raised.is_offered()
+  prove every at, item in before { identical(item, Item { ..after[at], kind: item.kind }) } by {
+    spec receipt = account.receipts()[at]
+    prove every day in days_of(receipt) {
+      account.due(at, day) == raised.due(at, day) and account.covers(day) == raised.covers(day)
+    } by {
+      least_changes_no_due(account, raised, at, day)
+    }
+
+    prove account.reason(receipt) == raised.reason(receipt)
+    prove item.amount == after[at].amount
+  }
+}
+
 proof fn dues_add_up(account: Account, count: Int, day: Int) {
   require 0 <= count <= account.receipts().size
   decreases count

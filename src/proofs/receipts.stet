@@ -131,3 +131,51 @@ pub proof fn excuses_change_no_other(
     }
   }
 }
+
+pub spec fn on_expense(items: [Item], expense: Expense) -> [Item] {
+  items.filter(item => item.kind == kind_of(expense))
+}
+
+pub proof fn least_changes_no_receipt(
+  before: [Item],
+  after: [Item],
+  policy: Policy,
+  raised: Policy,
+  leg: Leg,
+  earlier: Leg?,
+  minutes_late: Size?,
+  is_on_foot: Bool,
+  travelers: Travelers,
+  excused: [Kind],
+  expense: Expense,
+) {
+  require raised.raises_least_of(policy)
+  require follow_excuses(before, excused), follow_excuses(after, excused)
+  require are_repaid(before, policy, leg, earlier, minutes_late, is_on_foot, travelers)
+  require are_repaid(after, raised, leg, earlier, minutes_late, is_on_foot, travelers)
+
+  claim identical(on_expense(before, expense), on_expense(after, expense))
+
+  account = Account { policy, leg, earlier, travelers, expense }
+  (ours, theirs) = (on_expense(before, expense), on_expense(after, expense))
+  is_excused = excused.has(kind_of(expense))
+  prove every item in ours {
+    item.follows_excuse(is_excused) and item.kind == kind_of(expense)
+  }
+
+  prove every item in theirs {
+    item.follows_excuse(is_excused) and item.kind == kind_of(expense)
+  }
+
+  if dated.goes_by_date(policy, expense) {
+    dated.least_changes_no_item(account, Account { ..account, policy: raised }, ours, theirs)
+  } else {
+    limit = limit_due(policy, expense, leg, minutes_late, is_on_foot, travelers)
+    prove limit == limit_due(raised, expense, leg, minutes_late, is_on_foot, travelers)
+    prove share_limit(ours, account.receipts(), limit)
+    prove share_limit(theirs, account.receipts(), limit)
+  }
+
+  prove ours.size == theirs.size
+  prove every at, item in ours { identical(item, theirs[at]) }
+}

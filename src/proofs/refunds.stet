@@ -105,3 +105,62 @@ pub proof fn excuses_leave_more(
   paid = cents_paid(leg.booked, number, part)
   money.more_leaves_more(paid - paid_before(refunds, kind), paid - paid_before(full, kind), share)
 }
+
+// The delay comes last, so what it takes changes no other refund of a fare.
+pub proof fn least_raises_only_the_delay(
+  before: [Item],
+  after: [Item],
+  policy: Policy,
+  raised: Policy,
+  leg: Leg,
+  travelers: Travelers,
+  minutes_late: Size?,
+  is_pointless: Bool,
+  number: Int,
+  part: Part,
+  excused: [Kind],
+  kind: Kind,
+) {
+  require raised.raises_least_of(policy)
+  require follow_excuses(before, excused), follow_excuses(after, excused)
+  require every item in before + after { item.about is :fare(_) }
+  require is_part_due(before, policy, leg, travelers, minutes_late, is_pointless, number, part)
+  require is_part_due(after, raised, leg, travelers, minutes_late, is_pointless, number, part)
+  decreases Int(kind)
+
+  claim paid_for(after, kind) >= paid_for(before, kind)
+  claim (kind is :delay and part is :passage)
+    or (worth_of(after, kind) == worth_of(before, kind)
+      and paid_for(after, kind) == paid_for(before, kind))
+  claim Int(kind) > Int(Kind.delay) or paid_before(after, kind) == paid_before(before, kind)
+  claim paid_before(after, kind) >= paid_before(before, kind)
+
+  if Int(kind) > 0 {
+    previous = Kind.all[Int(kind) - 1]
+    least_raises_only_the_delay(
+      before, after, policy, raised, leg, travelers, minutes_late, is_pointless, number, part,
+      excused, previous,
+    )
+    prove paid_before(before, kind) == paid_before(before, previous) + paid_for(before, previous)
+    prove paid_before(after, kind) == paid_before(after, previous) + paid_for(after, previous)
+  }
+
+  prove paid_for(before, kind) == if excused.has(kind) { 0 } else { worth_of(before, kind) }
+  prove paid_for(after, kind) == if excused.has(kind) { 0 } else { worth_of(after, kind) }
+  prove raised.best_percent(booked_minutes(leg.booked), minutes_late else 0)
+    == policy.best_percent(booked_minutes(leg.booked), minutes_late else 0)
+  ships = ships_for(leg.traveled, number)
+  prove value_given(raised, ships) == value_given(policy, ships)
+  if leg.booked.get(number - 1) is some(crossing) {
+    prove cabin_share(raised, crossing, ships) == cabin_share(policy, crossing, ships)
+  }
+
+  share = share_due(policy, leg, minutes_late, is_pointless, number, part, kind)
+  prove share == share_due(raised, leg, minutes_late, is_pointless, number, part, kind)
+  least = least_due(policy, leg, travelers, minutes_late, part, kind)
+  more = least_due(raised, leg, travelers, minutes_late, part, kind)
+  prove more >= least
+  prove (kind is :delay and part is :passage) or (more == 0 and least == 0)
+  prove Int(kind) <= Int(Kind.delay) or share == nothing
+  prove Int(kind) <= Int(Kind.delay) or (worth_of(before, kind) == 0 and worth_of(after, kind) == 0)
+}
