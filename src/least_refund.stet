@@ -1,8 +1,11 @@
-// Proves that a least refund changes only the delay refunds of passage fares, by comparing a
-// party's awards under two policies. Nothing here runs.
+// Proves that a least refund never lowers an award, and changes only the delay refunds of passage
+// fares, by comparing a party's awards under two policies. Nothing here runs.
 import ./compensation { assess, has_driving_due }
 import ./excuses { excused }
-import ./item { Item, Kind, follow_excuses, on_driving, on_fare, on_receipts, paid_for, worth_of }
+import ./item {
+  Item, Kind, follow_excuses, on_driving, on_fare, on_receipts, paid_for, paid_in_all, refunded,
+  worth_of,
+}
 import ./journey { Expense, Leg, Part, Party, Travelers }
 import ./policy { Policy }
 import ./receipts { on_expense }
@@ -11,6 +14,10 @@ import ./roads
 
 pub proof fn a_least_refund_only_adds(policy: Policy, raised: Policy, party: Party) {
   require raised.raises_least_of(policy)
+
+  claim if assess(policy, party) returns award and assess(raised, party) returns more {
+    more.total >= award.total and more.payable >= award.payable
+  }
 
   claim if assess(policy, party) returns award and assess(raised, party) returns more {
     only_adds(award.outward.items, more.outward.items)
@@ -122,7 +129,7 @@ proof fn leg_only_adds(
     travelers,
   )
 
-  claim only_adds(before, after)
+  claim only_adds(before, after), paid_in_all(after) >= paid_in_all(before)
 
   prove every crossing: Int, part: Part, kind: Kind {
     keeps_refund(on_fare(before, crossing, part), on_fare(after, crossing, part), part, kind)
@@ -164,4 +171,95 @@ proof fn leg_only_adds(
   roads.least_changes_no_road(policy, raised, leg, is_stranded)
   prove follow_excuses(on_driving(before), waived) and follow_excuses(on_driving(after), waived)
   prove identical(on_driving(before), on_driving(after))
+
+  // The total is made of those three groups of items.
+  fares_pay_no_less(before, after, leg.booked.size)
+  refunds.only_booked_fares(before, policy, leg, travelers, minutes_late, is_pointless)
+  receipts.expenses_add_up(
+    on_receipts(before),
+    policy,
+    leg,
+    earlier,
+    minutes_late,
+    is_on_foot,
+    travelers,
+  )
+  receipts.expenses_add_up(
+    on_receipts(after),
+    raised,
+    leg,
+    earlier,
+    minutes_late,
+    is_on_foot,
+    travelers,
+  )
+  prove paid_in_all(on_receipts(before)) == paid_in_all(on_receipts(after))
+  prove paid_in_all(before)
+    == refunded_up_to(before, leg.booked.size)
+      + paid_in_all(on_driving(before))
+      + paid_in_all(on_receipts(before))
+  prove paid_in_all(after)
+    >= refunded_up_to(after, leg.booked.size)
+      + paid_in_all(on_driving(after))
+      + paid_in_all(on_receipts(after))
+}
+
+// The cents that these items refund of the fares of the first few crossings.
+spec fn refunded_up_to(items: [Item], last: Int) -> Int {
+  items.sum(item => if item.about is :fare(fare) and fare.crossing <= last {
+    item.amount.units
+  } else {
+    0
+  })
+}
+
+proof fn fares_pay_no_less(before: [Item], after: [Item], last: Int) {
+  require every crossing: Int, part: Part, kind: Kind {
+    keeps_refund(on_fare(before, crossing, part), on_fare(after, crossing, part), part, kind)
+  }
+
+  decreases last
+
+  claim refunded_up_to(after, last) >= refunded_up_to(before, last)
+
+  if last > 0 {
+    fares_pay_no_less(before, after, last - 1)
+    one_more_crossing(before, last)
+    one_more_crossing(after, last)
+    prove every part: Part { refunded(after, last, part) >= refunded(before, last, part) } by {
+      kinds_pay_no_less(on_fare(before, last, part), on_fare(after, last, part), Kind.all.size)
+      prove refunded(before, last, part)
+        == paid_for_first(on_fare(before, last, part), Kind.all.size)
+      prove refunded(after, last, part) == paid_for_first(on_fare(after, last, part), Kind.all.size)
+    }
+  }
+}
+
+proof fn one_more_crossing(items: [Item], last: Int) {
+  claim refunded_up_to(items, last)
+    == refunded_up_to(items, last - 1)
+      + refunded(items, last, :passage)
+      + refunded(items, last, :cabin)
+      + refunded(items, last, :vehicle)
+}
+
+// The cents that are paid for the first few kinds.
+spec fn paid_for_first(items: [Item], kinds: Int) -> Int {
+  items.sum(item => if Int(item.kind) < kinds { item.amount.units } else { 0 })
+}
+
+proof fn kinds_pay_no_less(before: [Item], after: [Item], kinds: Int) {
+  require 0 <= kinds <= Kind.all.size
+  require every kind: Kind { paid_for(after, kind) >= paid_for(before, kind) }
+  decreases kinds
+
+  claim paid_for_first(after, kinds) >= paid_for_first(before, kinds)
+
+  if kinds > 0 {
+    kind = Kind.all[kinds - 1]
+    kinds_pay_no_less(before, after, kinds - 1)
+    prove paid_for_first(before, kinds)
+      == paid_for_first(before, kinds - 1) + paid_for(before, kind)
+    prove paid_for_first(after, kinds) == paid_for_first(after, kinds - 1) + paid_for(after, kind)
+  }
 }

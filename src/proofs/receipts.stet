@@ -179,3 +179,38 @@ pub proof fn least_changes_no_receipt(
   prove ours.size == theirs.size
   prove every at, item in ours { identical(item, theirs[at]) }
 }
+
+pub proof fn expenses_add_up(
+  items: [Item],
+  policy: Policy,
+  leg: Leg,
+  earlier: Leg?,
+  minutes_late: Size?,
+  is_on_foot: Bool,
+  travelers: Travelers,
+) {
+  require are_repaid(items, policy, leg, earlier, minutes_late, is_on_foot, travelers)
+
+  claim paid_in_all(items)
+    == paid_in_all(on_expense(items, :meals))
+      + paid_in_all(on_expense(items, :lodging))
+      + paid_in_all(on_expense(items, :transport))
+
+  prove every expense: Expense {
+    on_expense(items, expense).size == leg.receipts.count(receipt => receipt.expense == expense)
+  } by {
+    prove settles(
+      on_expense(items, expense),
+      Account { policy, leg, earlier, travelers, expense },
+      minutes_late,
+      is_on_foot,
+    )
+  }
+
+  prove items.size
+    == on_expense(items, :meals).size
+      + on_expense(items, :lodging).size
+      + on_expense(items, :transport).size
+  prove items.count(item => item.kind is not :meals | :lodging | :transport) == 0
+  prove every item in items { item.kind is :meals | :lodging | :transport }
+}

@@ -164,3 +164,20 @@ pub proof fn least_raises_only_the_delay(
   prove Int(kind) <= Int(Kind.delay) or share == nothing
   prove Int(kind) <= Int(Kind.delay) or (worth_of(before, kind) == 0 and worth_of(after, kind) == 0)
 }
+
+pub proof fn only_booked_fares(
+  items: [Item],
+  policy: Policy,
+  leg: Leg,
+  travelers: Travelers,
+  minutes_late: Size?,
+  is_pointless: Bool,
+) {
+  require has_refunds_due(items, policy, leg, travelers, minutes_late, is_pointless)
+
+  claim every item in items {
+    if item.about is :fare(fare) { fare.crossing <= leg.booked.size }
+  } by {
+    if item.about is :fare(fare) { prove on_fare(items, fare.crossing, fare.part).size > 0 }
+  }
+}
