@@ -224,6 +224,8 @@ proof fn fares_pay_no_less(before: [Item], after: [Item], last: Int) {
 
   if last > 0 {
     fares_pay_no_less(before, after, last - 1)
+
+    // Both awards are split the same way: by crossing, then by part, and then by kind.
     one_more_crossing(before, last)
     one_more_crossing(after, last)
     prove every part: Part { refunded(after, last, part) >= refunded(before, last, part) } by {
@@ -258,6 +260,8 @@ proof fn kinds_pay_no_less(before: [Item], after: [Item], kinds: Int) {
   if kinds > 0 {
     kind = Kind.all[kinds - 1]
     kinds_pay_no_less(before, after, kinds - 1)
+
+    // Each side adds what it pays for this kind.
     prove paid_for_first(before, kinds)
       == paid_for_first(before, kinds - 1) + paid_for(before, kind)
     prove paid_for_first(after, kinds) == paid_for_first(after, kinds - 1) + paid_for(after, kind)

@@ -82,11 +82,6 @@ fn refund_part(about: FarePart, paid: Amount, grounds: [Ground], excused: [Kind]
   } by {
     if grounds.first_where(ground => ground.kind == kind) is some(ground) {
       prove share_in(grounds, kind) == ground.share
-      prove least_in(grounds, kind) == ground.least.units
-    } else {
-      prove worth_of(items, kind) == 0
-      prove share_in(grounds, kind) == nothing
-      prove least_in(grounds, kind) == 0
     }
   }
 

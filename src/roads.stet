@@ -208,8 +208,6 @@ pub proof fn least_changes_no_road(policy: Policy, raised: Policy, leg: Leg, is_
   require raised.raises_least_of(policy)
 
   claim km_due(policy, leg, is_stranded) == km_due(raised, leg, is_stranded)
-
-  prove every stretch: Stretch { listed_km(policy, stretch) == listed_km(raised, stretch) }
 }
 
 // A vehicle that never crosses is stranded for the return, so no road of that is driven.

@@ -132,7 +132,6 @@ fn time_between(periods: [Period], start: Instant, end: Instant) -> Int {
   claim result == time_in(periods, start, end)
 
   first = periods.partition_point(period => period.end <= start)
-  proof none_in(periods[..first], start, end)
   var total = 0
   for at in first..periods.size {
     // The periods don't overlap, so their times add up.

@@ -345,10 +345,6 @@ proof fn least_changes_no_date(account: Account, raised: Account, day: Int) {
   require raised.raises_least_of(account)
 
   claim account.covers(day) == raised.covers(day), account.is_payable(day) == raised.is_payable(day)
-
-  prove account.is_offered() == raised.is_offered()
-  prove account.wait() == raised.wait()
-  prove every each: Int { account.covers(each) == raised.covers(each) }
 }
 
 proof fn least_changes_no_due(account: Account, raised: Account, at: Int, day: Int) {
@@ -356,7 +352,6 @@ proof fn least_changes_no_due(account: Account, raised: Account, at: Int, day: I
 
   claim account.due(at, day) == raised.due(at, day), account.covers(day) == raised.covers(day)
 
-  least_changes_no_date(account, raised, day)
   if account.earlier is some(leg) {
     least_changes_no_date(
       Account { ..account, leg, earlier: none },
@@ -382,7 +377,6 @@ pub proof fn least_changes_no_item(
   claim before.size == after.size
   claim every at, item in before { identical(item, Item { ..after[at], kind: item.kind }) }
 
-  prove account.is_offered() == raised.is_offered()
   prove every at, item in before { identical(item, Item { ..after[at], kind: item.kind }) } by {
     spec receipt = account.receipts()[at]
     prove every day in days_of(receipt) {
@@ -390,9 +384,6 @@ pub proof fn least_changes_no_item(
     } by {
       least_changes_no_due(account, raised, at, day)
     }
-
-    prove account.reason(receipt) == raised.reason(receipt)
-    prove item.amount == after[at].amount
   }
 }
 
@@ -444,7 +435,6 @@ pub proof fn share_each_date(
   claim keep_to_each_date(policy, party, expense, out, home)
 
   spec size = outward.receipts().size
-  prove every day: Day { outward.due_in_all(day) == outward.taken(size, day) }
 
   if party.return_leg is some(leg) {
     spec back = return_account(policy, party, leg, expense)

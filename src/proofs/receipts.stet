@@ -158,26 +158,14 @@ pub proof fn least_changes_no_receipt(
 
   account = Account { policy, leg, earlier, travelers, expense }
   (ours, theirs) = (on_expense(before, expense), on_expense(after, expense))
-  is_excused = excused.has(kind_of(expense))
-  prove every item in ours {
-    item.follows_excuse(is_excused) and item.kind == kind_of(expense)
-  }
-
-  prove every item in theirs {
-    item.follows_excuse(is_excused) and item.kind == kind_of(expense)
-  }
 
   if dated.goes_by_date(policy, expense) {
     dated.least_changes_no_item(account, Account { ..account, policy: raised }, ours, theirs)
   } else {
     limit = limit_due(policy, expense, leg, minutes_late, is_on_foot, travelers)
-    prove limit == limit_due(raised, expense, leg, minutes_late, is_on_foot, travelers)
     prove share_limit(ours, account.receipts(), limit)
     prove share_limit(theirs, account.receipts(), limit)
   }
-
-  prove ours.size == theirs.size
-  prove every at, item in ours { identical(item, theirs[at]) }
 }
 
 pub proof fn expenses_add_up(

@@ -9,11 +9,6 @@ spec fn time_in(periods: [Period], start: Int, end: Int) -> Int {
   range_list(start, end).count(time => is_during(periods, time))
 }
 
-proof fn none_in(periods: [Period], start: Int, end: Int) {
-  require every period in periods { period.end <= start }
-  claim time_in(periods, start, end) == 0
-}
-
 proof fn same_in(periods: [Period], others: [Period], start: Int, end: Int) {
   require every time in start..end { is_during(periods, time) == is_during(others, time) }
   claim time_in(periods, start, end) == time_in(others, start, end)
