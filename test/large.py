@@ -100,3 +100,9 @@ assert payable([dated("tour", 3_000, 100_000, 90_000)]) == [3_000 * 25 + 40 + 25
 patient = dated("patient", 1, 0, 90_000)
 patient["outward"] |= {"traveled": "canceled", "waited_until": "9999-12-31T23:59:59Z"}
 assert payable([patient]) == [100 + 90_000 * 310 - 5]
+
+# A least refund of 20 each raises every crossing's 25 to 40. The largest one stops at the fare.
+for least, refund in [(20, 40), (92_233_720_368_547_758, 100)]:
+    with open("policy", "w") as file:
+        json.dump(POLICY | {"min_delay_refund": least}, file)
+    assert payable([party("tour", 3_000, 0)]) == [3_000 * refund - 5]
