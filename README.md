@@ -84,12 +84,19 @@ the kinds that it excuses.
 | `pointless_return` | The fare of a return that became pointless and wasn't sailed | `pointless_return` |
 | `cabin` | The share of the cabin's value that was lost. From 150 down to 100 refunds a third of its fare | `cabin_values` |
 | `vehicle` | The fare of a vehicle that wasn't carried | |
-| `delay` | The percentage of the best band that the delay reaches. The road from another port counts as delay | `delay_bands`, `roads` |
+| `delay` | The percentage of the best band that the delay reaches. The road from another port counts as delay | `delay_bands`, `roads`, `min_delay_refund` |
 | `driving` | A rate for each extra kilometer between ports | `driving_per_km`, `roads` |
 | `meals`, `lodging`, `transport` | Receipts, up to a limit for each traveler and day | the same names, `by_date` |
 
 The first five refund the fare, in that order, and each takes its share of what the earlier ones left.
 [NOTES.md](NOTES.md) has the finer rules, and any open question.
+
+`min_delay_refund` is the least refund for a delay, as an amount for each traveler, and is 0 if it's left
+out. When a leg's delay earns a percentage above 0, the delay refund of each crossing's passage fare is
+raised to that amount times the travelers, **but never above what's left of that fare.** With
+`"min_delay_refund": 5` and a delay that earns 25%, a couple who paid 24.00 get 10.00 and not 6.00, and a
+couple who paid 8.00 get 8.00. It's still one `delay` item, which shows that worth and pays nothing if
+the delay is excused. Cabin and vehicle fares get only their percentage.
 
 Nothing checks a receipt across parties, so two parties can each claim all of one. Nothing checks a
 booking across runs either: no history is kept, so a booking that's in two runs is awarded in both.
@@ -145,13 +152,18 @@ They waited through only the first of the hotel's nights, so
 ## What's proved, and what's tested
 
 The main claims are on `assess`, `assess_all` and `refusals` in src/compensation.stet, and in
-src/excuses.stet and src/dates_waited.stet. The terms that they use are defined apart from the code,
-most of them in src/rules/.
+src/excuses.stet, src/dates_waited.stet and src/least_refund.stet. The terms that they use are defined
+apart from the code, most of them in src/rules/.
 
 Proved of every award that `assess` returns:
 - **Fares.** The refunds of a crossing's passage, cabin or vehicle fare never add up to more than was
   paid for it. Each kind of refund is worth its share, by the table above, of what the earlier kinds
-  left, to the nearest cent. A canceled leg is refunded in full unless that's excused.
+  left, to the nearest cent, except that a passage fare's delay refund is raised to the least refund as
+  above. A canceled leg is refunded in full unless that's excused.
+- **The least refund.** A leg whose delay earns no percentage has no `delay` item. Of a party's awards
+  under two policies that differ only in `min_delay_refund`, the one with the higher amount has no lower
+  total or payable. Its items for driving and receipts are the same, and each refund of a fare is worth
+  and pays the same, except that a passage fare's delay refund may be more.
 - **Fields that were left out.** None of a crossing's cabin or vehicle fare is refunded unless each ship
   that replaced it said whether that was provided.
 - **Driving.** Extra driving is listed once, with its kilometers and at the policy's rate, unless it's
