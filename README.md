@@ -151,77 +151,82 @@ They waited through only the first of the hotel's nights, so
 
 ## What's proved, and what's tested
 
-The main claims are on `assess`, `assess_all` and `refusals` in src/compensation.stet, and in
-src/excuses.stet, src/dates_waited.stet and src/least_refund.stet. The terms that they use are defined
-apart from the code, most of them in src/rules/.
+The proofs begin with a `Policy` and a `Party` that have been read, and end with the `Award`. **They take
+the journey as it was entered.** Nothing checks a sailing's `replaces` against its ports and times, so a
+crossing that no sailing names is refunded as canceled, cabin and vehicle included.
+[REVIEWS.md](REVIEWS.md) lists other slips that change an award.
 
 Proved of every award that `assess` returns:
 - **Fares.** The refunds of a crossing's passage, cabin or vehicle fare never add up to more than was
-  paid for it. Each kind of refund is worth its share, by the table above, of what the earlier kinds
-  left, to the nearest cent, except that a passage fare's delay refund is raised to the least refund as
-  above. A canceled leg is refunded in full unless that's excused.
-- **The least refund.** A leg whose delay earns no percentage has no `delay` item. Of a party's awards
-  under two policies that differ only in `min_delay_refund`, the one with the higher amount has no lower
-  total or payable. Its items for driving and receipts are the same, and each refund of a fare is worth
-  and pays the same, except that a passage fare's delay refund may be more.
-- **Fields that were left out.** None of a crossing's cabin or vehicle fare is refunded unless each ship
-  that replaced it said whether that was provided.
-- **Driving.** Extra driving is listed once, with its kilometers and at the policy's rate, unless it's
-  worth nothing. None is listed on the return if an outward ship left the vehicle behind, and no ship
-  carried it either way.
-- **Receipts.** Each is listed exactly once, with what was spent. Unless it's excused or goes by date,
-  it's repaid as far as the earlier ones left room in the leg's limit, and says why if it's cut. No leg
-  repays an expense beyond the allowance for all the travelers and `max_days`.
-- **Receipts by date.** Each meal and hotel gets exactly the amount and the reason that the rules above
-  give. No date gets more than one allowance of an expense, counting both legs, and no receipt gets more
-  than its shares for the dates that are covered.
-- **Causes.** An item is marked as excused, and pays nothing, exactly when its leg has a cause and every
-  cause excuses its kind. For a pointless return, those are the outward leg's causes. Any other item
-  pays its stated worth, except for a receipt that's cut by its allowance. Compared with the same
-  journey with no causes, a kind that isn't excused pays at least as much of each fare, and the same
-  for driving and for each receipt. The one exception is a return's receipt by date, which may pay more
-  if that expense was excused on the way out.
+  paid for it. Each refund is worth what the table of kinds above says, to the nearest cent, or the least
+  refund where that applies. A canceled leg is refunded in full unless that's excused.
 - **Delay.** A leg's delay is the whole minutes from its booked arrival to its last landing, plus the
-  policy's road from there to the booked port, or 0 if that's early.
-- **The return.** Its verdict is the one that the rule in NOTES.md gives. It's never `still_useful` if
-  the outward leg was canceled, and it's `return_missed` exactly when the party got there after the
-  return was due to leave. A pointless return that wasn't sailed is refunded in full unless that's
-  excused. Nothing else is refunded as pointless, and nothing is unless the outward leg was canceled
-  or got there later than promised.
-- **The total** is the sum of the items. What's payable is that less the accepted vouchers, or else 0.
-  No voucher is counted twice.
+  policy's road from there to the booked port, or 0 if that's early. A delay that earns no percentage has
+  no `delay` item.
+- **The least refund.** Raising `min_delay_refund` never lowers the total or what's payable. It changes
+  no amount but the delay refunds of passage fares, and those never fall.
+- **Driving.** Extra driving is listed once, at the policy's rate, unless it's worth nothing. Its
+  kilometers are those of the roads that count as driven, less those that count as booked to be driven.
+  Those roads are inferred from the ports and from `carried_vehicle`, so it isn't proved that a change
+  by the line caused the driving. None is listed on the return if an outward ship left the vehicle
+  behind, and no ship carried it either way.
+- **Receipts.** Each is listed exactly once, with what was spent, and says why if it's cut. No leg repays
+  more of an expense than its daily allowance, times the travelers, times `max_days`.
+- **Receipts that don't go by date.** Unless they're excused, a leg's receipts for an expense are repaid
+  in order until its limit runs out. Once the leg is late enough, the limit is a day's allowance for each
+  day of delay that has begun, up to `max_days`. NOTES.md gives it for a leg that wasn't sailed, and for a
+  party that was left on foot.
+- **Receipts by date.** Each meal and hotel gets exactly the amount and the reason that the rules above
+  give. No date gets more than one allowance of an expense, counting both legs, and nothing is repaid for
+  a date that isn't covered.
+- **Causes.** An item is marked as excused, and pays nothing, exactly when its leg has a cause and every
+  cause excuses its kind. For a pointless return, those are the outward leg's causes. Any other item pays
+  its stated worth, unless it's a receipt that's cut.
+- **A cause takes nothing else away.** An item that isn't excused pays at least what it would with no
+  causes. Driving and receipts pay exactly the same, except that a return's receipt by date may get the
+  allowance that an excused outward receipt left.
+- **The return.** It's judged pointless exactly when the outward leg was canceled, the party got there
+  after the return was due to leave, or the delay was long enough and took the policy's share of the stay.
+  A pointless return that wasn't sailed is refunded in full unless that's excused. Nothing else is
+  refunded as pointless.
+- **The total** is the sum of the items. What's payable is that less the accepted vouchers, each counted
+  once, and never below 0.
 
 Proved of refusals:
-- `assess` gives no award if the tables lack a cause, grade or road that the journey takes (NOTES.md
-  lists those), and a `NotInPolicy` always names such an entry.
-- It gives none under `by_date` if a `date` or `waited_until` is missing, by the rule above, and an
-  `Undated` always names one that is.
-- Any other party gets its award, as long as these fit in 64 bits: its fares, receipts and extra
-  driving added up, its vouchers added up, and each leg's kilometers.
-- `assess_all` returns one award for each party, in order, and each is the one that `assess` gives. It
-  fails only if a reference is listed twice or `assess` fails, and then names that party and reason.
-  It never accepts a reference twice.
-- The command's list of refusals has a party exactly if it repeats an earlier reference or `assess`
-  fails for it, and gives that reason. The command prints awards only if `assess_all` has succeeded.
+- `assess` gives no award if the policy lacks a cause, grade or road that the journey needs (NOTES.md
+  lists those), or if it has `by_date` and a `date` or `waited_until` that it needs is missing. A
+  `NotInPolicy` or an `Undated` always names something that's needed and missing.
+- Any other party gets its award, unless its money or its kilometers add up to more than fits in 64 bits.
+- `assess_all` gives each party the award that `assess` does, in order, and never accepts a reference
+  twice. It fails only for such a repeat or where `assess` fails, and then names that party and reason.
+- The command's list of refusals has just the parties that repeat an earlier reference or that `assess`
+  fails for, each with its reason. The command prints awards only if no party is refused.
 
 It's also proved that no index, sum or range check in the project's own code can panic, whatever the
 command is given.
 
-The proofs begin with a `Policy` and a `Party`, and end with the `Award`. These are only tested:
-- That a refund of a fare is one item, and isn't listed if it's worth nothing, and that a journey that
-  ran as booked earns nothing. Generated journeys test those, and compare each item and error with a
-  separate model.
-- That crossing_award.stet passes its calls on unchanged, on generated journeys.
-- That the command prints each refusal on its list, as one line, by examples and on generated lists.
-- That the statements and the JSON say what the award does, by examples and on generated journeys.
-- Which spellings of a reference or an id are the same. The code and the proofs that nothing counts
-  twice both ask `id_key`, and generated spellings compare that with the rule above.
-- That writing a journey's times with other offsets changes no award, on generated journeys. A `Party`
-  keeps no offsets, so that depends only on how its times are read.
-- Reading the input and its time zones, the order of the items, which of several faults is reported,
-  and the exit codes, by examples alone.
+Checked whenever a party is read or built, and relied on by the proofs:
+- Times are in order, amounts aren't negative, and no `nights` or `waited_until` is out of place.
+- A sailing says whether it provided each cabin and vehicle that was booked on the crossings it replaces,
+  so neither is refunded because that field was left out.
+- No receipt or voucher is listed twice.
 
-Checked at run time: that times are in order, amounts aren't negative, no sailing leaves out a cabin or
-vehicle that was booked, no `nights` or `waited_until` is out of place, and no receipt or voucher is
-listed twice. Reading such a party from JSON fails, and building one in code panics. The proofs rely on
-those checks.
+Reading a party that breaks one of those from JSON fails, and building one in code panics.
+
+Only tested, by examples and on generated input:
+- A refund of a fare is one item, and isn't listed if it's worth nothing.
+- A journey that ran as booked earns nothing. That's tested only where no ship carried a vehicle that
+  wasn't booked on it. If one did, the party can be paid for driving, which is a bug in REVIEWS.md.
+- Each item and error matches a separate model.
+- crossing_award.stet passes its calls on unchanged.
+- The statements and the JSON say what the award does, and the command prints each refusal as one line.
+- Which spellings of a reference or an id count as the same. The proofs that nothing counts twice rely on
+  the code's answer to that.
+- Writing a journey's times with other offsets changes no award.
+
+Only tested, by examples alone: reading the input and its time zones, the order of the items, which of
+several faults is reported, and the exit codes.
+
+The main claims are on `assess`, `assess_all` and `refusals` in src/compensation.stet, and in
+src/excuses.stet, src/dates_waited.stet and src/least_refund.stet. The terms that they use are defined
+apart from the code, most of them in src/rules/.
