@@ -80,3 +80,103 @@ A party may get too little:
   a party to repeat a receipt or a voucher panics, as README.md says.
 - Size: 200,000 parties took about 2 s, even with 300,000 roads in the policy. One leg of 20,000 crossings
   took 6 s. A full disk or a closed output exits with 3.
+
+## 2027-01-09, a second review, of 9590439
+The code is the same as above, so that review's bug and cases still stand. This one looked elsewhere, and
+found two more small bugs. The cases use examples/policy.json, unless they say otherwise.
+
+### Bug: a vehicle that joins at a connection gets no driving if one ship replaces both crossings
+The first crossing is booked on foot, and the car joins at Calais. The line replaces both crossings with
+one ship from Dunkirk, which carries the car.
+
+    tmp/main examples/policy.json - <<'END'
+    [{"reference": "A1", "travelers": 2, "outward": {
+      "booked": [
+        {"from_port": "Island", "to_port": "Calais", "passage_fare": 10,
+         "departs": "2027-03-01T08:00:00Z", "arrives": "2027-03-01T09:00:00Z"},
+        {"from_port": "Calais", "to_port": "Dover", "passage_fare": 50, "vehicle_fare": 80,
+         "departs": "2027-03-01T12:00:00Z", "arrives": "2027-03-01T14:00:00Z"}],
+      "traveled": {"sailed": [
+        {"replaces": [1, 2], "from_port": "Dunkirk", "to_port": "Dover", "carried_vehicle": true,
+         "departs": "2027-03-01T12:00:00Z", "arrives": "2027-03-01T14:00:00Z"}]}}}]
+    END
+
+- **Right answer:** `Extra driving: 45 km 13.50`. NOTES.md says that the vehicle "waits at the port where
+  it's booked to board", and that the party "drives from there to the ship that replaced that crossing".
+  That's Calais to Dunkirk. This isn't case 13 above, since no crossing is canceled.
+- **What it did:** it listed no item, printed `Payable 0.00`, and exited with 0. With `"replaces": [2]` it
+  does pay the 13.50.
+- With `Hull` for `Dunkirk`, the policy lacks the road, so rule 7 calls for an error. It printed
+  `Payable 0.00` again, where `"replaces": [2]` is refused.
+
+### Bug: a file with one letter that isn't UTF-8 is refused without saying where
+One name has been saved in Latin-1, as a spreadsheet's export may do. Here it's `Rødby`:
+
+    sed 's/IJmuiden/R\xf8dby/' examples/parties.json | tmp/main examples/policy.json -
+
+- **Right answer:** a refusal that points to line 17, or to the party. README.md says that input which
+  can't be read as parties "stops at its first fault, and says where that is". Every syntax error that was
+  tried gives its line and column.
+- **What it did:** it printed only `crossing-award: parties: must be JSON in UTF-8`, and exited with 1. It
+  says no more in a file of 1,000 parties. A reference with `\ud800` in it is shown only as `"*"`. No
+  wrong award comes of either.
+
+### For the owner to decide
+The numbers go on from the list above. Each case was run. The parties are couples, and each crossing's
+passage fare is 100.00.
+
+NOTES.md and the tests disagree:
+
+15. **A vehicle that's sent on after the party counts as driven to its ship.** The outward ship leaves the
+    car in Dover. The return is moved from Calais to Dunkirk, and carries it. NOTES.md says that the party
+    is on foot "until it comes to a ship that carried the vehicle", which would repay its taxi of 60.00.
+    The taxi is "not covered", and 13.50 is paid for driving. A test in src/compensation.tests asks for
+    that driving, so it may be the note that's wrong.
+
+The line may pay too much:
+
+16. **What a storm excuses on the way out is paid on the return,** unless the cause is entered there too.
+    A storm makes a party 20 hours late, so it misses its return and takes the next ship. The return's
+    delay earns 50.00, and the hotel, which gets 0.00 on the outward leg, gets 150.00 if it's listed on the
+    return. Likewise a car that `port_closure` kept at home has its return fare of 80.00 refunded.
+17. **A return is paid for driving a car that no ship carried either way,** if the outward leg was
+    `canceled` or `unused`. From Dunkirk in place of Calais, with `"carried_vehicle": false`, it got 13.50.
+    That's right only if the car got abroad some other way.
+18. **An arrival that's mistyped as later has no limit.** With 2028 for 2027, a two-hour crossing that left
+    on time takes a year. It got 630.00: half its fare, 480.00 for a hotel, and its unused return.
+19. **A cause that excuses only `canceled` still refunds the cabin and the car.** A canceled leg got 130.00
+    for those, and nothing for its passage. The policy has to list `cabin` and `vehicle` as well.
+
+A party may get too little:
+
+20. **An earlier ship earns nothing, whatever it costs the party.** A return that's brought forward by six
+    days, of a week's stay, got 0.00. Under `by_date`, so did the extra hotel night of a party that was
+    sent over the evening before.
+21. **A party that missed its return gets no hotel abroad** if the return is entered as `unused`. After a
+    breakdown, it landed at 21:00 for a ship that left at 20:00. Under `by_date` it got 0.00 of 150.00.
+22. **A canceled last crossing is "on time" if a booked stop comes before it,** and the policy has the road.
+    The party is taken to have left by road as soon as it landed, two days early. It gets that fare back,
+    but under `by_date` its meal and hotel on the day of the canceled ship get 0.00.
+23. **A booked stop counts in the trip's length, which picks the delay band.** A crossing of 90 minutes
+    that's five hours late earns 50%. As the second of two, after a stop of two nights, it earns nothing.
+24. **A voucher for a meal comes off the fare's refund.** A canceled leg with one for 20.00 pays 80.00, even
+    if the party lists no receipt for that meal.
+
+The policy's faults can be hard to find:
+
+25. **A slip in a road, a cause or a cabin's value doesn't say which one.** `"km": 45.5` is refused as
+    `"roads.*.*.km": must be a whole number`, with no port and no line.
+
+### What else was tried, with nothing found
+- 2,524 routes built by following the car: up to three crossings, with ports moved, ships merged, and the
+  car joining or leaving at each connection. The kilometers differed only where the car joins partway
+  through the crossings that one ship replaces, as in the first bug.
+- 20,000 known delays, written in six real time zones around changes of summer time, a leap day and a new
+  year. Also leap seconds, long fractions of a second, and negative half-hour offsets.
+- Each field of a party and of a policy, deleted or replaced by each of 36 odd values, in 3,663 runs.
+  Each gave an award or a refusal of one line.
+- A byte order mark, CRLF, names repeated through `\u` escapes, and references that are very long or hold
+  line separators or direction marks.
+- 40,000 awards, and as many refusals, into a stalled or non-blocking pipe, with none lost. Also input
+  that trickles in, pipes as files, a signal during the output, and a limit on the output file's size.
+- README.md's example of the library, built in another project, and an award read back from its JSON.
