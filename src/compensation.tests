@@ -55,6 +55,13 @@ test "a crossing that's refunded in full earns nothing more for the delay" {
   expect items_for(leg) == ["canceled 1 passage 100.00", "delay 2 passage 50.00"]
 }
 
+test "a ship that made one crossing doesn't stand for a later one between the same ports" {
+  again = Crossing { ..dover_calais(), departs: march(2, 8h), arrives: march(2, 10h) }
+  booked: List<Crossing> = [dover_calais(), calais_dover(), again]
+  expect items_for(Leg { booked, traveled: :sailed([sailing_of(dover_calais())]) })
+    == ["canceled 2 passage 80.00", "canceled 3 passage 100.00"]
+}
+
 test "each leg has its own delay, and the total covers both" {
   party = round_trip(delayed(dover_calais(), 1h), delayed(calais_dover(), 3h))
   award = assess(sample_policy(), party)

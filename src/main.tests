@@ -345,3 +345,38 @@ test "a min_delay_refund that isn't an amount is refused" with scenarios {
     expect run.exit_code == 1 and run.stdout == "" and run.stderr.contains("min_delay_refund")
   })
 }
+
+// Both crossings were sailed, and the second ship is half an hour late.
+const connection_json = `
+  {"booked": [
+    {"from_port": "Dover", "to_port": "Calais", "passage_fare": 100,
+     "departs": "2027-03-01T08:00:00Z", "arrives": "2027-03-01T09:30:00Z"},
+    {"from_port": "Calais", "to_port": "Rosslare", "passage_fare": 70,
+     "cabin": {"grade": "inside", "fare": 50}, "vehicle_fare": 80,
+     "departs": "2027-03-01T12:00:00Z", "arrives": "2027-03-02T12:00:00Z"}],
+   "traveled": {"sailed": [
+    {"replaces": [1], "from_port": "Dover", "to_port": "Calais",
+     "departs": "2027-03-01T08:00:00Z", "arrives": "2027-03-01T09:30:00Z"},
+    {"replaces": [2], "from_port": "Calais", "to_port": "Rosslare",
+     "cabin_grade": "inside", "carried_vehicle": true,
+     "departs": "2027-03-01T12:30:00Z", "arrives": "2027-03-02T12:30:00Z"}]}}
+  `
+
+fn with_outward(leg: Str) -> Text {
+  `{"reference": "B2", "travelers": 2, "outward": ` + leg + "}"
+}
+
+const wrong_replaces = "has a sailing whose replaces leaves out the crossing between its ports"
+
+test "a slip in replaces is refused, and doesn't refund a crossing that was sailed" with scenarios {
+  slipped = connection_json.replace("[2]", "[1]")
+  trip = canceled("B2").trim_suffix("}") + `, "return": ` + slipped.replace("2027", "2028") + "}"
+  with_tool(() => {
+    expect run_command("policy -", input: "[{with_outward(slipped)}]")
+      == refused(`parties: "[0].outward": ` + wrong_replaces)
+    expect run_command("policy -", input: "[{party_json}, {trip}]")
+      == refused(`parties: "[1].return": ` + wrong_replaces)
+    expect run_command("--json policy -", input: "[{with_outward(connection_json)}]").stdout
+      .contains(`"total": 0.00`)
+  })
+}
