@@ -194,6 +194,13 @@ pub proof fn offered_once(party: Party, id: Name) {
   prove keys.count_of(id_key(id)) <= 1
 }
 
+// The ship sailed between the ports of the crossing with this number, in the same direction.
+pub spec fn Leg.has_ports_of(self, ship: Sailing, number: Int) -> Bool {
+  @booked.get(number - 1) is some(crossing)
+    and crossing.from_port == ship.from_port
+    and crossing.to_port == ship.to_port
+}
+
 // The two legs differ in nothing but their causes.
 pub spec fn Leg.has_facts_of(self, other: Leg) -> Bool {
   identical(@booked, other.booked)

@@ -1,7 +1,7 @@
 // A leg that can't have happened is refused as it's read.
 import ./compensation { Refusal, assess, assess_all }
-import ./samples { dover_calais, one_way, sample_policy }
-import ./worlds { World }
+import ./samples { dover_calais, march, one_way, sailing_of, sample_policy }
+import ./worlds { Few, World }
 
 const leg_json = `
   {"booked": [
@@ -181,6 +181,63 @@ test "a ship may leave a field out only where it wasn't booked, and it then mean
   } else {
     expect assess(world.policy(), json.decode_strict<Party>(entered.json()))
       == assess(world.policy(), said_no.party())
+  }
+}
+
+// The owner's rule for `replaces`, a crossing at a time.
+fn is_sound(booked: [Crossing], ships: [Sailing]) -> Bool {
+  for at, crossing in booked {
+    if ships.any(ship => ship.replaces.has(at + 1)) { continue }
+    ports = (crossing.from_port, crossing.to_port)
+    for ship in ships.filter(ship => (ship.from_port, ship.to_port) == ports) {
+      replaced = ship.replaces.map(number => booked[number - 1])
+      if replaced.all(other => (other.from_port, other.to_port) != ports) { return false }
+    }
+  }
+
+  true
+}
+
+type End = here | there
+type Ends = List<(End, End)> where 1 <= it.size <= 3
+type Entered = List<(End, End, Few, Few?)> where 1 <= it.size <= 3
+
+fn hop(at: Int, start: End, end: End) -> Crossing {
+  departs = march(1, 2h * at)
+  Crossing {
+    from_port: start.name,
+    to_port: end.name,
+    departs,
+    arrives: departs + 1h,
+    passage_fare: 9,
+  }
+}
+
+test "a leg is refused exactly when a ship has the ports of a crossing that nothing replaces" (
+  tickets: Ends,
+  entered: Entered,
+  days_late: Few?,
+) {
+  booked = List.filled_by(tickets.size, at => hop(at, tickets[at].0, tickets[at].1))
+  var ships = List<Sailing>()
+  for at, (start, end, first, second) in entered {
+    ships.push(Sailing {
+      ..sailing_of(hop(at, start, end), 24h * (days_late else 0)),
+      replaces: [some(first), second].filter_map(
+        number => number.map(it => CrossingNumber(min(it, booked.size)))
+      ),
+    })
+  }
+
+  leg = `{"booked": `
+    + json.encode(booked)
+    + `, "traveled": {"sailed": `
+    + json.encode(ships)
+    + "}}"
+  if is_sound(booked, ships) {
+    expect json.decode_strict<Leg>(leg) succeeds
+  } else {
+    expect json.decode_strict<Leg>(leg) fails json.Error(e) and "{e}".contains("replaces")
   }
 }
 

@@ -21,6 +21,20 @@ pub spec fn rest_on_no_omission(items: [Item], leg: Leg) -> Bool {
   }
 }
 
+// If a crossing is refunded as canceled, any ship that sailed between its ports was making another
+// crossing that was booked between them.
+pub spec fn cancel_nothing_sailed(items: [Item], leg: Leg) -> Bool {
+  :sailed(ships) = leg.traveled else return true
+  every number in 1..=leg.booked.size {
+    every part: Part {
+      worth_of(on_fare(items, number, part), :canceled) == 0 or every ship in ships {
+        not leg.has_ports_of(ship, number)
+          or any other in ship.replaces { other != number and leg.has_ports_of(ship, other) }
+      }
+    }
+  }
+}
+
 pub spec fn is_whole_fare(items: [Item], leg: Leg) -> Bool {
   every number: Int, part: Part {
     refunded(items, number, part) == cents_paid(leg.booked, number, part)
