@@ -30,6 +30,8 @@
 
 ## Other rules
 - A booked crossing that no sailing replaced counts as canceled, even if the party got through.
+- A sailing's ports are compared with a crossing's in the same direction. A wrong `replaces` is reported
+  after the leg's other faults in reading.
 - A leg that the line left unfinished is `canceled`, and the crossings already made are refunded too.
 - Each refund of a fare is a share of what the earlier ones left. Half of a cabin's fare and then 25%
   for a delay come to 62.5%, and not 75%.

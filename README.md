@@ -71,6 +71,10 @@ perhaps a `return` leg and `vouchers`. A leg has:
 | `receipts` | What was spent on `meals`, `lodging` or `transport`. Each may have a `date`, like `2027-03-01`. For lodging that's the evening of its first night, and only lodging may have `nights`, from 1 to 31, which is 1 if it's left out. |
 | `waited_until` | When the party stopped waiting. Only a canceled leg may have it. The outward leg's can't be later than the departure of the first ship that the party really sailed on its return. |
 
+A crossing that no sailing replaces is refunded as canceled. So it's a fault in reading if a sailing has
+the `from_port` and `to_port` of such a crossing of its leg, unless it also has those of a crossing that
+it does replace. Times play no part. **A wrong `replaces` isn't caught if the ports also changed.**
+
 A booking can't be listed twice in a run, nor a receipt or a voucher twice in a party. Two references or
 ids are the same if they differ only in the case of the letters A to Z, or in spaces or tabs at either
 end. Any other difference keeps them apart, and they're printed as they were entered.
@@ -152,14 +156,14 @@ They waited through only the first of the hotel's nights, so
 ## What's proved, and what's tested
 
 The proofs begin with a `Policy` and a `Party` that have been read, and end with the `Award`. **They take
-the journey as it was entered.** Nothing checks a sailing's `replaces` against its ports and times, so a
-crossing that no sailing names is refunded as canceled, cabin and vehicle included.
-[REVIEWS.md](REVIEWS.md) lists other slips that change an award.
+the journey as it was entered.** [REVIEWS.md](REVIEWS.md) lists slips that change an award.
 
 Proved of every award that `assess` returns:
 - **Fares.** The refunds of a crossing's passage, cabin or vehicle fare never add up to more than was
   paid for it. Each refund is worth what the table of kinds above says, to the nearest cent, or the least
   refund where that applies. A canceled leg is refunded in full unless that's excused.
+- **Cancellations.** No crossing is refunded as canceled if a ship of its leg sailed between its ports,
+  unless that ship replaces another crossing with the same ports. That rests on a check in reading, below.
 - **Delay.** A leg's delay is the whole minutes from its booked arrival to its last landing, plus the
   policy's road from there to the booked port, or 0 if that's early. A delay that earns no percentage has
   no `delay` item.
@@ -209,6 +213,7 @@ Checked whenever a party is read or built, and relied on by the proofs:
 - Times are in order, amounts aren't negative, and no `nights` or `waited_until` is out of place.
 - A sailing says whether it provided each cabin and vehicle that was booked on the crossings it replaces,
   so neither is refunded because that field was left out.
+- No sailing has the ports of a crossing that nothing replaces, unless it replaces one with those ports.
 - No receipt or voucher is listed twice.
 
 Reading a party that breaks one of those from JSON fails, and building one in code panics.
@@ -217,6 +222,7 @@ Only tested, by examples and on generated input:
 - A refund of a fare is one item, and isn't listed if it's worth nothing.
 - A journey that ran as booked earns nothing. That's tested only where no ship carried a vehicle that
   wasn't booked on it. If one did, the party can be paid for driving, which is a bug in REVIEWS.md.
+- The check of `replaces` against ports refuses no other leg.
 - Each item and error matches a separate model.
 - crossing_award.stet passes its calls on unchanged.
 - The statements and the JSON say what the award does, and the command prints each refusal as one line.
@@ -228,5 +234,5 @@ Only tested, by examples alone: reading the input and its time zones, the order 
 several faults is reported, and the exit codes.
 
 The main claims are on `assess`, `assess_all` and `refusals` in src/compensation.stet, and in
-src/excuses.stet, src/dates_waited.stet and src/least_refund.stet. The terms that they use are defined
-apart from the code, most of them in src/rules/.
+src/excuses.stet, src/dates_waited.stet, src/least_refund.stet and src/as_booked.stet. The terms that
+they use are defined apart from the code, most of them in src/rules/.

@@ -14,4 +14,17 @@ pub proof fn no_sailed_crossing_is_canceled(policy: Policy, party: Party) {
       and party.return_leg is some(back) {
     refunds.cancel_nothing_sailed(leg.items, back)
   }
+
+  if assess(policy, party) returns award {
+    out = award.outward
+    refunds.due_cancels_nothing_sailed(
+      out.items, policy, party.outward, party.travelers, out.minutes_late, false,
+    )
+    if award.return_leg is some(leg) and party.return_leg is some(back) {
+      is_pointless = award.return_verdict is not some(:still_useful)
+      refunds.due_cancels_nothing_sailed(
+        leg.items, policy, back, party.travelers, leg.minutes_late, is_pointless,
+      )
+    }
+  }
 }

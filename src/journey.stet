@@ -91,7 +91,9 @@ pub data Leg is Json {
     "has a sailing with no cabin_grade, though a cabin was booked",
     says_if_provided(traveled, booked, :vehicle),
     "has a sailing with no carried_vehicle, though a vehicle was booked",
-    waited_until is none or traveled is :canceled, "has waited_until, though it wasn't canceled"
+    waited_until is none or traveled is :canceled, "has waited_until, though it wasn't canceled",
+    replaces_fit_ports(traveled, booked),
+    "has a sailing whose replaces leaves out the crossing between its ports"
 
 fn replaces_only_booked(traveled: Traveled, crossing_count: Size) -> Bool {
   :sailed(sailings) = traveled else return true
@@ -112,6 +114,33 @@ fn leaves_out(sailing: Sailing, crossing: Crossing, part: Part) -> Bool {
     :cabin => crossing.cabin is not none and sailing.cabin_grade is none
     :vehicle => crossing.vehicle_fare is not none and sailing.carried_vehicle is none
   }
+}
+
+// A crossing that no ship replaces is refunded as canceled. So no ship may have its ports, unless
+// it replaces another crossing that has them too.
+fn replaces_fit_ports(traveled: Traveled, booked: [Crossing]) -> Bool {
+  claim if result and traveled is :sailed(ships) {
+    every at in 0..booked.size { is_accounted_for(booked, ships, at) }
+  }
+
+  :sailed(sailings) = traveled else return true
+  replaced = Set.of(sailings.flat_map(sailing => sailing.replaces))
+  var canceled = Set<(Name, Name)>()
+  for at, crossing in booked {
+    invariant every done in 0..at {
+      replaced.has(done + 1) or canceled.has((booked[done].from_port, booked[done].to_port))
+    }
+
+    if not replaced.has(at + 1) { canceled.add((crossing.from_port, crossing.to_port)) }
+  }
+
+  sailings.all(sailing => {
+    not canceled.has((sailing.from_port, sailing.to_port)) or sailing.replaces.any(number => {
+      booked.get(number - 1) is some(crossing)
+        and crossing.from_port == sailing.from_port
+        and crossing.to_port == sailing.to_port
+    })
+  })
 }
 
 pub fn Crossing.fare(self, part: Part) -> Amount {
@@ -195,10 +224,32 @@ pub proof fn offered_once(party: Party, id: Name) {
 }
 
 // The ship sailed between the ports of the crossing with this number, in the same direction.
-pub spec fn Leg.has_ports_of(self, ship: Sailing, number: Int) -> Bool {
-  @booked.get(number - 1) is some(crossing)
+pub spec fn has_ports_of(booked: [Crossing], ship: Sailing, number: Int) -> Bool {
+  booked.get(number - 1) is some(crossing)
     and crossing.from_port == ship.from_port
     and crossing.to_port == ship.to_port
+}
+
+// A ship replaces the crossing at this position, or each ship with its ports made another like it.
+spec fn is_accounted_for(booked: [Crossing], ships: [Sailing], at: Int) -> Bool {
+  (any ship in ships { ship.replaces.has(at + 1) }) or every ship in ships {
+    not has_ports_of(booked, ship, at + 1)
+      or any number in ship.replaces { has_ports_of(booked, ship, number) }
+  }
+}
+
+// This is what a Leg's `where` about `replaces` and ports comes to.
+pub proof fn is_no_slip(leg: Leg, number: Int, ship: Sailing) {
+  require leg.traveled is :sailed(ships)
+    and ships.has(ship)
+    and every each in ships { not each.replaces.has(number) }
+  require has_ports_of(leg.booked, ship, number)
+
+  claim any other in ship.replaces { other != number and has_ports_of(leg.booked, ship, other) }
+
+  prove replaces_fit_ports(leg.traveled, leg.booked)
+
+  if leg.traveled is :sailed(ships) { prove is_accounted_for(leg.booked, ships, number - 1) }
 }
 
 // The two legs differ in nothing but their causes.

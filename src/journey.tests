@@ -1,7 +1,7 @@
 // A leg that can't have happened is refused as it's read.
 import ./compensation { Refusal, assess, assess_all }
 import ./samples { dover_calais, march, one_way, sailing_of, sample_policy }
-import ./worlds { Few, World }
+import ./worlds { Few, World, is_sound }
 
 const leg_json = `
   {"booked": [
@@ -157,10 +157,10 @@ test "a ship may leave a field out only where it wasn't booked, and it then mean
   var said_no = world
   (title, field) = (each("outward", "return"), each(Field.all))
   edit way = if title == "outward" { said_no.out } else { said_no.back else return }
-  tickets = copy way.tickets
+  drawn = copy way
   :sailed(ships) = edit way.fate else return
   at = each(0..3) % ships.size
-  replaced = ships[at].numbers(tickets.size).map(number => tickets[number - 1])
+  replaced = drawn.numbers(ships[at]).map(number => drawn.tickets[number - 1])
   was_booked = match field {
     :cabin_grade => {
       ships[at].grade = none
@@ -182,20 +182,6 @@ test "a ship may leave a field out only where it wasn't booked, and it then mean
     expect assess(world.policy(), json.decode_strict<Party>(entered.json()))
       == assess(world.policy(), said_no.party())
   }
-}
-
-// The owner's rule for `replaces`, a crossing at a time.
-fn is_sound(booked: [Crossing], ships: [Sailing]) -> Bool {
-  for at, crossing in booked {
-    if ships.any(ship => ship.replaces.has(at + 1)) { continue }
-    ports = (crossing.from_port, crossing.to_port)
-    for ship in ships.filter(ship => (ship.from_port, ship.to_port) == ports) {
-      replaced = ship.replaces.map(number => booked[number - 1])
-      if replaced.all(other => (other.from_port, other.to_port) != ports) { return false }
-    }
-  }
-
-  true
 }
 
 type End = here | there

@@ -58,7 +58,7 @@ fn model_verdict(world: World, back: Way) -> Verdict {
 }
 
 fn is_lost_after(way: Way, ship: Ship, was_lost: Bool) -> Bool {
-  was_booked = ship.numbers(way.tickets.size).any(number => way.tickets[number - 1].car is not none)
+  was_booked = way.numbers(ship).any(number => way.tickets[number - 1].car is not none)
   not ship.has_car and (was_lost or was_booked)
 }
 
@@ -84,7 +84,7 @@ fn model_roads(way: Way, starts_lost: Bool) -> (List<Stretch>, List<Stretch>) {
     tickets[0].car is not none and (not starts_lost or (ships.first()?.has_car else false))
   var passed = List<Int>(), is_lost = starts_lost
   for ship in ships {
-    numbers = ship.numbers(tickets.size).map(number => Int(number)).sorted()
+    numbers = way.numbers(ship).map(number => Int(number)).sorted()
     ticket = tickets[numbers[0] - 1]
     is_waiting =
       ticket.car is not none and not passed.has(numbers[0]) and (ship.has_car or not is_lost)
@@ -124,7 +124,7 @@ fn model_fares(world: World, way: Way, late: Int?, is_pointless: Bool, edit line
     else 0
 
   for at, ticket in way.tickets {
-    ships = ships_of(way).filter(ship => ship.numbers(way.tickets.size).has(at + 1))
+    ships = ships_of(way).filter(ship => way.numbers(ship).has(at + 1))
     main_ship = ships.min_by(ship => (-ship.hop.length.seconds, ship.grade?.value else 0))
     (value, cabin_fare) = if ticket.cabin is some((grade, cents)) {
       (grade.value, Int(cents))
@@ -195,8 +195,7 @@ fn model_leg(
   })
 
   lost_car = ships_of(way).any(ship => {
-    not ship.has_car
-      and ship.numbers(way.tickets.size).any(number => way.tickets[number - 1].car is not none)
+    not ship.has_car and way.numbers(ship).any(number => way.tickets[number - 1].car is not none)
   })
 
   for at, (expense, cents) in way.spent {
@@ -305,9 +304,7 @@ fn model_needs(way: Way, starts_lost: Bool) -> List<Entry> {
     (booked, _) = ticket.cabin else continue
     needs.push(:grade(booked))
     for ship in ships_of(way) {
-      if ship.numbers(way.tickets.size).has(at + 1) and ship.grade is some(given) {
-        needs.push(:grade(given))
-      }
+      if way.numbers(ship).has(at + 1) and ship.grade is some(given) { needs.push(:grade(given)) }
     }
   }
 

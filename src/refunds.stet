@@ -7,7 +7,7 @@ import ./item {
   refunded, worth_of,
 }
 import ./journey {
-  Crossing, CrossingNumber, Crossings, Leg, Name, Part, Sailing, Traveled, Travelers,
+  Crossing, CrossingNumber, Crossings, Leg, Name, Part, Sailing, Traveled, Travelers, has_ports_of,
 }
 import ./money { Amount, Share, everything, nearest, nothing, percent }
 import ./policy { NotInPolicy, Policy }

@@ -3,7 +3,7 @@ import ./policy { NotInPolicy }
 import ./samples {
   calais_dover, calais_rosslare, delayed, dover_calais, sailed, sailing_of, sample_policy, with_car,
 }
-import ./worlds { Ship, Ships, Ticket, Tickets, World, sailed_way }
+import ./worlds { Ship, Ships, Ticket, Tickets, World, is_sound, sailed_way }
 
 fn km_in(tables: Policy, leg: Leg) -> Int { extra_km(tables, leg, is_stranded: false) }
 
@@ -67,15 +67,16 @@ test "a vehicle that joins at a connection is driven from there to its ship" {
   expect is_left_on_foot(back_from_island("Dunkirk", each("Calais", "Dunkirk")), is_stranded: false)
 }
 
-// One leg that makes the crossings of both, in order.
-fn joined(first: Leg, second: Leg) -> Leg {
+// One leg that makes the crossings of both, in order, or none if its `replaces` would be refused.
+fn joined(first: Leg, second: Leg) -> Leg? {
   (:sailed(early), :sailed(late)) = (first.traveled, second.traveled) else panic("both were sailed")
   renumbered = late.map(sailing => Sailing {
     ..sailing,
     replaces: sailing.replaces.map(number => CrossingNumber(number + first.booked.size)),
   })
 
-  Leg { booked: first.booked + second.booked, traveled: :sailed(early + renumbered) }
+  (booked, sailings) = (first.booked + second.booked, early + renumbered)
+  if is_sound(booked, sailings) { Leg { booked, traveled: :sailed(sailings) } } else { none }
 }
 
 // This asks about the harm, and doesn't use the model's roads.
@@ -97,7 +98,8 @@ test "crossings on foot before the vehicle joins change nothing about its drivin
   }.party()
 
   driven = party.return_leg else panic("it has two ways")
-  expect km_in(world.policy(), joined(party.outward, driven)) == km_in(world.policy(), driven)
+  both = joined(party.outward, driven) else return
+  expect km_in(world.policy(), both) == km_in(world.policy(), driven)
 }
 
 test "a road that's listed both ways is measured in the direction that was driven" {

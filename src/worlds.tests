@@ -67,11 +67,40 @@ pub fn Span.minutes(self) -> Int { @seconds.ceil_div(60) }
 
 pub fn Hop.seconds(self) -> Int { (@wait?.seconds else 0) + @length.seconds }
 
-// The numbers of the crossings that the ship replaced.
-pub fn Ship.numbers(self, ticket_count: Int) -> List<CrossingNumber> {
+fn Ship.drawn_numbers(self, ticket_count: Int) -> List<CrossingNumber> {
   var numbers: List<CrossingNumber> = [min(@first, ticket_count)]
   numbers.push_unique(min(@last, ticket_count))
   numbers
+}
+
+// The numbers of the crossings that the ship replaced. Where those that were drawn would be refused
+// as a slip, it also replaces the crossing whose ports it has.
+pub fn Way.numbers(self, ship: Ship) -> List<CrossingNumber> {
+  var numbers = ship.drawn_numbers(@tickets.size)
+  :sailed(ships) = @fate else return numbers
+  var alike = List<CrossingNumber>()
+  for at, ticket in @tickets {
+    if ticket.hop.start == ship.hop.start and ticket.hop.end == ship.hop.end { alike.push(at + 1) }
+  }
+
+  if alike.any(number => numbers.has(number)) { return numbers }
+  drawn = ships.flat_map(each => each.drawn_numbers(@tickets.size))
+  if alike.first_where(number => not drawn.has(number)) is some(number) { numbers.push(number) }
+  numbers
+}
+
+// The owner's rule for `replaces`, a crossing at a time.
+pub fn is_sound(booked: [Crossing], ships: [Sailing]) -> Bool {
+  for at, crossing in booked {
+    if ships.any(ship => ship.replaces.has(at + 1)) { continue }
+    ports = (crossing.from_port, crossing.to_port)
+    for ship in ships.filter(ship => (ship.from_port, ship.to_port) == ports) {
+      replaced = ship.replaces.map(number => booked[number - 1])
+      if replaced.all(other => (other.from_port, other.to_port) != ports) { return false }
+    }
+  }
+
+  true
 }
 
 // When a way's first wait begins, in seconds, as booked and as traveled.
@@ -173,7 +202,7 @@ fn Way.traveled(self, start: Int) -> Traveled {
   for ship in ships {
     clock += ship.hop.seconds()
     sailings.push(Sailing {
-      replaces: ship.numbers(@tickets.size),
+      replaces: @numbers(ship),
       from_port: ship.hop.start.name,
       to_port: ship.hop.end.name,
       departs: Moment.from_seconds(clock - ship.hop.length.seconds),

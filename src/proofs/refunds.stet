@@ -181,3 +181,46 @@ pub proof fn only_booked_fares(
     if item.about is :fare(fare) { prove on_fare(items, fare.crossing, fare.part).size > 0 }
   }
 }
+
+pub proof fn due_cancels_nothing_sailed(
+  items: [Item],
+  policy: Policy,
+  leg: Leg,
+  travelers: Travelers,
+  minutes_late: Size?,
+  is_pointless: Bool,
+) {
+  require has_refunds_due(items, policy, leg, travelers, minutes_late, is_pointless)
+
+  claim cancel_nothing_sailed(items, leg)
+
+  if leg.traveled is :sailed(ships) {
+    prove every number in 1..=leg.booked.size {
+      every part: Part {
+        worth_of(on_fare(items, number, part), :canceled) == 0
+          or every ship in ships { not ship.replaces.has(number) }
+      }
+    } by {
+      spec refunds = on_fare(items, number, part)
+      prove is_part_due(refunds, policy, leg, travelers, minutes_late, is_pointless, number, part)
+      prove paid_before(refunds, :canceled) == 0
+      if any ship in ships { ship.replaces.has(number) } {
+        prove ships_for(leg.traveled, number).size > 0
+        prove share_due(policy, leg, minutes_late, is_pointless, number, part, :canceled).part == 0
+        prove least_due(policy, leg, travelers, minutes_late, part, :canceled) == 0
+        prove worth_of(refunds, :canceled) == 0
+      }
+    }
+
+    prove every number in 1..=leg.booked.size {
+      every ship in ships {
+        if has_ports_of(leg.booked, ship, number)
+            and every each in ships { not each.replaces.has(number) } {
+          any other in ship.replaces { other != number and has_ports_of(leg.booked, ship, other) }
+        }
+      }
+    } by {
+      journey.is_no_slip(leg, number, ship)
+    }
+  }
+}

@@ -28,8 +28,9 @@ pub spec fn cancel_nothing_sailed(items: [Item], leg: Leg) -> Bool {
   every number in 1..=leg.booked.size {
     every part: Part {
       worth_of(on_fare(items, number, part), :canceled) == 0 or every ship in ships {
-        not leg.has_ports_of(ship, number)
-          or any other in ship.replaces { other != number and leg.has_ports_of(ship, other) }
+        not has_ports_of(leg.booked, ship, number) or any other in ship.replaces {
+          other != number and has_ports_of(leg.booked, ship, other)
+        }
       }
     }
   }
