@@ -1,7 +1,7 @@
 // The parties are two travelers, who have 40.00 a date for meals and 160.00 for lodging.
 import time
 import ./compensation { LegAward, assess }
-import ./journey { Crossing, Name, Nights, Party, Sailing }
+import ./journey { Crossing, Name, Nights, Party, Replaced, Sailing, Traveled }
 import ./money { TooLarge }
 import ./samples { dated_policy, delayed, dover_calais, march, on, one_way, round_trip, sailing_of }
 
@@ -131,6 +131,43 @@ test "no hotel is repaid for a booked stop or a night aboard" {
   aboard = delayed(crossing(march(1, 9h), 10h), 12h)
   expect repaid(Leg { ..aboard, receipts: [meal("M1", 18, 2), hotel("H1", 90, 1)] })
     == ["M1 18.00", "H1 0.00 outside_wait"]
+}
+
+// It was booked from 16:00 to 20:00, and on from 09:00 to 12:00 the next day, with a hotel between.
+fn with_stop(traveled: Traveled) -> Leg {
+  Leg {
+    booked: [crossing(march(1, 16h), 4h), crossing(march(2, 9h), 3h)],
+    traveled,
+    receipts: [hotel("H1", 150, 1)],
+    waited_until: if traveled is :canceled { march(2, 12h) } else { none },
+  }
+}
+
+fn ship_for(take replaces: Replaced, departs: Moment, length: Duration) -> Sailing {
+  Sailing { ..sailing_of(crossing(departs, length)), replaces }
+}
+
+test "a night stuck in port is repaid, though it falls in a booked stop" {
+  next_day =
+    with_stop(:sailed([ship_for([1], march(2, 10h), 4h), ship_for([2], march(2, 16h), 3h)]))
+  expect repaid(next_day) == ["H1 150.00"]
+  expect repaid(with_stop(:sailed([ship_for([1, 2], march(2, 7h), 5h)]))) == ["H1 150.00"]
+  expect repaid(with_stop(:canceled)) == ["H1 150.00"]
+}
+
+test "a booked stop is left out from the last landing in place of the crossing before it" {
+  onward = ship_for([2], march(2, 9h), 3h)
+  expect repaid(with_stop(:sailed([ship_for([1], march(2, 2h), 4h), onward]))) == ["H1 150.00"]
+
+  too_soon = ship_for([1], each(march(2, 2h - 1m), march(1, 18h)), 4h)
+  expect repaid(with_stop(:sailed([too_soon, onward]))) == ["H1 0.00 outside_wait"]
+
+  (first, second) = (ship_for([1], march(1, 16h), 2h), ship_for([1], march(2, 2h), 2h))
+  expect repaid(with_stop(:sailed([first, second, onward]))) == ["H1 150.00"]
+}
+
+test "the whole stop is left out if no ship replaced the crossing before it" {
+  expect repaid(with_stop(:sailed([ship_for([2], march(2, 9h), 3h)]))) == ["H1 0.00 outside_wait"]
 }
 
 test "an unused leg has no wait, and an expense with no allowance isn't covered" {
