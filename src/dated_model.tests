@@ -30,11 +30,14 @@ fn waiting(leg: Leg, outward: Waiting?) -> Waiting {
 fn Waiting.is_ashore(self, second: Int) -> Bool {
   if not (@start <= second < @end) { return false }
   moment = Moment.from_seconds(second)
-  for at in 1..@leg.booked.size {
-    if @leg.booked[at - 1].arrives <= moment < @leg.booked[at].departs { return false }
+  :sailed(ships) = @leg.traveled else return true
+  for number in 1..@leg.booked.size {
+    is_stop = @leg.booked[number - 1].arrives <= moment < @leg.booked[number].departs
+    if is_stop and ships.all(ship => not ship.replaces.has(number) or ship.arrives <= moment) {
+      return false
+    }
   }
 
-  :sailed(ships) = @leg.traveled else return true
   ships.any(ship => moment < ship.arrives)
     and not ships.any(ship => ship.departs <= moment < ship.arrives)
 }
