@@ -27,6 +27,8 @@
 14. Setting or raising `min_delay_refund` never lowers my award, and changes no item but the delay
     refunds of passage fares.
 15. I get no delay refund for a leg whose delay earns no percentage, or is excused.
+16. A booked stop never counts against my hotel while I'm waiting for a ship that replaces the crossing
+    before it.
 
 ## Other rules
 - A booked crossing that no sailing replaced counts as canceled, even if the party got through.
@@ -74,8 +76,7 @@
   in the order that they're listed. A canceled leg gets the allowance's `max_days`, even a return whose
   party never left home, and an unused leg gets none.
 - With `by_date`, a receipt is judged by the wait of the leg that lists it. Time ashore isn't added up
-  across the legs, and isn't rounded to minutes. A canceled leg's booked stops don't count as waiting
-  ashore either.
+  across the legs, and isn't rounded to minutes.
 - A canceled outward leg with no `waited_until` has no wait, so it doesn't put off the return's.
 - A covered date takes one of the leg's `max_days` even if its receipts are for 0.00, or the outward
   leg used up its allowance.

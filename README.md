@@ -143,6 +143,9 @@ They waited through only the first of the hotel's nights, so
 - **Lodging** is covered if the party waited ashore for `night_minutes` in all, from 22:00 on that date
   until 08:00. Time aboard, after the last landing or in a booked stop between two crossings doesn't
   count. Lodging's `min_delay_minutes` plays no part.
+- **A booked stop** is left out only from the landing of the last ship that replaced the crossing before
+  it, if that's later than the stop's start. If no ship of a sailed leg replaced that crossing, the whole
+  stop is left out. **A canceled leg is taken never to have reached its stops,** so none is left out.
 - **Amounts.** A hotel's receipt is divided evenly among its nights, with the odd cents going to the
   earliest. Each date has one allowance for each expense, which both legs share. Receipts use it up in
   the order listed, outward first, and an excused one uses none. A leg is repaid for at most `max_days`
@@ -183,6 +186,8 @@ Proved of every award that `assess` returns:
 - **Receipts by date.** Each meal and hotel gets exactly the amount and the reason that the rules above
   give. No date gets more than one allowance of an expense, counting both legs, and nothing is repaid for
   a date that isn't covered.
+- **Booked stops.** While a party is ashore in its wait, no stop counts against its night if the leg was
+  canceled, or if a ship that replaces the crossing before that stop has yet to leave.
 - **Causes.** An item is marked as excused, and pays nothing, exactly when its leg has a cause and every
   cause excuses its kind. For a pointless return, those are the outward leg's causes. Any other item pays
   its stated worth, unless it's a receipt that's cut.
@@ -234,5 +239,5 @@ Only tested, by examples alone: reading the input and its time zones, the order 
 several faults is reported, and the exit codes.
 
 The main claims are on `assess`, `assess_all` and `refusals` in src/compensation.stet, and in
-src/excuses.stet, src/dates_waited.stet, src/least_refund.stet and src/as_booked.stet. The terms that
-they use are defined apart from the code, most of them in src/rules/.
+src/excuses.stet, src/dates_waited.stet, src/least_refund.stet and src/as_booked.stet, and at the end of
+src/rules/waits.stet. The terms that they use are defined apart from the code, most of them in src/rules/.

@@ -2,7 +2,7 @@
 part rules/waits, proofs/waits
 
 import ./delay
-import ./journey { Leg }
+import ./journey { Crossing, Leg, Sailing }
 import ./policy { ByDate, NotInPolicy, Policy }
 
 const minute = 60_000_000
@@ -65,23 +65,38 @@ fn Period.ashore(self, leg: Leg) -> List<Period> {
   claim are_in_order(result)
   claim every time: Int { is_during(result, time) == is_ashore(self, leg, time) }
 
+  :sailed(sailings) = leg.traveled else return @without([])
   var breaks = List<Period>()
   for at in 1..leg.booked.size {
     invariant every time: Int {
-      is_during(breaks, time) == any each in 1..at {
-        leg.booked[each - 1].arrives.micros() <= time < leg.booked[each].departs.micros()
-      }
+      is_during(breaks, time)
+        == any each in 1..at { is_stop_after(leg.booked, sailings, each, time) }
     }
 
-    breaks.push(between(leg.booked[at - 1].arrives, leg.booked[at].departs))
+    breaks.push(stop_after(leg.booked, sailings, at))
   }
 
-  if leg.traveled is :sailed(sailings) {
-    breaks += sailings.map(sailing => between(sailing.departs, sailing.arrives))
-    breaks.push(Period { start: sailings[sailings.size - 1].arrives.micros(), end: end_of_time })
-  }
-
+  breaks += sailings.map(sailing => between(sailing.departs, sailing.arrives))
+  breaks.push(Period { start: sailings[sailings.size - 1].arrives.micros(), end: end_of_time })
   @without(breaks)
+}
+
+// What's left of the stop that was booked after this crossing, once the ships that replaced it have
+// landed.
+fn stop_after(booked: [Crossing], sailings: [Sailing], number: Int) -> Period {
+  proved require 1 <= number < booked.size, booked[number - 1].arrives <= booked[number].departs
+
+  claim every time: Int {
+    result.has(time) == is_stop_after(booked, sailings, number, time)
+  }
+
+  var start = booked[number - 1].arrives
+  for sailing in sailings {
+    if sailing.replaces.has(number) { start = max(start, sailing.arrives) }
+  }
+
+  end = booked[number].departs
+  between(min(start, end), end)
 }
 
 fn between(start: Moment, end: Moment) -> Period {

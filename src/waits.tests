@@ -9,6 +9,10 @@ fn crossing(departs: Moment, arrives: Moment) -> Crossing {
 
 fn ship(departs: Moment, arrives: Moment) -> Sailing { sailing_of(crossing(departs, arrives)) }
 
+fn onward(departs: Moment, arrives: Moment) -> Sailing {
+  Sailing { ..ship(departs, arrives), replaces: [2] }
+}
+
 // It was booked to leave at 20:00 on the 1st.
 fn evening_leg(ships: [Sailing]) -> Leg {
   Leg { booked: [crossing(march(1, 20h), march(1, 21h))], traveled: :sailed(copy ships) }
@@ -84,8 +88,22 @@ test "a booked stop isn't a wait ashore, and a ship that sails during it isn't t
     crossing(march(2, 4h), march(2, 5h)),
   ]
 
-  first = ship(march(1, 23h), march(2, 1h))
-  expect nights(Leg { booked, traveled: :sailed([first, ship(march(2, 8h), march(2, 9h))]) }) == [1]
-  expect nights(Leg { booked, traveled: :canceled, waited_until: march(2, 8h - 1s) }) == []
+  // The stop begins on time, so only the hours from 04:00 count.
+  (first, second) = (sailing_of(booked[0]), onward(march(1, 23h), march(2, 1h)))
+  for (departs, covered) in [(march(2, 8h), true), (march(2, 8h - 1s), false)] {
+    leg = Leg { booked, traveled: :sailed([first, second, onward(departs, march(2, 9h))]) }
+    expect nights(leg) == if covered { [1] } else { [] }
+  }
+
+  // Here it begins at 01:00, so the hour before the late ship left counts too.
+  late = ship(march(1, 23h), march(2, 1h))
+  for (departs, covered) in [(march(2, 7h), true), (march(2, 7h - 1s), false)] {
+    leg = Leg { booked, traveled: :sailed([late, onward(departs, march(2, 9h))]) }
+    expect nights(leg) == if covered { [1] } else { [] }
+  }
+
+  // A canceled leg never reaches it.
+  expect nights(Leg { booked, traveled: :canceled, waited_until: march(2, 2h - 1s) }) == []
+  expect nights(Leg { booked, traveled: :canceled, waited_until: march(2, 2h) }) == [1]
   expect nights(Leg { booked, traveled: :canceled, waited_until: march(4, 0h) }) == [1, 2]
 }

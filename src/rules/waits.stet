@@ -59,9 +59,18 @@ spec fn is_ashore(wait: Period, leg: Leg, time: Int) -> Bool {
   wait.has(time) and not is_booked_stop(leg, time) and not is_aboard_or_landed(leg, time)
 }
 
+// A canceled leg never reaches its stops.
 spec fn is_booked_stop(leg: Leg, time: Int) -> Bool {
-  any at in 1..leg.booked.size {
-    leg.booked[at - 1].arrives.micros() <= time < leg.booked[at].departs.micros()
+  :sailed(sailings) = leg.traveled else return false
+  any number in 1..leg.booked.size { is_stop_after(leg.booked, sailings, number, time) }
+}
+
+// The time is in the stop that was booked after this crossing, and each ship that replaced it has
+// landed.
+spec fn is_stop_after(booked: [Crossing], ships: [Sailing], number: Int, time: Int) -> Bool {
+  (some(crossing), some(next)) = (booked.get(number - 1), booked.get(number)) else return false
+  crossing.arrives.micros() <= time < next.departs.micros() and every ship in ships {
+    not ship.replaces.has(number) or ship.arrives.micros() <= time
   }
 }
 
