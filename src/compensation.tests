@@ -363,6 +363,24 @@ test "extra driving is paid by the kilometer, even in a storm" {
   expect items_for(Leg { ..leg, causes: ["storm"] }) == ["driving 45 km 13.50"]
 }
 
+// It was booked from Sark on foot, and on from Calais with the car. One ship replaced both.
+fn one_ship_from(from_port: Name, carried_vehicle: Bool = true) -> Leg {
+  (first, second) = (Crossing { ..dover_calais(), from_port: "Sark" }, with_car(calais_dover()))
+  ship = Sailing { ..sailing_of(second), replaces: [1, 2], from_port, carried_vehicle }
+  Leg { booked: [first, second], traveled: :sailed([ship]) }
+}
+
+test "a car that joins partway through one ship's crossings is driven to that ship" {
+  expect items_for(one_ship_from("Dunkirk")) == ["driving 45 km 13.50"]
+  expect items_for(one_ship_from("Hull")) fails NotInPolicy.road("Calais", "Hull")
+}
+
+test "nobody drives to that ship if it left from a booked port, or without the car" {
+  expect items_for(one_ship_from(each("Sark", "Calais"))) == []
+  expect items_for(one_ship_from(each("Dunkirk", "Hull"), carried_vehicle: false))
+    == ["vehicle 2 vehicle 60.00"]
+}
+
 // The car is booked both ways, and the ship home leaves from Dunkirk.
 fn home_by_dunkirk(carried_out: Bool, carried_home: Bool) -> List<Text> {
   (out, home) = (with_car(dover_calais()), with_car(calais_dover()))
