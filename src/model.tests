@@ -88,9 +88,15 @@ fn model_roads(way: Way, starts_lost: Bool) -> (List<Stretch>, List<Stretch>) {
     ticket = tickets[numbers[0] - 1]
     is_waiting =
       ticket.car is not none and not passed.has(numbers[0]) and (ship.has_car or not is_lost)
-    if is_waiting and not by_car {
-      traveled.push((port, ticket.hop.start, false))
-      traveled.push((ticket.hop.start, ship.hop.start, true))
+    var parked: Port? = if is_waiting { ticket.hop.start } else { none }
+    if ticket.car is none and ship.has_car and ship.hop.start != ticket.hop.start {
+      with_car = numbers.map(number => tickets[number - 1]).filter(each => each.car is not none)
+      parked = with_car.first()?.hop.start
+    }
+
+    if parked is some(place) and not by_car {
+      traveled.push((port, place, false))
+      traveled.push((place, ship.hop.start, true))
     } else {
       traveled.push((port, ship.hop.start, by_car))
     }

@@ -3,7 +3,7 @@ import ./policy { NotInPolicy }
 import ./samples {
   calais_dover, calais_rosslare, delayed, dover_calais, sailed, sailing_of, sample_policy, with_car,
 }
-import ./worlds { Ship, Ships, Ticket, Tickets, World, is_sound, sailed_way }
+import ./worlds { Few, Ship, Ships, Ticket, Tickets, World, is_sound, sailed_way }
 
 fn km_in(tables: Policy, leg: Leg) -> Int { extra_km(tables, leg, is_stranded: false) }
 
@@ -79,12 +79,12 @@ fn joined(first: Leg, second: Leg) -> Leg? {
   if is_sound(booked, sailings) { Leg { booked, traveled: :sailed(sailings) } } else { none }
 }
 
-// This asks about the harm, and doesn't use the model's roads.
-test "crossings on foot before the vehicle joins change nothing about its driving" (
+// A leg on foot, and a later one whose first ship replaces a first crossing with a vehicle.
+fn walked_and_driven(
   world: World,
   on_foot: (Tickets, Ships),
   by_car: (Tickets, Ships),
-) {
+) -> (Leg, Leg) {
   var (tickets, ships) = by_car
   tickets[0].car = 60
   ships[0].first = 1
@@ -97,9 +97,40 @@ test "crossings on foot before the vehicle joins change nothing about its drivin
     back: sailed_way(tickets, ships),
   }.party()
 
-  driven = party.return_leg else panic("it has two ways")
-  both = joined(party.outward, driven) else return
+  (party.outward, party.return_leg else panic("it has two ways"))
+}
+
+// This asks about the harm, and doesn't use the model's roads.
+test "crossings on foot before the vehicle joins change nothing about its driving" (
+  world: World,
+  on_foot: (Tickets, Ships),
+  by_car: (Tickets, Ships),
+) {
+  (walked, driven) = walked_and_driven(world, on_foot, by_car)
+  both = joined(walked, driven) else return
   expect km_in(world.policy(), both) == km_in(world.policy(), driven)
+}
+
+// This asks about the harm, and doesn't use the model's roads.
+test "the drive to a vehicle's first ship is paid, whichever crossings on foot that also replaces" (
+  world: World,
+  on_foot: (Tickets, Ships),
+  by_car: (Tickets, Ships),
+  also: (Few, Few),
+) {
+  (walked, driven) = walked_and_driven(world, on_foot, by_car)
+  both = joined(walked, driven) else return
+  (:sailed(early), :sailed(all)) = (walked.traveled, both.traveled) else panic("both were sailed")
+  var sailings = all
+  numbers = [also.0, also.1].map(number => CrossingNumber(min(number, walked.booked.size)))
+  edit ship = sailings[early.size]
+  ship.replaces = ship.replaces + numbers[..]
+
+  // Nobody drives to a ship that doesn't take the vehicle, or that comes to the party's own port.
+  own_port = both.booked[min(numbers[0], numbers[1]) - 1].from_port
+  if not ship.has_vehicle() or ship.from_port == own_port { return }
+  expect km_in(world.policy(), Leg { ..both, traveled: :sailed(sailings) })
+    == km_in(world.policy(), driven)
 }
 
 test "a road that's listed both ways is measured in the direction that was driven" {
