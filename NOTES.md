@@ -64,6 +64,10 @@
   crossing, from the connection where its vehicle joins, counts as on foot.
 - A vehicle that joins at a connection waits at the port where it's booked to board. The party goes
   there on foot, and drives from there to the ship that replaced that crossing.
+- Where a vehicle joins partway through the crossings that one ship replaces, the party drives to that
+  ship from the first port where it's booked to board. Nobody does if the ship didn't carry it, or left
+  from the port booked for the first of those crossings. A party that has just landed with its vehicle
+  drives from where it landed.
 - Once a ship has left the vehicle behind, the party is on foot, on the return too, until it comes to
   a ship that carried the vehicle.
 - Names of ports, grades and causes are compared exactly as they're spelled.

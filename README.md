@@ -95,6 +95,10 @@ the kinds that it excuses.
 The first five refund the fare, in that order, and each takes its share of what the earlier ones left.
 [NOTES.md](NOTES.md) has the finer rules, and any open question.
 
+**Where the party drove is inferred** from the ports, the vehicle fares and `carried_vehicle`. A vehicle that
+joins at a connection is taken to wait at the port where it's booked to board, and to be driven from there
+to its ship, even one that also replaces crossings on foot.
+
 `min_delay_refund` is the least refund for a delay, as an amount for each traveler, and is 0 if it's left
 out. When a leg's delay earns a percentage above 0, the delay refund of each crossing's passage fare is
 raised to that amount times the travelers, **but never above what's left of that fare.** With

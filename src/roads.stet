@@ -50,11 +50,19 @@ fn boarding_port(leg: Leg, sailings: [Sailing], at: Int) -> Name? {
 
   claim result == boards_at(leg.booked, sailings, at)
 
+  sailing = sailings[at]
   is_first_booked = at == 0 and leg.first_crossing().vehicle_fare is not none
-  number = if is_first_booked { 1 } else { sailings[at].replaces.min() else never }
+  number = if is_first_booked { 1 } else { sailing.replaces.min() else never }
   crossing = leg.booked[number - 1]
-  is_mid_detour = at > 0 and sailings[at - 1].replaces.has(number)
-  if crossing.vehicle_fare is none or is_mid_detour { none } else { crossing.from_port }
+  if crossing.vehicle_fare is not none {
+    is_mid_detour = at > 0 and sailings[at - 1].replaces.has(number)
+    return if is_mid_detour { none } else { crossing.from_port }
+  }
+
+  // The vehicle may join partway. Nobody drives it to a ship that came for the party on foot.
+  if not sailing.has_vehicle() or sailing.from_port == crossing.from_port { return none }
+  joins = try sailing.replaces.filter(each => leg.booked[each - 1].vehicle_fare is not none).min()
+  leg.booked[joins - 1].from_port
 }
 
 // The roads from the booked port of departure to the booked destination. A party drives from the

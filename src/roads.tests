@@ -1,7 +1,8 @@
 import ./journey { Crossing, CrossingNumber }
 import ./policy { NotInPolicy }
 import ./samples {
-  calais_dover, calais_rosslare, delayed, dover_calais, sailed, sailing_of, sample_policy, with_car,
+  calais_dover, calais_rosslare, delayed, dover_calais, march, sailed, sailing_of, sample_policy,
+  with_car,
 }
 import ./worlds { Few, Ship, Ships, Ticket, Tickets, World, is_sound, sailed_way }
 
@@ -65,6 +66,18 @@ test "a vehicle that joins at a connection is driven from there to its ship" {
   expect km_for(back_from_island("Dunkirk", "Calais")) == 0
   expect not is_left_on_foot(back_from_island("Calais", "Dunkirk"), is_stranded: false)
   expect is_left_on_foot(back_from_island("Dunkirk", each("Calais", "Dunkirk")), is_stranded: false)
+}
+
+test "a vehicle that joins partway is driven from the first port where it's booked to board" {
+  first = Crossing { ..dover_calais(), from_port: "Sark" }
+  second = with_car(calais_dover())
+  third = with_car(Crossing { ..dover_calais(), departs: march(2, 8h), arrives: march(2, 10h) })
+  ship = Sailing { ..sailing_of(third), replaces: [3, 1, 2], from_port: "Dunkirk" }
+  expect km_for(Leg { booked: [first, second, third], traveled: :sailed([ship]) }) == 45
+
+  // An earlier ship for the same crossings took the party, and left the car at Calais.
+  ahead = Sailing { ..sailing_of(first), replaces: [1, 2, 3], to_port: "Dunkirk" }
+  expect km_for(Leg { booked: [first, second, third], traveled: :sailed([ahead, ship]) }) == 45
 }
 
 // One leg that makes the crossings of both, in order, or none if its `replaces` would be refused.

@@ -70,8 +70,14 @@ spec fn boards_at(booked: Crossings, sailings: [Sailing], at: Int) -> Name? {
   if at == 0 and booked[0].vehicle_fare is not none { return booked[0].from_port }
   number = try ship.replaces.min()
   crossing = try booked.get(number - 1)
-  if sailings.get(at - 1) is some(before) and before.replaces.has(number) { return none }
-  if crossing.vehicle_fare is not none { crossing.from_port } else { none }
+  boards = try ship.replaces.filter(each => booked.get(each - 1)?.vehicle_fare is not none).min()
+  is_fetched = if boards == number {
+    not (sailings.get(at - 1) is some(before) and before.replaces.has(number))
+  } else {
+    ship.carried_vehicle == true and ship.from_port != crossing.from_port
+  }
+
+  if is_fetched { booked.get(boards - 1)?.from_port } else { none }
 }
 
 // No ship has carried the vehicle since it was left behind, by one of these or before them.
