@@ -1,4 +1,4 @@
-import ./journey { Cabin, Crossing, Expense, Receipt, Sailing, Voucher }
+import ./journey { Cabin, Crossing, CrossingNumber, Expense, Receipt, Sailing, Voucher }
 import ./money { Money, TooLarge }
 import ./policy { Allowance, DelayBand }
 import ./samples {
@@ -379,6 +379,53 @@ test "nobody drives to that ship if it left from a booked port, or without the c
   expect items_for(one_ship_from(each("Sark", "Calais"))) == []
   expect items_for(one_ship_from(each("Dunkirk", "Hull"), carried_vehicle: false))
     == ["vehicle 2 vehicle 60.00"]
+}
+
+// The ship for the crossing with this number, which says that it carried a vehicle.
+fn carrying(crossing: Crossing, number: CrossingNumber) -> Sailing {
+  Sailing { ..sailing_of(crossing), replaces: [number], carried_vehicle: true }
+}
+
+test "a journey that ran as booked gets no driving, though a ship on foot says it carried the car" {
+  (first, second) =
+    (dover_calais(), with_car(Crossing { ..calais_rosslare(), from_port: "Dunkirk" }))
+  joining = Leg {
+    booked: [first, second],
+    traveled: :sailed([carrying(first, 1), carrying(second, 2)]),
+  }
+
+  expect items_for(joining) == []
+
+  // The car is left at Calais, and the party goes on from Dover to Newhaven without it.
+  onward = Crossing {
+    ..first,
+    from_port: "Newhaven",
+    departs: march(2, 8h),
+    arrives: march(2, 12h),
+  }
+
+  leaving = Leg {
+    booked: [with_car(first), calais_dover(), onward],
+    traveled: :sailed([
+      carrying(first, 1),
+      carrying(calais_dover(), 2),
+      Sailing { ..sailing_of(onward), replaces: [3] },
+    ]),
+  }
+
+  expect assess(Policy { ..sample_policy(), roads: Map() }, one_way(leaving)).total == 0
+}
+
+test "a party that's landed elsewhere before its car joins is on foot, whatever the ship says" {
+  (first, second) = (dover_calais(), with_car(calais_rosslare()))
+  diverted = Sailing { ..carrying(first, 1), to_port: "Dunkirk" }
+  leg = Leg {
+    booked: [first, second],
+    traveled: :sailed([diverted, carrying(second, 2)]),
+    receipts: [Receipt { id: "T1", expense: :transport, amount: 60 }],
+  }
+
+  expect items_for(leg) == ["transport T1 60.00"]
 }
 
 // The car is booked both ways, and the ship home leaves from Dunkirk.
