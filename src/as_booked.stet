@@ -1,7 +1,7 @@
 // Proves that the line pays nothing for what it provided as it was booked. Nothing here runs.
-import ./compensation { assess }
+import ./compensation { LegAward, assess }
 import ./journey { Party }
-import ./policy { Policy }
+import ./policy { NotInPolicy, Policy }
 import ./refunds
 
 pub proof fn no_sailed_crossing_is_canceled(policy: Policy, party: Party) {
@@ -27,4 +27,20 @@ pub proof fn no_sailed_crossing_is_canceled(policy: Policy, party: Party) {
       )
     }
   }
+}
+
+// A journey that was sailed as booked earns no refund and no driving, and needs no road.
+pub proof fn nothing_is_owed(policy: Policy, party: Party) {
+  require party.outward.ran_as_booked()
+  require if party.return_leg is some(back) { back.ran_as_booked() }
+
+  claim if assess(policy, party) returns award {
+    has_only_receipts(award.outward) and if award.return_leg is some(leg) { has_only_receipts(leg) }
+  }
+
+  claim if assess(policy, party) fails NotInPolicy(entry) { entry is not :road(_, _) }
+}
+
+spec fn has_only_receipts(leg: LegAward) -> Bool {
+  every item in leg.items { item.about is :receipt(_) or item.worth == 0 }
 }

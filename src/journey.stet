@@ -252,6 +252,22 @@ pub proof fn is_no_slip(leg: Leg, number: Int, ship: Sailing) {
   if leg.traveled is :sailed(ships) { prove is_accounted_for(leg.booked, ships, number - 1) }
 }
 
+// Each crossing was made by one ship, between its ports and at its times, with the cabin and the
+// vehicle that were booked. The ship may say anything of a cabin or a vehicle that wasn't.
+pub spec fn Leg.ran_as_booked(self) -> Bool {
+  :sailed(ships) = @traveled else return false
+  ships.size == @booked.size and every at, ship in ships {
+    crossing = @booked[at]
+    (every number in ship.replaces { number == at + 1 })
+      and ship.from_port == crossing.from_port
+      and ship.to_port == crossing.to_port
+      and ship.departs == crossing.departs
+      and ship.arrives == crossing.arrives
+      and (crossing.cabin is none or ship.cabin_grade == some(crossing.cabin?.grade))
+      and (crossing.vehicle_fare is none or ship.carried_vehicle == true)
+  }
+}
+
 // The two legs differ in nothing but their causes.
 pub spec fn Leg.has_facts_of(self, other: Leg) -> Bool {
   identical(@booked, other.booked)

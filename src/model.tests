@@ -57,9 +57,14 @@ fn model_verdict(world: World, back: Way) -> Verdict {
   if is_spoiled { :stay_lost } else { :still_useful }
 }
 
+fn was_to_carry(way: Way, ship: Ship) -> Bool {
+  way.numbers(ship).any(number => way.tickets[number - 1].car is not none)
+}
+
+fn carried(way: Way, ship: Ship) -> Bool { was_to_carry(way, ship) and ship.has_car }
+
 fn is_lost_after(way: Way, ship: Ship, was_lost: Bool) -> Bool {
-  was_booked = way.numbers(ship).any(number => way.tickets[number - 1].car is not none)
-  not ship.has_car and (was_lost or was_booked)
+  if was_to_carry(way, ship) { not ship.has_car } else { was_lost }
 }
 
 // Whether the way back begins with the car left behind.
@@ -81,7 +86,7 @@ fn model_roads(way: Way, starts_lost: Bool) -> (List<Stretch>, List<Stretch>) {
 
   var port = tickets[0].hop.start
   var by_car =
-    tickets[0].car is not none and (not starts_lost or (ships.first()?.has_car else false))
+    tickets[0].car is not none and (not starts_lost or (ships.size > 0 and carried(way, ships[0])))
   var passed = List<Int>(), is_lost = starts_lost
   for ship in ships {
     numbers = way.numbers(ship).map(number => Int(number)).sorted()
@@ -102,7 +107,7 @@ fn model_roads(way: Way, starts_lost: Bool) -> (List<Stretch>, List<Stretch>) {
     }
 
     port = ship.hop.end
-    by_car = ship.has_car and tickets.any(each => each.car is not none)
+    by_car = carried(way, ship)
     is_lost = is_lost_after(way, ship, is_lost)
     passed = numbers
   }
@@ -380,10 +385,12 @@ test "an award is never a guess: it's the same whatever fills the tables' gap" (
   expect assess(tables, world.party()) == award
 }
 
-fn as_booked(leg: Leg) -> Leg {
+// `says_carried` is for the ships of crossings that have no vehicle fare.
+fn as_booked(leg: Leg, says_carried: [Bool?; 3]) -> Leg {
   sailings = List.filled_by(leg.booked.size, at => Sailing {
     ..sailing_of(leg.booked[at]),
     replaces: [at + 1],
+    carried_vehicle: if leg.booked[at].vehicle_fare is none { says_carried[at] } else { true },
   })
 
   Leg { ..leg, traveled: :sailed(sailings) }
@@ -392,15 +399,36 @@ fn as_booked(leg: Leg) -> Leg {
 // This asks about the harm to the line.
 test "a journey that ran as booked earns nothing, and takes no road from the tables" (
   world: World,
+  says_carried: [Bool?; 3],
 ) {
   party = world.party()
   punctual = Party {
     ..party,
-    outward: as_booked(party.outward),
-    return_leg: party.return_leg.map(as_booked),
+    outward: as_booked(party.outward, says_carried),
+    return_leg: party.return_leg.map(leg => as_booked(leg, says_carried)),
   }
 
   award = assess(Policy { ..world.policy(), roads: Map() }, punctual)
   expect award.total == 0 and award.outward.minutes_late == 0
   expect award.return_verdict is none | some(:still_useful)
+}
+
+fn saying_carried(way: Way, has_car: Bool) -> Way {
+  :sailed(ships) = way.fate else return way
+  said = ships.map(ship => if was_to_carry(way, ship) { ship } else { Ship { ..ship, has_car } })
+  Way { ..way, fate: :sailed(said) }
+}
+
+// This asks about the harm, and doesn't use the model's roads.
+test "carried_vehicle changes no award where the ship replaces no crossing with a vehicle" (
+  world: World,
+) {
+  has_car = each(true, false)
+  said = World {
+    ..world,
+    out: saying_carried(world.out, has_car),
+    back: world.back.map(way => saying_carried(way, has_car)),
+  }
+
+  expect assess(world.policy(), said.party()) == assess(world.policy(), world.party())
 }
