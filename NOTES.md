@@ -29,6 +29,7 @@
 15. I get no delay refund for a leg whose delay earns no percentage, or is excused.
 16. A booked stop never counts against my hotel while I'm waiting for a ship that replaces the crossing
     before it.
+17. A journey sailed as booked earns no refund and no driving, and needs no road from the policy.
 
 ## Other rules
 - A booked crossing that no sailing replaced counts as canceled, even if the party got through.

@@ -64,7 +64,7 @@ perhaps a `return` leg and `vouchers`. A leg has:
 | Field | What it holds |
 |-|-|
 | `booked` | The crossings as first promised. Each has ports, times and a `passage_fare`, and perhaps a `cabin` and a `vehicle_fare`. Fares are for the whole party. |
-| `traveled` | `{"sailed": [...]}`, the ships really taken. Each `replaces` booked crossings, counted from 1. It has to give `cabin_grade` (`null` for no cabin) if any of those was booked with a cabin, and `carried_vehicle` (`true` or `false`) if any has a vehicle fare, even a fare of 0. Elsewhere they can be left out, which means no cabin and no vehicle aboard. |
+| `traveled` | `{"sailed": [...]}`, the ships really taken. Each `replaces` booked crossings, counted from 1. It has to give `cabin_grade` (`null` for no cabin) if any of those was booked with a cabin, and `carried_vehicle` (`true` or `false`) if any has a vehicle fare, even a fare of 0. Elsewhere they can be left out, and a `carried_vehicle` is accepted and changes nothing. |
 | | Or `"canceled"`: the line didn't get the party there, or offered a change that it refused. |
 | | Or `"unused"`: the party didn't take crossings that were there to take. |
 | `causes` | Names from the policy's `causes`. |
@@ -169,6 +169,9 @@ Proved of every award that `assess` returns:
 - **Fares.** The refunds of a crossing's passage, cabin or vehicle fare never add up to more than was
   paid for it. Each refund is worth what the table of kinds above says, to the nearest cent, or the least
   refund where that applies. A canceled leg is refunded in full unless that's excused.
+- **As booked.** A journey earns no refund and no driving, and is never refused for a road, if each
+  crossing was made by one ship, between its ports and at its times, with any cabin and vehicle that were
+  booked. That holds whatever a ship says of a cabin or a vehicle that wasn't booked.
 - **Cancellations.** No crossing is refunded as canceled if a ship of its leg sailed between its ports,
   unless that ship replaces another crossing with the same ports. That rests on a check in reading, below.
 - **Delay.** A leg's delay is the whole minutes from its booked arrival to its last landing, plus the
@@ -229,8 +232,8 @@ Reading a party that breaks one of those from JSON fails, and building one in co
 
 Only tested, by examples and on generated input:
 - A refund of a fare is one item, and isn't listed if it's worth nothing.
-- A journey that ran as booked earns nothing. That's tested only where no ship carried a vehicle that
-  wasn't booked on it. If one did, the party can be paid for driving, which is a bug in REVIEWS.md.
+- A journey that ran as booked has no receipt repaid under a policy without `by_date`.
+- A `carried_vehicle` changes no award where the ship replaces no crossing with a vehicle fare.
 - The check of `replaces` against ports refuses no other leg.
 - Each item and error matches a separate model.
 - crossing_award.stet passes its calls on unchanged.

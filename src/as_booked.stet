@@ -3,6 +3,7 @@ import ./compensation { LegAward, assess }
 import ./journey { Party }
 import ./policy { NotInPolicy, Policy }
 import ./refunds
+import ./roads
 
 pub proof fn no_sailed_crossing_is_canceled(policy: Policy, party: Party) {
   claim if assess(policy, party) returns award {
@@ -39,6 +40,19 @@ pub proof fn nothing_is_owed(policy: Policy, party: Party) {
   }
 
   claim if assess(policy, party) fails NotInPolicy(entry) { entry is not :road(_, _) }
+
+  roads.keeps_booked_roads(policy, party.outward, false)
+  if party.return_leg is some(back) {
+    roads.keeps_booked_roads(policy, back, roads.ends_stranded(party.outward))
+  }
+
+  if assess(policy, party) returns award {
+    refunds.none_due_as_booked(award.outward.items, policy, party.outward, party.travelers, false)
+    if award.return_leg is some(leg) and party.return_leg is some(back) {
+      is_pointless = award.return_verdict is not some(:still_useful)
+      refunds.none_due_as_booked(leg.items, policy, back, party.travelers, is_pointless)
+    }
+  }
 }
 
 spec fn has_only_receipts(leg: LegAward) -> Bool {

@@ -27,12 +27,19 @@ fn booked_stretches(leg: Leg) -> List<Stretch> {
   stretches.filter(stretch => stretch.from_port != stretch.to_port)
 }
 
-// Whether the ship sailed without a vehicle that was booked on a crossing that it replaced.
-fn leaves_vehicle(leg: Leg, sailing: Sailing) -> Bool {
+type Carriage = not_booked | carried | left_behind
+
+// What the ship did with the vehicle. Its `carried_vehicle` counts only if a crossing that it
+// replaced has a vehicle fare.
+fn carriage(leg: Leg, sailing: Sailing) -> Carriage {
   proved require every number in sailing.replaces { number <= leg.booked.size }
 
-  not sailing.has_vehicle()
-    and sailing.replaces.any(number => leg.booked[number - 1].vehicle_fare is not none)
+  claim (result is :carried) == carried_by(leg.booked, sailing)
+  claim (result is :left_behind) == left_behind_by(leg.booked, sailing)
+
+  is_booked = sailing.replaces.any(number => leg.booked[number - 1].vehicle_fare is not none)
+  if not is_booked { return :not_booked }
+  if sailing.has_vehicle() { :carried } else { :left_behind }
 }
 
 // Whether a ship left the vehicle behind, and no later one carried it.
@@ -40,8 +47,8 @@ pub fn strands_vehicle(leg: Leg) -> Bool {
   claim result == ends_stranded(leg)
 
   :sailed(sailings) = leg.traveled else return false
-  last = sailings.last_where(sailing => sailing.has_vehicle() or leaves_vehicle(leg, sailing))
-  last is some(sailing) and not sailing.has_vehicle()
+  last = sailings.last_where(sailing => carriage(leg, sailing) is not :not_booked)
+  last is some(sailing) and carriage(leg, sailing) is :left_behind
 }
 
 // The port where the vehicle is booked to board, if that's on the way to the ship at this position.
@@ -72,7 +79,6 @@ fn traveled_stretches(leg: Leg, is_stranded: Bool, sailings: [Sailing]) -> List<
 
   claim result == traveled_route(leg, is_stranded, sailings)
 
-  has_vehicle = leg.booked.any(crossing => crossing.vehicle_fare is not none)
   var stretches = List<Stretch>()
   var from_port = leg.first_crossing().from_port, is_driven = false, is_lost = is_stranded
   for at, sailing in sailings {
@@ -82,8 +88,10 @@ fn traveled_stretches(leg: Leg, is_stranded: Bool, sailings: [Sailing]) -> List<
     invariant is_driven == lands_with_vehicle(leg.booked, sailings, at)
     invariant is_lost == is_lost_after(leg.booked, sailings[..at], is_stranded)
 
+    vehicle = carriage(leg, sailing)
+
     // A vehicle that was left behind has caught up only if this ship carried it.
-    is_waiting = not is_driven and (sailing.has_vehicle() or not is_lost)
+    is_waiting = not is_driven and (vehicle is :carried or not is_lost)
     if is_waiting and boarding_port(leg, sailings, at) is some(port) {
       stretches.push(Stretch { from_port, to_port: port, is_driven })
       from_port = port
@@ -92,8 +100,8 @@ fn traveled_stretches(leg: Leg, is_stranded: Bool, sailings: [Sailing]) -> List<
 
     stretches.push(Stretch { from_port, to_port: sailing.from_port, is_driven })
     from_port = sailing.to_port
-    is_driven = has_vehicle and sailing.has_vehicle()
-    is_lost = leaves_vehicle(leg, sailing) or (is_lost and not sailing.has_vehicle())
+    is_driven = vehicle is :carried
+    if vehicle is not :not_booked { is_lost = vehicle is :left_behind }
   }
 
   stretches.push(Stretch { from_port, to_port: leg.last_crossing().to_port, is_driven })
@@ -200,7 +208,7 @@ pub fn is_left_on_foot(leg: Leg, is_stranded: Bool) -> Bool {
   claim result == needs_transport(leg, is_stranded)
 
   :sailed(sailings) = leg.traveled else return false
-  sailings.any(sailing => leaves_vehicle(leg, sailing))
+  sailings.any(sailing => carriage(leg, sailing) is :left_behind)
     or route_change(leg, is_stranded).added.any(stretch => not stretch.is_driven)
 }
 
@@ -227,5 +235,43 @@ pub proof fn stays_undriven(policy: Policy, outward: Leg, back: Leg) {
   if never_crosses(outward, back) and back.traveled is :sailed(sailings) {
     prove every stretch in traveled_route(back, true, sailings) { not stretch.is_driven }
     prove route_km(policy, traveled_route(back, true, sailings)) == 0
+  }
+}
+
+// A leg that ran as booked takes the booked roads, whatever became of the vehicle before it.
+pub proof fn keeps_booked_roads(policy: Policy, leg: Leg, is_stranded: Bool) {
+  require leg.ran_as_booked()
+
+  claim km_due(policy, leg, is_stranded) == 0
+  claim every entry: NotInPolicy { not needs(policy, leg, is_stranded, entry) }
+
+  if leg.traveled is :sailed(sailings) {
+    same_roads_before(leg, sailings, is_stranded, sailings.size)
+    prove traveled_route(leg, is_stranded, sailings) == booked_route(leg)
+  }
+}
+
+// The same goes for the roads to its first `count` ships.
+proof fn same_roads_before(leg: Leg, sailings: [Sailing], is_stranded: Bool, count: Int) {
+  require leg.ran_as_booked(), were_taken_on(leg, sailings), 1 <= count <= sailings.size
+  decreases count
+
+  claim range_list(0, count)
+      .flat_map(at => traveled_before(leg.booked, sailings, at, is_stranded))
+      .filter(stretch => stretch.from_port != stretch.to_port)
+    == range_list(1, count)
+      .map(at => booked_before(leg.booked, at))
+      .filter(stretch => stretch.from_port != stretch.to_port)
+
+  spec last = count - 1
+  prove sailings[last].replaces.min() == some(count)
+  prove if boards_at(leg.booked, sailings, last) is some(port) { port == sailings[last].from_port }
+  if count > 1 {
+    same_roads_before(leg, sailings, is_stranded, last)
+    prove lands_with_vehicle(leg.booked, sailings, last)
+      == booked_before(leg.booked, last).is_driven
+    prove traveled_before(leg.booked, sailings, last, is_stranded)
+        .filter(stretch => stretch.from_port != stretch.to_port)
+      == [booked_before(leg.booked, last)].filter(stretch => stretch.from_port != stretch.to_port)
   }
 }

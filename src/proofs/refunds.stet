@@ -224,3 +224,53 @@ pub proof fn due_cancels_nothing_sailed(
     }
   }
 }
+
+// No refund is due on a leg that ran as booked.
+pub proof fn none_due_as_booked(
+  items: [Item],
+  policy: Policy,
+  leg: Leg,
+  travelers: Travelers,
+  is_pointless: Bool,
+) {
+  require leg.ran_as_booked(), has_refunds_due(items, policy, leg, travelers, 0, is_pointless)
+
+  claim every item in items { item.about is not :fare(_) or item.worth == 0 }
+
+  prove every item in items { item.about is not :fare(_) or item.worth == 0 } by {
+    if item.about is :fare(fare) {
+      spec refunds = on_fare(items, fare.crossing, fare.part)
+      prove refunds.has(item)
+      part_not_due(
+        refunds, policy, leg, travelers, is_pointless, fare.crossing, fare.part, item.kind,
+      )
+    }
+  }
+}
+
+proof fn part_not_due(
+  refunds: [Item],
+  policy: Policy,
+  leg: Leg,
+  travelers: Travelers,
+  is_pointless: Bool,
+  number: Int,
+  part: Part,
+  kind: Kind,
+) {
+  require leg.ran_as_booked()
+  require is_part_due(refunds, policy, leg, travelers, 0, is_pointless, number, part)
+
+  claim worth_of(refunds, kind) <= 0
+
+  if 1 <= number <= leg.booked.size and leg.traveled is :sailed(sailings) {
+    spec ships = ships_for(leg.traveled, number)
+    prove ships.has(sailings[number - 1])
+    prove every ship in ships { ship == sailings[number - 1] }
+    prove policy.best_percent(booked_minutes(leg.booked), 0) == 0
+    prove cabin_share(policy, leg.booked[number - 1], ships).part == 0
+    prove least_due(policy, leg, travelers, 0, part, kind) == 0
+    prove share_due(policy, leg, 0, is_pointless, number, part, kind).part == 0
+      or cents_paid(leg.booked, number, part) == 0
+  }
+}

@@ -42,7 +42,7 @@ spec fn traveled_before(
   to_port = sailings.get(at)?.from_port else booked[booked.size - 1].to_port
   is_driven = lands_with_vehicle(booked, sailings, at)
   is_waiting = sailings.get(at) is some(ship)
-    and (ship.carried_vehicle == true or not is_lost_after(booked, sailings[..at], is_stranded))
+    and (carried_by(booked, ship) or not is_lost_after(booked, sailings[..at], is_stranded))
   if not is_driven and is_waiting and boards_at(booked, sailings, at) is some(port) {
     [
       Stretch { from_port, to_port: port, is_driven: false },
@@ -58,9 +58,7 @@ spec fn set_down_at(booked: Crossings, sailings: [Sailing], at: Int) -> Name {
 }
 
 spec fn lands_with_vehicle(booked: Crossings, sailings: [Sailing], at: Int) -> Bool {
-  sailings.get(at - 1) is some(ship)
-    and ship.carried_vehicle == true
-    and any crossing in booked { crossing.vehicle_fare is not none }
+  sailings.get(at - 1) is some(ship) and carried_by(booked, ship)
 }
 
 // What `boarding_port` returns.
@@ -82,9 +80,9 @@ spec fn boards_at(booked: Crossings, sailings: [Sailing], at: Int) -> Name? {
 
 // No ship has carried the vehicle since it was left behind, by one of these or before them.
 spec fn is_lost_after(booked: Crossings, ships: [Sailing], is_stranded: Bool) -> Bool {
-  (is_stranded and every ship in ships { ship.carried_vehicle != true }) or any at, ship in ships {
+  (is_stranded and every ship in ships { not carried_by(booked, ship) }) or any at, ship in ships {
     left_behind_by(booked, ship)
-      and every later in at..ships.size { ships[later].carried_vehicle != true }
+      and every later in at..ships.size { not carried_by(booked, ships[later]) }
   }
 }
 
@@ -93,9 +91,16 @@ pub spec fn ends_stranded(leg: Leg) -> Bool {
   leg.traveled is :sailed(sailings) and is_lost_after(leg.booked, sailings, false)
 }
 
+spec fn was_to_carry(booked: Crossings, ship: Sailing) -> Bool {
+  any number in ship.replaces { booked.get(number - 1)?.vehicle_fare is not none }
+}
+
+spec fn carried_by(booked: Crossings, ship: Sailing) -> Bool {
+  was_to_carry(booked, ship) and ship.carried_vehicle == true
+}
+
 spec fn left_behind_by(booked: Crossings, ship: Sailing) -> Bool {
-  ship.carried_vehicle != true
-    and any number in ship.replaces { booked.get(number - 1)?.vehicle_fare is not none }
+  was_to_carry(booked, ship) and ship.carried_vehicle != true
 }
 
 // An outward ship left the vehicle behind, and no ship carried it either way.
@@ -108,7 +113,7 @@ pub spec fn never_crosses(outward: Leg, back: Leg) -> Bool {
 
 spec fn carries_nothing(leg: Leg) -> Bool {
   :sailed(sailings) = leg.traveled else return true
-  every ship in sailings { ship.carried_vehicle != true }
+  every ship in sailings { not carried_by(leg.booked, ship) }
 }
 
 // A road that the policy lacks counts as 0. If it would matter, `extra_km` fails.
