@@ -37,6 +37,16 @@ fi
 expect_exit 1 "$PROGRAM" parties policy
 expect_text err 'crossing-award: policy: '
 
+# A port's name in each sample file, saved in Latin-1.
+examples=$(dirname "$0")/../examples
+for name in policy parties; do
+  LC_ALL=C sed "s/IJmuiden/$(printf 'R\370dby')/" "$examples/$name.json" > "latin_$name"
+done
+expect_exit 1 "$PROGRAM" "$examples/policy.json" latin_parties
+expect_text err 'crossing-award: parties: must be JSON in UTF-8, but has a bad byte at line 17'
+expect_exit 1 "$PROGRAM" latin_policy "$examples/parties.json"
+expect_text err 'crossing-award: policy: must be JSON in UTF-8, but has a bad byte at line 23'
+
 expect_exit 2 "$PROGRAM" policy missing
 expect_text err 'no such file or folder'
 
