@@ -110,6 +110,46 @@ test "damaged input is refused or assessed, and never panics" (position: u16, ne
   expect awards.all(award => statement.write(award).contains("Payable"))
 }
 
+type Damage = latin_1 | stray_tail | cut_short | overlong | surrogate
+
+fn Damage.bytes(self) -> List<u8> {
+  match self {
+    :latin_1 => [0xf8]
+    :stray_tail => [0x80]
+    :cut_short => [0xe2, 0x82]
+    :overlong => [0xc0, 0x8a]
+    :surrogate => [0xed, 0xa0, 0x80]
+  }
+}
+
+// Only the first of these ends a line, as in a syntax error's count.
+table Letter      | spelled: Str {
+  line_feed       | "\n"
+  carriage_return | "\r"
+  line_separator  | "\u{2028}"
+  accent          | "ø"
+}
+
+test "bytes that aren't UTF-8 are refused with the line of the first, wherever they are" (
+  is_policy: Bool,
+  position: u16,
+  letters: List<Letter>,
+  damage: Damage,
+  is_last: Bool,
+) with scenarios {
+  example = if is_policy { policy_json } else { parties_json }
+  at = Int(position) % (example.size + 1)
+  before = concat([example[..at], letters.map(letter => letter.spelled).join("")])
+  after: List<u8> = if is_last { [] } else { concat([example[at..], damage.bytes()]) }
+  (arguments, what) = if is_policy { ("bad -", "policy") } else { ("policy bad", "parties") }
+  files = [("policy", policy_json), ("bad", concat([before, damage.bytes(), after])[..])]
+  scenarios.run(main, autostart: false, files: files, () => {
+    line = before.split('\n').count()
+    expect run_command(arguments, input: "[]")
+      == refused("{what}: must be JSON in UTF-8, but has a bad byte at line {line}")
+  })
+}
+
 // A party of two whose one crossing was booked with a cabin for 50 and a car for 80, and ran on
 // time.
 fn with_cabin_and_car(provided: Str) -> Text {
