@@ -28,7 +28,9 @@ the input is refused, and then prints no award at all, with 2 for a wrong comman
 can't be read, and with 3 if the awards couldn't all be written.
 
 Each party that's refused gets one line on standard error, in the file's order, with the first of its
-faults. Input that can't be read as parties stops at its first fault, and says where that is.
+faults. Input that can't be read as parties stops at its first fault, and says where that is, except
+for an escape like `\ud800` that's half of a character. A file that isn't UTF-8 is refused with the line of
+its first bad byte.
 
 ## The library
 
@@ -238,6 +240,7 @@ Only tested, by examples and on generated input:
 - Each item and error matches a separate model.
 - crossing_award.stet passes its calls on unchanged.
 - The statements and the JSON say what the award does, and the command prints each refusal as one line.
+- The line that's given for a byte that isn't UTF-8.
 - Which spellings of a reference or an id count as the same. The proofs that nothing counts twice rely on
   the code's answer to that.
 - Writing a journey's times with other offsets changes no award.

@@ -38,7 +38,14 @@ fn read_json<T: Json + Owned>(path: Path?, what: Str) -> T {
   }
 
   json.decode_strict<T>(source) catch e {
-    fail Stop { failure: :refused, messages: ["{what}: {e}"] }
+    var message: Text = "{what}: {e}"
+
+    // The JSON reader reports bad UTF-8 before any other fault, and doesn't say where it is.
+    if source.find_invalid_utf8() is some(at) {
+      message.add(", but has a bad byte at line {source[..at].count(byte => byte == '\n') + 1}")
+    }
+
+    fail Stop { failure: :refused, messages: [message] }
   }
 }
 
