@@ -1,11 +1,10 @@
 # Notes
 
 ## Open questions about the spec
-- **May the least refund for a delay be more than the fare?** It isn't. The ticket for
-  `min_delay_refund` gives no upper limit, but rule 1 does, so the refund stops at what's left of that
-  crossing's passage fare. With a least refund of 5.00, a couple who paid 8.00 get 8.00 and not 10.00,
-  and a crossing that was free, or is already refunded as canceled, gets no delay refund. Paying more
-  would mean changing rule 1.
+- **Is a vehicle that catches up in the middle of a detour driven to its ship?** It isn't. One that was
+  left behind counts as driven to a later ship that carried it. But if the ship just before also replaced
+  the first crossing that this one does, and that has a vehicle fare, the party is taken to change ships
+  on foot. The ticket that settled the general rule kept the program's answers, and didn't name this case.
 
 ## Rules that must always hold
 1. No part of my fare is refunded twice: I never get back more for it than I paid.
@@ -38,6 +37,8 @@
 - A leg that the line left unfinished is `canceled`, and the crossings already made are refunded too.
 - Each refund of a fare is a share of what the earlier ones left. Half of a cabin's fare and then 25%
   for a delay come to 62.5%, and not 75%.
+- The least refund for a delay stops at what's left of that crossing's passage fare. So a crossing that was
+  free, or is already refunded as canceled, gets no delay refund.
 - An excused delay's worth is what it would have paid, so its least refund stops at the fare too.
 - The least refund is for each booked crossing, even where one ship replaced several.
 - Nothing is owed for being moved to an earlier ship, however early, so a date that's mistyped as
@@ -69,8 +70,9 @@
   ship from the first port where it's booked to board. Nobody does if the ship didn't carry it, or left
   from the port booked for the first of those crossings. A party that has just landed with its vehicle
   drives from where it landed.
-- Once a ship has left the vehicle behind, the party is on foot, on the return too, until it comes to
-  a ship that carried the vehicle.
+- Once a ship has left the vehicle behind, the party is on foot, on the return too. If a later ship
+  carried the vehicle, it counts as driven to that ship from where it was booked to board, so that road
+  earns driving and no transport.
 - Names of ports, grades and causes are compared exactly as they're spelled.
 - The policy has to list every cause that a leg names. Unless the leg was unused, it also has to list
   the grade of each booked cabin, and of the cabins on the ships that replaced it. It has to list the

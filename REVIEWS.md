@@ -1,5 +1,8 @@
 # Reviews
 
+Each review is as it was written. Since then, their three bugs and cases 1 and 8 have been fixed, and the
+owner has settled cases 10 and 15 as the program answers them.
+
 ## 2027-01-09, of e9b43f7
 One small bug was found. The cases here use examples/policy.json, unless they say otherwise.
 

@@ -452,6 +452,18 @@ test "a vehicle that was left at home isn't driven on the way back" {
   expect home_by_dunkirk(carried_out: false, carried_home: true) == ["driving 45 km 13.50"]
 }
 
+test "a vehicle that's sent on counts as driven to its ship, so no taxi is repaid" {
+  (out, home) = (with_car(dover_calais()), with_car(calais_dover()))
+  back = Leg {
+    ..sailed(home, Sailing { ..sailing_of(home), from_port: "Dunkirk" }),
+    receipts: [Receipt { id: "T1", expense: :transport, amount: 60 }],
+  }
+
+  party = round_trip(sailed(out, Sailing { ..sailing_of(out), carried_vehicle: false }), back)
+  expect return_lines(assess(sample_policy(), party))
+    == ["driving 45 km 13.50", "transport T1 0.00 of 60.00, not_covered"]
+}
+
 // The repayments for a party of two that spent these amounts.
 fn repaid(leg: Leg, expense: Expense, amounts: [Amount]) -> List<Text> {
   receipts =
