@@ -238,20 +238,6 @@ spec fn is_accounted_for(booked: [Crossing], ships: [Sailing], at: Int) -> Bool 
   }
 }
 
-// This is what a Leg's `where` about `replaces` and ports comes to.
-pub proof fn is_no_slip(leg: Leg, number: Int, ship: Sailing) {
-  require leg.traveled is :sailed(ships)
-    and ships.has(ship)
-    and every each in ships { not each.replaces.has(number) }
-  require has_ports_of(leg.booked, ship, number)
-
-  claim any other in ship.replaces { other != number and has_ports_of(leg.booked, ship, other) }
-
-  prove replaces_fit_ports(leg.traveled, leg.booked)
-
-  if leg.traveled is :sailed(ships) { prove is_accounted_for(leg.booked, ships, number - 1) }
-}
-
 // Each crossing was made by one ship, between its ports and at its times, with the cabin and the
 // vehicle that were booked. The ship may say anything of a cabin or a vehicle that wasn't.
 pub spec fn Leg.ran_as_booked(self) -> Bool {

@@ -251,7 +251,7 @@ pub proof fn keeps_booked_roads(policy: Policy, leg: Leg, is_stranded: Bool) {
   }
 }
 
-// The same goes for the roads to its first `count` ships.
+// On such a leg, the roads to the first `count` ships are those to the first `count` crossings.
 proof fn same_roads_before(leg: Leg, sailings: [Sailing], is_stranded: Bool, count: Int) {
   require leg.ran_as_booked(), were_taken_on(leg, sailings), 1 <= count <= sailings.size
   decreases count

@@ -182,6 +182,7 @@ pub proof fn only_booked_fares(
   }
 }
 
+// Only a crossing that no ship replaces is refunded as canceled, and a Leg's `where` does the rest.
 pub proof fn due_cancels_nothing_sailed(
   items: [Item],
   policy: Policy,
@@ -203,24 +204,10 @@ pub proof fn due_cancels_nothing_sailed(
     } by {
       spec refunds = on_fare(items, number, part)
       prove is_part_due(refunds, policy, leg, travelers, minutes_late, is_pointless, number, part)
-      prove paid_before(refunds, :canceled) == 0
       if any ship in ships { ship.replaces.has(number) } {
-        prove ships_for(leg.traveled, number).size > 0
         prove share_due(policy, leg, minutes_late, is_pointless, number, part, :canceled).part == 0
         prove least_due(policy, leg, travelers, minutes_late, part, :canceled) == 0
-        prove worth_of(refunds, :canceled) == 0
       }
-    }
-
-    prove every number in 1..=leg.booked.size {
-      every ship in ships {
-        if has_ports_of(leg.booked, ship, number)
-            and every each in ships { not each.replaces.has(number) } {
-          any other in ship.replaces { other != number and has_ports_of(leg.booked, ship, other) }
-        }
-      }
-    } by {
-      journey.is_no_slip(leg, number, ship)
     }
   }
 }
@@ -240,7 +227,6 @@ pub proof fn none_due_as_booked(
   prove every item in items { item.about is not :fare(_) or item.worth == 0 } by {
     if item.about is :fare(fare) {
       spec refunds = on_fare(items, fare.crossing, fare.part)
-      prove refunds.has(item)
       part_not_due(
         refunds, policy, leg, travelers, is_pointless, fare.crossing, fare.part, item.kind,
       )
