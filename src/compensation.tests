@@ -250,6 +250,20 @@ test "a kind is excused only if every cause excuses it" {
   expect items_for(rough_leg(["port_closure", "storm"])) == items_for(rough_leg(["storm"]))
 }
 
+test "a vehicle that's left behind in a port closure is refunded if another cause doesn't excuse it" {
+  crossing = with_car(dover_calais())
+  leg = sailed(crossing, Sailing { ..sailing_of(crossing, 3h), carried_vehicle: false })
+  expect items_for(Leg { ..leg, causes: ["port_closure"] }) == [
+    "delay 1 passage 0.00 of 50.00, excused",
+    "vehicle 1 vehicle 0.00 of 60.00, excused",
+    "delay 1 vehicle 0.00 of 30.00, excused",
+  ]
+  expect items_for(Leg { ..leg, causes: ["port_closure", "storm"] })
+    == ["delay 1 passage 0.00 of 50.00, excused", "vehicle 1 vehicle 60.00"]
+  expect items_for(Leg { ..leg, causes: ["port_closure", "breakdown"] })
+    == ["delay 1 passage 50.00", "vehicle 1 vehicle 60.00"]
+}
+
 test "a cause that the policy doesn't list is an error" {
   expect items_for(rough_leg(["breakdown", "Storm"])) fails NotInPolicy.cause("Storm")
 }
@@ -291,6 +305,7 @@ test "a return is pointless once the delay takes half of the stay" {
   expect verdict_after(299m, stay: 10h) == :still_useful
   expect verdict_after(5h, stay: 10h) == :stay_lost
   expect verdict_after(10h, stay: 10h) == :stay_lost
+  expect verdict_after(10h + 1s, stay: 10h) == :return_missed
   expect verdict_after(601m, stay: 10h) == :return_missed
 }
 
@@ -361,6 +376,21 @@ test "extra driving is paid by the kilometer, even in a storm" {
   crossing = with_car(dover_calais())
   leg = sailed(crossing, Sailing { ..sailing_of(crossing), to_port: "Dunkirk" })
   expect items_for(Leg { ..leg, causes: ["storm"] }) == ["driving 45 km 13.50"]
+}
+
+test "with both ports moved, a party with a car gets its driving, and one on foot gets its taxi" {
+  (on_foot, by_car) = (dover_calais(), with_car(dover_calais()))
+  moved = Sailing { ..sailing_of(by_car, 50m + 59s), from_port: "Newhaven", to_port: "Dunkirk" }
+  receipts: List<Receipt> = [Receipt { id: "T1", expense: :transport, amount: 90 }]
+  expect assess(sample_policy(), one_way(sailed(by_car, moved))).outward.minutes_late == 90
+  expect items_for(Leg { ..sailed(by_car, moved), receipts }) == [
+    "delay 1 passage 25.00",
+    "delay 1 vehicle 15.00",
+    "driving 170 km 51.00",
+    "transport T1 0.00 of 90.00, not_covered",
+  ]
+  expect items_for(Leg { ..sailed(on_foot, Sailing { ..moved, carried_vehicle: none }), receipts })
+    == ["delay 1 passage 25.00", "transport T1 70.00 of 90.00, over_limit"]
 }
 
 // It was booked from Sark on foot, and on from Calais with the car. One ship replaced both.
@@ -462,6 +492,40 @@ test "a vehicle that's sent on counts as driven to its ship, so no taxi is repai
   party = round_trip(sailed(out, Sailing { ..sailing_of(out), carried_vehicle: false }), back)
   expect return_lines(assess(sample_policy(), party))
     == ["driving 45 km 13.50", "transport T1 0.00 of 60.00, not_covered"]
+}
+
+test "a vehicle that catches up in the middle of a detour isn't driven to its ship" {
+  crossing = with_car(with_cabin(dover_calais()))
+  change = crossing.departs + 30m
+  ahead = Sailing {
+    ..sailing_of(crossing),
+    to_port: "Newhaven",
+    arrives: change,
+    carried_vehicle: false,
+  }
+
+  onward = Sailing {
+    ..sailing_of(crossing),
+    from_port: "Newhaven",
+    departs: change,
+    cabin_grade: "inside",
+  }
+
+  leg = Leg {
+    booked: [crossing],
+    traveled: :sailed([ahead, onward]),
+    receipts: [Receipt { id: "T1", expense: :transport, amount: 60 }],
+  }
+
+  expect items_for(leg) == ["cabin 1 cabin 30.00", "vehicle 1 vehicle 60.00", "transport T1 60.00"]
+}
+
+test "a vehicle that catches up partway through a detour's crossings is driven to its ship" {
+  (first, second) = (Crossing { ..dover_calais(), from_port: "Sark" }, with_car(calais_dover()))
+  ahead = Sailing { ..sailing_of(first), replaces: [1, 2], to_port: "Dunkirk" }
+  onward = Sailing { ..sailing_of(second), replaces: [1, 2], from_port: "Dunkirk" }
+  expect items_for(Leg { booked: [first, second], traveled: :sailed([ahead, onward]) })
+    == ["vehicle 2 vehicle 60.00", "driving 45 km 13.50"]
 }
 
 // The repayments for a party of two that spent these amounts.

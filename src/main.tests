@@ -1,6 +1,9 @@
 // These tests run the real main on a simulated machine.
 import server/scenarios { CommandResult, run_command }
-import ./samples { dated_policy }
+import ./journey { Cabin, Crossing, Leg, Receipt, Sailing, Voucher }
+import ./samples {
+  calais_dover, dated_policy, dover_calais, one_way, round_trip, sailed, sailing_of, with_car,
+}
 
 const policy_json: [u8] = embed "../examples/policy.json"
 const parties_json: [u8] = embed "../examples/parties.json"
@@ -32,6 +35,44 @@ test "each party's award is printed as JSON" with scenarios {
     expect run_command("--json policy -", input: "[{party_json}]")
       == CommandResult { stdout: json.pretty(award) + "\n" }
     expect run_command("--json policy -", input: "[]") == CommandResult { stdout: "[]\n" }
+  })
+}
+
+test "the JSON of a round trip has its cuts, its verdict and its vouchers" with scenarios {
+  crossing = Crossing { ..dover_calais(), vehicle_fare: 80 }
+  outward = Leg {
+    ..sailed(crossing, Sailing { ..sailing_of(crossing, 290m), to_port: "Dunkirk" }),
+    causes: ["storm"],
+    receipts: [Receipt { id: "M1", expense: :meals, amount: 45.5 }],
+  }
+
+  party = Party {
+    ..round_trip(outward, Leg { booked: [calais_dover()], traveled: :unused }),
+    vouchers: [
+      Voucher { id: "V1", amount: 150, accepted: true },
+      Voucher { id: "V2", amount: 20, accepted: false },
+    ],
+  }
+
+  award = `
+    [{"reference": "A1",
+      "outward": {"minutes_late": 330, "items": [
+        {"kind": "delay", "about": {"fare": {"crossing": 1, "part": "passage"}},
+         "worth": 50.00, "amount": 0.00, "cut": "excused"},
+        {"kind": "delay", "about": {"fare": {"crossing": 1, "part": "vehicle"}},
+         "worth": 40.00, "amount": 0.00, "cut": "excused"},
+        {"kind": "driving", "about": {"extra_km": 45}, "worth": 13.50, "amount": 13.50},
+        {"kind": "meals", "about": {"receipt": "M1"},
+         "worth": 45.50, "amount": 40.00, "cut": "over_limit"}]},
+      "return_verdict": "stay_lost",
+      "return": {"items": [
+        {"kind": "pointless_return", "about": {"fare": {"crossing": 1, "part": "passage"}},
+         "worth": 80.00, "amount": 80.00}]},
+      "total": 133.50, "vouchers_accepted": 150.00, "payable": 0.00}]
+    `
+  with_tool(() => {
+    expect run_command("--json policy -", input: json.encode([party]))
+      == CommandResult { stdout: json.pretty(award) + "\n" }
   })
 }
 
@@ -81,6 +122,15 @@ test "a cause or a grade that the policy lacks is named" with scenarios {
     expect run_command("policy -", input: "[{foggy}]")
       == refused("party A1: the policy doesn't list the cause fog")
     expect run_command("policy -", input: "[{slung}]")
+      == refused("party A1: the policy has no value for the cabin grade hammock")
+  })
+}
+
+test "the grade of a canceled cabin has to be in the policy too" with scenarios {
+  crossing = Crossing { ..dover_calais(), cabin: Cabin { grade: "hammock", fare: 30 } }
+  party = one_way(Leg { booked: [crossing], traveled: :canceled })
+  with_tool(() => {
+    expect run_command("policy -", input: json.encode([party]))
       == refused("party A1: the policy has no value for the cabin grade hammock")
   })
 }
