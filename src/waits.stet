@@ -1,16 +1,11 @@
 // When a party waited, and which dates and nights that covers on the line's clock.
 part rules/waits, proofs/waits
 
-import ./delay
+import ./delay { Instant, end_of_time, minute }
 import ./journey { Crossing, Leg, Sailing }
 import ./policy { ByDate, NotInPolicy, Policy }
 
-const minute = 60_000_000
 const hour = 60 * minute
-const end_of_time = 1 << 60
-
-// Microseconds since 1970 began. A long road can end beyond the last Moment.
-pub type Instant = Int where -end_of_time <= it <= end_of_time
 
 // A date's `day_number`. A stay that begins on the calendar's last date runs 30 nights past it.
 pub const first_day = -719_528
@@ -26,11 +21,7 @@ pub fn wait_of(policy: Policy, leg: Leg, earlier: Period?) -> Period? {
   claim if fails NotInPolicy(entry) { delay.needs(leg, entry) and policy.lacks(entry) }
 
   end = match leg.traveled {
-    :sailed(sailings) => {
-      landing = sailings[sailings.size - 1]
-      onward = policy.road(landing.to_port, leg.last_crossing().to_port)
-      landing.arrives.micros() + Int(onward.minutes) * minute
-    }
+    :sailed(_) => try delay.arrival(policy, leg)
     :canceled => (try leg.waited_until).micros()
     :unused => return none
   }

@@ -19,16 +19,10 @@ pub spec fn wait_due(policy: Policy, leg: Leg, earlier: Period?) -> Period? {
 }
 
 spec fn stopped_waiting(policy: Policy, leg: Leg) -> Int? {
-  if leg.traveled is :sailed(sailings) {
-    landing = sailings[sailings.size - 1]
-    road = try policy.listed_road(landing.to_port, leg.booked[leg.booked.size - 1].to_port)
-    return landing.arrives.micros() + road.minutes * 60_000_000
-  }
-
-  if leg.traveled is :canceled and leg.waited_until is some(moment) {
-    moment.micros()
+  if leg.traveled is :canceled {
+    leg.waited_until?.micros()
   } else {
-    none
+    delay.arrival_due(policy, leg)
   }
 }
 
