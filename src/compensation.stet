@@ -4,6 +4,7 @@ part rules/compensation
 import json { Json }
 import ./dated { Used }
 import ./delay
+import ./facts { Case, Facts, outward_case, return_case }
 import ./item {
   Item, Kind, follow_excuses, has_kind, on_driving, on_receipts, paid_in_all, refunds_no_fare,
   stay_apart, times_listed,
@@ -244,42 +245,18 @@ pub fn assess(policy: Policy, party: Party) -> Award {
 
   prove every id: Name { party.times_claimed(id) <= 1 } by { journey.claimed_once(party, id) }
   undated.check(policy, party)
-  excused = policy.excused_kinds(party.outward.causes)
-  wait = waits.wait_of(policy, party.outward, none)
+  out = Facts.of_outward(policy, party)
   var used = Used()
-  proof dated.starts_ready(used, policy, party, wait, excused)
-  outward = assess_leg(
-    policy,
-    party.outward,
-    party.travelers,
-    excused,
-    is_pointless: false,
-    is_stranded: false,
-    wait,
-    edit used,
-    earlier: proof_only(none),
-  )
+  proof dated.starts_ready(used, policy, party, out.wait, out.excused)
+  outward = assess_leg(out, edit used)
 
   var return_verdict: Verdict? = none, return_leg: LegAward? = none
   if party.return_leg is some(back) {
-    verdict = pointless.judge(policy, party.outward, back, outward.minutes_late)
-    excused_back = excused_on_return(excused, policy.excused_kinds(back.causes))
-    is_stranded = roads.strands_vehicle(party.outward)
+    home = Facts.of_return(out, back)
     proof roads.stays_undriven(policy, party.outward, back)
-    wait_back = waits.wait_of(policy, back, wait)
-    proof dated.carries_over(used, policy, party, back, wait_back, excused_back)
-    return_leg = assess_leg(
-      policy,
-      back,
-      party.travelers,
-      excused_back,
-      verdict.is_pointless(),
-      is_stranded,
-      wait_back,
-      edit used,
-      earlier: proof_only(some(party.outward)),
-    )
-    return_verdict = verdict
+    proof dated.carries_over(used, policy, party, back, home.wait, home.excused)
+    return_leg = assess_leg(home, edit used)
+    return_verdict = home.verdict
   }
 
   total = money.add(total_of(outward), if return_leg is some(leg) { total_of(leg) } else { 0 })
@@ -296,88 +273,97 @@ pub fn assess(policy: Policy, party: Party) -> Award {
   }
 }
 
-// It's the outward leg that makes a return pointless, so only its causes can excuse that.
-fn excused_on_return(by_outward: [Kind], by_return: [Kind]) -> List<Kind> {
-  Kind.all.filter(kind => if kind is :pointless_return {
-    by_outward.has(kind)
-  } else {
-    by_return.has(kind)
-  })
-}
+fn assess_leg(facts: Facts, edit used: Used) -> LegAward {
+  spec case = facts.case
+  proved require dated.is_ready(
+    used,
+    case.policy,
+    case.leg,
+    case.earlier,
+    case.wait(),
+    case.travelers,
+    facts.excused,
+  )
 
-fn assess_leg(
-  policy: Policy,
-  leg: Leg,
-  travelers: Travelers,
-  excused: [Kind],
-  is_pointless: Bool,
-  is_stranded: Bool,
-  wait: Period?,
-  edit used: Used,
-  earlier: ProofOnly<Leg?>,
-) -> LegAward {
-  proved require dated.is_ready(used, policy, leg, earlier, wait, travelers, excused)
-
-  claim if succeeds { dated.is_up_to_date(used, policy, leg, earlier, travelers) }
-  claim if succeeds { refunds.is_within_fares(result.items, leg) }
   claim if succeeds {
-    refunds.has_refunds_due(result.items, policy, leg, travelers, result.minutes_late, is_pointless)
+    dated.is_up_to_date(used, case.policy, case.leg, case.earlier, case.travelers)
   }
 
-  claim if succeeds { has_driving_due(result.items, policy, leg, is_stranded) }
+  claim if succeeds { refunds.is_within_fares(result.items, case.leg) }
   claim if succeeds {
-    is_on_foot = roads.needs_transport(leg, is_stranded)
-    receipts.are_repaid(
-      on_receipts(result.items),
-      policy,
-      leg,
-      earlier,
+    refunds.has_refunds_due(
+      result.items,
+      case.policy,
+      case.leg,
+      case.travelers,
       result.minutes_late,
-      is_on_foot,
-      travelers,
+      case.is_pointless(),
     )
   }
 
   claim if succeeds {
-    receipts.keep_to_allowances(on_receipts(result.items), policy, travelers)
+    has_driving_due(result.items, case.policy, case.leg, case.is_stranded())
   }
 
   claim if succeeds {
-    every id: Name { times_listed(result.items, id) == leg.times_claimed(id) }
+    is_on_foot = roads.needs_transport(case.leg, case.is_stranded())
+    receipts.are_repaid(
+      on_receipts(result.items),
+      case.policy,
+      case.leg,
+      case.earlier,
+      result.minutes_late,
+      is_on_foot,
+      case.travelers,
+    )
+  }
+
+  claim if succeeds {
+    receipts.keep_to_allowances(on_receipts(result.items), case.policy, case.travelers)
+  }
+
+  claim if succeeds {
+    every id: Name { times_listed(result.items, id) == case.leg.times_claimed(id) }
   }
 
   claim if succeeds {
     every entry: NotInPolicy {
-      not (measures_with(policy, leg, is_stranded, entry) and policy.lacks(entry))
+      not (measures_with(case.policy, case.leg, case.is_stranded(), entry)
+        and case.policy.lacks(entry))
     }
   }
 
   claim if fails NotInPolicy(entry) {
-    measures_with(policy, leg, is_stranded, entry) and policy.lacks(entry)
+    measures_with(case.policy, case.leg, case.is_stranded(), entry) and case.policy.lacks(entry)
   }
 
-  claim if succeeds { result.cents() <= costs(policy, leg, is_stranded) }
+  claim if succeeds {
+    result.cents() <= costs(case.policy, case.leg, case.is_stranded())
+  }
+
   claim if fails TooLarge(_) {
-    not (fits(costs(policy, leg, is_stranded)) and fits(roads.km_in_all(policy, leg, is_stranded)))
+    not (fits(costs(case.policy, case.leg, case.is_stranded()))
+      and fits(roads.km_in_all(case.policy, case.leg, case.is_stranded())))
   }
 
-  claim if succeeds { follow_excuses(result.items, excused) }
-  claim if succeeds { delay.is_delay(result.minutes_late, policy, leg) }
+  claim if succeeds { follow_excuses(result.items, facts.excused) }
+  claim if succeeds { delay.is_delay(result.minutes_late, case.policy, case.leg) }
   claim if succeeds and has_kind(result.items, :pointless_return) {
-    is_pointless and leg.traveled is not :sailed(_)
+    case.is_pointless() and case.leg.traveled is not :sailed(_)
   }
 
   claim if succeeds and has_kind(result.items, :delay) {
-    refunds.earns_a_percentage(policy, leg, result.minutes_late)
+    refunds.earns_a_percentage(case.policy, case.leg, result.minutes_late)
   }
 
-  claim if succeeds and refunds.is_owed_in_full(leg, is_pointless, excused) {
-    refunds.is_whole_fare(result.items, leg)
+  claim if succeeds and refunds.is_owed_in_full(case.leg, case.is_pointless(), facts.excused) {
+    refunds.is_whole_fare(result.items, case.leg)
   }
 
-  minutes_late = delay.minutes_late(policy, leg)
-  fares = refunds.refund_leg(policy, leg, travelers, minutes_late, is_pointless, excused)
-  driving = pay_driving(policy, leg, is_stranded, excused)
+  Case { policy, leg, earlier, travelers } = facts.case
+  Facts { excused, minutes_late, wait, is_stranded, .. } = facts
+  fares = refunds.refund_leg(policy, leg, travelers, minutes_late, facts.is_pointless(), excused)
+  driving = pay_driving(facts)
   is_on_foot = roads.is_left_on_foot(leg, is_stranded)
   expenses = receipts.repay_leg(
     policy,
@@ -388,29 +374,36 @@ fn assess_leg(
     travelers,
     excused,
     edit used,
-    earlier,
+    proof_only(earlier),
   )
   proof stay_apart(fares, driving, expenses)
-  items = fares + driving + expenses
-  LegAward { minutes_late, items }
+  LegAward { minutes_late, items: fares + driving + expenses }
 }
 
-fn pay_driving(policy: Policy, leg: Leg, is_stranded: Bool, excused: [Kind]) -> List<Item> {
-  claim if succeeds { refunds_no_fare(result) and follow_excuses(result, excused) }
+fn pay_driving(facts: Facts) -> List<Item> {
+  spec case = facts.case
   claim if succeeds {
-    has_driving_due(result, policy, leg, is_stranded)
+    refunds_no_fare(result) and follow_excuses(result, facts.excused)
+  }
+
+  claim if succeeds {
+    has_driving_due(result, case.policy, case.leg, case.is_stranded())
       and every item in result { item.about is :extra_km(_) }
   }
 
-  claim if succeeds { paid_in_all(result) <= driving_due(policy, leg, is_stranded) }
-  claim if fails TooLarge(_) {
-    not (fits(driving_due(policy, leg, is_stranded))
-      and fits(roads.km_in_all(policy, leg, is_stranded)))
+  claim if succeeds {
+    paid_in_all(result) <= driving_due(case.policy, case.leg, case.is_stranded())
   }
 
-  km = roads.extra_km(policy, leg, is_stranded)
+  claim if fails TooLarge(_) {
+    not (fits(driving_due(case.policy, case.leg, case.is_stranded()))
+      and fits(roads.km_in_all(case.policy, case.leg, case.is_stranded())))
+  }
+
+  Case { policy, leg, .. } = facts.case
+  km = roads.extra_km(policy, leg, facts.is_stranded)
   worth = money.at_rate(policy.driving_per_km, km)
-  if worth == 0 { [] } else { [Item(:driving, :extra_km(km), worth, excused)] }
+  if worth == 0 { [] } else { [Item(:driving, :extra_km(km), worth, facts.excused)] }
 }
 
 spec fn LegAward.cents(self) -> Int { @items.sum(item => item.amount.units) }

@@ -25,7 +25,10 @@ pub fn arrival(policy: Policy, leg: Leg) -> Instant? {
 
 // Returns the delay against the booked arrival, or none if the party never arrived.
 pub fn minutes_late(policy: Policy, leg: Leg) -> Size? {
-  claim if succeeds { is_delay(result, policy, leg) }
+  claim if succeeds {
+    result == minutes_due(policy, leg) and is_delay(result, policy, leg)
+  }
+
   claim if succeeds {
     every entry: NotInPolicy { not (needs(leg, entry) and policy.lacks(entry)) }
   }
@@ -63,7 +66,13 @@ spec fn micros_late(policy: Policy, leg: Leg) -> Int? {
   (try arrival_due(policy, leg)) - leg.booked[leg.booked.size - 1].arrives.micros()
 }
 
-// Says what `minutes_late` returns, without dividing.
+// What `minutes_late` returns.
+pub spec fn minutes_due(policy: Policy, leg: Leg) -> Size? {
+  opaque
+  max(try micros_late(policy, leg), 0) / 60_000_000
+}
+
+// Says the same without dividing.
 pub spec fn is_delay(measured: Size?, policy: Policy, leg: Leg) -> Bool {
   if leg.traveled is not :sailed(_) { return measured is none }
   (some(minutes), some(late)) = (measured, micros_late(policy, leg)) else return false
