@@ -99,11 +99,11 @@ pub fn assess(policy: Policy, party: Party) -> Award {
 
   // Extra driving is worth what the policy says.
   claim if succeeds {
-    has_driving_due(result.outward.items, policy, party.outward, false)
+    has_driving_due(result.outward.items, outward_case(policy, party))
   }
 
   claim if succeeds and result.return_leg is some(award) and party.return_leg is some(back) {
-    has_driving_due(award.items, policy, back, roads.ends_stranded(party.outward))
+    has_driving_due(award.items, return_case(policy, party, back))
   }
 
   // Nobody is paid for driving abroad in a vehicle that never left home.
@@ -232,6 +232,12 @@ pub fn assess(policy: Policy, party: Party) -> Award {
     result.return_leg is some(award) and delay.is_delay(award.minutes_late, policy, back)
   }
 
+  // The proofs that compare two awards start from this summary.
+  claim if succeeds { are_due(result.outward.items, outward_case(policy, party)) }
+  claim if succeeds and result.return_leg is some(award) and party.return_leg is some(back) {
+    are_due(award.items, return_case(policy, party, back))
+  }
+
   // The party is paid its items, less the vouchers that it accepted.
   claim if succeeds {
     awarded = result.outward.cents()
@@ -301,9 +307,7 @@ fn assess_leg(facts: Facts, edit used: Used) -> LegAward {
     )
   }
 
-  claim if succeeds {
-    has_driving_due(result.items, case.policy, case.leg, case.is_stranded())
-  }
+  claim if succeeds { has_driving_due(result.items, case) }
 
   claim if succeeds {
     is_on_foot = roads.needs_transport(case.leg, case.is_stranded())
@@ -327,27 +331,17 @@ fn assess_leg(facts: Facts, edit used: Used) -> LegAward {
   }
 
   claim if succeeds {
-    every entry: NotInPolicy {
-      not (measures_with(case.policy, case.leg, case.is_stranded(), entry)
-        and case.policy.lacks(entry))
-    }
+    every entry: NotInPolicy { not (items_need(case, entry) and case.policy.lacks(entry)) }
   }
 
-  claim if fails NotInPolicy(entry) {
-    measures_with(case.policy, case.leg, case.is_stranded(), entry) and case.policy.lacks(entry)
-  }
+  claim if fails NotInPolicy(entry) { items_need(case, entry) and case.policy.lacks(entry) }
 
-  claim if succeeds {
-    result.cents() <= costs(case.policy, case.leg, case.is_stranded())
-  }
+  claim if succeeds { result.cents() <= costs(case) }
 
-  claim if fails TooLarge(_) {
-    not (fits(costs(case.policy, case.leg, case.is_stranded()))
-      and fits(roads.km_in_all(case.policy, case.leg, case.is_stranded())))
-  }
+  claim if fails TooLarge(_) { not (fits(costs(case)) and fits(km_in_all(case))) }
 
-  claim if succeeds { follow_excuses(result.items, facts.excused) }
-  claim if succeeds { delay.is_delay(result.minutes_late, case.policy, case.leg) }
+  claim if succeeds { follow_excuses(result.items, case.excused()) }
+  claim if succeeds { result.minutes_late == facts.minutes_late }
   claim if succeeds and has_kind(result.items, :pointless_return) {
     case.is_pointless() and case.leg.traveled is not :sailed(_)
   }
@@ -387,18 +381,12 @@ fn pay_driving(facts: Facts) -> List<Item> {
   }
 
   claim if succeeds {
-    has_driving_due(result, case.policy, case.leg, case.is_stranded())
-      and every item in result { item.about is :extra_km(_) }
+    has_driving_due(result, case) and every item in result { item.about is :extra_km(_) }
   }
 
-  claim if succeeds {
-    paid_in_all(result) <= driving_due(case.policy, case.leg, case.is_stranded())
-  }
+  claim if succeeds { paid_in_all(result) <= driving_due(case) }
 
-  claim if fails TooLarge(_) {
-    not (fits(driving_due(case.policy, case.leg, case.is_stranded()))
-      and fits(roads.km_in_all(case.policy, case.leg, case.is_stranded())))
-  }
+  claim if fails TooLarge(_) { not (fits(driving_due(case)) and fits(km_in_all(case))) }
 
   Case { policy, leg, .. } = facts.case
   km = roads.extra_km(policy, leg, facts.is_stranded)

@@ -1,5 +1,5 @@
 // What's known of one leg before any of its items is worked out.
-part rules/facts
+part rules/facts, proofs/facts
 
 import ./delay
 import ./item { Kind }

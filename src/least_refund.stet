@@ -1,12 +1,12 @@
 // Proves that a least refund never lowers an award, and changes only the delay refunds of passage
 // fares, by comparing a party's awards under two policies. Nothing here runs.
-import ./compensation { assess, has_driving_due }
-import ./excuses { excused }
+import ./compensation { are_due, assess }
+import ./facts { Case, outward_case, return_case }
 import ./item {
   Item, Kind, follow_excuses, on_driving, on_fare, on_receipts, paid_for, paid_in_all, refunded,
   worth_of,
 }
-import ./journey { Expense, Leg, Part, Party, Travelers }
+import ./journey { Expense, Part, Party }
 import ./policy { Policy }
 import ./receipts { on_expense }
 import ./refunds
@@ -32,37 +32,20 @@ pub proof fn a_least_refund_only_adds(policy: Policy, raised: Policy, party: Par
   }
 
   if assess(policy, party) returns award and assess(raised, party) returns more {
-    prove award.outward.minutes_late == more.outward.minutes_late
     leg_only_adds(
       award.outward.items,
+      outward_case(policy, party),
       more.outward.items,
-      policy,
-      raised,
-      party.outward,
-      none,
-      award.outward.minutes_late,
-      false,
-      false,
-      party.travelers,
-      excused(policy, party.outward.causes, party.outward.causes),
+      outward_case(raised, party),
     )
-    prove award.return_verdict == more.return_verdict
     if party.return_leg is some(back)
         and award.return_leg is some(before)
         and more.return_leg is some(after) {
-      prove before.minutes_late == after.minutes_late
       leg_only_adds(
         before.items,
+        return_case(policy, party, back),
         after.items,
-        policy,
-        raised,
-        back,
-        party.outward,
-        before.minutes_late,
-        award.return_verdict is not some(:still_useful),
-        roads.ends_stranded(party.outward),
-        party.travelers,
-        excused(policy, party.outward.causes, back.causes),
+        return_case(raised, party, back),
       )
     }
   }
@@ -89,63 +72,28 @@ spec fn keeps_refund(before: [Item], after: [Item], part: Part, kind: Kind) -> B
     and worth_of(after, kind) == worth_of(before, kind)
 }
 
-proof fn leg_only_adds(
-  before: [Item],
-  after: [Item],
-  policy: Policy,
-  raised: Policy,
-  leg: Leg,
-  earlier: Leg?,
-  minutes_late: Size?,
-  is_pointless: Bool,
-  is_stranded: Bool,
-  travelers: Travelers,
-  waived: [Kind],
-) {
-  spec is_on_foot = roads.needs_transport(leg, is_stranded)
-
-  require raised.raises_least_of(policy)
-  require follow_excuses(before, waived), follow_excuses(after, waived)
-  require refunds.has_refunds_due(before, policy, leg, travelers, minutes_late, is_pointless)
-  require refunds.has_refunds_due(after, raised, leg, travelers, minutes_late, is_pointless)
-  require has_driving_due(before, policy, leg, is_stranded)
-  require has_driving_due(after, raised, leg, is_stranded)
-  require receipts.are_repaid(
-    on_receipts(before),
-    policy,
-    leg,
-    earlier,
-    minutes_late,
-    is_on_foot,
-    travelers,
-  )
-  require receipts.are_repaid(
-    on_receipts(after),
-    raised,
-    leg,
-    earlier,
-    minutes_late,
-    is_on_foot,
-    travelers,
-  )
+proof fn leg_only_adds(before: [Item], case: Case, after: [Item], raised: Case) {
+  require raised.raises_least_of(case), are_due(before, case), are_due(after, raised)
 
   claim only_adds(before, after), paid_in_all(after) >= paid_in_all(before)
 
+  facts.least_changes_no_fact(case, raised)
+  prove follow_excuses(after, case.excused())
   prove every crossing: Int, part: Part, kind: Kind {
     keeps_refund(on_fare(before, crossing, part), on_fare(after, crossing, part), part, kind)
   } by {
     refunds.least_raises_only_the_delay(
       on_fare(before, crossing, part),
       on_fare(after, crossing, part),
-      policy,
-      raised,
-      leg,
-      travelers,
-      minutes_late,
-      is_pointless,
+      case.policy,
+      raised.policy,
+      case.leg,
+      case.travelers,
+      case.minutes_late(),
+      case.is_pointless(),
       crossing,
       part,
-      waived,
+      case.excused(),
       kind,
     )
   }
@@ -156,50 +104,58 @@ proof fn leg_only_adds(
     receipts.least_changes_no_receipt(
       on_receipts(before),
       on_receipts(after),
-      policy,
-      raised,
-      leg,
-      earlier,
-      minutes_late,
-      is_on_foot,
-      travelers,
-      waived,
+      case.policy,
+      raised.policy,
+      case.leg,
+      case.earlier,
+      case.minutes_late(),
+      case.is_on_foot(),
+      case.travelers,
+      case.excused(),
       expense,
     )
   }
 
-  roads.least_changes_no_road(policy, raised, leg, is_stranded)
-  prove follow_excuses(on_driving(before), waived) and follow_excuses(on_driving(after), waived)
+  roads.least_changes_no_road(case.policy, raised.policy, case.leg, case.is_stranded())
+  prove follow_excuses(on_driving(before), case.excused())
+    and follow_excuses(on_driving(after), case.excused())
   prove identical(on_driving(before), on_driving(after))
 
   // The total is made of those three groups of items.
-  fares_pay_no_less(before, after, leg.booked.size)
-  refunds.only_booked_fares(before, policy, leg, travelers, minutes_late, is_pointless)
+  fares_pay_no_less(before, after, case.leg.booked.size)
+  refunds.only_booked_fares(
+    before,
+    case.policy,
+    case.leg,
+    case.travelers,
+    case.minutes_late(),
+    case.is_pointless(),
+  )
   receipts.expenses_add_up(
     on_receipts(before),
-    policy,
-    leg,
-    earlier,
-    minutes_late,
-    is_on_foot,
-    travelers,
+    case.policy,
+    case.leg,
+    case.earlier,
+    case.minutes_late(),
+    case.is_on_foot(),
+    case.travelers,
   )
   receipts.expenses_add_up(
     on_receipts(after),
-    raised,
-    leg,
-    earlier,
-    minutes_late,
-    is_on_foot,
-    travelers,
+    raised.policy,
+    case.leg,
+    case.earlier,
+    case.minutes_late(),
+    case.is_on_foot(),
+    case.travelers,
   )
   prove paid_in_all(on_receipts(before)) == paid_in_all(on_receipts(after))
   prove paid_in_all(before)
-    == refunded_up_to(before, leg.booked.size)
+    == refunded_up_to(before, case.leg.booked.size)
       + paid_in_all(on_driving(before))
       + paid_in_all(on_receipts(before))
   prove paid_in_all(after)
-    >= refunded_up_to(after, leg.booked.size)
+    >= refunded_up_to(after, case.leg.booked.size)
       + paid_in_all(on_driving(after))
       + paid_in_all(on_receipts(after))
 }

@@ -4,57 +4,56 @@ part of compensation
 // The party's award takes this entry, and the policy lacks it.
 spec fn is_missing(policy: Policy, party: Party, entry: NotInPolicy) -> Bool {
   policy.lacks(entry)
-    and (needs(policy, party.outward, false, entry)
-      or (party.return_leg is some(back)
-        and needs(policy, back, roads.ends_stranded(party.outward), entry)))
+    and (needs(outward_case(policy, party), entry)
+      or (party.return_leg is some(back) and needs(return_case(policy, party, back), entry)))
 }
 
-spec fn needs(policy: Policy, leg: Leg, is_stranded: Bool, entry: NotInPolicy) -> Bool {
-  (entry is :cause(cause) and leg.causes.has(cause))
-    or measures_with(policy, leg, is_stranded, entry)
+spec fn needs(case: Case, entry: NotInPolicy) -> Bool {
+  facts.needs(case.leg, entry) or items_need(case, entry)
 }
 
-spec fn measures_with(policy: Policy, leg: Leg, is_stranded: Bool, entry: NotInPolicy) -> Bool {
-  delay.needs(leg, entry)
-    or refunds.needs(leg, entry)
-    or roads.needs(policy, leg, is_stranded, entry)
+spec fn items_need(case: Case, entry: NotInPolicy) -> Bool {
+  refunds.needs(case.leg, entry) or roads.needs(case.policy, case.leg, case.is_stranded(), entry)
 }
 
 // The journey's costs fit in 64 bits when they're added up, and so do its vouchers and each leg's
 // kilometers. It doesn't matter how generous the policy's limits are.
 spec fn figures_fit(policy: Policy, party: Party) -> Bool {
-  is_stranded = roads.ends_stranded(party.outward)
+  out = outward_case(policy, party)
   (back_costs, back_km) = if party.return_leg is some(back) {
-    (costs(policy, back, is_stranded), roads.km_in_all(policy, back, is_stranded))
+    home = return_case(policy, party, back)
+    (costs(home), km_in_all(home))
   } else {
     (0, 0)
   }
 
-  fits(costs(policy, party.outward, false) + back_costs)
+  fits(costs(out) + back_costs)
     and fits(party.vouchers.sum(voucher => voucher.amount.units))
-    and fits(roads.km_in_all(policy, party.outward, false))
+    and fits(km_in_all(out))
     and fits(back_km)
 }
 
 // The leg's fares, receipts and extra driving, in cents.
-spec fn costs(policy: Policy, leg: Leg, is_stranded: Bool) -> Int {
+spec fn costs(case: Case) -> Int {
   opaque
 
-  claim result >= driving_due(policy, leg, is_stranded) >= 0
+  claim result >= driving_due(case) >= 0
 
-  refunds.whole_fare(leg.booked)
-    + receipts.spent(leg.receipts)
-    + driving_due(policy, leg, is_stranded)
+  refunds.whole_fare(case.leg.booked) + receipts.spent(case.leg.receipts) + driving_due(case)
 }
 
-spec fn driving_due(policy: Policy, leg: Leg, is_stranded: Bool) -> Int {
-  money.nearest(policy.driving_per_km.units, roads.km_due(policy, leg, is_stranded), 100)
+spec fn km_in_all(case: Case) -> Int { roads.km_in_all(case.policy, case.leg, case.is_stranded()) }
+
+spec fn km_due(case: Case) -> Int { roads.km_due(case.policy, case.leg, case.is_stranded()) }
+
+spec fn driving_due(case: Case) -> Int {
+  money.nearest(case.policy.driving_per_km.units, km_due(case), 100)
 }
 
 // Extra driving has one item, at the policy's rate, unless it's worth nothing.
-pub spec fn has_driving_due(items: [Item], policy: Policy, leg: Leg, is_stranded: Bool) -> Bool {
-  km = roads.km_due(policy, leg, is_stranded)
-  cents = driving_due(policy, leg, is_stranded)
+pub spec fn has_driving_due(items: [Item], case: Case) -> Bool {
+  km = km_due(case)
+  cents = driving_due(case)
   listed = on_driving(items)
   listed.size == (if cents == 0 { 0 } else { 1 }) and every item in listed {
     item.kind is :driving
@@ -62,4 +61,27 @@ pub spec fn has_driving_due(items: [Item], policy: Policy, leg: Leg, is_stranded
       and stated == km
       and item.worth.units == cents
   }
+}
+
+// The items have all that's due for the leg's fares, driving and receipts, less what's excused.
+pub spec fn are_due(items: [Item], case: Case) -> Bool {
+  follow_excuses(items, case.excused())
+    and refunds.has_refunds_due(
+      items,
+      case.policy,
+      case.leg,
+      case.travelers,
+      case.minutes_late(),
+      case.is_pointless(),
+    )
+    and has_driving_due(items, case)
+    and receipts.are_repaid(
+      on_receipts(items),
+      case.policy,
+      case.leg,
+      case.earlier,
+      case.minutes_late(),
+      case.is_on_foot(),
+      case.travelers,
+    )
 }

@@ -15,6 +15,8 @@ pub spec fn Case.excuses(self, kind: Kind) -> Bool {
   @policy.excuses(blamed.causes, kind)
 }
 
+pub spec fn Case.excused(self) -> [Kind] { Kind.all.filter(kind => @excuses(kind)) }
+
 pub spec fn Case.minutes_late(self) -> Size? { delay.minutes_due(@policy, @leg) }
 
 pub spec fn Case.wait(self) -> Period? { waits.wait_after(@policy, @leg, @earlier) }
@@ -30,6 +32,20 @@ pub spec fn Case.is_pointless(self) -> Bool {
 
 pub spec fn Case.is_stranded(self) -> Bool {
   @earlier is some(outward) and roads.ends_stranded(outward)
+}
+
+pub spec fn Case.is_on_foot(self) -> Bool { roads.needs_transport(@leg, @is_stranded()) }
+
+// This is the other case, with no causes on either leg.
+pub spec fn Case.is_blameless(self, other: Case) -> Bool {
+  identical(self, Case { ..other, leg: @leg, earlier: @earlier })
+    and @leg.is_blameless(other.leg)
+    and journey.are_blameless(@earlier, other.earlier)
+}
+
+// The two cases differ only in their policies' least refund, and this one's is no smaller.
+pub spec fn Case.raises_least_of(self, other: Case) -> Bool {
+  identical(self, Case { ..other, policy: @policy }) and @policy.raises_least_of(other.policy)
 }
 
 // The entries of the policy that a leg's facts take.

@@ -1,0 +1,21 @@
+// Lemmas that two cases have the same facts.
+part of facts
+
+pub proof fn causes_change_no_fact(case: Case, plain: Case) {
+  require plain.is_blameless(case)
+
+  claim plain.minutes_late() == case.minutes_late(), plain.is_pointless() == case.is_pointless()
+  claim plain.is_stranded() == case.is_stranded(), plain.is_on_foot() == case.is_on_foot()
+
+  roads.causes_change_no_road(case.policy, case.leg, plain.leg, case.is_stranded())
+  if (case.earlier, plain.earlier) is (some(outward), some(other)) {
+    roads.causes_change_no_road(case.policy, outward, other, false)
+  }
+}
+
+pub proof fn least_changes_no_fact(case: Case, raised: Case) {
+  require raised.raises_least_of(case)
+
+  claim raised.minutes_late() == case.minutes_late(), raised.is_pointless() == case.is_pointless()
+  claim every kind: Kind { raised.excuses(kind) == case.excuses(kind) }
+}
