@@ -1,5 +1,6 @@
 // Proves that the line pays nothing for what it provided as it was booked. Nothing here runs.
 import ./compensation { LegAward, assess }
+import ./facts { outward_case, return_case }
 import ./journey { Party }
 import ./policy { NotInPolicy, Policy }
 import ./refunds
@@ -17,15 +18,9 @@ pub proof fn no_sailed_crossing_is_canceled(policy: Policy, party: Party) {
   }
 
   if assess(policy, party) returns award {
-    out = award.outward
-    refunds.due_cancels_nothing_sailed(
-      out.items, policy, party.outward, party.travelers, out.minutes_late, false,
-    )
+    refunds.due_cancels_nothing_sailed(award.outward.items, outward_case(policy, party))
     if award.return_leg is some(leg) and party.return_leg is some(back) {
-      is_pointless = award.return_verdict is not some(:still_useful)
-      refunds.due_cancels_nothing_sailed(
-        leg.items, policy, back, party.travelers, leg.minutes_late, is_pointless,
-      )
+      refunds.due_cancels_nothing_sailed(leg.items, return_case(policy, party, back))
     }
   }
 }
@@ -47,10 +42,9 @@ pub proof fn nothing_is_owed(policy: Policy, party: Party) {
   }
 
   if assess(policy, party) returns award {
-    refunds.none_due_as_booked(award.outward.items, policy, party.outward, party.travelers, false)
+    refunds.none_due_as_booked(award.outward.items, outward_case(policy, party))
     if award.return_leg is some(leg) and party.return_leg is some(back) {
-      is_pointless = award.return_verdict is not some(:still_useful)
-      refunds.none_due_as_booked(leg.items, policy, back, party.travelers, is_pointless)
+      refunds.none_due_as_booked(leg.items, return_case(policy, party, back))
     }
   }
 }

@@ -75,26 +75,20 @@ pub fn assess(policy: Policy, party: Party) -> Award {
 
   // Each refund of a fare is worth what the policy says, whatever the causes.
   claim if succeeds {
-    refunds.has_refunds_due(
-      result.outward.items, policy, party.outward, party.travelers, result.outward.minutes_late,
-      false,
-    )
+    refunds.has_refunds_due(result.outward.items, outward_case(policy, party))
   }
 
   claim if succeeds and result.return_leg is some(award) and party.return_leg is some(back) {
-    is_pointless = result.return_verdict is not some(:still_useful)
-    refunds.has_refunds_due(
-      award.items, policy, back, party.travelers, award.minutes_late, is_pointless,
-    )
+    refunds.has_refunds_due(award.items, return_case(policy, party, back))
   }
 
   // A delay that earns no percentage gets no item, whatever the least refund is.
   claim if succeeds and has_kind(result.outward.items, :delay) {
-    refunds.earns_a_percentage(policy, party.outward, result.outward.minutes_late)
+    refunds.earns_a_percentage(outward_case(policy, party))
   }
 
   claim if succeeds and result.return_leg is some(award) and has_kind(award.items, :delay) {
-    party.return_leg is some(back) and refunds.earns_a_percentage(policy, back, award.minutes_late)
+    party.return_leg is some(back) and refunds.earns_a_percentage(return_case(policy, party, back))
   }
 
   // Extra driving is worth what the policy says.
@@ -296,16 +290,7 @@ fn assess_leg(facts: Facts, edit used: Used) -> LegAward {
   }
 
   claim if succeeds { refunds.is_within_fares(result.items, case.leg) }
-  claim if succeeds {
-    refunds.has_refunds_due(
-      result.items,
-      case.policy,
-      case.leg,
-      case.travelers,
-      result.minutes_late,
-      case.is_pointless(),
-    )
-  }
+  claim if succeeds { refunds.has_refunds_due(result.items, case) }
 
   claim if succeeds { has_driving_due(result.items, case) }
 
@@ -346,17 +331,15 @@ fn assess_leg(facts: Facts, edit used: Used) -> LegAward {
     case.is_pointless() and case.leg.traveled is not :sailed(_)
   }
 
-  claim if succeeds and has_kind(result.items, :delay) {
-    refunds.earns_a_percentage(case.policy, case.leg, result.minutes_late)
-  }
+  claim if succeeds and has_kind(result.items, :delay) { refunds.earns_a_percentage(case) }
 
-  claim if succeeds and refunds.is_owed_in_full(case.leg, case.is_pointless(), facts.excused) {
+  claim if succeeds and refunds.is_owed_in_full(case) {
     refunds.is_whole_fare(result.items, case.leg)
   }
 
   Case { policy, leg, earlier, travelers } = facts.case
   Facts { excused, minutes_late, wait, is_stranded, .. } = facts
-  fares = refunds.refund_leg(policy, leg, travelers, minutes_late, facts.is_pointless(), excused)
+  fares = refunds.refund_leg(facts)
   driving = pay_driving(facts)
   is_on_foot = roads.is_left_on_foot(leg, is_stranded)
   expenses = receipts.repay_leg(

@@ -80,16 +80,11 @@ proof fn leg_keeps_the_rest(items: [Item], case: Case, full: [Item], plain: Case
   } by {
     refunds.excuses_leave_more(
       on_fare(items, crossing, part),
+      case,
       on_fare(full, crossing, part),
-      case.policy,
-      case.leg,
-      plain.leg,
-      case.travelers,
-      case.minutes_late(),
-      case.is_pointless(),
+      plain,
       crossing,
       part,
-      case.excused(),
       kind,
     )
   }

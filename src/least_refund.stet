@@ -84,16 +84,11 @@ proof fn leg_only_adds(before: [Item], case: Case, after: [Item], raised: Case) 
   } by {
     refunds.least_raises_only_the_delay(
       on_fare(before, crossing, part),
+      case,
       on_fare(after, crossing, part),
-      case.policy,
-      raised.policy,
-      case.leg,
-      case.travelers,
-      case.minutes_late(),
-      case.is_pointless(),
+      raised,
       crossing,
       part,
-      case.excused(),
       kind,
     )
   }
@@ -123,14 +118,7 @@ proof fn leg_only_adds(before: [Item], case: Case, after: [Item], raised: Case) 
 
   // The total is made of those three groups of items.
   fares_pay_no_less(before, after, case.leg.booked.size)
-  refunds.only_booked_fares(
-    before,
-    case.policy,
-    case.leg,
-    case.travelers,
-    case.minutes_late(),
-    case.is_pointless(),
-  )
+  refunds.only_booked_fares(before, case)
   receipts.expenses_add_up(
     on_receipts(before),
     case.policy,

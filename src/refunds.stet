@@ -2,6 +2,7 @@
 part rules/refunds, proofs/refunds
 
 import ./delay
+import ./facts { Case, Facts }
 import ./item {
   FarePart, Item, Kind, follow_excuses, has_kind, on_fare, paid_before, paid_for, paid_in_all,
   refunded, worth_of,
@@ -146,19 +147,13 @@ fn least_for_delay(policy: Policy, travelers: Travelers, fare: Amount) -> Amount
 
 // The grounds for refunding one part of a crossing's fare, in the order that they take their
 // shares.
-fn grounds_for(
-  policy: Policy,
-  leg: Leg,
-  travelers: Travelers,
-  about: FarePart,
-  delay_share: Share,
-  is_pointless: Bool,
-) -> List<Ground> {
-  proved require about.crossing <= leg.booked.size
+fn grounds_for(facts: Facts, about: FarePart, delay_share: Share) -> List<Ground> {
+  proved require about.crossing <= facts.case.leg.booked.size
 
+  Case { policy, leg, travelers, .. } = facts.case
   pointless = Ground {
     kind: :pointless_return,
-    share: all_if(is_pointless and leg.traveled is not :sailed(_)),
+    share: all_if(facts.is_pointless() and leg.traveled is not :sailed(_)),
   }
 
   if leg.traveled is :unused { return [pointless] }
@@ -185,43 +180,36 @@ fn grounds_for(
   grounds + [delayed]
 }
 
-pub fn refund_leg(
-  policy: Policy,
-  leg: Leg,
-  travelers: Travelers,
-  minutes_late: Size?,
-  is_pointless: Bool,
-  excused: [Kind],
-) -> List<Item> {
+pub fn refund_leg(facts: Facts) -> List<Item> {
+  spec case = facts.case
   claim if succeeds {
-    is_within_fares(result, leg) and follow_excuses(result, excused)
+    is_within_fares(result, case.leg) and follow_excuses(result, facts.excused)
   }
 
-  claim if succeeds {
-    has_refunds_due(result, policy, leg, travelers, minutes_late, is_pointless)
-  }
+  claim if succeeds { has_refunds_due(result, case) }
 
   claim if succeeds {
     every item in result { item.about is :fare(_) }
   }
 
   claim if succeeds {
-    every entry: NotInPolicy { not (needs(leg, entry) and policy.lacks(entry)) }
+    every entry: NotInPolicy { not (needs(case.leg, entry) and case.policy.lacks(entry)) }
   }
 
-  claim if fails NotInPolicy(entry) { needs(leg, entry) and policy.lacks(entry) }
-  claim if succeeds { paid_in_all(result) <= whole_fare(leg.booked) }
-  claim if succeeds and is_owed_in_full(leg, is_pointless, excused) { is_whole_fare(result, leg) }
+  claim if fails NotInPolicy(entry) { needs(case.leg, entry) and case.policy.lacks(entry) }
+  claim if succeeds { paid_in_all(result) <= whole_fare(case.leg.booked) }
+  claim if succeeds and is_owed_in_full(case) { is_whole_fare(result, case.leg) }
   claim if succeeds and has_kind(result, :pointless_return) {
-    is_pointless and leg.traveled is not :sailed(_)
+    case.is_pointless() and case.leg.traveled is not :sailed(_)
   }
 
-  claim if succeeds and has_kind(result, :delay) { earns_a_percentage(policy, leg, minutes_late) }
+  claim if succeeds and has_kind(result, :delay) { earns_a_percentage(case) }
 
+  Case { policy, leg, .. } = facts.case
   trip_minutes = delay.whole_minutes(leg.first_crossing().departs, leg.last_crossing().arrives)
-  delay_share = percent(policy.delay_percent(trip_minutes, minutes_late else 0))
+  delay_share = percent(policy.delay_percent(trip_minutes, facts.minutes_late else 0))
 
-  spec in_full = is_owed_in_full(leg, is_pointless, excused)
+  spec in_full = is_owed_in_full(case)
   var items = List<Item>()
   for at, crossing in leg.booked {
     invariant paid_in_all(items) <= whole_fare(leg.booked[..at])
@@ -241,38 +229,34 @@ pub fn refund_leg(
       }
 
       invariant if has_kind(items, :pointless_return) {
-        is_pointless and leg.traveled is not :sailed(_)
+        case.is_pointless() and leg.traveled is not :sailed(_)
       }
 
       invariant if has_kind(items, :delay) { delay_share.part > 0 }
       invariant every number: Int, each_part: Part {
         refunds = on_fare(items, number, each_part)
         if number <= at or (number == at + 1 and Int(each_part) < done) {
-          is_part_due(
-            refunds, policy, leg, travelers, minutes_late, is_pointless, number, each_part,
-          )
+          is_part_due(refunds, case, number, each_part)
         } else {
           refunds.size == 0
         }
       }
 
       about = FarePart { crossing: at + 1, part }
-      grounds = grounds_for(policy, leg, travelers, about, delay_share, is_pointless)
+      grounds = grounds_for(facts, about, delay_share)
       prove every kind: Kind {
-        share_in(grounds, kind)
-          == share_due(policy, leg, minutes_late, is_pointless, about.crossing, part, kind)
+        share_in(grounds, kind) == share_due(case, about.crossing, part, kind)
       }
 
       prove every kind: Kind {
         paid = crossing.fare(part).units
-        min(least_in(grounds, kind), paid)
-          == min(least_due(policy, leg, travelers, minutes_late, part, kind), paid)
+        min(least_in(grounds, kind), paid) == min(least_due(case, part, kind), paid)
       }
 
-      added = refund_part(about, crossing.fare(part), grounds, excused)
-      prove is_part_due(added, policy, leg, travelers, minutes_late, is_pointless, at + 1, part)
+      added = refund_part(about, crossing.fare(part), grounds, facts.excused)
+      prove is_part_due(added, case, at + 1, part)
       prove if has_kind(added, :pointless_return) {
-        is_pointless and leg.traveled is not :sailed(_)
+        case.is_pointless() and leg.traveled is not :sailed(_)
       }
 
       prove if has_kind(added, :delay) { delay_share.part > 0 }

@@ -66,14 +66,7 @@ pub spec fn has_driving_due(items: [Item], case: Case) -> Bool {
 // The items have all that's due for the leg's fares, driving and receipts, less what's excused.
 pub spec fn are_due(items: [Item], case: Case) -> Bool {
   follow_excuses(items, case.excused())
-    and refunds.has_refunds_due(
-      items,
-      case.policy,
-      case.leg,
-      case.travelers,
-      case.minutes_late(),
-      case.is_pointless(),
-    )
+    and refunds.has_refunds_due(items, case)
     and has_driving_due(items, case)
     and receipts.are_repaid(
       on_receipts(items),

@@ -43,9 +43,11 @@ pub spec fn is_whole_fare(items: [Item], leg: Leg) -> Bool {
 }
 
 // The leg was canceled, or was pointless and not sailed, and that isn't excused.
-pub spec fn is_owed_in_full(leg: Leg, is_pointless: Bool, excused: [Kind]) -> Bool {
-  (leg.traveled is :canceled and not excused.has(:canceled))
-    or (leg.traveled is not :sailed(_) and is_pointless and not excused.has(:pointless_return))
+pub spec fn is_owed_in_full(case: Case) -> Bool {
+  (case.leg.traveled is :canceled and not case.excuses(:canceled))
+    or (case.leg.traveled is not :sailed(_)
+      and case.is_pointless()
+      and not case.excuses(:pointless_return))
 }
 
 pub spec fn whole_fare(booked: [Crossing]) -> Int {
@@ -67,44 +69,19 @@ spec fn cents_paid(booked: [Crossing], number: Int, part: Part) -> Int {
 }
 
 // Each kind of refund is worth what's due out of the fare that the kinds before it left.
-pub spec fn has_refunds_due(
-  items: [Item],
-  policy: Policy,
-  leg: Leg,
-  travelers: Travelers,
-  minutes_late: Size?,
-  is_pointless: Bool,
-) -> Bool {
+pub spec fn has_refunds_due(items: [Item], case: Case) -> Bool {
   every number: Int, part: Part {
-    is_part_due(
-      on_fare(items, number, part),
-      policy,
-      leg,
-      travelers,
-      minutes_late,
-      is_pointless,
-      number,
-      part,
-    )
+    is_part_due(on_fare(items, number, part), case, number, part)
   }
 }
 
-spec fn is_part_due(
-  refunds: [Item],
-  policy: Policy,
-  leg: Leg,
-  travelers: Travelers,
-  minutes_late: Size?,
-  is_pointless: Bool,
-  number: Int,
-  part: Part,
-) -> Bool {
+spec fn is_part_due(refunds: [Item], case: Case, number: Int, part: Part) -> Bool {
   opaque
-  if number < 1 or number > leg.booked.size { return refunds.size == 0 }
+  if number < 1 or number > case.leg.booked.size { return refunds.size == 0 }
   every kind: Kind {
-    left = cents_paid(leg.booked, number, part) - paid_before(refunds, kind)
-    share = share_due(policy, leg, minutes_late, is_pointless, number, part, kind)
-    least = least_due(policy, leg, travelers, minutes_late, part, kind)
+    left = cents_paid(case.leg.booked, number, part) - paid_before(refunds, kind)
+    share = share_due(case, number, part, kind)
+    least = least_due(case, part, kind)
     worth_of(refunds, kind) == worth_due(left, share, least)
   }
 }
@@ -119,55 +96,39 @@ spec fn worth_due(left: Int, share: Share, least: Int) -> Int {
 }
 
 // Only a passage fare has a least refund, for a delay that earns a percentage.
-spec fn least_due(
-  policy: Policy,
-  leg: Leg,
-  travelers: Travelers,
-  minutes_late: Size?,
-  part: Part,
-  kind: Kind,
-) -> Int {
+spec fn least_due(case: Case, part: Part, kind: Kind) -> Int {
   opaque
 
   claim result >= 0
 
-  is_earned = leg.traveled is not :unused and earns_a_percentage(policy, leg, minutes_late)
+  is_earned = case.leg.traveled is not :unused and earns_a_percentage(case)
   if kind is :delay and part is :passage and is_earned {
-    policy.min_delay_refund.units * travelers
+    case.policy.min_delay_refund.units * case.travelers
   } else {
     0
   }
 }
 
-pub spec fn earns_a_percentage(policy: Policy, leg: Leg, minutes_late: Size?) -> Bool {
-  policy.best_percent(booked_minutes(leg.booked), minutes_late else 0) > 0
+pub spec fn earns_a_percentage(case: Case) -> Bool { percent_due(case) > 0 }
+
+spec fn percent_due(case: Case) -> Int {
+  case.policy.best_percent(booked_minutes(case.leg.booked), case.minutes_late() else 0)
 }
 
 // The share that one kind of compensation earns of one part of a crossing's fare.
-spec fn share_due(
-  policy: Policy,
-  leg: Leg,
-  minutes_late: Size?,
-  is_pointless: Bool,
-  number: Int,
-  part: Part,
-  kind: Kind,
-) -> Share {
+spec fn share_due(case: Case, number: Int, part: Part, kind: Kind) -> Share {
   opaque
-  crossing = leg.booked.get(number - 1) else return nothing
-  ships = ships_for(leg.traveled, number)
+  crossing = case.leg.booked.get(number - 1) else return nothing
+  ships = ships_for(case.leg.traveled, number)
   match kind {
-    :pointless_return if is_pointless and leg.traveled is not :sailed(_) => everything
-    _ if leg.traveled is :unused => nothing
+    :pointless_return if case.is_pointless() and case.leg.traveled is not :sailed(_) => everything
+    _ if case.leg.traveled is :unused => nothing
     :canceled if ships.size == 0 => everything
-    :cabin if part is :cabin => cabin_share(policy, crossing, ships)
+    :cabin if part is :cabin => cabin_share(case.policy, crossing, ships)
     :vehicle
       if part is :vehicle
         and (ships.size == 0 or any ship in ships { ship.carried_vehicle != true }) => everything
-    :delay => Share {
-      part: policy.best_percent(booked_minutes(leg.booked), minutes_late else 0),
-      whole: 100,
-    }
+    :delay => Share { part: percent_due(case), whole: 100 }
     else => nothing
   }
 }
