@@ -107,29 +107,11 @@ pub fn assess(policy: Policy, party: Party) -> Award {
 
   // Each receipt is listed once, and repaid as far as the policy's limit reaches.
   claim if succeeds {
-    award = result.outward
-    receipts.are_repaid(
-      on_receipts(award.items),
-      policy,
-      party.outward,
-      none,
-      award.minutes_late,
-      roads.needs_transport(party.outward, false),
-      party.travelers,
-    )
+    receipts.are_repaid(on_receipts(result.outward.items), outward_case(policy, party))
   }
 
   claim if succeeds and result.return_leg is some(award) and party.return_leg is some(back) {
-    is_on_foot = roads.needs_transport(back, roads.ends_stranded(party.outward))
-    receipts.are_repaid(
-      on_receipts(award.items),
-      policy,
-      back,
-      party.outward,
-      award.minutes_late,
-      is_on_foot,
-      party.travelers,
-    )
+    receipts.are_repaid(on_receipts(award.items), return_case(policy, party, back))
   }
 
   // No receipt is repaid twice, even on different legs or in another spelling, or beyond the most
@@ -247,14 +229,14 @@ pub fn assess(policy: Policy, party: Party) -> Award {
   undated.check(policy, party)
   out = Facts.of_outward(policy, party)
   var used = Used()
-  proof dated.starts_ready(used, policy, party, out.wait, out.excused)
+  proof dated.starts_ready(used, policy, party)
   outward = assess_leg(out, edit used)
 
   var return_verdict: Verdict? = none, return_leg: LegAward? = none
   if party.return_leg is some(back) {
     home = Facts.of_return(out, back)
     proof roads.stays_undriven(policy, party.outward, back)
-    proof dated.carries_over(used, policy, party, back, home.wait, home.excused)
+    proof dated.carries_over(used, policy, party, back)
     return_leg = assess_leg(home, edit used)
     return_verdict = home.verdict
   }
@@ -275,37 +257,16 @@ pub fn assess(policy: Policy, party: Party) -> Award {
 
 fn assess_leg(facts: Facts, edit used: Used) -> LegAward {
   spec case = facts.case
-  proved require dated.is_ready(
-    used,
-    case.policy,
-    case.leg,
-    case.earlier,
-    case.wait(),
-    case.travelers,
-    facts.excused,
-  )
+  proved require dated.is_ready(used, case)
 
-  claim if succeeds {
-    dated.is_up_to_date(used, case.policy, case.leg, case.earlier, case.travelers)
-  }
+  claim if succeeds { dated.is_up_to_date(used, case) }
 
   claim if succeeds { refunds.is_within_fares(result.items, case.leg) }
   claim if succeeds { refunds.has_refunds_due(result.items, case) }
 
   claim if succeeds { has_driving_due(result.items, case) }
 
-  claim if succeeds {
-    is_on_foot = roads.needs_transport(case.leg, case.is_stranded())
-    receipts.are_repaid(
-      on_receipts(result.items),
-      case.policy,
-      case.leg,
-      case.earlier,
-      result.minutes_late,
-      is_on_foot,
-      case.travelers,
-    )
-  }
+  claim if succeeds { receipts.are_repaid(on_receipts(result.items), case) }
 
   claim if succeeds {
     receipts.keep_to_allowances(on_receipts(result.items), case.policy, case.travelers)
@@ -337,24 +298,11 @@ fn assess_leg(facts: Facts, edit used: Used) -> LegAward {
     refunds.is_whole_fare(result.items, case.leg)
   }
 
-  Case { policy, leg, earlier, travelers } = facts.case
-  Facts { excused, minutes_late, wait, is_stranded, .. } = facts
   fares = refunds.refund_leg(facts)
   driving = pay_driving(facts)
-  is_on_foot = roads.is_left_on_foot(leg, is_stranded)
-  expenses = receipts.repay_leg(
-    policy,
-    leg,
-    minutes_late,
-    wait,
-    is_on_foot,
-    travelers,
-    excused,
-    edit used,
-    proof_only(earlier),
-  )
+  expenses = receipts.repay_leg(facts, edit used)
   proof stay_apart(fares, driving, expenses)
-  LegAward { minutes_late, items: fares + driving + expenses }
+  LegAward { minutes_late: facts.minutes_late, items: fares + driving + expenses }
 }
 
 fn pay_driving(facts: Facts) -> List<Item> {

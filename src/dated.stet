@@ -2,8 +2,9 @@
 part rules/dated, proofs/dated
 
 import ./delay
-import ./item { Cut, Item, Kind, follow_excuses, kind_of, paid_in_all }
-import ./journey { Expense, Leg, Party, Receipt, Travelers }
+import ./facts { Case, Facts, outward_case, return_case }
+import ./item { Cut, Item, follow_excuses, kind_of, paid_in_all }
+import ./journey { Expense, Leg, Party, Receipt }
 import ./money { Amount, Money }
 import ./policy { Allowance, ByDate, Policy }
 import ./undated { Undated }
@@ -30,10 +31,14 @@ fn Stay.days(self) -> List<Day> {
 
 // A canceled leg qualifies for meals, and so does one that was late enough. Lodging goes by the
 // nights alone.
-fn allowance_for(policy: Policy, expense: Expense, leg: Leg, minutes_late: Size?) -> Allowance? {
-  allowance = try policy.allowance(expense)
-  is_late = minutes_late is some(late) and late >= allowance.min_delay_minutes
-  if expense is :lodging or leg.traveled is :canceled or is_late { allowance } else { none }
+fn allowance_for(facts: Facts, expense: Expense) -> Allowance? {
+  allowance = try facts.case.policy.allowance(expense)
+  is_late = facts.minutes_late is some(late) and late >= allowance.min_delay_minutes
+  if expense is :lodging or facts.case.leg.traveled is :canceled or is_late {
+    allowance
+  } else {
+    none
+  }
 }
 
 // The dates that the receipts are for, in order, each once.
@@ -138,29 +143,17 @@ fn cut_for(receipt: Receipt, covered: Set<Day>) -> Cut {
 }
 
 // Returns an item for each of `receipts`, which are the leg's for this expense.
-pub fn repay(
-  receipts: [Receipt],
-  expense: Expense,
-  policy: Policy,
-  leg: Leg,
-  wait: Period?,
-  minutes_late: Size?,
-  travelers: Travelers,
-  excused: [Kind],
-  edit used: Used,
-  earlier: ProofOnly<Leg?>,
-) -> List<Item> {
-  spec account = Account { policy, leg, earlier, travelers, expense }
-  proved require goes_by_date(policy, expense), identical(receipts, account.receipts())
-  proved require account.has_facts(wait, excused), account.opens_with(used)
-  proved require delay.is_delay(minutes_late, policy, leg)
+pub fn repay(facts: Facts, expense: Expense, receipts: [Receipt], edit used: Used) -> List<Item> {
+  spec account = Account { case: facts.case, expense }
+  proved require goes_by_date(facts.case.policy, expense), identical(receipts, account.receipts())
+  proved require account.is_dated(), account.opens_with(used)
 
   claim account.is_settled_by(result), account.closes_with(used)
   claim every other: Expense, day: Day {
     other == expense or used_on(used, other, day) == used_on(old used, other, day)
   }
 
-  claim follow_excuses(result, excused)
+  claim follow_excuses(result, facts.excused)
   claim result.size == receipts.size
   claim every at in 0..receipts.size {
     result[at].kind == kind_of(expense)
@@ -169,10 +162,11 @@ pub fn repay(
       and result[at].amount <= receipts[at].amount
   }
 
+  Case { policy, leg, travelers, .. } = facts.case
   clock = policy.by_date else panic("it's only called for a policy with by_date")
-  allowance = allowance_for(policy, expense, leg, minutes_late)
+  allowance = allowance_for(facts, expense)
   prove (allowance is not none) == account.is_offered()
-  days = if allowance is not none and wait is some(period) {
+  days = if allowance is not none and facts.wait is some(period) {
     covered_days(receipts, expense, clock, leg, period)
   } else {
     List<Day>()
@@ -189,7 +183,7 @@ pub fn repay(
 
   var items = List<Item>()
   for done, receipt in receipts {
-    invariant items.size == done and follow_excuses(items, excused)
+    invariant items.size == done and follow_excuses(items, facts.excused)
     invariant every at in 0..done { account.is_repayment(items[at], at, receipts[at]) }
     invariant every at in 0..done {
       items[at].kind == kind_of(expense) and items[at].amount <= receipts[at].amount
@@ -204,7 +198,7 @@ pub fn repay(
     }
 
     proof one_more_receipt(account, done)
-    var repayment = Item(kind_of(expense), :receipt(receipt.id), receipt.amount, excused)
+    var repayment = Item(kind_of(expense), :receipt(receipt.id), receipt.amount, facts.excused)
     if repayment.cut is none {
       prove every day in days_of(receipt) {
         paid_on(receipt, payable, daily, used, day) == account.due(done, day)

@@ -6,7 +6,6 @@ import ./item { Item, on_receipts }
 import ./journey { Expense, Party }
 import ./policy { Policy }
 import ./receipts
-import ./roads
 
 pub proof fn no_date_gets_two_allowances(policy: Policy, party: Party, expense: Expense) {
   require goes_by_date(policy, expense)
@@ -63,19 +62,9 @@ proof fn is_settled(policy: Policy, party: Party, expense: Expense) {
 
   // Both follow from what `assess` claims of each leg's receipts.
   if assess(policy, party) returns award {
-    receipts.settled_by_date(
-      out_of(award),
-      outward,
-      award.outward.minutes_late,
-      roads.needs_transport(party.outward, false),
-    )
-    if party.return_leg is some(back) and award.return_leg is some(leg) {
-      receipts.settled_by_date(
-        home_of(award),
-        return_account(policy, party, back, expense),
-        leg.minutes_late,
-        roads.needs_transport(back, roads.ends_stranded(party.outward)),
-      )
+    receipts.settled_by_date(out_of(award), outward)
+    if party.return_leg is some(back) {
+      receipts.settled_by_date(home_of(award), return_account(policy, party, back, expense))
     }
   }
 }

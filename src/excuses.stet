@@ -58,8 +58,7 @@ spec fn keeps_the_rest(items: [Item], full: [Item], case: Case) -> Bool {
     }
 
     keeps_driving = paid_for(on_driving(items), kind) == paid_for(on_driving(full), kind)
-    keeps_receipts =
-      receipts.pay_the_same(on_receipts(items), on_receipts(full), kind, case.policy, case.earlier)
+    keeps_receipts = receipts.pay_the_same(on_receipts(items), on_receipts(full), kind, case)
     case.excuses(kind) or (keeps_fares and keeps_driving and keeps_receipts)
   }
 }
@@ -97,22 +96,9 @@ proof fn leg_keeps_the_rest(items: [Item], case: Case, full: [Item], plain: Case
 
   prove every kind: Kind {
     if not case.excuses(kind) {
-      receipts.pay_the_same(on_receipts(items), on_receipts(full), kind, case.policy, case.earlier)
+      receipts.pay_the_same(on_receipts(items), on_receipts(full), kind, case)
     }
   } by {
-    receipts.excuses_change_no_other(
-      on_receipts(items),
-      on_receipts(full),
-      case.policy,
-      case.leg,
-      plain.leg,
-      case.earlier,
-      plain.earlier,
-      case.minutes_late(),
-      case.is_on_foot(),
-      case.travelers,
-      case.excused(),
-      kind,
-    )
+    receipts.excuses_change_no_other(on_receipts(items), case, on_receipts(full), plain, kind)
   }
 }

@@ -98,15 +98,9 @@ proof fn leg_only_adds(before: [Item], case: Case, after: [Item], raised: Case) 
   } by {
     receipts.least_changes_no_receipt(
       on_receipts(before),
+      case,
       on_receipts(after),
-      case.policy,
-      raised.policy,
-      case.leg,
-      case.earlier,
-      case.minutes_late(),
-      case.is_on_foot(),
-      case.travelers,
-      case.excused(),
+      raised,
       expense,
     )
   }
@@ -119,24 +113,8 @@ proof fn leg_only_adds(before: [Item], case: Case, after: [Item], raised: Case) 
   // The total is made of those three groups of items.
   fares_pay_no_less(before, after, case.leg.booked.size)
   refunds.only_booked_fares(before, case)
-  receipts.expenses_add_up(
-    on_receipts(before),
-    case.policy,
-    case.leg,
-    case.earlier,
-    case.minutes_late(),
-    case.is_on_foot(),
-    case.travelers,
-  )
-  receipts.expenses_add_up(
-    on_receipts(after),
-    raised.policy,
-    case.leg,
-    case.earlier,
-    case.minutes_late(),
-    case.is_on_foot(),
-    case.travelers,
-  )
+  receipts.expenses_add_up(on_receipts(before), case)
+  receipts.expenses_add_up(on_receipts(after), raised)
   prove paid_in_all(on_receipts(before)) == paid_in_all(on_receipts(after))
   prove paid_in_all(before)
     == refunded_up_to(before, case.leg.booked.size)

@@ -2,61 +2,48 @@
 part rules/receipts, proofs/receipts
 
 import ./dated { Account, Used }
-import ./delay
+import ./facts { Case, Facts }
 import ./item {
   Item, Kind, follow_excuses, has_kind, kind_of, paid_for, paid_in_all, refunds_no_fare,
   times_listed,
 }
-import ./journey { Expense, Leg, Name, Receipt, Travelers, id_key }
+import ./journey { Expense, Name, Receipt, Travelers, id_key }
 import ./money { Amount, fits }
 import ./policy { Allowance, Policy }
-import ./waits { Day, Period }
+import ./roads
+import ./waits { Day }
 
 const minutes_per_day = 24 * 60
 
 // Returns the number of days that the allowance covers, which is 0 if the leg doesn't qualify.
-fn days_covered(
-  allowance: Allowance,
-  expense: Expense,
-  leg: Leg,
-  minutes_late: Size?,
-  is_on_foot: Bool,
-) -> money.Count {
+fn days_covered(facts: Facts, expense: Expense, allowance: Allowance) -> money.Count {
   // Nothing says how long a party waited for a ship that never sailed, so its receipts decide.
-  if leg.traveled is :canceled { return allowance.max_days }
+  if facts.case.leg.traveled is :canceled { return allowance.max_days }
 
-  late = minutes_late else return 0
+  late = facts.minutes_late else return 0
   if late >= allowance.min_delay_minutes {
     return min(late.ceil_div(minutes_per_day), allowance.max_days)
   }
 
-  if expense is :transport and is_on_foot { 1 } else { 0 }
+  if expense is :transport and roads.is_left_on_foot(facts.case.leg, facts.is_stranded) {
+    1
+  } else {
+    0
+  }
 }
 
 // The most that the party gets back for one kind of expense on one leg, or none if it's not
 // covered. A limit that's too large to work out cuts nothing, so what was spent stands in for it.
-fn limit_for(
-  policy: Policy,
-  expense: Expense,
-  receipts: [Receipt],
-  leg: Leg,
-  minutes_late: Size?,
-  is_on_foot: Bool,
-  travelers: Travelers,
-) -> Amount? {
+fn limit_for(facts: Facts, expense: Expense, receipts: [Receipt]) -> Amount? {
   claim if fits(spent(receipts)) { succeeds }
   claim if succeeds {
-    cuts_alike(
-      result?.units,
-      limit_due(policy, expense, leg, minutes_late, is_on_foot, travelers),
-      receipts,
-    )
+    cuts_alike(result?.units, limit_due(facts.case, expense), receipts)
   }
 
-  allowance = try policy.allowance(expense)
-  days = days_covered(allowance, expense, leg, minutes_late, is_on_foot)
+  allowance = try facts.case.policy.allowance(expense)
+  days = days_covered(facts, expense, allowance)
   if days == 0 { return none }
-  money.times(money.times(allowance.per_traveler_per_day, travelers), days) catch _ {
+  money.times(money.times(allowance.per_traveler_per_day, facts.case.travelers), days) catch _ {
     money.total(receipts.map(receipt => receipt.amount))
   }
 }
@@ -105,28 +92,17 @@ fn repay(receipts: [Receipt], kind: Kind, limit: Amount?, excused: [Kind]) -> Li
   items
 }
 
-fn repay_expense(
-  expense: Expense,
-  policy: Policy,
-  leg: Leg,
-  minutes_late: Size?,
-  wait: Period?,
-  is_on_foot: Bool,
-  travelers: Travelers,
-  excused: [Kind],
-  edit used: Used,
-  earlier: ProofOnly<Leg?>,
-) -> List<Item> {
-  spec account = Account { policy, leg, earlier, travelers, expense }
-  proved require delay.is_delay(minutes_late, policy, leg)
-  proved require if dated.goes_by_date(policy, expense) {
-    account.has_facts(wait, excused) and account.opens_with(used)
+fn repay_expense(facts: Facts, expense: Expense, edit used: Used) -> List<Item> {
+  spec case = facts.case
+  spec account = Account { case, expense }
+  proved require if dated.goes_by_date(case.policy, expense) {
+    account.is_dated() and account.opens_with(used)
   }
 
   claim if fits(spent(account.receipts())) { succeeds }
-  claim if succeeds { settles(result, account, minutes_late, is_on_foot) }
+  claim if succeeds { settles(result, account) }
   claim if succeeds {
-    follow_excuses(result, excused) and result.size == account.receipts().size
+    follow_excuses(result, facts.excused) and result.size == account.receipts().size
   }
 
   claim if succeeds {
@@ -135,7 +111,7 @@ fn repay_expense(
 
   claim if succeeds { paid_in_all(result) <= spent(account.receipts()) }
   claim if succeeds {
-    paid_in_all(result) <= most_allowed(policy, expense, travelers)
+    paid_in_all(result) <= most_allowed(case.policy, expense, case.travelers)
   }
 
   claim if succeeds {
@@ -145,127 +121,85 @@ fn repay_expense(
     }
   }
 
-  claim if succeeds and dated.goes_by_date(policy, expense) { account.closes_with(used) }
+  claim if succeeds and dated.goes_by_date(case.policy, expense) { account.closes_with(used) }
   claim every other: Expense, day: Day {
     other == expense or dated.used_on(used, other, day) == dated.used_on(old used, other, day)
   }
 
-  receipts = leg.receipts.filter(receipt => receipt.expense == expense)
+  receipts = facts.case.leg.receipts.filter(receipt => receipt.expense == expense)
   if receipts.is_empty() { return [] }
 
-  if policy.by_date is not none and expense is not :transport {
-    repaid = dated.repay(
-      receipts,
-      expense,
-      policy,
-      leg,
-      wait,
-      minutes_late,
-      travelers,
-      excused,
-      edit used,
-      earlier,
-    )
+  if facts.case.policy.by_date is not none and expense is not :transport {
+    repaid = dated.repay(facts, expense, receipts, edit used)
     proof dated.keeps_to_max_days(account, repaid)
     proof one_item_each(repaid, receipts)
     return repaid
   }
 
-  limit = limit_for(policy, expense, receipts, leg, minutes_late, is_on_foot, travelers)
-  repaid = repay(receipts, kind_of(expense), limit, excused)
-  proof same_cuts(
-    repaid,
-    receipts,
-    limit?.units,
-    limit_due(policy, expense, leg, minutes_late, is_on_foot, travelers),
-  )
+  limit = limit_for(facts, expense, receipts)
+  repaid = repay(receipts, kind_of(expense), limit, facts.excused)
+  proof same_cuts(repaid, receipts, limit?.units, limit_due(facts.case, expense))
   repaid
 }
 
-// `is_on_foot` says that the change left the party to find its own transport. `used` has what the
-// outward leg took of each date's allowance, if that's `earlier`, and this leg's share is added.
-pub fn repay_leg(
-  policy: Policy,
-  leg: Leg,
-  minutes_late: Size?,
-  wait: Period?,
-  is_on_foot: Bool,
-  travelers: Travelers,
-  excused: [Kind],
-  edit used: Used,
-  earlier: ProofOnly<Leg?>,
-) -> List<Item> {
-  proved require delay.is_delay(minutes_late, policy, leg)
-  proved require dated.is_ready(used, policy, leg, earlier, wait, travelers, excused)
+// `used` has what any earlier leg took of each date's allowance, and this leg's share is added.
+pub fn repay_leg(facts: Facts, edit used: Used) -> List<Item> {
+  spec case = facts.case
+  proved require dated.is_ready(used, case)
 
-  claim if succeeds { dated.is_up_to_date(used, policy, leg, earlier, travelers) }
-  claim if succeeds { refunds_no_fare(result) and follow_excuses(result, excused) }
+  claim if succeeds { dated.is_up_to_date(used, case) }
+  claim if succeeds {
+    refunds_no_fare(result) and follow_excuses(result, facts.excused)
+  }
+
   claim if succeeds {
     every item in result { item.about is :receipt(_) }
   }
 
+  claim if succeeds { are_repaid(result, case) }
+
+  claim if succeeds { keep_to_allowances(result, case.policy, case.travelers) }
   claim if succeeds {
-    are_repaid(result, policy, leg, earlier, minutes_late, is_on_foot, travelers)
+    every id: Name { times_listed(result, id) == case.leg.times_claimed(id) }
   }
 
-  claim if succeeds { keep_to_allowances(result, policy, travelers) }
-  claim if succeeds {
-    every id: Name { times_listed(result, id) == leg.times_claimed(id) }
-  }
-
-  claim if succeeds { paid_in_all(result) <= spent(leg.receipts) }
-  claim if fits(spent(leg.receipts)) { succeeds }
+  claim if succeeds { paid_in_all(result) <= spent(case.leg.receipts) }
+  claim if fits(spent(case.leg.receipts)) { succeeds }
   claim if succeeds {
     not has_kind(result, :pointless_return) and not has_kind(result, :delay)
   }
 
   var items = List<Item>()
   for done, expense in Expense.all {
-    invariant items.size == leg.receipts.count(receipt => Int(receipt.expense) < done)
-    invariant paid_in_all(items) <= spent_on_first(leg.receipts, done)
+    invariant items.size == case.leg.receipts.count(receipt => Int(receipt.expense) < done)
+    invariant paid_in_all(items) <= spent_on_first(case.leg.receipts, done)
 
     invariant every id: Name {
-      times_listed(items, id) == claimed_on_first(leg.receipts, done, id)
+      times_listed(items, id) == claimed_on_first(case.leg.receipts, done, id)
     }
 
     invariant every each: Expense {
       paid_for(items, kind_of(each))
-        <= if Int(each) < done { most_allowed(policy, each, travelers) } else { 0 }
+        <= if Int(each) < done { most_allowed(case.policy, each, case.travelers) } else { 0 }
     }
 
     invariant every each: Expense {
       listed = items.filter(item => item.kind == kind_of(each))
       if Int(each) < done {
-        settles(
-          listed,
-          Account { policy, leg, earlier, travelers, expense: each },
-          minutes_late,
-          is_on_foot,
-        )
+        settles(listed, Account { case, expense: each })
       } else {
         listed.size == 0
       }
     }
 
     invariant every each: Expense {
-      account = Account { policy, leg, earlier, travelers, expense: each }
-      not dated.goes_by_date(policy, each)
+      account = Account { case, expense: each }
+      not dated.goes_by_date(case.policy, each)
         or if Int(each) < done { account.closes_with(used) } else { account.opens_with(used) }
     }
 
-    proof one_more_expense(leg.receipts, expense)
-    items += repay_expense(
-      expense,
-      policy,
-      leg,
-      minutes_late,
-      wait,
-      is_on_foot,
-      travelers,
-      excused,
-      edit used,
-      earlier,
-    )
+    proof one_more_expense(case.leg.receipts, expense)
+    items += repay_expense(facts, expense, edit used)
   }
 
   items

@@ -27,81 +27,42 @@ pub spec fn Account.closes_with(self, used: Used) -> Bool {
   }
 }
 
-// The values that the code is given are the ones that the rules speak of.
-pub spec fn Account.has_facts(self, wait: Period?, excused: [Kind]) -> Bool {
-  wait == @wait()
-    and excused.has(kind_of(@expense)) == @is_excused()
-    and every receipt in @receipts() { receipt.date is not none }
+pub spec fn Account.is_dated(self) -> Bool {
+  every receipt in @receipts() { receipt.date is not none }
 }
 
-pub spec fn is_ready(
-  used: Used,
-  policy: Policy,
-  leg: Leg,
-  earlier: Leg?,
-  wait: Period?,
-  travelers: Travelers,
-  excused: [Kind],
-) -> Bool {
+// The leg's receipts can be repaid by date: they have their dates, and `used` is where they start.
+pub spec fn is_ready(used: Used, case: Case) -> Bool {
   opaque
   every expense: Expense {
-    account = Account { policy, leg, earlier, travelers, expense }
-    not goes_by_date(policy, expense)
-      or (account.has_facts(wait, excused) and account.opens_with(used))
+    account = Account { case, expense }
+    not goes_by_date(case.policy, expense) or (account.is_dated() and account.opens_with(used))
   }
 }
 
-pub spec fn is_up_to_date(
-  used: Used,
-  policy: Policy,
-  leg: Leg,
-  earlier: Leg?,
-  travelers: Travelers,
-) -> Bool {
+pub spec fn is_up_to_date(used: Used, case: Case) -> Bool {
   opaque
   every expense: Expense {
-    not goes_by_date(policy, expense)
-      or Account { policy, leg, earlier, travelers, expense }.closes_with(used)
+    not goes_by_date(case.policy, expense) or Account { case, expense }.closes_with(used)
   }
 }
 
-pub proof fn starts_ready(
-  used: Used,
-  policy: Policy,
-  party: Party,
-  wait: Period?,
-  excused: [Kind],
-) {
-  require used.is_empty(), wait == waits.wait_due(policy, party.outward, none)
+pub proof fn starts_ready(used: Used, policy: Policy, party: Party) {
+  require used.is_empty()
   require every gap: Undated { not undated.is_lacking(policy, party, gap) }
-  require every kind: Kind {
-    excused.has(kind) == policy.excuses(party.outward.causes, kind)
-  }
 
-  claim is_ready(used, policy, party.outward, none, wait, party.travelers, excused)
+  claim is_ready(used, outward_case(policy, party))
 
   prove every receipt in party.outward.receipts {
     not undated.is_lacking(policy, party, :receipt(receipt.id))
   }
 }
 
-pub proof fn carries_over(
-  used: Used,
-  policy: Policy,
-  party: Party,
-  back: Leg,
-  wait: Period?,
-  excused: [Kind],
-) {
-  require identical(party.return_leg, some(back))
-  require is_up_to_date(used, policy, party.outward, none, party.travelers)
-  require wait == waits.wait_after(policy, back, party.outward)
+pub proof fn carries_over(used: Used, policy: Policy, party: Party, back: Leg) {
+  require identical(party.return_leg, some(back)), is_up_to_date(used, outward_case(policy, party))
   require every gap: Undated { not undated.is_lacking(policy, party, gap) }
-  require every kind: Kind {
-    kind is :pointless_return or excused.has(kind) == policy.excuses(back.causes, kind)
-  }
 
-  claim is_ready(used, policy, back, party.outward, wait, party.travelers, excused)
+  claim is_ready(used, return_case(policy, party, back))
 
   prove every receipt in back.receipts {
     not undated.is_lacking(policy, party, :receipt(receipt.id))
@@ -276,9 +237,7 @@ pub proof fn keeps_to_max_days(account: Account, items: [Item]) {
 
 // This is the other account, with no causes on either leg.
 spec fn Account.is_blameless(self, other: Account) -> Bool {
-  identical(self, Account { ..other, leg: @leg, earlier: @earlier })
-    and @leg.is_blameless(other.leg)
-    and journey.are_blameless(@earlier, other.earlier)
+  @expense == other.expense and @case.is_blameless(other.case)
 }
 
 proof fn causes_change_no_date(account: Account, plain: Account, day: Int) {
@@ -290,7 +249,7 @@ proof fn causes_change_no_date(account: Account, plain: Account, day: Int) {
 }
 
 pub spec fn Account.has_more_room(self) -> Bool {
-  @earlier is some(outward) and @policy.excuses(outward.causes, kind_of(@expense))
+  @earlier() is some(outward) and outward.is_excused()
 }
 
 proof fn leaves_more(account: Account, plain: Account, at: Int, day: Int) {
@@ -299,12 +258,8 @@ proof fn leaves_more(account: Account, plain: Account, at: Int, day: Int) {
   claim account.due(at, day) >= plain.due(at, day)
   claim account.has_more_room() or account.due(at, day) == plain.due(at, day)
 
-  if (account.earlier, plain.earlier) is (some(outward), some(other)) {
-    causes_change_no_date(
-      Account { ..account, leg: outward, earlier: none },
-      Account { ..plain, leg: other, earlier: none },
-      day,
-    )
+  if (account.earlier(), plain.earlier()) is (some(outward), some(other)) {
+    causes_change_no_date(outward, other, day)
   }
 
   prove account.used_before(day) == if account.has_more_room() { 0 } else { plain.used_before(day) }
@@ -338,7 +293,7 @@ pub proof fn excuses_leave_more(account: Account, plain: Account, items: [Item],
 
 // The two accounts differ only in their policies' least refund.
 pub spec fn Account.raises_least_of(self, other: Account) -> Bool {
-  identical(self, Account { ..other, policy: @policy }) and @policy.raises_least_of(other.policy)
+  @expense == other.expense and @case.raises_least_of(other.case)
 }
 
 proof fn least_changes_no_date(account: Account, raised: Account, day: Int) {
@@ -352,12 +307,8 @@ proof fn least_changes_no_due(account: Account, raised: Account, at: Int, day: I
 
   claim account.due(at, day) == raised.due(at, day), account.covers(day) == raised.covers(day)
 
-  if account.earlier is some(leg) {
-    least_changes_no_date(
-      Account { ..account, leg, earlier: none },
-      Account { ..raised, leg, earlier: none },
-      day,
-    )
+  if (account.earlier(), raised.earlier()) is (some(outward), some(other)) {
+    least_changes_no_date(outward, other, day)
   }
 
   prove account.daily() == raised.daily()

@@ -54,38 +54,23 @@ proof fn one_item_each(items: [Item], receipts: [Receipt]) {
   }
 }
 
-pub proof fn settled_by_date(
-  items: [Item],
-  account: Account,
-  minutes_late: Size?,
-  is_on_foot: Bool,
-) {
-  require are_repaid(
-    items, account.policy, account.leg, account.earlier, minutes_late, is_on_foot,
-    account.travelers,
-  )
-  require dated.goes_by_date(account.policy, account.expense)
+pub proof fn settled_by_date(items: [Item], account: Account) {
+  require are_repaid(items, account.case), dated.goes_by_date(account.case.policy, account.expense)
 
   claim account.is_settled_by(account.listed(items))
 }
 
 // Both list the same receipts of this kind, and pay the same for each. If the outward leg's were
 // excused, and so left more of a date's allowance, then `items` may pay more.
-pub spec fn pay_the_same(
-  items: [Item],
-  others: [Item],
-  kind: Kind,
-  policy: Policy,
-  earlier: Leg?,
-) -> Bool {
+pub spec fn pay_the_same(items: [Item], others: [Item], kind: Kind, case: Case) -> Bool {
   opaque
   ours = items.filter(item => item.kind == kind)
   theirs = others.filter(item => item.kind == kind)
   is_expense = any expense: Expense { kind_of(expense) == kind }
-  has_more_room = policy.by_date is not none
+  has_more_room = case.policy.by_date is not none
     and kind is :meals | :lodging
-    and earlier is some(outward)
-    and policy.excuses(outward.causes, kind)
+    and case.earlier is some(outward)
+    and case.policy.excuses(outward.causes, kind)
   not is_expense
     or (ours.size == theirs.size and every at, item in ours {
       item.about == theirs[at].about
@@ -96,36 +81,30 @@ pub spec fn pay_the_same(
 
 pub proof fn excuses_change_no_other(
   items: [Item],
+  case: Case,
   full: [Item],
-  policy: Policy,
-  leg: Leg,
-  plain: Leg,
-  earlier: Leg?,
-  plain_earlier: Leg?,
-  minutes_late: Size?,
-  is_on_foot: Bool,
-  travelers: Travelers,
-  excused: [Kind],
+  plain: Case,
   kind: Kind,
 ) {
-  require plain.is_blameless(leg), journey.are_blameless(plain_earlier, earlier)
-  require follow_excuses(items, excused), follow_excuses(full, [])
-  require are_repaid(items, policy, leg, earlier, minutes_late, is_on_foot, travelers)
-  require are_repaid(full, policy, plain, plain_earlier, minutes_late, is_on_foot, travelers)
-  require not excused.has(kind)
+  require plain.is_blameless(case), are_repaid(items, case), are_repaid(full, plain)
+  require follow_excuses(items, case.excused()), follow_excuses(full, []), not case.excuses(kind)
 
-  claim pay_the_same(items, full, kind, policy, earlier)
+  claim pay_the_same(items, full, kind, case)
 
+  facts.causes_change_no_fact(case, plain)
   if Expense.all.first_where(each => kind_of(each) == kind) is some(expense) {
-    account = Account { policy, leg, earlier, travelers, expense }
-    blameless = Account { policy, leg: plain, earlier: plain_earlier, travelers, expense }
+    account = Account { case, expense }
+    blameless = Account { case: plain, expense }
     ours = items.filter(item => item.kind == kind)
     theirs = full.filter(item => item.kind == kind)
     prove every item in theirs { item.follows_excuse(false) }  // So only the limit cuts either.
-    if dated.goes_by_date(policy, expense) {
+    if dated.goes_by_date(case.policy, expense) {
       dated.excuses_leave_more(account, blameless, ours, theirs)
     } else {
-      limit = limit_due(policy, expense, leg, minutes_late, is_on_foot, travelers)
+      limit = limit_due(case, expense)
+      prove limit_due(plain, expense) == limit
+      prove identical(blameless.receipts(), account.receipts())
+      prove settles(theirs, blameless)
       prove share_limit(ours, account.receipts(), limit)
       prove share_limit(theirs, account.receipts(), limit)
     }
@@ -138,46 +117,31 @@ pub spec fn on_expense(items: [Item], expense: Expense) -> [Item] {
 
 pub proof fn least_changes_no_receipt(
   before: [Item],
+  case: Case,
   after: [Item],
-  policy: Policy,
-  raised: Policy,
-  leg: Leg,
-  earlier: Leg?,
-  minutes_late: Size?,
-  is_on_foot: Bool,
-  travelers: Travelers,
-  excused: [Kind],
+  raised: Case,
   expense: Expense,
 ) {
-  require raised.raises_least_of(policy)
-  require follow_excuses(before, excused), follow_excuses(after, excused)
-  require are_repaid(before, policy, leg, earlier, minutes_late, is_on_foot, travelers)
-  require are_repaid(after, raised, leg, earlier, minutes_late, is_on_foot, travelers)
+  require raised.raises_least_of(case), are_repaid(before, case), are_repaid(after, raised)
+  require follow_excuses(before, case.excused()), follow_excuses(after, case.excused())
 
   claim identical(on_expense(before, expense), on_expense(after, expense))
 
-  account = Account { policy, leg, earlier, travelers, expense }
+  facts.least_changes_no_fact(case, raised)
+  account = Account { case, expense }
   (ours, theirs) = (on_expense(before, expense), on_expense(after, expense))
 
-  if dated.goes_by_date(policy, expense) {
-    dated.least_changes_no_item(account, Account { ..account, policy: raised }, ours, theirs)
+  if dated.goes_by_date(case.policy, expense) {
+    dated.least_changes_no_item(account, Account { case: raised, expense }, ours, theirs)
   } else {
-    limit = limit_due(policy, expense, leg, minutes_late, is_on_foot, travelers)
+    limit = limit_due(case, expense)
     prove share_limit(ours, account.receipts(), limit)
     prove share_limit(theirs, account.receipts(), limit)
   }
 }
 
-pub proof fn expenses_add_up(
-  items: [Item],
-  policy: Policy,
-  leg: Leg,
-  earlier: Leg?,
-  minutes_late: Size?,
-  is_on_foot: Bool,
-  travelers: Travelers,
-) {
-  require are_repaid(items, policy, leg, earlier, minutes_late, is_on_foot, travelers)
+pub proof fn expenses_add_up(items: [Item], case: Case) {
+  require are_repaid(items, case)
 
   claim paid_in_all(items)
     == paid_in_all(on_expense(items, :meals))
@@ -185,14 +149,10 @@ pub proof fn expenses_add_up(
       + paid_in_all(on_expense(items, :transport))
 
   prove every expense: Expense {
-    on_expense(items, expense).size == leg.receipts.count(receipt => receipt.expense == expense)
+    on_expense(items, expense).size
+      == case.leg.receipts.count(receipt => receipt.expense == expense)
   } by {
-    prove settles(
-      on_expense(items, expense),
-      Account { policy, leg, earlier, travelers, expense },
-      minutes_late,
-      is_on_foot,
-    )
+    prove settles(on_expense(items, expense), Account { case, expense })
   }
 
   prove items.size

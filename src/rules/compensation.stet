@@ -68,13 +68,5 @@ pub spec fn are_due(items: [Item], case: Case) -> Bool {
   follow_excuses(items, case.excused())
     and refunds.has_refunds_due(items, case)
     and has_driving_due(items, case)
-    and receipts.are_repaid(
-      on_receipts(items),
-      case.policy,
-      case.leg,
-      case.earlier,
-      case.minutes_late(),
-      case.is_on_foot(),
-      case.travelers,
-    )
+    and receipts.are_repaid(on_receipts(items), case)
 }

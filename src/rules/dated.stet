@@ -2,22 +2,20 @@
 // allowances.
 part of dated
 
-// One leg's receipts for meals, or for lodging. `earlier` is the outward leg, if this is the
-// return.
-pub spec data Account {
-  policy: Policy,
-  leg: Leg,
-  earlier: Leg?,
-  travelers: Travelers,
-  expense: Expense,
-}
+// One leg's receipts for one expense.
+pub spec data Account { case: Case, expense: Expense }
 
 pub spec fn outward_account(policy: Policy, party: Party, expense: Expense) -> Account {
-  Account { policy, leg: party.outward, earlier: none, travelers: party.travelers, expense }
+  Account { case: outward_case(policy, party), expense }
 }
 
 pub spec fn return_account(policy: Policy, party: Party, back: Leg, expense: Expense) -> Account {
-  Account { policy, leg: back, earlier: party.outward, travelers: party.travelers, expense }
+  Account { case: return_case(policy, party, back), expense }
+}
+
+// The outward leg's account for the same expense, if this one is the return's.
+spec fn Account.earlier(self) -> Account? {
+  Account { ..self, case: Case { ..@case, leg: try @case.earlier, earlier: none } }
 }
 
 pub spec fn goes_by_date(policy: Policy, expense: Expense) -> Bool {
@@ -72,8 +70,7 @@ spec fn Account.used_before(self, day: Int) -> Int {
 
   claim 0 <= result <= @daily()
 
-  leg = @earlier else return 0
-  outward = Account { ..self, leg, earlier: none }
+  outward = @earlier() else return 0
   if outward.is_excused() or not outward.is_payable(day) { return 0 }
   min(asked(outward.receipts(), day), @daily())
 }
@@ -95,30 +92,28 @@ spec fn Account.counts(self, day: Int) -> Bool {
 
 spec fn Account.covers(self, day: Int) -> Bool {
   opaque
-  (some(clock), some(wait)) = (@policy.by_date, @wait()) else return false
+  (some(clock), some(wait)) = (@case.policy.by_date, @case.wait()) else return false
   @is_offered()
     and if @expense is :meals {
       waits.has_date(wait, clock, day)
     } else {
-      waits.has_night(wait, @leg, clock, day)
+      waits.has_night(wait, @case.leg, clock, day)
     }
 }
-
-spec fn Account.wait(self) -> Period? { waits.wait_after(@policy, @leg, @earlier) }
 
 // The policy has this allowance, and if it's for meals, the leg qualifies.
 spec fn Account.is_offered(self) -> Bool {
   opaque
-  allowance = @policy.listed_allowance(@expense) else return false
+  allowance = @case.policy.listed_allowance(@expense) else return false
   @expense is :lodging
-    or @leg.traveled is :canceled
-    or delay.is_at_least(@policy, @leg, allowance.min_delay_minutes)
+    or @case.leg.traveled is :canceled
+    or delay.is_at_least(@case.policy, @case.leg, allowance.min_delay_minutes)
 }
 
-spec fn Account.is_excused(self) -> Bool { @policy.excuses(@leg.causes, kind_of(@expense)) }
+spec fn Account.is_excused(self) -> Bool { @case.excuses(kind_of(@expense)) }
 
 pub spec fn Account.receipts(self) -> [Receipt] {
-  @leg.receipts.filter(receipt => receipt.expense == @expense)
+  @case.leg.receipts.filter(receipt => receipt.expense == @expense)
 }
 
 pub spec fn Account.daily(self) -> Int {
@@ -126,10 +121,12 @@ pub spec fn Account.daily(self) -> Int {
 
   claim result >= 0
 
-  (@policy.listed_allowance(@expense)?.per_traveler_per_day.units else 0) * @travelers
+  (@case.policy.listed_allowance(@expense)?.per_traveler_per_day.units else 0) * @case.travelers
 }
 
-pub spec fn Account.max_days(self) -> Int { @policy.listed_allowance(@expense)?.max_days else 0 }
+pub spec fn Account.max_days(self) -> Int {
+  @case.policy.listed_allowance(@expense)?.max_days else 0
+}
 
 spec fn first_of(receipt: Receipt) -> Int { receipt.date?.day_number() else 0 }
 

@@ -2,37 +2,19 @@
 part of receipts
 
 // The items are the leg's receipts and nothing else, and each expense keeps to its own limit.
-// For a return, `earlier` is the outward leg.
-pub spec fn are_repaid(
-  items: [Item],
-  policy: Policy,
-  leg: Leg,
-  earlier: Leg?,
-  minutes_late: Size?,
-  is_on_foot: Bool,
-  travelers: Travelers,
-) -> Bool {
+pub spec fn are_repaid(items: [Item], case: Case) -> Bool {
   opaque
-  items.size == leg.receipts.size and every expense: Expense {
-    settles(
-      items.filter(item => item.kind == kind_of(expense)),
-      Account { policy, leg, earlier, travelers, expense },
-      minutes_late,
-      is_on_foot,
-    )
+  items.size == case.leg.receipts.size and every expense: Expense {
+    settles(items.filter(item => item.kind == kind_of(expense)), Account { case, expense })
   }
 }
 
 // An expense is repaid by its dates, or else from one limit for the whole leg.
-spec fn settles(items: [Item], account: Account, minutes_late: Size?, is_on_foot: Bool) -> Bool {
+spec fn settles(items: [Item], account: Account) -> Bool {
   opaque
-  Account { policy, leg, travelers, expense, .. } = account
-  if dated.goes_by_date(policy, expense) { return account.is_settled_by(items) }
-  share_limit(
-    items,
-    account.receipts(),
-    limit_due(policy, expense, leg, minutes_late, is_on_foot, travelers),
-  )
+  Account { case, expense } = account
+  if dated.goes_by_date(case.policy, expense) { return account.is_settled_by(items) }
+  share_limit(items, account.receipts(), limit_due(case, expense))
 }
 
 // No expense is repaid beyond the policy's allowance for the longest delay.
@@ -76,25 +58,18 @@ spec fn is_repayment(item: Item, receipt: Receipt, room: Int, is_covered: Bool) 
 pub spec fn spent(receipts: [Receipt]) -> Int { receipts.sum(receipt => receipt.amount.units) }
 
 // The policy's limit for one kind of expense on one leg, in cents, or none if it's not covered.
-spec fn limit_due(
-  policy: Policy,
-  expense: Expense,
-  leg: Leg,
-  minutes_late: Size?,
-  is_on_foot: Bool,
-  travelers: Travelers,
-) -> Int? {
+spec fn limit_due(case: Case, expense: Expense) -> Int? {
   opaque
 
-  claim (result else 0) <= most_allowed(policy, expense, travelers)
+  claim (result else 0) <= most_allowed(case.policy, expense, case.travelers)
 
-  allowance = try policy.listed_allowance(expense)
-  daily = allowance.per_traveler_per_day.units * travelers
-  match minutes_late {
-    _ if leg.traveled is :canceled => daily * allowance.max_days
+  allowance = try case.policy.listed_allowance(expense)
+  daily = allowance.per_traveler_per_day.units * case.travelers
+  match case.minutes_late() {
+    _ if case.leg.traveled is :canceled => daily * allowance.max_days
     some(late) if late >= allowance.min_delay_minutes =>
       daily * min((late + 1439) / 1440, allowance.max_days)
-    some(_) if expense is :transport and is_on_foot => daily
+    some(_) if expense is :transport and case.is_on_foot() => daily
     else => none
   }
 }
