@@ -5,6 +5,7 @@ import ./journey { Party }
 import ./policy { NotInPolicy, Policy }
 import ./refunds
 import ./roads
+import ./vehicles
 
 pub proof fn no_sailed_crossing_is_canceled(policy: Policy, party: Party) {
   claim if assess(policy, party) returns award {
@@ -38,7 +39,7 @@ pub proof fn nothing_is_owed(policy: Policy, party: Party) {
 
   roads.keeps_booked_roads(policy, party.outward, false)
   if party.return_leg is some(back) {
-    roads.keeps_booked_roads(policy, back, roads.ends_stranded(party.outward))
+    roads.keeps_booked_roads(policy, back, vehicles.ends_left_behind(party.outward))
   }
 
   if assess(policy, party) returns award {

@@ -6,10 +6,10 @@ import ./dated { Used }
 import ./delay
 import ./facts { Case, Facts, outward_case, return_case }
 import ./item {
-  Item, Kind, follow_excuses, has_kind, on_driving, on_receipts, paid_in_all, refunds_no_fare,
-  stay_apart, times_listed,
+  Item, follow_excuses, has_kind, on_driving, on_receipts, paid_in_all, refunds_no_fare, stay_apart,
+  times_listed,
 }
-import ./journey { Leg, Name, Party, Travelers, id_key }
+import ./journey { Name, Party, id_key }
 import ./money { Amount, TooLarge, fits }
 import ./pointless { Verdict }
 import ./policy { NotInPolicy, Policy }
@@ -17,7 +17,7 @@ import ./receipts
 import ./refunds
 import ./roads
 import ./undated { Undated }
-import ./waits { Period }
+import ./vehicles
 
 pub data LegAward is Json {
   minutes_late: Size?,  // This is none if the party didn't get there.
@@ -102,7 +102,7 @@ pub fn assess(policy: Policy, party: Party) -> Award {
 
   // Nobody is paid for driving abroad in a vehicle that never left home.
   claim if succeeds and result.return_leg is some(award) and party.return_leg is some(back) {
-    if roads.never_crosses(party.outward, back) { on_driving(award.items).size == 0 }
+    if vehicles.never_crosses(party.outward, back) { on_driving(award.items).size == 0 }
   }
 
   // Each receipt is listed once, and repaid as far as the policy's limit reaches.
@@ -320,7 +320,7 @@ fn pay_driving(facts: Facts) -> List<Item> {
   claim if fails TooLarge(_) { not (fits(driving_due(case)) and fits(km_in_all(case))) }
 
   Case { policy, leg, .. } = facts.case
-  km = roads.extra_km(policy, leg, facts.is_stranded)
+  km = roads.extra_km(policy, leg, facts.vehicle_left_behind)
   worth = money.at_rate(policy.driving_per_km, km)
   if worth == 0 { [] } else { [Item(:driving, :extra_km(km), worth, facts.excused)] }
 }

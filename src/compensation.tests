@@ -1,4 +1,6 @@
-import ./journey { Cabin, Crossing, CrossingNumber, Expense, Receipt, Sailing, Voucher }
+import ./journey {
+  Cabin, Crossing, CrossingNumber, Expense, Leg, Receipt, Sailing, Travelers, Voucher,
+}
 import ./money { Money, TooLarge }
 import ./policy { Allowance, DelayBand }
 import ./samples {

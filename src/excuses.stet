@@ -69,7 +69,7 @@ proof fn leg_keeps_the_rest(items: [Item], case: Case, full: [Item], plain: Case
   claim keeps_the_rest(items, full, case)
 
   facts.causes_change_no_fact(case, plain)
-  roads.causes_change_no_road(case.policy, case.leg, plain.leg, case.is_stranded())
+  roads.causes_change_no_road(case.policy, case.leg, plain.leg, case.vehicle_left_behind())
   prove follow_excuses(full, [])
   prove every kind: Kind, crossing: Int, part: Part {
     if not case.excuses(kind) {

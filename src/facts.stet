@@ -7,6 +7,7 @@ import ./journey { Leg, Party, Travelers }
 import ./pointless { Verdict }
 import ./policy { NotInPolicy, Policy }
 import ./roads
+import ./vehicles
 import ./waits { Period }
 
 // One leg, with everything else in the input that its award depends on.
@@ -23,15 +24,15 @@ pub type Facts {
   pub readonly excused: List<Kind>,
   pub readonly minutes_late: Size?,
   pub readonly wait: Period?,
-  pub readonly verdict: Verdict?,  // This is none for the outward leg.
-  pub readonly is_stranded: Bool,
+  pub readonly verdict: Verdict?,          // This is none for the outward leg.
+  pub readonly vehicle_left_behind: Bool,  // The leg begins without it, because of the one before.
 }
   claim every kind: Kind { @excused.has(kind) == @case.excuses(kind) }
   claim @minutes_late == @case.minutes_late(),
     delay.is_delay(@minutes_late, @case.policy, @case.leg)
   claim @wait == @case.wait()
   claim @verdict == @case.verdict()
-  claim @is_stranded == @case.is_stranded()
+  claim @vehicle_left_behind == @case.vehicle_left_behind()
 
 pub fn Facts.of_outward(policy: Policy, party: Party) -> Facts {
   claim if succeeds { identical(result.case, outward_case(policy, party)) }
@@ -47,7 +48,7 @@ pub fn Facts.of_outward(policy: Policy, party: Party) -> Facts {
     minutes_late: delay.minutes_late(policy, party.outward),
     wait: waits.wait_of(policy, party.outward, none),
     verdict: none,
-    is_stranded: false,
+    vehicle_left_behind: false,
   }
 }
 
@@ -72,7 +73,7 @@ pub fn Facts.of_return(outward: Facts, back: Leg) -> Facts {
     minutes_late: delay.minutes_late(policy, back),
     wait: waits.wait_of(policy, back, outward.wait),
     verdict: pointless.judge(policy, earlier, back, outward.minutes_late),
-    is_stranded: roads.strands_vehicle(earlier),
+    vehicle_left_behind: vehicles.is_left_behind_after(earlier),
   }
 }
 

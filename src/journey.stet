@@ -100,7 +100,7 @@ fn replaces_only_booked(traveled: Traveled, crossing_count: Size) -> Bool {
   sailings.all(sailing => sailing.replaces.all(number => number <= crossing_count))
 }
 
-// Each ship has to say whether it provided what was booked, or that would be refunded as lost.
+// Each ship has to say whether it provided what was booked, or that would be refunded as missing.
 fn says_if_provided(traveled: Traveled, booked: [Crossing], part: Part) -> Bool {
   :sailed(sailings) = traveled else return true
   sailings.all(sailing => sailing.replaces.all(number => {

@@ -105,7 +105,7 @@ proof fn leg_only_adds(before: [Item], case: Case, after: [Item], raised: Case) 
     )
   }
 
-  roads.least_changes_no_road(case.policy, raised.policy, case.leg, case.is_stranded())
+  roads.least_changes_no_road(case.policy, raised.policy, case.leg, case.vehicle_left_behind())
   prove follow_excuses(on_driving(before), case.excused())
     and follow_excuses(on_driving(after), case.excused())
   prove identical(on_driving(before), on_driving(after))

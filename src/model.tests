@@ -63,21 +63,24 @@ fn was_to_carry(way: Way, ship: Ship) -> Bool {
 
 fn carried(way: Way, ship: Ship) -> Bool { was_to_carry(way, ship) and ship.has_car }
 
-fn is_lost_after(way: Way, ship: Ship, was_lost: Bool) -> Bool {
-  if was_to_carry(way, ship) { not ship.has_car } else { was_lost }
+fn is_left_behind_after(way: Way, ship: Ship, was_left_behind: Bool) -> Bool {
+  if was_to_carry(way, ship) { not ship.has_car } else { was_left_behind }
 }
 
 // Whether the way back begins with the car left behind.
-fn World.loses_car(self) -> Bool {
-  var is_lost = false
-  for ship in ships_of(@out) { is_lost = is_lost_after(@out, ship, is_lost) }
-  is_lost
+fn World.leaves_car_behind(self) -> Bool {
+  var is_left_behind = false
+  for ship in ships_of(@out) {
+    is_left_behind = is_left_behind_after(@out, ship, is_left_behind)
+  }
+
+  is_left_behind
 }
 
 type Stretch = (Port, Port, Bool)
 
 // Each road, and whether the party had its car there, as booked and then as traveled.
-fn model_roads(way: Way, starts_lost: Bool) -> (List<Stretch>, List<Stretch>) {
+fn model_roads(way: Way, car_left_behind: Bool) -> (List<Stretch>, List<Stretch>) {
   (tickets, ships) = (way.tickets, ships_of(way))
   var booked = List<Stretch>(), traveled = List<Stretch>()
   for at in 1..tickets.size {
@@ -85,14 +88,14 @@ fn model_roads(way: Way, starts_lost: Bool) -> (List<Stretch>, List<Stretch>) {
   }
 
   var port = tickets[0].hop.start
-  var by_car =
-    tickets[0].car is not none and (not starts_lost or (ships.size > 0 and carried(way, ships[0])))
-  var passed = List<Int>(), is_lost = starts_lost
+  var by_car = tickets[0].car is not none
+    and (not car_left_behind or (ships.size > 0 and carried(way, ships[0])))
+  var passed = List<Int>(), is_left_behind = car_left_behind
   for ship in ships {
     numbers = way.numbers(ship).map(number => Int(number)).sorted()
     ticket = tickets[numbers[0] - 1]
     is_waiting =
-      ticket.car is not none and not passed.has(numbers[0]) and (ship.has_car or not is_lost)
+      ticket.car is not none and not passed.has(numbers[0]) and (ship.has_car or not is_left_behind)
     var parked: Port? = if is_waiting { ticket.hop.start } else { none }
     if ticket.car is none and ship.has_car and ship.hop.start != ticket.hop.start {
       with_car = numbers.map(number => tickets[number - 1]).filter(each => each.car is not none)
@@ -108,7 +111,7 @@ fn model_roads(way: Way, starts_lost: Bool) -> (List<Stretch>, List<Stretch>) {
 
     port = ship.hop.end
     by_car = carried(way, ship)
-    is_lost = is_lost_after(way, ship, is_lost)
+    is_left_behind = is_left_behind_after(way, ship, is_left_behind)
     passed = numbers
   }
 
@@ -186,13 +189,13 @@ fn model_leg(
   start: Start,
   name: Str,
   is_pointless: Bool,
-  starts_lost: Bool,
+  car_left_behind: Bool,
 ) -> Lines {
   var lines = Lines()
   late = model_delay(way, start)
   model_fares(world, way, late, is_pointless, edit lines)
 
-  (booked, traveled) = model_roads(way, starts_lost)
+  (booked, traveled) = model_roads(way, car_left_behind)
   km = max(driven(traveled) - driven(booked), 0)
   mileage = rounded(world.km_rate, km, 100)
   if mileage > 0 {
@@ -205,7 +208,7 @@ fn model_leg(
       and traveled.count(it => it == road) > booked.count(it => it == road)
   })
 
-  lost_car = ships_of(way).any(ship => {
+  ship_left_car = ships_of(way).any(ship => {
     not ship.has_car and way.numbers(ship).any(number => way.tickets[number - 1].car is not none)
   })
 
@@ -215,7 +218,7 @@ fn model_leg(
       days = match late {
         none => if way.fate is :canceled { Int(max_days) } else { 0 }
         some(minutes) if minutes >= delay.minutes() => min((minutes + 1439) / 1440, max_days)
-        some(_) => if expense == Expense.transport and (must_walk or lost_car) { 1 } else { 0 }
+        some(_) => if expense == Expense.transport and (must_walk or ship_left_car) { 1 } else { 0 }
       }
 
       if days > 0 { limit = daily * world.travelers * days }
@@ -255,7 +258,7 @@ fn lines_of(award: LegAward) -> Lines {
 test "an award matches the model" (world: World) {
   award = assess(world.policy(), world.party())
   start = Start { booked: 0, traveled: 0 }
-  outward = model_leg(world, world.out, start, "out", is_pointless: false, starts_lost: false)
+  outward = model_leg(world, world.out, start, "out", is_pointless: false, car_left_behind: false)
   expect award.outward.minutes_late == model_delay(world.out, start)
   expect lines_of(award.outward) == outward
 
@@ -263,7 +266,8 @@ test "an award matches the model" (world: World) {
   if world.back is some(way) {
     verdict = model_verdict(world, way)
     is_pointless = verdict is not :still_useful
-    back = model_leg(world, way, world.return_start(), "back", is_pointless, world.loses_car())
+    back =
+      model_leg(world, way, world.return_start(), "back", is_pointless, world.leaves_car_behind())
     expect award.return_verdict == verdict
     expect award.return_leg?.minutes_late == model_delay(way, world.return_start())
     expect award.return_leg.map(lines_of) == back
@@ -307,7 +311,7 @@ test "a cause never lowers what it doesn't excuse, and never raises the total" (
 }
 
 // The entries of the tables that a leg's award takes.
-fn model_needs(way: Way, starts_lost: Bool) -> List<Entry> {
+fn model_needs(way: Way, car_left_behind: Bool) -> List<Entry> {
   var needs = way.causes.map(cause => Entry.cause(cause))
   if way.fate is :unused { return needs }
 
@@ -322,7 +326,7 @@ fn model_needs(way: Way, starts_lost: Bool) -> List<Entry> {
   last = ships_of(way).last() else return needs
   needs.push(:road(last.hop.end, way.tickets[way.tickets.size - 1].hop.end))
 
-  (booked, traveled) = model_roads(way, starts_lost)
+  (booked, traveled) = model_roads(way, car_left_behind)
   changed = (booked + traveled).filter(
     road => road.2
       and road.0 != road.1
@@ -355,7 +359,7 @@ test "tables with gaps give an error that names one the award takes, or else the
   gaps: Gaps,
 ) {
   needs = model_needs(world.out, false)
-    + (world.back.map(way => model_needs(way, world.loses_car())) else [])
+    + (world.back.map(way => model_needs(way, world.leaves_car_behind())) else [])
   errors = needs.filter(entry => is_among(entry, gaps)).map(error_for)
   tables = world.policy_without(gaps)
   if errors.is_empty() {

@@ -25,7 +25,7 @@ fn days_covered(facts: Facts, expense: Expense, allowance: Allowance) -> money.C
     return min(late.ceil_div(minutes_per_day), allowance.max_days)
   }
 
-  if expense is :transport and roads.is_left_on_foot(facts.case.leg, facts.is_stranded) {
+  if expense is :transport and roads.is_left_on_foot(facts.case.leg, facts.vehicle_left_behind) {
     1
   } else {
     0

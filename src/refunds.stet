@@ -172,8 +172,8 @@ fn grounds_for(facts: Facts, about: FarePart, delay_share: Share) -> List<Ground
       grounds.push(Ground { kind: :cabin, share })
     }
     :vehicle => {
-      is_lost = sailings.is_empty() or sailings.any(sailing => not sailing.has_vehicle())
-      grounds.push(Ground { kind: :vehicle, share: all_if(is_lost) })
+      is_left_behind = sailings.is_empty() or sailings.any(sailing => not sailing.has_vehicle())
+      grounds.push(Ground { kind: :vehicle, share: all_if(is_left_behind) })
     }
   }
 

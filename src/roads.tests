@@ -6,7 +6,7 @@ import ./samples {
 }
 import ./worlds { Few, Ship, Ships, Ticket, Tickets, World, is_sound, sailed_way }
 
-fn km_in(tables: Policy, leg: Leg) -> Int { extra_km(tables, leg, is_stranded: false) }
+fn km_in(tables: Policy, leg: Leg) -> Int { extra_km(tables, leg, vehicle_left_behind: false) }
 
 fn km_for(leg: Leg) -> Int { km_in(sample_policy(), leg) }
 
@@ -64,8 +64,11 @@ test "a vehicle that joins at a connection is driven from there to its ship" {
   expect km_for(back_from_island("Calais", "Dunkirk")) == 45
   expect km_for(back_from_island("Dunkirk", "Dunkirk")) == 45
   expect km_for(back_from_island("Dunkirk", "Calais")) == 0
-  expect not is_left_on_foot(back_from_island("Calais", "Dunkirk"), is_stranded: false)
-  expect is_left_on_foot(back_from_island("Dunkirk", each("Calais", "Dunkirk")), is_stranded: false)
+  expect not is_left_on_foot(back_from_island("Calais", "Dunkirk"), vehicle_left_behind: false)
+  expect is_left_on_foot(
+    back_from_island("Dunkirk", each("Calais", "Dunkirk")),
+    vehicle_left_behind: false,
+  )
 }
 
 test "a vehicle that joins partway is driven from the first port where it's booked to board" {

@@ -5,9 +5,10 @@ pub proof fn causes_change_no_fact(case: Case, plain: Case) {
   require plain.is_blameless(case)
 
   claim plain.minutes_late() == case.minutes_late(), plain.is_pointless() == case.is_pointless()
-  claim plain.is_stranded() == case.is_stranded(), plain.is_on_foot() == case.is_on_foot()
+  claim plain.vehicle_left_behind() == case.vehicle_left_behind(),
+    plain.is_on_foot() == case.is_on_foot()
 
-  roads.causes_change_no_road(case.policy, case.leg, plain.leg, case.is_stranded())
+  roads.causes_change_no_road(case.policy, case.leg, plain.leg, case.vehicle_left_behind())
   if (case.earlier, plain.earlier) is (some(outward), some(other)) {
     roads.causes_change_no_road(case.policy, outward, other, false)
   }

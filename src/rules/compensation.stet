@@ -13,7 +13,8 @@ spec fn needs(case: Case, entry: NotInPolicy) -> Bool {
 }
 
 spec fn items_need(case: Case, entry: NotInPolicy) -> Bool {
-  refunds.needs(case.leg, entry) or roads.needs(case.policy, case.leg, case.is_stranded(), entry)
+  refunds.needs(case.leg, entry)
+    or roads.needs(case.policy, case.leg, case.vehicle_left_behind(), entry)
 }
 
 // The journey's costs fit in 64 bits when they're added up, and so do its vouchers and each leg's
@@ -42,9 +43,13 @@ spec fn costs(case: Case) -> Int {
   refunds.whole_fare(case.leg.booked) + receipts.spent(case.leg.receipts) + driving_due(case)
 }
 
-spec fn km_in_all(case: Case) -> Int { roads.km_in_all(case.policy, case.leg, case.is_stranded()) }
+spec fn km_in_all(case: Case) -> Int {
+  roads.km_in_all(case.policy, case.leg, case.vehicle_left_behind())
+}
 
-spec fn km_due(case: Case) -> Int { roads.km_due(case.policy, case.leg, case.is_stranded()) }
+spec fn km_due(case: Case) -> Int {
+  roads.km_due(case.policy, case.leg, case.vehicle_left_behind())
+}
 
 spec fn driving_due(case: Case) -> Int {
   money.nearest(case.policy.driving_per_km.units, km_due(case), 100)

@@ -30,11 +30,11 @@ pub spec fn Case.is_pointless(self) -> Bool {
   @verdict() is some(verdict) and verdict is not :still_useful
 }
 
-pub spec fn Case.is_stranded(self) -> Bool {
-  @earlier is some(outward) and roads.ends_stranded(outward)
+pub spec fn Case.vehicle_left_behind(self) -> Bool {
+  @earlier is some(outward) and vehicles.ends_left_behind(outward)
 }
 
-pub spec fn Case.is_on_foot(self) -> Bool { roads.needs_transport(@leg, @is_stranded()) }
+pub spec fn Case.is_on_foot(self) -> Bool { roads.needs_transport(@leg, @vehicle_left_behind()) }
 
 // This is the other case, with no causes on either leg.
 pub spec fn Case.is_blameless(self, other: Case) -> Bool {
