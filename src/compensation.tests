@@ -1,11 +1,9 @@
-import ./journey {
-  Cabin, Crossing, CrossingNumber, Expense, Leg, Receipt, Sailing, Travelers, Voucher,
-}
+import ./journey { Cabin, Crossing, Expense, Leg, Receipt, Sailing, Travelers, Voucher }
 import ./money { Money, TooLarge }
 import ./policy { Allowance, DelayBand }
 import ./samples {
-  calais_dover, calais_rosslare, delayed, dover_calais, march, one_way, round_trip, sailing_of,
-  sample_policy, sailed, with_cabin, with_car,
+  calais_dover, calais_rosslare, crossing_at, delayed, dover_calais, march, one_way, round_trip,
+  sailed, sailing_of, sample_policy, with_cabin, with_car,
 }
 
 // Each item as a short line, such as "delay 1 passage 25.00".
@@ -46,19 +44,19 @@ test "a canceled leg is refunded, and an unused one isn't" {
 }
 
 test "a direct ship replaces a connection, and the delay counts on both fares" {
-  direct = Sailing { ..sailing_of(calais_rosslare(), 3h), from_port: "Dover", replaces: [1, 2] }
+  direct = Sailing { ..sailing_of(calais_rosslare(), 3h, replaces: [1, 2]), from_port: "Dover" }
   leg = Leg { booked: [dover_calais(), calais_rosslare()], traveled: :sailed([direct]) }
   expect items_for(leg) == ["delay 1 passage 25.00", "delay 2 passage 50.00"]
 }
 
 test "a crossing that's refunded in full earns nothing more for the delay" {
-  second = Sailing { ..sailing_of(calais_rosslare(), 3h), replaces: [2] }
+  second = sailing_of(calais_rosslare(), 3h, replaces: [2])
   leg = Leg { booked: [dover_calais(), calais_rosslare()], traveled: :sailed([second]) }
   expect items_for(leg) == ["canceled 1 passage 100.00", "delay 2 passage 50.00"]
 }
 
 test "a ship that made one crossing doesn't stand for a later one between the same ports" {
-  again = Crossing { ..dover_calais(), departs: march(2, 8h), arrives: march(2, 10h) }
+  again = crossing_at(march(2, 8h), 2h)
   booked: List<Crossing> = [dover_calais(), calais_dover(), again]
   expect items_for(Leg { booked, traveled: :sailed([sailing_of(dover_calais())]) })
     == ["canceled 2 passage 80.00", "canceled 3 passage 100.00"]
@@ -124,7 +122,7 @@ test "the least refund stops at what was paid" {
 }
 
 test "a crossing that's refunded as canceled gets no least refund on top" {
-  second = Sailing { ..sailing_of(calais_rosslare(), 3h), replaces: [2] }
+  second = sailing_of(calais_rosslare(), 3h, replaces: [2])
   first = Crossing { ..dover_calais(), passage_fare: 24 }
   leg = Leg { booked: [first, calais_rosslare()], traveled: :sailed([second]) }
   expect raised(leg) == ["canceled 1 passage 24.00", "delay 2 passage 50.00"]
@@ -158,13 +156,11 @@ test "cabin and vehicle fares get only their percentage" {
 // Two crossings at these fares, which one ship replaced. It left on this day, and was late.
 fn connection(fares: [Amount; 2], day: Int, late: Duration) -> Leg {
   booked = List.filled_by(2, at => Crossing {
-    ..dover_calais(),
-    departs: march(day, 2h * at),
-    arrives: march(day, 2h * at + 1h),
+    ..crossing_at(march(day, 2h * at), 1h),
     passage_fare: fares[at],
   })
 
-  Leg { booked, traveled: :sailed([Sailing { ..sailing_of(booked[1], late), replaces: [1, 2] }]) }
+  Leg { booked, traveled: :sailed([sailing_of(booked[1], late, replaces: [1, 2])]) }
 }
 
 test "each crossing of both legs gets the least refund" {
@@ -398,7 +394,7 @@ test "with both ports moved, a party with a car gets its driving, and one on foo
 // It was booked from Sark on foot, and on from Calais with the car. One ship replaced both.
 fn one_ship_from(from_port: Name, carried_vehicle: Bool = true) -> Leg {
   (first, second) = (Crossing { ..dover_calais(), from_port: "Sark" }, with_car(calais_dover()))
-  ship = Sailing { ..sailing_of(second), replaces: [1, 2], from_port, carried_vehicle }
+  ship = Sailing { ..sailing_of(second, replaces: [1, 2]), from_port, carried_vehicle }
   Leg { booked: [first, second], traveled: :sailed([ship]) }
 }
 
@@ -413,35 +409,28 @@ test "nobody drives to that ship if it left from a booked port, or without the c
     == ["vehicle 2 vehicle 60.00"]
 }
 
-// The ship for the crossing with this number, which says that it carried a vehicle.
-fn carrying(crossing: Crossing, number: CrossingNumber) -> Sailing {
-  Sailing { ..sailing_of(crossing), replaces: [number], carried_vehicle: true }
-}
-
 test "a journey that ran as booked gets no driving, though a ship on foot says it carried the car" {
   (first, second) =
     (dover_calais(), with_car(Crossing { ..calais_rosslare(), from_port: "Dunkirk" }))
   joining = Leg {
     booked: [first, second],
-    traveled: :sailed([carrying(first, 1), carrying(second, 2)]),
+    traveled: :sailed([
+      Sailing { ..sailing_of(first), carried_vehicle: true },
+      sailing_of(second, replaces: [2]),
+    ]),
   }
 
   expect items_for(joining) == []
 
   // The car is left at Calais, and the party goes on from Dover to Newhaven without it.
-  onward = Crossing {
-    ..first,
-    from_port: "Newhaven",
-    departs: march(2, 8h),
-    arrives: march(2, 12h),
-  }
+  onward = Crossing { ..crossing_at(march(2, 8h), 4h), from_port: "Newhaven" }
 
   leaving = Leg {
     booked: [with_car(first), calais_dover(), onward],
     traveled: :sailed([
-      carrying(first, 1),
-      carrying(calais_dover(), 2),
-      Sailing { ..sailing_of(onward), replaces: [3] },
+      sailing_of(with_car(first)),
+      Sailing { ..sailing_of(calais_dover(), replaces: [2]), carried_vehicle: true },
+      sailing_of(onward, replaces: [3]),
     ]),
   }
 
@@ -450,10 +439,10 @@ test "a journey that ran as booked gets no driving, though a ship on foot says i
 
 test "a party that's landed elsewhere before its car joins is on foot, whatever the ship says" {
   (first, second) = (dover_calais(), with_car(calais_rosslare()))
-  diverted = Sailing { ..carrying(first, 1), to_port: "Dunkirk" }
+  diverted = Sailing { ..sailing_of(first), to_port: "Dunkirk", carried_vehicle: true }
   leg = Leg {
     booked: [first, second],
-    traveled: :sailed([diverted, carrying(second, 2)]),
+    traveled: :sailed([diverted, sailing_of(second, replaces: [2])]),
     receipts: [Receipt { id: "T1", expense: :transport, amount: 60 }],
   }
 
@@ -524,8 +513,8 @@ test "a vehicle that catches up in the middle of a detour isn't driven to its sh
 
 test "a vehicle that catches up partway through a detour's crossings is driven to its ship" {
   (first, second) = (Crossing { ..dover_calais(), from_port: "Sark" }, with_car(calais_dover()))
-  ahead = Sailing { ..sailing_of(first), replaces: [1, 2], to_port: "Dunkirk" }
-  onward = Sailing { ..sailing_of(second), replaces: [1, 2], from_port: "Dunkirk" }
+  ahead = Sailing { ..sailing_of(first, replaces: [1, 2]), to_port: "Dunkirk" }
+  onward = Sailing { ..sailing_of(second, replaces: [1, 2]), from_port: "Dunkirk" }
   expect items_for(Leg { booked: [first, second], traveled: :sailed([ahead, onward]) })
     == ["vehicle 2 vehicle 60.00", "driving 45 km 13.50"]
 }

@@ -1,9 +1,11 @@
 // The parties are two travelers, who have 40.00 a date for meals and 160.00 for lodging.
 import time
 import ./compensation { LegAward, assess }
-import ./journey { Crossing, Name, Nights, Party, Replaced, Sailing, Traveled }
+import ./journey { Crossing, Name, Nights, Party, Traveled }
 import ./money { TooLarge }
-import ./samples { dated_policy, delayed, dover_calais, march, on, one_way, round_trip, sailing_of }
+import ./samples {
+  crossing_at, dated_policy, delayed, march, on, one_way, round_trip, sailing_of, ship_at,
+}
 
 // Lodging is repaid for at most two nights, and a storm excuses meals.
 fn tables() -> Policy {
@@ -21,17 +23,13 @@ fn hotel(id: Name, amount: Amount, day: Int, nights: Nights? = none) -> Receipt 
   Receipt { id, expense: :lodging, amount, date: on(day), nights }
 }
 
-fn crossing(departs: Moment, length: Duration = 90m) -> Crossing {
-  Crossing { ..dover_calais(), departs, arrives: departs + length }
-}
-
 fn late(departs: Moment, delay: Duration, take receipts: List<Receipt>) -> Leg {
-  Leg { ..delayed(crossing(departs), delay), receipts }
+  Leg { ..delayed(crossing_at(departs), delay), receipts }
 }
 
 // It was booked for 08:00 on the 1st.
 fn canceled(waited_until: Moment, take receipts: List<Receipt>) -> Leg {
-  Leg { booked: [crossing(march(1, 8h))], traveled: :canceled, waited_until, receipts }
+  Leg { booked: [crossing_at(march(1, 8h))], traveled: :canceled, waited_until, receipts }
 }
 
 // Each receipt's item, as in "M1 40.00 over_limit".
@@ -119,16 +117,16 @@ test "a return isn't repaid for a night that the party spent waiting to go out" 
 }
 
 test "no hotel is repaid for a booked stop or a night aboard" {
-  (first, second) = (crossing(march(1, 18h)), crossing(march(2, 9h), 10h))
+  (first, second) = (crossing_at(march(1, 18h)), crossing_at(march(2, 9h), 10h))
   connection = Leg {
     booked: [first, second],
-    traveled: :sailed([sailing_of(first), Sailing { ..sailing_of(second, 24h), replaces: [2] }]),
+    traveled: :sailed([sailing_of(first), sailing_of(second, 24h, replaces: [2])]),
     receipts: [hotel("H1", 180, 1, 2)],
   }
 
   expect repaid(connection) == ["H1 90.00 outside_wait"]
 
-  aboard = delayed(crossing(march(1, 9h), 10h), 12h)
+  aboard = delayed(crossing_at(march(1, 9h), 10h), 12h)
   expect repaid(Leg { ..aboard, receipts: [meal("M1", 18, 2), hotel("H1", 90, 1)] })
     == ["M1 18.00", "H1 0.00 outside_wait"]
 }
@@ -136,43 +134,40 @@ test "no hotel is repaid for a booked stop or a night aboard" {
 // It was booked from 16:00 to 20:00, and on from 09:00 to 12:00 the next day, with a hotel between.
 fn with_stop(traveled: Traveled) -> Leg {
   Leg {
-    booked: [crossing(march(1, 16h), 4h), crossing(march(2, 9h), 3h)],
+    booked: [crossing_at(march(1, 16h), 4h), crossing_at(march(2, 9h), 3h)],
     traveled,
     receipts: [hotel("H1", 150, 1)],
     waited_until: if traveled is :canceled { march(2, 12h) } else { none },
   }
 }
 
-fn ship_for(take replaces: Replaced, departs: Moment, length: Duration) -> Sailing {
-  Sailing { ..sailing_of(crossing(departs, length)), replaces }
-}
-
 test "a night stuck in port is repaid, though it falls in a booked stop" {
   next_day =
-    with_stop(:sailed([ship_for([1], march(2, 10h), 4h), ship_for([2], march(2, 16h), 3h)]))
+    with_stop(:sailed([ship_at(march(2, 10h), 4h), ship_at(march(2, 16h), 3h, replaces: [2])]))
   expect repaid(next_day) == ["H1 150.00"]
-  expect repaid(with_stop(:sailed([ship_for([1, 2], march(2, 7h), 5h)]))) == ["H1 150.00"]
+  expect repaid(with_stop(:sailed([ship_at(march(2, 7h), 5h, replaces: [1, 2])]))) == ["H1 150.00"]
   expect repaid(with_stop(:canceled)) == ["H1 150.00"]
 }
 
 test "a booked stop is left out from the last landing in place of the crossing before it" {
-  onward = ship_for([2], march(2, 9h), 3h)
-  expect repaid(with_stop(:sailed([ship_for([1], march(2, 2h), 4h), onward]))) == ["H1 150.00"]
+  onward = ship_at(march(2, 9h), 3h, replaces: [2])
+  expect repaid(with_stop(:sailed([ship_at(march(2, 2h), 4h), onward]))) == ["H1 150.00"]
 
-  too_soon = ship_for([1], each(march(2, 2h - 1m), march(1, 18h)), 4h)
+  too_soon = ship_at(each(march(2, 2h - 1m), march(1, 18h)), 4h)
   expect repaid(with_stop(:sailed([too_soon, onward]))) == ["H1 0.00 outside_wait"]
 
-  (first, second) = (ship_for([1], march(1, 16h), 2h), ship_for([1], march(2, 2h), 2h))
+  (first, second) = (ship_at(march(1, 16h), 2h), ship_at(march(2, 2h), 2h))
   expect repaid(with_stop(:sailed([first, second, onward]))) == ["H1 150.00"]
 }
 
 test "the whole stop is left out if no ship replaced the crossing before it" {
-  expect repaid(with_stop(:sailed([ship_for([2], march(2, 9h), 3h)]))) == ["H1 0.00 outside_wait"]
+  expect repaid(with_stop(:sailed([ship_at(march(2, 9h), 3h, replaces: [2])])))
+    == ["H1 0.00 outside_wait"]
 }
 
 test "an unused leg has no wait, and an expense with no allowance isn't covered" {
   receipts: List<Receipt> = [meal("M1", 9, 1), hotel("H1", 9, 1)]
-  expect repaid(Leg { booked: [crossing(march(1, 8h))], traveled: :unused, receipts })
+  expect repaid(Leg { booked: [crossing_at(march(1, 8h))], traveled: :unused, receipts })
     == ["M1 0.00 not_covered", "H1 0.00 outside_wait"]
   expect repaid(canceled(march(4, 0h), receipts), Policy { ..tables(), meals: none, lodging: none })
     == ["M1 0.00 not_covered", "H1 0.00 not_covered"]
@@ -180,7 +175,7 @@ test "an unused leg has no wait, and an expense with no allowance isn't covered"
 
 test "a date's allowance that doesn't fit cuts nothing, even where the total then overflows" {
   feast = meal("M1", Money.units(Int.max_value()), 1)
-  free = Crossing { ..crossing(march(1, 8h)), passage_fare: 0 }
+  free = Crossing { ..crossing_at(march(1, 8h)), passage_fare: 0 }
   leg = Leg { ..canceled(march(2, 0h), [feast]), booked: [free] }
   crowd = Party { ..one_way(leg), travelers: Int.max_value() }
   expect assess(tables(), crowd).total == feast.amount
@@ -193,7 +188,7 @@ test "a stay may run past the calendar's end, and a wait may span all of it" {
   (first, last) =
     (time.Date { year: 0, month: 1, day: 1 }, time.Date { year: 9999, month: 12, day: 31 })
   leg = Leg {
-    booked: [crossing(first.start_of_day())],
+    booked: [crossing_at(first.start_of_day())],
     traveled: :canceled,
     waited_until: last.start_of_day() + 36h,
     receipts: [

@@ -39,10 +39,7 @@ test "a road that the policy lacks is an error" {
 test "only the last arrival of a connection counts" {
   first = dover_calais()
   second = calais_rosslare()
-  sailings: List<Sailing> = [
-    sailing_of(first, 2h),
-    Sailing { ..sailing_of(second, 5m), replaces: [2] },
-  ]
+  sailings: List<Sailing> = [sailing_of(first, 2h), sailing_of(second, 5m, replaces: [2])]
   leg = Leg { booked: [first, second], traveled: :sailed(sailings) }
   expect minutes_late(sample_policy(), leg) == 5
 }

@@ -392,8 +392,7 @@ test "an award is never a guess: it's the same whatever fills the tables' gap" (
 // `says_carried` is for the ships of crossings that have no vehicle fare.
 fn as_booked(leg: Leg, says_carried: [Bool?; 3]) -> Leg {
   sailings = List.filled_by(leg.booked.size, at => Sailing {
-    ..sailing_of(leg.booked[at]),
-    replaces: [at + 1],
+    ..sailing_of(leg.booked[at], replaces: [at + 1]),
     carried_vehicle: if leg.booked[at].vehicle_fare is none { says_carried[at] } else { true },
   })
 

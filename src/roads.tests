@@ -1,8 +1,8 @@
 import ./journey { Crossing, CrossingNumber }
 import ./policy { NotInPolicy }
 import ./samples {
-  calais_dover, calais_rosslare, delayed, dover_calais, march, sailed, sailing_of, sample_policy,
-  with_car,
+  calais_dover, calais_rosslare, crossing_at, delayed, dover_calais, march, sailed, sailing_of,
+  sample_policy, with_car,
 }
 import ./worlds { Few, Ship, Ships, Ticket, Tickets, World, is_sound, sailed_way }
 
@@ -38,7 +38,7 @@ test "a road that the policy lacks is an error" {
 fn land_bridge(booked_port: Name, used_port: Name) -> Leg {
   first = with_car(dover_calais())
   second = Crossing { ..with_car(calais_rosslare()), from_port: booked_port }
-  onward = Sailing { ..sailing_of(second), replaces: [2], from_port: used_port }
+  onward = Sailing { ..sailing_of(second, replaces: [2]), from_port: used_port }
   Leg { booked: [first, second], traveled: :sailed([sailing_of(first), onward]) }
 }
 
@@ -56,7 +56,7 @@ fn back_from_island(landing_port: Name, used_port: Name) -> Leg {
   first = Crossing { ..dover_calais(), from_port: "Island" }
   second = with_car(calais_dover())
   landing = Sailing { ..sailing_of(first), to_port: landing_port }
-  onward = Sailing { ..sailing_of(second), replaces: [2], from_port: used_port }
+  onward = Sailing { ..sailing_of(second, replaces: [2]), from_port: used_port }
   Leg { booked: [first, second], traveled: :sailed([landing, onward]) }
 }
 
@@ -74,12 +74,12 @@ test "a vehicle that joins at a connection is driven from there to its ship" {
 test "a vehicle that joins partway is driven from the first port where it's booked to board" {
   first = Crossing { ..dover_calais(), from_port: "Sark" }
   second = with_car(calais_dover())
-  third = with_car(Crossing { ..dover_calais(), departs: march(2, 8h), arrives: march(2, 10h) })
-  ship = Sailing { ..sailing_of(third), replaces: [3, 1, 2], from_port: "Dunkirk" }
+  third = with_car(crossing_at(march(2, 8h), 2h))
+  ship = Sailing { ..sailing_of(third, replaces: [3, 1, 2]), from_port: "Dunkirk" }
   expect km_for(Leg { booked: [first, second, third], traveled: :sailed([ship]) }) == 45
 
   // An earlier ship for the same crossings took the party, and left the car at Calais.
-  ahead = Sailing { ..sailing_of(first), replaces: [1, 2, 3], to_port: "Dunkirk" }
+  ahead = Sailing { ..sailing_of(first, replaces: [1, 2, 3]), to_port: "Dunkirk" }
   expect km_for(Leg { booked: [first, second, third], traveled: :sailed([ahead, ship]) }) == 45
 }
 

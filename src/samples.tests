@@ -1,7 +1,7 @@
 // A policy, and short ways to write a journey, for the other tests.
 import json
 import time
-import ./journey { Cabin, Crossing, Leg, Party, Sailing }
+import ./journey { Cabin, Crossing, Leg, Party, Replaced, Sailing }
 import ./policy { ByDate, Policy }
 
 const policy_json: [u8] = embed "../examples/policy.json"
@@ -36,6 +36,11 @@ pub fn dover_calais() -> Crossing {
   }
 }
 
+// From Dover to Calais, at another time.
+pub fn crossing_at(departs: Moment, length: Duration = 90m) -> Crossing {
+  Crossing { ..dover_calais(), departs, arrives: departs + length }
+}
+
 pub fn with_cabin(crossing: Crossing) -> Crossing {
   Crossing { ..crossing, cabin: Cabin { grade: "outside", fare: 90 } }
 }
@@ -65,9 +70,13 @@ pub fn calais_rosslare() -> Crossing {
 }
 
 // The booked crossing, sailed as promised but for the delay.
-pub fn sailing_of(crossing: Crossing, late: Duration = 0s) -> Sailing {
+pub fn sailing_of(
+  crossing: Crossing,
+  late: Duration = 0s,
+  take replaces: Replaced = [1],
+) -> Sailing {
   Sailing {
-    replaces: [1],
+    replaces,
     from_port: crossing.from_port,
     to_port: crossing.to_port,
     departs: crossing.departs + late,
@@ -75,6 +84,11 @@ pub fn sailing_of(crossing: Crossing, late: Duration = 0s) -> Sailing {
     cabin_grade: some(crossing.cabin?.grade),
     carried_vehicle: crossing.vehicle_fare is not none,
   }
+}
+
+// A ship from Dover to Calais, whatever was booked.
+pub fn ship_at(departs: Moment, length: Duration, take replaces: Replaced = [1]) -> Sailing {
+  sailing_of(crossing_at(departs, length), replaces: replaces)
 }
 
 pub fn sailed(crossing: Crossing, sailing: Sailing) -> Leg {

@@ -1,25 +1,15 @@
 import ./journey { Crossing, Sailing }
-import ./samples { dover_calais, march, on, sailing_of, sample_policy }
+import ./samples { crossing_at, march, on, sailing_of, sample_policy, ship_at }
 
 const clock = ByDate { utc_offset_minutes: 60, night_minutes: 240 }
 
-fn crossing(departs: Moment, arrives: Moment) -> Crossing {
-  Crossing { ..dover_calais(), departs, arrives }
-}
-
-fn ship(departs: Moment, arrives: Moment) -> Sailing { sailing_of(crossing(departs, arrives)) }
-
-fn onward(departs: Moment, arrives: Moment) -> Sailing {
-  Sailing { ..ship(departs, arrives), replaces: [2] }
-}
-
 // It was booked to leave at 20:00 on the 1st.
 fn evening_leg(ships: [Sailing]) -> Leg {
-  Leg { booked: [crossing(march(1, 20h), march(1, 21h))], traveled: :sailed(copy ships) }
+  Leg { booked: [crossing_at(march(1, 20h), 1h)], traveled: :sailed(copy ships) }
 }
 
 fn canceled_until(waited_until: Moment?) -> Leg {
-  Leg { booked: [crossing(march(1, 20h), march(1, 21h))], traveled: :canceled, waited_until }
+  Leg { booked: [crossing_at(march(1, 20h), 1h)], traveled: :canceled, waited_until }
 }
 
 fn wait(leg: Leg, earlier: Period? = none) -> Period? { wait_of(sample_policy(), leg, earlier) }
@@ -37,7 +27,7 @@ fn nights(leg: Leg, by: ByDate = clock) -> List<Int> {
 }
 
 test "a wait runs from the booked departure to the end of the road" {
-  diverted = Sailing { ..ship(march(2, 6h), march(2, 7h)), to_port: "Dunkirk" }
+  diverted = Sailing { ..ship_at(march(2, 6h), 1h), to_port: "Dunkirk" }
   expect wait(evening_leg([diverted])) == between(march(1, 20h), march(2, 7h + 40m))
   expect wait(canceled_until(march(3, 9h))) == between(march(1, 20h), march(3, 9h))
 }
@@ -45,7 +35,7 @@ test "a wait runs from the booked departure to the end of the road" {
 test "a leg has no wait if it was unused, or if that would end by its start" {
   expect wait(Leg { ..canceled_until(none), traveled: :unused }) is none
   expect wait(canceled_until(each(none, march(1, 20h), march(1, 9h)))) is none
-  expect wait(evening_leg([ship(march(1, 19h), march(1, 20h))])) is none
+  expect wait(evening_leg([ship_at(march(1, 19h), 1h)])) is none
 }
 
 test "a return's wait starts no earlier than the outward wait ends" {
@@ -72,33 +62,32 @@ test "a night runs from 22:00 until 08:00" {
 }
 
 test "a night's time ashore is added up, with its seconds" {
-  first = ship(march(1, 23h + 30s), march(2, 1h))
-  expect nights(evening_leg([first, ship(march(2, 4h - 30s), march(2, 9h))])) == [1]
-  expect nights(evening_leg([first, ship(march(2, 4h - 31s), march(2, 9h))])) == []
+  first = ship_at(march(1, 23h + 30s), 2h - 30s)
+  expect nights(evening_leg([first, ship_at(march(2, 4h - 30s), 5h + 30s)])) == [1]
+  expect nights(evening_leg([first, ship_at(march(2, 4h - 31s), 5h + 31s)])) == []
 }
 
 test "the road after the last landing isn't a wait ashore" {
-  diverted = Sailing { ..ship(march(2, 2h - 1m), march(2, 3h)), to_port: "Dunkirk" }
+  diverted = Sailing { ..ship_at(march(2, 2h - 1m), 1h + 1m), to_port: "Dunkirk" }
   expect nights(evening_leg([diverted])) == []
 }
 
 test "a booked stop isn't a wait ashore, and a ship that sails during it isn't taken off twice" {
-  booked: List<Crossing> = [
-    crossing(march(1, 20h), march(1, 21h)),
-    crossing(march(2, 4h), march(2, 5h)),
-  ]
+  booked: List<Crossing> = [crossing_at(march(1, 20h), 1h), crossing_at(march(2, 4h), 1h)]
 
   // The stop begins on time, so only the hours from 04:00 count.
-  (first, second) = (sailing_of(booked[0]), onward(march(1, 23h), march(2, 1h)))
+  (first, second) = (sailing_of(booked[0]), ship_at(march(1, 23h), 2h, replaces: [2]))
   for (departs, covered) in [(march(2, 8h), true), (march(2, 8h - 1s), false)] {
-    leg = Leg { booked, traveled: :sailed([first, second, onward(departs, march(2, 9h))]) }
+    last = ship_at(departs, march(2, 9h) - departs, replaces: [2])
+    leg = Leg { booked, traveled: :sailed([first, second, last]) }
     expect nights(leg) == if covered { [1] } else { [] }
   }
 
   // Here it begins at 01:00, so the hour before the late ship left counts too.
-  late = ship(march(1, 23h), march(2, 1h))
+  late = ship_at(march(1, 23h), 2h)
   for (departs, covered) in [(march(2, 7h), true), (march(2, 7h - 1s), false)] {
-    leg = Leg { booked, traveled: :sailed([late, onward(departs, march(2, 9h))]) }
+    last = ship_at(departs, march(2, 9h) - departs, replaces: [2])
+    leg = Leg { booked, traveled: :sailed([late, last]) }
     expect nights(leg) == if covered { [1] } else { [] }
   }
 
