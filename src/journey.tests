@@ -1,27 +1,32 @@
 // A leg that can't have happened is refused as it's read.
 import ./compensation { Refusal, assess, assess_all }
+import ./entries { leg_json, party_json, round_trip_json }
 import ./samples { dover_calais, march, one_way, sailing_of, sample_policy }
 import ./worlds { Few, World, is_sound }
 
-const leg_json = `
-  {"booked": [
-    {"from_port": "A", "to_port": "B", "passage_fare": 10,
-     "departs": "2027-03-01T08:00:00Z", "arrives": "2027-03-01T09:00:00Z"},
-    {"from_port": "B", "to_port": "C", "passage_fare": 20,
-     "departs": "2027-03-01T10:00:00Z", "arrives": "2027-03-01T11:00:00Z"}],
-   "traveled": {"sailed": [
+const booked_json = `
+  [{"from_port": "A", "to_port": "B", "passage_fare": 10,
+    "departs": "2027-03-01T08:00:00Z", "arrives": "2027-03-01T09:00:00Z"},
+   {"from_port": "B", "to_port": "C", "passage_fare": 20,
+    "departs": "2027-03-01T10:00:00Z", "arrives": "2027-03-01T11:00:00Z"}]
+  `
+
+const sailed_json = `
+  {"sailed": [
     {"replaces": [1], "from_port": "A", "to_port": "B",
      "departs": "2027-03-01T12:00:00Z", "arrives": "2027-03-01T13:00:00Z"},
     {"replaces": [2], "from_port": "B", "to_port": "C",
-     "departs": "2027-03-01T14:00:00Z", "arrives": "2027-03-01T15:00:00Z"}]}}
+     "departs": "2027-03-01T14:00:00Z", "arrives": "2027-03-01T15:00:00Z"}]}
   `
 
+fn sailed_leg(more: Str = "") -> Text { leg_json(booked_json, sailed_json, more) }
+
 fn refusal(right: Str, wrong: Str) -> Text {
-  _ = json.decode_strict<Leg>(leg_json.replace(right, wrong)) catch e { return "{e}" }
+  _ = json.decode_strict<Leg>(sailed_leg().replace(right, wrong)) catch e { return "{e}" }
   "accepted"
 }
 
-expect json.decode_strict<Leg>(leg_json).booked.size == 2
+expect json.decode_strict<Leg>(sailed_leg()).booked.size == 2
 expect refusal("T09:00:00Z", "T09:00:00+01:00").contains("must arrive after it departs")
 expect refusal("T15:00", "T13:30").contains("must arrive after it departs")
 expect refusal("T10:00", "T08:30").contains("must be in order of time")
@@ -53,60 +58,56 @@ test "only lodging has nights, and it has from 1 to 31" {
 }
 
 test "only a canceled leg has waited_until" {
-  (booked, _) = leg_json.cut_text(`"traveled"`)
-  waited = `"waited_until": "2027-03-01T12:00:00Z", "traveled"`
-  expect json.decode_strict<Leg>(booked + waited + `: "canceled"}`).waited_until is not none
+  waited = `"waited_until": "2027-03-01T12:00:00Z", `
+  canceled = leg_json(booked_json, `"canceled"`, waited)
+  expect json.decode_strict<Leg>(canceled).waited_until is not none
 
-  other = each(leg_json.replace(`"traveled"`, waited), booked + waited + `: "unused"}`)
+  other = leg_json(booked_json, each(sailed_json, `"unused"`), waited)
   expect json.decode_strict<Leg>(other) fails json.Error(e)
     and "{e}".contains("has waited_until, though it wasn't canceled")
 }
 
-fn round_trip_json(back: Str) -> Text {
-  `{"reference": "X", "travelers": 1, "outward": ` + leg_json + `, "return": ` + back + `}`
-}
+fn with_return(back: Str) -> Text { round_trip_json("X", sailed_leg(), back) }
 
 test "a return can't leave before the outward leg arrives, as booked or as traveled" {
-  next_day = leg_json.replace("03-01", "03-02")
-  expect json.decode_strict<Party>(round_trip_json(next_day)).return_leg is not none
+  next_day = sailed_leg().replace("03-01", "03-02")
+  expect json.decode_strict<Party>(with_return(next_day)).return_leg is not none
 
   too_early = next_day.replace(each("03-02T08", "03-02T12"), "03-01T10")
-  expect json.decode_strict<Party>(round_trip_json(too_early)) fails json.Error { .. }
+  expect json.decode_strict<Party>(with_return(too_early)) fails json.Error { .. }
 }
 
 // The outward leg was canceled. The return was booked for 08:00 on the next day.
 fn waited_json(waited_until: Str, back: Str) -> Text {
-  (booked, _) = leg_json.cut_text(`"traveled"`)
-  outward = booked + `"traveled": "canceled", "waited_until": ` + json.quote(waited_until) + "}"
-  round_trip_json(back.replace("03-01", "03-02")).replace(leg_json, outward)
+  outward = leg_json(booked_json, `"canceled"`, `"waited_until": ` + "{json.quote(waited_until)}, ")
+  round_trip_json("X", outward, back.replace("03-01", "03-02"))
 }
 
 test "a party can wait to go out until the first ship of its return really leaves" {
   in_time = each("2027-03-02T09:00:00Z", "2027-03-02T12:00:00Z", "2027-03-02T13:00:00+01:00")
-  expect json.decode_strict<Party>(waited_json(in_time, leg_json)) succeeds
+  expect json.decode_strict<Party>(waited_json(in_time, sailed_leg())) succeeds
 
   too_late = each("2027-03-02T12:00:00.001Z", "2027-03-02T11:00:01-01:00", "9999-03-02T12:00:00Z")
-  expect json.decode_strict<Party>(waited_json(too_late, leg_json)) fails json.Error(e)
+  expect json.decode_strict<Party>(waited_json(too_late, sailed_leg())) fails json.Error(e)
     and "{e}".contains("waited_until is after the return sailed")
 }
 
 test "a return that sailed early ends the outward wait early" {
-  early = leg_json.replace("T12:00", "T06:00")
+  early = sailed_leg().replace("T12:00", "T06:00")
   expect json.decode_strict<Party>(waited_json("2027-03-02T07:00:00Z", early)) fails json.Error(e)
     and "{e}".contains("waited_until is after the return sailed")
 }
 
 test "a return that wasn't sailed sets no limit to the outward wait" {
-  (booked, _) = leg_json.cut_text(`"traveled"`)
-  back = booked + `"traveled": ` + each(`"canceled"}`, `"unused"}`)
+  back = leg_json(booked_json, each(`"canceled"`, `"unused"`))
   expect json.decode_strict<Party>(waited_json("2027-03-09T08:00:00Z", back)) succeeds
 }
 
 test "a receipt can't be listed twice, even on different legs" {
-  spent = `"receipts": [{"id": "r1", "expense": "meals", "amount": 9}], "traveled"`
+  spent = `"receipts": [{"id": "r1", "expense": "meals", "amount": 9}], `
   again = spent.replace("r1", each("r1", "r1 ", `\tR1`))
-  back = leg_json.replace("03-01", "03-02").replace(`"traveled"`, again)
-  trip = round_trip_json(back).replace(leg_json, leg_json.replace(`"traveled"`, spent))
+  back = sailed_leg(again).replace("03-01", "03-02")
+  trip = round_trip_json("X", sailed_leg(spent), back)
   _ = json.decode_strict<Party>(trip) catch e {
     expect "{e}".contains("lists a receipt twice")
     return
@@ -116,8 +117,7 @@ test "a receipt can't be listed twice, even on different legs" {
 }
 
 fn party_with(vouchers: Str) -> Party {
-  fields = `"reference": "X", "travelers": 1, "outward": ` + leg_json
-  json.decode_strict<Party>(`{` + fields + `, "vouchers": [` + vouchers + `]}`)
+  json.decode_strict<Party>(party_json("X", sailed_leg(), `"vouchers": ` + "[{vouchers}], "))
 }
 
 test "a voucher can't be listed twice" {
@@ -139,12 +139,10 @@ test "a direct ship on the return has to account for all that was booked, even f
     (`"cabin": {"grade": "inside", "fare": 0}`, "cabin_grade"),
   )
 
-  back = leg_json.replace("03-01", "03-02").replace(": 20", ": 20, {extra}")
+  back = sailed_leg().replace("03-01", "03-02").replace(": 20", ": 20, {extra}")
   direct = back.replace("[2]", `[2], "cabin_grade": null, "carried_vehicle": true`)
-  expect json.decode_strict<Party>(round_trip_json(direct)) succeeds
-  expect json.decode_strict<Party>(
-    round_trip_json(direct.replace("[1]", "[1, 2]"))
-  ) fails json.Error(e)
+  expect json.decode_strict<Party>(with_return(direct)) succeeds
+  expect json.decode_strict<Party>(with_return(direct.replace("[1]", "[1, 2]"))) fails json.Error(e)
     and e.path == "return"
     and "{e}".contains(field)
 }
@@ -215,11 +213,7 @@ test "a leg is refused exactly when a ship has the ports of a crossing that noth
     })
   }
 
-  leg = `{"booked": `
-    + json.encode(booked)
-    + `, "traveled": {"sailed": `
-    + json.encode(ships)
-    + "}}"
+  leg = leg_json(json.encode(booked), `{"sailed": ` + json.encode(ships) + "}")
   if is_sound(booked, ships) {
     expect json.decode_strict<Leg>(leg) succeeds
   } else {

@@ -1,26 +1,42 @@
 // These tests run the real main on a simulated machine.
 import server/scenarios { CommandResult, run_command }
+import ./entries { leg_json, party_json, round_trip_json }
 import ./journey { Cabin, Crossing, Leg, Receipt, Sailing, Voucher }
 import ./samples {
-  calais_dover, dated_policy, dover_calais, one_way, round_trip, sailed, sailing_of, with_car,
+  calais_dover, dated_policy, dover_calais, one_way, round_trip, sailed, sailing_of,
 }
 
 const policy_json: [u8] = embed "../examples/policy.json"
 const parties_json: [u8] = embed "../examples/parties.json"
 const statements: [u8] = embed "../examples/statements.txt"
 
-const party_json = `
-  {"reference": "A1", "travelers": 2, "outward": {
-  "booked": [{"from_port": "Dover", "to_port": "Calais", "passage_fare": 100,
-    "departs": "2027-03-01T08:00:00Z", "arrives": "2027-03-01T11:00:00+01:00"}],
-  "traveled": {"sailed": [{"replaces": [1], "from_port": "Dover", "to_port": "Dunkirk",
-    "departs": "2027-03-01T09:00:00Z", "arrives": "2027-03-01T12:00:00+01:00"}]}}}
+const booked_json = `
+  [{"from_port": "Dover", "to_port": "Calais", "passage_fare": 100,
+    "departs": "2027-03-01T08:00:00Z", "arrives": "2027-03-01T11:00:00+01:00"}]
   `
+
+// It lands an hour late at Dunkirk, which is 40 minutes from Calais.
+const sailed_json = `
+  {"sailed": [{"replaces": [1], "from_port": "Dover", "to_port": "Dunkirk",
+    "departs": "2027-03-01T09:00:00Z", "arrives": "2027-03-01T12:00:00+01:00"}]}
+  `
+
+fn diverted_leg(more: Str = "") -> Text { leg_json(booked_json, sailed_json, more) }
+
+fn canceled_leg(more: Str = "") -> Text { leg_json(booked_json, `"canceled"`, more) }
+
+// A party with one leg, which has `more` fields.
+fn diverted(reference: Str, more: Str = "") -> Text { party_json(reference, diverted_leg(more)) }
+
+fn canceled(reference: Str, more: Str = "") -> Text { party_json(reference, canceled_leg(more)) }
 
 fn text_of(example: [u8]) -> Text { example.utf8() else panic("the examples are text") }
 
-fn with_tool(scene: fn()) {
-  scenarios.run(main, autostart: false, files: [("policy", text_of(policy_json))], scene)
+fn with_tool(scene: fn()) { with_policy(policy_json, scene) }
+
+// The command finds these tables in the file `policy`.
+fn with_policy(tables: [u8], scene: fn()) {
+  scenarios.run(main, autostart: false, files: [("policy", tables)], scene)
 }
 
 fn refused(message: Str) -> CommandResult {
@@ -32,7 +48,7 @@ test "each party's award is printed as JSON" with scenarios {
     + `{"kind":"delay","about":{"fare":{"crossing":1,"part":"passage"}},"worth":25.00,"amount":25.00}]},`
     + `"total":25.00,"vouchers_accepted":0.00,"payable":25.00}]`
   with_tool(() => {
-    expect run_command("--json policy -", input: "[{party_json}]")
+    expect run_command("--json policy -", input: "[{diverted("A1")}]")
       == CommandResult { stdout: json.pretty(award) + "\n" }
     expect run_command("--json policy -", input: "[]") == CommandResult { stdout: "[]\n" }
   })
@@ -88,7 +104,7 @@ const dated_parties_json: [u8] = embed "../examples/by_date/parties.json"
 const dated_statements: [u8] = embed "../examples/by_date/statements.txt"
 
 test "the example by date" with scenarios {
-  scenarios.run(main, autostart: false, files: [("policy", text_of(dated_policy_json))], () => {
+  with_policy(dated_policy_json, () => {
     input = text_of(dated_parties_json)
     expect run_command("policy -", input: input)
       == CommandResult { stdout: text_of(dated_statements) }
@@ -97,25 +113,25 @@ test "the example by date" with scenarios {
 }
 
 test "a reference can't forge a row of a statement" with scenarios {
-  forged = party_json.replace("A1", `A1\n  Payable 999.00`)
+  forged = diverted("A1\n  Payable 999.00")
   with_tool(() => {
     expect not run_command("policy -", input: "[{forged}]").stdout.contains("\n  Payable 999")
   })
 }
 
 test "one bad party is named, and no award is printed" with scenarios {
-  lost = party_json.replace("A1", "B2").replace("Dunkirk", "Ostend")
+  lost = diverted("B2").replace("Dunkirk", "Ostend")
   with_tool(() => {
-    expect run_command("policy -", input: "[{party_json}, {lost}]")
+    expect run_command("policy -", input: "[{diverted("A1")}, {lost}]")
       == refused("party B2: the policy has no road between Ostend and Calais")
-    expect run_command("policy -", input: "[{party_json}, {party_json}]")
+    expect run_command("policy -", input: "[{diverted("A1")}, {diverted("A1")}]")
       == refused("party A1: it's listed twice")
   })
 }
 
 test "a cause or a grade that the policy lacks is named" with scenarios {
-  foggy = party_json.replace(`"traveled"`, `"causes": ["fog"], "traveled"`)
-  slung = party_json
+  foggy = diverted("A1", `"causes": ["fog"], `)
+  slung = diverted("A1")
     .replace(`"passage_fare"`, `"cabin": {"grade": "hammock", "fare": 5}, "passage_fare"`)
     .replace(`"replaces"`, `"cabin_grade": null, "replaces"`)
   with_tool(() => {
@@ -136,7 +152,7 @@ test "the grade of a canceled cabin has to be in the policy too" with scenarios 
 }
 
 test "a misspelled field is refused" with scenarios {
-  misspelled = party_json.replace(`"outward"`, `"retrun": null, "outward"`)
+  misspelled = party_json("A1", diverted_leg(), `"retrun": null, `)
   with_tool(() => {
     expect run_command("policy -", input: "[{misspelled}]")
       == refused(`parties: "[0]": line 1: retrun isn't allowed here. Did you mean return?`)
@@ -204,7 +220,7 @@ test "bytes that aren't UTF-8 are refused with the line of the first, wherever t
 // time.
 fn with_cabin_and_car(provided: Str) -> Text {
   booked = `"cabin": {"grade": "inside", "fare": 50}, "vehicle_fare": 80, "passage_fare"`
-  party_json
+  diverted("A1")
     .replace(`"passage_fare"`, booked)
     .replace(`"replaces"`, provided + `"replaces"`)
     .replace("Dunkirk", "Calais")
@@ -253,12 +269,6 @@ test "a null cabin_grade says that the party had no cabin" with scenarios {
     expect run_command("policy -", input: "[{no_cabin}, {on_foot}]")
       == CommandResult { stdout: printed }
   })
-}
-
-// A party whose one crossing was canceled, with more fields for its leg.
-fn canceled(reference: Str, more: Str = "") -> Text {
-  (booked, _) = party_json.replace("A1", reference).cut_text(`"traveled"`)
-  booked + more + `"traveled": "canceled"}}`
 }
 
 test "a booking that's entered again in another spelling is refused" with scenarios {
@@ -311,7 +321,7 @@ test "every refused party is named, in order, with the first of its faults" with
     blaming("C3", ["ice"]),
     canceled("a1"),
     blaming("A1", ["ice"]),
-    blaming(`D\n4`, ["fog"]),
+    blaming("D\n4", ["fog"]),
   ].join(", ")
   stderr = """
     crossing-award: party A1: the policy doesn't list the cause fog
@@ -368,13 +378,12 @@ test "the parties that are refused are named, and no other" (batch: Batch) with 
 test "parties that lack a date are listed with the others that are refused" with scenarios {
   meal = `"receipts": [{"id": "R1", "expense": "meals", "amount": 9}], `
   dated_meal = meal.replace(": 9", `: 9, "date": "2027-03-01"`)
-  (_, home) = canceled("", dated_meal).replace("03-01", "03-05").cut_text(`"outward"`)
   parties = [
     canceled("A1", meal),
     blaming("B2", ["fog"]),
     canceled("C3", dated_meal),
     canceled("D4", dated_meal + `"waited_until": "2027-03-01T11:00:00Z", `),
-    canceled("E5").trim_suffix("}") + `, "return"` + (home else panic("it has an outward leg")),
+    round_trip_json("E5", canceled_leg(), canceled_leg(dated_meal).replace("03-01", "03-05")),
   ].join(", ")
   stderr = """
     crossing-award: party A1: receipt R1 has no date
@@ -383,18 +392,16 @@ test "parties that lack a date are listed with the others that are refused" with
     crossing-award: party E5: the return leg has no waited_until
 
     """
-  scenarios.run(main, autostart: false, files: [("policy", json.encode(dated_policy()))], () => {
+  with_policy(json.encode(dated_policy()), () => {
     expect run_command("policy -", input: "[{parties}]") == CommandResult { exit_code: 1, stderr }
   })
 }
 
 test "an outward wait that outlasts the return's sailing is a fault in reading" with scenarios {
-  (_, home) = party_json.replace("03-01", "03-03").cut_text(`"outward"`)
-  party = canceled("A1", `"waited_until": "2027-03-03T10:00:00+01:00", `).trim_suffix("}")
-    + `, "return"`
-    + (home else panic("it has an outward leg"))
+  outward = canceled_leg(`"waited_until": "2027-03-03T10:00:00+01:00", `)
+  party = round_trip_json("A1", outward, diverted_leg().replace("03-01", "03-03"))
   tables = each(text_of(policy_json), json.encode(dated_policy()))
-  scenarios.run(main, autostart: false, files: [("policy", tables)], () => {
+  with_policy(tables, () => {
     expect run_command("policy -", input: "[{party}]").exit_code == 0
     expect run_command("policy -", input: "[{party.replace("10:00:00+", "10:00:01+")}]")
       == refused(`parties: "[0]": the outward leg's waited_until is after the return sailed`)
@@ -406,11 +413,10 @@ fn policy_with_least(amount: Str) -> Text {
 }
 
 test "a least refund is the delay's worth, on a statement and in the JSON" with scenarios {
-  cheap = party_json.replace(": 100", ": 24")
-  (_, home) = cheap.replace("03-01", "03-08").cut_text(`"outward"`)
-  party = cheap.replace(`"traveled"`, `"causes": ["storm"], "traveled"`).trim().trim_suffix("}")
-    + `, "vouchers": [{"id": "V1", "amount": 4, "accepted": true}], "return"`
-    + (home else panic("it has an outward leg"))
+  outward = diverted_leg(`"causes": ["storm"], `)
+  back = diverted_leg().replace("03-01", "03-08")
+  vouchers = `"vouchers": [{"id": "V1", "amount": 4, "accepted": true}], `
+  party = round_trip_json("A1", outward, back, vouchers).replace(": 100", ": 24")
   printed = """
     Party A1
       Outward: 100 minutes late
@@ -422,7 +428,7 @@ test "a least refund is the delay's worth, on a statement and in the JSON" with 
       Payable                                             6.00
 
     """
-  scenarios.run(main, autostart: false, files: [("policy", policy_with_least("5"))], () => {
+  with_policy(policy_with_least("5"), () => {
     expect run_command("policy -", input: "[{party}]") == CommandResult { stdout: printed }
     expect run_command("--json policy -", input: "[{party}]").stdout.count(`"worth": 10.00`) == 2
   })
@@ -430,8 +436,8 @@ test "a least refund is the delay's worth, on a statement and in the JSON" with 
 
 test "a min_delay_refund that isn't an amount is refused" with scenarios {
   tables = policy_with_least(each("-1", "5.001", "true"))
-  scenarios.run(main, autostart: false, files: [("policy", tables)], () => {
-    run = run_command("policy -", input: "[{party_json}]")
+  with_policy(tables, () => {
+    run = run_command("policy -", input: "[{diverted("A1")}]")
     expect run.exit_code == 1 and run.stdout == "" and run.stderr.contains("min_delay_refund")
   })
 }
@@ -452,21 +458,17 @@ const connection_json = `
      "departs": "2027-03-01T12:30:00Z", "arrives": "2027-03-02T12:30:00Z"}]}}
   `
 
-fn with_outward(leg: Str) -> Text {
-  `{"reference": "B2", "travelers": 2, "outward": ` + leg + "}"
-}
-
 const wrong_replaces = "has a sailing whose replaces leaves out the crossing between its ports"
 
 test "a slip in replaces is refused, and doesn't refund a crossing that was sailed" with scenarios {
   slipped = connection_json.replace("[2]", "[1]")
-  trip = canceled("B2").trim_suffix("}") + `, "return": ` + slipped.replace("2027", "2028") + "}"
+  trip = round_trip_json("B2", canceled_leg(), slipped.replace("2027", "2028"))
   with_tool(() => {
-    expect run_command("policy -", input: "[{with_outward(slipped)}]")
+    expect run_command("policy -", input: "[{party_json("B2", slipped)}]")
       == refused(`parties: "[0].outward": ` + wrong_replaces)
-    expect run_command("policy -", input: "[{party_json}, {trip}]")
+    expect run_command("policy -", input: "[{diverted("A1")}, {trip}]")
       == refused(`parties: "[1].return": ` + wrong_replaces)
-    expect run_command("--json policy -", input: "[{with_outward(connection_json)}]").stdout
+    expect run_command("--json policy -", input: "[{party_json("B2", connection_json)}]").stdout
       .contains(`"total": 0.00`)
   })
 }
