@@ -1,9 +1,11 @@
-import ./journey { Crossing, CrossingNumber }
+import ./compensation { assess }
+import ./journey { Crossing, CrossingNumber, Receipt }
 import ./policy { NotInPolicy }
 import ./samples {
-  calais_dover, calais_rosslare, crossing_at, delayed, dover_calais, march, sailed, sailing_of,
-  sample_policy, with_car,
+  calais_dover, calais_rosslare, crossing_at, delayed, dover_calais, march, one_way, round_trip,
+  sailed, sailing_of, sample_policy, with_cabin, with_car,
 }
+import ./summaries { items_for, return_lines }
 import ./worlds { Few, Ship, Ships, Ticket, Tickets, World, is_sound, sailed_way }
 
 fn km_in(tables: Policy, leg: Leg) -> Int { extra_km(tables, leg, vehicle_left_behind: false) }
@@ -156,4 +158,155 @@ test "a road that's listed both ways is measured in the direction that was drive
 
   by_car = with_car(dover_calais())
   expect km_in(tables, sailed(by_car, Sailing { ..sailing_of(by_car), to_port: "Dunkirk" })) == 48
+}
+
+// The rest are examples of whole awards.
+
+test "extra driving is paid by the kilometer, even in a storm" {
+  crossing = with_car(dover_calais())
+  leg = sailed(crossing, Sailing { ..sailing_of(crossing), to_port: "Dunkirk" })
+  expect items_for(Leg { ..leg, causes: ["storm"] }) == ["driving 45 km 13.50"]
+}
+
+test "with both ports moved, a party with a car gets its driving, and one on foot gets its taxi" {
+  (on_foot, by_car) = (dover_calais(), with_car(dover_calais()))
+  moved = Sailing { ..sailing_of(by_car, 50m + 59s), from_port: "Newhaven", to_port: "Dunkirk" }
+  receipts: List<Receipt> = [Receipt { id: "T1", expense: :transport, amount: 90 }]
+  expect assess(sample_policy(), one_way(sailed(by_car, moved))).outward.minutes_late == 90
+  expect items_for(Leg { ..sailed(by_car, moved), receipts }) == [
+    "delay 1 passage 25.00",
+    "delay 1 vehicle 15.00",
+    "driving 170 km 51.00",
+    "transport T1 0.00 of 90.00, not_covered",
+  ]
+  expect items_for(Leg { ..sailed(on_foot, Sailing { ..moved, carried_vehicle: none }), receipts })
+    == ["delay 1 passage 25.00", "transport T1 70.00 of 90.00, over_limit"]
+}
+
+// It was booked from Sark on foot, and on from Calais with the car. One ship replaced both.
+fn one_ship_from(from_port: Name, carried_vehicle: Bool = true) -> Leg {
+  (first, second) = (Crossing { ..dover_calais(), from_port: "Sark" }, with_car(calais_dover()))
+  ship = Sailing { ..sailing_of(second, replaces: [1, 2]), from_port, carried_vehicle }
+  Leg { booked: [first, second], traveled: :sailed([ship]) }
+}
+
+test "a car that joins partway through one ship's crossings is driven to that ship" {
+  expect items_for(one_ship_from("Dunkirk")) == ["driving 45 km 13.50"]
+  expect items_for(one_ship_from("Hull")) fails NotInPolicy.road("Calais", "Hull")
+}
+
+test "nobody drives to that ship if it left from a booked port, or without the car" {
+  expect items_for(one_ship_from(each("Sark", "Calais"))) == []
+  expect items_for(one_ship_from(each("Dunkirk", "Hull"), carried_vehicle: false))
+    == ["vehicle 2 vehicle 60.00"]
+}
+
+test "a journey that ran as booked gets no driving, though a ship on foot says it carried the car" {
+  (first, second) =
+    (dover_calais(), with_car(Crossing { ..calais_rosslare(), from_port: "Dunkirk" }))
+  joining = Leg {
+    booked: [first, second],
+    traveled: :sailed([
+      Sailing { ..sailing_of(first), carried_vehicle: true },
+      sailing_of(second, replaces: [2]),
+    ]),
+  }
+
+  expect items_for(joining) == []
+
+  // The car is left at Calais, and the party goes on from Dover to Newhaven without it.
+  onward = Crossing { ..crossing_at(march(2, 8h), 4h), from_port: "Newhaven" }
+
+  leaving = Leg {
+    booked: [with_car(first), calais_dover(), onward],
+    traveled: :sailed([
+      sailing_of(with_car(first)),
+      Sailing { ..sailing_of(calais_dover(), replaces: [2]), carried_vehicle: true },
+      sailing_of(onward, replaces: [3]),
+    ]),
+  }
+
+  expect assess(Policy { ..sample_policy(), roads: Map() }, one_way(leaving)).total == 0
+}
+
+test "a party that's landed elsewhere before its car joins is on foot, whatever the ship says" {
+  (first, second) = (dover_calais(), with_car(calais_rosslare()))
+  diverted = Sailing { ..sailing_of(first), to_port: "Dunkirk", carried_vehicle: true }
+  leg = Leg {
+    booked: [first, second],
+    traveled: :sailed([diverted, sailing_of(second, replaces: [2])]),
+    receipts: [Receipt { id: "T1", expense: :transport, amount: 60 }],
+  }
+
+  expect items_for(leg) == ["transport T1 60.00"]
+}
+
+// The car is booked both ways, and the ship home leaves from Dunkirk.
+fn home_by_dunkirk(carried_out: Bool, carried_home: Bool) -> List<Text> {
+  (out, home) = (with_car(dover_calais()), with_car(calais_dover()))
+  party = round_trip(
+    sailed(out, Sailing { ..sailing_of(out), carried_vehicle: carried_out }),
+    sailed(home, Sailing {
+      ..sailing_of(home),
+      from_port: "Dunkirk",
+      carried_vehicle: carried_home,
+    }),
+  )
+
+  return_lines(assess(sample_policy(), party))
+}
+
+test "a vehicle that was left at home isn't driven on the way back" {
+  expect home_by_dunkirk(carried_out: false, carried_home: false) == ["vehicle 1 vehicle 60.00"]
+  expect home_by_dunkirk(carried_out: true, carried_home: false)
+    == ["vehicle 1 vehicle 60.00", "driving 45 km 13.50"]
+
+  // It was sent on after the party.
+  expect home_by_dunkirk(carried_out: false, carried_home: true) == ["driving 45 km 13.50"]
+}
+
+test "a vehicle that's sent on counts as driven to its ship, so no taxi is repaid" {
+  (out, home) = (with_car(dover_calais()), with_car(calais_dover()))
+  back = Leg {
+    ..sailed(home, Sailing { ..sailing_of(home), from_port: "Dunkirk" }),
+    receipts: [Receipt { id: "T1", expense: :transport, amount: 60 }],
+  }
+
+  party = round_trip(sailed(out, Sailing { ..sailing_of(out), carried_vehicle: false }), back)
+  expect return_lines(assess(sample_policy(), party))
+    == ["driving 45 km 13.50", "transport T1 0.00 of 60.00, not_covered"]
+}
+
+test "a vehicle that catches up in the middle of a detour isn't driven to its ship" {
+  crossing = with_car(with_cabin(dover_calais()))
+  change = crossing.departs + 30m
+  ahead = Sailing {
+    ..sailing_of(crossing),
+    to_port: "Newhaven",
+    arrives: change,
+    carried_vehicle: false,
+  }
+
+  onward = Sailing {
+    ..sailing_of(crossing),
+    from_port: "Newhaven",
+    departs: change,
+    cabin_grade: "inside",
+  }
+
+  leg = Leg {
+    booked: [crossing],
+    traveled: :sailed([ahead, onward]),
+    receipts: [Receipt { id: "T1", expense: :transport, amount: 60 }],
+  }
+
+  expect items_for(leg) == ["cabin 1 cabin 30.00", "vehicle 1 vehicle 60.00", "transport T1 60.00"]
+}
+
+test "a vehicle that catches up partway through a detour's crossings is driven to its ship" {
+  (first, second) = (Crossing { ..dover_calais(), from_port: "Sark" }, with_car(calais_dover()))
+  ahead = Sailing { ..sailing_of(first, replaces: [1, 2]), to_port: "Dunkirk" }
+  onward = Sailing { ..sailing_of(second, replaces: [1, 2]), from_port: "Dunkirk" }
+  expect items_for(Leg { booked: [first, second], traveled: :sailed([ahead, onward]) })
+    == ["vehicle 2 vehicle 60.00", "driving 45 km 13.50"]
 }
