@@ -8,7 +8,7 @@ import ./src/journey
 import ./src/money
 import ./src/pointless
 import ./src/policy
-import ./src/undated
+import ./src/missing_dates
 
 // Returns the party's itemized award.
 pub fn assess(tables: Policy, party: Party) -> Award fails NotInPolicy | TooLarge | Undated {
@@ -69,6 +69,6 @@ pub type Percent = money.Percent
 // Why there's no award.
 pub type NotInPolicy = policy.NotInPolicy
 pub type TooLarge = money.TooLarge
-pub type Undated = undated.Undated
+pub type Undated = missing_dates.Undated
 pub type Refusal = compensation.Refusal
 pub type Reason = compensation.Reason

@@ -10,13 +10,13 @@ import ./item {
   times_listed,
 }
 import ./journey { Name, Party, id_key }
+import ./missing_dates { Undated }
 import ./money { Amount, TooLarge, fits }
 import ./pointless { Verdict }
 import ./policy { NotInPolicy, Policy }
 import ./receipts
 import ./refunds
 import ./roads
-import ./undated { Undated }
 import ./vehicles
 
 pub data LegAward is Json {
@@ -50,10 +50,10 @@ pub fn assess(policy: Policy, party: Party) -> Award {
 
   // The same goes for a date or a time that the policy goes by, and that the party lacks.
   claim if succeeds {
-    every gap: Undated { not undated.is_lacking(policy, party, gap) }
+    every gap: Undated { not missing_dates.is_lacking(policy, party, gap) }
   }
 
-  claim if fails Undated(gap) { undated.is_lacking(policy, party, gap) }
+  claim if fails Undated(gap) { missing_dates.is_lacking(policy, party, gap) }
 
   // The only other error is for figures that don't fit in 64 bits. Any other party gets its award.
   claim if figures_fit(policy, party) { succeeds or fails NotInPolicy(_) or fails Undated(_) }
@@ -226,7 +226,7 @@ pub fn assess(policy: Policy, party: Party) -> Award {
   }
 
   prove every id: Name { party.times_claimed(id) <= 1 } by { journey.claimed_once(party, id) }
-  undated.check(policy, party)
+  missing_dates.check(policy, party)
   out = Facts.of_outward(policy, party)
   var used = Used()
   proof dated.starts_ready(used, policy, party)

@@ -5,9 +5,9 @@ import ./delay
 import ./facts { Case, Facts, outward_case, return_case }
 import ./item { Cut, Item, follow_excuses, kind_of, paid_in_all }
 import ./journey { Expense, Leg, Party, Receipt }
+import ./missing_dates { Undated }
 import ./money { Amount, Money }
 import ./policy { Allowance, ByDate, Policy }
-import ./undated { Undated }
 import ./waits { Day, Period }
 
 // The cents that a party has used of each date's allowance. An allowance may not fit in 64 bits.

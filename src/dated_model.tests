@@ -4,7 +4,7 @@ import json
 import time
 import ./compensation { Award, assess }
 import ./dated_worlds { DatedWorld }
-import ./item { Cut, Item, Kind }
+import ./item { Cut, Item }
 import ./journey { Expense, Leg, Party, Receipt }
 import ./policy { Policy }
 import ./worlds { Port, World }
@@ -192,7 +192,7 @@ fn without_dates(leg: Leg) -> Leg {
   Leg { ..leg, receipts, waited_until: none }
 }
 
-test "a policy without by_date ignores the new fields" (dated: DatedWorld) {
+test "a policy without by_date ignores date, nights and waited_until" (dated: DatedWorld) {
   (policy, party) = (Policy { ..dated.policy(), by_date: none }, dated.party())
   outward = without_dates(party.outward)
   expect assess(policy, party)

@@ -49,23 +49,23 @@ pub spec fn is_up_to_date(used: Used, case: Case) -> Bool {
 
 pub proof fn starts_ready(used: Used, policy: Policy, party: Party) {
   require used.is_empty()
-  require every gap: Undated { not undated.is_lacking(policy, party, gap) }
+  require every gap: Undated { not missing_dates.is_lacking(policy, party, gap) }
 
   claim is_ready(used, outward_case(policy, party))
 
   prove every receipt in party.outward.receipts {
-    not undated.is_lacking(policy, party, :receipt(receipt.id))
+    not missing_dates.is_lacking(policy, party, :receipt(receipt.id))
   }
 }
 
 pub proof fn carries_over(used: Used, policy: Policy, party: Party, back: Leg) {
   require identical(party.return_leg, some(back)), is_up_to_date(used, outward_case(policy, party))
-  require every gap: Undated { not undated.is_lacking(policy, party, gap) }
+  require every gap: Undated { not missing_dates.is_lacking(policy, party, gap) }
 
   claim is_ready(used, return_case(policy, party, back))
 
   prove every receipt in back.receipts {
-    not undated.is_lacking(policy, party, :receipt(receipt.id))
+    not missing_dates.is_lacking(policy, party, :receipt(receipt.id))
   }
 
   prove every expense: Expense, day: Day {
