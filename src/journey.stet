@@ -1,5 +1,7 @@
 // What a party booked, and what happened to it. The types refuse a journey that can't have
 // happened.
+part rules/journey, proofs/journey
+
 import json { Json }
 import time
 import ./money { Amount }
@@ -196,80 +198,3 @@ fn receipt_ids(outward: Leg, return_leg: Leg?) -> List<Name> {
 }
 
 fn are_distinct(ids: [Name]) -> Bool { Set.of(ids.map(id_key)).size == ids.size }
-
-pub spec fn Leg.times_claimed(self, id: Name) -> Int {
-  @receipts.count(receipt => id_key(receipt.id) == id_key(id))
-}
-
-pub spec fn Party.times_claimed(self, id: Name) -> Int {
-  @outward.times_claimed(id) + if @return_leg is some(back) { back.times_claimed(id) } else { 0 }
-}
-
-// This is what a Party's `where` about its receipts comes to.
-pub proof fn claimed_once(party: Party, id: Name) {
-  claim party.times_claimed(id) <= 1
-
-  spec keys = receipt_ids(party.outward, party.return_leg).map(id_key)
-  prove keys.all_distinct(each => each)
-  prove keys.count_of(id_key(id)) <= 1
-}
-
-// `assess` takes off each accepted voucher in the list, so none may be in it twice, however
-// spelled.
-pub proof fn offered_once(party: Party, id: Name) {
-  claim party.vouchers.count(voucher => id_key(voucher.id) == id_key(id)) <= 1
-
-  spec keys = party.vouchers.map(voucher => voucher.id).map(id_key)
-  prove keys.count_of(id_key(id)) <= 1
-}
-
-// The ship sailed between the ports of the crossing with this number, in the same direction.
-pub spec fn has_ports_of(booked: [Crossing], ship: Sailing, number: Int) -> Bool {
-  booked.get(number - 1) is some(crossing)
-    and crossing.from_port == ship.from_port
-    and crossing.to_port == ship.to_port
-}
-
-// A ship replaces the crossing at this position, or each ship with its ports made another like it.
-spec fn is_accounted_for(booked: [Crossing], ships: [Sailing], at: Int) -> Bool {
-  (any ship in ships { ship.replaces.has(at + 1) }) or every ship in ships {
-    not has_ports_of(booked, ship, at + 1)
-      or any number in ship.replaces { has_ports_of(booked, ship, number) }
-  }
-}
-
-// Each crossing was made by one ship, between its ports and at its times, with the cabin and the
-// vehicle that were booked. The ship may say anything of a cabin or a vehicle that wasn't.
-pub spec fn Leg.ran_as_booked(self) -> Bool {
-  :sailed(ships) = @traveled else return false
-  ships.size == @booked.size and every at, ship in ships {
-    crossing = @booked[at]
-    (every number in ship.replaces { number == at + 1 })
-      and ship.from_port == crossing.from_port
-      and ship.to_port == crossing.to_port
-      and ship.departs == crossing.departs
-      and ship.arrives == crossing.arrives
-      and (crossing.cabin is none or ship.cabin_grade == some(crossing.cabin?.grade))
-      and (crossing.vehicle_fare is none or ship.carried_vehicle == true)
-  }
-}
-
-// The two legs differ in nothing but their causes.
-pub spec fn Leg.has_facts_of(self, other: Leg) -> Bool {
-  identical(@booked, other.booked)
-    and identical(@traveled, other.traveled)
-    and identical(@receipts, other.receipts)
-    and @waited_until == other.waited_until
-}
-
-// This is the other leg with no causes.
-pub spec fn Leg.is_blameless(self, other: Leg) -> Bool {
-  @causes.size == 0 and @has_facts_of(other)
-}
-
-pub spec fn are_blameless(plain: Leg?, leg: Leg?) -> Bool {
-  match (plain, leg) {
-    (some(ours), some(theirs)) => ours.is_blameless(theirs)
-    else => plain is none and leg is none
-  }
-}

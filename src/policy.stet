@@ -1,4 +1,6 @@
 // The line's compensation tables.
+part rules/policy
+
 import json { Json }
 import ./item { Kind }
 import ./journey { Expense, Name }
@@ -28,12 +30,6 @@ pub data Policy is Json {
 
   // For each traveler, the least that a delay which earns a percentage refunds of a passage fare.
   min_delay_refund: Amount = 0,
-}
-
-// The two policies differ only in their least refund, and this one's is no smaller.
-pub spec fn Policy.raises_least_of(self, other: Policy) -> Bool {
-  identical(self, Policy { ..other, min_delay_refund: @min_delay_refund })
-    and @min_delay_refund >= other.min_delay_refund
 }
 
 pub type Positive = Int where it >= 1
@@ -79,14 +75,6 @@ pub NotInPolicy is Shown {
   }
 }
 
-pub spec fn Policy.lacks(self, entry: NotInPolicy) -> Bool {
-  match entry {
-    :road(from_port, to_port) => @listed_road(from_port, to_port) is none
-    :cabin_grade(grade) => not @cabin_values.has(grade)
-    :cause(cause) => not @causes.has(cause)
-  }
-}
-
 pub fn Policy.road(self, from_port: Name, to_port: Name) -> Road fails NotInPolicy {
   if from_port == to_port { return Road { km: 0, minutes: 0 } }
   if @roads.get(from_port) is some(onward) and onward.get(to_port) is some(road) { return road }
@@ -94,31 +82,11 @@ pub fn Policy.road(self, from_port: Name, to_port: Name) -> Road fails NotInPoli
   fail NotInPolicy.road(from_port, to_port)
 }
 
-pub spec fn Policy.listed_road(self, from_port: Name, to_port: Name) -> Road? {
-  if from_port == to_port { return Road { km: 0, minutes: 0 } }
-  there = @roads.get(from_port)?.get(to_port)
-  back = @roads.get(to_port)?.get(from_port)
-  there else back
-}
-
 pub fn Policy.cabin_value(self, grade: Name) -> Positive fails NotInPolicy {
   @cabin_values.get(grade) else fail NotInPolicy.cabin_grade(grade)
 }
 
-// This is 0 for no cabin, and for a grade that the policy lacks.
-pub spec fn Policy.listed_value(self, grade: Name?) -> Int {
-  if grade is some(name) { @cabin_values.get(name) else 0 } else { 0 }
-}
-
 pub fn Policy.allowance(self, expense: Expense) -> Allowance? {
-  match expense {
-    :meals => @meals
-    :lodging => @lodging
-    :transport => @transport
-  }
-}
-
-pub spec fn Policy.listed_allowance(self, expense: Expense) -> Allowance? {
   match expense {
     :meals => @meals
     :lodging => @lodging
@@ -153,14 +121,6 @@ pub fn Policy.excused_kinds(self, causes: [Name]) -> List<Kind> fails NotInPolic
   kinds
 }
 
-pub spec fn Policy.excuses(self, causes: [Name], kind: Kind) -> Bool {
-  causes.size > 0 and every cause in causes { @lists(cause, kind) }
-}
-
-spec fn Policy.lists(self, cause: Name, kind: Kind) -> Bool {
-  @causes.get(cause) is some(kinds) and kinds.has(kind)
-}
-
 fn DelayBand.applies(self, trip_minutes: Int, minutes_late: Size) -> Bool {
   if @trips_up_to_minutes is some(longest) and trip_minutes > longest { return false }
   minutes_late >= @min_delay_minutes
@@ -176,16 +136,4 @@ pub fn Policy.delay_percent(self, trip_minutes: Int, minutes_late: Size) -> Perc
   }
 
   best
-}
-
-pub spec fn Policy.best_percent(self, trip_minutes: Int, minutes_late: Int) -> Int {
-  opaque
-
-  claim 0 <= result <= 100
-
-  reached = @delay_bands.filter(
-    band => minutes_late >= band.min_delay_minutes
-      and trip_minutes <= (band.trips_up_to_minutes else trip_minutes)
-  )
-  reached.map(band => Int(band.percent)).max() else 0
 }
