@@ -143,7 +143,12 @@ fn cut_for(receipt: Receipt, covered: Set<Day>) -> Cut {
 }
 
 // Returns an item for each of `receipts`, which are the leg's for this expense.
-pub fn repay(facts: Facts, expense: Expense, receipts: [Receipt], edit used: Used) -> List<Item> {
+pub fn repay_by_date(
+  facts: Facts,
+  expense: Expense,
+  receipts: [Receipt],
+  edit used: Used,
+) -> List<Item> {
   spec account = Account { case: facts.case, expense }
   proved require goes_by_date(facts.case.policy, expense), identical(receipts, account.receipts())
   proved require account.is_dated(), account.opens_with(used)

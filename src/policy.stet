@@ -3,7 +3,7 @@ part rules/policy
 
 import json { Json }
 import ./item { Kind }
-import ./journey { Expense, Name }
+import ./journey { Expense, Name, Travelers }
 import ./money { Amount, Percent, Rate }
 
 pub data Policy is Json {

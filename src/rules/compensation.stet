@@ -40,7 +40,7 @@ spec fn costs(case: Case) -> Int {
 
   claim result >= driving_due(case) >= 0
 
-  refunds.whole_fare(case.leg.booked) + receipts.spent(case.leg.receipts) + driving_due(case)
+  refunds.whole_fare(case.leg.booked) + journey.spent(case.leg.receipts) + driving_due(case)
 }
 
 spec fn km_in_all(case: Case) -> Int {

@@ -1,6 +1,8 @@
 // What the claims say of a journey as it was entered.
 part of journey
 
+pub spec fn spent(receipts: [Receipt]) -> Int { receipts.sum(receipt => receipt.amount.units) }
+
 pub spec fn Leg.times_claimed(self, id: Name) -> Int {
   @receipts.count(receipt => id_key(receipt.id) == id_key(id))
 }

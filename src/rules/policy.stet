@@ -29,6 +29,14 @@ pub spec fn Policy.listed_allowance(self, expense: Expense) -> Allowance? {
   }
 }
 
+// The allowance for the longest delay, in cents.
+pub spec fn most_allowed(policy: Policy, expense: Expense, travelers: Travelers) -> Int {
+  claim result >= 0
+
+  allowance = policy.listed_allowance(expense) else return 0
+  allowance.per_traveler_per_day.units * travelers * allowance.max_days
+}
+
 pub spec fn Policy.excuses(self, causes: [Name], kind: Kind) -> Bool {
   causes.size > 0 and every cause in causes { @lists(cause, kind) }
 }

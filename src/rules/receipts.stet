@@ -1,4 +1,4 @@
-// What the claims of receipts.stet say: the limits, and how receipts share them.
+// What the claims of receipts.stet say: how each expense is settled, and the most that it can get.
 part of receipts
 
 // The items are the leg's receipts and nothing else, and each expense keeps to its own limit.
@@ -22,54 +22,5 @@ pub spec fn keep_to_allowances(items: [Item], policy: Policy, travelers: Travele
   opaque
   every expense: Expense {
     paid_for(items, kind_of(expense)) <= most_allowed(policy, expense, travelers)
-  }
-}
-
-spec fn most_allowed(policy: Policy, expense: Expense, travelers: Travelers) -> Int {
-  claim result >= 0
-
-  allowance = policy.listed_allowance(expense) else return 0
-  allowance.per_traveler_per_day.units * travelers * allowance.max_days
-}
-
-// Each receipt has one item. Unless that's excused, it gets what the ones before it left of the
-// limit.
-spec fn share_limit(items: [Item], receipts: [Receipt], limit: Int?) -> Bool {
-  opaque
-  items.size == receipts.size and every at, receipt in receipts {
-    room = max((limit else 0) - spent(receipts[..at]), 0)
-    is_repayment(items[at], receipt, room, limit is not none)
-  }
-}
-
-spec fn is_repayment(item: Item, receipt: Receipt, room: Int, is_covered: Bool) -> Bool {
-  item.about is :receipt(id)
-    and id == receipt.id
-    and item.worth == receipt.amount
-    and match item.cut {
-      none => item.amount == receipt.amount and receipt.amount.units <= room
-      some(:excused) => item.amount == 0
-      some(:not_covered) => not is_covered and item.amount == 0
-      some(:over_limit) => is_covered and item.amount.units == room and room < receipt.amount.units
-      some(:outside_wait) => false
-    }
-}
-
-pub spec fn spent(receipts: [Receipt]) -> Int { receipts.sum(receipt => receipt.amount.units) }
-
-// The policy's limit for one kind of expense on one leg, in cents, or none if it's not covered.
-spec fn limit_due(case: Case, expense: Expense) -> Int? {
-  opaque
-
-  claim (result else 0) <= most_allowed(case.policy, expense, case.travelers)
-
-  allowance = try case.policy.listed_allowance(expense)
-  daily = allowance.per_traveler_per_day.units * case.travelers
-  match case.minutes_late() {
-    _ if case.leg.traveled is :canceled => daily * allowance.max_days
-    some(late) if late >= allowance.min_delay_minutes =>
-      daily * min((late + 1439) / 1440, allowance.max_days)
-    some(_) if expense is :transport and case.is_on_foot() => daily
-    else => none
   }
 }

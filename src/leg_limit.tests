@@ -1,7 +1,8 @@
 // Examples of receipts that don't go by date.
 import ./compensation { assess }
-import ./journey { Leg, Party, Sailing }
-import ./money { Money, TooLarge }
+import ./journey { Expense, Leg, Party, Receipt, Sailing }
+import ./money { Amount, Money, TooLarge }
+import ./policy { Allowance, Policy }
 import ./samples { delayed, dover_calais, one_way, sailed, sailing_of, sample_policy, with_car }
 import ./summaries { items_for, lines }
 
