@@ -3,7 +3,7 @@ part rules/dated, proofs/dated
 
 import ./delay
 import ./facts { Case, Facts, outward_case, return_case }
-import ./item { Cut, Item, follow_excuses, kind_of, paid_in_all }
+import ./item { Cut, Item, follow_excuses, kind_of, on_expense, paid_in_all }
 import ./journey { Expense, Leg, Party, Receipt }
 import ./missing_dates { Undated }
 import ./money { Amount, Money }

@@ -2,7 +2,7 @@
 // Nothing here runs.
 import ./compensation { Award, assess }
 import ./dated { goes_by_date, outward_account, return_account }
-import ./item { Item, on_receipts }
+import ./item { Item, on_expense, on_receipts }
 import ./journey { Expense, Party }
 import ./policy { Policy }
 import ./receipts
@@ -53,11 +53,11 @@ proof fn is_settled(policy: Policy, party: Party, expense: Expense) {
 
   spec outward = outward_account(policy, party, expense)
   claim if assess(policy, party) returns award {
-    outward.is_settled_by(outward.listed(out_of(award)))
+    outward.is_settled_by(on_expense(out_of(award), expense))
   }
 
   claim if assess(policy, party) returns award and party.return_leg is some(back) {
-    return_account(policy, party, back, expense).is_settled_by(outward.listed(home_of(award)))
+    return_account(policy, party, back, expense).is_settled_by(on_expense(home_of(award), expense))
   }
 
   // Both follow from what `assess` claims of each leg's receipts.

@@ -1,9 +1,10 @@
 // Proves that a cause takes away only what it excuses, by comparing a party's award with the one
 // that it would get with no causes. Nothing here runs.
 import ./compensation { are_due, assess }
+import ./dated { Account }
 import ./facts { Case, outward_case, return_case }
-import ./item { Item, Kind, follow_excuses, on_driving, on_fare, on_receipts, paid_for }
-import ./journey { Part, Party }
+import ./item { Item, Kind, follow_excuses, kind_of, on_driving, on_fare, on_receipts, paid_for }
+import ./journey { Expense, Part, Party }
 import ./policy { Policy }
 import ./receipts
 import ./refunds
@@ -51,15 +52,19 @@ pub proof fn a_cause_takes_only_what_it_excuses(policy: Policy, party: Party, bl
 // allowance.
 spec fn keeps_the_rest(items: [Item], full: [Item], case: Case) -> Bool {
   opaque
-  every kind: Kind {
+  keeps_fares_and_driving = every kind: Kind {
     keeps_fares = every crossing: Int, part: Part {
       paid_for(on_fare(items, crossing, part), kind)
         >= paid_for(on_fare(full, crossing, part), kind)
     }
 
     keeps_driving = paid_for(on_driving(items), kind) == paid_for(on_driving(full), kind)
-    keeps_receipts = receipts.pay_the_same(on_receipts(items), on_receipts(full), kind, case)
-    case.excuses(kind) or (keeps_fares and keeps_driving and keeps_receipts)
+    case.excuses(kind) or (keeps_fares and keeps_driving)
+  }
+
+  keeps_fares_and_driving and every expense: Expense {
+    case.excuses(kind_of(expense))
+      or receipts.pay_the_same(on_receipts(items), on_receipts(full), Account { case, expense })
   }
 }
 
@@ -94,11 +99,11 @@ proof fn leg_keeps_the_rest(items: [Item], case: Case, full: [Item], plain: Case
     }
   }
 
-  prove every kind: Kind {
-    if not case.excuses(kind) {
-      receipts.pay_the_same(on_receipts(items), on_receipts(full), kind, case)
+  prove every expense: Expense {
+    if not case.excuses(kind_of(expense)) {
+      receipts.pay_the_same(on_receipts(items), on_receipts(full), Account { case, expense })
     }
   } by {
-    receipts.excuses_change_no_other(on_receipts(items), case, on_receipts(full), plain, kind)
+    receipts.excuses_change_no_other(on_receipts(items), case, on_receipts(full), plain, expense)
   }
 }

@@ -70,6 +70,10 @@ pub spec fn on_driving(items: [Item]) -> [Item] { items.filter(item => item.abou
 
 pub spec fn on_receipts(items: [Item]) -> [Item] { items.filter(item => item.about is :receipt(_)) }
 
+pub spec fn on_expense(items: [Item], expense: Expense) -> [Item] {
+  items.filter(item => item.kind == kind_of(expense))
+}
+
 pub spec fn times_listed(items: [Item], id: Name) -> Int {
   items.count(item => item.about is :receipt(listed) and id_key(listed) == id_key(id))
 }

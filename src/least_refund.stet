@@ -3,12 +3,12 @@
 import ./compensation { are_due, assess }
 import ./facts { Case, outward_case, return_case }
 import ./item {
-  Item, Kind, follow_excuses, on_driving, on_fare, on_receipts, paid_for, paid_in_all, refunded,
-  worth_of,
+  Item, Kind, follow_excuses, on_driving, on_expense, on_fare, on_receipts, paid_for, paid_in_all,
+  refunded, worth_of,
 }
 import ./journey { Expense, Part, Party }
 import ./policy { Policy }
-import ./receipts { on_expense }
+import ./receipts
 import ./refunds
 import ./roads
 

@@ -5,7 +5,7 @@ part rules/receipts, proofs/receipts
 import ./dated { Account, Used, repay_by_date }
 import ./facts { Case, Facts }
 import ./item {
-  Item, Kind, follow_excuses, has_kind, kind_of, paid_for, paid_in_all, refunds_no_fare,
+  Item, follow_excuses, has_kind, kind_of, on_expense, paid_for, paid_in_all, refunds_no_fare,
   times_listed,
 }
 import ./journey { Expense, Name, Receipt, Travelers, id_key, spent }
@@ -103,7 +103,7 @@ pub fn repay_leg(facts: Facts, edit used: Used) -> List<Item> {
     }
 
     invariant every each: Expense {
-      listed = items.filter(item => item.kind == kind_of(each))
+      listed = on_expense(items, each)
       if Int(each) < done {
         settles(listed, Account { case, expense: each })
       } else {

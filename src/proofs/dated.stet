@@ -248,10 +248,6 @@ proof fn causes_change_no_date(account: Account, plain: Account, day: Int) {
   prove every each: Int { account.covers(each) == plain.covers(each) }
 }
 
-pub spec fn Account.has_more_room(self) -> Bool {
-  @earlier() is some(outward) and outward.is_excused()
-}
-
 proof fn leaves_more(account: Account, plain: Account, at: Int, day: Int) {
   require plain.is_blameless(account), not account.is_excused()
 
@@ -378,9 +374,9 @@ pub proof fn share_each_date(
 ) {
   spec outward = outward_account(policy, party, expense)
 
-  require outward.is_settled_by(outward.listed(out))
+  require outward.is_settled_by(on_expense(out, expense))
   require if party.return_leg is some(leg) {
-    return_account(policy, party, leg, expense).is_settled_by(outward.listed(home))
+    return_account(policy, party, leg, expense).is_settled_by(on_expense(home, expense))
   }
 
   claim keep_to_each_date(policy, party, expense, out, home)
@@ -402,15 +398,15 @@ pub proof fn share_each_date(
 
     prove every first: Day, last: Day {
       if first <= last {
-        outward.paid_within(outward.listed(out), first, last + 1)
-            + back.paid_within(outward.listed(home), first, last + 1)
+        outward.paid_within(on_expense(out, expense), first, last + 1)
+            + back.paid_within(on_expense(home, expense), first, last + 1)
           <= outward.daily() * (last + 1 - first)
       }
     } by {
-      run_taken(outward, outward.listed(out), first, last + 1)
+      run_taken(outward, on_expense(out, expense), first, last + 1)
 
       // Each leg pays no more than it takes.
-      run_taken(back, outward.listed(home), first, last + 1)
+      run_taken(back, on_expense(home, expense), first, last + 1)
       run_fits(back, first, last + 1)
       sum_same(
         range_list(first, last + 1),
@@ -421,7 +417,7 @@ pub proof fn share_each_date(
   } else {
     prove every first: Day, last: Day {
       if first <= last {
-        outward.paid_within(outward.listed(out), first, last + 1)
+        outward.paid_within(on_expense(out, expense), first, last + 1)
           <= outward.daily() * (last + 1 - first)
       }
     } by {
@@ -431,12 +427,12 @@ pub proof fn share_each_date(
 }
 
 pub proof fn pays_only_covered(account: Account, items: [Item]) {
-  require account.is_settled_by(account.listed(items))
+  require account.is_settled_by(on_expense(items, account.expense))
 
   claim account.keeps_to_the_wait(items)
 
   prove every at, receipt in account.receipts() {
-    account.listed(items)[at].amount.units
+    on_expense(items, account.expense)[at].amount.units
       <= days_of(receipt).sum(day => if account.covers(day) { share_of(receipt, day) } else { 0 })
   } by {
     sum_le(

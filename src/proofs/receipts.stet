@@ -46,26 +46,7 @@ proof fn one_item_each(items: [Item], receipts: [Receipt]) {
 pub proof fn settled_by_date(items: [Item], account: Account) {
   require are_repaid(items, account.case), dated.goes_by_date(account.case.policy, account.expense)
 
-  claim account.is_settled_by(account.listed(items))
-}
-
-// Both list the same receipts of this kind, and pay the same for each. If the outward leg's were
-// excused, and so left more of a date's allowance, then `items` may pay more.
-pub spec fn pay_the_same(items: [Item], others: [Item], kind: Kind, case: Case) -> Bool {
-  opaque
-  ours = items.filter(item => item.kind == kind)
-  theirs = others.filter(item => item.kind == kind)
-  is_expense = any expense: Expense { kind_of(expense) == kind }
-  has_more_room = case.policy.by_date is not none
-    and kind is :meals | :lodging
-    and case.earlier is some(outward)
-    and case.policy.excuses(outward.causes, kind)
-  not is_expense
-    or (ours.size == theirs.size and every at, item in ours {
-      item.about == theirs[at].about
-        and (item.amount == theirs[at].amount
-          or (has_more_room and item.amount > theirs[at].amount))
-    })
+  claim account.is_settled_by(on_expense(items, account.expense))
 }
 
 pub proof fn excuses_change_no_other(
@@ -73,35 +54,30 @@ pub proof fn excuses_change_no_other(
   case: Case,
   full: [Item],
   plain: Case,
-  kind: Kind,
+  expense: Expense,
 ) {
-  require plain.is_blameless(case), are_repaid(items, case), are_repaid(full, plain)
-  require follow_excuses(items, case.excused()), follow_excuses(full, []), not case.excuses(kind)
+  spec account = Account { case, expense }
 
-  claim pay_the_same(items, full, kind, case)
+  require plain.is_blameless(case), are_repaid(items, case), are_repaid(full, plain)
+  require follow_excuses(items, case.excused()), follow_excuses(full, [])
+  require not case.excuses(kind_of(expense))
+
+  claim pay_the_same(items, full, account)
 
   facts.causes_change_no_fact(case, plain)
-  if Expense.all.first_where(each => kind_of(each) == kind) is some(expense) {
-    account = Account { case, expense }
-    blameless = Account { case: plain, expense }
-    ours = items.filter(item => item.kind == kind)
-    theirs = full.filter(item => item.kind == kind)
-    prove every item in theirs { item.follows_excuse(false) }  // So only the limit cuts either.
-    if dated.goes_by_date(case.policy, expense) {
-      dated.excuses_leave_more(account, blameless, ours, theirs)
-    } else {
-      limit = limit_due(case, expense)
-      prove limit_due(plain, expense) == limit
-      prove identical(blameless.receipts(), account.receipts())
-      prove settles(theirs, blameless)
-      prove share_limit(ours, account.receipts(), limit)
-      prove share_limit(theirs, account.receipts(), limit)
-    }
+  blameless = Account { case: plain, expense }
+  (ours, theirs) = (on_expense(items, expense), on_expense(full, expense))
+  prove every item in theirs { item.follows_excuse(false) }  // So only the limit cuts either.
+  if dated.goes_by_date(case.policy, expense) {
+    dated.excuses_leave_more(account, blameless, ours, theirs)
+  } else {
+    limit = limit_due(case, expense)
+    prove limit_due(plain, expense) == limit
+    prove identical(blameless.receipts(), account.receipts())
+    prove settles(theirs, blameless)
+    prove share_limit(ours, account.receipts(), limit)
+    prove share_limit(theirs, account.receipts(), limit)
   }
-}
-
-pub spec fn on_expense(items: [Item], expense: Expense) -> [Item] {
-  items.filter(item => item.kind == kind_of(expense))
 }
 
 pub proof fn least_changes_no_receipt(

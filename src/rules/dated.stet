@@ -75,6 +75,11 @@ spec fn Account.used_before(self, day: Int) -> Int {
   min(asked(outward.receipts(), day), @daily())
 }
 
+// The outward leg's receipts were excused, so they left each date's allowance to this one.
+pub spec fn Account.has_more_room(self) -> Bool {
+  @earlier() is some(outward) and outward.is_excused()
+}
+
 // The date is one of the first `max_days` that are covered and that a receipt is for.
 spec fn Account.is_payable(self, day: Int) -> Bool {
   opaque
@@ -172,8 +177,8 @@ pub spec fn keep_to_each_date(
 
   by_items = every first: Day, last: Day {
     first > last
-      or outward.paid_within(outward.listed(out), first, last + 1)
-          + (back?.paid_within(outward.listed(home), first, last + 1) else 0)
+      or outward.paid_within(on_expense(out, expense), first, last + 1)
+          + (back?.paid_within(on_expense(home, expense), first, last + 1) else 0)
         <= outward.daily() * (last + 1 - first)
   }
 
@@ -183,14 +188,11 @@ pub spec fn keep_to_each_date(
 // No receipt gets more than its shares for the dates that are covered.
 pub spec fn Account.keeps_to_the_wait(self, items: [Item]) -> Bool {
   opaque
-  @listed(items).size == @receipts().size and every at, receipt in @receipts() {
-    @listed(items)[at].amount.units
+  listed = on_expense(items, @expense)
+  listed.size == @receipts().size and every at, receipt in @receipts() {
+    listed[at].amount.units
       <= days_of(receipt).sum(day => if @covers(day) { share_of(receipt, day) } else { 0 })
   }
-}
-
-pub spec fn Account.listed(self, items: [Item]) -> [Item] {
-  items.filter(item => item.kind == kind_of(@expense))
 }
 
 spec fn Account.due_in_all(self, day: Int) -> Int {

@@ -5,7 +5,7 @@ part of receipts
 pub spec fn are_repaid(items: [Item], case: Case) -> Bool {
   opaque
   items.size == case.leg.receipts.size and every expense: Expense {
-    settles(items.filter(item => item.kind == kind_of(expense)), Account { case, expense })
+    settles(on_expense(items, expense), Account { case, expense })
   }
 }
 
@@ -22,5 +22,18 @@ pub spec fn keep_to_allowances(items: [Item], policy: Policy, travelers: Travele
   opaque
   every expense: Expense {
     paid_for(items, kind_of(expense)) <= most_allowed(policy, expense, travelers)
+  }
+}
+
+// Both list the account's receipts, and pay the same for each. If the outward leg's were excused,
+// and so left more of a date's allowance, then `items` may pay more.
+pub spec fn pay_the_same(items: [Item], others: [Item], account: Account) -> Bool {
+  opaque
+  (ours, theirs) = (on_expense(items, account.expense), on_expense(others, account.expense))
+  may_pay_more =
+    dated.goes_by_date(account.case.policy, account.expense) and account.has_more_room()
+  ours.size == theirs.size and every at, item in ours {
+    item.about == theirs[at].about
+      and (item.amount == theirs[at].amount or (may_pay_more and item.amount > theirs[at].amount))
   }
 }
