@@ -43,12 +43,12 @@ pub spec fn has_night(wait: Period, leg: Leg, clock: ByDate, day: Int) -> Bool {
 }
 
 // The ten hours from 22:00.
-spec fn night_of(clock: ByDate, day: Int) -> [Int] {
+pub spec fn night_of(clock: ByDate, day: Int) -> [Int] {
   dusk = (day * 1440 + 22 * 60 - clock.utc_offset_minutes) * 60_000_000
   range_list(dusk, dusk + 600 * 60_000_000)
 }
 
-spec fn is_ashore(wait: Period, leg: Leg, time: Int) -> Bool {
+pub spec fn is_ashore(wait: Period, leg: Leg, time: Int) -> Bool {
   opaque
   wait.has(time) and not is_booked_stop(leg, time) and not is_aboard_or_landed(leg, time)
 }
@@ -74,7 +74,7 @@ spec fn is_aboard_or_landed(leg: Leg, time: Int) -> Bool {
     or any sailing in sailings { sailing.departs.micros() <= time < sailing.arrives.micros() }
 }
 
-spec fn Period.has(self, time: Int) -> Bool { @start <= time < @end }
+pub spec fn Period.has(self, time: Int) -> Bool { @start <= time < @end }
 
 spec fn is_during(periods: [Period], time: Int) -> Bool {
   any period in periods { period.has(time) }
@@ -84,33 +84,4 @@ spec fn are_in_order(periods: [Period]) -> Bool {
   every later in 0..periods.size {
     every earlier in 0..later { periods[earlier].end <= periods[later].start }
   }
-}
-
-// The rest is about the harm. The party is ashore and waiting for a ship: on a canceled leg, or in
-// place of the latest crossing that was due to leave.
-spec fn is_held_up(wait: Period, leg: Leg, time: Int) -> Bool {
-  if not wait.has(time) { return false }
-  :sailed(ships) = leg.traveled else return leg.traveled is :canceled
-  (every ship in ships { not (ship.departs.micros() <= time < ship.arrives.micros()) })
-    and any ship in ships {
-      time < ship.departs.micros()
-        and any number in ship.replaces { is_latest_due(leg, number, time) }
-    }
-}
-
-spec fn is_latest_due(leg: Leg, number: Int, time: Int) -> Bool {
-  leg.booked.get(number - 1) is some(crossing)
-    and crossing.departs.micros() <= time
-    and not (leg.booked.get(number) is some(next) and next.departs.micros() <= time)
-}
-
-// No booked stop counts against a hotel while the party is held up.
-pub proof fn being_held_up_counts(wait: Period, leg: Leg, clock: ByDate, day: Int) {
-  claim every time: Int {
-    not is_held_up(wait, leg, time) or is_ashore(wait, leg, time)
-  }
-
-  claim has_night(wait, leg, clock, day)
-    or night_of(clock, day).count(time => is_held_up(wait, leg, time))
-      < clock.night_minutes * 60_000_000
 }

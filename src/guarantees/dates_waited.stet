@@ -1,11 +1,11 @@
 // Proves that an award by date never does the line the harm that `by_date` is there to stop.
 // Nothing here runs.
-import ./compensation { Award, assess }
-import ./dated { goes_by_date, outward_account, return_account }
-import ./item { Item, on_expense, on_receipts }
-import ./journey { Expense, Party }
-import ./policy { Policy }
-import ./receipts
+import ../compensation { Award, assess }
+import ../dated { goes_by_date, outward_account, return_account }
+import ../item { Item, on_expense, on_receipts }
+import ../journey { Expense, Party }
+import ../policy { Policy }
+import ../receipts
 
 pub proof fn no_date_gets_two_allowances(policy: Policy, party: Party, expense: Expense) {
   require goes_by_date(policy, expense)

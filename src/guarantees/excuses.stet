@@ -1,14 +1,14 @@
 // Proves that a cause takes away only what it excuses, by comparing a party's award with the one
 // that it would get with no causes. Nothing here runs.
-import ./compensation { are_due, assess }
-import ./dated { Account }
-import ./facts { Case, outward_case, return_case }
-import ./item { Item, Kind, follow_excuses, kind_of, on_driving, on_fare, on_receipts, paid_for }
-import ./journey { Expense, Part, Party }
-import ./policy { Policy }
-import ./receipts
-import ./refunds
-import ./roads
+import ../compensation { are_due, assess }
+import ../dated { Account }
+import ../facts { Case, outward_case, return_case }
+import ../item { Item, Kind, follow_excuses, kind_of, on_driving, on_fare, on_receipts, paid_for }
+import ../journey { Expense, Part, Party }
+import ../policy { Policy }
+import ../receipts
+import ../refunds
+import ../roads
 
 pub proof fn a_cause_takes_only_what_it_excuses(policy: Policy, party: Party, blameless: Party) {
   require blameless.travelers == party.travelers, blameless.outward.is_blameless(party.outward)

@@ -1,11 +1,11 @@
 // Proves that the line pays nothing for what it provided as it was booked. Nothing here runs.
-import ./compensation { LegAward, assess }
-import ./facts { outward_case, return_case }
-import ./journey { Party }
-import ./policy { NotInPolicy, Policy }
-import ./refunds
-import ./roads
-import ./vehicles
+import ../compensation { LegAward, assess }
+import ../facts { outward_case, return_case }
+import ../journey { Party }
+import ../policy { NotInPolicy, Policy }
+import ../refunds
+import ../roads
+import ../vehicles
 
 pub proof fn no_sailed_crossing_is_canceled(policy: Policy, party: Party) {
   claim if assess(policy, party) returns award {

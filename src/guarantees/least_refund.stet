@@ -1,16 +1,16 @@
 // Proves that a least refund never lowers an award, and changes only the delay refunds of passage
 // fares, by comparing a party's awards under two policies. Nothing here runs.
-import ./compensation { are_due, assess }
-import ./facts { Case, outward_case, return_case }
-import ./item {
+import ../compensation { are_due, assess }
+import ../facts { Case, outward_case, return_case }
+import ../item {
   Item, Kind, follow_excuses, on_driving, on_expense, on_fare, on_receipts, paid_for, paid_in_all,
   refunded, worth_of,
 }
-import ./journey { Expense, Part, Party }
-import ./policy { Policy }
-import ./receipts
-import ./refunds
-import ./roads
+import ../journey { Expense, Part, Party }
+import ../policy { Policy }
+import ../receipts
+import ../refunds
+import ../roads
 
 pub proof fn a_least_refund_only_adds(policy: Policy, raised: Policy, party: Party) {
   require raised.raises_least_of(policy)
