@@ -260,14 +260,10 @@ fn assess_leg(facts: Facts, edit used: Used) -> LegAward {
   proved require dated.is_ready(used, case)
 
   claim if succeeds { dated.is_up_to_date(used, case) }
-
   claim if succeeds { refunds.is_within_fares(result.items, case.leg) }
   claim if succeeds { refunds.has_refunds_due(result.items, case) }
-
   claim if succeeds { has_driving_due(result.items, case) }
-
   claim if succeeds { receipts.are_repaid(on_receipts(result.items), case) }
-
   claim if succeeds {
     receipts.keep_to_allowances(on_receipts(result.items), case.policy, case.travelers)
   }
@@ -281,11 +277,8 @@ fn assess_leg(facts: Facts, edit used: Used) -> LegAward {
   }
 
   claim if fails NotInPolicy(entry) { items_need(case, entry) and case.policy.lacks(entry) }
-
   claim if succeeds { result.cents() <= costs(case) }
-
   claim if fails TooLarge(_) { not (fits(costs(case)) and fits(km_in_all(case))) }
-
   claim if succeeds { follow_excuses(result.items, case.excused()) }
   claim if succeeds { result.minutes_late == facts.minutes_late }
   claim if succeeds and has_kind(result.items, :pointless_return) {
@@ -293,7 +286,6 @@ fn assess_leg(facts: Facts, edit used: Used) -> LegAward {
   }
 
   claim if succeeds and has_kind(result.items, :delay) { refunds.earns_a_percentage(case) }
-
   claim if succeeds and refunds.is_owed_in_full(case) {
     refunds.is_whole_fare(result.items, case.leg)
   }
@@ -316,7 +308,6 @@ fn pay_driving(facts: Facts) -> List<Item> {
   }
 
   claim if succeeds { paid_in_all(result) <= driving_due(case) }
-
   claim if fails TooLarge(_) { not (fits(driving_due(case)) and fits(km_in_all(case))) }
 
   Case { policy, leg, .. } = facts.case

@@ -18,14 +18,15 @@ pub data Case {
   travelers: Travelers,
 }
 
-// A case, and what follows from it. The code reads these fields, and the claims use the case alone.
+// A case, and what follows from it. The code works each field out once, and rules/facts.stet says
+// what it has to be.
 pub type Facts {
   pub readonly case: Case,
   pub readonly excused: List<Kind>,
   pub readonly minutes_late: Size?,
   pub readonly wait: Period?,
   pub readonly verdict: Verdict?,          // This is none for the outward leg.
-  pub readonly vehicle_left_behind: Bool,  // The leg begins without it, because of the one before.
+  pub readonly vehicle_left_behind: Bool,  // By the outward leg, if this is the return.
 }
   claim every kind: Kind { @excused.has(kind) == @case.excuses(kind) }
   claim @minutes_late == @case.minutes_late(),
@@ -52,9 +53,10 @@ pub fn Facts.of_outward(policy: Policy, party: Party) -> Facts {
   }
 }
 
+// The return was booked to leave after the outward leg arrives, as in every Party.
 pub fn Facts.of_return(outward: Facts, back: Leg) -> Facts {
   proved require outward.case.earlier is none
-  proved require outward.case.leg.last_crossing().arrives <= back.first_crossing().departs
+  require outward.case.leg.last_crossing().arrives <= back.first_crossing().departs
 
   claim if succeeds {
     identical(result.case, Case { ..outward.case, leg: back, earlier: outward.case.leg })

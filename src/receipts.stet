@@ -76,7 +76,6 @@ pub fn repay_leg(facts: Facts, edit used: Used) -> List<Item> {
   }
 
   claim if succeeds { are_repaid(result, case) }
-
   claim if succeeds { keep_to_allowances(result, case.policy, case.travelers) }
   claim if succeeds {
     every id: Name { times_listed(result, id) == case.leg.times_claimed(id) }

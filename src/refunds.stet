@@ -187,7 +187,6 @@ pub fn refund_leg(facts: Facts) -> List<Item> {
   }
 
   claim if succeeds { has_refunds_due(result, case) }
-
   claim if succeeds {
     every item in result { item.about is :fare(_) }
   }

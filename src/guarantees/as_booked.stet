@@ -37,7 +37,7 @@ pub proof fn nothing_is_owed(policy: Policy, party: Party) {
 
   claim if assess(policy, party) fails NotInPolicy(entry) { entry is not :road(_, _) }
 
-  roads.keeps_booked_roads(policy, party.outward, false)
+  roads.keeps_booked_roads(policy, party.outward, vehicle_left_behind: false)
   if party.return_leg is some(back) {
     roads.keeps_booked_roads(policy, back, vehicles.ends_left_behind(party.outward))
   }

@@ -10,7 +10,7 @@ pub proof fn causes_change_no_fact(case: Case, plain: Case) {
 
   roads.causes_change_no_road(case.policy, case.leg, plain.leg, case.vehicle_left_behind())
   if (case.earlier, plain.earlier) is (some(outward), some(other)) {
-    roads.causes_change_no_road(case.policy, outward, other, false)
+    roads.causes_change_no_road(case.policy, outward, other, vehicle_left_behind: false)
   }
 }
 
