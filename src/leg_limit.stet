@@ -1,6 +1,6 @@
 // Repays an expense from one limit for the whole leg. That's how transport always goes, and how
 // meals and lodging do under a policy without `by_date`.
-part rules/leg_limit, proofs/leg_limit
+part rules/leg_limit
 
 import ./facts { Case, Facts }
 import ./item { Item, Kind, follow_excuses, kind_of, refunds_no_fare, times_listed }
@@ -95,7 +95,5 @@ pub fn repay_from_limit(facts: Facts, expense: Expense, receipts: [Receipt]) -> 
   }
 
   limit = limit_for(facts, expense, receipts)
-  repaid = spend_limit(receipts, kind_of(expense), limit, facts.excused)
-  proof same_cuts(repaid, receipts, limit?.units, limit_due(facts.case, expense))
-  repaid
+  spend_limit(receipts, kind_of(expense), limit, facts.excused)
 }

@@ -20,6 +20,8 @@ pub proof fn no_sailed_crossing_is_canceled(policy: Policy, party: Party) {
 
   if assess(policy, party) returns award {
     refunds.due_cancels_nothing_sailed(award.outward.items, outward_case(policy, party))
+
+    // The return follows in the same way.
     if award.return_leg is some(leg) and party.return_leg is some(back) {
       refunds.due_cancels_nothing_sailed(leg.items, return_case(policy, party, back))
     }

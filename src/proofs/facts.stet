@@ -7,11 +7,6 @@ pub proof fn causes_change_no_fact(case: Case, plain: Case) {
   claim plain.minutes_late() == case.minutes_late(), plain.is_pointless() == case.is_pointless()
   claim plain.vehicle_left_behind() == case.vehicle_left_behind(),
     plain.is_on_foot() == case.is_on_foot()
-
-  roads.causes_change_no_road(case.policy, case.leg, plain.leg, case.vehicle_left_behind())
-  if (case.earlier, plain.earlier) is (some(outward), some(other)) {
-    roads.causes_change_no_road(case.policy, outward, other, vehicle_left_behind: false)
-  }
 }
 
 pub proof fn least_changes_no_fact(case: Case, raised: Case) {

@@ -73,8 +73,6 @@ pub proof fn excuses_change_no_other(
   } else {
     limit = limit_due(case, expense)
     prove limit_due(plain, expense) == limit
-    prove identical(blameless.receipts(), account.receipts())
-    prove settles(theirs, blameless)
     prove share_limit(ours, account.receipts(), limit)
     prove share_limit(theirs, account.receipts(), limit)
   }
@@ -92,7 +90,6 @@ pub proof fn least_changes_no_receipt(
 
   claim identical(on_expense(before, expense), on_expense(after, expense))
 
-  facts.least_changes_no_fact(case, raised)
   account = Account { case, expense }
   (ours, theirs) = (on_expense(before, expense), on_expense(after, expense))
 

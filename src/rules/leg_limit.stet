@@ -40,3 +40,8 @@ pub spec fn limit_due(case: Case, expense: Expense) -> Int? {
     else => none
   }
 }
+
+// The limit is the one that's due, or a lower one that still covers all the receipts.
+spec fn cuts_alike(limit: Int?, due: Int?, receipts: [Receipt]) -> Bool {
+  limit == due or (limit is some(lower) and due is some(most) and spent(receipts) <= lower <= most)
+}
