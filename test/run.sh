@@ -52,3 +52,10 @@ expect_text err 'no such file or folder'
 
 expect_exit 0 "$PROGRAM" --help
 expect_text out usage
+
+# README.md's example prints the statement that's shown below it.
+fenced() { sed -n '/^```'"$1"'$/,/^```$/p' "$examples/../README.md" | sed '1d;$d'; }
+fenced sh | sed 's|^tmp/main examples|"$PROGRAM" "$1"|' > example
+expect_exit 0 sh example "$examples"
+expect_text out 'Payable'
+fenced text | diff - out
